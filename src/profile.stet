@@ -1,0 +1,44 @@
+// A system's habits: how its raw events differ from what the fingers did.
+import json { Json }
+import ./keys { Key, Modifier }
+
+pub type Milliseconds = Int where it >= 0
+
+// How a system reports the automatic repeats of a held key.
+pub type Repeats =
+  | flagged                  // as presses that are marked `repeat`
+  | unflagged(Milliseconds)  // as plain presses, which are at most this far apart
+  | paired(Milliseconds)     // as a release, and then a press at most this much later
+
+// Whether an event's list of held modifiers was taken before or after the event's own key moved.
+pub type HeldTiming = before | after
+
+// A press of `key` that the system makes up and sends ahead of `before`, and likewise its release.
+pub data Phantom { key: Key, before: Key, within_ms: Milliseconds }
+  where key.family() != before.family(), "a key can't be its own phantom"
+
+pub data Profile {
+  repeats: Repeats,
+  held_is_from: HeldTiming = :after,
+  // A second press this soon after the first, with no release between, is a copy of it.
+  echo_within_ms: Milliseconds? = none,
+  phantom: Phantom? = none,
+  // With both of these modifiers' keys down, only the last release is reported.
+  one_release_for: List<Modifier> = [],
+  // While one of these is held, the releases of ordinary keys may go unreported.
+  releases_hidden_by: List<Modifier> = [],
+  // These choose which character a key types. Any other modifier makes a shortcut.
+  typing_modifiers: List<Modifier> = [],
+  // The key that starts a composition may arrive this long before the start.
+  compose_lead_ms: Milliseconds? = none,
+  // The key that ends a composition may arrive this long after the end.
+  compose_tail_ms: Milliseconds? = none,
+  // These end a composition and then go on to type their own character.
+  compose_forwards: List<Key> = [],
+  // The key for each of the system's raw codes.
+  keys: Map<Text, Key>,
+}
+
+Profile is Json
+
+pub fn parse(source: [u8]) -> Profile { json.decode_strict<Profile>(source) }

@@ -1,0 +1,28 @@
+const windows: [u8] = embed "../profiles/windows.json"
+const macos: [u8] = embed "../profiles/macos.json"
+const x11: [u8] = embed "../profiles/x11.json"
+
+test "the sample profiles give each system's codes and habits" {
+  expect parse(windows).keys.get("0x53") == Key.ordinary("S")
+  expect parse(macos).keys.get("55") == Key.modifier(:meta, :left)
+  expect parse(x11).keys.get("37") == Key.modifier(:ctrl, :left)
+  expect parse(windows).repeats == :unflagged(1000)
+  expect parse(macos).repeats == :flagged
+  expect parse(x11).repeats == :paired(1)
+}
+
+test "a profile needs only its repeats and its keys" {
+  expect parse(`{"repeats": "flagged", "keys": {}}`) == Profile { repeats: :flagged, keys: Map() }
+}
+
+test "a misspelled or senseless habit is refused" {
+  habit = each(
+    `"echo_ms": 3`,
+    `"echo_within_ms": -1`,
+    `"typing_modifiers": ["Shfit"]`,
+    `"one_release_for": ["LeftShift"]`,
+    `"compose_forwards": ["A+B"]`,
+    `"phantom": {"key": "LeftAlt", "before": "RightAlt", "within_ms": 1}`,
+  )
+  expect parse(`{"repeats": "flagged", "keys": {}, ` + habit + "}") fails json.Error { .. }
+}
