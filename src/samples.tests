@@ -1,0 +1,19 @@
+// Helpers for writing a test's recording in one line.
+import ./keys { Key }
+import ./profile { Profile }
+import ./recording { Event }
+
+const names = "A C E Q S V Enter Space Quote LeftCtrl RightCtrl LeftAlt RightAlt AltGr LeftShift "
+  + "RightShift LeftMeta Ctrl"
+
+// A system with no odd habits, whose codes are the keys' names.
+pub fn plain() -> Profile {
+  keys = Map.of(names.words().list(), name => (Text(name), Key.named(name) else panic("a name")))
+  Profile { repeats: :flagged, typing_modifiers: [:shift, :alt_gr], keys }
+}
+
+// The script has a semicolon between events. The first is on line 1.
+pub fn events(script: Str, habits: Profile = plain()) -> List<Event> {
+  parsed = recording.events_of("system test;{script}".split(';').list(), habits)
+  parsed.map(event => Event { ..event, line: event.line - 1 })
+}
