@@ -52,6 +52,10 @@ pub fn Key.family(self) -> Key {
   if self is :modifier(modifier, _) { :modifier(modifier, :either) } else { self }
 }
 
+pub fn Key.as_modifier(self) -> Modifier? {
+  if self is :modifier(modifier, _) { modifier } else { none }
+}
+
 test Key.named {
   "LeftCtrl" => :modifier(:ctrl, :left)
   "AltGr"    => :modifier(:alt_gr, :either)

@@ -25,6 +25,14 @@ pub data Event {
   held: List<Modifier>? = none,  // all the modifiers that the system said were down, if it said
 }
 
+// The key that went down or up.
+pub fn Event.key(self) -> Key? {
+  match @action {
+    :down(key, _) | :up(key) => key
+    else => none
+  }
+}
+
 pub data BadLine { line: Size, problem: Problem }
 
 pub type Problem =

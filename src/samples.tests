@@ -1,6 +1,6 @@
 // Helpers for writing a test's recording in one line.
 import ./keys { Key }
-import ./profile { Profile }
+import ./profile { Phantom, Profile }
 import ./recording { Event }
 
 const names = "A C E Q S V Enter Space Quote LeftCtrl RightCtrl LeftAlt RightAlt AltGr LeftShift "
@@ -10,6 +10,16 @@ const names = "A C E Q S V Enter Space Quote LeftCtrl RightCtrl LeftAlt RightAlt
 pub fn plain() -> Profile {
   keys = Map.of(names.words().list(), name => (Text(name), Key.named(name) else panic("a name")))
   Profile { repeats: :flagged, typing_modifiers: [:shift, :alt_gr], keys }
+}
+
+pub fn with_phantom() -> Profile {
+  phantom = Phantom {
+    key: :modifier(:ctrl, :left),
+    before: :modifier(:alt_gr, :either),
+    within_ms: 1,
+  }
+
+  Profile { ..plain(), phantom }
 }
 
 // The script has a semicolon between events. The first is on line 1.
