@@ -1,0 +1,103 @@
+// Rebuilds what the tester meant to do.
+import ./keyboard { Keyboard, State }
+import ./keys { Key, Modifier }
+import ./presses { Kind, Move, Press }
+import ./profile { Milliseconds, Profile }
+import ./recording { Event }
+
+// A position in a recording's list of events.
+pub type At = Size
+
+// A press or a repeat of a key, while the window had the focus.
+pub data Stroke {
+  at: At,
+  key: Key,
+  kind: Kind,
+  down: List<Modifier>,  // The modifiers that are in neither list were up.
+  unknown: List<Modifier>,
+}
+
+// What an event turned out to be.
+pub type Role =
+  | stroke(Size)  // its position among the strokes
+  | echo
+  | phantom
+  | other
+
+pub data Gestures {
+  roles: List<Role> = [],  // one for each event
+  strokes: List<Stroke> = [],
+}
+
+pub fn rebuild(events: [Event], habits: Profile) -> Gestures {
+  var builder = Builder { habits }
+  for at, event in events {
+    role = if presses.is_phantom(events, at, habits) {
+      Role.phantom
+    } else {
+      builder.add(at, event)
+    }
+
+    builder.gestures.roles.push(role)
+  }
+
+  builder.gestures
+}
+
+type Builder {
+  habits: read Profile,
+  gestures: Gestures = Gestures {},
+  keyboard: Keyboard = Keyboard.new(),
+  last_moves: Map<Key, (Move, Milliseconds)> = Map(),
+  focus_time: Milliseconds = 0,
+}
+
+fn Builder.add(edit self, at: At, event: Event) -> Role {
+  match event.action {
+    :down(key, is_marked_repeat) => return @add_press(at, event, key, is_marked_repeat)
+    :up(key) => @last_moves[key] = (:released, event.time)
+    :focus => @focus_time = event.time
+    else => {}
+  }
+
+  @keyboard.observe(event, @habits)
+  :other
+}
+
+fn Builder.add_press(edit self, at: At, event: Event, key: Key, is_marked_repeat: Bool) -> Role {
+  kind = presses.classify(@press(event, key, is_marked_repeat), @habits)
+  @last_moves[key] = (:pressed, event.time)
+  @keyboard.observe(event, @habits)
+  if not @keyboard.is_focused { return :other }
+  if kind == :echo { return :echo }
+
+  down = @modifiers_that_are(:down)
+  unknown = @modifiers_that_are(:unknown)
+  @gestures.strokes.push(Stroke { at, key, kind, down, unknown })
+  :stroke(@gestures.strokes.size - 1)
+}
+
+fn Builder.press(self, event: Event, key: Key, is_marked_repeat: Bool) -> Press {
+  last = @last_moves.get(key)
+  was_listed_as_up = @habits.held_is_from == :before
+    and event.held is some(held)
+    and key is :modifier(modifier, _)
+    and not held.has(modifier)
+
+  Press {
+    is_marked_repeat,
+    state: if was_listed_as_up { :up } else { @keyboard.state(key) },
+    last_move: last.map(((move, time)) => (move, event.time - time)),
+    watched_ms: event.time - max(@focus_time, last.map(((_, time)) => time) else 0),
+  }
+}
+
+fn Builder.modifiers_that_are(self, state: State) -> List<Modifier> {
+  Modifier.all.filter(modifier => @keyboard.state(:modifier(modifier, :either)) == state)
+}
+
+// The stroke as a chord, such as Ctrl+S.
+pub fn Stroke.chord(self) -> Text {
+  others = @down.filter(modifier => @key.as_modifier() != modifier)
+  others.map(modifier => "{modifier.label}+").join("") + "{@key}"
+}

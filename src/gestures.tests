@@ -1,0 +1,60 @@
+import ./profile { Repeats }
+import ./samples
+
+fn strokes_of(script: Str, habits: Profile) -> Text {
+  strokes = rebuild(samples.events(script, habits), habits).strokes
+  strokes.map(stroke => "{stroke.chord()} {stroke.kind}").join(", ")
+}
+
+fn strokes_with(repeats: Repeats, script: Str) -> Text {
+  strokes_of(script, Profile { ..samples.plain(), repeats })
+}
+
+test strokes_with {
+  :flagged, "0 down A; 500 down A repeat; 510 up A"             => "A fresh, A repeat"
+  :flagged, "0 down A; 500 down A"                              => "A fresh, A fresh"
+  :flagged, "0 down A repeat"                                   => "A repeat"
+  :flagged, "0 down LeftCtrl; 1 down S"                         => "LeftCtrl fresh, Ctrl+S fresh"
+  :flagged, "0 blur; 1 down A; 2 up A; 3 focus"                 => ""
+
+  :unflagged(500), "0 down A; 500 down A; 510 up A; 511 down A" => "A fresh, A repeat, A fresh"
+  :unflagged(500), "0 blur; 100 focus; 600 down A; 630 down A"  => "A unsure, A repeat"
+  :unflagged(500), "0 blur; 100 focus; 601 down A"              => "A fresh"
+  :unflagged(500), "0 down A; 1 blur; 900 focus; 910 down A"    => "A fresh, A unsure"
+  :unflagged(500), "0 blur; 1 down A; 2 focus; 900 down A"      => "A repeat"
+  :unflagged(500), "0 blur; 1 focus; 2 up A; 3 down A"          => "A fresh"
+
+  :paired(1), "0 down A; 500 up A; 501 down A"                  => "A fresh, A repeat"
+  :paired(1), "0 down A; 500 up A; 502 down A"                  => "A fresh, A fresh"
+  :paired(1), "0 down A; 500 up A; 500 down S"                  => "A fresh, S fresh"
+  :paired(1), "0 blur; 9 focus; 20 up A; 20 down A"             => "A repeat"
+  :paired(1), "0 down A; 500 down A"                            => "A fresh, A repeat"
+}
+
+test "a key whose release may be hidden isn't fresh while it goes on repeating" {
+  habits = Profile { ..samples.plain(), repeats: :unflagged(500), releases_hidden_by: [:meta] }
+  expect strokes_of("0 down LeftMeta; 900 down S; 1400 down S; 2000 down S", habits)
+    == "LeftMeta fresh, Meta+S fresh, Meta+S unsure, Meta+S fresh"
+}
+
+test "an echo isn't a stroke" {
+  habits = Profile { ..samples.plain(), echo_within_ms: 3 }
+  expect strokes_of("0 down A; 3 down A", habits) == "A fresh"
+  expect strokes_of("0 down A; 4 down A", habits) == "A fresh, A fresh"
+  expect strokes_of("0 down A; 1 up A; 2 down A", habits) == "A fresh, A fresh"
+}
+
+test "a list from before the press shows that a release was lost" {
+  habits = Profile { ..samples.plain(), repeats: :paired(1), held_is_from: :before }
+  expect strokes_of("0 down LeftAlt held=none; 900 down LeftAlt held=none", habits)
+    == "LeftAlt fresh, LeftAlt fresh"
+}
+
+test "a phantom press isn't a stroke, but a real press of the same key is" {
+  habits = samples.with_phantom()
+  expect strokes_of("0 down LeftCtrl; 1 down AltGr; 9 down Q", habits)
+    == "AltGr fresh, AltGr+Q fresh"
+  expect strokes_of("0 down LeftCtrl; 2 down AltGr", habits) == "LeftCtrl fresh, Ctrl+AltGr fresh"
+  expect strokes_of("0 down AltGr; 5 down LeftCtrl; 5 up AltGr", habits)
+    == "AltGr fresh, AltGr+LeftCtrl fresh"
+}
