@@ -15,6 +15,14 @@ pub data Stroke {
   kind: Kind,
   down: List<Modifier>,  // The modifiers that are in neither list were up.
   unknown: List<Modifier>,
+  composition: Size? = none,  // the composition that consumed it
+}
+
+pub data Composition {
+  start: At,
+  end: At? = none,
+  text: Text? = none,  // what it committed, if it did
+  strokes: List<Size> = [],
 }
 
 // What an event turned out to be.
@@ -27,10 +35,11 @@ pub type Role =
 pub data Gestures {
   roles: List<Role> = [],  // one for each event
   strokes: List<Stroke> = [],
+  compositions: List<Composition> = [],
 }
 
 pub fn rebuild(events: [Event], habits: Profile) -> Gestures {
-  var builder = Builder { habits }
+  var builder = Builder { habits, events }
   for at, event in events {
     role = if presses.is_phantom(events, at, habits) {
       Role.phantom
@@ -46,18 +55,30 @@ pub fn rebuild(events: [Event], habits: Profile) -> Gestures {
 
 type Builder {
   habits: read Profile,
+  events: [Event],
   gestures: Gestures = Gestures {},
   keyboard: Keyboard = Keyboard.new(),
   last_moves: Map<Key, (Move, Milliseconds)> = Map(),
   focus_time: Milliseconds = 0,
+  last_ordinary: Size? = none,               // the latest stroke of a key that isn't a modifier
+  open: Size? = none,                        // the composition that's under way
+  just_ended: (Size, Milliseconds)? = none,  // a composition whose last key may be yet to come
 }
 
 fn Builder.add(edit self, at: At, event: Event) -> Role {
   match event.action {
     :down(key, is_marked_repeat) => return @add_press(at, event, key, is_marked_repeat)
     :up(key) => @last_moves[key] = (:released, event.time)
-    :focus => @focus_time = event.time
-    else => {}
+    :focus => {
+      @focus_time = event.time
+
+      // Not on blur, since a system often commits just after the focus has gone.
+      @open = none
+    }
+    :composing => _ = @open_composition(at)
+    :commit(text) => @end_composition(at, text)
+    :cancel => if @open is not none { @end_composition(at, none) }
+    :blur | :app_text(_) | :app_shortcut(_) | :app_holds(_) => {}
   }
 
   @keyboard.observe(event, @habits)
@@ -74,7 +95,47 @@ fn Builder.add_press(edit self, at: At, event: Event, key: Key, is_marked_repeat
   down = @modifiers_that_are(:down)
   unknown = @modifiers_that_are(:unknown)
   @gestures.strokes.push(Stroke { at, key, kind, down, unknown })
-  :stroke(@gestures.strokes.size - 1)
+  stroke = @gestures.strokes.size - 1
+  if @open is some(composition) { @consume(stroke, composition) }
+  if key is :ordinary(_) {
+    @last_ordinary = stroke
+    if @just_ended.take() is some((composition, time)) {
+      if presses.is_within(event.time - time, @habits.compose_tail_ms) {
+        @consume(stroke, composition)
+      }
+    }
+  }
+
+  :stroke(stroke)
+}
+
+// Returns the composition that's under way, after starting one if there's none.
+fn Builder.open_composition(edit self, at: At) -> Size {
+  if @open is some(composition) { return composition }
+  composition = @gestures.compositions.size
+  @gestures.compositions.push(Composition { start: at })
+  @open = composition
+  if @last_ordinary is some(stroke) {
+    lead = @events[at].time - @events[@gestures.strokes[stroke].at].time
+    if presses.is_within(lead, @habits.compose_lead_ms) { @consume(stroke, composition) }
+  }
+
+  composition
+}
+
+fn Builder.end_composition(edit self, at: At, text: Text?) {
+  composition = @open_composition(at)  // Some systems commit without announcing a start.
+  @gestures.compositions[composition].end = at
+  @gestures.compositions[composition].text = text
+  @open = none
+  @just_ended = (composition, @events[at].time)
+}
+
+// A key that ends one composition and starts the next stays with the first.
+fn Builder.consume(edit self, stroke: Size, composition: Size) {
+  if @gestures.strokes[stroke].composition is not none { return }
+  @gestures.strokes[stroke].composition = composition
+  @gestures.compositions[composition].strokes.push(stroke)
 }
 
 fn Builder.press(self, event: Event, key: Key, is_marked_repeat: Bool) -> Press {

@@ -58,3 +58,26 @@ test "a phantom press isn't a stroke, but a real press of the same key is" {
   expect strokes_of("0 down AltGr; 5 down LeftCtrl; 5 up AltGr", habits)
     == "AltGr fresh, AltGr+LeftCtrl fresh"
 }
+
+fn consumed_keys(script: Str) -> Text {
+  habits = Profile { ..samples.plain(), compose_lead_ms: 10, compose_tail_ms: 5 }
+  rebuilt = rebuild(samples.events(script, habits), habits)
+  rebuilt.compositions
+    .map(composition => composition.strokes.map(it => "{rebuilt.strokes[it].key}").join(" "))
+    .join(" / ")
+}
+
+test consumed_keys {
+  `0 compose start; 50 down E; 51 compose commit "e"; 99 down A`     => "E"
+  `0 down Quote; 10 compose start; 50 down E`                        => "Quote E"
+  `0 down Quote; 11 compose start; 50 down E`                        => "E"
+  `0 down Quote; 1 down LeftShift; 2 compose start`                  => "Quote"
+  `0 compose start; 50 compose commit "e"; 55 down Enter; 55 down A` => "Enter"
+  `0 compose start; 50 compose commit "e"; 56 down Enter`            => ""
+  `0 compose start; 50 compose cancel; 51 down Q`                    => "Q"
+  `0 down A; 1 compose cancel; 2 down Q`                             => ""
+  `0 down E; 1 compose commit "é"`                                   => "E"
+  `0 compose start; 50 down E; 51 compose commit "e"; 51 compose start; 99 down A` => "E / A"
+  `0 compose start; 20 down E; 30 blur; 90 focus; 99 down A`         => "E"
+  `0 compose start; 20 down E; 30 blur; 90 focus; 91 compose update "e"; 99 down A` => "E / A"
+}

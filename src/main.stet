@@ -2,20 +2,24 @@
 import cli
 import io
 import json
+import printf
 import system
+import ./gestures
 import ./profile { Profile }
 import ./recording
+import ./report
 
 // Finds where an app's belief about the keyboard diverged from what a tester did.
 data Options {
   recordings: Recordings,
   profiles: cli.File,  // the folder that has a NAME.json for each system
+  gestures: Bool,      // also list the gestures that were rebuilt
 }
 
 type Recordings = List<cli.File> where it.size > 0
 
 Options is cli.Cli {
-  recordings as "RECORDING", profiles as "-p --profiles FOLDER"
+  recordings as "RECORDING", profiles as "-p --profiles FOLDER", gestures as "-g --gestures"
 }
 
 const unreadable_code: u8 = 2
@@ -38,8 +42,13 @@ fn examine(file: cli.File, options: Options) -> Text {
   lines = source.lines()
   {
     system_name = recording.system_of(lines)
-    events = recording.events_of(lines, read_profile(options.profiles, system_name))
-    "{file.text()} ({system_name}): {events.size.with_noun("event", "events")}\n"
+    habits = read_profile(options.profiles, system_name)
+    events = recording.events_of(lines, habits)
+    rebuilt = gestures.rebuild(events, habits)
+    var output = ["{file.text()} ({system_name})"].map(line => line)
+    if options.gestures { output += report.gesture_lines(rebuilt, events) }
+    output.push(report.summary(rebuilt))
+    output.map(line => "{printf.replace_control_chars(line)}\n").join("")
   } catch recording.BadLine(bad) {
     fail Unreadable { message: "{file.text()}:{bad.line}: {bad.problem.message()}" }
   }

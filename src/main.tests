@@ -19,7 +19,7 @@ fn with_tool(scene: fn()) {
   )
 }
 
-const quiet_report = "quiet.keys (x11): 2 events\n"
+const quiet_report = "quiet.keys (x11)\nKeys: 1 fresh press.\n"
 
 test "a recording is read with its system's profile" with scenarios {
   with_tool(() => {
@@ -75,5 +75,44 @@ test "lost output is reported" with scenarios {
     process = start_command("-p profiles quiet.keys")
     process.close_output()
     expect process.wait_for_exit(1m) == 3
+  })
+}
+
+test "the gestures can be listed" with scenarios {
+  with_tool(() => {
+    write_file(
+      "typing.keys",
+      """
+        system windows
+        0 down 0xA0
+        10 down 0x41
+        510 down 0x41
+        540 down 0x41
+        550 up 0xA0
+        570 down 0x41
+        580 up 0x41
+        700 down 0xDE
+        701 compose start
+        800 down 0x45
+        801 compose commit "é"
+        900 compose start
+        910 compose cancel
+        920 compose start
+        930 blur
+        990 focus
+        999 down 0x45
+        """,
+    )
+    expect run_command("-g -p profiles typing.keys").stdout == """
+      typing.keys (windows)
+        line 3: Shift+A, held for 2 repeats
+        line 7: A, still held for 1 repeat
+        line 10: composed "é" with Quote, E
+        line 13: canceled composing
+        line 15: left off composing
+        line 18: E, pressed or still held (Ctrl, Alt, AltGr, Shift, Meta unknown)
+      Keys: 4 fresh presses, 3 repeats, 1 that may be a repeat, 3 compositions.
+
+      """
   })
 }
