@@ -3,7 +3,7 @@ import ./keyboard { Keyboard, State }
 import ./keys { Key, Modifier }
 import ./presses { Kind, Move, Press }
 import ./profile { Milliseconds, Profile }
-import ./recording { Event }
+import ./recording { Chord, Event }
 
 // A position in a recording's list of events.
 pub type At = Size
@@ -25,6 +25,14 @@ pub data Composition {
   strokes: List<Size> = [],
 }
 
+// A shortcut that the app fired.
+pub data Firing {
+  at: At,
+  chord: Chord,
+  stroke: Size?,  // the latest stroke since the window gained the focus
+  during: Size?,  // the composition that was under way
+}
+
 // What an event turned out to be.
 pub type Role =
   | stroke(Size)  // its position among the strokes
@@ -36,6 +44,7 @@ pub data Gestures {
   roles: List<Role> = [],  // one for each event
   strokes: List<Stroke> = [],
   compositions: List<Composition> = [],
+  firings: List<Firing> = [],
 }
 
 pub fn rebuild(events: [Event], habits: Profile) -> Gestures {
@@ -60,6 +69,7 @@ type Builder {
   keyboard: Keyboard = Keyboard.new(),
   last_moves: Map<Key, (Move, Milliseconds)> = Map(),
   focus_time: Milliseconds = 0,
+  last_stroke: Size? = none,
   last_ordinary: Size? = none,               // the latest stroke of a key that isn't a modifier
   open: Size? = none,                        // the composition that's under way
   just_ended: (Size, Milliseconds)? = none,  // a composition whose last key may be yet to come
@@ -71,6 +81,7 @@ fn Builder.add(edit self, at: At, event: Event) -> Role {
     :up(key) => @last_moves[key] = (:released, event.time)
     :focus => {
       @focus_time = event.time
+      @last_stroke = none
 
       // Not on blur, since a system often commits just after the focus has gone.
       @open = none
@@ -78,7 +89,9 @@ fn Builder.add(edit self, at: At, event: Event) -> Role {
     :composing => _ = @open_composition(at)
     :commit(text) => @end_composition(at, text)
     :cancel => if @open is not none { @end_composition(at, none) }
-    :blur | :app_text(_) | :app_shortcut(_) | :app_holds(_) => {}
+    :app_shortcut(chord) =>
+      @gestures.firings.push(Firing { at, chord, stroke: @last_stroke, during: @open })
+    :blur | :app_text(_) | :app_holds(_) => {}
   }
 
   @keyboard.observe(event, @habits)
@@ -96,6 +109,7 @@ fn Builder.add_press(edit self, at: At, event: Event, key: Key, is_marked_repeat
   unknown = @modifiers_that_are(:unknown)
   @gestures.strokes.push(Stroke { at, key, kind, down, unknown })
   stroke = @gestures.strokes.size - 1
+  @last_stroke = stroke
   if @open is some(composition) { @consume(stroke, composition) }
   if key is :ordinary(_) {
     @last_ordinary = stroke

@@ -6,6 +6,14 @@ import ./profile { Milliseconds, Profile }
 // A shortcut, such as Ctrl+S. In one made only of modifiers, `key` is among `modifiers` too.
 pub data Chord { modifiers: List<Modifier>, key: Key }
 
+pub Chord is Shown {
+  fn text(self) -> Text {
+    var names = @modifiers.map(modifier => Text(modifier.label))
+    if @key is :ordinary(name) { names.push(name) }
+    names.join("+")
+  }
+}
+
 pub type Action =
   | down(key: Key, is_marked_repeat: Bool)
   | up(Key)
@@ -156,5 +164,8 @@ fn parse_chord(chord: Str, known_keys: Set<Key>) -> Chord {
   names = chord.split('+').list()
   key = parse_key(names[names.size - 1], known_keys)
   modifier_count = if key is :ordinary(_) { names.size - 1 } else { names.size }
-  Chord { modifiers: names[..modifier_count].map(parse_modifier), key }
+  named = names[..modifier_count].map(parse_modifier)
+
+  // In a fixed order, so that Shift+Ctrl+S equals Ctrl+Shift+S.
+  Chord { modifiers: Modifier.all.filter(modifier => named.has(modifier)), key }
 }

@@ -1,0 +1,72 @@
+// Judges each shortcut that the app fired.
+import ./gestures { Firing, Gestures, Stroke }
+import ./keys { Modifier }
+import ./recording { Chord }
+
+pub type Verdict =
+  | correct
+  | on_repeat   // right in itself, but the key was only being held
+  | unverified  // It depends on a key whose state was unknown.
+  | mid_composition
+  | unprompted  // Its key wasn't the last one pressed.
+  | doubled
+  | wrong_modifiers
+
+// The verdict on each of `rebuilt.firings`.
+pub fn judge_all(rebuilt: Gestures) -> List<Verdict> {
+  claim result.size == rebuilt.firings.size
+
+  // A shortcut is reported as mid-composition exactly when it was.
+  claim every index, firing in rebuilt.firings {
+    (result[index] == :mid_composition)
+      == (firing.during is not none
+        or (firing.stroke is some(stroke) and rebuilt.strokes[stroke].composition is not none))
+  }
+
+  // A correct one took a fresh press, which no composition consumed, of just the keys in its chord.
+  claim every index, firing in rebuilt.firings {
+    if result[index] == :correct {
+      firing.stroke is some(stroke) and is_deliberate(rebuilt.strokes[stroke], firing.chord)
+    }
+  }
+
+  List.filled_by(rebuilt.firings.size, index => {
+    firing = rebuilt.firings[index]
+    judge(
+      firing,
+      firing.stroke.map(it => rebuilt.strokes[it]),
+      is_second_firing(rebuilt.firings, index),
+    )
+  })
+}
+
+spec fn is_deliberate(stroke: Stroke, chord: Chord) -> Bool {
+  stroke.kind == :fresh
+    and stroke.composition is none
+    and stroke.key.family() == chord.key
+    and every modifier: Modifier {
+      not stroke.unknown.has(modifier)
+        and stroke.down.has(modifier) == chord.modifiers.has(modifier)
+    }
+}
+
+fn judge(firing: Firing, last_stroke: Stroke?, is_second: Bool) -> Verdict {
+  if firing.during is not none { return :mid_composition }
+  stroke = last_stroke else return :unprompted
+  if stroke.composition is not none { return :mid_composition }
+  if stroke.key.family() != firing.chord.key { return :unprompted }
+  if is_second { return :doubled }
+
+  used = firing.chord.modifiers
+  has_extra = used.any(it => not stroke.down.has(it) and not stroke.unknown.has(it))
+  if has_extra or stroke.down.any(it => not used.has(it)) { return :wrong_modifiers }
+  if not stroke.unknown.is_empty() or stroke.kind == :unsure { return :unverified }
+  if stroke.kind == :fresh { :correct } else { :on_repeat }
+}
+
+// The same stroke has fired the same chord before, with nothing else in between.
+fn is_second_firing(firings: [Firing], index: Size) -> Bool {
+  index > 0
+    and firings[index - 1].stroke == firings[index].stroke
+    and firings[index - 1].chord == firings[index].chord
+}
