@@ -2,9 +2,8 @@
 import cli
 import io
 import json
-import printf
 import system
-import ./gestures
+import ./analysis
 import ./profile { Profile }
 import ./recording
 import ./report
@@ -22,6 +21,7 @@ Options is cli.Cli {
   recordings as "RECORDING", profiles as "-p --profiles FOLDER", gestures as "-g --gestures"
 }
 
+const diverged_code: u8 = 1
 const unreadable_code: u8 = 2
 const output_lost_code: u8 = 3
 
@@ -37,18 +37,19 @@ fn read_profile(folder: cli.File, system_name: Str) -> Profile {
   }
 }
 
-fn examine(file: cli.File, options: Options) -> Text {
+data Outcome { text: Text, has_diverged: Bool }
+
+fn examine(file: cli.File, options: Options) -> Outcome {
   source = read_text(file.path())
   lines = source.lines()
   {
     system_name = recording.system_of(lines)
     habits = read_profile(options.profiles, system_name)
-    events = recording.events_of(lines, habits)
-    rebuilt = gestures.rebuild(events, habits)
-    var output = ["{file.text()} ({system_name})"].map(line => line)
-    if options.gestures { output += report.gesture_lines(rebuilt, events) }
-    output.push(report.summary(rebuilt))
-    output.map(line => "{printf.replace_control_chars(line)}\n").join("")
+    analyzed = analysis.analyze(recording.events_of(lines, habits), habits)
+    Outcome {
+      text: report.text("{file.text()} ({system_name})", analyzed, lines, options.gestures),
+      has_diverged: not analyzed.findings.is_empty(),
+    }
   } catch recording.BadLine(bad) {
     fail Unreadable { message: "{file.text()}:{bad.line}: {bad.problem.message()}" }
   }
@@ -60,14 +61,19 @@ fn complain(code: u8, message: Str) -> u8 {
 
 fn main() -> u8 {
   options = cli.read<Options>("stayed-down") catch e { return cli.report(e) }
-  var code: u8 = 0
+  var code: u8 = 0, separator = ""
   for file in options.recordings {
-    text = examine(file, options) catch e {
+    outcome = examine(file, options) catch e {
       code = complain(unreadable_code, e.message)
       continue
     }
 
-    io.write_stdout(text) catch e { return complain(output_lost_code, "output was lost: {e}") }
+    if outcome.has_diverged { code = max(code, diverged_code) }
+    io.write_stdout(separator + outcome.text) catch e {
+      return complain(output_lost_code, "output was lost: {e}")
+    }
+
+    separator = "\n"
   }
 
   code

@@ -19,7 +19,8 @@ fn with_tool(scene: fn()) {
   )
 }
 
-const quiet_report = "quiet.keys (x11)\nKeys: 1 fresh press.\n"
+const quiet_report =
+  "quiet.keys (x11): no divergence found\nKeys: 1 fresh press.\nShortcuts: none.\n"
 
 test "a recording is read with its system's profile" with scenarios {
   with_tool(() => {
@@ -104,7 +105,7 @@ test "the gestures can be listed" with scenarios {
         """,
     )
     expect run_command("-g -p profiles typing.keys").stdout == """
-      typing.keys (windows)
+      typing.keys (windows): no divergence found
         line 3: Shift+A, held for 2 repeats
         line 7: A, still held for 1 repeat
         line 10: composed "é" with Quote, E
@@ -112,7 +113,57 @@ test "the gestures can be listed" with scenarios {
         line 15: left off composing
         line 18: E, pressed or still held (Ctrl, Alt, AltGr, Shift, Meta unknown)
       Keys: 4 fresh presses, 3 repeats, 1 that may be a repeat, 3 compositions.
+      Shortcuts: none.
 
       """
+  })
+}
+
+test "each kind of wrong shortcut is shown with its events" with scenarios {
+  with_tool(() => {
+    write_file(
+      "wrong.keys",
+      """
+        system x11
+        0 app shortcut Ctrl+S
+        1 down 37
+        2 app shortcut Ctrl+S
+        9 down 39
+        9 app shortcut Ctrl+S
+        10 down 39
+        10 app shortcut Ctrl+S
+        90 compose start
+        99 down 36
+        99 app shortcut Ctrl+Enter
+        """,
+    )
+    expect run_command("-p profiles wrong.keys") == CommandResult {
+      exit_code: 1,
+      stdout: """
+        wrong.keys (x11): 4 divergences
+
+        line 2: shortcut without a press: the app fired Ctrl+S, but no key had been pressed since the window gained the focus
+          2 | 0 app shortcut Ctrl+S  <- the app fires a shortcut
+
+        line 4: shortcut without a press: the app fired Ctrl+S, but the last key pressed was LeftCtrl
+          3 | 1 down 37 (LeftCtrl)   <- the last press
+          4 | 2 app shortcut Ctrl+S  <- the app fires a shortcut
+
+        line 8: doubled shortcut: the app fired Ctrl+S again for the same keystroke
+          5 | 9 down 39 (S)           <- the keystroke
+          6 | 9 app shortcut Ctrl+S   <- fired
+          7 | 10 down 39 (S, echo)
+          8 | 10 app shortcut Ctrl+S  <- fired again
+
+        line 11: shortcut while composing: the app fired Ctrl+Enter on a key that went into composing text
+           9 | 90 compose start            <- composing starts
+          10 | 99 down 36 (Enter)          <- the composition consumes this key
+          11 | 99 app shortcut Ctrl+Enter  <- the app fires a shortcut
+
+        Keys: 3 fresh presses, 1 composition.
+        Shortcuts: 1 correct, 4 wrong.
+
+        """,
+    }
   })
 }

@@ -1,10 +1,88 @@
 // Words the results for a tester.
 import json
-import ./gestures { Composition, Gestures, Stroke }
+import printf
+import unicode
+import ./analysis { Analysis }
+import ./findings { Finding }
+import ./gestures { At, Composition, Gestures, Stroke }
 import ./recording { Event }
 
+// `source` is the recording's lines, which the excerpts quote.
+pub fn text(title: Str, analyzed: Analysis, source: [Str], lists_gestures: Bool) -> Text {
+  var lines: List<Text> = ["{title}: {verdict_text(analyzed)}"]
+  if lists_gestures { lines += gesture_lines(analyzed.rebuilt, analyzed.events) }
+  for finding in analyzed.findings {
+    lines.push("")
+    lines += finding_lines(finding, analyzed, source)
+  }
+
+  if not analyzed.findings.is_empty() { lines.push("") }
+  lines += summary_lines(analyzed)
+
+  // A recording's text mustn't be able to drive the terminal.
+  lines.map(line => "{printf.replace_control_chars(line)}\n").join("")
+}
+
+fn verdict_text(analyzed: Analysis) -> Text {
+  count = analyzed.findings.size
+  if count == 0 { "no divergence found" } else { count.with_noun("divergence", "divergences") }
+}
+
+fn finding_lines(finding: Finding, analyzed: Analysis, source: [Str]) -> List<Text> {
+  heading = "line {analyzed.events[finding.at].line}: {finding.topic.title}: {finding.summary}"
+  [heading] + excerpt_lines(finding, analyzed, source)
+}
+
+const widest_column = 48  // A longer event pushes its own note aside, and not everyone else's.
+
+fn excerpt_lines(finding: Finding, analyzed: Analysis, source: [Str]) -> List<Text> {
+  shown = findings.excerpt(finding.marks)
+  numbers = shown.map(at => "{analyzed.events[at].line}")
+  quotes = shown.map(at => quoted_event(at, analyzed, source))
+  number_width = numbers.map(it => it.size).max() else return []
+  quote_width = min(quotes.map(it => unicode.display_width(it)).max() else return [], widest_column)
+
+  var lines = List<Text>()
+  for row, at in shown {
+    if row > 0 and at > shown[row - 1] + 1 {
+      skipped = (at - shown[row - 1] - 1).with_noun("event", "events")
+      lines.push("  {" ".repeat(number_width)} | ... {skipped}")
+    }
+
+    notes = finding.marks.filter(mark => mark.at == at).map(mark => mark.note).join("; ")
+    text = if notes.is_empty() {
+      quotes[row]
+    } else {
+      "{unicode.pad_end(quotes[row], quote_width)}  <- {notes}"
+    }
+
+    lines.push("  {numbers[row].pad_start(number_width)} | {text}")
+  }
+
+  lines
+}
+
+// The event as it was recorded, and then the key that its code stands for.
+fn quoted_event(at: At, analyzed: Analysis, source: [Str]) -> Text {
+  event = analyzed.events[at]
+  quote = source[event.line - 1].trim().replace("\t", " ")
+  key = event.key() else return quote
+  remark = match analyzed.rebuilt.roles[at] {
+    :stroke(stroke) => match analyzed.rebuilt.strokes[stroke].kind {
+      :repeat => ", repeat"
+      :unsure => ", may be a repeat"
+      :fresh | :echo => ""
+    }
+    :echo => ", echo"
+    :phantom => ", phantom"
+    :other => ""
+  }
+
+  "{quote} ({key}{remark})"
+}
+
 // One line for each gesture. A modifier shows in the chords that it's part of.
-pub fn gesture_lines(rebuilt: Gestures, events: [Event]) -> List<Text> {
+fn gesture_lines(rebuilt: Gestures, events: [Event]) -> List<Text> {
   var entries = rebuilt.compositions.map(it => (it.start, composition_text(it, rebuilt.strokes)))
   strokes = rebuilt.strokes.filter(it => it.key is :ordinary(_) and it.composition is none)
   var first = 0
@@ -48,14 +126,23 @@ fn composition_text(composition: Composition, strokes: [Stroke]) -> Text {
   if used.is_empty() { outcome } else { "{outcome} with {used.map(it => it.chord()).join(", ")}" }
 }
 
-pub fn summary(rebuilt: Gestures) -> Text {
-  strokes = rebuilt.strokes
-  counts_line("Keys", [
-    (strokes.count(it => it.kind == :fresh), "fresh press", "fresh presses"),
-    (strokes.count(it => it.kind == :repeat), "repeat", "repeats"),
-    (strokes.count(it => it.kind == :unsure), "that may be a repeat", "that may be repeats"),
-    (rebuilt.compositions.size, "composition", "compositions"),
-  ])
+fn summary_lines(analyzed: Analysis) -> List<Text> {
+  strokes = analyzed.rebuilt.strokes
+  verdicts = analyzed.verdicts
+  [
+    counts_line("Keys", [
+      (strokes.count(it => it.kind == :fresh), "fresh press", "fresh presses"),
+      (strokes.count(it => it.kind == :repeat), "repeat", "repeats"),
+      (strokes.count(it => it.kind == :unsure), "that may be a repeat", "that may be repeats"),
+      (analyzed.rebuilt.compositions.size, "composition", "compositions"),
+    ]),
+    counts_line("Shortcuts", [
+      (verdicts.count(it => it == :correct), "correct", "correct"),
+      (verdicts.count(it => it == :on_repeat), "on a repeat", "on repeats"),
+      (verdicts.count(it => it == :unverified), "unverified", "unverified"),
+      (verdicts.count(it => it is not :correct | :on_repeat | :unverified), "wrong", "wrong"),
+    ]),
+  ]
 }
 
 // Each count comes with its singular and plural. The zeros are left out.

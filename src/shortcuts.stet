@@ -1,4 +1,5 @@
 // Judges each shortcut that the app fired.
+import ./findings { Finding, Mark }
 import ./gestures { Firing, Gestures, Stroke }
 import ./keys { Modifier }
 import ./recording { Chord }
@@ -69,4 +70,63 @@ fn is_second_firing(firings: [Firing], index: Size) -> Bool {
   index > 0
     and firings[index - 1].stroke == firings[index].stroke
     and firings[index - 1].chord == firings[index].chord
+}
+
+// Wrong modifiers aren't reported here, since they're a sign of what the app believed.
+pub fn findings_of(rebuilt: Gestures, verdicts: [Verdict]) -> List<Finding> {
+  var found = List<Finding>()
+  for index, firing in rebuilt.firings {
+    match verdicts[index] {
+      :mid_composition => found.push(mid_composition_finding(firing, rebuilt))
+      :unprompted => found.push(unprompted_finding(firing, rebuilt))
+      :doubled => found.push(doubled_finding(firing, rebuilt.firings[index - 1], rebuilt))
+      :correct | :on_repeat | :unverified | :wrong_modifiers => {}
+    }
+  }
+
+  found
+}
+
+fn mid_composition_finding(firing: Firing, rebuilt: Gestures) -> Finding {
+  var marks: List<Mark> = [Mark { at: firing.at, note: "the app fires a shortcut" }]
+  var index = firing.during, summary = "the app fired {firing.chord} while text was being composed"
+  if firing.stroke is some(it) and rebuilt.strokes[it].composition is some(consumer) {
+    marks.push(Mark { at: rebuilt.strokes[it].at, note: "the composition consumes this key" })
+    summary = "the app fired {firing.chord} on a key that went into composing text"
+    index = consumer
+  }
+
+  composition = rebuilt.compositions[index else panic("the verdict needs a composition")]
+  if composition.end != composition.start {
+    marks.push(Mark { at: composition.start, note: "composing starts" })
+  }
+
+  if composition.end is some(at) { marks.push(Mark { at, note: "composing ends" }) }
+  Finding { at: firing.at, topic: :mid_composition, summary, marks }
+}
+
+fn unprompted_finding(firing: Firing, rebuilt: Gestures) -> Finding {
+  var marks: List<Mark> = [Mark { at: firing.at, note: "the app fires a shortcut" }]
+  var reason = "no key had been pressed since the window gained the focus"
+  if firing.stroke is some(it) {
+    marks.push(Mark { at: rebuilt.strokes[it].at, note: "the last press" })
+    reason = "the last key pressed was {rebuilt.strokes[it].key}"
+  }
+
+  summary = "the app fired {firing.chord}, but {reason}"
+  Finding { at: firing.at, topic: :unprompted_shortcut, summary, marks }
+}
+
+fn doubled_finding(firing: Firing, earlier: Firing, rebuilt: Gestures) -> Finding {
+  stroke = rebuilt.strokes[firing.stroke else panic("the verdict needs a stroke")]
+  Finding {
+    at: firing.at,
+    topic: :doubled_shortcut,
+    summary: "the app fired {firing.chord} again for the same keystroke",
+    marks: [
+      Mark { at: stroke.at, note: "the keystroke" },
+      Mark { at: earlier.at, note: "fired" },
+      Mark { at: firing.at, note: "fired again" },
+    ],
+  }
 }

@@ -1,0 +1,43 @@
+// A place where the app and the tester diverged, and the events that show it.
+import ./gestures { At }
+
+pub table Topic       | title: Str {
+  doubled_shortcut    | "doubled shortcut"
+  mid_composition     | "shortcut while composing"
+  unprompted_shortcut | "shortcut without a press"
+}
+
+// An event that's responsible, and its part in the matter.
+pub data Mark { at: At, note: Text }
+
+// A finding names a few turning points, and never one event for each key that was typed.
+pub type Marks = List<Mark> where it.size <= 8
+
+pub data Finding {
+  at: At,  // where the two diverged
+  topic: Topic,
+  summary: Text,
+  marks: Marks,
+}
+
+// The events to print, in order: the marked ones, and any run of up to three between two of them.
+pub fn excerpt(marks: Marks) -> List<At> {
+  claim every mark in marks { result.has(mark.at) }
+  claim result.size <= 32
+
+  var shown = List<At>()
+  positions = marks.map(mark => mark.at).sorted()
+  for index, at in positions {
+    invariant shown.size <= 4 * index
+    invariant every done in positions[..index] { shown.has(done) }
+
+    if shown.last() is some(last) and last == at { continue }
+    if shown.last() is some(last) and at - last <= 4 {
+      for between in last + 1..at { shown.push(between) }
+    }
+
+    shown.push(at)
+  }
+
+  shown
+}
