@@ -1,4 +1,5 @@
 // Puts the passes over a recording together.
+import ./belief
 import ./findings { Finding }
 import ./gestures { Gestures }
 import ./profile { Profile }
@@ -15,7 +16,12 @@ pub data Analysis {
 pub fn analyze(take events: List<Event>, habits: Profile) -> Analysis {
   rebuilt = gestures.rebuild(events, habits)
   verdicts = shortcuts.judge_all(rebuilt)
-  var found = shortcuts.findings_of(rebuilt, verdicts)
+  var found = belief.findings_of(events, rebuilt, habits) + shortcuts.findings_of(rebuilt, verdicts)
   found.sort_by_int(finding => finding.at)
   Analysis { events, rebuilt, verdicts, findings: found }
+}
+
+// An undecided finding isn't held against the app.
+pub fn Analysis.divergence_count(self) -> Int {
+  @findings.count(finding => finding.certainty != :undecided)
 }

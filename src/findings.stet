@@ -2,9 +2,20 @@
 import ./gestures { At }
 
 pub table Topic       | title: Str {
+  stuck_modifier      | "stuck modifier"
+  missed_modifier     | "missed modifier"
   doubled_shortcut    | "doubled shortcut"
   mid_composition     | "shortcut while composing"
   unprompted_shortcut | "shortcut without a press"
+}
+
+pub table Certainty | suffix: Str {
+  // The app's own lines show it.
+  shown             | ""
+  // It follows from the events that the app was sent, but none of the app's lines bear on it.
+  inferred          | " (inferred)"
+  // It depends on a key whose state was unknown.
+  undecided         | " (undecided)"
 }
 
 // An event that's responsible, and its part in the matter.
@@ -16,7 +27,9 @@ pub type Marks = List<Mark> where it.size <= 8
 pub data Finding {
   at: At,  // where the two diverged
   topic: Topic,
+  certainty: Certainty = :shown,
   summary: Text,
+  details: List<Text> = [],
   marks: Marks,
 }
 

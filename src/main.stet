@@ -48,7 +48,7 @@ fn examine(file: cli.File, options: Options) -> Outcome {
     analyzed = analysis.analyze(recording.events_of(lines, habits), habits)
     Outcome {
       text: report.text("{file.text()} ({system_name})", analyzed, lines, options.gestures),
-      has_diverged: not analyzed.findings.is_empty(),
+      has_diverged: analyzed.divergence_count() > 0,
     }
   } catch recording.BadLine(bad) {
     fail Unreadable { message: "{file.text()}:{bad.line}: {bad.problem.message()}" }

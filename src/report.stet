@@ -24,13 +24,21 @@ pub fn text(title: Str, analyzed: Analysis, source: [Str], lists_gestures: Bool)
 }
 
 fn verdict_text(analyzed: Analysis) -> Text {
-  count = analyzed.findings.size
-  if count == 0 { "no divergence found" } else { count.with_noun("divergence", "divergences") }
+  count = analyzed.divergence_count()
+  undecided = analyzed.findings.size - count
+  found = if count == 0 {
+    "no divergence found"
+  } else {
+    count.with_noun("divergence", "divergences")
+  }
+
+  if undecided == 0 { found } else { "{found}, {undecided} undecided" }
 }
 
 fn finding_lines(finding: Finding, analyzed: Analysis, source: [Str]) -> List<Text> {
-  heading = "line {analyzed.events[finding.at].line}: {finding.topic.title}: {finding.summary}"
-  [heading] + excerpt_lines(finding, analyzed, source)
+  line = analyzed.events[finding.at].line
+  heading = "line {line}: {finding.topic.title}{finding.certainty.suffix}: {finding.summary}"
+  [heading] + finding.details.map(detail => "  {detail}") + excerpt_lines(finding, analyzed, source)
 }
 
 const widest_column = 48  // A longer event pushes its own note aside, and not everyone else's.

@@ -4,7 +4,7 @@ import ./profile { Phantom, Profile }
 import ./recording { Event }
 
 const names = "A C E Q S V Enter Space Quote LeftCtrl RightCtrl LeftAlt RightAlt AltGr LeftShift "
-  + "RightShift LeftMeta Ctrl"
+  + "RightShift LeftMeta Ctrl Alt"
 
 // A system with no odd habits, whose codes are the keys' names.
 pub fn plain() -> Profile {
