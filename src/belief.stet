@@ -1,13 +1,14 @@
 // Rebuilds what the app believed about the keyboard, and compares that with the evidence.
 //
 // The app is taken to hold each key from the press that it's sent until the release that it's sent.
+// Where its own lines show otherwise, they win.
 import ./episodes { Cause, Episode, Mismatch }
 import ./findings { Finding, Mark }
 import ./gestures { At, Gestures, Stroke }
 import ./keyboard { Keyboard, State }
 import ./keys { Key, Modifier, Side }
 import ./profile { Profile }
-import ./recording { Event }
+import ./recording { Chord, Event }
 
 pub fn findings_of(events: [Event], rebuilt: Gestures, habits: Profile) -> List<Finding> {
   var tracker = Tracker { events, rebuilt, habits }
@@ -43,13 +44,98 @@ fn Tracker.step(edit self, at: At) {
   if event.action is :blur { @blurs.push(at) }
   if event.action is :focus { @last_focus = at }
   if @keyboard.is_focused { @deliver(at) }
+  if event.key() is some(key) and key is :ordinary(_) { @note_change(key, at) }
 
   for key in modifier_keys {
     @note_change(key, at)
     if not @is_passing_phantom(key, at) { @compare(key, at) }
   }
 
-  if role is :stroke(stroke) { @count_press(@rebuilt.strokes[stroke]) }
+  for key in @watched_ordinary_keys() { @compare(key, at) }
+
+  if event.action is :app_holds(held) { @learn_from_list(held, at) }
+  if role is :stroke(index) {
+    stroke = @rebuilt.strokes[index]
+    @count_press(stroke)
+
+    // The replies are read now, since a modifier may be released before the app gets to answer.
+    @learn_from_replies(stroke)
+  }
+}
+
+// Apps seldom keep track of ordinary keys, so one is only followed once the app says it holds it.
+fn Tracker.watched_ordinary_keys(self) -> List<Key> {
+  var watched = @believed.filter(key => key is :ordinary(_)).into_list()
+  for key, _ in @open {
+    if key is :ordinary(_) { watched.push_unique(key) }
+  }
+
+  watched
+}
+
+fn Tracker.learn_from_list(edit self, held: [Key], at: At) {
+  var keys = modifier_keys + @watched_ordinary_keys()
+  for key in held { keys.push_unique(key) }
+  for key in keys {
+    @learn(key, held.has(key), at)
+    if @is_passing_phantom(key, at) { continue }
+    @compare(key, at)
+    if edit @current_episode(key) is some(episode) and episode.first_sign is none {
+      episode.first_sign = Mark { at, note: "the app says so" }
+    }
+  }
+}
+
+fn Tracker.learn_from_replies(edit self, stroke: Stroke) {
+  var has_fired = false
+  for at in stroke.replies {
+    :app_shortcut(chord) = @events[at].action else continue
+    has_fired = true
+
+    // A shortcut for another key is a finding by itself, and says nothing about this moment.
+    if chord.key == stroke.key.family() { @learn_from_shortcut(chord, stroke.at, at) }
+  }
+
+  // Text alone means that the app took the key for typing. But Ctrl+V may bring text too, so this
+  // can only clear a modifier that isn't down.
+  text_at = stroke.replies.first() else return
+  if has_fired or stroke.key is :modifier(_, _) or stroke.composition is not none { return }
+  for modifier in Modifier.all {
+    if @habits.typing_modifiers.has(modifier) or stroke.down.has(modifier) { continue }
+    @learn(:modifier(modifier, :either), false, text_at)
+  }
+}
+
+fn Tracker.learn_from_shortcut(edit self, chord: Chord, stroke_at: At, at: At) {
+  for modifier in Modifier.all {
+    key = Key.modifier(modifier, :either)
+    @learn(key, chord.modifiers.has(modifier), at)
+    @compare(key, stroke_at)
+    if edit @current_episode(key) is some(episode) {
+      episode.shortcuts += 1
+      if episode.first_sign is none { episode.first_sign = Mark { at, note: "the app acts on it" } }
+    }
+  }
+}
+
+// One of the app's own lines shows whether it holds the key.
+fn Tracker.learn(edit self, key: Key, is_held: Bool, at: At) {
+  if @believes(key) == is_held { return }
+  if is_held { @believed.add(key) } else { @believed.retain(it => it.family() != key) }
+  episode = @open.swap_remove(key) else return
+
+  // An episode that was only inferred was a wrong guess, unless the app may have reset itself on a
+  // loss of focus after the harm was done.
+  may_have_reset = episode.first_press is some(press) and @blur_after(press) is not none
+  if episode.first_sign is not none or may_have_reset {
+    @closed.push(Episode { ..episode, end: at })
+  }
+}
+
+// The key's episode, if the evidence supports it at this moment.
+fn Tracker.current_episode(self, key: Key) -> edit Episode? {
+  now = episodes.mismatch(@believes(key), @keyboard.state(key))
+  if @open.get(key)?.mismatch == now { @open.get(key) } else { none }
 }
 
 fn Tracker.deliver(edit self, at: At) {
@@ -127,16 +213,34 @@ fn Tracker.unreleased_press(self, family: Key) -> At? {
 fn Tracker.blur_after(self, at: At) -> At? { @blurs.get(@blurs.partition_point(blur => blur < at)) }
 
 fn Tracker.cause_of(self, key: Key, mismatch: Mismatch) -> Cause {
-  if mismatch == :missed { return :press_unseen }
-  if mismatch == :doubtful { return :no_evidence }
-  press = @unreleased_press(key) else return :release_lost
-  if @blur_after(press) is not none { return :release_lost_in_blur }
-  shares_release = key is :modifier(modifier, _) and @habits.one_release_for.has(modifier)
-  if shares_release and @last_release.get(key) is some(release) and release > press {
-    return :release_shared
+  press = @unreleased_press(key)
+  has_blurred = press is some(at) and @blur_after(at) is not none
+  match mismatch {
+    :missed => if press is none or has_blurred { :press_unseen } else { :press_ignored }
+    :doubtful => if key is :ordinary(_) and press is not none and not has_blurred {
+      :release_hidden
+    } else {
+      :no_evidence
+    }
+    :stuck => match press {
+      none => if @was_sent_last_release(key) { :release_ignored } else { :unexplained }
+      some(_) if has_blurred => :release_lost_in_blur
+      some(at) if @rebuilt.roles[at] == :phantom => :phantom_press
+      some(at) if @has_shared_release_since(key, at) => :release_shared
+      some(_) => :release_lost
+    }
   }
+}
 
-  :release_lost
+fn Tracker.was_sent_last_release(self, key: Key) -> Bool {
+  @last_release.get(key) is some(release) and @last_change.get(key) == (State.up, release)
+}
+
+fn Tracker.has_shared_release_since(self, key: Key, press: At) -> Bool {
+  key is :modifier(modifier, _)
+    and @habits.one_release_for.has(modifier)
+    and @last_release.get(key) is some(release)
+    and release > press
 }
 
 // The press that the app went by, the loss of focus since then, and the evidence against it.
@@ -150,7 +254,8 @@ fn Tracker.origin_of(self, key: Key) -> List<Mark> {
     }
   }
 
-  if @last_change.get(key) is some((state, at)) {
+  // An ordinary key's entry is from its own last event, so a loss of focus may have outdated it.
+  if @last_change.get(key) is some((state, at)) and state == @keyboard.state(key) {
     marks.push(Mark { at, note: "{key} is {state} from here" })
   }
 

@@ -54,3 +54,53 @@ test "a phantom is only a finding once it's left behind" {
   expect found("{alt_gr}; 9 down Q; 20 up LeftCtrl; 20 up AltGr; 30 down A", habits) == ""
   expect found("{alt_gr}; 20 up AltGr", habits) == "3 stuck_modifier inferred [1, 3]"
 }
+
+const back = "{alt_tab}; 20 focus held=none; 30 down S"
+
+// What the app did shows its belief, or corrects the guess.
+test found {
+  "{back}; 31 app shortcut Alt+S"                                  => "3 stuck_modifier shown [1, 2, 3, 4, 5]"
+  "{back}; 31 app holds Alt"                                       => "3 stuck_modifier shown [1, 2, 3, 4, 5]"
+  `0 down LeftAlt; 10 blur; 20 focus held=none; 30 down S; 31 app text "s"` => ""
+  `0 down LeftShift; 10 blur; 20 focus held=none; 30 down S; 31 app text "S"` => "3 stuck_modifier inferred [1, 2, 3, 4]"
+  "{back}; 31 app holds none"                                      => ""
+  "{alt_tab}; 11 app holds none; 20 focus held=none; 30 down S"    => ""
+  "{back}; 40 blur; 41 app holds none"                             => "3 stuck_modifier inferred [1, 2, 3, 4, 6]"
+  "{back}; 31 app shortcut Alt+S; 40 app holds none"               => "3 stuck_modifier shown [1, 2, 3, 4, 5, 6]"
+  "{alt_tab}; 20 focus; 30 down S; 31 app shortcut Alt+S"          => "3 stuck_modifier undecided [1, 2, 3, 4, 5]"
+
+  "0 down LeftAlt; 9 up LeftAlt; 30 down S; 31 app shortcut Alt+S" => "3 stuck_modifier shown [2, 3, 4]"
+  "0 down LeftAlt; 9 down S; 20 up LeftAlt; 30 up S; 31 app shortcut Alt+S; 40 down A" => ""
+  "0 down S; 9 up S; 20 down LeftAlt; 21 app shortcut Alt+S"       => ""
+  `0 down LeftCtrl; 9 down V; 10 app text "pasted"; 20 down V`     => ""
+
+  "0 blur; 10 focus held=Ctrl; 30 down S; 31 app shortcut Ctrl+S; 40 up Ctrl; 50 down A" => ""
+  "0 blur; 10 focus held=Ctrl; 30 down S; 31 app shortcut S"       => "2 missed_modifier shown [2, 3, 4]"
+
+  "0 down A; 1 app holds A; 9 up A; 10 app holds none"             => ""
+  "0 down A; 9 up A; 10 app holds A"                               => "3 stuck_key shown [2, 3]"
+  "0 down A; 1 app holds A; 2 blur; 3 focus; 4 app holds A"        => "4 stuck_key undecided [1, 3, 4, 5]"
+  "0 down A; 2 blur; 3 focus; 4 down S"                            => ""
+}
+
+test "the cause of a belief that the app showed is named" {
+  expect cause("0 down LeftAlt; 9 up LeftAlt; 30 app holds Alt") == "release_ignored"
+  expect cause("0 down S; 1 app shortcut Alt+S") == "unexplained"
+  expect cause("0 down LeftAlt; 5 down S; 6 app shortcut S") == "press_ignored"
+  expect cause("0 blur; 1 focus held=Alt; 5 down S; 6 app shortcut S") == "press_unseen"
+  expect cause("{alt_tab}; 20 focus; 30 down S") == "no_evidence"
+  expect cause("{alt_gr}; 9 down Q; 9 app shortcut Ctrl+AltGr+Q", samples.with_phantom())
+    == "phantom_press"
+  habits = Profile { ..samples.plain(), releases_hidden_by: [:meta] }
+  expect cause("0 down LeftMeta; 1 down S; 9 up LeftMeta; 10 app holds S", habits)
+    == "release_hidden"
+}
+
+test "a stuck Ctrl stays stuck through the text that it pastes" {
+  script = `0 down LeftCtrl; 9 down V held=none; 10 app shortcut Ctrl+V; 11 app text "pasted"`
+  events = samples.events(script)
+  [finding] = findings_of(events, gestures.rebuild(events, samples.plain()), samples.plain())
+    else panic("one finding")
+  expect finding.details[1]
+    == "Meanwhile 1 key was pressed and 1 shortcut fired. It lasted to the end of the recording."
+}

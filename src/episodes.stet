@@ -1,5 +1,5 @@
 // A stretch of time in which the app's belief about a key didn't match the evidence.
-import ./findings { Certainty, Finding, Mark }
+import ./findings { Certainty, Finding, Mark, Topic }
 import ./gestures { At }
 import ./keyboard { State }
 import ./keys { Key }
@@ -22,8 +22,20 @@ pub table Cause        | explanation: Str {
   release_lost_in_blur | "It was released while the window was out of focus, so the app wasn't told."
   release_shared       | "Both of its keys were down, and the system sends only one release for them."
   release_lost         | "Its release never reached the app."
+  release_hidden       | "The system may hide a release while a modifier is held, and none has come."
+  release_ignored      | "The app was sent the release, but went on as if the key were down."
+  phantom_press        | "The system made up a press of it, to go with another key."
+  unexplained          | "No event that the app was sent explains it."
+  press_ignored        | "The app was sent the press, but went on as if the key were up."
   press_unseen         | "Its press never reached the app."
   no_evidence          | "No event has shown whether it's down."
+}
+
+// An app is blamed for a stuck key only when that key is known to be up.
+claim every state: State, is_believed_down: Bool, has_sign: Bool {
+  if mismatch(is_believed_down, state) is some(found) and found != :missed {
+    is_believed_down and (certainty_of(found, has_sign) == :undecided or state == :up)
+  }
 }
 
 pub data Episode {
@@ -34,11 +46,15 @@ pub data Episode {
   origin: List<Mark>,  // the events that led to it
   presses: Size = 0,   // of ordinary keys, while it lasted
   first_press: At? = none,
+  shortcuts: Size = 0,       // that the app fired on this belief
+  first_sign: Mark? = none,  // the first of the app's own lines that shows the belief
   end: At? = none,
 }
 
 // Switching windows with Alt+Tab leaves Alt missed or doubtful for a moment, and that harms nobody.
-pub fn Episode.is_worth_reporting(self) -> Bool { @mismatch == :stuck or @presses > 0 }
+pub fn Episode.is_worth_reporting(self) -> Bool {
+  @mismatch == :stuck or @presses > 0 or @first_sign is not none
+}
 
 pub fn Episode.finding(self) -> Finding {
   var marks = copy @origin
@@ -46,16 +62,16 @@ pub fn Episode.finding(self) -> Finding {
     marks.push(Mark { at, note: "the first key that it affects" })
   }
 
+  if @first_sign is some(sign) { marks.push(sign) }
   if @end is some(at) { marks.push(Mark { at, note: "it ends here" }) }
   if not marks.any(mark => mark.at == @start) {
     marks.push(Mark { at: @start, note: "they diverge here" })
   }
 
-  certainty: Certainty = if @mismatch == :doubtful { :undecided } else { :inferred }
   Finding {
     at: @start,
-    topic: if @mismatch == :missed { :missed_modifier } else { :stuck_modifier },
-    certainty,
+    topic: topic_of(@mismatch, @key),
+    certainty: certainty_of(@mismatch, @first_sign is not none),
     summary: match @mismatch {
       :stuck => "the app believed {@key} was down, but it was up"
       :missed => "the app believed {@key} was up, but it was down"
@@ -66,8 +82,23 @@ pub fn Episode.finding(self) -> Finding {
   }
 }
 
+table topic_of(mismatch: Mismatch, key: Key) -> Topic {
+  :missed | _               => :missed_modifier
+  _       | :modifier(_, _) => :stuck_modifier
+  _       | :ordinary(_)    => :stuck_key
+}
+
+table certainty_of(mismatch: Mismatch, has_sign: Bool) -> Certainty {
+  :doubtful | _     => :undecided
+  _         | true  => :shown
+  _         | false => :inferred
+}
+
 fn Episode.extent(self) -> Text {
-  presses = @presses.with_noun("key was", "keys were")
-  ending = if @end is none { ", and it lasted to the end of the recording" } else { "" }
-  "{presses} pressed meanwhile{ending}."
+  var text = "Meanwhile {@presses.with_noun("key was", "keys were")} pressed"
+  if @shortcuts > 0 {
+    text += " and {@shortcuts.with_noun("shortcut", "shortcuts")} fired"
+  }
+
+  text + if @end is none { ". It lasted to the end of the recording." } else { "." }
 }

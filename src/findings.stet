@@ -3,6 +3,7 @@ import ./gestures { At }
 
 pub table Topic       | title: Str {
   stuck_modifier      | "stuck modifier"
+  stuck_key           | "stuck key"
   missed_modifier     | "missed modifier"
   doubled_shortcut    | "doubled shortcut"
   mid_composition     | "shortcut while composing"

@@ -16,6 +16,7 @@ pub data Stroke {
   down: List<Modifier>,  // The modifiers that are in neither list were up.
   unknown: List<Modifier>,
   composition: Size? = none,  // the composition that consumed it
+  replies: List<At> = [],  // the text that the app typed and the shortcuts that it fired, in answer
 }
 
 pub data Composition {
@@ -76,6 +77,10 @@ type Builder {
 }
 
 fn Builder.add(edit self, at: At, event: Event) -> Role {
+  if event.action is :app_text(_) | :app_shortcut(_) and @last_stroke is some(stroke) {
+    @gestures.strokes[stroke].replies.push(at)
+  }
+
   match event.action {
     :down(key, is_marked_repeat) => return @add_press(at, event, key, is_marked_repeat)
     :up(key) => @last_moves[key] = (:released, event.time)
