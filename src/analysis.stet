@@ -1,5 +1,6 @@
 // Puts the passes over a recording together.
 import ./belief
+import ./doubles
 import ./findings { Finding }
 import ./gestures { Gestures }
 import ./profile { Profile }
@@ -17,6 +18,7 @@ pub fn analyze(take events: List<Event>, habits: Profile) -> Analysis {
   rebuilt = gestures.rebuild(events, habits)
   verdicts = shortcuts.judge_all(rebuilt)
   var found = belief.findings_of(events, rebuilt, habits) + shortcuts.findings_of(rebuilt, verdicts)
+  found += doubles.findings_of(rebuilt, habits)
   found.sort_by_int(finding => finding.at)
   Analysis { events, rebuilt, verdicts, findings: found }
 }

@@ -5,6 +5,7 @@ pub table Topic       | title: Str {
   stuck_modifier      | "stuck modifier"
   stuck_key           | "stuck key"
   missed_modifier     | "missed modifier"
+  doubled_character   | "doubled character"
   doubled_shortcut    | "doubled shortcut"
   mid_composition     | "shortcut while composing"
   unprompted_shortcut | "shortcut without a press"

@@ -34,6 +34,11 @@ pub data Firing {
   during: Size?,  // the composition that was under way
 }
 
+pub type Source = stroke(Size) | composition(Size)
+
+// Text that the app typed, and the latest ordinary stroke or end of a composition before it.
+pub data Typing { at: At, text: Text, source: Source }
+
 // What an event turned out to be.
 pub type Role =
   | stroke(Size)  // its position among the strokes
@@ -46,6 +51,7 @@ pub data Gestures {
   strokes: List<Stroke> = [],
   compositions: List<Composition> = [],
   firings: List<Firing> = [],
+  typings: List<Typing> = [],
 }
 
 pub fn rebuild(events: [Event], habits: Profile) -> Gestures {
@@ -71,7 +77,9 @@ type Builder {
   last_moves: Map<Key, (Move, Milliseconds)> = Map(),
   focus_time: Milliseconds = 0,
   last_stroke: Size? = none,
-  last_ordinary: Size? = none,               // the latest stroke of a key that isn't a modifier
+  last_ordinary: Size? = none,  // the latest stroke of a key that isn't a modifier
+  has_echoed: Bool = false,     // since that stroke
+  source: Source? = none,
   open: Size? = none,                        // the composition that's under way
   just_ended: (Size, Milliseconds)? = none,  // a composition whose last key may be yet to come
 }
@@ -92,11 +100,15 @@ fn Builder.add(edit self, at: At, event: Event) -> Role {
       @open = none
     }
     :composing => _ = @open_composition(at)
+    :commit(text) if @is_echoed_commit(text) => return :echo
     :commit(text) => @end_composition(at, text)
     :cancel => if @open is not none { @end_composition(at, none) }
     :app_shortcut(chord) =>
       @gestures.firings.push(Firing { at, chord, stroke: @last_stroke, during: @open })
-    :blur | :app_text(_) | :app_holds(_) => {}
+    :app_text(text) => if @source is some(source) {
+      @gestures.typings.push(Typing { at, text, source })
+    }
+    :blur | :app_holds(_) => {}
   }
 
   @keyboard.observe(event, @habits)
@@ -108,7 +120,10 @@ fn Builder.add_press(edit self, at: At, event: Event, key: Key, is_marked_repeat
   @last_moves[key] = (:pressed, event.time)
   @keyboard.observe(event, @habits)
   if not @keyboard.is_focused { return :other }
-  if kind == :echo { return :echo }
+  if kind == :echo {
+    @has_echoed = true
+    return :echo
+  }
 
   down = @modifiers_that_are(:down)
   unknown = @modifiers_that_are(:unknown)
@@ -118,6 +133,8 @@ fn Builder.add_press(edit self, at: At, event: Event, key: Key, is_marked_repeat
   if @open is some(composition) { @consume(stroke, composition) }
   if key is :ordinary(_) {
     @last_ordinary = stroke
+    @has_echoed = false
+    @source = :stroke(stroke)
     if @just_ended.take() is some((composition, time)) {
       if presses.is_within(event.time - time, @habits.compose_tail_ms) {
         @consume(stroke, composition)
@@ -126,6 +143,15 @@ fn Builder.add_press(edit self, at: At, event: Event, key: Key, is_marked_repeat
   }
 
   :stroke(stroke)
+}
+
+// An input method may commit once for a press, and once more for its echo.
+fn Builder.is_echoed_commit(self, text: Str) -> Bool {
+  @has_echoed
+    and @open is none
+    and @last_ordinary is some(stroke)
+    and @gestures.strokes[stroke].composition is some(composition)
+    and @gestures.compositions[composition].text == text
 }
 
 // Returns the composition that's under way, after starting one if there's none.
@@ -147,6 +173,7 @@ fn Builder.end_composition(edit self, at: At, text: Text?) {
   @gestures.compositions[composition].end = at
   @gestures.compositions[composition].text = text
   @open = none
+  @source = :composition(composition)
   @just_ended = (composition, @events[at].time)
 }
 

@@ -1,0 +1,93 @@
+// Finds text that the app typed more often than the tester did.
+import json
+import unicode
+import ./findings { Finding, Mark }
+import ./gestures { At, Composition, Gestures, Source, Stroke, Typing }
+import ./profile { Profile }
+
+// At most one for each stroke or composition.
+pub fn findings_of(rebuilt: Gestures, habits: Profile) -> List<Finding> {
+  typings = rebuilt.typings.filter(typing => not typing.text.is_empty())
+  var found = List<Finding>()
+  for owner, group in typings.group_by(typing => owner_of(typing, rebuilt)) {
+    finding = match owner {
+      :stroke(index) => doubled_stroke(rebuilt.strokes[index], group, rebuilt)
+      :composition(index) =>
+        doubled_composition(rebuilt.compositions[index], group, rebuilt, habits)
+    }
+
+    if finding is some(it) { found.push(it) }
+  }
+
+  found
+}
+
+fn owner_of(typing: Typing, rebuilt: Gestures) -> Source {
+  :stroke(stroke) = typing.source else return typing.source
+  composition = rebuilt.strokes[stroke].composition else return typing.source
+  :composition(composition)
+}
+
+// One key may type several characters, such as a pair of quotes, but never the same text twice.
+fn doubled_stroke(stroke: Stroke, typings: [Typing], rebuilt: Gestures) -> Finding? {
+  var first_typed = Map<Text, At>()
+  for typing in typings {
+    first = first_typed.get_or_insert(typing.text, typing.at)
+    if first == typing.at { continue }
+    var marks: List<Mark> = [
+      Mark { at: stroke.at, note: "the keystroke" },
+      Mark { at: first, note: "typed" },
+      Mark { at: typing.at, note: "typed again" },
+    ]
+
+    marks += echo_marks(stroke.at, typing.at, rebuilt)
+    summary = "the app typed {json.quote(typing.text)} again for one stroke of {stroke.chord()}"
+    return Finding { at: typing.at, topic: :doubled_character, summary, marks }
+  }
+
+  none
+}
+
+// The app may type a composition's text in pieces, or change it, but not add to it.
+fn doubled_composition(
+  composition: Composition,
+  typings: [Typing],
+  rebuilt: Gestures,
+  habits: Profile,
+) -> Finding? {
+  committed = try composition.text
+  end = try composition.end
+  committed_chars = unicode.nfc(committed).char_list()
+  last_key = composition.strokes.last().map(stroke => rebuilt.strokes[stroke].key)
+  var may_forward = last_key is some(key) and habits.compose_forwards.has(key)
+  var room = committed_chars.size
+  for index, typing in typings {
+    for c in unicode.nfc(typing.text).chars {
+      if may_forward and not committed_chars.has(c) { may_forward = false } else { room -= 1 }
+    }
+
+    if room >= 0 { continue }
+    var marks: List<Mark> = [
+      Mark { at: end, note: "the composed text" },
+      Mark { at: typing.at, note: "more than was composed" },
+    ]
+
+    if index > 0 { marks.push(Mark { at: typings[0].at, note: "typed" }) }
+    if composition.start != end {
+      marks.push(Mark { at: composition.start, note: "composing starts" })
+    }
+
+    marks += echo_marks(composition.start, typing.at, rebuilt)
+    typed = typings[..index + 1].map(it => it.text).join("")
+    summary = "the app typed {json.quote(typed)} for the composed {json.quote(committed)}"
+    return Finding { at: typing.at, topic: :doubled_character, summary, marks }
+  }
+
+  none
+}
+
+fn echo_marks(from: At, to: At, rebuilt: Gestures) -> List<Mark> {
+  if to < from { return [] }
+  offset = rebuilt.roles[from..to].find(:echo) else return []
+  [Mark { at: from + offset, note: "the system sends it again" }]
+}

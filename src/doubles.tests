@@ -1,0 +1,52 @@
+import ./gestures
+import ./samples
+
+// The lines that each finding marks.
+fn doubled(script: Str) -> Text {
+  habits = Profile {
+    ..samples.plain(),
+    repeats: :paired(1),
+    echo_within_ms: 3,
+    compose_lead_ms: 10,
+    compose_tail_ms: 5,
+    compose_forwards: [:ordinary("Space")],
+  }
+
+  found = findings_of(gestures.rebuild(samples.events(script, habits), habits), habits)
+  found.map(finding => "{finding.marks.map(mark => mark.at + 1).sorted()}").join(" ")
+}
+
+const a = `0 down A; 0 app text "a"`
+
+test doubled {
+  a + `; 50 up A; 90 down A; 90 app text "a"`    => ""
+  a + `; 500 up A; 500 down A; 500 app text "a"` => ""
+  a + `; 0 app text ")"`                         => ""
+  `0 down Quote; 0 app text "''"`                => ""
+  `0 down A; 0 app text ""; 0 app text ""`       => ""
+  `0 app text "a"; 0 app text "a"`               => ""
+  a + `; 0 app text "a"; 0 app text "a"`         => "[1, 2, 3]"
+  a + `; 50 up A; 50 app text "a"`               => "[1, 2, 4]"
+  a + `; 2 down A; 2 app text "a"`               => "[1, 2, 3, 4]"
+}
+
+const accent = `0 down Quote; 1 compose start; 90 down E`
+const commit = `; 91 compose commit "é"`
+
+test doubled {
+  accent + commit + `; 91 app text "é"`                                        => ""
+  accent + `; 90 app text "é"` + commit                                        => ""
+  accent + commit + `; 91 app text "e\u0301"`                                  => ""
+  accent + commit + `; 91 app text "É"`                                        => ""
+  accent + `; 91 compose cancel; 91 app text "'"`                              => ""
+  `0 compose commit "ここ"; 0 app text "こ"; 0 app text "こ"`                  => ""
+  `0 compose commit "한"; 0 compose start; 0 app text "한"; 50 compose commit "글"; 50 app text "글"` => ""
+  `0 compose start; 50 down Space; 50 compose commit "한"; 50 app text "한"; 50 app text " "` => ""
+
+  accent + commit + `; 91 app text "é"; 91 app text "é"`                       => "[2, 4, 5, 6]"
+  accent + commit + `; 91 app text "éé"`                                       => "[2, 4, 5]"
+  accent + `; 90 app text "e"` + commit + `; 91 app text "é"`                  => "[2, 4, 5, 6]"
+  `0 compose start` + commit + `; 91 app text "é"; 92 down E; 92 app text "e"` => "[1, 2, 3, 5]"
+  `0 compose start; 50 down Space; 50 compose commit "한"; 50 app text "한한"` => "[1, 3, 4]"
+  `0 down A; 0 compose commit "a"; 0 app text "a"; 1 down A; 1 compose commit "a"; 1 app text "a"` => "[2, 3, 4, 6]"
+}
