@@ -1,0 +1,173 @@
+// Checks the whole analysis against a model of a tester, who knows what really happened.
+import random
+import ./desk { Desk, Finger, Move, Setup, System }
+import ./keys { Key, Modifier }
+import ./profile
+import ./recording { Action }
+import ./report
+import ./samples
+
+table profile_of(system: System) -> [u8] {
+  :windows => windows
+  :macos   => macos
+  :x11     => x11
+}
+
+const windows: [u8] = embed "../profiles/windows.json"
+const macos: [u8] = embed "../profiles/macos.json"
+const x11: [u8] = embed "../profiles/x11.json"
+
+// A generated list shrinks well but is short, so a longer run of random moves follows it.
+data Session { first: List<Move>, more: u8, seed: u32 }
+
+fn Session.moves(self) -> List<Move> {
+  choices = Finger.all.map(finger => Move.toggle(finger)) + [:hold, :switch_window, :accent]
+  var rng = random.new(@seed), moves = copy @first
+  for _ in 0..@more { moves.push(choices[rng.below(choices.size)]) }
+  moves
+}
+
+fn play(setup: Setup, moves: [Move]) -> (Desk, Analysis) {
+  var model = Desk { setup }
+  for move in moves { model.make(move) }
+  habits = profile.parse(profile_of(setup.system))
+  source = "system model\n{model.lines.join("\n")}"
+  (model, analyze(recording.events_of(source.lines(), habits), habits))
+}
+
+fn labels(modifiers: [Modifier]) -> List<Str> { modifiers.map(modifier => modifier.label) }
+
+test "only real presses are fresh, and a patient tester's all are" (
+  setup: Setup,
+  session: Session,
+) {
+  (model, analyzed) = play(setup, session.moves())
+  for stroke in analyzed.rebuilt.strokes {
+    is_real = model.truths[stroke.at].is_real_press
+    if stroke.kind == :fresh { expect is_real }
+    if is_real and stroke.key is :ordinary(_) {
+      expect stroke.kind == :fresh or (setup.is_hasty and stroke.kind == :unsure)
+    }
+  }
+
+  for at, truth in model.truths {
+    if truth.is_real_press { expect analyzed.rebuilt.roles[at] is :stroke(_) }
+  }
+}
+
+test "a modifier is as it really was, or else unknown" (setup: Setup, session: Session) {
+  (model, analyzed) = play(setup, session.moves())
+  for stroke in analyzed.rebuilt.strokes {
+    known = model.truths[stroke.at].held.filter(name => not labels(stroke.unknown).has(name))
+    expect labels(stroke.down) == known
+    if setup.lists_held { expect stroke.unknown.is_empty() }
+  }
+}
+
+fn gestures_on(system: System, moves: [Move]) -> List<Text> {
+  setup = Setup { system, lists_held: true, is_hasty: false, is_app_naive: false }
+  strokes = play(setup, moves).1.rebuilt.strokes.filter(stroke => stroke.key is :ordinary(_))
+  strokes.map(it => "{it.chord()} {it.kind == :fresh} {it.composition else -1}")
+}
+
+test "the same gestures read the same on every system" (session: Session) {
+  expect gestures_on(:windows, session.moves()) == gestures_on(:macos, session.moves())
+  expect gestures_on(:x11, session.moves()) == gestures_on(:macos, session.moves())
+}
+
+test "a careful app is never shown to be wrong" (setup: Setup, session: Session) {
+  (_, analyzed) = play(Setup { ..setup, is_app_naive: false }, session.moves())
+  expect analyzed.findings.all(finding => finding.certainty != :shown)
+  expect analyzed.verdicts.all(verdict => verdict is :correct | :on_repeat | :unverified)
+}
+
+fn is_stuck(finding: Finding, name: Str) -> Bool {
+  finding.summary == "the app believed {name} was down, but it was up"
+}
+
+test "a modifier that's held is never called stuck" (setup: Setup, session: Session) {
+  (model, analyzed) = play(setup, session.moves())
+  for finding in analyzed.findings {
+    expect model.truths[finding.at].held.all(name => not is_stuck(finding, name))
+  }
+}
+
+test "a naive app's wrong shortcuts are all reported" (setup: Setup, session: Session) {
+  // Every run begins with Alt left behind, so that short ones test something too.
+  opening: List<Move> = [:toggle(:alt), :switch_window, :toggle(:alt), :switch_window]
+  (model, analyzed) = play(Setup { ..setup, is_app_naive: true }, opening + session.moves())
+  for index, firing in analyzed.rebuilt.firings {
+    truth = model.truths[firing.at]
+    expect (analyzed.verdicts[index] == :mid_composition) == truth.is_composing
+    for name in truth.false_modifiers {
+      expect analyzed.verdicts[index] is not :correct | :on_repeat
+      earlier = analyzed.findings.filter(finding => finding.at < firing.at)
+      if setup.lists_held {
+        expect earlier.any(finding => is_stuck(finding, name) and finding.certainty == :shown)
+      } else {
+        expect earlier.any(
+          finding => finding.summary.starts_with("the app believed {name} was down")
+        )
+      }
+    }
+  }
+}
+
+// Recorders have bugs too, so these come in any order, sensible or not.
+table Line    | text: Str {
+  ctrl_down   | "down LeftCtrl"
+  ctrl_up     | "up LeftCtrl"
+  alt_gr_down | "down AltGr held=Ctrl+AltGr"
+  alt_gr_up   | "up AltGr"
+  meta_down   | "down LeftMeta"
+  s_down      | "down S"
+  s_repeat    | "down S repeat held=none"
+  s_up        | "up S"
+  blur        | "blur"
+  focus       | "focus"
+  focus_held  | "focus held=Ctrl"
+  start       | "compose start"
+  commit      | `compose commit "s"`
+  cancel      | "compose cancel"
+  typed       | `app text "s"`
+  save        | "app shortcut Ctrl+S"
+  tap         | "app shortcut Ctrl"
+  holds       | "app holds Ctrl+S"
+  holds_none  | "app holds none"
+}
+
+test "events in any order give a report with short findings" (
+  first: List<(Line, Bool)>,
+  more: u8,
+  seed: u32,
+) {
+  var steps = copy first, rng = random.new(seed)
+  for _ in 0..more {
+    steps.push((Line.all[rng.below(Line.all.size)], rng.below(2) == 0))
+  }
+
+  habits = Profile {
+    ..samples.with_phantom(),
+    repeats: :paired(1),
+    echo_within_ms: 1,
+    releases_hidden_by: [:meta],
+    compose_lead_ms: 1,
+    compose_tail_ms: 1,
+  }
+
+  var source = "system any", time = 0
+  for (line, is_later) in steps {
+    if is_later { time += 100 }
+    source += "\n{time} {line.text}"
+  }
+
+  analyzed = analyze(recording.events_of(source.lines(), habits), habits)
+  text = report.text("any", analyzed, source.lines(), true)
+  expect text.split_text("\n\n").list()[1..].all(part => part.lines().size <= 36)
+  expect analyzed.findings.all(finding => finding.marks.any(mark => mark.at == finding.at))
+
+  // No wrong shortcut goes without a finding.
+  if analyzed.verdicts.any(it => it is not :correct | :on_repeat | :unverified) {
+    expect analyzed.divergence_count() > 0
+  }
+}

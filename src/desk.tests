@@ -1,0 +1,149 @@
+// A model of a tester at a desk. It knows which keys are really down, and writes the recording that
+// a system would. It's written from the systems' habits, and shares no logic with the analysis.
+
+pub table Finger | windows: Str | macos: Str | x11: Str | modifier: Str {
+  ctrl           | "0xA2"       | "59"       | "37"     | "Ctrl"
+  alt            | "0xA4"       | "58"       | "64"     | "Alt"
+  left_shift     | "0xA0"       | "56"       | "50"     | "Shift"
+  right_shift    | "0xA1"       | "60"       | "62"     | "Shift"
+  a              | "0x41"       | "0"        | "38"     | ""
+  s              | "0x53"       | "1"        | "39"     | ""
+}
+
+pub type System = windows | macos | x11
+
+// `toggle` presses a key that's up and releases one that's down. `accent` composes a character.
+pub type Move = toggle(Finger) | hold | switch_window | accent
+
+pub data Setup {
+  system: System,
+  lists_held: Bool,
+  is_hasty: Bool,      // The tester types as soon as the focus is back.
+  is_app_naive: Bool,  // It trusts the presses and releases that it's sent, even while composing.
+}
+
+// The truth about one line of the recording.
+pub data Truth {
+  held: List<Str>,  // the modifiers that were really down
+  is_real_press: Bool = false,
+  is_composing: Bool = false,
+  false_modifiers: List<Str> = [],  // in a shortcut, those that weren't down
+}
+
+pub data Desk {
+  setup: Setup,
+  lines: List<Text> = [],
+  truths: List<Truth> = [],
+  time: Int = 0,
+  down: List<Finger> = [],
+  app_down: List<Finger> = [],
+  repeating: Finger? = none,
+  is_focused: Bool = true,
+}
+
+pub fn Desk.make(edit self, move: Move) {
+  @time += 100
+  match move {
+    :toggle(finger) => if @down.has(finger) { @release(finger) } else { @press(finger) }
+    :hold => @repeat()
+    :switch_window => {
+      @is_focused = not @is_focused
+      @write(if @is_focused { "focus{@held_list(@down)}" } else { "blur" })
+      @time += 30
+      @repeat()
+      if not @setup.is_hasty { @time += 1000 }
+    }
+    :accent => if @is_focused and not @down.has(:a) { @compose() }
+  }
+}
+
+fn modifiers_in(fingers: [Finger]) -> List<Str> {
+  ["Ctrl", "Alt", "Shift"].filter(name => fingers.any(finger => finger.modifier == name))
+}
+
+fn Desk.held_list(self, fingers: [Finger]) -> Text {
+  names = modifiers_in(fingers)
+  if not @setup.lists_held {
+    ""
+  } else if names.is_empty() {
+    " held=none"
+  } else {
+    " held={names.join("+")}"
+  }
+}
+
+fn Desk.write(edit self, event: Str) {
+  @lines.push("{@time} {event}")
+  @truths.push(Truth { held: modifiers_in(@down) })
+}
+
+fn Desk.last_truth(self) -> edit Truth { @truths[@truths.size - 1] }
+
+// X11 lists the modifiers from before the event.
+fn Desk.send(edit self, direction: Str, finger: Finger, before: [Finger], mark: Str = "") {
+  (code, listed) = match @setup.system {
+    :windows => (finger.windows, @held_list(@down))
+    :macos => (finger.macos, @held_list(@down))
+    :x11 => (finger.x11, @held_list(before))
+  }
+
+  @write("{direction} {code}{mark}{listed}")
+  @app_down.retain(it => it != finger)
+  if direction == "down" { @app_down.push(finger) }
+}
+
+fn Desk.press(edit self, finger: Finger, is_composing: Bool = false) {
+  before = copy @down
+  @down.push(finger)
+  @repeating = finger
+  if not @is_focused { return }
+  @send("down", finger, before)
+  @last_truth().is_real_press = true
+  @answer(finger, is_composing)
+}
+
+fn Desk.release(edit self, finger: Finger) {
+  before = copy @down
+  @down.retain(it => it != finger)
+  if @repeating == finger { @repeating = none }
+  is_other_shift_down = finger.modifier == "Shift" and modifiers_in(@down).has("Shift")
+  if not @is_focused or (@setup.system == :windows and is_other_shift_down) { return }
+  @send("up", finger, before)
+}
+
+// Only the last key to go down repeats, and only Windows repeats a modifier.
+fn Desk.repeat(edit self) {
+  finger = @repeating else return
+  if not @is_focused or (finger.modifier != "" and @setup.system != :windows) { return }
+  if @setup.system == :x11 { @send("up", finger, @down) }
+  @send("down", finger, @down, if @setup.system == :macos { " repeat" } else { "" })
+  @answer(finger, false)
+}
+
+// A is pressed twice. The first press comes before the start, and on macOS the second comes after
+// the end.
+fn Desk.compose(edit self) {
+  @press(:a, true)
+  @write("compose start")
+  @time += 50
+  @release(:a)
+  @time += 50
+  if @setup.system != :macos { @press(:a, true) }
+  @write(`compose commit "ä"`)
+  @write(`app text "ä"`)
+  if @setup.system == :macos { @press(:a, true) }
+  @release(:a)
+}
+
+fn Desk.answer(edit self, finger: Finger, is_composing: Bool) {
+  if finger.modifier != "" or (is_composing and not @setup.is_app_naive) { return }
+  believed = modifiers_in(if @setup.is_app_naive { @app_down } else { @down })
+  if believed.has("Ctrl") or believed.has("Alt") {
+    @write("app shortcut {believed.join("+")}+{finger.name.upper_ascii()}")
+    real = modifiers_in(@down)
+    @last_truth().false_modifiers = believed.filter(name => not real.has(name))
+    @last_truth().is_composing = is_composing
+  } else if not is_composing {
+    @write("app text \"{finger.name}\"")
+  }
+}
