@@ -31,6 +31,7 @@ type Tracker {
   unreleased: Map<Key, At> = Map(),  // by key: a press that the app was sent no release for
   last_release: Map<Key, At> = Map(),  // that the app was sent
   last_change: Map<Key, (State, At)> = Map(),  // in the key's real state
+  last_seen_down: Map<Key, At> = Map(),  // while the window had the focus
   blurs: List<At> = [],
   last_focus: At? = none,
 }
@@ -167,6 +168,7 @@ fn Tracker.believes(self, family: Key) -> Bool { @believed.any(key => key.family
 
 fn Tracker.note_change(edit self, key: Key, at: At) {
   state = @keyboard.state(key)
+  if state == :down and @keyboard.is_focused { @last_seen_down[key] = at }
   if state != (@last_change.get(key).map(it => it.0) else :up) { @last_change[key] = (state, at) }
 }
 
@@ -212,6 +214,11 @@ fn Tracker.unreleased_press(self, family: Key) -> At? {
 
 fn Tracker.blur_after(self, at: At) -> At? { @blurs.get(@blurs.partition_point(blur => blur < at)) }
 
+// The loss of focus that may have hidden this press's release. One that the key outlasted didn't.
+fn Tracker.hiding_blur(self, key: Key, press: At) -> At? {
+  @blur_after(max(press, @last_seen_down.get(key) else press))
+}
+
 fn Tracker.cause_of(self, key: Key, mismatch: Mismatch) -> Cause {
   press = @unreleased_press(key)
   has_blurred = press is some(at) and @blur_after(at) is not none
@@ -224,7 +231,7 @@ fn Tracker.cause_of(self, key: Key, mismatch: Mismatch) -> Cause {
     }
     :stuck => match press {
       none => if @was_sent_last_release(key) { :release_ignored } else { :unexplained }
-      some(_) if has_blurred => :release_lost_in_blur
+      some(at) if @hiding_blur(key, at) is not none => :release_lost_in_blur
       some(at) if @rebuilt.roles[at] == :phantom => :phantom_press
       some(at) if @has_shared_release_since(key, at) => :release_shared
       some(_) => :release_lost
@@ -248,7 +255,7 @@ fn Tracker.origin_of(self, key: Key) -> List<Mark> {
   var marks = List<Mark>()
   if @unreleased_press(key) is some(press) {
     marks.push(Mark { at: press, note: "the app sees {key} go down" })
-    if @blur_after(press) is some(blur) {
+    if @hiding_blur(key, press) is some(blur) {
       marks.push(Mark { at: blur, note: "the focus is lost" })
       if @last_focus is some(at) { marks.push(Mark { at, note: "the focus is back" }) }
     }

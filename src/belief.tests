@@ -47,6 +47,12 @@ test "a stuck modifier's cause is named" {
   expect cause("0 down LeftShift; 5 down RightShift; 9 up RightShift", habits) == "release_shared"
 }
 
+test "a loss of focus that the key outlasted isn't the cause" {
+  outlasted = "{alt_tab}; 20 focus held=Alt"
+  expect cause("{outlasted}; 30 down A held=none") == "release_lost"
+  expect found("{outlasted}; 30 blur; 40 focus held=none") == "5 stuck_modifier inferred [1, 4, 5]"
+}
+
 const alt_gr = "0 down LeftCtrl; 0 down AltGr"
 
 test "a phantom is only a finding once it's left behind" {
