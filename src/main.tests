@@ -167,3 +167,37 @@ test "each kind of wrong shortcut is shown with its events" with scenarios {
     }
   })
 }
+
+const examples = embed "../examples/"
+
+fn example_file(name: Str) -> [u8] {
+  (examples.first_where(file => file.0 == name) else panic("an example's name")).1
+}
+
+table Example | file: Str     | exit_code: u8 {
+  stuck_alt   | "alt-tab"     | 1
+  composing   | "enter-sends" | 1
+  doubled     | "twice"       | 1
+  undecided   | "no-evidence" | 0
+}
+
+test "each example gives the report that's kept beside it" with scenarios {
+  example = each(Example.all)
+  with_tool(() => {
+    write_file("{example.file}.keys", example_file("{example.file}.keys"))
+    expect run_command("-p profiles {example.file}.keys") == CommandResult {
+      exit_code: example.exit_code,
+      stdout: example_file("{example.file}.out").utf8_lossy(),
+    }
+  })
+}
+
+test "a recording's text can't drive the terminal" with scenarios {
+  with_tool(() => {
+    typed = "0 app text \"\u{9b}2J\u{202e}\"\n"
+    write_file("sly.keys", "system x11\n0 down 38\n{typed}{typed}")
+    sly = run_command("-p profiles sly.keys")
+    expect sly.exit_code == 1
+    expect not sly.stdout.contains("\u{9b}") and not sly.stdout.contains("\u{202e}")
+  })
+}

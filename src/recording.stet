@@ -78,7 +78,7 @@ pub fn system_of(lines: [Str]) -> Text {
 // The events below the `system` line.
 pub fn events_of(lines: [Str], habits: Profile) -> List<Event> {
   var events = List<Event>()
-  header = lines.find_where(has_content) else return events
+  header = lines.find_where(has_content) else fail BadLine { line: 1, problem: :no_system }
   known_keys = Set.of(habits.keys.values())
   for at in header + 1..lines.size {
     if not has_content(lines[at]) { continue }

@@ -47,8 +47,9 @@ fn excerpt_lines(finding: Finding, analyzed: Analysis, source: [Str]) -> List<Te
   shown = findings.excerpt(finding.marks)
   numbers = shown.map(at => "{analyzed.events[at].line}")
   quotes = shown.map(at => quoted_event(at, analyzed, source))
-  number_width = numbers.map(it => it.size).max() else return []
-  quote_width = min(quotes.map(it => unicode.display_width(it)).max() else return [], widest_column)
+  number_width = numbers.map(it => it.size).max() else panic("a finding marks its own event")
+  widest_quote = quotes.map(it => unicode.display_width(it)).max() else panic("as above")
+  quote_width = min(widest_quote, widest_column)
 
   var lines = List<Text>()
   for row, at in shown {

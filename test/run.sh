@@ -1,8 +1,32 @@
 #!/bin/sh
-# Runs the built program, $PROGRAM, on real files.
+# Runs the built program, $PROGRAM, on real files: the examples, and a million events.
 set -eu
 project=$(cd "$(dirname "$0")/.." && pwd)
 
-printf 'system x11\n0 down 38\n80 up 38\n' > quiet.keys
-"$PROGRAM" -p "$project/profiles" quiet.keys > out
-grep -q '^quiet.keys (x11)' out
+# Saves the program's output in the file out, and checks its exit code.
+expect_exit() {
+  expected_code=$1
+  shift
+  code=0
+  "$PROGRAM" -p "$project/profiles" "$@" > out || code=$?
+  [ "$code" = "$expected_code" ] || { echo "$*: exit code $code, not $expected_code"; exit 1; }
+}
+
+cp "$project"/examples/*.keys .
+expect_exit 1 alt-tab.keys
+diff "$project/examples/alt-tab.out" out
+expect_exit 0 no-evidence.keys
+diff "$project/examples/no-evidence.out" out
+expect_exit 2 missing.keys twice.keys
+diff "$project/examples/twice.out" out
+
+# Alt is left behind, and is still stuck a million events later. The report has to stay short.
+awk 'BEGIN {
+  print "system windows\n0 down 0xA4 held=Alt\n1 blur\n2 focus held=none"
+  for (t = 2000; t < 50002000; t += 100) print t " down 0x41 held=none\n" t + 50 " up 0x41 held=none"
+  print t " down 0x46 held=none\n" t " app shortcut Alt+F"
+}' > long.keys
+expect_exit 1 long.keys
+grep -qxF 'long.keys (windows): 1 divergence' out
+grep -qF 'Meanwhile 500,001 keys were pressed and 1 shortcut fired.' out
+[ "$(wc -l < out)" -le 16 ]
