@@ -18,3 +18,24 @@ SPEC.md is a short brief, so these were decided here. The owner may want them ot
 5. If the app fires a shortcut with a modifier that I had let go of, I'm told.
 6. The same gestures read the same, whichever system recorded them.
 7. Each finding shows the events responsible in a few lines, however long the recording is.
+
+## Other rules that a user would notice
+- A `focus` with no `blur` before it means that a loss went unrecorded, so every key becomes unknown.
+- A key event while the window is out of focus is evidence about the key, but isn't a gesture.
+- Where repeats aren't marked, a press of an unknown key "may be a repeat" until the key has been
+  silent, with the window in focus, for longer than the profile's gap. After that it's fresh.
+- A modifier's left and right keys are judged together: it's up only once both are known to be.
+- Later evidence doesn't settle what was unknown earlier.
+- A shortcut is judged by the modifiers at its key's press, even if the app fires it on the release.
+- A shortcut is "unverified" if any modifier was unknown, or its press may have been a repeat.
+- One stuck modifier is one finding, however many shortcuts it spoils.
+- A missed or undecided modifier is reported only if a key was pressed meanwhile, or the app's own
+  line shows it. An ordinary key is reported as stuck only if `app holds` names it.
+- An inferred finding is dropped if the app's lines contradict it, unless a key was pressed and the
+  focus was lost again before they did. Typed text contradicts any but a typing modifier.
+- A phantom modifier is a finding only if it's left behind, or the app fires a shortcut with it.
+- A composition that's never ended lasts until the focus next returns. A commit needs no start.
+- Characters aren't checked against a layout, so a wrong one is no finding. Nor is one keystroke
+  that types a pair in one go, such as two quotes.
+- A key code or name that the profile lacks makes the recording unreadable. The other recordings are
+  still reported, and the exit code is 2.
