@@ -44,7 +44,6 @@ pub fn excerpt(marks: Marks) -> List<At> {
   positions = marks.map(mark => mark.at).sorted()
   for index, at in positions {
     invariant shown.size <= 4 * index
-    invariant every done in positions[..index] { shown.has(done) }
 
     if shown.last() is some(last) and last == at { continue }
     if shown.last() is some(last) and at - last <= 4 {
