@@ -23,7 +23,7 @@ type Tracker {
   rebuilt: read Gestures,
   habits: read Profile,
   keyboard: Keyboard = Keyboard.new(),
-  believed: Set<Key> = Set(),
+  believed: Set<Key> = Set(),  // with no side, if only the app's own lines show it
   open: Map<Key, Episode> = Map(),
   closed: List<Episode> = [],
 
