@@ -201,3 +201,41 @@ test "a recording's text can't drive the terminal" with scenarios {
     expect not sly.stdout.contains("\u{9b}") and not sly.stdout.contains("\u{202e}")
   })
 }
+
+fn expect_report(source: Str, exit_code: u8, stdout: Str) {
+  with_tool(() => {
+    write_file("r.keys", source)
+    expect run_command("-p profiles r.keys") == CommandResult { exit_code, stdout }
+  })
+}
+
+test "the key whose shortcut reveals a stuck modifier is the first that it affects" with scenarios {
+  expect_report(
+    """
+      system x11
+      0 down 37
+      100 up 37
+      500 down 39
+      501 app shortcut Ctrl+S
+      550 up 39
+      900 down 25
+      901 app shortcut Ctrl+W
+      950 up 25
+      """,
+    1,
+    """
+      r.keys (x11): 1 divergence
+
+      line 4: stuck modifier: the app believed Ctrl was down, but it was up
+        The app was sent the release, but went on as if the key were down.
+        Meanwhile 2 keys were pressed and 2 shortcuts fired. It lasted to the end of the recording.
+        3 | 100 up 37 (LeftCtrl)     <- Ctrl is up from here
+        4 | 500 down 39 (S)          <- the first key that it affects
+        5 | 501 app shortcut Ctrl+S  <- the app acts on it
+
+      Keys: 3 fresh presses.
+      Shortcuts: 2 wrong.
+
+      """,
+  )
+}
