@@ -131,21 +131,30 @@ table Line    | text: Str {
   cancel      | "compose cancel"
   typed       | `app text "s"`
   save        | "app shortcut Ctrl+S"
+  bare        | "app shortcut S"
   tap         | "app shortcut Ctrl"
   holds       | "app holds Ctrl+S"
   holds_none  | "app holds none"
 }
 
-test "events in any order give a report with short findings" (
-  first: List<(Line, Bool)>,
-  more: u8,
-  seed: u32,
-) {
-  var steps = copy first, rng = random.new(seed)
-  for _ in 0..more {
+data Jumble { first: List<(Line, Bool)>, more: u8, seed: u32 }
+
+fn Jumble.source(self) -> Text {
+  var steps = copy @first, rng = random.new(@seed)
+  for _ in 0..@more {
     steps.push((Line.all[rng.below(Line.all.size)], rng.below(2) == 0))
   }
 
+  var source = "system any", time = 0
+  for (line, is_later) in steps {
+    if is_later { time += 100 }
+    source += "\n{time} {line.text}"
+  }
+
+  source
+}
+
+fn Jumble.analyzed(self) -> Analysis {
   habits = Profile {
     ..samples.with_phantom(),
     repeats: :paired(1),
@@ -155,13 +164,12 @@ test "events in any order give a report with short findings" (
     compose_tail_ms: 1,
   }
 
-  var source = "system any", time = 0
-  for (line, is_later) in steps {
-    if is_later { time += 100 }
-    source += "\n{time} {line.text}"
-  }
+  analyze(recording.events_of(@source().lines(), habits), habits)
+}
 
-  analyzed = analyze(recording.events_of(source.lines(), habits), habits)
+test "events in any order give a report with short findings" (jumble: Jumble) {
+  source = jumble.source()
+  analyzed = jumble.analyzed()
   text = report.text("any", analyzed, source.lines(), true)
   expect text.split_text("\n\n").list()[1..].all(part => part.lines().size <= 36)
   expect analyzed.findings.all(finding => finding.marks.any(mark => mark.at == finding.at))
@@ -169,5 +177,21 @@ test "events in any order give a report with short findings" (
   // No wrong shortcut goes without a finding.
   if analyzed.verdicts.any(it => it is not :correct | :on_repeat | :unverified) {
     expect analyzed.divergence_count() > 0
+  }
+}
+
+fn marked(finding: Finding, note: Str) -> Int? {
+  finding.marks.first_where(mark => mark.note == note)?.at
+}
+
+test "a finding counts each key pressed while it lasted, and marks the first" (jumble: Jumble) {
+  analyzed = jumble.analyzed()
+  pressed = analyzed.rebuilt.strokes.filter(it => it.key is :ordinary(_) and it.kind != :repeat)
+  for finding in analyzed.findings {
+    [_, extent] = finding.details else continue
+    end = marked(finding, "it ends here") else analyzed.events.size
+    affected = pressed.filter(stroke => finding.at <= stroke.at < end)
+    expect extent.starts_with("Meanwhile {affected.size} key")
+    expect marked(finding, "the first key that it affects") == affected.first()?.at
   }
 }
