@@ -18,6 +18,8 @@ SPEC.md is a short brief, so these were decided here. The owner may want them ot
 5. If the app fires a shortcut with a modifier that I had let go of, I'm told.
 6. The same gestures read the same, whichever system recorded them.
 7. Each finding shows the events responsible in a few lines, however long the recording is.
+8. "The first key that it affects" never comes after a fresh press of an ordinary key whose shortcut
+   the same finding counts.
 
 ## Other rules that a user would notice
 - A `focus` with no `blur` before it means that a loss went unrecorded, so every key becomes unknown.
@@ -29,6 +31,8 @@ SPEC.md is a short brief, so these were decided here. The owner may want them ot
 - A shortcut is judged by the modifiers at its key's press, even if the app fires it on the release.
 - A shortcut is "unverified" if any modifier was unknown, or its press may have been a repeat.
 - One stuck modifier is one finding, however many shortcuts it spoils.
+- A finding counts each key pressed while it lasted, including the one whose shortcut revealed it.
+  Repeats and modifiers don't count.
 - A missed or undecided modifier is reported only if a key was pressed meanwhile, or the app's own
   line shows it. An ordinary key is reported as stuck only if `app holds` names it.
 - An inferred finding is dropped if the app's lines contradict it, unless a key was pressed and the

@@ -57,7 +57,7 @@ fn Tracker.step(edit self, at: At) {
   if event.action is :app_holds(held) { @learn_from_list(held, at) }
   if role is :stroke(index) {
     stroke = @rebuilt.strokes[index]
-    @count_press(stroke)
+    for _, edit episode in @open { episode.count_press(stroke) }
 
     // The replies are read now, since a modifier may be released before the app gets to answer.
     @learn_from_replies(stroke)
@@ -94,7 +94,7 @@ fn Tracker.learn_from_replies(edit self, stroke: Stroke) {
     has_fired = true
 
     // A shortcut for another key is a finding by itself, and says nothing about this moment.
-    if chord.key == stroke.key.family() { @learn_from_shortcut(chord, stroke.at, at) }
+    if chord.key == stroke.key.family() { @learn_from_shortcut(chord, stroke, at) }
   }
 
   // Text alone means that the app took the key for typing. But Ctrl+V may bring text too, so this
@@ -107,15 +107,12 @@ fn Tracker.learn_from_replies(edit self, stroke: Stroke) {
   }
 }
 
-fn Tracker.learn_from_shortcut(edit self, chord: Chord, stroke_at: At, at: At) {
+fn Tracker.learn_from_shortcut(edit self, chord: Chord, stroke: Stroke, at: At) {
   for modifier in Modifier.all {
     key = Key.modifier(modifier, :either)
     @learn(key, chord.modifiers.has(modifier), at)
-    @compare(key, stroke_at)
-    if edit @current_episode(key) is some(episode) {
-      episode.shortcuts += 1
-      if episode.first_sign is none { episode.first_sign = Mark { at, note: "the app acts on it" } }
-    }
+    @compare(key, stroke.at)
+    if edit @current_episode(key) is some(episode) { episode.count_shortcut(stroke, at) }
   }
 }
 
@@ -197,14 +194,6 @@ fn Tracker.compare(edit self, key: Key, at: At) {
   if now is some(mismatch) {
     cause = @cause_of(key, mismatch)
     @open[key] = Episode { key, mismatch, start: at, cause, origin: @origin_of(key) }
-  }
-}
-
-fn Tracker.count_press(edit self, stroke: Stroke) {
-  if stroke.key is :modifier(_, _) or stroke.kind == :repeat { return }
-  for _, edit episode in @open {
-    episode.presses += 1
-    if episode.first_press is none { episode.first_press = stroke.at }
   }
 }
 

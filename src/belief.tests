@@ -110,3 +110,20 @@ test "a stuck Ctrl stays stuck through the text that it pastes" {
   expect finding.details[1]
     == "Meanwhile 1 key was pressed and 1 shortcut fired. It lasted to the end of the recording."
 }
+
+// What each finding counts.
+fn counts(script: Str, habits: Profile = samples.plain()) -> Text {
+  events = samples.events(script, habits)
+  all = findings_of(events, gestures.rebuild(events, habits), habits).sorted_by(it => it.at)
+  all.map(it => Text(it.details[1].trim_prefix("Meanwhile ").cut('.').0)).join("; ")
+}
+
+// The press whose shortcut reveals a belief counts once, unless it's a repeat or a modifier.
+test counts {
+  "0 down S; 1 app shortcut Alt+S"                       => "1 key was pressed and 1 shortcut fired"
+  "0 down Alt; 1 down S; 2 app shortcut S"               => "1 key was pressed and 1 shortcut fired"
+  "0 focus; 1 down S; 2 app shortcut Alt+S"              => "1 key was pressed and 1 shortcut fired"
+  "0 down S; 1 app shortcut Alt+S; 2 app shortcut Alt+S" => "1 key was pressed and 2 shortcuts fired"
+  "0 down S repeat; 1 app shortcut Alt+S"                => "0 keys were pressed and 1 shortcut fired"
+  "0 down Alt; 1 app shortcut Ctrl+Alt"                  => "0 keys were pressed and 1 shortcut fired"
+}

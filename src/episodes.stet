@@ -1,6 +1,6 @@
 // A stretch of time in which the app's belief about a key didn't match the evidence.
 import ./findings { Certainty, Finding, Mark, Topic }
-import ./gestures { At }
+import ./gestures { At, Stroke }
 import ./keyboard { State }
 import ./keys { Key }
 
@@ -49,6 +49,20 @@ pub data Episode {
   shortcuts: Size = 0,       // that the app fired on this belief
   first_sign: Mark? = none,  // the first of the app's own lines that shows the belief
   end: At? = none,
+}
+
+pub fn Episode.count_press(edit self, stroke: Stroke) {
+  if stroke.key is :modifier(_, _) or stroke.kind == :repeat { return }
+  @presses += 1
+  if @first_press is none { @first_press = stroke.at }
+}
+
+// The app fired a shortcut at `at`, on this belief, in answer to the stroke.
+pub fn Episode.count_shortcut(edit self, stroke: Stroke, at: At) {
+  // If it took this shortcut to reveal the episode, the press went by before there was one.
+  if @first_press is none { @count_press(stroke) }
+  @shortcuts += 1
+  if @first_sign is none { @first_sign = Mark { at, note: "the app acts on it" } }
 }
 
 // Switching windows with Alt+Tab leaves Alt missed or doubtful for a moment, and that harms nobody.
