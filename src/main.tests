@@ -239,3 +239,103 @@ test "the key whose shortcut reveals a stuck modifier is the first that it affec
       """,
   )
 }
+
+test "a shortcut that takes AltGr for Ctrl+Alt is one finding" with scenarios {
+  expect_report(
+    """
+      system windows
+      0 down 0xA2
+      0 down 0xA5
+      100 down 0x51
+      101 app shortcut Ctrl+Alt+Q
+      150 up 0x51
+      200 up 0xA2
+      200 up 0xA5
+      900 down 0x25
+      950 up 0x25
+      """,
+    1,
+    """
+      r.keys (windows): 1 divergence
+
+      line 4: stuck modifier: the app believed Ctrl was down, but it was up
+        The app took AltGr for Ctrl+Alt.
+        Meanwhile 1 key was pressed and 1 shortcut fired.
+        2 | 0 down 0xA2 (LeftCtrl, phantom)  <- the app sees Ctrl go down
+        3 | 0 down 0xA5 (AltGr)
+        4 | 100 down 0x51 (Q)                <- the first key that it affects
+        5 | 101 app shortcut Ctrl+Alt+Q      <- the app acts on it
+        6 | 150 up 0x51 (Q)
+        7 | 200 up 0xA2 (LeftCtrl, phantom)  <- it ends here
+
+      Keys: 3 fresh presses.
+      Shortcuts: 1 wrong.
+
+      """,
+  )
+}
+
+test "an app may list AltGr as Ctrl+Alt" with scenarios {
+  expect_report(
+    """
+      system windows
+      0 down 0xA2
+      0 down 0xA5
+      50 app holds Ctrl+Alt
+      100 down 0x51
+      101 app text "@"
+      150 up 0x51
+      200 up 0xA2
+      200 up 0xA5
+      """,
+    0,
+    """
+      r.keys (windows): no divergence found
+      Keys: 2 fresh presses.
+      Shortcuts: none.
+
+      """,
+  )
+}
+
+test "an Alt that the app shows after AltGr's release is a finding from there" with scenarios {
+  expect_report(
+    """
+      system windows
+      0 down 0xA2
+      0 down 0xA5
+      100 down 0x51
+      101 app shortcut Ctrl+Alt+Q
+      150 up 0x51
+      200 up 0xA2
+      200 up 0xA5
+      900 down 0x46
+      901 app shortcut Alt+F
+      950 up 0x46
+      """,
+    1,
+    """
+      r.keys (windows): 2 divergences
+
+      line 4: stuck modifier: the app believed Ctrl was down, but it was up
+        The app took AltGr for Ctrl+Alt.
+        Meanwhile 1 key was pressed and 1 shortcut fired.
+        2 | 0 down 0xA2 (LeftCtrl, phantom)  <- the app sees Ctrl go down
+        3 | 0 down 0xA5 (AltGr)
+        4 | 100 down 0x51 (Q)                <- the first key that it affects
+        5 | 101 app shortcut Ctrl+Alt+Q      <- the app acts on it
+        6 | 150 up 0x51 (Q)
+        7 | 200 up 0xA2 (LeftCtrl, phantom)  <- it ends here
+
+      line 9: stuck modifier: the app believed Alt was down, but it was up
+        No event that the app was sent explains it.
+        Meanwhile 1 key was pressed and 1 shortcut fired. It lasted to the end of the recording.
+         9 | 900 down 0x46 (F)       <- the first key that it affects
+        10 | 901 app shortcut Alt+F  <- the app acts on it
+
+      Keys: 3 fresh presses.
+      Shortcuts: 2 wrong.
+
+      """,
+  )
+}
