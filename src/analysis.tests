@@ -119,6 +119,7 @@ table Line    | text: Str {
   ctrl_up     | "up LeftCtrl"
   alt_gr_down | "down AltGr held=Ctrl+AltGr"
   alt_gr_up   | "up AltGr"
+  alt_down    | "down LeftAlt"
   meta_down   | "down LeftMeta"
   s_down      | "down S"
   s_repeat    | "down S repeat held=none"
@@ -134,6 +135,8 @@ table Line    | text: Str {
   bare        | "app shortcut S"
   tap         | "app shortcut Ctrl"
   holds       | "app holds Ctrl+S"
+  renamed     | "app shortcut Ctrl+Alt+S"
+  holds_both  | "app holds Ctrl+Alt"
   holds_none  | "app holds none"
 }
 
@@ -184,14 +187,34 @@ fn marked(finding: Finding, note: Str) -> Int? {
   finding.marks.first_where(mark => mark.note == note)?.at
 }
 
+fn end_of(finding: Finding, analyzed: Analysis) -> Int {
+  marked(finding, "it ends here") else analyzed.events.size
+}
+
 test "a finding counts each key pressed while it lasted, and marks the first" (jumble: Jumble) {
   analyzed = jumble.analyzed()
   pressed = analyzed.rebuilt.strokes.filter(it => it.key is :ordinary(_) and it.kind != :repeat)
   for finding in analyzed.findings {
     [_, extent] = finding.details else continue
-    end = marked(finding, "it ends here") else analyzed.events.size
+    end = end_of(finding, analyzed)
     affected = pressed.filter(stroke => finding.at <= stroke.at < end)
     expect extent.starts_with("Meanwhile {affected.size} key")
     expect marked(finding, "the first key that it affects") == affected.first()?.at
+  }
+}
+
+test "every wrong shortcut has a divergence that covers it" (jumble: Jumble) {
+  analyzed = jumble.analyzed()
+  shown = analyzed.findings.filter(finding => finding.certainty == :shown)
+  modifiers = shown.filter(finding => finding.topic is :stuck_modifier | :missed_modifier)
+  for index, firing in analyzed.rebuilt.firings {
+    match analyzed.verdicts[index] {
+      :correct | :on_repeat | :unverified => {}
+      :mid_composition | :unprompted | :doubled => expect shown.any(it => it.at == firing.at)
+      :wrong_modifiers => {
+        press = analyzed.rebuilt.strokes[firing.stroke else panic("the verdict needs a stroke")].at
+        expect modifiers.any(it => it.at <= press < end_of(it, analyzed))
+      }
+    }
   }
 }
