@@ -9,6 +9,9 @@ SPEC.md is a short brief, so these were decided here. The owner may want them ot
   ordinary, so neither is a finding. Such a shortcut is counted apart from the correct ones.
 - **What is down when a recording begins?** Nothing, and the window has the focus. A recording that
   begins with `focus` starts with every key unknown instead.
+- **Which key is blamed if the app takes AltGr for Ctrl+Alt while Ctrl is really down, or unknown?**
+  Rule 4 forbids a stuck Ctrl, and rule 9 needs a divergence. So the one finding is a missed AltGr,
+  with the same explanation.
 
 ## Rules that must always hold
 1. A key that I'm only holding down is never counted as pressed again.
@@ -20,6 +23,7 @@ SPEC.md is a short brief, so these were decided here. The owner may want them ot
 7. Each finding shows the events responsible in a few lines, however long the recording is.
 8. "The first key that it affects" never comes after a fresh press of an ordinary key whose shortcut
    the same finding counts.
+9. Every wrong shortcut comes with a finding that counts as a divergence.
 
 ## Other rules that a user would notice
 - A `focus` with no `blur` before it means that a loss went unrecorded, so every key becomes unknown.
@@ -38,6 +42,8 @@ SPEC.md is a short brief, so these were decided here. The owner may want them ot
 - An inferred finding is dropped if the app's lines contradict it, unless a key was pressed and the
   focus was lost again before they did. Typed text contradicts any but a typing modifier.
 - A phantom modifier is a finding only if it's left behind, or the app fires a shortcut with it.
+- A line that says Ctrl+Alt for AltGr never starts a belief in Alt, but it bears out an Alt or a Ctrl
+  that was stuck already. A real key that was stuck keeps its own explanation.
 - A composition that's never ended lasts until the focus next returns. A commit needs no start.
 - Characters aren't checked against a layout, so a wrong one is no finding. Nor is one keystroke
   that types a pair in one go, such as two quotes.

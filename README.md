@@ -42,6 +42,10 @@ The app is taken to hold a key from the press that it's sent until the release, 
 show otherwise. A finding is marked *inferred* if none of those lines bears on it, and *undecided*
 if the key's real state was unknown. An undecided one doesn't count as a divergence.
 
+Where the profile makes up a Ctrl for AltGr, and while AltGr is down, an app that shows Ctrl and Alt
+without AltGr is giving AltGr another name. That's no finding in `app holds`. A shortcut fired that
+way is wrong, and gives one finding: a stuck Ctrl, or a missed AltGr if Ctrl may really be down.
+
 ## Recordings
 A recording is UTF-8 text that begins with `system NAME`. Each later line is a time in whole
 milliseconds, which never goes back, and an event. Blank lines and lines that begin with # are

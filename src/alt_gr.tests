@@ -56,11 +56,11 @@ fn Tester.make(edit self, move: Move) {
       if @down.has(finger) { @down.retain(it => it != finger) } else { @down.push(finger) }
       @send("{direction} {finger.code}")
     }
-    :fire => {
+    :type_text if not @down.has(:ctrl) and not @down.has(:alt) => @tap(`app text "@"`)
+    :fire | :type_text => {
       @tap("app shortcut {joined(shown + ["Q"])}")
       if @down.has(:alt_gr) { @misfires += 1 }
     }
-    :type_text => @tap(`app text "@"`)
     :list_keys => @write("app holds {joined(shown)}")
     :look_away => {
       @write("blur")
@@ -98,8 +98,12 @@ test "an app that calls AltGr Ctrl+Alt is blamed for its shortcuts alone, once e
   expect counted == analyzed.verdicts.count(verdict => verdict == :wrong_modifiers)
 
   // Without the system's lists, AltGr may be unknown, and its shortcuts are then unverified.
-  if session.lists_held {
-    expect counted == tester.misfires
-    expect analyzed.divergence_count() == analyzed.findings.size
+  if not session.lists_held { return }
+  expect counted == tester.misfires
+
+  // With them, the only doubt is over a real Ctrl that was hidden behind the made-up one.
+  for finding in analyzed.findings.filter(it => it.certainty == :undecided) {
+    expect finding.summary == "the app believed Ctrl was down, while its state was unknown"
+    expect tester.was_down[finding.at].has(:ctrl) and not tester.was_down[finding.at].has(:alt_gr)
   }
 }

@@ -37,6 +37,8 @@ type Tracker {
 }
 
 const modifier_keys: List<Key> = Modifier.all.map(modifier => Key.modifier(modifier, :either))
+const ctrl_key = Key.modifier(:ctrl, :either)
+const alt_gr_key = Key.modifier(:alt_gr, :either)
 
 fn Tracker.step(edit self, at: At) {
   event = @events[at]
@@ -77,8 +79,10 @@ fn Tracker.watched_ordinary_keys(self) -> List<Key> {
 fn Tracker.learn_from_list(edit self, held: [Key], at: At) {
   var keys = modifier_keys + @watched_ordinary_keys()
   for key in held { keys.push_unique(key) }
+  is_renaming = @renames_alt_gr(held.filter_map(key => key.as_modifier()))
   for key in keys {
-    @learn(key, held.has(key), at)
+    is_held = @meaning(key, held.has(key), is_renaming) else continue
+    @learn(key, is_held, at)
     if @is_passing_phantom(key, at) { continue }
     @compare(key, at)
     if edit @current_episode(key) is some(episode) and episode.first_sign is none {
@@ -108,12 +112,52 @@ fn Tracker.learn_from_replies(edit self, stroke: Stroke) {
 }
 
 fn Tracker.learn_from_shortcut(edit self, chord: Chord, stroke: Stroke, at: At) {
+  // A shortcut that renames AltGr is still wrong, so it's taken at its word about one key. That's
+  // Ctrl, unless the tester may really be holding it.
+  is_renaming = @renames_alt_gr(chord.modifiers)
+  blamed = if @keyboard.state(ctrl_key) == :up { ctrl_key } else { alt_gr_key }
   for modifier in Modifier.all {
     key = Key.modifier(modifier, :either)
-    @learn(key, chord.modifiers.has(modifier), at)
+    is_named = chord.modifiers.has(modifier)
+    is_held = @meaning(key, is_named, is_renaming and key != blamed) else continue
+    @learn(key, is_held, at)
     @compare(key, stroke.at)
     if edit @current_episode(key) is some(episode) { episode.count_shortcut(stroke, at) }
   }
+
+  if is_renaming and edit @open.get(blamed) is some(episode) {
+    has_own_cause =
+      blamed == ctrl_key and episode.start < stroke.at and episode.cause != :phantom_press
+    if not has_own_cause { episode.cause = :alt_gr_renamed }
+  }
+}
+
+// Whether one of the app's lines, which shows these modifiers, says Ctrl+Alt for AltGr.
+fn Tracker.renames_alt_gr(self, shown: [Modifier]) -> Bool {
+  @habits.phantom is some(phantom)
+    and phantom.key.family() == ctrl_key
+    and phantom.before.family() == alt_gr_key
+    and @keyboard.state(alt_gr_key) == :down
+    and shown.has(:ctrl)
+    and shown.has(:alt)
+    and not shown.has(:alt_gr)
+}
+
+// Whether one of the app's lines means that it holds the key, or none if the line doesn't tell.
+// One that renames AltGr shows Ctrl and Alt anyway, so it only bears out what has other grounds.
+fn Tracker.meaning(self, key: Key, is_named: Bool, is_renaming: Bool) -> Bool? {
+  if not is_renaming { return is_named }
+  state = @keyboard.state(key)
+  has_grounds = state == :down or @believes(key)
+  is_borne_out = match key {
+    :modifier(:alt, _) => has_grounds
+    :modifier(:ctrl, _) => state != :unknown and (has_grounds or @unreleased_press(key) is not none)
+    // Renaming it again doesn't put right a shortcut that did the same.
+    :modifier(:alt_gr, _) => @open.get(key)?.cause != Cause.alt_gr_renamed
+    else => return is_named
+  }
+
+  if is_borne_out { true } else { none }
 }
 
 // One of the app's own lines shows whether it holds the key.

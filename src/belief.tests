@@ -127,3 +127,37 @@ test counts {
   "0 down S repeat; 1 app shortcut Alt+S"                => "0 keys were pressed and 1 shortcut fired"
   "0 down Alt; 1 app shortcut Ctrl+Alt"                  => "0 keys were pressed and 1 shortcut fired"
 }
+
+fn found_with_phantom(script: Str) -> Text { found(script, samples.with_phantom()) }
+
+const misfire = "9 down Q; 9 app shortcut Ctrl+Alt+Q"
+const listed = "9 app holds Ctrl+Alt"
+const lost_alt = "0 down LeftAlt; 0 blur; 0 focus held=none"
+
+test found_with_phantom {
+  "{alt_gr}; 9 down Q; 20 up LeftCtrl; 20 up AltGr; 30 app shortcut Ctrl+Alt+Q" => "3 stuck_modifier shown [1, 3, 4, 6]"
+  "0 down AltGr; {listed}; 20 up AltGr; 30 down A"                     => ""
+  "{alt_gr}; 1 blur; 2 focus; 3 down LeftCtrl; 3 down AltGr; {listed}" => ""
+
+  // Ctrl is down, or may be, so it's AltGr that was missed.
+  "0 down RightCtrl; {alt_gr}; {misfire}; {listed}; {misfire}"         => "4 missed_modifier shown [3, 4, 5]"
+  "0 focus; {alt_gr}; {misfire}"                                       => "4 missed_modifier shown [3, 4, 5]"
+
+  // Other faults still show.
+  "{lost_alt}; {alt_gr}; {listed}"                                     => "3 stuck_modifier shown [1, 2, 3, 6]"
+  "{lost_alt}; {alt_gr}; {misfire}; 20 up LeftCtrl; 20 up AltGr"       => "3 stuck_modifier shown [1, 2, 3, 6, 7]; 6 stuck_modifier shown [3, 4, 6, 7, 8]"
+  "{alt_gr}; 9 app holds Ctrl+Alt+Shift"                               => "3 stuck_modifier shown [3]"
+  "{alt_gr}; {listed}; 20 up AltGr"                                    => "4 stuck_modifier inferred [1, 4]"
+  "{alt_gr}; {listed}; 20 up LeftCtrl; 20 up AltGr; 30 app holds Alt"  => "6 stuck_modifier shown [6]"
+  "{alt_gr}; 9 app holds Ctrl+Alt+AltGr"                               => "3 stuck_modifier shown [3]"
+}
+
+test "Ctrl+Alt only names AltGr while it's down, on a system that makes up a Ctrl for it" {
+  expect found("0 down AltGr; {listed}").count("shown") == 3
+  expect found_with_phantom(listed).count("shown") == 2
+}
+
+test "a Ctrl that was stuck before AltGr went down keeps its own cause" {
+  lost_ctrl = "0 down RightCtrl; 0 blur; 0 focus held=none"
+  expect cause("{lost_ctrl}; {alt_gr}; {misfire}", samples.with_phantom()) == "release_lost_in_blur"
+}

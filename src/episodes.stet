@@ -25,6 +25,7 @@ pub table Cause        | explanation: Str {
   release_hidden       | "The system may hide a release while a modifier is held, and none has come."
   release_ignored      | "The app was sent the release, but went on as if the key were down."
   phantom_press        | "The system made up a press of it, to go with another key."
+  alt_gr_renamed       | "The app took AltGr for Ctrl+Alt."
   unexplained          | "No event that the app was sent explains it."
   press_ignored        | "The app was sent the press, but went on as if the key were up."
   press_unseen         | "Its press never reached the app."
