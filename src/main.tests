@@ -339,3 +339,95 @@ test "an Alt that the app shows after AltGr's release is a finding from there" w
       """,
   )
 }
+
+test "a full stop may end a composition and type itself" with scenarios {
+  expect_report(
+    """
+      system windows
+      0 down 0x52
+      1 compose start
+      50 up 0x52
+      100 down 0x4D
+      150 up 0x4D
+      300 down 0xBE
+      301 compose commit "그"
+      301 app text "그"
+      302 app text "."
+      350 up 0xBE
+      """,
+    0,
+    """
+      r.keys (windows): no divergence found
+      Keys: 3 fresh presses, 1 composition.
+      Shortcuts: none.
+
+      """,
+  )
+}
+
+test "a full stop that ends a composition may not be typed twice" with scenarios {
+  expect_report(
+    """
+      system windows
+      0 down 0x52
+      1 compose start
+      50 up 0x52
+      100 down 0x4D
+      150 up 0x4D
+      300 down 0xBE
+      301 compose commit "그"
+      301 app text "그"
+      302 app text "."
+      303 app text "."
+      350 up 0xBE
+      """,
+    1,
+    """
+      r.keys (windows): 1 divergence
+
+      line 11: doubled character: the app typed "그.." for the composed "그"
+         3 | 1 compose start          <- composing starts
+           | ... 4 events
+         8 | 301 compose commit "그"  <- the composed text
+         9 | 301 app text "그"        <- typed
+        10 | 302 app text "."
+        11 | 303 app text "."         <- more than was composed
+
+      Keys: 3 fresh presses, 1 composition.
+      Shortcuts: none.
+
+      """,
+  )
+}
+
+test "a letter that ends a composition may not type itself" with scenarios {
+  expect_report(
+    """
+      system x11
+      0 down 48
+      1 compose start
+      50 up 48
+      200 down 26
+      201 compose commit "é"
+      201 app text "é"
+      202 app text "e"
+      250 up 26
+      """,
+    1,
+    """
+      r.keys (x11): 1 divergence
+
+      line 8: doubled character: the app typed "ée" for the composed "é"
+        3 | 1 compose start         <- composing starts
+        4 | 50 up 48 (Quote)
+        5 | 200 down 26 (E)
+        6 | 201 compose commit "é"  <- the composed text
+        7 | 201 app text "é"        <- typed
+        8 | 202 app text "e"        <- more than was composed
+
+      Keys: 2 fresh presses, 1 composition.
+      Shortcuts: none.
+
+      """,
+  )
+}
