@@ -113,6 +113,28 @@ test "a naive app's wrong shortcuts are all reported" (setup: Setup, session: Se
   }
 }
 
+const forwarded =
+  "Space Period Comma Slash Semicolon Minus Equal Backslash LeftBracket RightBracket"
+
+test "just Space and punctuation may end a composition and type one character more" {
+  habits = profile.parse(profile_of(each(System.all)))
+  own_text = each(".", "..", ".,")
+  for code, key in habits.keys {
+    lines: List<Text> = [
+      "system sample",
+      "0 compose start",
+      "100 down {code}",
+      `101 compose commit "그"`,
+      `101 app text "그"`,
+      "102 app text \"{own_text}\"",
+    ]
+
+    found = analyze(recording.events_of(lines.join("\n").lines(), habits), habits).findings
+    is_allowed = own_text == "." and forwarded.words().has("{key}")
+    expect found.count(it => it.topic == :doubled_character) == if is_allowed { 0 } else { 1 }
+  }
+}
+
 // Recorders have bugs too, so these come in any order, sensible or not.
 table Line    | text: Str {
   ctrl_down   | "down LeftCtrl"
