@@ -45,6 +45,8 @@ SPEC.md is a short brief, so these were decided here. The owner may want them ot
 - A line that says Ctrl+Alt for AltGr never starts a belief in Alt, but it bears out an Alt or a Ctrl
   that was stuck already. A real key that was stuck keeps its own explanation.
 - A composition that's never ended lasts until the focus next returns. A commit needs no start.
+- The one character that a key may type after ending a composition has to differ from those that
+  were composed. Otherwise it can't be told from a doubled one.
 - Characters aren't checked against a layout, so a wrong one is no finding. Nor is one keystroke
   that types a pair in one go, such as two quotes.
 - A key code or name that the profile lacks makes the recording unreadable. The other recordings are

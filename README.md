@@ -89,6 +89,11 @@ profiles/ has samples for Windows, macOS and X11. They weren't measured on real 
 their times and keys against yours. They name keys by the US layout, and on Windows and X11 they
 take the right Alt key for AltGr.
 
+A recording can't say which keys an input method passes on. In all three samples, Space, Period,
+Comma, Slash, Semicolon, Minus, Equal, Backslash, LeftBracket and RightBracket may end a composition
+and type one character of their own. After any other key, that's a doubled character. For an input
+method that passes on other keys, or swallows some of these, change the list in `compose_forwards`.
+
 ## What's proved, and what's tested
 Proved, for every input:
 - A press isn't fresh if it's marked as a repeat. On a system that doesn't mark them, nor is it if

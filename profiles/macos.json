@@ -4,7 +4,10 @@
   "typing_modifiers": ["Shift", "Alt"],
   "compose_lead_ms": 10,
   "compose_tail_ms": 5,
-  "compose_forwards": ["Space"],
+  "compose_forwards": [
+    "Space", "Period", "Comma", "Slash", "Semicolon", "Minus", "Equal", "Backslash",
+    "LeftBracket", "RightBracket"
+  ],
   "keys": {
     "0": "A", "1": "S", "2": "D", "3": "F", "4": "H", "5": "G", "6": "Z", "7": "X", "8": "C",
     "9": "V", "11": "B", "12": "Q", "13": "W", "14": "E", "15": "R", "16": "Y", "17": "T",

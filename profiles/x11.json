@@ -4,7 +4,10 @@
   "echo_within_ms": 3,
   "typing_modifiers": ["Shift", "AltGr"],
   "compose_lead_ms": 10,
-  "compose_forwards": ["Space"],
+  "compose_forwards": [
+    "Space", "Period", "Comma", "Slash", "Semicolon", "Minus", "Equal", "Backslash",
+    "LeftBracket", "RightBracket"
+  ],
   "keys": {
     "9": "Escape", "10": "1", "11": "2", "12": "3", "13": "4", "14": "5", "15": "6", "16": "7",
     "17": "8", "18": "9", "19": "0", "20": "Minus", "21": "Equal", "22": "Backspace",
