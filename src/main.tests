@@ -431,3 +431,27 @@ test "a letter that ends a composition may not type itself" with scenarios {
       """,
   )
 }
+
+test "keys typed through a Windows input method aren't counted as repeats" with scenarios {
+  expect_report(
+    """
+      system windows
+      0 down 0xE5
+      1 compose start
+      50 up 0x4B
+      200 down 0xE5
+      250 up 0x41
+      1900 down 0xE5
+      1901 compose commit "か"
+      1901 app text "か"
+      1950 up 0x0D
+      """,
+    0,
+    """
+      r.keys (windows): no divergence found
+      Keys: 2 fresh presses, 1 that may be a repeat, 1 composition.
+      Shortcuts: none.
+
+      """,
+  )
+}
