@@ -27,8 +27,8 @@ fn Session.moves(self) -> List<Move> {
   moves
 }
 
-fn play(setup: Setup, moves: [Move]) -> (Desk, Analysis) {
-  var model = Desk { setup }
+fn play(setup: Setup, moves: [Move], has_input_method: Bool = false) -> (Desk, Analysis) {
+  var model = Desk { setup, has_input_method }
   for move in moves { model.make(move) }
   habits = profile.parse(profile_of(setup.system))
   source = "system model\n{model.lines.join("\n")}"
@@ -52,6 +52,27 @@ test "only real presses are fresh, and a patient tester's all are" (
 
   for at, truth in model.truths {
     if truth.is_real_press { expect analyzed.rebuilt.roles[at] is :stroke(_) }
+  }
+}
+
+test "through an input method, a press is never a repeat, and a repeat is never fresh" (
+  setup: Setup,
+  session: Session,
+) {
+  on_windows = Setup { ..setup, system: :windows }
+  (model, analyzed) = play(on_windows, session.moves(), has_input_method: true)
+  var last_time = 0
+  for stroke in analyzed.rebuilt.strokes.filter(it => it.key is :ordinary(_)) {
+    time = analyzed.events[stroke.at].time
+    if not model.truths[stroke.at].is_real_press {
+      expect stroke.kind != :fresh
+    } else if time - last_time > 1000 and not setup.is_hasty {
+      expect stroke.kind == :fresh
+    } else {
+      expect stroke.kind != :repeat
+    }
+
+    last_time = time
   }
 }
 

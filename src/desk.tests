@@ -32,6 +32,7 @@ pub data Truth {
 
 pub data Desk {
   setup: Setup,
+  has_input_method: Bool = false,  // It reports each press of a letter as Process.
   lines: List<Text> = [],
   truths: List<Truth> = [],
   time: Int = 0,
@@ -87,7 +88,9 @@ fn Desk.send(edit self, direction: Str, finger: Finger, before: [Finger], mark: 
     :x11 => (finger.x11, @held_list(before))
   }
 
-  @write("{direction} {code}{mark}{listed}")
+  is_process = @has_input_method and direction == "down" and finger.modifier == ""
+  reported = if is_process { "0xE5" } else { code }
+  @write("{direction} {reported}{mark}{listed}")
   @app_down.retain(it => it != finger)
   if direction == "down" { @app_down.push(finger) }
 }
