@@ -84,6 +84,7 @@ answer the latest input above them. Leave out what it did for the mouse.
 | `compose_lead_ms` | The key that starts a composition may come this long before the start. |
 | `compose_tail_ms` | The key that ends one may come this long after the end. |
 | `compose_forwards` | These keys end a composition and then type their own character too. |
+| `stand_ins` | It reports other keys' presses as these, and their releases under their own codes. |
 
 profiles/ has samples for Windows, macOS and X11. They weren't measured on real machines, so check
 their times and keys against yours. They name keys by the US layout, and on Windows and X11 they
@@ -93,6 +94,11 @@ A recording can't say which keys an input method passes on. In all three samples
 Comma, Slash, Semicolon, Minus, Equal, Backslash, LeftBracket and RightBracket may end a composition
 and type one character of their own. After any other key, that's a doubled character. For an input
 method that passes on other keys, or swallows some of these, change the list in `compose_forwards`.
+
+Windows reports each press that an input method takes as Process, so its sample has
+`"stand_ins": ["Process"]`. A recording can't say which key that was, so a stand-in's state is
+unknown after each of its presses. Its next unmarked press "may be a repeat" within the profile's
+gap, and is fresh after a longer silence. Quick typing therefore shows few fresh presses.
 
 ## What's proved, and what's tested
 Proved, for every input:

@@ -8,6 +8,7 @@
     "Space", "Period", "Comma", "Slash", "Semicolon", "Minus", "Equal", "Backslash",
     "LeftBracket", "RightBracket"
   ],
+  "stand_ins": ["Process"],
   "keys": {
     "0x08": "Backspace", "0x09": "Tab", "0x0D": "Enter", "0x10": "Shift", "0x11": "Ctrl",
     "0x12": "Alt", "0x13": "Pause", "0x14": "CapsLock", "0x1B": "Escape", "0x1C": "Convert",

@@ -257,6 +257,7 @@ fn Tracker.cause_of(self, key: Key, mismatch: Mismatch) -> Cause {
   has_blurred = press is some(at) and @blur_after(at) is not none
   match mismatch {
     :missed => if press is none or has_blurred { :press_unseen } else { :press_ignored }
+    :doubtful if @habits.stand_ins.has(key) => :no_evidence
     :doubtful => if key is :ordinary(_) and press is not none and not has_blurred {
       :release_hidden
     } else {

@@ -161,3 +161,9 @@ test "a Ctrl that was stuck before AltGr went down keeps its own cause" {
   lost_ctrl = "0 down RightCtrl; 0 blur; 0 focus held=none"
   expect cause("{lost_ctrl}; {alt_gr}; {misfire}", samples.with_phantom()) == "release_lost_in_blur"
 }
+
+test "an app that holds a stand-in is undecided" {
+  script = "0 down Process; 9 up A; 10 app holds Process"
+  expect found(script, samples.with_stand_in()) == "3 stuck_key undecided [1, 3]"
+  expect cause(script, samples.with_stand_in()) == "no_evidence"
+}

@@ -39,11 +39,12 @@ pub data Desk {
   down: List<Finger> = [],
   app_down: List<Finger> = [],
   repeating: Finger? = none,
+  last_down_time: Int = 0,
   is_focused: Bool = true,
 }
 
 pub fn Desk.make(edit self, move: Move) {
-  @time += 100
+  @wait()
   match move {
     :toggle(finger) => if @down.has(finger) { @release(finger) } else { @press(finger) }
     :hold => @repeat()
@@ -52,10 +53,18 @@ pub fn Desk.make(edit self, move: Move) {
       @write(if @is_focused { "focus{@held_list(@down)}" } else { "blur" })
       @time += 30
       @repeat()
-      if not @setup.is_hasty { @time += 1000 }
+      if not @setup.is_hasty {
+        for _ in 0..10 { @wait() }
+      }
     }
     :accent => if @is_focused and not @down.has(:a) { @compose() }
   }
+}
+
+// A stand-in is judged by its silences, so one that's held repeats within Windows' second.
+fn Desk.wait(edit self) {
+  @time += 100
+  if @has_input_method and @time - @last_down_time >= 900 { @repeat() }
 }
 
 fn modifiers_in(fingers: [Finger]) -> List<Str> {
@@ -92,7 +101,10 @@ fn Desk.send(edit self, direction: Str, finger: Finger, before: [Finger], mark: 
   reported = if is_process { "0xE5" } else { code }
   @write("{direction} {reported}{mark}{listed}")
   @app_down.retain(it => it != finger)
-  if direction == "down" { @app_down.push(finger) }
+  if direction == "down" {
+    @app_down.push(finger)
+    @last_down_time = @time
+  }
 }
 
 fn Desk.press(edit self, finger: Finger, is_composing: Bool = false) {

@@ -37,6 +37,23 @@ test "a key whose release may be hidden isn't fresh while it goes on repeating" 
     == "LeftMeta fresh, Meta+S fresh, Meta+S unsure, Meta+S fresh"
 }
 
+fn kinds_with_stand_in(repeats: Repeats, script: Str) -> Text {
+  habits = Profile { ..samples.with_stand_in(), repeats }
+  rebuild(samples.events(script, habits), habits).strokes.map(it => it.kind.name).join(" ")
+}
+
+test kinds_with_stand_in {
+  :unflagged(500), "0 down Process; 500 down Process; 1000 down Process" => "fresh unsure unsure"
+  :unflagged(500), "0 down Process; 400 up A; 501 down Process"          => "fresh fresh"
+  :unflagged(500), "0 down Process; 9 up Process; 20 down Process"       => "fresh fresh"
+  :flagged, "0 down Process; 9 down Process repeat; 20 down Process"     => "fresh repeat fresh"
+}
+
+test "a key is only a stand-in if the profile says so" {
+  expect strokes_with(:unflagged(500), "0 down Process; 9 up A; 900 down Process")
+    == "Process fresh, Process repeat"
+}
+
 test "an echo isn't a stroke" {
   habits = Profile { ..samples.plain(), echo_within_ms: 3 }
   expect strokes_of("0 down A; 3 down A", habits) == "A fresh"

@@ -54,12 +54,17 @@ pub fn Keyboard.observe(edit self, event: Event, habits: Profile) {
     if @state(key) == :up { (old self).state(key) == :up or is_evidence(event, key) }
   }
 
+  // A stand-in is unknown after each of its presses.
+  claim if event.action is :down(key, _) and key is :ordinary(_) and habits.stand_ins.has(key) {
+    @state(key) == :unknown
+  }
+
   // Gaining the focus twice means that a loss went unrecorded.
   if event.action is :blur or (event.action is :focus and @is_focused) { @forget() }
   if event.action is :blur | :focus { @is_focused = event.action is :focus }
 
   if habits.held_is_from == :before { @read_held(event, habits) }
-  if event.action is :down(key, _) { @states[key] = :down }
+  if event.action is :down(key, _) { @press(key, habits) }
   if event.action is :up(key) { @release(key, habits) }
   if habits.held_is_from == :after { @read_held(event, habits) }
 
@@ -71,6 +76,13 @@ pub fn Keyboard.observe(edit self, event: Event, habits: Profile) {
 fn Keyboard.forget(edit self) {
   @states.clear()
   @has_forgotten = true
+}
+
+// No release is to be expected for a stand-in, so nothing would tell how long it stays down.
+fn Keyboard.press(edit self, key: Key, habits: Profile) {
+  is_stand_in = habits.stand_ins.has(key)
+  @states[key] = if is_stand_in { :unknown } else { :down }
+  if is_stand_in and key is :modifier(modifier, :either) { @set_both(modifier, :unknown) }
 }
 
 fn Keyboard.release(edit self, key: Key, habits: Profile) {

@@ -53,3 +53,10 @@ test "a phantom in the list of held modifiers isn't evidence" {
     == :up
   expect state_after("0 down Q held=Ctrl", "Ctrl", habits) == :down
 }
+
+test "any key may be a stand-in" {
+  name = each("Process", "LeftCtrl", "Ctrl")
+  habits = Profile { ..samples.plain(), stand_ins: [Key.named(name) else panic("a key's name")] }
+  expect state_after("0 down {name}", name, habits) == :unknown
+  expect state_after("0 down {name}; 1 up {name}", name, habits) == :up
+}

@@ -35,6 +35,8 @@ pub data Profile {
   compose_tail_ms: Milliseconds? = none,
   // These end a composition and then go on to type their own character.
   compose_forwards: List<Key> = [],
+  // A press of one of these stands for some other key's, whose release comes under its own code.
+  stand_ins: List<Key> = [],
   // The key for each of the system's raw codes.
   keys: Map<Text, Key>,
 }

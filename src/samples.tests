@@ -4,7 +4,7 @@ import ./profile { Phantom, Profile }
 import ./recording { Event }
 
 const names = "A C E Q S V Enter Space Quote LeftCtrl RightCtrl LeftAlt RightAlt AltGr LeftShift "
-  + "RightShift LeftMeta Ctrl Alt"
+  + "RightShift LeftMeta Ctrl Alt Process"
 
 // A system with no odd habits, whose codes are the keys' names.
 pub fn plain() -> Profile {
@@ -21,6 +21,8 @@ pub fn with_phantom() -> Profile {
 
   Profile { ..plain(), phantom }
 }
+
+pub fn with_stand_in() -> Profile { Profile { ..plain(), stand_ins: [:ordinary("Process")] } }
 
 // The script has a semicolon between events. The first is on line 1.
 pub fn events(script: Str, habits: Profile = plain()) -> List<Event> {
