@@ -49,6 +49,20 @@ test kinds_with_stand_in {
   :flagged, "0 down Process; 9 down Process repeat; 20 down Process"     => "fresh repeat fresh"
 }
 
+const last_key = `0 compose start; 900 down Process; 901 compose commit "e"`
+
+// A key that's held may show as a stand-in at one moment, and as itself at the next.
+test kinds_with_stand_in {
+  :unflagged(500), "{last_key}; 1400 down Enter; 1430 down Enter"   => "fresh unsure repeat"
+  :unflagged(500), "{last_key}; 1401 down Enter"                    => "fresh fresh"
+  :unflagged(500), "{last_key}; 950 up Enter; 990 down Enter"       => "fresh fresh"
+  :unflagged(500), "{last_key}; 950 down LeftShift"                 => "fresh fresh"
+  :unflagged(500), "0 down Process; 1 compose start; 50 down Enter" => "fresh fresh"
+  :flagged, "{last_key}; 950 down Enter"                            => "fresh fresh"
+  :paired(1), "0 down Process; 500 up A; 501 down Process"          => "fresh unsure"
+  :paired(1), "0 down Process; 500 up A; 502 down Process"          => "fresh fresh"
+}
+
 test "a key is only a stand-in if the profile says so" {
   expect strokes_with(:unflagged(500), "0 down Process; 9 up A; 900 down Process")
     == "Process fresh, Process repeat"
