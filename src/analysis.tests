@@ -30,7 +30,12 @@ fn Session.moves(self) -> List<Move> {
 fn play(setup: Setup, moves: [Move], has_input_method: Bool = false) -> (Desk, Analysis) {
   var model = Desk { setup, has_input_method }
   for move in moves { model.make(move) }
-  habits = profile.parse(profile_of(setup.system))
+  var habits = profile.parse(profile_of(setup.system))
+  if has_input_method {
+    habits.keys["0xE5"] = :ordinary("Process")
+    habits.stand_ins = profile.parse(windows).stand_ins
+  }
+
   source = "system model\n{model.lines.join("\n")}"
   (model, analyze(recording.events_of(source.lines(), habits), habits))
 }
@@ -59,8 +64,7 @@ test "through an input method, a press is never a repeat, and a repeat is never 
   setup: Setup,
   session: Session,
 ) {
-  on_windows = Setup { ..setup, system: :windows }
-  (model, analyzed) = play(on_windows, session.moves(), has_input_method: true)
+  (model, analyzed) = play(setup, session.moves(), has_input_method: true)
   var last_time = 0
   for stroke in analyzed.rebuilt.strokes.filter(it => it.key is :ordinary(_)) {
     time = analyzed.events[stroke.at].time

@@ -40,6 +40,7 @@ pub data Desk {
   app_down: List<Finger> = [],
   repeating: Finger? = none,
   last_down_time: Int = 0,
+  is_handed_back: Bool = false,  // The held key outlasted its composition, and repeats as itself.
   is_focused: Bool = true,
 }
 
@@ -97,7 +98,8 @@ fn Desk.send(edit self, direction: Str, finger: Finger, before: [Finger], mark: 
     :x11 => (finger.x11, @held_list(before))
   }
 
-  is_process = @has_input_method and direction == "down" and finger.modifier == ""
+  is_process =
+    @has_input_method and not @is_handed_back and direction == "down" and finger.modifier == ""
   reported = if is_process { "0xE5" } else { code }
   @write("{direction} {reported}{mark}{listed}")
   @app_down.retain(it => it != finger)
@@ -111,6 +113,7 @@ fn Desk.press(edit self, finger: Finger, is_composing: Bool = false) {
   before = copy @down
   @down.push(finger)
   @repeating = finger
+  @is_handed_back = false
   if not @is_focused { return }
   @send("down", finger, before)
   @last_truth().is_real_press = true
@@ -136,7 +139,8 @@ fn Desk.repeat(edit self) {
 }
 
 // A is pressed twice. The first press comes before the start, and on macOS the second comes after
-// the end.
+// the end. With an input method, the second is held, unless S is too. No recording could say which
+// of the two a later release belongs to.
 fn Desk.compose(edit self) {
   @press(:a, true)
   @write("compose start")
@@ -147,7 +151,7 @@ fn Desk.compose(edit self) {
   @write(`compose commit "ä"`)
   @write(`app text "ä"`)
   if @setup.system == :macos { @press(:a, true) }
-  @release(:a)
+  if @has_input_method and not @down.has(:s) { @is_handed_back = true } else { @release(:a) }
 }
 
 fn Desk.answer(edit self, finger: Finger, is_composing: Bool) {
