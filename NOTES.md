@@ -12,6 +12,13 @@ SPEC.md is a short brief, so these were decided here. The owner may want them ot
 - **Which key is blamed if the app takes AltGr for Ctrl+Alt while Ctrl is really down, or unknown?**
   Rule 4 forbids a stuck Ctrl, and rule 9 needs a divergence. So the one finding is a missed AltGr,
   with the same explanation.
+- **Is a key fresh if a stand-in's press may have been the same key, still held?** Not if a
+  composition ended on that stand-in, no ordinary key has moved since, and it comes within the gap.
+  Then it "may be a repeat", for rule 1. Any ordinary key's release is taken for the stand-in's, and
+  a stand-in is never taken for a key that went down as itself. A held key can be counted again if
+  either guess is wrong, but doubting them would put ordinary typing in doubt.
+- **May a full stop that Windows reports as Process type itself after a composition?** Only the keys
+  that `compose_forwards` names may, and the sample doesn't name Process. So it's a doubled character.
 
 ## Rules that must always hold
 1. A key that I'm only holding down is never counted as pressed again.
@@ -30,6 +37,7 @@ SPEC.md is a short brief, so these were decided here. The owner may want them ot
 - A key event while the window is out of focus is evidence about the key, but isn't a gesture.
 - Where repeats aren't marked, a press of an unknown key "may be a repeat" until the key has been
   silent, with the window in focus, for longer than the profile's gap. After that it's fresh.
+- Where repeats are paired, a stand-in's press just after any ordinary key's release may be a repeat.
 - A modifier's left and right keys are judged together: it's up only once both are known to be.
 - Later evidence doesn't settle what was unknown earlier.
 - A shortcut is judged by the modifiers at its key's press, even if the app fires it on the release.

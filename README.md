@@ -98,7 +98,9 @@ method that passes on other keys, or swallows some of these, change the list in 
 Windows reports each press that an input method takes as Process, so its sample has
 `"stand_ins": ["Process"]`. A recording can't say which key that was, so a stand-in's state is
 unknown after each of its presses. Its next unmarked press "may be a repeat" within the profile's
-gap, and is fresh after a longer silence. Quick typing therefore shows few fresh presses.
+gap, and is fresh after a longer silence. Quick typing therefore shows few fresh presses. If a
+composition ends on a stand-in and no key is released, the next ordinary key may be a repeat in the
+same way. A stand-in isn't any of the keys in `compose_forwards`, unless you add it to them.
 
 ## What's proved, and what's tested
 Proved, for every input:
@@ -107,6 +109,7 @@ Proved, for every input:
   repeat. Gathering those facts from a recording is only tested.
 - A loss of focus makes every key unknown. A key stays unknown until an event of that key or its
   twin, or for a modifier, a `held=` list. No key is taken for released without such an event.
+- An ordinary key that the profile names as a stand-in is unknown after each of its presses.
 - A shortcut that's counted as correct came from a fresh press, which no composition consumed, with
   just its chord's modifiers down and none unknown. One on a consumed key, or during a composition,
   is always judged as that. Working out which keys were consumed, and which press a shortcut answers,
@@ -115,8 +118,10 @@ Proved, for every input:
 
 The rest is only tested: reading the files, the app's belief and its findings, doubled characters
 and the report. Besides examples, the tests use a model of a tester who knows what really happened,
-on all three systems, with a careful app and a naive one. That a finding marks at most eight events
-is checked at run time.
+on all three systems, with a careful app and a naive one, and through an input method. A second
+model has an app that calls AltGr Ctrl+Alt. Drawn recordings test that every wrong shortcut has a
+divergence, and that each finding counts its keys and marks the first. That a finding marks at most
+eight events is checked at run time.
 
 A recording is held in memory. A million events with 125,000 findings take about 2 seconds and
 600 MB.

@@ -64,6 +64,9 @@ pub fn rebuild(events: [Event], habits: Profile) -> Gestures {
     }
 
     builder.gestures.roles.push(role)
+    if event.action is :down(:ordinary(_), _) | :up(:ordinary(_)) {
+      builder.last_ordinary_move = at
+    }
   }
 
   builder.gestures
@@ -75,6 +78,7 @@ type Builder {
   gestures: Gestures = Gestures {},
   keyboard: Keyboard = Keyboard.new(),
   last_moves: Map<Key, (Move, Milliseconds)> = Map(),
+  last_ordinary_move: At? = none,  // the latest press or release of a key that isn't a modifier
   focus_time: Milliseconds = 0,
   last_stroke: Size? = none,
   last_ordinary: Size? = none,  // the latest stroke of a key that isn't a modifier
@@ -191,12 +195,35 @@ fn Builder.press(self, event: Event, key: Key, is_marked_repeat: Bool) -> Press 
     and key is :modifier(modifier, _)
     and not held.has(modifier)
 
-  Press {
+  var press = Press {
     is_marked_repeat,
     state: if was_listed_as_up { :up } else { @keyboard.state(key) },
     last_move: last.map(((move, time)) => (move, event.time - time)),
     watched_ms: event.time - max(@focus_time, last.map(((_, time)) => time) else 0),
   }
+
+  if press.state != :down and @possible_sighting(key) is some(time) {
+    press.state = :unknown
+    press.watched_ms = min(press.watched_ms, event.time - time)
+  }
+
+  press
+}
+
+// The time of the latest ordinary key's event, if that may have been this key under another code.
+fn Builder.possible_sighting(self, key: Key) -> Milliseconds? {
+  at = try @last_ordinary_move
+  is_possible = match @events[at].action {
+    // A key that's held past the end of a composition goes on repeating as itself.
+    :down(other, _) => @habits.stand_ins.has(other)
+      and key is :ordinary(_)
+      and @gestures.compositions.last()?.end is some(end)
+      and end > at
+    // The release in a stand-in's paired repeat has the real key's code.
+    else => @habits.stand_ins.has(key) and @habits.repeats is :paired(_)
+  }
+
+  if is_possible { @events[at].time } else { none }
 }
 
 fn Builder.modifiers_that_are(self, state: State) -> List<Modifier> {
