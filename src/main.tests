@@ -455,3 +455,124 @@ test "keys typed through a Windows input method aren't counted as repeats" with 
       """,
   )
 }
+
+test "an app may log its keys after each of AltGr's events" with scenarios {
+  expect_report(
+    """
+      system windows
+      0 down 0xA2
+      0 app holds Ctrl
+      0 down 0xA5
+      0 app holds Ctrl+Alt
+      100 down 0x51
+      100 app holds Ctrl+Alt+Q
+      101 app text "@"
+      150 up 0x51
+      150 app holds Ctrl+Alt
+      200 up 0xA2
+      200 app holds Alt
+      200 up 0xA5
+      200 app holds none
+      """,
+    0,
+    """
+      r.keys (windows): no divergence found
+      Keys: 2 fresh presses.
+      Shortcuts: none.
+
+      """,
+  )
+}
+
+test "an app that calls AltGr by its own name may log its keys halfway" with scenarios {
+  expect_report(
+    """
+      system windows
+      0 down 0xA2
+      0 app holds Ctrl
+      0 down 0xA5
+      0 app holds Ctrl+AltGr
+      100 down 0x51
+      101 app text "@"
+      150 up 0x51
+      200 up 0xA2
+      200 app holds AltGr
+      200 up 0xA5
+      200 app holds none
+      """,
+    0,
+    """
+      r.keys (windows): no divergence found
+      Keys: 2 fresh presses.
+      Shortcuts: none.
+
+      """,
+  )
+}
+
+test "a shortcut that takes AltGr for Ctrl+Alt is one finding among halfway lines" with scenarios {
+  expect_report(
+    """
+      system windows
+      0 down 0xA2
+      0 app holds Ctrl
+      0 down 0xA5
+      100 down 0x51
+      101 app shortcut Ctrl+Alt+Q
+      150 up 0x51
+      200 up 0xA2
+      200 app holds Alt
+      200 up 0xA5
+      900 down 0x25
+      950 up 0x25
+      """,
+    1,
+    """
+      r.keys (windows): 1 divergence
+
+      line 5: stuck modifier: the app believed Ctrl was down, but it was up
+        The app took AltGr for Ctrl+Alt.
+        Meanwhile 1 key was pressed and 1 shortcut fired.
+        2 | 0 down 0xA2 (LeftCtrl, phantom)  <- the app sees Ctrl go down
+        3 | 0 app holds Ctrl
+        4 | 0 down 0xA5 (AltGr)
+        5 | 100 down 0x51 (Q)                <- the first key that it affects
+        6 | 101 app shortcut Ctrl+Alt+Q      <- the app acts on it
+        7 | 150 up 0x51 (Q)
+        8 | 200 up 0xA2 (LeftCtrl, phantom)  <- it ends here
+
+      Keys: 3 fresh presses.
+      Shortcuts: 1 wrong.
+
+      """,
+  )
+}
+
+test "an Alt that's still listed once AltGr is up is stuck from that line" with scenarios {
+  expect_report(
+    """
+      system windows
+      0 down 0xA2
+      0 app holds Ctrl
+      0 down 0xA5
+      0 app holds Ctrl+Alt
+      200 up 0xA2
+      200 app holds Alt
+      200 up 0xA5
+      201 app holds Alt
+      """,
+    1,
+    """
+      r.keys (windows): 1 divergence
+
+      line 9: stuck modifier: the app believed Alt was down, but it was up
+        No event that the app was sent explains it.
+        Meanwhile 0 keys were pressed. It lasted to the end of the recording.
+        9 | 201 app holds Alt  <- the app says so
+
+      Keys: 1 fresh press.
+      Shortcuts: none.
+
+      """,
+  )
+}
