@@ -15,10 +15,11 @@ table Finger | code: Str | system_lists: Str | app_shows: Str {
 
 type Move = toggle(Finger) | fire | type_text | list_keys | look_away
 
-data Session { lists_held: Bool, first: List<Move>, more: u8, seed: u32 }
+data Session { lists_held: Bool, logs_each_key: Bool, first: List<Move>, more: u8, seed: u32 }
 
 data Tester {
   lists_held: Bool,
+  logs_each_key: Bool,  // The app writes `app holds` after every key event.
   source: Text = "system windows",
   time: Int = 0,
   down: List<Finger> = [],
@@ -40,22 +41,39 @@ fn Tester.send(edit self, event: Str) {
   @write(if @lists_held { "{event} held={held}" } else { event })
 }
 
+// `besides` is what the app holds apart from the fingers that are down.
+fn Tester.log(edit self, besides: [Str]) {
+  shown = @down.map(finger => finger.app_shows) + besides
+  if @logs_each_key { @write("app holds {joined(shown)}") }
+}
+
 fn Tester.tap(edit self, reply: Str) {
   @send("down 0x51")
+  @log(["Q"])
   @write(reply)
   @send("up 0x51")
+  @log([])
+}
+
+fn Tester.toggle(edit self, finger: Finger) {
+  is_press = not @down.has(finger)
+  direction = if is_press { "down" } else { "up" }
+  @down.retain(it => it != finger)
+  if finger == :alt_gr {
+    @write("{direction} 0xA2")
+    @log([if is_press { "Ctrl" } else { "Alt" }])
+  }
+
+  if is_press { @down.push(finger) }
+  @send("{direction} {finger.code}")
+  @log([])
 }
 
 fn Tester.make(edit self, move: Move) {
   @time += 2000
   shown = @down.map(finger => finger.app_shows)
   match move {
-    :toggle(finger) => {
-      direction = if @down.has(finger) { "up" } else { "down" }
-      if finger == :alt_gr { @write("{direction} 0xA2") }
-      if @down.has(finger) { @down.retain(it => it != finger) } else { @down.push(finger) }
-      @send("{direction} {finger.code}")
-    }
+    :toggle(finger) => @toggle(finger)
     :type_text if not @down.has(:ctrl) and not @down.has(:alt) => @tap(`app text "@"`)
     :fire | :type_text => {
       @tap("app shortcut {joined(shown + ["Q"])}")
@@ -71,7 +89,8 @@ fn Tester.make(edit self, move: Move) {
 
 fn Session.play(self) -> (Tester, Analysis) {
   choices = Finger.all.map(it => Move.toggle(it)) + [:fire, :type_text, :list_keys, :look_away]
-  var tester = Tester { lists_held: @lists_held }, rng = random.new(@seed)
+  var tester = Tester { lists_held: @lists_held, logs_each_key: @logs_each_key }
+  var rng = random.new(@seed)
   for move in @first { tester.make(move) }
   for _ in 0..@more { tester.make(choices[rng.below(choices.size)]) }
   habits = profile.parse(windows)

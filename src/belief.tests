@@ -157,6 +157,22 @@ test "Ctrl+Alt only names AltGr while it's down, on a system that makes up a Ctr
   expect found_with_phantom(listed).count("shown") == 2
 }
 
+// Halfway lines excuse no other key, and no phantom that's left behind.
+test found_with_phantom {
+  "0 down LeftCtrl; 0 app holds Ctrl+Shift; 0 down AltGr"             => "2 stuck_modifier shown [2]"
+  "0 down LeftShift; 0 down LeftCtrl; 0 app holds Ctrl; 0 down AltGr" => "3 missed_modifier shown [1, 3]"
+  "0 down LeftCtrl; 0 app holds Ctrl; 0 down AltGr; 20 up AltGr"      => "4 stuck_modifier inferred [1, 4]"
+}
+
+test "a halfway list is silent on the keys of the profile's own phantom" {
+  phantom = profile.Phantom { key: :modifier(:shift, :left), before: :ordinary("Q"), within_ms: 1 }
+  habits = Profile { ..samples.plain(), phantom }
+  press = "0 down LeftShift; 0 app holds Shift+Q; 0 down Q"
+  expect found("{press}; 9 up LeftShift; 9 app holds Shift+Q; 9 up Q", habits) == ""
+  expect found("0 down LeftShift; 0 app holds {each("Ctrl", "Alt", "AltGr")}; 0 down Q", habits)
+    == "2 stuck_modifier shown [2, 3]"
+}
+
 test "a Ctrl that was stuck before AltGr went down keeps its own cause" {
   lost_ctrl = "0 down RightCtrl; 0 blur; 0 focus held=none"
   expect cause("{lost_ctrl}; {alt_gr}; {misfire}", samples.with_phantom()) == "release_lost_in_blur"
