@@ -31,6 +31,8 @@ SPEC.md is a short brief, so these were decided here. The owner may want them ot
 8. "The first key that it affects" never comes after a fresh press of an ordinary key whose shortcut
    the same finding counts.
 9. Every wrong shortcut comes with a finding that counts as a divergence.
+10. Logging `app holds` halfway through AltGr, with only Ctrl, Alt or AltGr out of step, neither adds
+    a divergence nor hides one.
 
 ## Other rules that a user would notice
 - A `focus` with no `blur` before it means that a loss went unrecorded, so every key becomes unknown.
@@ -50,6 +52,7 @@ SPEC.md is a short brief, so these were decided here. The owner may want them ot
 - An inferred finding is dropped if the app's lines contradict it, unless a key was pressed and the
   focus was lost again before they did. Typed text contradicts any but a typing modifier.
 - A phantom modifier is a finding only if it's left behind, or the app fires a shortcut with it.
+- A halfway `focus` that lists the phantom's modifier as held doesn't show that it's really down.
 - A line that says Ctrl+Alt for AltGr never starts a belief in Alt, but it bears out an Alt or a Ctrl
   that was stuck already. A real key that was stuck keeps its own explanation.
 - A composition that's never ended lasts until the focus next returns. A commit needs no start.

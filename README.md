@@ -46,6 +46,11 @@ Where the profile makes up a Ctrl for AltGr, and while AltGr is down, an app tha
 without AltGr is giving AltGr another name. That's no finding in `app holds`. A shortcut fired that
 way is wrong, and gives one finding: a stuck Ctrl, or a missed AltGr if Ctrl may really be down.
 
+A line is *halfway* if it comes between a phantom's press or release and the one that it was made up
+for. A halfway `app holds` says nothing about the phantom's modifier or the key that it goes with,
+nor about Alt where those are Ctrl and AltGr. Other keys are judged as usual. So an app may log its
+keys after every key event. A phantom isn't stuck just because a line of any kind comes halfway.
+
 ## Recordings
 A recording is UTF-8 text that begins with `system NAME`. Each later line is a time in whole
 milliseconds, which never goes back, and an event. Blank lines and lines that begin with # are

@@ -38,12 +38,13 @@ type Tracker {
 
 const modifier_keys: List<Key> = Modifier.all.map(modifier => Key.modifier(modifier, :either))
 const ctrl_key = Key.modifier(:ctrl, :either)
+const alt_key = Key.modifier(:alt, :either)
 const alt_gr_key = Key.modifier(:alt_gr, :either)
 
 fn Tracker.step(edit self, at: At) {
   event = @events[at]
   role = @rebuilt.roles[at]
-  if role != :phantom { @keyboard.observe(event, @habits) }
+  if role == :phantom { @keyboard.observe_phantom() } else { @keyboard.observe(event, @habits) }
   if event.action is :blur { @blurs.push(at) }
   if event.action is :focus { @last_focus = at }
   if @keyboard.is_focused { @deliver(at) }
@@ -51,7 +52,7 @@ fn Tracker.step(edit self, at: At) {
 
   for key in modifier_keys {
     @note_change(key, at)
-    if not @is_passing_phantom(key, at) { @compare(key, at) }
+    if not @is_passing_phantom(key) { @compare(key, at) }
   }
 
   for key in @watched_ordinary_keys() { @compare(key, at) }
@@ -81,9 +82,10 @@ fn Tracker.learn_from_list(edit self, held: [Key], at: At) {
   for key in held { keys.push_unique(key) }
   is_renaming = @renames_alt_gr(held.filter_map(key => key.as_modifier()))
   for key in keys {
+    if @is_in_transit(key) { continue }
     is_held = @meaning(key, held.has(key), is_renaming) else continue
     @learn(key, is_held, at)
-    if @is_passing_phantom(key, at) { continue }
+    if @is_passing_phantom(key) { continue }
     @compare(key, at)
     if edit @current_episode(key) is some(episode) and episode.first_sign is none {
       episode.first_sign = Mark { at, note: "the app says so" }
@@ -132,11 +134,23 @@ fn Tracker.learn_from_shortcut(edit self, chord: Chord, stroke: Stroke, at: At) 
   }
 }
 
-// Whether one of the app's lines, which shows these modifiers, says Ctrl+Alt for AltGr.
-fn Tracker.renames_alt_gr(self, shown: [Modifier]) -> Bool {
+fn Tracker.makes_up_ctrl_for_alt_gr(self) -> Bool {
   @habits.phantom is some(phantom)
     and phantom.key.family() == ctrl_key
     and phantom.before.family() == alt_gr_key
+}
+
+// Halfway, the app has been sent one event of two, so its list says nothing about these keys.
+fn Tracker.is_in_transit(self, key: Key) -> Bool {
+  if not @keyboard.is_halfway { return false }
+  if key == alt_key and @makes_up_ctrl_for_alt_gr() { return true }
+  @habits.phantom is some(phantom)
+    and (key == phantom.key.family() or key == phantom.before.family())
+}
+
+// Whether one of the app's lines, which shows these modifiers, says Ctrl+Alt for AltGr.
+fn Tracker.renames_alt_gr(self, shown: [Modifier]) -> Bool {
+  @makes_up_ctrl_for_alt_gr()
     and @keyboard.state(alt_gr_key) == :down
     and shown.has(:ctrl)
     and shown.has(:alt)
@@ -214,11 +228,11 @@ fn Tracker.note_change(edit self, key: Key, at: At) {
 }
 
 // Every app is sent the phantom Ctrl for as long as AltGr is down, so that alone is no finding.
-fn Tracker.is_passing_phantom(self, key: Key, at: At) -> Bool {
+fn Tracker.is_passing_phantom(self, key: Key) -> Bool {
   @habits.phantom is some(phantom)
     and phantom.key.family() == key
     and not @open.has(key)
-    and (@rebuilt.roles[at] == :phantom or @keyboard.state(phantom.before) == :down)
+    and (@keyboard.is_halfway or @keyboard.state(phantom.before) == :down)
 }
 
 // Starts or ends the key's episode. What the app believes only matters while it has the focus.

@@ -58,6 +58,7 @@ pub fn rebuild(events: [Event], habits: Profile) -> Gestures {
   var builder = Builder { habits, events }
   for at, event in events {
     role = if presses.is_phantom(events, at, habits) {
+      builder.keyboard.observe_phantom()
       Role.phantom
     } else {
       builder.add(at, event)

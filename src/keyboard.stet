@@ -11,6 +11,8 @@ pub type Keyboard {
   // Whether the keys with no entry are unknown. Until the focus is first lost, they're up.
   has_forgotten: Bool = false,
   pub readonly is_focused: Bool = true,
+  // Between a phantom's press or release and the one that it was made up for.
+  pub readonly is_halfway: Bool = false,
 }
 
 pub fn Keyboard.new() -> Keyboard { Keyboard {} }
@@ -62,6 +64,7 @@ pub fn Keyboard.observe(edit self, event: Event, habits: Profile) {
   // Gaining the focus twice means that a loss went unrecorded.
   if event.action is :blur or (event.action is :focus and @is_focused) { @forget() }
   if event.action is :blur | :focus { @is_focused = event.action is :focus }
+  if event.action is :down(_, _) | :up(_) { @is_halfway = false }
 
   if habits.held_is_from == :before { @read_held(event, habits) }
   if event.action is :down(key, _) { @press(key, habits) }
@@ -72,6 +75,9 @@ pub fn Keyboard.observe(edit self, event: Event, habits: Profile) {
     @doubt_ordinary_keys()
   }
 }
+
+// A phantom's event comes here and not to `observe`, since no real key moved.
+pub fn Keyboard.observe_phantom(edit self) { @is_halfway = true }
 
 fn Keyboard.forget(edit self) {
   @states.clear()
@@ -108,7 +114,7 @@ fn Keyboard.read_held(edit self, event: Event, habits: Profile) {
     either = Key.modifier(modifier, :either)
     if not held.has(modifier) {
       @release(either, habits)
-    } else if @state(either) != :down and not may_be_phantom(modifier, held, event, habits) {
+    } else if @state(either) != :down and not @may_be_phantom(modifier, held, event, habits) {
       if @state(either) == :up { @set_both(modifier, :unknown) }
       @states[either] = :down
     }
@@ -116,10 +122,17 @@ fn Keyboard.read_held(edit self, event: Event, habits: Profile) {
 }
 
 // A system that makes up a press of Ctrl for AltGr lists Ctrl as held too, which proves nothing.
-fn may_be_phantom(modifier: Modifier, held: [Modifier], event: Event, habits: Profile) -> Bool {
+fn Keyboard.may_be_phantom(
+  self,
+  modifier: Modifier,
+  held: [Modifier],
+  event: Event,
+  habits: Profile,
+) -> Bool {
   phantom = habits.phantom else return false
   is_cause_held = phantom.before.as_modifier() is some(cause) and held.has(cause)
-  phantom.key.as_modifier() == modifier and (is_cause_held or event.key() == phantom.before)
+  phantom.key.as_modifier() == modifier
+    and (@is_halfway or is_cause_held or event.key() == phantom.before)
 }
 
 fn Keyboard.doubt_ordinary_keys(edit self) {
