@@ -576,3 +576,125 @@ test "an Alt that's still listed once AltGr is up is stuck from that line" with 
       """,
   )
 }
+
+test "a full stop that's reported as Process may end a composition and type itself" with scenarios {
+  expect_report(
+    """
+      system windows
+      0 down 0xE5
+      1 compose start
+      50 up 0x52
+      100 down 0xE5
+      150 up 0x4D
+      300 down 0xE5
+      301 compose commit "그"
+      301 app text "그"
+      302 app text "."
+      350 up 0xBE
+      """,
+    0,
+    """
+      r.keys (windows): no divergence found
+      Keys: 1 fresh press, 2 that may be repeats, 1 composition.
+      Shortcuts: none.
+
+      """,
+  )
+}
+
+test "a space that's reported as Process may type itself, though the next key overlaps it"
+    with scenarios {
+  expect_report(
+    """
+      system windows
+      0 down 0xE5
+      1 compose start
+      50 up 0x52
+      100 down 0xE5
+      150 up 0x4D
+      300 down 0xE5
+      301 compose commit "그"
+      301 app text "그"
+      302 app text " "
+      320 down 0xE5
+      321 compose start
+      350 up 0x20
+      370 up 0x52
+      """,
+    0,
+    """
+      r.keys (windows): no divergence found
+      Keys: 1 fresh press, 3 that may be repeats, 2 compositions.
+      Shortcuts: none.
+
+      """,
+  )
+}
+
+test "an Enter that's reported as Process may not type a line break" with scenarios {
+  expect_report(
+    """
+      system windows
+      0 down 0xE5
+      1 compose start
+      50 up 0x52
+      100 down 0xE5
+      150 up 0x4D
+      300 down 0xE5
+      301 compose commit "그"
+      301 app text "그"
+      302 app text "\\n"
+      350 up 0x0D
+      """,
+    1,
+    """
+      r.keys (windows): 1 divergence
+
+      line 10: doubled character: the app typed "그\\n" for the composed "그"
+         3 | 1 compose start          <- composing starts
+           | ... 4 events
+         8 | 301 compose commit "그"  <- the composed text
+         9 | 301 app text "그"        <- typed
+        10 | 302 app text "\\n"        <- more than was composed
+
+      Keys: 1 fresh press, 2 that may be repeats, 1 composition.
+      Shortcuts: none.
+
+      """,
+  )
+}
+
+test "a full stop that's reported as Process may not be typed twice" with scenarios {
+  expect_report(
+    """
+      system windows
+      0 down 0xE5
+      1 compose start
+      50 up 0x52
+      100 down 0xE5
+      150 up 0x4D
+      300 down 0xE5
+      301 compose commit "그"
+      301 app text "그"
+      302 app text "."
+      303 app text "."
+      350 up 0xBE
+      """,
+    1,
+    """
+      r.keys (windows): 1 divergence
+
+      line 11: doubled character: the app typed "그.." for the composed "그"
+         3 | 1 compose start          <- composing starts
+           | ... 4 events
+         8 | 301 compose commit "그"  <- the composed text
+         9 | 301 app text "그"        <- typed
+        10 | 302 app text "."
+        11 | 303 app text "."         <- more than was composed
+
+      Keys: 1 fresh press, 2 that may be repeats, 1 composition.
+      Shortcuts: none.
+
+      """,
+  )
+}
