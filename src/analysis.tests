@@ -139,9 +139,9 @@ test "a naive app's wrong shortcuts are all reported" (setup: Setup, session: Se
 }
 
 const forwarded =
-  "Space Period Comma Slash Semicolon Minus Equal Backslash LeftBracket RightBracket"
+  "Space Period Comma Slash Semicolon Minus Equal Backslash LeftBracket RightBracket Process"
 
-test "just Space and punctuation may end a composition and type one character more" {
+test "just Space, punctuation and Process may end a composition and type one character more" {
   habits = profile.parse(profile_of(each(System.all)))
   own_text = each(".", "..", ".,")
   for code, key in habits.keys {

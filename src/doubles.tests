@@ -50,3 +50,36 @@ test doubled {
   `0 compose start; 50 down Space; 50 compose commit "한"; 50 app text "한한"` => "[1, 3, 4]"
   `0 down A; 0 compose commit "a"; 0 app text "a"; 1 down A; 1 compose commit "a"; 1 app text "a"` => "[2, 3, 4, 6]"
 }
+
+// Whether the app is blamed when this key ends a composition, and the app then types these pieces.
+fn is_blamed(key: Str, composed: Str, pieces: [Text], habits: Profile) -> Bool {
+  var script = "0 compose start; 50 down {key}; 50 compose commit {quoted(composed)}"
+  for piece in pieces { script += "; 50 app text {quoted(piece)}" }
+  not findings_of(gestures.rebuild(samples.events(script, habits), habits), habits).is_empty()
+}
+
+// A bare semicolon would end the script's line.
+fn quoted(text: Str) -> Text { json.quote(text).replace(";", `\u003b`) }
+
+const space_and_punctuation = " !\"#$%&'()*+,-./:;<=>?@[\\]^_`\{|}~"
+
+test "a stand-in may add one space or ASCII punctuation mark, and a listed key any one character" {
+  own = "{Char.of(u32(each(0..0x100))) else panic("it's in Latin-1")}"
+  key = each("Process", "Enter")
+  is_listed = each(false, true)
+  var habits = samples.with_stand_in()
+  if is_listed { habits.compose_forwards = [:ordinary(key)] }
+  is_allowed = is_listed or (key == "Process" and space_and_punctuation.contains(own))
+  expect is_blamed(key, "그", ["그", own], habits) == not is_allowed
+  expect is_blamed(key, "그", ["그{own}"], habits) == not is_allowed
+
+  // It may never add two, or one that was composed.
+  expect is_blamed(key, "그", ["그", own, "."], habits)
+  expect is_blamed(key, "그", ["그", ".", own], habits)
+  expect is_blamed(key, "{own}그", ["{own}그", own], habits)
+}
+
+test "a stand-in may not add a space or punctuation from outside ASCII" {
+  own = each("。", "．", "\u{3000}")
+  expect is_blamed("Process", "그", ["그", own], samples.with_stand_in())
+}
