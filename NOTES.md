@@ -17,8 +17,6 @@ SPEC.md is a short brief, so these were decided here. The owner may want them ot
   Then it "may be a repeat", for rule 1. Any ordinary key's release is taken for the stand-in's, and
   a stand-in is never taken for a key that went down as itself. A held key can be counted again if
   either guess is wrong, but doubting them would put ordinary typing in doubt.
-- **May a full stop that Windows reports as Process type itself after a composition?** Only the keys
-  that `compose_forwards` names may, and the sample doesn't name Process. So it's a doubled character.
 
 ## Rules that must always hold
 1. A key that I'm only holding down is never counted as pressed again.

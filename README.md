@@ -97,15 +97,23 @@ take the right Alt key for AltGr.
 
 A recording can't say which keys an input method passes on. In all three samples, Space, Period,
 Comma, Slash, Semicolon, Minus, Equal, Backslash, LeftBracket and RightBracket may end a composition
-and type one character of their own. After any other key, that's a doubled character. For an input
-method that passes on other keys, or swallows some of these, change the list in `compose_forwards`.
+and type one character of their own. After any other key but a stand-in, that's a doubled character.
+For an input method that passes on other keys, or swallows some of these, change the list in
+`compose_forwards`.
 
 Windows reports each press that an input method takes as Process, so its sample has
 `"stand_ins": ["Process"]`. A recording can't say which key that was, so a stand-in's state is
 unknown after each of its presses. Its next unmarked press "may be a repeat" within the profile's
 gap, and is fresh after a longer silence. Quick typing therefore shows few fresh presses. If a
 composition ends on a stand-in and no key is released, the next ordinary key may be a repeat in the
-same way. A stand-in isn't any of the keys in `compose_forwards`, unless you add it to them.
+same way.
+
+A stand-in that ends a composition may type one character of its own, if that's a space or ASCII
+punctuation (U+0020 to U+007E, except letters and digits) and differs from those that were composed.
+Anything else is a doubled character, such as a letter, a line break or a second full stop. The rule
+goes by the character alone. So one stray punctuation mark is missed even if the key was really
+Enter, and a digit or a "。" that was rightly passed on is called doubled. A stand-in that you list
+in `compose_forwards` may type any one character.
 
 ## What's proved, and what's tested
 Proved, for every input:

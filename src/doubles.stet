@@ -3,6 +3,7 @@ import json
 import unicode
 import ./findings { Finding, Mark }
 import ./gestures { At, Composition, Gestures, Source, Stroke, Typing }
+import ./keys { Key }
 import ./profile { Profile }
 
 // At most one for each stroke or composition.
@@ -58,12 +59,14 @@ fn doubled_composition(
   committed = try composition.text
   end = try composition.end
   committed_chars = unicode.nfc(committed).char_list()
-  last_key = composition.strokes.last().map(stroke => rebuilt.strokes[stroke].key)
-  var may_forward = last_key is some(key) and habits.compose_forwards.has(key)
+
+  // The key that ended it, until that has typed a character of its own.
+  var last_key = composition.strokes.last().map(stroke => rebuilt.strokes[stroke].key)
   var room = committed_chars.size
   for index, typing in typings {
     for c in unicode.nfc(typing.text).chars {
-      if may_forward and not committed_chars.has(c) { may_forward = false } else { room -= 1 }
+      is_own = last_key is some(key) and may_forward(key, c, habits) and not committed_chars.has(c)
+      if is_own { last_key = none } else { room -= 1 }
     }
 
     if room >= 0 { continue }
@@ -84,6 +87,13 @@ fn doubled_composition(
   }
 
   none
+}
+
+// Whether a key that ends a composition may go on to type this. A recording can't say which key a
+// stand-in was, so that goes by the character: a space or ASCII punctuation.
+fn may_forward(key: Key, c: Char, habits: Profile) -> Bool {
+  if habits.compose_forwards.has(key) { return true }
+  habits.stand_ins.has(key) and c is ' '..='~' and c is not 'a'..='z' | 'A'..='Z' | '0'..='9'
 }
 
 fn echo_marks(from: At, to: At, rebuilt: Gestures) -> List<Mark> {
