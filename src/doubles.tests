@@ -83,3 +83,15 @@ test "a stand-in may not add a space or punctuation from outside ASCII" {
   own = each("。", "．", "\u{3000}")
   expect is_blamed("Process", "그", ["그", own], samples.with_stand_in())
 }
+
+const run_on = `0 compose start; 50 compose commit "그"; 50 compose start; 51 down A`
+
+test "text after the key that ends a composition belongs to it, though the next has started" {
+  expect doubled(run_on + `; 51 app text "그"; 51 app text "그"`) == "[1, 2, 5, 6]"
+  expect doubled(run_on + `; 51 app text "그"; 90 compose commit "마"; 90 app text "마"`) == ""
+}
+
+test "two copies of the composed text are doubled, though they join into fewer characters" {
+  script = `0 compose start; 50 down Space; 50 compose commit "\u0301e"`
+  expect doubled(script + `; 50 app text "\u0301e\u0301e"`) == "[1, 3, 4]"
+}
