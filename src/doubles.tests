@@ -1,10 +1,11 @@
+import random
 import ./gestures
 import ./samples
 
 // The lines that each finding marks.
 fn doubled(script: Str) -> Text {
   habits = Profile {
-    ..samples.plain(),
+    ..samples.with_stand_in(),
     repeats: :paired(1),
     echo_within_ms: 3,
     compose_lead_ms: 10,
@@ -94,4 +95,24 @@ test "text after the key that ends a composition belongs to it, though the next 
 test "two copies of the composed text are doubled, though they join into fewer characters" {
   script = `0 compose start; 50 down Space; 50 compose commit "\u0301e"`
   expect doubled(script + `; 50 app text "\u0301e\u0301e"`) == "[1, 3, 4]"
+}
+
+const composable = ['그', 'e', '\u{301}', '\u{1100}', '\u{1161}', '.', ' ', '。']
+
+test "composed text that's typed twice is reported, whichever key ended it" (seed: u32) {
+  var rng = random.new(seed), composed = ""
+  for _ in 0..=rng.below(3) { composed.push_char(composable[rng.below(composable.size)]) }
+
+  var pieces: List<Text> = [""]
+  for c in composed.repeat(2).chars {
+    if rng.below(3) == 0 { pieces.push("") }
+    pieces[pieces.size - 1].push_char(c)
+  }
+
+  // The key comes anywhere, and the next composition may start anywhere after the commit.
+  var lines = pieces.map(piece => "50 app text {quoted(piece)}")
+  if rng.below(2) == 0 { lines.insert(rng.below(lines.size + 1), "50 compose start") }
+  lines.insert(0, "50 compose commit {quoted(composed)}")
+  lines.insert(rng.below(lines.size + 1), "50 down {each("Space", "Process", "Enter", "Alt")}")
+  expect doubled("0 compose start; {lines.join("; ")}") != ""
 }
