@@ -31,6 +31,8 @@ SPEC.md is a short brief, so these were decided here. The owner may want them ot
 9. Every wrong shortcut comes with a finding that counts as a divergence.
 10. Logging `app holds` halfway through AltGr, with only Ctrl, Alt or AltGr out of step, neither adds
     a divergence nor hides one.
+11. If a key ends a composition and the app then types the composed text twice, I'm told, whichever
+    key it was.
 
 ## Other rules that a user would notice
 - A `focus` with no `blur` before it means that a loss went unrecorded, so every key becomes unknown.
@@ -54,6 +56,8 @@ SPEC.md is a short brief, so these were decided here. The owner may want them ot
 - A line that says Ctrl+Alt for AltGr never starts a belief in Alt, but it bears out an Alt or a Ctrl
   that was stuck already. A real key that was stuck keeps its own explanation.
 - A composition that's never ended lasts until the focus next returns. A commit needs no start.
+- Text that follows a key within `compose_tail_ms` of a composition's end belongs to that
+  composition, even if the next has started.
 - The one character that a key may type after ending a composition has to differ from those that
   were composed. Otherwise it can't be told from a doubled one.
 - Characters aren't checked against a layout, so a wrong one is no finding. Nor is one keystroke

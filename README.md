@@ -132,9 +132,10 @@ Proved, for every input:
 The rest is only tested: reading the files, the app's belief and its findings, doubled characters
 and the report. Besides examples, the tests use a model of a tester who knows what really happened,
 on all three systems, with a careful app and a naive one, and through an input method. A second
-model has an app that calls AltGr Ctrl+Alt. Drawn recordings test that every wrong shortcut has a
-divergence, and that each finding counts its keys and marks the first. That a finding marks at most
-eight events is checked at run time.
+model has an app that calls AltGr Ctrl+Alt, and may log its keys after every event. Drawn recordings
+test that every wrong shortcut has a divergence, that each finding counts its keys and marks the
+first, that a halfway `app holds` changes no finding about Ctrl, Alt or AltGr, and that composed text
+that's typed twice is reported. That a finding marks at most eight events is checked at run time.
 
 A recording is held in memory. A million events with 125,000 findings take about 2 seconds and
 600 MB.

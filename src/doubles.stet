@@ -59,17 +59,20 @@ fn doubled_composition(
   committed = try composition.text
   end = try composition.end
   committed_chars = unicode.nfc(committed).char_list()
+  twice = committed.repeat(2)
 
   // The key that ended it, until that has typed a character of its own.
   var last_key = composition.strokes.last().map(stroke => rebuilt.strokes[stroke].key)
-  var room = committed_chars.size
+  var room = committed_chars.size, typed = ""
   for index, typing in typings {
     for c in unicode.nfc(typing.text).chars {
       is_own = last_key is some(key) and may_forward(key, c, habits) and not committed_chars.has(c)
       if is_own { last_key = none } else { room -= 1 }
     }
 
-    if room >= 0 { continue }
+    // Two copies can fit in the room, if a leading accent joins them.
+    typed += typing.text
+    if room >= 0 and typed != twice { continue }
     var marks: List<Mark> = [
       Mark { at: end, note: "the composed text" },
       Mark { at: typing.at, note: "more than was composed" },
@@ -81,7 +84,6 @@ fn doubled_composition(
     }
 
     marks += echo_marks(composition.start, typing.at, rebuilt)
-    typed = typings[..index + 1].map(it => it.text).join("")
     summary = "the app typed {json.quote(typed)} for the composed {json.quote(committed)}"
     return Finding { at: typing.at, topic: :doubled_character, summary, marks }
   }

@@ -143,6 +143,7 @@ fn Builder.add_press(edit self, at: At, event: Event, key: Key, is_marked_repeat
     if @just_ended.take() is some((composition, time)) {
       if presses.is_within(event.time - time, @habits.compose_tail_ms) {
         @consume(stroke, composition)
+        @source = :composition(composition)  // The next one may have consumed the key already.
       }
     }
   }
