@@ -1,11 +1,11 @@
 // Checks the whole analysis against a model of a tester, who knows what really happened.
 import random
 import ./desk { Desk, Finger, Move, Setup, System }
+import ./jumble { Jumble }
 import ./keys { Key, Modifier }
 import ./profile
 import ./recording { Action }
 import ./report
-import ./samples
 
 table profile_of(system: System) -> [u8] {
   :windows => windows
@@ -160,67 +160,10 @@ test "just Space, punctuation and Process may end a composition and type one cha
   }
 }
 
-// Recorders have bugs too, so these come in any order, sensible or not.
-table Line    | text: Str {
-  ctrl_down   | "down LeftCtrl"
-  ctrl_up     | "up LeftCtrl"
-  alt_gr_down | "down AltGr held=Ctrl+AltGr"
-  alt_gr_up   | "up AltGr"
-  alt_down    | "down LeftAlt"
-  meta_down   | "down LeftMeta"
-  s_down      | "down S"
-  s_repeat    | "down S repeat held=none"
-  s_up        | "up S"
-  blur        | "blur"
-  focus       | "focus"
-  focus_held  | "focus held=Ctrl"
-  start       | "compose start"
-  commit      | `compose commit "s"`
-  cancel      | "compose cancel"
-  typed       | `app text "s"`
-  save        | "app shortcut Ctrl+S"
-  bare        | "app shortcut S"
-  tap         | "app shortcut Ctrl"
-  holds       | "app holds Ctrl+S"
-  renamed     | "app shortcut Ctrl+Alt+S"
-  holds_both  | "app holds Ctrl+Alt"
-  holds_none  | "app holds none"
-}
-
-data Jumble { first: List<(Line, Bool)>, more: u8, seed: u32 }
-
-fn Jumble.source(self) -> Text {
-  var steps = copy @first, rng = random.new(@seed)
-  for _ in 0..@more {
-    steps.push((Line.all[rng.below(Line.all.size)], rng.below(2) == 0))
-  }
-
-  var source = "system any", time = 0
-  for (line, is_later) in steps {
-    if is_later { time += 100 }
-    source += "\n{time} {line.text}"
-  }
-
-  source
-}
-
-fn Jumble.analyzed(self) -> Analysis {
-  habits = Profile {
-    ..samples.with_phantom(),
-    repeats: :paired(1),
-    echo_within_ms: 1,
-    releases_hidden_by: [:meta],
-    compose_lead_ms: 1,
-    compose_tail_ms: 1,
-  }
-
-  analyze(recording.events_of(@source().lines(), habits), habits)
-}
-
-test "events in any order give a report with short findings" (jumble: Jumble) {
-  source = jumble.source()
-  analyzed = jumble.analyzed()
-  text = report.text("any", analyzed, source.lines(), true)
+test "events in any order give a report with short findings" (drawn: Jumble) {
+  case = drawn.case()
+  analyzed = case.analyzed()
+  text = report.text("any", analyzed, case.source.lines(), true)
   expect text.split_text("\n\n").list()[1..].all(part => part.lines().size <= 36)
   expect analyzed.findings.all(finding => finding.marks.any(mark => mark.at == finding.at))
 
@@ -238,8 +181,8 @@ fn end_of(finding: Finding, analyzed: Analysis) -> Int {
   marked(finding, "it ends here") else analyzed.events.size
 }
 
-test "a finding counts each key pressed while it lasted, and marks the first" (jumble: Jumble) {
-  analyzed = jumble.analyzed()
+test "a finding counts each key pressed while it lasted, and marks the first" (drawn: Jumble) {
+  analyzed = drawn.case().analyzed()
   pressed = analyzed.rebuilt.strokes.filter(it => it.key is :ordinary(_) and it.kind != :repeat)
   for finding in analyzed.findings {
     [_, extent] = finding.details else continue
@@ -250,8 +193,8 @@ test "a finding counts each key pressed while it lasted, and marks the first" (j
   }
 }
 
-test "every wrong shortcut has a divergence that covers it" (jumble: Jumble) {
-  analyzed = jumble.analyzed()
+test "every wrong shortcut has a divergence that covers it" (drawn: Jumble) {
+  analyzed = drawn.case().analyzed()
   shown = analyzed.findings.filter(finding => finding.certainty == :shown)
   modifiers = shown.filter(finding => finding.topic is :stuck_modifier | :missed_modifier)
   for index, firing in analyzed.rebuilt.firings {
