@@ -101,13 +101,69 @@ test "the same gestures read the same on every system" (session: Session) {
 }
 
 test "a careful app is never shown to be wrong" (setup: Setup, session: Session) {
-  (_, analyzed) = play(Setup { ..setup, is_app_naive: false }, session.moves())
+  (_, analyzed) = play_carefully(setup, session)
   expect analyzed.findings.all(finding => finding.certainty != :shown)
   expect analyzed.verdicts.all(verdict => verdict is :correct | :on_repeat | :unverified)
 }
 
 fn is_stuck(finding: Finding, name: Str) -> Bool {
   finding.summary == "the app believed {name} was down, but it was up"
+}
+
+fn key_of(finding: Finding) -> Str { finding.summary.trim_prefix("the app believed ").cut(' ').0 }
+
+fn play_carefully(setup: Setup, session: Session) -> (Desk, Analysis) {
+  play(Setup { ..setup, is_app_naive: false }, session.moves())
+}
+
+test "each divergence of a careful app comes of a move that it wasn't sent" (
+  setup: Setup,
+  session: Session,
+) {
+  (model, analyzed) = play_carefully(setup, session)
+  var explained = List<(Str, Int)>()
+  for finding in analyzed.findings {
+    if finding.certainty == :undecided { continue }
+    name = key_of(finding)
+    truth = model.truths[finding.at]
+    expect finding.topic == if truth.held.has(name) { :missed_modifier } else { :stuck_modifier }
+    moves = truth.last_moves.filter(move => move.finger.modifier == name)
+    expect moves.any(move => not move.was_sent)
+
+    // It isn't blamed again until the modifier has moved again.
+    occasion = (name, moves[moves.size - 1].time)
+    expect not explained.has(occasion)
+    explained.push(occasion)
+  }
+}
+
+test "a careful app's own lines clear it of an inferred finding" (setup: Setup, session: Session) {
+  (_, analyzed) = play_carefully(setup, session)
+  for finding in analyzed.findings.filter(it => it.certainty == :inferred) {
+    end = end_of(finding, analyzed)
+
+    // Text contradicts any but a typing modifier, which Alt is on macOS.
+    if is_stuck(finding, "Ctrl") or (is_stuck(finding, "Alt") and setup.system != :macos) {
+      expect analyzed.events[finding.at..end].all(event => event.action is not :app_text("a" | "s"))
+    }
+
+    // It only outlasts a shortcut that agrees with it, and was fired while the key was unknown.
+    for firing in analyzed.rebuilt.firings.filter(it => finding.at <= it.at < end) {
+      stroke = analyzed.rebuilt.strokes[firing.stroke else panic("the app only answers presses")]
+      name = key_of(finding)
+      expect labels(firing.chord.modifiers).has(name) == is_stuck(finding, name)
+      expect labels(stroke.unknown).has(name)
+    }
+
+    // A line that contradicts it comes too late if a key was pressed, and the focus was then lost
+    // again.
+    first_press = marked(finding, "the first key that it affects")
+    if analyzed.events.get(end)?.action is some(:app_shortcut(_) | :app_text(_)) {
+      expect first_press is some(at) and analyzed.events[at..end].any(it => it.action is :blur)
+    }
+
+    if finding.topic == :missed_modifier { expect first_press is not none }
+  }
 }
 
 test "a modifier that's held is never called stuck" (setup: Setup, session: Session) {

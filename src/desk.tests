@@ -22,9 +22,13 @@ pub data Setup {
   is_app_naive: Bool,  // It trusts the presses and releases that it's sent, even while composing.
 }
 
+// A finger's latest press or release, and whether the app was sent it.
+pub data LastMove { finger: Finger, time: Int, was_sent: Bool }
+
 // The truth about one line of the recording.
 pub data Truth {
   held: List<Str>,  // the modifiers that were really down
+  last_moves: List<LastMove>,
   is_real_press: Bool = false,
   is_composing: Bool = false,
   false_modifiers: List<Str> = [],  // in a shortcut, those that weren't down
@@ -38,6 +42,7 @@ pub data Desk {
   time: Int = 0,
   down: List<Finger> = [],
   app_down: List<Finger> = [],
+  last_moves: List<LastMove> = [],  // in order of time
   repeating: Finger? = none,
   last_down_time: Int = 0,
   is_handed_back: Bool = false,  // The held key outlasted its composition, and repeats as itself.
@@ -85,7 +90,7 @@ fn Desk.held_list(self, fingers: [Finger]) -> Text {
 
 fn Desk.write(edit self, event: Str) {
   @lines.push("{@time} {event}")
-  @truths.push(Truth { held: modifiers_in(@down) })
+  @truths.push(Truth { held: modifiers_in(@down), last_moves: @last_moves })
 }
 
 fn Desk.last_truth(self) -> edit Truth { @truths[@truths.size - 1] }
@@ -109,11 +114,17 @@ fn Desk.send(edit self, direction: Str, finger: Finger, before: [Finger], mark: 
   }
 }
 
+fn Desk.note_move(edit self, finger: Finger, was_sent: Bool) {
+  @last_moves.retain(it => it.finger != finger)
+  @last_moves.push(LastMove { finger, time: @time, was_sent })
+}
+
 fn Desk.press(edit self, finger: Finger, is_composing: Bool = false) {
   before = copy @down
   @down.push(finger)
   @repeating = finger
   @is_handed_back = false
+  @note_move(finger, @is_focused)
   if not @is_focused { return }
   @send("down", finger, before)
   @last_truth().is_real_press = true
@@ -125,8 +136,9 @@ fn Desk.release(edit self, finger: Finger) {
   @down.retain(it => it != finger)
   if @repeating == finger { @repeating = none }
   is_other_shift_down = finger.modifier == "Shift" and modifiers_in(@down).has("Shift")
-  if not @is_focused or (@setup.system == :windows and is_other_shift_down) { return }
-  @send("up", finger, before)
+  is_sent = @is_focused and not (@setup.system == :windows and is_other_shift_down)
+  @note_move(finger, is_sent)
+  if is_sent { @send("up", finger, before) }
 }
 
 // Only the last key to go down repeats, and only Windows repeats a modifier.
