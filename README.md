@@ -50,6 +50,8 @@ A line is *halfway* if it comes between a phantom's press or release and the one
 for. A halfway `app holds` says nothing about the phantom's modifier or the key that it goes with,
 nor about Alt where those are Ctrl and AltGr. Other keys are judged as usual. So an app may log its
 keys after every key event. A phantom isn't stuck just because a line of any kind comes halfway.
+In the same way, an `app holds` between the release and the press of a paired repeat says nothing
+about the key that's repeating, as long as no other key event comes between the two.
 
 ## Recordings
 A recording is UTF-8 text that begins with `system NAME`. Each later line is a time in whole

@@ -166,10 +166,17 @@ test "a careful app's own lines clear it of an inferred finding" (setup: Setup, 
   }
 }
 
-test "a modifier that's held is never called stuck" (setup: Setup, session: Session) {
+test "a careful app that logs its keys has no divergence" (setup: Setup, session: Session) {
+  (_, analyzed) = play_carefully(Setup { ..setup, logs_each_key: true }, session)
+  expect analyzed.divergence_count() == 0
+}
+
+test "a key that's held is never called stuck" (setup: Setup, session: Session) {
   (model, analyzed) = play(setup, session.moves())
   for finding in analyzed.findings {
-    expect model.truths[finding.at].held.all(name => not is_stuck(finding, name))
+    truth = model.truths[finding.at]
+    expect truth.held.all(name => not is_stuck(finding, name))
+    expect truth.letters.all(name => not is_stuck(finding, name))
   }
 }
 

@@ -7,6 +7,7 @@ import ./findings { Finding, Mark }
 import ./gestures { At, Gestures, Stroke }
 import ./keyboard { Keyboard, State }
 import ./keys { Key, Modifier, Side }
+import ./presses
 import ./profile { Profile }
 import ./recording { Chord, Event }
 
@@ -26,6 +27,7 @@ type Tracker {
   believed: Set<Key> = Set(),  // with no side, if only the app's own lines show it
   open: Map<Key, Episode> = Map(),
   closed: List<Episode> = [],
+  mid_repeat: Key? = none,  // between the release and the press of a paired repeat
 
   // The rest is history, for explaining an episode.
   unreleased: Map<Key, At> = Map(),  // by key: a press that the app was sent no release for
@@ -45,6 +47,10 @@ fn Tracker.step(edit self, at: At) {
   event = @events[at]
   role = @rebuilt.roles[at]
   if role == :phantom { @keyboard.observe_phantom() } else { @keyboard.observe(event, @habits) }
+  if event.key() is some(key) {
+    @mid_repeat = if presses.is_half_of_repeat(@events, at, @habits) { key.family() } else { none }
+  }
+
   if event.action is :blur { @blurs.push(at) }
   if event.action is :focus { @last_focus = at }
   if @keyboard.is_focused { @deliver(at) }
@@ -140,8 +146,9 @@ fn Tracker.makes_up_ctrl_for_alt_gr(self) -> Bool {
     and phantom.before.family() == alt_gr_key
 }
 
-// Halfway, the app has been sent one event of two, so its list says nothing about these keys.
+// The app has been sent one event of two, so its list says nothing about these keys.
 fn Tracker.is_in_transit(self, key: Key) -> Bool {
+  if @mid_repeat == key { return true }
   if not @keyboard.is_halfway { return false }
   if key == alt_key and @makes_up_ctrl_for_alt_gr() { return true }
   @habits.phantom is some(phantom)

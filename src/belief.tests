@@ -183,3 +183,21 @@ test "an app that holds a stand-in is undecided" {
   expect found(script, samples.with_stand_in()) == "3 stuck_key undecided [1, 3]"
   expect cause(script, samples.with_stand_in()) == "no_evidence"
 }
+
+fn found_with_pairs(script: Str) -> Text {
+  found(script, Profile { ..samples.with_stand_in(), repeats: :paired(1) })
+}
+
+// A list in the middle of a paired repeat says nothing about that key alone.
+test found_with_pairs {
+  "0 down A; 500 up A; 500 app holds A; 501 down A"                     => ""
+  "0 down A; 500 up A; 500 app holds none; 501 down A"                  => ""
+  "0 down LeftAlt; 500 up LeftAlt; 500 app holds Alt; 501 down LeftAlt" => ""
+  "0 down Process; 500 up A; 500 app holds A; 501 down Process"         => ""
+
+  "0 down A; 500 up A; 500 app holds A; 502 down A"                     => "3 stuck_key shown [2, 3, 4]"
+  "0 down A; 500 up A; 500 app holds A; 501 down S"                     => "3 stuck_key shown [2, 3, 4]"
+  "0 down A; 500 up A; 500 app holds S; 501 down A"                     => "3 stuck_key shown [3]"
+  "0 down Alt; 500 up Alt; 500 app holds Alt; 501 down Process"         => "3 stuck_modifier shown [2, 3, 4]"
+  "0 down A; 500 up A; 500 down A; 510 up A; 510 app holds A"           => "5 stuck_key shown [4, 5]"
+}

@@ -18,8 +18,9 @@ pub type Move = toggle(Finger) | hold | switch_window | accent
 pub data Setup {
   system: System,
   lists_held: Bool,
-  is_hasty: Bool,      // The tester types as soon as the focus is back.
+  is_hasty: Bool,  // The tester types as soon as the focus is back.
   is_app_naive: Bool,  // It trusts the presses and releases that it's sent, even while composing.
+  logs_each_key: Bool = false,  // The app writes `app holds` after every key event, and on focus.
 }
 
 // A finger's latest press or release, and whether the app was sent it.
@@ -27,7 +28,8 @@ pub data LastMove { finger: Finger, time: Int, was_sent: Bool }
 
 // The truth about one line of the recording.
 pub data Truth {
-  held: List<Str>,  // the modifiers that were really down
+  held: List<Str>,      // the modifiers that were really down
+  letters: List<Text>,  // and the other keys
   last_moves: List<LastMove>,
   is_real_press: Bool = false,
   is_composing: Bool = false,
@@ -57,6 +59,7 @@ pub fn Desk.make(edit self, move: Move) {
     :switch_window => {
       @is_focused = not @is_focused
       @write(if @is_focused { "focus{@held_list(@down)}" } else { "blur" })
+      if @is_focused { @log() }
       @time += 30
       @repeat()
       if not @setup.is_hasty {
@@ -77,6 +80,10 @@ fn modifiers_in(fingers: [Finger]) -> List<Str> {
   ["Ctrl", "Alt", "Shift"].filter(name => fingers.any(finger => finger.modifier == name))
 }
 
+fn letters_in(fingers: [Finger]) -> List<Text> {
+  fingers.filter(finger => finger.modifier == "").map(finger => finger.name.upper_ascii())
+}
+
 fn Desk.held_list(self, fingers: [Finger]) -> Text {
   names = modifiers_in(fingers)
   if not @setup.lists_held {
@@ -90,7 +97,11 @@ fn Desk.held_list(self, fingers: [Finger]) -> Text {
 
 fn Desk.write(edit self, event: Str) {
   @lines.push("{@time} {event}")
-  @truths.push(Truth { held: modifiers_in(@down), last_moves: @last_moves })
+  @truths.push(Truth {
+    held: modifiers_in(@down),
+    letters: letters_in(@down),
+    last_moves: @last_moves,
+  })
 }
 
 fn Desk.last_truth(self) -> edit Truth { @truths[@truths.size - 1] }
@@ -128,6 +139,7 @@ fn Desk.press(edit self, finger: Finger, is_composing: Bool = false) {
   if not @is_focused { return }
   @send("down", finger, before)
   @last_truth().is_real_press = true
+  @log()
   @answer(finger, is_composing)
 }
 
@@ -138,15 +150,22 @@ fn Desk.release(edit self, finger: Finger) {
   is_other_shift_down = finger.modifier == "Shift" and modifiers_in(@down).has("Shift")
   is_sent = @is_focused and not (@setup.system == :windows and is_other_shift_down)
   @note_move(finger, is_sent)
-  if is_sent { @send("up", finger, before) }
+  if not is_sent { return }
+  @send("up", finger, before)
+  @log()
 }
 
 // Only the last key to go down repeats, and only Windows repeats a modifier.
 fn Desk.repeat(edit self) {
   finger = @repeating else return
   if not @is_focused or (finger.modifier != "" and @setup.system != :windows) { return }
-  if @setup.system == :x11 { @send("up", finger, @down) }
+  if @setup.system == :x11 {
+    @send("up", finger, @down)
+    @log()
+  }
+
   @send("down", finger, @down, if @setup.system == :macos { " repeat" } else { "" })
+  @log()
   @answer(finger, false)
 }
 
@@ -166,9 +185,19 @@ fn Desk.compose(edit self) {
   if @has_input_method and not @down.has(:s) { @is_handed_back = true } else { @release(:a) }
 }
 
+fn Desk.believed(self) -> List<Finger> {
+  if @setup.is_app_naive { @app_down } else { @down }
+}
+
+fn Desk.log(edit self) {
+  if not @setup.logs_each_key { return }
+  names = modifiers_in(@believed()).map(name => Text(name)) + letters_in(@believed())
+  @write("app holds {if names.is_empty() { "none" } else { names.join("+") }}")
+}
+
 fn Desk.answer(edit self, finger: Finger, is_composing: Bool) {
   if finger.modifier != "" or (is_composing and not @setup.is_app_naive) { return }
-  believed = modifiers_in(if @setup.is_app_naive { @app_down } else { @down })
+  believed = modifiers_in(@believed())
   if believed.has("Ctrl") or believed.has("Alt") {
     @write("app shortcut {believed.join("+")}+{finger.name.upper_ascii()}")
     real = modifiers_in(@down)

@@ -68,8 +68,22 @@ pub fn is_phantom(events: [Event], at: Size, habits: Profile) -> Bool {
   phantom = habits.phantom else return false
   event = events[at]
   if event.key() != phantom.key { return false }
-  next = events[at + 1..].first_where(later => later.key() is not none) else return false
+  next = next_key_event(events, at) else return false
   next.key() == phantom.before
     and (next.action is :up(_)) == (event.action is :up(_))
     and next.time - event.time <= phantom.within_ms
+}
+
+// Whether this is the release in a paired repeat, which the system sends while the key stays down.
+pub fn is_half_of_repeat(events: [Event], at: Size, habits: Profile) -> Bool {
+  :paired(gap) = habits.repeats else return false
+  :up(key) = events[at].action else return false
+  next = next_key_event(events, at) else return false
+  next.action is :down(pressed, _)
+    and (pressed == key or (key is :ordinary(_) and habits.stand_ins.has(pressed)))
+    and next.time - events[at].time <= gap
+}
+
+fn next_key_event(events: [Event], at: Size) -> read Event? {
+  events[at + 1..].first_where(later => later.key() is not none)
 }
