@@ -17,6 +17,9 @@ SPEC.md is a short brief, so these were decided here. The owner may want them ot
   Then it "may be a repeat", for rule 1. Any ordinary key's release is taken for the stand-in's, and
   a stand-in is never taken for a key that went down as itself. A held key can be counted again if
   either guess is wrong, but doubting them would put ordinary typing in doubt.
+- **May the app hold a key that only a stand-in's press could explain?** Rule 4 says that it isn't
+  blamed, so an ordinary key is undecided. A repeat counts as a press there, so after a held stand-in
+  a key stays undecided until its own release. A stand-in is never taken for a modifier, for rule 5.
 
 ## Rules that must always hold
 1. A key that I'm only holding down is never counted as pressed again.

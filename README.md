@@ -110,6 +110,10 @@ gap, and is fresh after a longer silence. Quick typing therefore shows few fresh
 composition ends on a stand-in and no key is released, the next ordinary key may be a repeat in the
 same way.
 
+An app may know which key a stand-in really was. So if `app holds` names an ordinary key after a
+stand-in's press, that's undecided, until the key has been released or every such press has had a
+release.
+
 A stand-in that ends a composition may type one character of its own, if that's a space or ASCII
 punctuation (U+0020 to U+007E, except letters and digits) and differs from those that were composed.
 Anything else is a doubled character, such as a letter, a line break or a second full stop. The rule

@@ -171,8 +171,25 @@ test "a careful app that logs its keys has no divergence" (setup: Setup, session
   expect analyzed.divergence_count() == 0
 }
 
+test "through an input method, its only divergences are shortcuts on keys that the method took" (
+  setup: Setup,
+  session: Session,
+) {
+  careful = Setup { ..setup, is_app_naive: false, logs_each_key: true }
+  (model, analyzed) = play(careful, session.moves(), has_input_method: true)
+  var expected = List<Int>(), was_taken = false
+  for at, line in model.lines {
+    if line.contains(" down ") { was_taken = line.contains("0xE5") }
+    if line.contains("app shortcut") and was_taken { expected.push(at) }
+  }
+
+  divergences = analyzed.findings.filter(finding => finding.certainty != :undecided)
+  expect divergences.map(finding => Int(finding.at)) == expected
+  expect divergences.all(finding => finding.topic == :unprompted_shortcut)
+}
+
 test "a key that's held is never called stuck" (setup: Setup, session: Session) {
-  (model, analyzed) = play(setup, session.moves())
+  (model, analyzed) = play(setup, session.moves(), has_input_method: each(false, true))
   for finding in analyzed.findings {
     truth = model.truths[finding.at]
     expect truth.held.all(name => not is_stuck(finding, name))

@@ -10,6 +10,7 @@ import ./keys { Key, Modifier, Side }
 import ./presses
 import ./profile { Profile }
 import ./recording { Chord, Event }
+import ./stand_ins { HiddenPresses }
 
 pub fn findings_of(events: [Event], rebuilt: Gestures, habits: Profile) -> List<Finding> {
   var tracker = Tracker { events, rebuilt, habits }
@@ -24,6 +25,7 @@ type Tracker {
   rebuilt: read Gestures,
   habits: read Profile,
   keyboard: Keyboard = Keyboard.new(),
+  hidden: HiddenPresses = HiddenPresses.new(),
   believed: Set<Key> = Set(),  // with no side, if only the app's own lines show it
   open: Map<Key, Episode> = Map(),
   closed: List<Episode> = [],
@@ -46,7 +48,13 @@ const alt_gr_key = Key.modifier(:alt_gr, :either)
 fn Tracker.step(edit self, at: At) {
   event = @events[at]
   role = @rebuilt.roles[at]
-  if role == :phantom { @keyboard.observe_phantom() } else { @keyboard.observe(event, @habits) }
+  if role == :phantom {
+    @keyboard.observe_phantom()
+  } else {
+    @hidden.observe(event, @keyboard, @habits)
+    @keyboard.observe(event, @habits)
+  }
+
   if event.key() is some(key) {
     @mid_repeat = if presses.is_half_of_repeat(@events, at, @habits) { key.family() } else { none }
   }
@@ -71,6 +79,12 @@ fn Tracker.step(edit self, at: At) {
     // The replies are read now, since a modifier may be released before the app gets to answer.
     @learn_from_replies(stroke)
   }
+}
+
+// The state that the app's belief is judged by. An app may know which key a stand-in really was.
+fn Tracker.state(self, key: Key) -> State {
+  state = @keyboard.state(key)
+  if state == :up and @hidden.may_include(key) { :unknown } else { state }
 }
 
 // Apps seldom keep track of ordinary keys, so one is only followed once the app says it holds it.
@@ -197,7 +211,7 @@ fn Tracker.learn(edit self, key: Key, is_held: Bool, at: At) {
 
 // The key's episode, if the evidence supports it at this moment.
 fn Tracker.current_episode(self, key: Key) -> edit Episode? {
-  now = episodes.mismatch(@believes(key), @keyboard.state(key))
+  now = episodes.mismatch(@believes(key), @state(key))
   if @open.get(key)?.mismatch == now { @open.get(key) } else { none }
 }
 
@@ -246,7 +260,7 @@ fn Tracker.is_passing_phantom(self, key: Key) -> Bool {
 fn Tracker.compare(edit self, key: Key, at: At) {
   if not @keyboard.is_focused { return }
   is_believed = @believes(key)
-  state = @keyboard.state(key)
+  state = @state(key)
   now = episodes.mismatch(is_believed, state)
   if @open.get(key) is some(episode) {
     // Losing sight of the key doesn't put the app right.
@@ -317,7 +331,7 @@ fn Tracker.origin_of(self, key: Key) -> List<Mark> {
   }
 
   // An ordinary key's entry is from its own last event, so a loss of focus may have outdated it.
-  if @last_change.get(key) is some((state, at)) and state == @keyboard.state(key) {
+  if @last_change.get(key) is some((state, at)) and state == @state(key) {
     marks.push(Mark { at, note: "{key} is {state} from here" })
   }
 

@@ -201,3 +201,19 @@ test found_with_pairs {
   "0 down Alt; 500 up Alt; 500 app holds Alt; 501 down Process"         => "3 stuck_modifier shown [2, 3, 4]"
   "0 down A; 500 up A; 500 down A; 510 up A; 510 app holds A"           => "5 stuck_key shown [4, 5]"
 }
+
+fn found_with_stand_in(script: Str) -> Text { found(script, samples.with_stand_in()) }
+
+const rolled = "0 down Process; 1 down Process; 2 up A"
+
+// A key that a stand-in may have been isn't stuck, until a release rules that out.
+test found_with_stand_in {
+  "0 down Process; 1 app holds A"                   => "2 stuck_key undecided [2]"
+  "{rolled}; 3 app holds S"                         => "4 stuck_key undecided [4]"
+  "0 down S; 1 down Process; 2 up S; 3 app holds A" => "4 stuck_key undecided [4]"
+
+  "{rolled}; 3 app holds A"                         => "4 stuck_key shown [4]"
+  "{rolled}; 3 up S; 4 app holds Q"                 => "5 stuck_key shown [5]"
+  "0 down Process; 1 up Process; 2 app holds A"     => "3 stuck_key shown [3]"
+  "0 down Process; 1 app holds Alt"                 => "2 stuck_modifier shown [2]"
+}
