@@ -209,7 +209,18 @@ fn Builder.press(self, event: Event, key: Key, is_marked_repeat: Bool) -> Press 
     press.watched_ms = min(press.watched_ms, event.time - time)
   }
 
+  // It's no echo if its release came between, under the real key's code.
+  if last is some((:pressed, _)) and @may_end_pair(event, key) { press.last_move = none }
   press
+}
+
+fn Builder.may_end_pair(self, event: Event, key: Key) -> Bool {
+  @habits.repeats is :paired(gap)
+    and key is :ordinary(_)
+    and @habits.stand_ins.has(key)
+    and @last_ordinary_move is some(at)
+    and @events[at].action is :up(_)
+    and event.time - @events[at].time <= gap
 }
 
 // The time of the latest ordinary key's event, if that may have been this key under another code.

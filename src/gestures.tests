@@ -75,6 +75,14 @@ test "an echo isn't a stroke" {
   expect strokes_of("0 down A; 1 up A; 2 down A", habits) == "A fresh, A fresh"
 }
 
+test "a stand-in's paired repeat isn't an echo, however soon it comes" {
+  habits = Profile { ..samples.with_stand_in(), repeats: :paired(1), echo_within_ms: 3 }
+  expect strokes_of("0 down Process; 0 up A; 1 down Process", habits)
+    == "Process fresh, Process unsure"
+  expect strokes_of("0 down Process; 0 up A; 2 down Process", habits) == "Process fresh"
+  expect strokes_of("0 down S; 0 up A; 1 down S", habits) == "S fresh"
+}
+
 test "a list from before the press shows that a release was lost" {
   habits = Profile { ..samples.plain(), repeats: :paired(1), held_is_from: :before }
   expect strokes_of("0 down LeftAlt held=none; 900 down LeftAlt held=none", habits)
