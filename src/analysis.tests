@@ -30,14 +30,18 @@ fn Session.moves(self) -> List<Move> {
 fn play(setup: Setup, moves: [Move], has_input_method: Bool = false) -> (Desk, Analysis) {
   var model = Desk { setup, has_input_method }
   for move in moves { model.make(move) }
-  var habits = profile.parse(profile_of(setup.system))
-  if has_input_method {
+  (model, analyze_lines(model))
+}
+
+fn analyze_lines(model: Desk) -> Analysis {
+  var habits = profile.parse(profile_of(model.setup.system))
+  if model.has_input_method {
     habits.keys["0xE5"] = :ordinary("Process")
     habits.stand_ins = profile.parse(windows).stand_ins
   }
 
   source = "system model\n{model.lines.join("\n")}"
-  (model, analyze(recording.events_of(source.lines(), habits), habits))
+  analyze(recording.events_of(source.lines(), habits), habits)
 }
 
 fn labels(modifiers: [Modifier]) -> List<Str> { modifiers.map(modifier => modifier.label) }
@@ -216,6 +220,35 @@ test "a naive app's wrong shortcuts are all reported" (setup: Setup, session: Se
       }
     }
   }
+}
+
+fn doubled_characters(analyzed: Analysis) -> List<Finding> {
+  analyzed.findings.filter(finding => finding.topic == :doubled_character)
+}
+
+test "a letter that's typed again, any time before the next is pressed, is the one double" (
+  setup: Setup,
+  session: Session,
+) {
+  opening: List<Move> = [:toggle(:s)]
+  (played, as_typed) = play(setup, opening + session.moves(), has_input_method: each(false, true))
+  expect doubled_characters(as_typed).is_empty()
+
+  var rng = random.new(session.seed), model = copy played
+  letters = List.filled_by(model.lines.size, at => at).filter(at => model.truths[at].is_typing)
+  first = letters[rng.below(letters.size)]
+  later = model.truths[first + 1..]
+  again = first + 1 + rng.below((later.find_where(it => it.is_letter_down) else later.size) + 1)
+  model.lines.insert(
+    again,
+    "{as_typed.events[again - 1].time} app text {played.lines[first].cut_last(' ').1 else ""}",
+  )
+
+  found = doubled_characters(analyze_lines(model))
+  expect found.map(finding => Int(finding.at)) == [again]
+  expect marked(found[0], "typed") == first
+  expect marked(found[0], "the keystroke")
+    == model.truths[..first].find_last_where(it => it.is_letter_down)
 }
 
 const forwarded =

@@ -32,6 +32,8 @@ pub data Truth {
   letters: List<Text>,  // and the other keys
   last_moves: List<LastMove>,
   is_real_press: Bool = false,
+  is_letter_down: Bool = false,  // a letter's press or repeat
+  is_typing: Bool = false,       // The app types a letter that wasn't composed.
   is_composing: Bool = false,
   false_modifiers: List<Str> = [],  // in a shortcut, those that weren't down
 }
@@ -122,6 +124,7 @@ fn Desk.send(edit self, direction: Str, finger: Finger, before: [Finger], mark: 
   if direction == "down" {
     @app_down.push(finger)
     @last_down_time = @time
+    @last_truth().is_letter_down = finger.modifier == ""
   }
 }
 
@@ -205,5 +208,6 @@ fn Desk.answer(edit self, finger: Finger, is_composing: Bool) {
     @last_truth().is_composing = is_composing
   } else if not is_composing {
     @write("app text \"{finger.name}\"")
+    @last_truth().is_typing = true
   }
 }

@@ -8,9 +8,37 @@ import ./profile { Profile }
 
 // At most one for each stroke or composition.
 pub fn findings_of(rebuilt: Gestures, habits: Profile) -> List<Finding> {
+  // If the app types the same text twice for a key that no composition consumed, that's reported.
+  claim every first in rebuilt.typings {
+    every again in rebuilt.typings {
+      if is_typed_twice(first, again, rebuilt) {
+        is_reported(first.source, result, rebuilt.typings)
+      }
+    }
+  }
+
   typings = rebuilt.typings.filter(typing => not typing.text.is_empty())
   var found = List<Finding>()
-  for owner, group in typings.group_by(typing => owner_of(typing, rebuilt)) {
+  groups = typings.group_by(typing => owner_of(typing, rebuilt))
+  prove every typing in rebuilt.typings {
+    if is_plain(typing.source, rebuilt) and not typing.text.is_empty() {
+      groups.get(typing.source) is some(group) and group.has(typing)
+    }
+  }
+
+  prove every owner, group in groups {
+    if owner is :stroke(_) {
+      every typing in group { typing.source == owner and rebuilt.typings.has(typing) }
+    }
+  }
+
+  for owner, group in groups {
+    invariant every source, its_typings in groups {
+      if source is :stroke(_) and not _rest.has(source) and repeats_text(its_typings) {
+        is_reported(source, found, rebuilt.typings)
+      }
+    }
+
     finding = match owner {
       :stroke(index) => doubled_stroke(rebuilt.strokes[index], group, rebuilt)
       :composition(index) =>
@@ -23,6 +51,35 @@ pub fn findings_of(rebuilt: Gestures, habits: Profile) -> List<Finding> {
   found
 }
 
+// A stroke that no composition consumed.
+spec fn is_plain(source: Source, rebuilt: Gestures) -> Bool {
+  source is :stroke(index)
+    and rebuilt.strokes.get(index) is some(stroke)
+    and stroke.composition is none
+}
+
+spec fn repeats_text(typings: [Typing]) -> Bool {
+  any first in typings {
+    any again in typings { again.text == first.text and again.at != first.at }
+  }
+}
+
+spec fn is_typed_twice(first: Typing, again: Typing, rebuilt: Gestures) -> Bool {
+  is_plain(first.source, rebuilt)
+    and again.source == first.source
+    and again.at != first.at
+    and again.text == first.text
+    and not first.text.is_empty()
+}
+
+spec fn is_reported(source: Source, found: [Finding], typings: [Typing]) -> Bool {
+  any finding in found {
+    finding.topic == :doubled_character
+      and finding.certainty == :shown
+      and any typing in typings { typing.source == source and typing.at == finding.at }
+  }
+}
+
 fn owner_of(typing: Typing, rebuilt: Gestures) -> Source {
   :stroke(stroke) = typing.source else return typing.source
   composition = rebuilt.strokes[stroke].composition else return typing.source
@@ -31,8 +88,16 @@ fn owner_of(typing: Typing, rebuilt: Gestures) -> Source {
 
 // One key may type several characters, such as a pair of quotes, but never the same text twice.
 fn doubled_stroke(stroke: Stroke, typings: [Typing], rebuilt: Gestures) -> Finding? {
+  claim (result is not none) == repeats_text(typings)
+  claim if result is some(finding) { is_double_among(finding, typings) }
+
   var first_typed = Map<Text, At>()
-  for typing in typings {
+  for index, typing in typings {
+    invariant every earlier in typings[..index] { first_typed.get(earlier.text) == earlier.at }
+    invariant every text, at in first_typed {
+      any earlier in typings[..index] { earlier.text == text and earlier.at == at }
+    }
+
     first = first_typed.get_or_insert(typing.text, typing.at)
     if first == typing.at { continue }
     var marks: List<Mark> = [
@@ -47,6 +112,12 @@ fn doubled_stroke(stroke: Stroke, typings: [Typing], rebuilt: Gestures) -> Findi
   }
 
   none
+}
+
+spec fn is_double_among(finding: Finding, typings: [Typing]) -> Bool {
+  finding.topic == :doubled_character
+    and finding.certainty == :shown
+    and any typing in typings { typing.at == finding.at }
 }
 
 // The app may type a composition's text in pieces, or change it, but not add to it.
