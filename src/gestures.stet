@@ -1,4 +1,5 @@
 // Rebuilds what the tester meant to do.
+import ./history
 import ./keyboard { Keyboard, State }
 import ./keys { Key, Modifier }
 import ./presses { Kind, Move, Press }
@@ -55,22 +56,27 @@ pub data Gestures {
 }
 
 pub fn rebuild(events: [Event], habits: Profile) -> Gestures {
-  var builder = Builder { habits, events }
-  for at, event in events {
-    role = if presses.is_phantom(events, at, habits) {
-      builder.keyboard.observe_phantom()
-      Role.phantom
-    } else {
-      builder.add(at, event)
-    }
+  claim every stroke in result.strokes { is_classified(stroke, events, habits) }
 
-    builder.gestures.roles.push(role)
-    if event.action is :down(:ordinary(_), _) | :up(:ordinary(_)) {
-      builder.last_ordinary_move = at
-    }
+  var builder = Builder { habits, events }
+  for at in 0..events.size {
+    invariant identical(builder.events, events), identical(builder.habits, habits)
+    invariant builder.has_press_facts(at)
+    invariant every stroke in builder.gestures.strokes { is_classified(stroke, events, habits) }
+
+    builder.step(at)
   }
 
   builder.gestures
+}
+
+// A key that may only be held isn't counted as pressed again, and one that's plainly pressed is.
+pub spec fn is_classified(stroke: Stroke, events: [Event], habits: Profile) -> Bool {
+  if stroke.kind == :fresh {
+    not history.looks_like_repeat(events, stroke.at, habits)
+  } else {
+    not history.is_plainly_new(events, stroke.at, habits)
+  }
 }
 
 type Builder {
@@ -89,11 +95,40 @@ type Builder {
   just_ended: (Size, Milliseconds)? = none,  // a composition whose last key may be yet to come
 }
 
-fn Builder.add(edit self, at: At, event: Event) -> Role {
+// What `classify` is told is what the events before `at` say.
+spec fn Builder.has_press_facts(self, at: Int) -> Bool {
+  identical(history.keyboard_at(@events, at, @habits), some(@keyboard))
+    and @focus_time == history.focus_time(@events, at)
+    and @last_ordinary_move == history.last_ordinary_move(@events, at)
+    and every key: Key {
+      @last_moves.get(key) == history.last_move(@events, at, key, @habits)
+    }
+}
+
+fn Builder.step(edit self, at: At) {
+  proved require @has_press_facts(at)
+  proved require every stroke in @gestures.strokes { is_classified(stroke, @events, @habits) }
+  claim @has_press_facts(at + 1)
+  claim every stroke in @gestures.strokes { is_classified(stroke, @events, @habits) }
+
+  event = @events[at]
+  role = if presses.is_phantom(@events, at, @habits) {
+    @keyboard.observe_phantom()
+    Role.phantom
+  } else {
+    @add(at, event)
+  }
+
+  @gestures.roles.push(role)
+  if event.action is :down(:ordinary(_), _) | :up(:ordinary(_)) { @last_ordinary_move = at }
+}
+
+inline fn Builder.add(edit self, at: At, event: Event) -> Role {
   if event.action is :app_text(_) | :app_shortcut(_) and @last_stroke is some(stroke) {
     @gestures.strokes[stroke].replies.push(at)
   }
 
+  var role = Role.other
   match event.action {
     :down(key, is_marked_repeat) => return @add_press(at, event, key, is_marked_repeat)
     :up(key) => @last_moves[key] = (:released, event.time)
@@ -105,7 +140,7 @@ fn Builder.add(edit self, at: At, event: Event) -> Role {
       @open = none
     }
     :composing => _ = @open_composition(at)
-    :commit(text) if @is_echoed_commit(text) => return :echo
+    :commit(text) if @is_echoed_commit(text) => role = :echo
     :commit(text) => @end_composition(at, text)
     :cancel => if @open is not none { @end_composition(at, none) }
     :app_shortcut(chord) =>
@@ -117,11 +152,17 @@ fn Builder.add(edit self, at: At, event: Event) -> Role {
   }
 
   @keyboard.observe(event, @habits)
-  :other
+  role
 }
 
-fn Builder.add_press(edit self, at: At, event: Event, key: Key, is_marked_repeat: Bool) -> Role {
-  kind = presses.classify(@press(event, key, is_marked_repeat), @habits)
+inline fn Builder.add_press(
+  edit self,
+  at: At,
+  event: Event,
+  key: Key,
+  is_marked_repeat: Bool,
+) -> Role {
+  kind = @classify(at, key, is_marked_repeat)
   @last_moves[key] = (:pressed, event.time)
   @keyboard.observe(event, @habits)
   if not @keyboard.is_focused { return :other }
@@ -188,6 +229,23 @@ fn Builder.consume(edit self, stroke: Size, composition: Size) {
   if @gestures.strokes[stroke].composition is not none { return }
   @gestures.strokes[stroke].composition = composition
   @gestures.compositions[composition].strokes.push(stroke)
+}
+
+fn Builder.classify(self, at: At, key: Key, is_marked_repeat: Bool) -> Kind {
+  proved require @has_press_facts(at)
+  proved require at < @events.size and @events[at].action == :down(key, is_marked_repeat)
+  claim if history.looks_like_repeat(@events, at, @habits) { result != :fresh }
+  claim if history.is_plainly_new(@events, at, @habits) { result == :fresh }
+
+  proof history.keyboard_agrees(@events, at, key, @habits)
+  press = @press(@events[at], key, is_marked_repeat)
+  prove @last_moves.get(key) == history.last_move(@events, at, key, @habits)
+  prove if history.may_be_down(@events, at, key, @habits)
+      and not keyboard.shows_release(@events[at], key) {
+    press.state != :up
+  }
+
+  presses.classify(press, @habits)
 }
 
 fn Builder.press(self, event: Event, key: Key, is_marked_repeat: Bool) -> Press {

@@ -37,8 +37,34 @@ spec fn is_evidence(event: Event, key: Key) -> Bool {
     or ((event.action is :down(moved, _) | :up(moved)) and are_twins(moved, key))
 }
 
+// A release of the key or its twin, or for a modifier, a list that leaves it out.
+pub spec fn shows_release(event: Event, key: Key) -> Bool {
+  (event.action is :up(moved) and are_twins(moved, key))
+    or (key is :modifier(modifier, _) and event.held is some(held) and not held.has(modifier))
+}
+
+// After such an event, the key may have been released unseen.
+pub spec fn hides_release(event: Event, key: Key, habits: Profile) -> Bool {
+  event.action is :blur | :focus
+    or (event.action is :down(moved, _) and habits.stand_ins.has(moved) and are_twins(moved, key))
+    or (key is :ordinary(_) and not habits.releases_hidden_by.is_empty())
+}
+
+pub spec fn is_press(event: Event, key: Key) -> Bool {
+  event.action is :down(moved, _) and moved == key
+}
+
 spec fn are_twins(a: Key, b: Key) -> Bool {
   a == b or (a is :modifier(first, _) and b is :modifier(second, _) and first == second)
+}
+
+pub spec fn Keyboard.stays_up(self, event: Event, key: Key) -> Bool {
+  @state(key) == :up and match event.action {
+    :down(moved, _) => moved != key
+    :blur => false
+    :focus => not @is_focused
+    else => true
+  }
 }
 
 pub fn Keyboard.observe(edit self, event: Event, habits: Profile) {
@@ -56,6 +82,27 @@ pub fn Keyboard.observe(edit self, event: Event, habits: Profile) {
     if @state(key) == :up { (old self).state(key) == :up or is_evidence(event, key) }
   }
 
+  // More exactly, it takes a release, which a later press or loss of focus undoes.
+  claim every key: Key {
+    if @state(key) == :up { shows_release(event, key) or (old self).stays_up(event, key) }
+  }
+
+  claim every key: Key {
+    if key is :ordinary(_) and (shows_release(event, key) or (old self).stays_up(event, key)) {
+      @state(key) == :up
+    }
+  }
+
+  // A key that's pressed stays down until an event shows a release, or could hide one.
+  claim every key: Key {
+    if is_press(event, key) or (old self).state(key) == :down {
+      @state(key) == :down or shows_release(event, key) or hides_release(event, key, habits)
+    }
+  }
+
+  claim @is_focused
+    == if event.action is :blur | :focus { event.action is :focus } else { old @is_focused }
+
   // A stand-in is unknown after each of its presses.
   claim if event.action is :down(key, _) and key is :ordinary(_) and habits.stand_ins.has(key) {
     @state(key) == :unknown
@@ -67,8 +114,7 @@ pub fn Keyboard.observe(edit self, event: Event, habits: Profile) {
   if event.action is :down(_, _) | :up(_) { @is_halfway = false }
 
   if habits.held_is_from == :before { @read_held(event, habits) }
-  if event.action is :down(key, _) { @press(key, habits) }
-  if event.action is :up(key) { @release(key, habits) }
+  @move_key(event, habits)
   if habits.held_is_from == :after { @read_held(event, habits) }
 
   if habits.releases_hidden_by.any(modifier => @state(:modifier(modifier, :either)) == :down) {
@@ -79,9 +125,31 @@ pub fn Keyboard.observe(edit self, event: Event, habits: Profile) {
 // A phantom's event comes here and not to `observe`, since no real key moved.
 pub fn Keyboard.observe_phantom(edit self) { @is_halfway = true }
 
+// The same two, in a form that a claim can call. To a proof, it's none if they don't return.
+pub fn Keyboard.after(self, event: Event, is_phantom: Bool, habits: Profile) -> Keyboard? {
+  var next = copy self
+  if is_phantom { next.observe_phantom() } else { next.observe(event, habits) }
+  next
+}
+
 fn Keyboard.forget(edit self) {
   @states.clear()
   @has_forgotten = true
+}
+
+fn Keyboard.move_key(edit self, event: Event, habits: Profile) {
+  claim every key: Key {
+    if @state(key) == :up {
+      shows_release(event, key) or ((old self).state(key) == :up and not is_press(event, key))
+    }
+  }
+
+  claim every key: Key {
+    if not is_evidence(event, key) { @state(key) == (old self).state(key) }
+  }
+
+  if event.action is :down(key, _) { @press(key, habits) }
+  if event.action is :up(key) { @release(key, habits) }
 }
 
 // No release is to be expected for a stand-in, so nothing would tell how long it stays down.
@@ -104,12 +172,20 @@ fn Keyboard.set_both(edit self, modifier: Modifier, state: State) {
 }
 
 fn Keyboard.read_held(edit self, event: Event, habits: Profile) {
-  claim every name: Text { @entry(:ordinary(name)) == (old self).entry(:ordinary(name)) }
+  claim every key: Key {
+    if key is :ordinary(_) { @state(key) == (old self).state(key) }
+  }
+
   claim if event.held is none { identical(self, old self) }
+  claim every key: Key { shows_release(event, key) or @is_no_less_down(old self, key) }
 
   held = event.held else return
   for modifier in Modifier.all {
-    invariant every name: Text { @entry(:ordinary(name)) == (old self).entry(:ordinary(name)) }
+    invariant every key: Key {
+      if key is :ordinary(_) { @state(key) == (old self).state(key) }
+    }
+
+    invariant every key: Key { shows_release(event, key) or @is_no_less_down(old self, key) }
 
     either = Key.modifier(modifier, :either)
     if not held.has(modifier) {
@@ -119,6 +195,11 @@ fn Keyboard.read_held(edit self, event: Event, habits: Profile) {
       @states[either] = :down
     }
   }
+}
+
+spec fn Keyboard.is_no_less_down(self, before: Keyboard, key: Key) -> Bool {
+  (@state(key) != :up or before.state(key) == :up)
+    and (@state(key) == :down or before.state(key) != :down)
 }
 
 // A system that makes up a press of Ctrl for AltGr lists Ctrl as held too, which proves nothing.
@@ -143,6 +224,11 @@ fn Keyboard.doubt_ordinary_keys(edit self) {
       } else {
         (old self).entry(key)
       }
+  }
+
+  claim every key: Key {
+    @state(key) == (old self).state(key)
+      or ((old self).state(key) == :down and @state(key) == :unknown)
   }
 
   for key, edit state in @states {

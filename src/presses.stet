@@ -1,4 +1,5 @@
 // Tells a finger's presses from the ones that the system makes.
+import ./history
 import ./keyboard { State }
 import ./profile { Milliseconds, Profile }
 import ./recording { Event }
@@ -65,6 +66,8 @@ pub fn is_within(elapsed: Int, limit: Milliseconds?) -> Bool {
 
 // Whether the system made this event up, as Windows makes up a Ctrl ahead of each AltGr.
 pub fn is_phantom(events: [Event], at: Size, habits: Profile) -> Bool {
+  claim result == history.is_made_up(events, at, habits)
+
   phantom = habits.phantom else return false
   event = events[at]
   if event.key() != phantom.key { return false }

@@ -1,0 +1,158 @@
+// What a recording says, in terms for claims. Each looks back from the event at `at`, and so needs
+// none of the state that the analysis carries forward.
+import ./keyboard { Keyboard, hides_release, is_press, shows_release }
+import ./keys { Key }
+import ./presses { Move }
+import ./profile { Milliseconds, Profile }
+import ./recording { Event }
+
+// The event is a phantom's.
+pub spec fn is_made_up(events: [Event], at: Int, habits: Profile) -> Bool {
+  opaque
+  phantom = habits.phantom else return false
+  event = events.get(at) else return false
+  next = events[at + 1..].first_where(it => it.action is :down(_, _) | :up(_)) else return false
+  next.time - event.time <= phantom.within_ms and match (event.action, next.action) {
+    (:down(key, _), :down(cause, _)) | (:up(key), :up(cause)) =>
+      key == phantom.key and cause == phantom.before
+    else => false
+  }
+}
+
+// The keyboard that has observed each earlier event. It's only none if memory would run out.
+pub spec fn keyboard_at(events: [Event], at: Int, habits: Profile) -> Keyboard? {
+  event = events.get(at - 1) else return Keyboard.new()
+  before = try keyboard_at(events, at - 1, habits)
+  before.after(event, is_made_up(events, at - 1, habits), habits)
+}
+
+pub spec fn last_move(
+  events: [Event],
+  at: Int,
+  key: Key,
+  habits: Profile,
+) -> (Move, Milliseconds)? {
+  event = try events.get(at - 1)
+  if not is_made_up(events, at - 1, habits) {
+    if is_press(event, key) { return (:pressed, event.time) }
+    if event.action is :up(moved) and moved == key { return (:released, event.time) }
+  }
+
+  last_move(events, at - 1, key, habits)
+}
+
+// The position of the latest press or release of a key that isn't a modifier.
+pub spec fn last_ordinary_move(events: [Event], at: Int) -> Int? {
+  claim if result is some(found) { 0 <= found < at and found < events.size }
+
+  event = try events.get(at - 1)
+  if event.action is :down(:ordinary(_), _) | :up(:ordinary(_)) { return at - 1 }
+  last_ordinary_move(events, at - 1)
+}
+
+pub spec fn focus_time(events: [Event], at: Int) -> Int {
+  event = events.get(at - 1) else return 0
+  if event.action is :focus { event.time } else { focus_time(events, at - 1) }
+}
+
+// The key was pressed, or the focus was lost, and nothing has shown a release since.
+pub spec fn may_be_down(events: [Event], at: Int, key: Key, habits: Profile) -> Bool {
+  event = events.get(at - 1) else return false
+  if not is_made_up(events, at - 1, habits) {
+    if shows_release(event, key) { return false }
+    if is_press(event, key) { return true }
+    if event.action is :blur or (event.action is :focus and has_focus(events, at - 1)) {
+      return true
+    }
+  }
+
+  may_be_down(events, at - 1, key, habits)
+}
+
+// The key was pressed, and nothing since has shown a release or could have hidden one.
+pub spec fn is_left_down(events: [Event], at: Int, key: Key, habits: Profile) -> Bool {
+  event = events.get(at - 1) else return false
+  if not is_made_up(events, at - 1, habits) {
+    if shows_release(event, key) or hides_release(event, key, habits) { return false }
+    if is_press(event, key) { return true }
+  }
+
+  is_left_down(events, at - 1, key, habits)
+}
+
+pub spec fn has_focus(events: [Event], at: Int) -> Bool {
+  event = events.get(at - 1) else return true
+  if event.action is :blur | :focus { event.action is :focus } else { has_focus(events, at - 1) }
+}
+
+// The system could have sent this press for a key that was only being held.
+pub spec fn looks_like_repeat(events: [Event], at: Int, habits: Profile) -> Bool {
+  opaque
+  event = events.get(at) else return false
+  :down(key, is_marked_repeat) = event.action else return false
+  last = last_move(events, at, key, habits)
+  if is_marked_repeat or is_paired_stand_in(events, at, habits) { return true }
+  :unflagged(gap) | :paired(gap) = habits.repeats else return false
+  has_just_moved = last is some((_, time)) and event.time - time <= gap
+  if habits.repeats is :paired(_) and last is some((:released, _)) and has_just_moved {
+    return true
+  }
+
+  if shows_release(event, key) { return false }
+  is_left_down(events, at, key, habits)
+    or (may_be_down(events, at, key, habits)
+      and (has_just_moved or event.time - focus_time(events, at) <= gap))
+}
+
+// It's a stand-in's press, and pairs with a release that has the real key's code.
+pub spec fn is_paired_stand_in(events: [Event], at: Int, habits: Profile) -> Bool {
+  habits.repeats is :paired(gap)
+    and is_stand_in_press(events, at, habits)
+    and last_ordinary_move(events, at) is some(release)
+    and events[release].action is :up(_)
+    and events[at].time - events[release].time <= gap
+}
+
+pub spec fn is_stand_in_press(events: [Event], at: Int, habits: Profile) -> Bool {
+  events.get(at) is some(event)
+    and event.action is :down(key, _)
+    and key is :ordinary(_)
+    and habits.stand_ins.has(key)
+}
+
+// It's a press of an ordinary key that was up, and neither a repeat nor a stand-in puts it in
+// doubt.
+pub spec fn is_plainly_new(events: [Event], at: Int, habits: Profile) -> Bool {
+  opaque
+  events.get(at) is some(event)
+    and event.action is :down(key, _)
+    and key is :ordinary(_)
+    and not may_be_down(events, at, key, habits)
+    and not looks_like_repeat(events, at, habits)
+    and not is_stand_in_press(events, at, habits)
+    and not (last_ordinary_move(events, at) is some(last)
+      and is_stand_in_press(events, last, habits))
+}
+
+pub proof fn keyboard_agrees(events: [Event], at: Int, key: Key, habits: Profile) {
+  claim if keyboard_at(events, at, habits) is some(board) {
+    board.is_focused == has_focus(events, at)
+  }
+
+  claim if keyboard_at(events, at, habits) is some(board) {
+    if may_be_down(events, at, key, habits) {
+      board.state(key) != :up
+    } else {
+      key is :modifier(_, _)
+        or (board.state(key) == :up
+          and last_move(events, at, key, habits) is not some((:pressed, _)))
+    }
+  }
+
+  claim if keyboard_at(events, at, habits) is some(board)
+      and is_left_down(events, at, key, habits) {
+    board.state(key) == :down
+  }
+
+  if 0 < at <= events.size { keyboard_agrees(events, at - 1, key, habits) }
+}
