@@ -6,6 +6,8 @@ import ./presses { Kind, Move, Press }
 import ./profile { Milliseconds, Profile }
 import ./recording { Chord, Event }
 
+part proofs/gestures
+
 // A position in a recording's list of events.
 pub type At = Size
 
@@ -56,18 +58,73 @@ pub data Gestures {
 }
 
 pub fn rebuild(events: [Event], habits: Profile) -> Gestures {
-  claim every stroke in result.strokes { is_classified(stroke, events, habits) }
+  claim result.roles.size == events.size and result.agrees_with(events, habits)
 
   var builder = Builder { habits, events }
   for at in 0..events.size {
     invariant identical(builder.events, events), identical(builder.habits, habits)
-    invariant builder.has_press_facts(at)
-    invariant every stroke in builder.gestures.strokes { is_classified(stroke, events, habits) }
+    invariant builder.has_read(at)
 
     builder.step(at)
   }
 
   builder.gestures
+}
+
+// These are the gestures of the events that have a role so far.
+pub spec fn Gestures.agrees_with(self, events: [Event], habits: Profile) -> Bool {
+  @has_right_roles(events, habits)
+    and @has_right_strokes(events, habits)
+    and @has_right_firings(events, habits)
+}
+
+// Each keystroke has its stroke, and no other event has one.
+pub spec fn Gestures.has_right_roles(self, events: [Event], habits: Profile) -> Bool {
+  every at, role in @roles {
+    (role == :phantom) == history.is_made_up(events, at, habits)
+      and (role is :stroke(_)) == history.is_keystroke(events, at, habits)
+      and if role is :stroke(index) { @is_stroke_at(index, at) }
+  }
+}
+
+pub spec fn Gestures.has_right_strokes(self, events: [Event], habits: Profile) -> Bool {
+  every index, stroke in @strokes {
+    @roles.get(stroke.at) == Role.stroke(index)
+      and events.get(stroke.at) is some(event)
+      and keyboard.is_press(event, stroke.key)
+      and is_classified(stroke, events, habits)
+      and history.keyboard_at(events, stroke.at + 1, habits) is some(board)
+      and has_modifiers_of(stroke, board)
+  }
+}
+
+// Each shortcut has its firing, which answers the latest keystroke.
+pub spec fn Gestures.has_right_firings(self, events: [Event], habits: Profile) -> Bool {
+  (every at in 0..@roles.size {
+    if events.get(at) is some(event) and event.action is :app_shortcut(_) {
+      any firing in @firings { firing.at == at }
+    }
+  })
+    and every firing in @firings {
+      events.get(firing.at) is some(event)
+        and event.action is :app_shortcut(chord)
+        and chord == firing.chord
+        and (firing.during is not none) == history.is_composing(events, firing.at)
+        and @is_stroke_at(firing.stroke, history.last_keystroke(events, firing.at, habits))
+        and if firing.stroke is some(index) { @strokes[index].replies.has(firing.at) }
+    }
+}
+
+// The stroke with this index is the event at this position, or else there's neither.
+pub spec fn Gestures.is_stroke_at(self, index: Size?, at: Int?) -> Bool {
+  if index is some(it) { it < @strokes.size and at == Int(@strokes[it].at) } else { at is none }
+}
+
+pub spec fn has_modifiers_of(stroke: Stroke, board: Keyboard) -> Bool {
+  every modifier: Modifier {
+    stroke.down.has(modifier) == (board.state(:modifier(modifier, :either)) == :down)
+      and stroke.unknown.has(modifier) == (board.state(:modifier(modifier, :either)) == :unknown)
+  }
 }
 
 // A key that may only be held isn't counted as pressed again, and one that's plainly pressed is.
@@ -95,22 +152,16 @@ type Builder {
   just_ended: (Size, Milliseconds)? = none,  // a composition whose last key may be yet to come
 }
 
-// What `classify` is told is what the events before `at` say.
-spec fn Builder.has_press_facts(self, at: Int) -> Bool {
-  identical(history.keyboard_at(@events, at, @habits), some(@keyboard))
-    and @focus_time == history.focus_time(@events, at)
-    and @last_ordinary_move == history.last_ordinary_move(@events, at)
-    and every key: Key {
-      @last_moves.get(key) == history.last_move(@events, at, key, @habits)
-    }
-}
-
 fn Builder.step(edit self, at: At) {
-  proved require @has_press_facts(at)
-  proved require every stroke in @gestures.strokes { is_classified(stroke, @events, @habits) }
+  proved require @has_read(at)
+  claim @gestures.roles.size == at + 1
   claim @has_press_facts(at + 1)
-  claim every stroke in @gestures.strokes { is_classified(stroke, @events, @habits) }
+  claim @has_firing_facts(at + 1)
+  claim @gestures.has_right_roles(@events, @habits)
+  claim @gestures.has_right_strokes(@events, @habits)
+  claim @gestures.has_right_firings(@events, @habits)
 
+  proof history.keyboard_agrees(@events, at, Key.ordinary(""), @habits)
   event = @events[at]
   role = if presses.is_phantom(@events, at, @habits) {
     @keyboard.observe_phantom()
@@ -236,6 +287,9 @@ fn Builder.classify(self, at: At, key: Key, is_marked_repeat: Bool) -> Kind {
   proved require at < @events.size and @events[at].action == :down(key, is_marked_repeat)
   claim if history.looks_like_repeat(@events, at, @habits) { result != :fresh }
   claim if history.is_plainly_new(@events, at, @habits) { result == :fresh }
+  claim if history.has_focus(@events, at) and not history.is_made_up(@events, at, @habits) {
+    history.is_keystroke(@events, at, @habits) == (result != :echo)
+  }
 
   proof history.keyboard_agrees(@events, at, key, @habits)
   press = @press(@events[at], key, is_marked_repeat)
@@ -298,6 +352,10 @@ fn Builder.possible_sighting(self, key: Key) -> Milliseconds? {
 }
 
 fn Builder.modifiers_that_are(self, state: State) -> List<Modifier> {
+  claim every modifier: Modifier {
+    result.has(modifier) == (@keyboard.state(:modifier(modifier, :either)) == state)
+  }
+
   Modifier.all.filter(modifier => @keyboard.state(:modifier(modifier, :either)) == state)
 }
 

@@ -156,3 +156,33 @@ pub proof fn keyboard_agrees(events: [Event], at: Int, key: Key, habits: Profile
 
   if 0 < at <= events.size { keyboard_agrees(events, at - 1, key, habits) }
 }
+
+// A press that reached the app, and that the system neither made up nor copied.
+pub spec fn is_keystroke(events: [Event], at: Int, habits: Profile) -> Bool {
+  opaque
+  event = events.get(at) else return false
+  :down(key, _) = event.action else return false
+  is_echo = last_move(events, at, key, habits) is some((:pressed, time))
+    and habits.echo_within_ms is some(most)
+    and event.time - time <= most
+    and not is_paired_stand_in(events, at, habits)
+
+  has_focus(events, at) and not is_made_up(events, at, habits) and not is_echo
+}
+
+// The position of the latest keystroke since the window gained the focus.
+pub spec fn last_keystroke(events: [Event], at: Int, habits: Profile) -> Int? {
+  event = try events.get(at - 1)
+  if event.action is :focus { return none }
+  if is_keystroke(events, at - 1, habits) { return at - 1 }
+  last_keystroke(events, at - 1, habits)
+}
+
+pub spec fn is_composing(events: [Event], at: Int) -> Bool {
+  event = events.get(at - 1) else return false
+  match event.action {
+    :composing => true
+    :commit(_) | :cancel | :focus => false
+    else => is_composing(events, at - 1)
+  }
+}

@@ -1,0 +1,23 @@
+// What a Builder holds once it has read the events before `at`.
+part of gestures
+
+spec fn Builder.has_read(self, at: Int) -> Bool {
+  @gestures.roles.size == at
+    and @gestures.agrees_with(@events, @habits)
+    and @has_press_facts(at)
+    and @has_firing_facts(at)
+}
+
+spec fn Builder.has_press_facts(self, at: Int) -> Bool {
+  identical(history.keyboard_at(@events, at, @habits), some(@keyboard))
+    and @focus_time == history.focus_time(@events, at)
+    and @last_ordinary_move == history.last_ordinary_move(@events, at)
+    and every key: Key {
+      @last_moves.get(key) == history.last_move(@events, at, key, @habits)
+    }
+}
+
+spec fn Builder.has_firing_facts(self, at: Int) -> Bool {
+  @gestures.is_stroke_at(@last_stroke, history.last_keystroke(@events, at, @habits))
+    and (@open is not none) == history.is_composing(@events, at)
+}
