@@ -3,6 +3,7 @@ import ./belief
 import ./doubles
 import ./findings { Finding }
 import ./gestures { Gestures }
+import ./history
 import ./profile { Profile }
 import ./recording { Event }
 import ./shortcuts { Verdict }
@@ -15,6 +16,27 @@ pub data Analysis {
 }
 
 pub fn analyze(take events: List<Event>, habits: Profile) -> Analysis {
+  claim result.events == old events and result.rebuilt.agrees_with(result.events, habits)
+  claim result.rebuilt.roles.size == result.events.size
+  claim result.verdicts.size == result.rebuilt.firings.size
+
+  // A shortcut is judged as mid-composition just if one was under way, or consumed its key.
+  claim every index, firing in result.rebuilt.firings {
+    (result.verdicts[index] == :mid_composition)
+      == (history.is_composing(result.events, firing.at)
+        or (history.last_keystroke(result.events, firing.at, habits) is some(press)
+          and history.is_consumed(result.events, result.rebuilt.roles, press, habits)))
+  }
+
+  // Neither a key that was only held nor one that composed text counts as a correct shortcut.
+  claim every index, firing in result.rebuilt.firings {
+    if result.verdicts[index] == :correct {
+      history.last_keystroke(result.events, firing.at, habits) is some(press)
+        and not history.looks_like_repeat(result.events, press, habits)
+        and not history.is_consumed(result.events, result.rebuilt.roles, press, habits)
+    }
+  }
+
   rebuilt = gestures.rebuild(events, habits)
   verdicts = shortcuts.judge_all(rebuilt)
   var found = belief.findings_of(events, rebuilt, habits) + shortcuts.findings_of(rebuilt, verdicts)

@@ -76,6 +76,7 @@ pub spec fn Gestures.agrees_with(self, events: [Event], habits: Profile) -> Bool
   @has_right_roles(events, habits)
     and @has_right_strokes(events, habits)
     and @has_right_firings(events, habits)
+    and @has_right_keys_consumed(events, habits)
 }
 
 // Each keystroke has its stroke, and no other event has one.
@@ -83,6 +84,7 @@ pub spec fn Gestures.has_right_roles(self, events: [Event], habits: Profile) -> 
   every at, role in @roles {
     (role == :phantom) == history.is_made_up(events, at, habits)
       and (role is :stroke(_)) == history.is_keystroke(events, at, habits)
+      and (role != :echo or habits.echo_within_ms is not none)
       and if role is :stroke(index) { @is_stroke_at(index, at) }
   }
 }
@@ -113,6 +115,12 @@ pub spec fn Gestures.has_right_firings(self, events: [Event], habits: Profile) -
         and @is_stroke_at(firing.stroke, history.last_keystroke(events, firing.at, habits))
         and if firing.stroke is some(index) { @strokes[index].replies.has(firing.at) }
     }
+}
+
+pub spec fn Gestures.has_right_keys_consumed(self, events: [Event], habits: Profile) -> Bool {
+  every stroke in @strokes {
+    (stroke.composition is not none) == history.is_consumed(events, @roles, stroke.at, habits)
+  }
 }
 
 // The stroke with this index is the event at this position, or else there's neither.
@@ -157,9 +165,11 @@ fn Builder.step(edit self, at: At) {
   claim @gestures.roles.size == at + 1
   claim @has_press_facts(at + 1)
   claim @has_firing_facts(at + 1)
+  claim @has_composing_facts(at + 1)
   claim @gestures.has_right_roles(@events, @habits)
   claim @gestures.has_right_strokes(@events, @habits)
   claim @gestures.has_right_firings(@events, @habits)
+  claim @gestures.has_right_keys_consumed(@events, @habits)
 
   proof history.keyboard_agrees(@events, at, Key.ordinary(""), @habits)
   event = @events[at]
@@ -171,6 +181,8 @@ fn Builder.step(edit self, at: At) {
   }
 
   @gestures.roles.push(role)
+  prove @gestures.roles[..at] == old @gestures.roles
+  prove every size in 0..=at { @gestures.roles[..size] == (old @gestures.roles)[..size] }
   if event.action is :down(:ordinary(_), _) | :up(:ordinary(_)) { @last_ordinary_move = at }
 }
 

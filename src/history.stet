@@ -1,5 +1,6 @@
 // What a recording says, in terms for claims. Each looks back from the event at `at`, and so needs
 // none of the state that the analysis carries forward.
+import ./gestures { Role }
 import ./keyboard { Keyboard, hides_release, is_press, shows_release }
 import ./keys { Key }
 import ./presses { Move }
@@ -185,4 +186,56 @@ pub spec fn is_composing(events: [Event], at: Int) -> Bool {
     :commit(_) | :cancel | :focus => false
     else => is_composing(events, at - 1)
   }
+}
+
+// The position of the latest keystroke that isn't a modifier's.
+pub spec fn last_ordinary_keystroke(events: [Event], at: Int, habits: Profile) -> Int? {
+  if events.get(at - 1) is none { return none }
+  if is_ordinary_keystroke(events, at - 1, habits) { return at - 1 }
+  last_ordinary_keystroke(events, at - 1, habits)
+}
+
+pub spec fn is_ordinary_keystroke(events: [Event], at: Int, habits: Profile) -> Bool {
+  events.get(at) is some(event)
+    and event.action is :down(:ordinary(_), _)
+    and is_keystroke(events, at, habits)
+}
+
+// A composition started within `compose_lead_ms` of this press, and before any other key's.
+pub spec fn has_led_composition(events: [Event], at: Int, press: Int, habits: Profile) -> Bool {
+  claim if result { press < at }
+
+  event = events.get(at - 1) else return false
+  pressed = events.get(press) else return false
+  is_start = event.action is :composing | :commit(_) and not is_composing(events, at - 1)
+  is_soon = habits.compose_lead_ms is some(most) and event.time - pressed.time <= most
+  press < at
+    and ((is_start and is_soon and last_ordinary_keystroke(events, at - 1, habits) == press)
+      or has_led_composition(events, at - 1, press, habits))
+}
+
+// When the latest composition ended, if no ordinary keystroke has come since. `roles` has one for
+// each earlier event, and only says which commits were copies.
+pub spec fn unanswered_end(events: [Event], roles: [Role], habits: Profile) -> Int? {
+  at = roles.size - 1
+  event = try events.get(at)
+  if event.action is :commit(_) and roles[at] != :echo { return event.time }
+  if event.action is :cancel and is_composing(events, at) { return event.time }
+  if is_ordinary_keystroke(events, at, habits) { return none }
+  unanswered_end(events, roles[..at], habits)
+}
+
+// The keystroke came during a composition, or just before its start or just after its end.
+pub spec fn is_consumed(events: [Event], roles: [Role], press: Int, habits: Profile) -> Bool {
+  is_composing(events, press)
+    or has_led_composition(events, roles.size, press, habits)
+    or (0 <= press <= roles.size and trails_composition(events, roles[..press], habits))
+}
+
+pub spec fn trails_composition(events: [Event], roles: [Role], habits: Profile) -> Bool {
+  opaque
+  is_ordinary_keystroke(events, roles.size, habits)
+    and unanswered_end(events, roles, habits) is some(time)
+    and habits.compose_tail_ms is some(most)
+    and events[roles.size].time - time <= most
 }

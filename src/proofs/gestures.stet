@@ -6,6 +6,7 @@ spec fn Builder.has_read(self, at: Int) -> Bool {
     and @gestures.agrees_with(@events, @habits)
     and @has_press_facts(at)
     and @has_firing_facts(at)
+    and @has_composing_facts(at)
 }
 
 spec fn Builder.has_press_facts(self, at: Int) -> Bool {
@@ -20,4 +21,11 @@ spec fn Builder.has_press_facts(self, at: Int) -> Bool {
 spec fn Builder.has_firing_facts(self, at: Int) -> Bool {
   @gestures.is_stroke_at(@last_stroke, history.last_keystroke(@events, at, @habits))
     and (@open is not none) == history.is_composing(@events, at)
+}
+
+spec fn Builder.has_composing_facts(self, at: Int) -> Bool {
+  end = history.unanswered_end(@events, @gestures.roles, @habits)
+  @gestures.is_stroke_at(@last_ordinary, history.last_ordinary_keystroke(@events, at, @habits))
+    and (not @has_echoed or @habits.echo_within_ms is not none)
+    and if @just_ended is some((_, time)) { end == Int(time) } else { end is none }
 }
