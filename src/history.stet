@@ -94,6 +94,7 @@ pub spec fn looks_like_repeat(events: [Event], at: Int, habits: Profile) -> Bool
   last = last_move(events, at, key, habits)
   if is_marked_repeat or is_paired_stand_in(events, at, habits) { return true }
   :unflagged(gap) | :paired(gap) = habits.repeats else return false
+  if outlasts_composition(events, at, gap, habits) { return true }
   has_just_moved = last is some((_, time)) and event.time - time <= gap
   if habits.repeats is :paired(_) and last is some((:released, _)) and has_just_moved {
     return true
@@ -119,6 +120,31 @@ pub spec fn is_stand_in_press(events: [Event], at: Int, habits: Profile) -> Bool
     and event.action is :down(key, _)
     and key is :ordinary(_)
     and habits.stand_ins.has(key)
+}
+
+// A composition ended on a stand-in, and this press may be the same key going on as itself.
+pub spec fn outlasts_composition(events: [Event], at: Int, gap: Int, habits: Profile) -> Bool {
+  events.get(at) is some(event)
+    and event.action is :down(:ordinary(_), _)
+    and last_ordinary_move(events, at) is some(press)
+    and is_stand_in_press(events, press, habits)
+    and last_end(events, at, habits) is some(end)
+    and end > press
+    and event.time - events[press].time <= gap
+}
+
+// Where the latest composition ended, if it has. A commit with no start doesn't count if it could
+// be an echo.
+pub spec fn last_end(events: [Event], at: Int, habits: Profile) -> Int? {
+  claim if result is some(end) { end < at and not is_composing(events, at) }
+
+  event = try events.get(at - 1)
+  match event.action {
+    :composing => none
+    :commit(_) | :cancel if is_composing(events, at - 1) => at - 1
+    :commit(_) if habits.echo_within_ms is none => at - 1
+    else => last_end(events, at - 1, habits)
+  }
 }
 
 // It's a press of an ordinary key that was up, and neither a repeat nor a stand-in puts it in

@@ -13,9 +13,15 @@ spec fn Builder.has_press_facts(self, at: Int) -> Bool {
   identical(history.keyboard_at(@events, at, @habits), some(@keyboard))
     and @focus_time == history.focus_time(@events, at)
     and @last_ordinary_move == history.last_ordinary_move(@events, at)
+    and @has_end_since(history.last_end(@events, at, @habits))
     and every key: Key {
       @last_moves.get(key) == history.last_move(@events, at, key, @habits)
     }
+}
+
+spec fn Builder.has_end_since(self, since: Int?) -> Bool {
+  at = since else return true
+  @gestures.compositions.last() is some(latest) and latest.end is some(end) and end >= at
 }
 
 spec fn Builder.has_firing_facts(self, at: Int) -> Bool {
@@ -26,6 +32,7 @@ spec fn Builder.has_firing_facts(self, at: Int) -> Bool {
 spec fn Builder.has_composing_facts(self, at: Int) -> Bool {
   end = history.unanswered_end(@events, @gestures.roles, @habits)
   @gestures.is_stroke_at(@last_ordinary, history.last_ordinary_keystroke(@events, at, @habits))
+    and (@open is none or (@open is some(index) and index == @gestures.compositions.size - 1))
     and (not @has_echoed or @habits.echo_within_ms is not none)
     and if @just_ended is some((_, time)) { end == Int(time) } else { end is none }
 }
