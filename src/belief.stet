@@ -13,8 +13,15 @@ import ./recording { Chord, Event }
 import ./stand_ins { HiddenPresses }
 
 pub fn findings_of(events: [Event], rebuilt: Gestures, habits: Profile) -> List<Finding> {
+  proved require rebuilt.agrees_with(events, habits)
+
   var tracker = Tracker { events, rebuilt, habits }
-  for at in 0..events.size { tracker.step(at) }
+  for at in 0..events.size {
+    invariant tracker.is_not_ahead_of(at)
+
+    tracker.step(at)
+  }
+
   all = tracker.closed + tracker.open.values()
   all.filter(episode => episode.is_worth_reporting()).map(episode => episode.finding())
 }
@@ -45,7 +52,14 @@ const ctrl_key = Key.modifier(:ctrl, :either)
 const alt_key = Key.modifier(:alt, :either)
 const alt_gr_key = Key.modifier(:alt_gr, :either)
 
+spec fn Tracker.is_not_ahead_of(self, at: Int) -> Bool {
+  every _, episode in @open { episode.is_not_ahead_of(at) }
+}
+
 fn Tracker.step(edit self, at: At) {
+  proved require @rebuilt.agrees_with(@events, @habits), @is_not_ahead_of(at)
+  claim @is_not_ahead_of(at)
+
   event = @events[at]
   role = @rebuilt.roles[at]
   if role == :phantom {
@@ -98,6 +112,9 @@ fn Tracker.watched_ordinary_keys(self) -> List<Key> {
 }
 
 fn Tracker.learn_from_list(edit self, held: [Key], at: At) {
+  proved require @is_not_ahead_of(at)
+  claim @is_not_ahead_of(at)
+
   var keys = modifier_keys + @watched_ordinary_keys()
   for key in held { keys.push_unique(key) }
   is_renaming = @renames_alt_gr(held.filter_map(key => key.as_modifier()))
@@ -107,13 +124,14 @@ fn Tracker.learn_from_list(edit self, held: [Key], at: At) {
     @learn(key, is_held, at)
     if @is_passing_phantom(key) { continue }
     @compare(key, at)
-    if edit @current_episode(key) is some(episode) and episode.first_sign is none {
-      episode.first_sign = Mark { at, note: "the app says so" }
-    }
+    if edit @current_episode(key) is some(episode) { episode.note_sign(at, "the app says so") }
   }
 }
 
 fn Tracker.learn_from_replies(edit self, stroke: Stroke) {
+  proved require @is_not_ahead_of(stroke.at)
+  claim @is_not_ahead_of(stroke.at)
+
   var has_fired = false
   for at in stroke.replies {
     :app_shortcut(chord) = @events[at].action else continue
@@ -134,6 +152,9 @@ fn Tracker.learn_from_replies(edit self, stroke: Stroke) {
 }
 
 fn Tracker.learn_from_shortcut(edit self, chord: Chord, stroke: Stroke, at: At) {
+  proved require @is_not_ahead_of(stroke.at)
+  claim @is_not_ahead_of(stroke.at)
+
   // A shortcut that renames AltGr is still wrong, so it's taken at its word about one key. That's
   // Ctrl, unless the tester may really be holding it.
   is_renaming = @renames_alt_gr(chord.modifiers)
@@ -204,9 +225,7 @@ fn Tracker.learn(edit self, key: Key, is_held: Bool, at: At) {
   // An episode that was only inferred was a wrong guess, unless the app may have reset itself on a
   // loss of focus after the harm was done.
   may_have_reset = episode.first_press is some(press) and @blur_after(press) is not none
-  if episode.first_sign is not none or may_have_reset {
-    @closed.push(Episode { ..episode, end: at })
-  }
+  if episode.first_sign is not none or may_have_reset { @closed.push(episode.ended(at)) }
 }
 
 // The key's episode, if the evidence supports it at this moment.
@@ -258,6 +277,9 @@ fn Tracker.is_passing_phantom(self, key: Key) -> Bool {
 
 // Starts or ends the key's episode. What the app believes only matters while it has the focus.
 fn Tracker.compare(edit self, key: Key, at: At) {
+  proved require @is_not_ahead_of(at)
+  claim @is_not_ahead_of(at)
+
   if not @keyboard.is_focused { return }
   is_believed = @believes(key)
   state = @state(key)
@@ -266,13 +288,12 @@ fn Tracker.compare(edit self, key: Key, at: At) {
     // Losing sight of the key doesn't put the app right.
     is_unchanged = state == :unknown and is_believed == (episode.mismatch != :missed)
     if now == episode.mismatch or is_unchanged { return }
-    @closed.push(Episode { ..episode, end: at })
+    @closed.push(episode.ended(at))
     _ = @open.swap_remove(key)
   }
 
   if now is some(mismatch) {
-    cause = @cause_of(key, mismatch)
-    @open[key] = Episode { key, mismatch, start: at, cause, origin: @origin_of(key) }
+    @open[key] = Episode(key, mismatch, at, @cause_of(key, mismatch), @origin_of(key))
   }
 }
 

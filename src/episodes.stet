@@ -39,18 +39,39 @@ claim every state: State, is_believed_down: Bool, has_sign: Bool {
   }
 }
 
-pub data Episode {
-  key: Key,
+pub type Episode {
+  pub readonly key: Key,
+  pub readonly mismatch: Mismatch,
+  pub readonly start: At,
+  pub cause: Cause,
+  origin: List<Mark>,  // the events that led to it
+  presses: Size = 0,   // of ordinary keys, while it lasted
+  pub readonly first_press: At? = none,
+  shortcuts: Size = 0,  // that the app fired on this belief
+  fired_on: ProofOnly<List<Stroke>> = proof_only([]),  // the stroke that each of them answered
+  pub readonly first_sign: Mark? = none,  // the first of the app's own lines that shows the belief
+  end: At? = none,
+}
+  // The first key that it affects never comes after a fresh press whose shortcut it counts.
+  claim @shortcuts == @fired_on.size
+  claim every stroke in @fired_on {
+    if stroke.kind == :fresh and stroke.key is :ordinary(_) {
+      @first_press is some(first) and first <= stroke.at
+    }
+  }
+  claim (@presses > 0) == (@first_press is not none)
+
+pub fn Episode.new(
+  take key: Key,
   mismatch: Mismatch,
   start: At,
   cause: Cause,
-  origin: List<Mark>,  // the events that led to it
-  presses: Size = 0,   // of ordinary keys, while it lasted
-  first_press: At? = none,
-  shortcuts: Size = 0,       // that the app fired on this belief
-  first_sign: Mark? = none,  // the first of the app's own lines that shows the belief
-  end: At? = none,
+  take origin: List<Mark>,
+) -> Episode {
+  Episode { key, mismatch, start, cause, origin }
 }
+
+pub fn Episode.ended(take self, at: At) -> Episode { Episode { ..self, end: at } }
 
 pub fn Episode.count_press(edit self, stroke: Stroke) {
   if stroke.key is :modifier(_, _) or stroke.kind == :repeat { return }
@@ -60,10 +81,21 @@ pub fn Episode.count_press(edit self, stroke: Stroke) {
 
 // The app fired a shortcut at `at`, on this belief, in answer to the stroke.
 pub fn Episode.count_shortcut(edit self, stroke: Stroke, at: At) {
+  proved require @is_not_ahead_of(stroke.at)
+
   // If it took this shortcut to reveal the episode, the press went by before there was one.
   if @first_press is none { @count_press(stroke) }
   @shortcuts += 1
-  if @first_sign is none { @first_sign = Mark { at, note: "the app acts on it" } }
+  @fired_on = proof_only(@fired_on + [stroke])
+  @note_sign(at, "the app acts on it")
+}
+
+pub spec fn Episode.is_not_ahead_of(self, at: Int) -> Bool {
+  if @first_press is some(first) { first <= at } else { true }
+}
+
+pub fn Episode.note_sign(edit self, at: At, note: Str) {
+  if @first_sign is none { @first_sign = Mark { at, note } }
 }
 
 // Switching windows with Alt+Tab leaves Alt missed or doubtful for a moment, and that harms nobody.
@@ -72,6 +104,12 @@ pub fn Episode.is_worth_reporting(self) -> Bool {
 }
 
 pub fn Episode.finding(self) -> Finding {
+  claim if @first_press is some(at) {
+    any mark in result.marks {
+      mark.at == at and mark.note == "the first key that it affects"
+    }
+  }
+
   var marks = copy @origin
   if @first_press is some(at) {
     marks.push(Mark { at, note: "the first key that it affects" })
