@@ -37,6 +37,22 @@ pub fn analyze(take events: List<Event>, habits: Profile) -> Analysis {
     }
   }
 
+  // Every wrong shortcut comes with a finding that counts as a divergence.
+  claim every index, firing in result.rebuilt.firings {
+    match result.verdicts[index] {
+      :correct | :on_repeat | :unverified => true
+      :mid_composition | :unprompted | :doubled => any finding in result.findings {
+        finding.at == firing.at and finding.certainty == :shown
+      }
+      :wrong_modifiers => history.last_keystroke(result.events, firing.at, habits) is some(press)
+        and any finding in result.findings { finding.shows_wrong_modifier_by(press) }
+    }
+  }
+
+  claim every verdict in result.verdicts {
+    verdict is :correct | :on_repeat | :unverified or result.divergence_count() > 0
+  }
+
   rebuilt = gestures.rebuild(events, habits)
   verdicts = shortcuts.judge_all(rebuilt)
   var found = belief.findings_of(events, rebuilt, habits) + shortcuts.findings_of(rebuilt, verdicts)

@@ -5,25 +5,82 @@
 import ./episodes { Cause, Episode, Mismatch }
 import ./findings { Finding, Mark }
 import ./gestures { At, Gestures, Stroke }
+import ./history
 import ./keyboard { Keyboard, State }
 import ./keys { Key, Modifier, Side }
 import ./presses
 import ./profile { Profile }
 import ./recording { Chord, Event }
+import ./shortcuts
 import ./stand_ins { HiddenPresses }
+
+part proofs/belief
 
 pub fn findings_of(events: [Event], rebuilt: Gestures, habits: Profile) -> List<Finding> {
   proved require rebuilt.agrees_with(events, habits)
+  claim every firing in rebuilt.firings {
+    every modifier: Modifier {
+      if firing.stroke is some(index)
+          and shortcuts.is_wrong(modifier, rebuilt.strokes[index], firing.chord) {
+        any finding in result { finding.shows_wrong_modifier_by(rebuilt.strokes[index].at) }
+      }
+    }
+  }
+
+  all = episodes_of(events, rebuilt, habits)
+  prove every firing in rebuilt.firings {
+    every modifier: Modifier {
+      if firing.stroke is some(index)
+          and shortcuts.is_wrong(modifier, rebuilt.strokes[index], firing.chord) {
+        any episode in all {
+          episode.is_worth_reporting()
+            and episode.key is :modifier(_, _)
+            and episode.is_blamed_for(rebuilt.strokes[index].at)
+        }
+      }
+    }
+  }
+
+  all.filter(episode => episode.is_worth_reporting()).map(episode => episode.finding())
+}
+
+fn episodes_of(events: [Event], rebuilt: Gestures, habits: Profile) -> List<Episode> {
+  proved require rebuilt.agrees_with(events, habits)
+
+  // Each wrong modifier in a shortcut has an episode that counts the shortcut.
+  claim every firing in rebuilt.firings {
+    every modifier: Modifier {
+      if firing.stroke is some(index)
+          and shortcuts.is_wrong(modifier, rebuilt.strokes[index], firing.chord) {
+        stroke = rebuilt.strokes[index]
+        any episode in result {
+          episode.key == culprit(modifier, stroke, firing.chord)
+            and episode.is_blamed_for(stroke.at)
+        }
+      }
+    }
+  }
 
   var tracker = Tracker { events, rebuilt, habits }
   for at in 0..events.size {
-    invariant tracker.is_not_ahead_of(at)
+    invariant tracker.is_not_ahead_of(at), tracker.has_observed(at)
+    invariant every stroke in rebuilt.strokes {
+      stroke.at >= at or tracker.has_judged(stroke, stroke.replies)
+    }
 
     tracker.step(at)
   }
 
-  all = tracker.closed + tracker.open.values()
-  all.filter(episode => episode.is_worth_reporting()).map(episode => episode.finding())
+  tracker.closed + tracker.open.values()
+}
+
+// The key that's blamed for a wrong modifier. It's another only if the app may be renaming AltGr.
+spec fn culprit(wrong: Modifier, stroke: Stroke, chord: Chord) -> Key {
+  used = chord.modifiers
+  may_rename =
+    stroke.down.has(:alt_gr) and used.has(:ctrl) and used.has(:alt) and not used.has(:alt_gr)
+  if not may_rename or wrong is :shift | :meta { return :modifier(wrong, :either) }
+  if stroke.down.has(:ctrl) or stroke.unknown.has(:ctrl) { alt_gr_key } else { ctrl_key }
 }
 
 // A map here is by a key's family, unless it says otherwise.
@@ -46,23 +103,41 @@ type Tracker {
   blurs: List<At> = [],
   last_focus: At? = none,
 }
+  claim every key, episode in @open { episode.key == key }
+  // An episode that has counted a wrong shortcut is never dropped.
+  claim every method { @keeps_blame_of(old self) }
 
 const modifier_keys: List<Key> = Modifier.all.map(modifier => Key.modifier(modifier, :either))
 const ctrl_key = Key.modifier(:ctrl, :either)
 const alt_key = Key.modifier(:alt, :either)
 const alt_gr_key = Key.modifier(:alt_gr, :either)
 
-spec fn Tracker.is_not_ahead_of(self, at: Int) -> Bool {
-  every _, episode in @open { episode.is_not_ahead_of(at) }
+fn Tracker.step(edit self, at: At) {
+  proved require @rebuilt.agrees_with(@events, @habits), @is_not_ahead_of(at), @has_observed(at)
+  claim @is_not_ahead_of(at), @has_observed(at + 1)
+  claim if @rebuilt.roles[at] is :stroke(index) {
+    @has_judged(@rebuilt.strokes[index], @rebuilt.strokes[index].replies)
+  }
+
+  @observe(at)
+  @compare_all(at)
+  if @events[at].action is :app_holds(held) { @learn_from_list(held, at) }
+  if @rebuilt.roles[at] is :stroke(index) {
+    stroke = @rebuilt.strokes[index]
+    @count_press(stroke)
+    proof history.keyboard_agrees(@events, at + 1, stroke.key, @habits)
+
+    // The replies are read now, since a modifier may be released before the app gets to answer.
+    @learn_from_replies(stroke)
+  }
 }
 
-fn Tracker.step(edit self, at: At) {
-  proved require @rebuilt.agrees_with(@events, @habits), @is_not_ahead_of(at)
-  claim @is_not_ahead_of(at)
+fn Tracker.observe(edit self, at: At) {
+  proved require @rebuilt.has_right_roles(@events, @habits), @has_observed(at)
+  claim @has_observed(at + 1)
 
   event = @events[at]
-  role = @rebuilt.roles[at]
-  if role == :phantom {
+  if @rebuilt.roles[at] == :phantom {
     @keyboard.observe_phantom()
   } else {
     @hidden.observe(event, @keyboard, @habits)
@@ -77,6 +152,11 @@ fn Tracker.step(edit self, at: At) {
   if event.action is :focus { @last_focus = at }
   if @keyboard.is_focused { @deliver(at) }
   if event.key() is some(key) and key is :ordinary(_) { @note_change(key, at) }
+}
+
+fn Tracker.compare_all(edit self, at: At) {
+  proved require @is_not_ahead_of(at)
+  claim @is_not_ahead_of(at)
 
   for key in modifier_keys {
     @note_change(key, at)
@@ -84,14 +164,16 @@ fn Tracker.step(edit self, at: At) {
   }
 
   for key in @watched_ordinary_keys() { @compare(key, at) }
+}
 
-  if event.action is :app_holds(held) { @learn_from_list(held, at) }
-  if role is :stroke(index) {
-    stroke = @rebuilt.strokes[index]
-    for _, edit episode in @open { episode.count_press(stroke) }
+fn Tracker.count_press(edit self, stroke: Stroke) {
+  proved require @is_not_ahead_of(stroke.at)
+  claim @is_not_ahead_of(stroke.at)
 
-    // The replies are read now, since a modifier may be released before the app gets to answer.
-    @learn_from_replies(stroke)
+  for _, edit episode in @open {
+    invariant @is_not_ahead_of(stroke.at), @keeps_blame_of(old self)
+
+    episode.count_press(stroke)
   }
 }
 
@@ -124,16 +206,20 @@ fn Tracker.learn_from_list(edit self, held: [Key], at: At) {
     @learn(key, is_held, at)
     if @is_passing_phantom(key) { continue }
     @compare(key, at)
-    if edit @current_episode(key) is some(episode) { episode.note_sign(at, "the app says so") }
+    if @is_current(key) and edit @open.get(key) is some(episode) {
+      episode.note_sign(at, "the app says so")
+    }
   }
 }
 
 fn Tracker.learn_from_replies(edit self, stroke: Stroke) {
-  proved require @is_not_ahead_of(stroke.at)
-  claim @is_not_ahead_of(stroke.at)
+  proved require @is_at(stroke)
+  claim @is_at(stroke), @has_judged(stroke, stroke.replies)
 
   var has_fired = false
-  for at in stroke.replies {
+  for done, at in stroke.replies {
+    invariant @is_at(stroke), @has_judged(stroke, stroke.replies[..done]), @keeps_blame_of(old self)
+
     :app_shortcut(chord) = @events[at].action else continue
     has_fired = true
 
@@ -152,20 +238,31 @@ fn Tracker.learn_from_replies(edit self, stroke: Stroke) {
 }
 
 fn Tracker.learn_from_shortcut(edit self, chord: Chord, stroke: Stroke, at: At) {
-  proved require @is_not_ahead_of(stroke.at)
-  claim @is_not_ahead_of(stroke.at)
+  proved require @is_at(stroke)
+  claim @is_at(stroke), @has_judged_chord(stroke, chord)
 
   // A shortcut that renames AltGr is still wrong, so it's taken at its word about one key. That's
   // Ctrl, unless the tester may really be holding it.
   is_renaming = @renames_alt_gr(chord.modifiers)
   blamed = if @keyboard.state(ctrl_key) == :up { ctrl_key } else { alt_gr_key }
-  for modifier in Modifier.all {
+  for done, modifier in Modifier.all {
+    invariant @is_at(stroke), @keeps_blame_of(old self)
+    invariant every earlier in Modifier.all[..done] {
+      its_key = Key.modifier(earlier, :either)
+      if shortcuts.is_wrong(earlier, stroke, chord)
+          and (its_key == blamed or not is_renaming or earlier is :shift | :meta) {
+        @blames(its_key, stroke.at)
+      }
+    }
+
     key = Key.modifier(modifier, :either)
     is_named = chord.modifiers.has(modifier)
     is_held = @meaning(key, is_named, is_renaming and key != blamed) else continue
     @learn(key, is_held, at)
     @compare(key, stroke.at)
-    if edit @current_episode(key) is some(episode) { episode.count_shortcut(stroke, at) }
+    if @is_current(key) and edit @open.get(key) is some(episode) {
+      episode.count_shortcut(stroke, at)
+    }
   }
 
   if is_renaming and edit @open.get(blamed) is some(episode) {
@@ -218,6 +315,11 @@ fn Tracker.meaning(self, key: Key, is_named: Bool, is_renaming: Bool) -> Bool? {
 
 // One of the app's own lines shows whether it holds the key.
 fn Tracker.learn(edit self, key: Key, is_held: Bool, at: At) {
+  claim key.family() != key or @believes(key) == is_held
+  claim every time: Int {
+    if (old self).is_not_ahead_of(time) { @is_not_ahead_of(time) }
+  }
+
   if @believes(key) == is_held { return }
   if is_held { @believed.add(key) } else { @believed.retain(it => it.family() != key) }
   episode = @open.swap_remove(key) else return
@@ -228,10 +330,9 @@ fn Tracker.learn(edit self, key: Key, is_held: Bool, at: At) {
   if episode.first_sign is not none or may_have_reset { @closed.push(episode.ended(at)) }
 }
 
-// The key's episode, if the evidence supports it at this moment.
-fn Tracker.current_episode(self, key: Key) -> edit Episode? {
-  now = episodes.mismatch(@believes(key), @state(key))
-  if @open.get(key)?.mismatch == now { @open.get(key) } else { none }
+// Whether the evidence supports the key's episode at this moment.
+fn Tracker.is_current(self, key: Key) -> Bool {
+  @open.get(key)?.mismatch == episodes.mismatch(@believes(key), @state(key))
 }
 
 fn Tracker.deliver(edit self, at: At) {
@@ -279,6 +380,10 @@ fn Tracker.is_passing_phantom(self, key: Key) -> Bool {
 fn Tracker.compare(edit self, key: Key, at: At) {
   proved require @is_not_ahead_of(at)
   claim @is_not_ahead_of(at)
+
+  claim if @keyboard.is_focused and episodes.mismatch(@believes(key), @state(key)) is some(now) {
+    now == :doubtful or (@open.get(key) is some(episode) and episode.mismatch == now)
+  }
 
   if not @keyboard.is_focused { return }
   is_believed = @believes(key)

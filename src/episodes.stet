@@ -59,6 +59,7 @@ pub type Episode {
       @first_press is some(first) and first <= stroke.at
     }
   }
+  claim @shortcuts == 0 or @first_sign is not none
   claim (@presses > 0) == (@first_press is not none)
 
 pub fn Episode.new(
@@ -85,13 +86,18 @@ pub fn Episode.count_shortcut(edit self, stroke: Stroke, at: At) {
 
   // If it took this shortcut to reveal the episode, the press went by before there was one.
   if @first_press is none { @count_press(stroke) }
+  @note_sign(at, "the app acts on it")
   @shortcuts += 1
   @fired_on = proof_only(@fired_on + [stroke])
-  @note_sign(at, "the app acts on it")
 }
 
 pub spec fn Episode.is_not_ahead_of(self, at: Int) -> Bool {
-  if @first_press is some(first) { first <= at } else { true }
+  @start <= at and if @first_press is some(first) { first <= at } else { true }
+}
+
+// It's held against the app, and counts a shortcut that answered the press at this position.
+pub spec fn Episode.is_blamed_for(self, press: Int) -> Bool {
+  @mismatch != :doubtful and @start <= press and any stroke in @fired_on { stroke.at == press }
 }
 
 pub fn Episode.note_sign(edit self, at: At, note: Str) {
@@ -104,6 +110,11 @@ pub fn Episode.is_worth_reporting(self) -> Bool {
 }
 
 pub fn Episode.finding(self) -> Finding {
+  claim result.at == @start
+  claim every press: Int {
+    if @is_blamed_for(press) and @key is :modifier(_, _) { result.shows_wrong_modifier_by(press) }
+  }
+
   claim if @first_press is some(at) {
     any mark in result.marks {
       mark.at == at and mark.note == "the first key that it affects"

@@ -35,6 +35,11 @@ pub data Finding {
   marks: Marks,
 }
 
+// The app's own lines show a stuck or missed modifier, which began at this position or earlier.
+pub spec fn Finding.shows_wrong_modifier_by(self, at: Int) -> Bool {
+  @certainty == :shown and @topic is :stuck_modifier | :missed_modifier and @at <= at
+}
+
 // The events to print, in order: the marked ones, and any run of up to three between two of them.
 pub fn excerpt(marks: Marks) -> List<At> {
   claim every mark in marks { result.has(mark.at) }

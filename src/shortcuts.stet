@@ -31,6 +31,13 @@ pub fn judge_all(rebuilt: Gestures) -> List<Verdict> {
     }
   }
 
+  claim every index, firing in rebuilt.firings {
+    if result[index] == :wrong_modifiers {
+      firing.stroke is some(stroke)
+        and any modifier: Modifier { is_wrong(modifier, rebuilt.strokes[stroke], firing.chord) }
+    }
+  }
+
   List.filled_by(rebuilt.firings.size, index => {
     firing = rebuilt.firings[index]
     judge(
@@ -39,6 +46,16 @@ pub fn judge_all(rebuilt: Gestures) -> List<Verdict> {
       is_second_firing(rebuilt.firings, index),
     )
   })
+}
+
+// The chord is for the stroke's key, but has a modifier that was up, or lacks one that was down.
+pub spec fn is_wrong(modifier: Modifier, stroke: Stroke, chord: Chord) -> Bool {
+  chord.key == stroke.key.family()
+    and if chord.modifiers.has(modifier) {
+      not stroke.down.has(modifier) and not stroke.unknown.has(modifier)
+    } else {
+      stroke.down.has(modifier)
+    }
 }
 
 spec fn is_deliberate(stroke: Stroke, chord: Chord) -> Bool {
@@ -74,8 +91,13 @@ fn is_second_firing(firings: [Firing], index: Size) -> Bool {
 
 // Wrong modifiers aren't reported here, since they're a sign of what the app believed.
 pub fn findings_of(rebuilt: Gestures, verdicts: [Verdict]) -> List<Finding> {
+  claim every index, firing in rebuilt.firings { is_reported(firing, verdicts[index], result) }
+
   var found = List<Finding>()
   for index, firing in rebuilt.firings {
+    invariant index <= verdicts.size
+    invariant every done in 0..index { is_reported(rebuilt.firings[done], verdicts[done], found) }
+
     match verdicts[index] {
       :mid_composition => found.push(mid_composition_finding(firing, rebuilt))
       :unprompted => found.push(unprompted_finding(firing, rebuilt))
@@ -85,6 +107,11 @@ pub fn findings_of(rebuilt: Gestures, verdicts: [Verdict]) -> List<Finding> {
   }
 
   found
+}
+
+pub spec fn is_reported(firing: Firing, verdict: Verdict, found: [Finding]) -> Bool {
+  verdict is not :mid_composition | :unprompted | :doubled
+    or any finding in found { finding.at == firing.at and finding.certainty == :shown }
 }
 
 fn mid_composition_finding(firing: Firing, rebuilt: Gestures) -> Finding {
