@@ -61,6 +61,9 @@ fn episodes_of(events: [Event], rebuilt: Gestures, habits: Profile) -> List<Epis
     }
   }
 
+  // No key is called stuck if it was pressed, or the focus lost, with no sign of a release since.
+  claim every episode in result { is_fair(episode, events, habits) }
+
   var tracker = Tracker { events, rebuilt, habits }
   for at in 0..events.size {
     invariant tracker.is_not_ahead_of(at), tracker.has_observed(at)
@@ -72,6 +75,10 @@ fn episodes_of(events: [Event], rebuilt: Gestures, habits: Profile) -> List<Epis
   }
 
   tracker.closed + tracker.open.values()
+}
+
+spec fn is_fair(episode: Episode, events: [Event], habits: Profile) -> Bool {
+  episode.mismatch != :stuck or history.is_known_up(events, episode.start + 1, episode.key, habits)
 }
 
 // The key that's blamed for a wrong modifier. It's another only if the app may be renaming AltGr.
@@ -103,7 +110,8 @@ type Tracker {
   blurs: List<At> = [],
   last_focus: At? = none,
 }
-  claim every key, episode in @open { episode.key == key }
+  claim every key, episode in @open { episode.key == key and is_fair(episode, @events, @habits) }
+  claim every episode in @closed { is_fair(episode, @events, @habits) }
   // An episode that has counted a wrong shortcut is never dropped.
   claim every method { @keeps_blame_of(old self) }
 
@@ -114,7 +122,7 @@ const alt_gr_key = Key.modifier(:alt_gr, :either)
 
 fn Tracker.step(edit self, at: At) {
   proved require @rebuilt.agrees_with(@events, @habits), @is_not_ahead_of(at), @has_observed(at)
-  claim @is_not_ahead_of(at), @has_observed(at + 1)
+  claim @has_reached(at)
   claim if @rebuilt.roles[at] is :stroke(index) {
     @has_judged(@rebuilt.strokes[index], @rebuilt.strokes[index].replies)
   }
@@ -155,8 +163,8 @@ fn Tracker.observe(edit self, at: At) {
 }
 
 fn Tracker.compare_all(edit self, at: At) {
-  proved require @is_not_ahead_of(at)
-  claim @is_not_ahead_of(at)
+  proved require @has_reached(at)
+  claim @has_reached(at)
 
   for key in modifier_keys {
     @note_change(key, at)
@@ -194,8 +202,8 @@ fn Tracker.watched_ordinary_keys(self) -> List<Key> {
 }
 
 fn Tracker.learn_from_list(edit self, held: [Key], at: At) {
-  proved require @is_not_ahead_of(at)
-  claim @is_not_ahead_of(at)
+  proved require @has_reached(at)
+  claim @has_reached(at)
 
   var keys = modifier_keys + @watched_ordinary_keys()
   for key in held { keys.push_unique(key) }
@@ -378,8 +386,8 @@ fn Tracker.is_passing_phantom(self, key: Key) -> Bool {
 
 // Starts or ends the key's episode. What the app believes only matters while it has the focus.
 fn Tracker.compare(edit self, key: Key, at: At) {
-  proved require @is_not_ahead_of(at)
-  claim @is_not_ahead_of(at)
+  proved require @has_reached(at)
+  claim @has_reached(at)
 
   claim if @keyboard.is_focused and episodes.mismatch(@believes(key), @state(key)) is some(now) {
     now == :doubtful or (@open.get(key) is some(episode) and episode.mismatch == now)
@@ -398,6 +406,7 @@ fn Tracker.compare(edit self, key: Key, at: At) {
   }
 
   if now is some(mismatch) {
+    proof history.up_is_known(@events, at + 1, key, @habits)
     @open[key] = Episode(key, mismatch, at, @cause_of(key, mismatch), @origin_of(key))
   }
 }

@@ -111,6 +111,8 @@ pub fn Episode.is_worth_reporting(self) -> Bool {
 
 pub fn Episode.finding(self) -> Finding {
   claim result.at == @start
+  claim (result.topic is :stuck_modifier | :stuck_key and result.certainty != :undecided)
+    == (@mismatch == :stuck)
   claim every press: Int {
     if @is_blamed_for(press) and @key is :modifier(_, _) { result.shows_wrong_modifier_by(press) }
   }

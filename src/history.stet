@@ -70,6 +70,14 @@ pub spec fn may_be_down(events: [Event], at: Int, key: Key, habits: Profile) -> 
   may_be_down(events, at - 1, key, habits)
 }
 
+// The events rule out that the key is down, on either side if it's a modifier.
+pub spec fn is_known_up(events: [Event], at: Int, family: Key, habits: Profile) -> Bool {
+  opaque
+  every key: Key {
+    key.family() != family or not may_be_down(events, at, key, habits)
+  }
+}
+
 // The key was pressed, and nothing since has shown a release or could have hidden one.
 pub spec fn is_left_down(events: [Event], at: Int, key: Key, habits: Profile) -> Bool {
   event = events.get(at - 1) else return false
@@ -161,29 +169,6 @@ pub spec fn is_plainly_new(events: [Event], at: Int, habits: Profile) -> Bool {
       and is_stand_in_press(events, last, habits))
 }
 
-pub proof fn keyboard_agrees(events: [Event], at: Int, key: Key, habits: Profile) {
-  claim if keyboard_at(events, at, habits) is some(board) {
-    board.is_focused == has_focus(events, at)
-  }
-
-  claim if keyboard_at(events, at, habits) is some(board) {
-    if may_be_down(events, at, key, habits) {
-      board.state(key) != :up
-    } else {
-      key is :modifier(_, _)
-        or (board.state(key) == :up
-          and last_move(events, at, key, habits) is not some((:pressed, _)))
-    }
-  }
-
-  claim if keyboard_at(events, at, habits) is some(board)
-      and is_left_down(events, at, key, habits) {
-    board.state(key) == :down
-  }
-
-  if 0 < at <= events.size { keyboard_agrees(events, at - 1, key, habits) }
-}
-
 // A press that reached the app, and that the system neither made up nor copied.
 pub spec fn is_keystroke(events: [Event], at: Int, habits: Profile) -> Bool {
   opaque
@@ -264,4 +249,42 @@ pub spec fn trails_composition(events: [Event], roles: [Role], habits: Profile) 
     and unanswered_end(events, roles, habits) is some(time)
     and habits.compose_tail_ms is some(most)
     and events[roles.size].time - time <= most
+}
+
+// The keyboard's states are those that the events show.
+pub proof fn keyboard_agrees(events: [Event], at: Int, key: Key, habits: Profile) {
+  claim if keyboard_at(events, at, habits) is some(board) {
+    board.is_focused == has_focus(events, at)
+  }
+
+  claim if keyboard_at(events, at, habits) is some(board) {
+    if may_be_down(events, at, key, habits) {
+      board.state(key) != :up
+    } else {
+      key is :modifier(_, _)
+        or (board.state(key) == :up
+          and last_move(events, at, key, habits) is not some((:pressed, _)))
+    }
+  }
+
+  claim if keyboard_at(events, at, habits) is some(board)
+      and is_left_down(events, at, key, habits) {
+    board.state(key) == :down
+  }
+
+  if 0 < at <= events.size { keyboard_agrees(events, at - 1, key, habits) }
+}
+
+pub proof fn up_is_known(events: [Event], at: Int, family: Key, habits: Profile) {
+  claim if keyboard_at(events, at, habits) is some(board) and board.state(family) == :up {
+    is_known_up(events, at, family, habits)
+  }
+
+  if keyboard_at(events, at, habits) is some(board) {
+    prove every key: Key {
+      board.state(key) != :up or not may_be_down(events, at, key, habits)
+    } by {
+      keyboard_agrees(events, at, key, habits)
+    }
+  }
 }

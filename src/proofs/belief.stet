@@ -9,10 +9,12 @@ spec fn Tracker.has_observed(self, count: Int) -> Bool {
   identical(history.keyboard_at(@events, count, @habits), some(@keyboard))
 }
 
+spec fn Tracker.has_reached(self, at: Int) -> Bool {
+  @is_not_ahead_of(at) and @has_observed(at + 1)
+}
+
 spec fn Tracker.is_at(self, stroke: Stroke) -> Bool {
-  @is_not_ahead_of(stroke.at)
-    and @keyboard.is_focused
-    and gestures.has_modifiers_of(stroke, @keyboard)
+  @has_reached(stroke.at) and @keyboard.is_focused and gestures.has_modifiers_of(stroke, @keyboard)
 }
 
 spec fn Tracker.blames(self, key: Key, press: Int) -> Bool {
