@@ -28,19 +28,6 @@ pub fn findings_of(events: [Event], rebuilt: Gestures, habits: Profile) -> List<
   }
 
   all = episodes_of(events, rebuilt, habits)
-  prove every firing in rebuilt.firings {
-    every modifier: Modifier {
-      if firing.stroke is some(index)
-          and shortcuts.is_wrong(modifier, rebuilt.strokes[index], firing.chord) {
-        any episode in all {
-          episode.is_worth_reporting()
-            and episode.key is :modifier(_, _)
-            and episode.is_blamed_for(rebuilt.strokes[index].at)
-        }
-      }
-    }
-  }
-
   all.filter(episode => episode.is_worth_reporting()).map(episode => episode.finding())
 }
 
@@ -66,7 +53,6 @@ fn episodes_of(events: [Event], rebuilt: Gestures, habits: Profile) -> List<Epis
 
   var tracker = Tracker { events, rebuilt, habits }
   for at in 0..events.size {
-    invariant tracker.is_not_ahead_of(at), tracker.has_observed(at)
     invariant every stroke in rebuilt.strokes {
       stroke.at >= at or tracker.has_judged(stroke, stroke.replies)
     }

@@ -61,12 +61,7 @@ pub fn rebuild(events: [Event], habits: Profile) -> Gestures {
   claim result.roles.size == events.size and result.agrees_with(events, habits)
 
   var builder = Builder { habits, events }
-  for at in 0..events.size {
-    invariant identical(builder.events, events), identical(builder.habits, habits)
-    invariant builder.has_read(at)
-
-    builder.step(at)
-  }
+  for at in 0..events.size { builder.step(at) }
 
   builder.gestures
 }

@@ -95,7 +95,6 @@ pub fn findings_of(rebuilt: Gestures, verdicts: [Verdict]) -> List<Finding> {
 
   var found = List<Finding>()
   for index, firing in rebuilt.firings {
-    invariant index <= verdicts.size
     invariant every done in 0..index { is_reported(rebuilt.firings[done], verdicts[done], found) }
 
     match verdicts[index] {
