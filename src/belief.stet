@@ -119,7 +119,7 @@ fn Tracker.step(edit self, at: At) {
   if @rebuilt.roles[at] is :stroke(index) {
     stroke = @rebuilt.strokes[index]
     @count_press(stroke)
-    proof history.keyboard_agrees(@events, at + 1, stroke.key, @habits)
+    proof history.focus_agrees(@events, at + 1, @habits)
 
     // The replies are read now, since a modifier may be released before the app gets to answer.
     @learn_from_replies(stroke)

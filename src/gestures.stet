@@ -166,7 +166,7 @@ fn Builder.step(edit self, at: At) {
   claim @gestures.has_right_firings(@events, @habits)
   claim @gestures.has_right_keys_consumed(@events, @habits)
 
-  proof history.keyboard_agrees(@events, at, Key.ordinary(""), @habits)
+  proof history.focus_agrees(@events, at, @habits)
   event = @events[at]
   role = if presses.is_phantom(@events, at, @habits) {
     @keyboard.observe_phantom()

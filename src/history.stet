@@ -251,12 +251,14 @@ pub spec fn trails_composition(events: [Event], roles: [Role], habits: Profile) 
     and events[roles.size].time - time <= most
 }
 
-// The keyboard's states are those that the events show.
-pub proof fn keyboard_agrees(events: [Event], at: Int, key: Key, habits: Profile) {
+pub proof fn focus_agrees(events: [Event], at: Int, habits: Profile) {
   claim if keyboard_at(events, at, habits) is some(board) {
     board.is_focused == has_focus(events, at)
   }
+}
 
+// The keyboard's states are those that the events show.
+pub proof fn keyboard_agrees(events: [Event], at: Int, key: Key, habits: Profile) {
   claim if keyboard_at(events, at, habits) is some(board) {
     if may_be_down(events, at, key, habits) {
       board.state(key) != :up
@@ -272,6 +274,7 @@ pub proof fn keyboard_agrees(events: [Event], at: Int, key: Key, habits: Profile
     board.state(key) == :down
   }
 
+  focus_agrees(events, at - 1, habits)
   if 0 < at <= events.size { keyboard_agrees(events, at - 1, key, habits) }
 }
 
