@@ -53,6 +53,8 @@ pub fn analyze(take events: List<Event>, habits: Profile) -> Analysis {
     verdict is :correct | :on_repeat | :unverified or result.divergence_count() > 0
   }
 
+  claim doubles.are_all_reported(result.rebuilt, result.findings)
+
   rebuilt = gestures.rebuild(events, habits)
   verdicts = shortcuts.judge_all(rebuilt)
   var found = belief.findings_of(events, rebuilt, habits) + shortcuts.findings_of(rebuilt, verdicts)

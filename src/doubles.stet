@@ -8,14 +8,7 @@ import ./profile { Profile }
 
 // At most one for each stroke or composition.
 pub fn findings_of(rebuilt: Gestures, habits: Profile) -> List<Finding> {
-  // If the app types the same text twice for a key that no composition consumed, that's reported.
-  claim every first in rebuilt.typings {
-    every again in rebuilt.typings {
-      if is_typed_twice(first, again, rebuilt) {
-        is_reported(first.source, result, rebuilt.typings)
-      }
-    }
-  }
+  claim are_all_reported(rebuilt, result)
 
   typings = rebuilt.typings.filter(typing => not typing.text.is_empty())
   var found = List<Finding>()
@@ -49,6 +42,15 @@ pub fn findings_of(rebuilt: Gestures, habits: Profile) -> List<Finding> {
   }
 
   found
+}
+
+// If the app types the same text twice for a key that no composition consumed, that's reported.
+pub spec fn are_all_reported(rebuilt: Gestures, found: [Finding]) -> Bool {
+  every first in rebuilt.typings {
+    every again in rebuilt.typings {
+      if is_typed_twice(first, again, rebuilt) { is_reported(first.source, found, rebuilt.typings) }
+    }
+  }
 }
 
 // A stroke that no composition consumed.
