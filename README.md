@@ -122,26 +122,52 @@ Enter, and a digit or a "。" that was rightly passed on is called doubled. A st
 in `compose_forwards` may type any one character.
 
 ## What's proved, and what's tested
-Proved, for every input:
-- A press isn't fresh if it's marked as a repeat. On a system that doesn't mark them, nor is it if
-  its key was down, was unknown and may not have repeated yet, or was just released as half of a
-  repeat. Gathering those facts from a recording is only tested.
+The proofs cover every profile and every list of events for which the analysis finishes. They begin
+once the files have been read, and end before the report is worded. src/history.stet defines their
+terms. A *keystroke* is a press in focus that's neither a phantom nor an echo.
+- A keystroke isn't fresh if it's marked as a repeat. On a system that doesn't mark them, nor is it if
+  - its key was pressed, and nothing since has shown a release or could have hidden one;
+  - its key may be down, and moved or came into view within the profile's gap;
+  - it's the second half of a paired repeat, even as a stand-in; or
+  - it may be the stand-in that just ended a composition, going on as itself.
+
+  A keystroke of an ordinary key that was up is fresh, unless it's marked, is paired with a release,
+  or is or follows a stand-in. That other real presses are fresh is only tested.
 - A loss of focus makes every key unknown. A key stays unknown until an event of that key or its
   twin, or for a modifier, a `held=` list. No key is taken for released without such an event.
 - An ordinary key that the profile names as a stand-in is unknown after each of its presses.
+- Every shortcut is judged, by the latest keystroke since the window gained the focus. A keystroke is
+  consumed just if it came during a composition, or is the ordinary key next before a start or next
+  after an end, within the profile's times. Where a profile has echoes, which commits are copies and
+  so end nothing is only tested.
 - A shortcut that's counted as correct came from a fresh press, which no composition consumed, with
   just its chord's modifiers down and none unknown. One on a consumed key, or during a composition,
-  is always judged as that. Working out which keys were consumed, and which press a shortcut answers,
-  is only tested.
+  is always judged as that. That a `held=` list sets the right modifiers is only tested.
+- Every wrong shortcut has a finding that counts as a divergence. If it's wrong by its modifiers, the
+  app is blamed for each of them, or for Ctrl or AltGr where it may be taking AltGr for Ctrl+Alt.
+- The app isn't blamed for a stuck key that was pressed, or lost from view, with no sign of a release
+  before the finding begins. A release of a modifier's twin counts as a sign there. So it's only
+  tested that a held twin isn't called stuck, and likewise a key that's held behind a stand-in, is in
+  the middle of a paired repeat, or is only shown down by a `held=` list.
+- "The first key that it affects" never comes after a fresh press of an ordinary key whose shortcut
+  the same finding counts.
+- If the app types the same text twice for a key that no composition consumed, a doubled character is
+  found. Which key a text answers is only tested.
 - An excerpt has every event that its finding marks, and at most 32 in all.
 
-The rest is only tested: reading the files, the app's belief and its findings, doubled characters
-and the report. Besides examples, the tests use a model of a tester who knows what really happened,
-on all three systems, with a careful app and a naive one, and through an input method. A second
-model has an app that calls AltGr Ctrl+Alt, and may log its keys after every event. Drawn recordings
-test that every wrong shortcut has a divergence, that each finding counts its keys and marks the
-first, that a halfway `app holds` changes no finding about Ctrl, Alt or AltGr, and that composed text
-that's typed twice is reported. That a finding marks at most eight events is checked at run time.
+The rest is only tested: reading the files, the rest of the app's belief, text that's doubled in a
+composition, and the report. Besides examples, there are three kinds of test.
+- A model of a tester knows what really happened, on all three systems and through an input method.
+  Its app is careful or naive, and may log its keys after every event. No key that's held is called
+  stuck, and a letter that's typed again is the one doubled character. A careful app that logs its
+  keys is never blamed for its belief. One that doesn't may get an inferred finding, but only from a
+  press or a release that it wasn't sent.
+- A second model has an app that calls AltGr Ctrl+Alt, and may log its keys after every event.
+- Drawn recordings, with drawn profiles, test that every wrong shortcut has a divergence, and that
+  each finding counts its keys and marks the first. Others test that a halfway `app holds` changes no
+  finding about Ctrl, Alt or AltGr, and that composed text that's typed twice is reported.
+
+That a finding marks at most eight events is checked at run time.
 
 A recording is held in memory. A million events with 125,000 findings take about 2 seconds and
 600 MB.
