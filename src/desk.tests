@@ -72,10 +72,12 @@ pub fn Desk.make(edit self, move: Move) {
   }
 }
 
-// A stand-in is judged by its silences, so one that's held repeats within Windows' second.
+// A stand-in is judged by its silences, so one that's held repeats within Windows' second. It does
+// so between two moves, since another press of a stand-in at the same instant is by rule an echo.
 fn Desk.wait(edit self) {
-  @time += 100
-  if @has_input_method and @time - @last_down_time >= 900 { @repeat() }
+  @time += 50
+  if @has_input_method and @time - @last_down_time >= 850 { @repeat() }
+  @time += 50
 }
 
 fn modifiers_in(fingers: [Finger]) -> List<Str> {

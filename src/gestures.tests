@@ -83,6 +83,12 @@ test "a stand-in's paired repeat isn't an echo, however soon it comes" {
   expect strokes_of("0 down S; 0 up A; 1 down S", habits) == "S fresh"
 }
 
+test "a second stand-in with no release between is an echo, whichever key it really was" {
+  habits = Profile { ..samples.with_stand_in(), repeats: :paired(1), echo_within_ms: 3 }
+  expect strokes_of("0 down Process; 500 up S; 500 down Process; 500 down Process", habits)
+    == "Process fresh, Process unsure"
+}
+
 test "a list from before the press shows that a release was lost" {
   habits = Profile { ..samples.plain(), repeats: :paired(1), held_is_from: :before }
   expect strokes_of("0 down LeftAlt held=none; 900 down LeftAlt held=none", habits)
