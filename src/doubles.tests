@@ -116,3 +116,8 @@ test "composed text that's typed twice is reported, whichever key ended it" (see
   lines.insert(rng.below(lines.size + 1), "50 down {each("Space", "Process", "Enter", "Alt")}")
   expect doubled("0 compose start; {lines.join("; ")}") != ""
 }
+
+test "text that's typed on losing the focus, and again when it's committed, is doubled" {
+  away = `0 compose start; 10 blur; 11 app text "か"; 900 focus`
+  expect doubled(away + `; 901 compose commit "か"; 902 app text "か"`) == "[1, 3, 5, 6]"
+}

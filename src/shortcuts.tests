@@ -15,6 +15,7 @@ fn verdicts(script: Str) -> Text {
 }
 
 const save = "0 down LeftCtrl; 10 down S"
+const back = "0 compose start; 1 blur; 2 focus held=none"
 
 test verdicts {
   "{save}; 11 app shortcut Ctrl+S"                              => "correct"
@@ -43,4 +44,5 @@ test verdicts {
   "0 compose start; 50 compose cancel; 55 down Enter; 56 app shortcut Enter" => "mid_composition"
   "0 compose start; 50 compose cancel; 56 down Enter; 57 app shortcut Enter" => "correct"
   "0 down LeftAlt; 9 down E; 10 app shortcut Alt+E; 11 compose start" => "mid_composition"
+  "{back}; 900 down Enter; 901 compose cancel; 902 app shortcut Enter" => "mid_composition"
 }
