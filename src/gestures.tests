@@ -126,3 +126,24 @@ test consumed_keys {
   `0 compose start; 20 down E; 30 blur; 90 focus; 99 down A`         => "E"
   `0 compose start; 20 down E; 30 blur; 90 focus; 91 compose update "e"; 99 down A` => "E / A"
 }
+
+fn compositions_of(script: Str) -> Text {
+  habits = Profile { ..samples.plain(), compose_lead_ms: 10, compose_tail_ms: 5 }
+  rebuilt = rebuild(samples.events(script, habits), habits)
+  consumers = rebuilt.strokes.map(stroke => stroke.composition else -1)
+  "{consumers} {rebuilt.compositions.map(it => (it.end is not none, it.text else "none"))}"
+}
+
+test "a loss of focus just before a composition's end changes nothing about it" {
+  start = each("", `0 compose commit "e"; `) + "100 down Quote; 101 compose start"
+  away = each("200 blur; 300 focus", "300 focus", "200 blur; 300 focus; 400 blur; 500 focus")
+  end = each(
+    "900 compose cancel; 999 down A",
+    "900 down Enter; 901 compose cancel; 999 down A",
+    "900 compose cancel; 901 down Enter; 950 compose cancel; 951 down A",
+    `900 compose commit "e"; 999 down A; 999 compose commit "a"`,
+    `900 compose commit "e"; 901 down Enter; 950 compose cancel; 951 down A`,
+  )
+
+  expect compositions_of("{start}; {away}; {end}") == compositions_of("{start}; {end}")
+}

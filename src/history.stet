@@ -149,7 +149,8 @@ pub spec fn last_end(events: [Event], at: Int, habits: Profile) -> Int? {
   event = try events.get(at - 1)
   match event.action {
     :composing => none
-    :commit(_) | :cancel if is_composing(events, at - 1) => at - 1
+    :cancel if is_unfinished(events, at - 1) => at - 1
+    :commit(_) if is_composing(events, at - 1) => at - 1
     :commit(_) if habits.echo_within_ms is none => at - 1
     else => last_end(events, at - 1, habits)
   }
@@ -199,6 +200,18 @@ pub spec fn is_composing(events: [Event], at: Int) -> Bool {
   }
 }
 
+// A composition has started, and nothing has ended it, wherever the focus has been since.
+pub spec fn is_unfinished(events: [Event], at: Int) -> Bool {
+  claim result or not is_composing(events, at)
+
+  event = events.get(at - 1) else return false
+  match event.action {
+    :composing => true
+    :commit(_) | :cancel => false
+    else => is_unfinished(events, at - 1)
+  }
+}
+
 // The position of the latest keystroke that isn't a modifier's.
 pub spec fn last_ordinary_keystroke(events: [Event], at: Int, habits: Profile) -> Int? {
   if events.get(at - 1) is none { return none }
@@ -212,13 +225,16 @@ pub spec fn is_ordinary_keystroke(events: [Event], at: Int, habits: Profile) -> 
     and is_keystroke(events, at, habits)
 }
 
-// A composition started within `compose_lead_ms` of this press, and before any other key's.
+// A composition started, or showed that it had outlasted a loss of focus, within `compose_lead_ms`
+// of this press, and before any other key's.
 pub spec fn has_led_composition(events: [Event], at: Int, press: Int, habits: Profile) -> Bool {
   claim if result { press < at }
 
   event = events.get(at - 1) else return false
   pressed = events.get(press) else return false
-  is_start = event.action is :composing | :commit(_) and not is_composing(events, at - 1)
+  is_sign = event.action is :composing | :commit(_)
+    or (event.action is :cancel and is_unfinished(events, at - 1))
+  is_start = is_sign and not is_composing(events, at - 1)
   is_soon = habits.compose_lead_ms is some(most) and event.time - pressed.time <= most
   press < at
     and ((is_start and is_soon and last_ordinary_keystroke(events, at - 1, habits) == press)
@@ -231,7 +247,7 @@ pub spec fn unanswered_end(events: [Event], roles: [Role], habits: Profile) -> I
   at = roles.size - 1
   event = try events.get(at)
   if event.action is :commit(_) and roles[at] != :echo { return event.time }
-  if event.action is :cancel and is_composing(events, at) { return event.time }
+  if event.action is :cancel and is_unfinished(events, at) { return event.time }
   if is_ordinary_keystroke(events, at, habits) { return none }
   unanswered_end(events, roles[..at], habits)
 }
