@@ -58,7 +58,8 @@ SPEC.md is a short brief, so these were decided here. The owner may want them ot
 - A halfway `focus` that lists the phantom's modifier as held doesn't show that it's really down.
 - A line that says Ctrl+Alt for AltGr never starts a belief in Alt, but it bears out an Alt or a Ctrl
   that was stuck already. A real key that was stuck keeps its own explanation.
-- A composition that's never ended lasts until the focus next returns. A commit needs no start.
+- A composition is set aside when the focus returns. A later cancel still ends it, and so does a
+  commit that comes before any keystroke. Otherwise it was left off. A commit needs no start.
 - Text that follows a key within `compose_tail_ms` of a composition's end belongs to that
   composition, even if the next has started.
 - The one character that a key may type after ending a composition has to differ from those that

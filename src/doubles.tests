@@ -118,6 +118,6 @@ test "composed text that's typed twice is reported, whichever key ended it" (see
 }
 
 test "text that's typed on losing the focus, and again when it's committed, is doubled" {
-  away = `0 compose start; 10 blur; 11 app text "か"; 900 focus`
-  expect doubled(away + `; 901 compose commit "か"; 902 app text "か"`) == "[1, 3, 5, 6]"
+  away = `0 down A; 1 compose start; 10 blur; 11 app text "か"; 900 focus`
+  expect doubled(away + `; 901 compose commit "か"; 902 app text "か"`) == "[2, 4, 6, 7]"
 }

@@ -152,6 +152,7 @@ type Builder {
   has_echoed: Bool = false,     // since that stroke
   source: Source? = none,
   open: Size? = none,                        // the composition that's under way
+  unfinished: Size? = none,                  // the same, though the focus may have come back since
   just_ended: (Size, Milliseconds)? = none,  // a composition whose last key may be yet to come
 }
 
@@ -197,10 +198,15 @@ inline fn Builder.add(edit self, at: At, event: Event) -> Role {
       // Not on blur, since a system often commits just after the focus has gone.
       @open = none
     }
-    :composing => _ = @open_composition(at)
-    :commit(text) if @is_echoed_commit(text) => role = :echo
-    :commit(text) => @end_composition(at, text)
-    :cancel => if @open is not none { @end_composition(at, none) }
+    :composing => @unfinished = @open_composition(at, none)
+    :commit(text) if @is_echoed_commit(text) => {
+      role = :echo
+      @unfinished = none
+    }
+    // A commit needs no start, so after a keystroke it may be a new composition's.
+    :commit(text) =>
+      @end_composition(at, text, if @last_stroke is none { @unfinished } else { none })
+    :cancel => if @unfinished is not none { @end_composition(at, none, @unfinished) }
     :app_shortcut(chord) =>
       @gestures.firings.push(Firing { at, chord, stroke: @last_stroke, during: @open })
     :app_text(text) => if @source is some(source) {
@@ -259,11 +265,11 @@ fn Builder.is_echoed_commit(self, text: Str) -> Bool {
     and @gestures.compositions[composition].text == text
 }
 
-// Returns the composition that's under way, after starting one if there's none.
-fn Builder.open_composition(edit self, at: At) -> Size {
+// Returns the composition that's under way. If there's none, it takes up `resumed` or starts one.
+fn Builder.open_composition(edit self, at: At, resumed: Size?) -> Size {
   if @open is some(composition) { return composition }
-  composition = @gestures.compositions.size
-  @gestures.compositions.push(Composition { start: at })
+  composition = resumed else @gestures.compositions.size
+  if resumed is none { @gestures.compositions.push(Composition { start: at }) }
   @open = composition
   if @last_ordinary is some(stroke) {
     lead = @events[at].time - @events[@gestures.strokes[stroke].at].time
@@ -273,11 +279,12 @@ fn Builder.open_composition(edit self, at: At) -> Size {
   composition
 }
 
-fn Builder.end_composition(edit self, at: At, text: Text?) {
-  composition = @open_composition(at)  // Some systems commit without announcing a start.
+fn Builder.end_composition(edit self, at: At, text: Text?, resumed: Size?) {
+  composition = @open_composition(at, resumed)
   @gestures.compositions[composition].end = at
   @gestures.compositions[composition].text = text
   @open = none
+  @unfinished = none
   @source = :composition(composition)
   @just_ended = (composition, @events[at].time)
 }

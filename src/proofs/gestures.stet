@@ -33,6 +33,9 @@ spec fn Builder.has_composing_facts(self, at: Int) -> Bool {
   end = history.unanswered_end(@events, @gestures.roles, @habits)
   @gestures.is_stroke_at(@last_ordinary, history.last_ordinary_keystroke(@events, at, @habits))
     and (@open is none or (@open is some(index) and index == @gestures.compositions.size - 1))
+    and (@unfinished is none
+      or (@unfinished is some(index) and index == @gestures.compositions.size - 1))
+    and (@unfinished is not none) == history.is_unfinished(@events, at)
     and (not @has_echoed or @habits.echo_within_ms is not none)
     and if @just_ended is some((_, time)) { end == Int(time) } else { end is none }
 }
