@@ -217,3 +217,11 @@ test found_with_stand_in {
   "0 down Process; 1 up Process; 2 app holds A"     => "3 stuck_key shown [3]"
   "0 down Process; 1 app holds Alt"                 => "2 stuck_modifier shown [2]"
 }
+
+test "a press that may be a repeat isn't counted as certain" {
+  habits = Profile { ..samples.with_stand_in(), repeats: :unflagged(500) }
+  held = "900 down Process; 1400 down Process; 1430 down Process"
+  expect counts("{lost_alt}; {held}", habits) == "1 to 3 keys were pressed"
+  expect counts("{lost_alt}; 30 down S; 31 app shortcut Alt+S", habits)
+    == "up to 1 key was pressed and 1 shortcut fired"
+}
