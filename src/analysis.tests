@@ -294,6 +294,22 @@ fn end_of(finding: Finding, analyzed: Analysis) -> Int {
   marked(finding, "it ends here") else analyzed.events.size
 }
 
+// The fewest and the most keys that a finding says were pressed while it lasted.
+fn stated_presses(extent: Str) -> (Int, Int) {
+  numbers = extent.cut_text(" key").0.words().filter_map(word => word.replace(",", "").to_int())
+  (if extent.contains("up to") { 0 } else { numbers[0] }, numbers[numbers.size - 1])
+}
+
+test "a finding's count of keys is true of the tester's fingers" (setup: Setup, session: Session) {
+  (model, analyzed) = play(setup, session.moves(), has_input_method: each(false, true))
+  for finding in analyzed.findings {
+    [_, extent] = finding.details else continue
+    meanwhile = model.truths[finding.at..end_of(finding, analyzed)]
+    (fewest, most) = stated_presses(extent)
+    expect fewest <= meanwhile.count(it => it.is_real_press and it.is_letter_down) <= most
+  }
+}
+
 test "a finding counts each key pressed while it lasted, and marks the first" (drawn: Jumble) {
   analyzed = drawn.case().analyzed()
   pressed = analyzed.rebuilt.strokes.filter(it => it.key is :ordinary(_) and it.kind != :repeat)
@@ -301,7 +317,7 @@ test "a finding counts each key pressed while it lasted, and marks the first" (d
     [_, extent] = finding.details else continue
     end = end_of(finding, analyzed)
     affected = pressed.filter(stroke => finding.at <= stroke.at < end)
-    expect extent.starts_with("Meanwhile {affected.size} key")
+    expect stated_presses(extent) == (affected.count(it => it.kind == :fresh), affected.size)
     expect marked(finding, "the first key that it affects") == affected.first()?.at
   }
 }
