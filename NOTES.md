@@ -49,7 +49,7 @@ SPEC.md is a short brief, so these were decided here. The owner may want them ot
 - A shortcut is "unverified" if any modifier was unknown, or its press may have been a repeat.
 - One stuck modifier is one finding, however many shortcuts it spoils.
 - A finding counts each key pressed while it lasted, including the one whose shortcut revealed it.
-  Repeats and modifiers don't count.
+  Repeats and modifiers don't count. Presses that may be repeats make it a range, as in "1 to 4 keys".
 - A missed or undecided modifier is reported only if a key was pressed meanwhile, or the app's own
   line shows it. An ordinary key is reported as stuck only if `app holds` names it.
 - An inferred finding is dropped if the app's lines contradict it, unless a key was pressed and the

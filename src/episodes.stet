@@ -45,7 +45,8 @@ pub type Episode {
   pub readonly start: At,
   pub cause: Cause,
   origin: List<Mark>,  // the events that led to it
-  presses: Size = 0,   // of ordinary keys, while it lasted
+  presses: Size = 0,   // of ordinary keys, while it lasted, even those that may be repeats
+  fresh_presses: Size = 0,
   pub readonly first_press: At? = none,
   shortcuts: Size = 0,  // that the app fired on this belief
   fired_on: ProofOnly<List<Stroke>> = proof_only([]),  // the stroke that each of them answered
@@ -77,6 +78,7 @@ pub fn Episode.ended(take self, at: At) -> Episode { Episode { ..self, end: at }
 pub fn Episode.count_press(edit self, stroke: Stroke) {
   if stroke.key is :modifier(_, _) or stroke.kind == :repeat { return }
   @presses += 1
+  if stroke.kind == :fresh { @fresh_presses += 1 }
   if @first_press is none { @first_press = stroke.at }
 }
 
@@ -161,7 +163,12 @@ table certainty_of(mismatch: Mismatch, has_sign: Bool) -> Certainty {
 }
 
 fn Episode.extent(self) -> Text {
-  var text = "Meanwhile {@presses.with_noun("key was", "keys were")} pressed"
+  var text = "Meanwhile "
+  if @fresh_presses < @presses {
+    text += if @fresh_presses == 0 { "up to " } else { "{@fresh_presses.with_commas()} to " }
+  }
+
+  text += "{@presses.with_noun("key was", "keys were")} pressed"
   if @shortcuts > 0 {
     text += " and {@shortcuts.with_noun("shortcut", "shortcuts")} fired"
   }
