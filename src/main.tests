@@ -698,3 +698,35 @@ test "a full stop that's reported as Process may not be typed twice" with scenar
       """,
   )
 }
+
+fn expect_gestures(script: Str, listed: [Text]) {
+  with_tool(() => {
+    write_file("r.keys", script.replace("; ", "\n"))
+    lines = run_command("-g -p profiles r.keys").stdout.lines()
+    expect lines.filter(line => line.starts_with("  line ")).map(line => Text(line.trim()))
+      == listed
+  })
+}
+
+test "a key that's held in a composition is listed once" with scenarios {
+  expect_gestures(
+    `system macos; 0 down 0; 1 compose start; 500 down 0 repeat; 530 down 0 repeat; 540 up 0; `
+      + `900 down 36; 901 compose commit "あああ"`,
+    [`line 3: composed "あああ" with A (held for 2 repeats), Enter`],
+  )
+}
+
+test "repeats aren't put down to an earlier tap of the same key" with scenarios {
+  expect_gestures(
+    `system macos; 0 down 14; 50 up 14; 100 down 39; 101 compose start; 150 up 39; 200 down 14; `
+      + `201 compose commit "é"; 700 down 14 repeat; 730 down 14 repeat`,
+    ["line 2: E", `line 5: composed "é" with Quote, E`, "line 9: E, still held for 2 repeats"],
+  )
+}
+
+test "nor to a tap from before the focus was lost" with scenarios {
+  expect_gestures(
+    "system macos; 0 down 14; 50 up 14; 100 blur; 9000 focus held=none; 9010 down 14 repeat",
+    ["line 2: E", "line 6: E, still held for 1 repeat"],
+  )
+}
