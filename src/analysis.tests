@@ -337,3 +337,50 @@ test "every wrong shortcut has a divergence that covers it" (drawn: Jumble) {
     }
   }
 }
+
+// Each key in the list of gestures: the line that its gesture starts on, and what's said of it.
+fn listed_keys(analyzed: Analysis, source: Str) -> List<(Int, Text)> {
+  var listed = List<(Int, Text)>()
+  for line in report.text("any", analyzed, source.lines(), true).lines() {
+    (number, some(gesture)) = (line.strip_prefix("  line ") else continue).cut_text(": ")
+      else panic("a gesture follows its line")
+
+    start = number.to_int() else panic("a line's number")
+    if not gesture.contains("compos") { listed.push((start, gesture)) }
+    if gesture.cut_text(" with ").1 is some(keys) {
+      for key in keys.split_text(", ") { listed.push((start, key)) }
+    }
+  }
+
+  listed
+}
+
+fn stated_repeats(key: Str) -> Int { key.cut_text("held for ").1?.cut(' ').0.to_int() else 0 }
+
+test "the list of gestures has each fresh press once, and each repeat as a repeat" (drawn: Jumble) {
+  case = drawn.case()
+  analyzed = case.analyzed()
+  listed = listed_keys(analyzed, case.source).map(it => it.1)
+  strokes = analyzed.rebuilt.strokes.filter(it => it.key is :ordinary(_))
+  expect listed.count(key => not key.contains("still held"))
+    == strokes.count(it => it.kind == :fresh)
+  expect listed.sum(stated_repeats) == strokes.count(it => it.kind == :repeat)
+}
+
+test "a key that's listed as held was held, and in view, for that many repeats" (
+  setup: Setup,
+  session: Session,
+) {
+  (model, analyzed) = play(setup, session.moves(), has_input_method: each(false, true))
+  for (line, key) in listed_keys(analyzed, "system model\n{model.lines.join("\n")}") {
+    var at = line - 2, left = stated_repeats(key)
+    if key.contains(", still held") { left -= 1 }
+    while left > 0 {
+      at += 1
+      expect not model.lines[at].ends_with("blur")
+      if not model.truths[at].is_letter_down { continue }
+      expect not model.truths[at].is_real_press
+      left -= 1
+    }
+  }
+}
