@@ -64,6 +64,8 @@ SPEC.md is a short brief, so these were decided here. The owner may want them ot
   composition, even if the next has started.
 - The one character that a key may type after ending a composition has to differ from those that
   were composed. Otherwise it can't be told from a doubled one.
+- `--gestures` lists a held key once, with its repeats, even inside a composition. It's listed again
+  as "still held" after a loss of focus, a change of modifiers, or a composition's start or end.
 - Characters aren't checked against a layout, so a wrong one is no finding. Nor is one keystroke
   that types a pair in one go, such as two quotes.
 - A key code or name that the profile lacks makes the recording unreadable. The other recordings are

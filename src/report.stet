@@ -4,7 +4,8 @@ import printf
 import unicode
 import ./analysis { Analysis }
 import ./findings { Finding }
-import ./gestures { At, Composition, Gestures, Stroke }
+import ./gestures { At, Composition, Gestures }
+import ./holds { Hold }
 import ./recording { Event }
 
 // `source` is the recording's lines, which the excerpts quote.
@@ -92,47 +93,59 @@ fn quoted_event(at: At, analyzed: Analysis, source: [Str]) -> Text {
 
 // One line for each gesture. A modifier shows in the chords that it's part of.
 fn gesture_lines(rebuilt: Gestures, events: [Event]) -> List<Text> {
-  var entries = rebuilt.compositions.map(it => (it.start, composition_text(it, rebuilt.strokes)))
-  strokes = rebuilt.strokes.filter(it => it.key is :ordinary(_) and it.composition is none)
-  var first = 0
-  while first < strokes.size {
-    stroke = strokes[first]
-    rest = strokes[first + 1..]
-    repeats =
-      rest.find_where(it => it.kind != :repeat or it.chord() != stroke.chord()) else rest.size
-    entries.push((stroke.at, stroke_text(stroke, repeats)))
-    first += 1 + repeats
+  var entries = List<(At, Text)>(), consumed = List.filled(rebuilt.compositions.size, List<Text>())
+  for hold in holds.all_in(rebuilt.strokes, events) {
+    if hold.first.composition is some(composition) {
+      consumed[composition].push(consumed_text(hold))
+    } else {
+      entries.push((hold.first.at, hold_text(hold)))
+    }
+  }
+
+  for index, composition in rebuilt.compositions {
+    entries.push((composition.start, composition_text(composition, consumed[index])))
   }
 
   entries.sort_by_int(((at, _)) => at)
   entries.map(((at, text)) => "  line {events[at].line}: {text}")
 }
 
-fn stroke_text(stroke: Stroke, later_repeats: Int) -> Text {
-  var text = stroke.chord()
-  if stroke.kind == :unsure { text += ", pressed or still held" }
-  if stroke.kind == :repeat {
-    text += ", still held for {(later_repeats + 1).with_noun("repeat", "repeats")}"
-  } else if later_repeats > 0 {
-    text += ", held for {later_repeats.with_noun("repeat", "repeats")}"
-  }
-
-  if not stroke.unknown.is_empty() {
-    text += " ({stroke.unknown.map(it => it.label).join(", ")} unknown)"
-  }
-
-  text
+fn hold_text(hold: Hold) -> Text {
+  text = ([hold.first.chord()] + remarks_on(hold)).join(", ")
+  unknown = hold.first.unknown.map(it => it.label)
+  if unknown.is_empty() { text } else { "{text} ({unknown.join(", ")} unknown)" }
 }
 
-fn composition_text(composition: Composition, strokes: [Stroke]) -> Text {
+fn consumed_text(hold: Hold) -> Text {
+  remarks = remarks_on(hold)
+  if remarks.is_empty() {
+    hold.first.chord()
+  } else {
+    "{hold.first.chord()} ({remarks.join("; ")})"
+  }
+}
+
+// How it differs from a single fresh press.
+fn remarks_on(hold: Hold) -> List<Text> {
+  var remarks = List<Text>()
+  if hold.first.kind == :unsure { remarks.push("pressed or still held") }
+  if hold.first.kind == :repeat {
+    remarks.push("still held for {(hold.later_repeats + 1).with_noun("repeat", "repeats")}")
+  } else if hold.later_repeats > 0 {
+    remarks.push("held for {hold.later_repeats.with_noun("repeat", "repeats")}")
+  }
+
+  remarks
+}
+
+fn composition_text(composition: Composition, used: [Text]) -> Text {
   outcome = match (composition.text, composition.end) {
     (some(text), _) => "composed {json.quote(text)}"
     (none, some(_)) => "canceled composing"
     (none, none) => "left off composing"
   }
 
-  used = composition.strokes.map(it => strokes[it]).filter(it => it.key is :ordinary(_))
-  if used.is_empty() { outcome } else { "{outcome} with {used.map(it => it.chord()).join(", ")}" }
+  if used.is_empty() { outcome } else { "{outcome} with {used.join(", ")}" }
 }
 
 fn summary_lines(analyzed: Analysis) -> List<Text> {
