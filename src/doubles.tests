@@ -121,3 +121,16 @@ test "text that's typed on losing the focus, and again when it's committed, is d
   away = `0 down A; 1 compose start; 10 blur; 11 app text "か"; 900 focus`
   expect doubled(away + `; 901 compose commit "か"; 902 app text "か"`) == "[2, 4, 6, 7]"
 }
+
+const x_twice = `; 92 app text "x"; 92 app text "x"`
+
+// A composition that commits nothing doesn't excuse a key that types twice.
+test doubled {
+  accent + `; 91 compose cancel` + x_twice => "[3, 5, 6]"
+  accent + x_twice                         => "[3, 4, 5]"
+  accent + `; 90 app text "x"; 91 compose cancel; 92 app text "x"` => "[3, 4, 6]"
+  `0 compose start; 91 compose cancel; 92 down E` + x_twice => "[3, 4, 5]"
+  accent + `; 91 compose cancel; 92 app text "'"; 92 app text "x"` => ""
+  accent + `; 90 app text "e"; 120 up E; 200 down E; 200 app text "e"` => ""
+  `0 down A; 0 compose commit "a"; 0 app text "a"; 0 compose start; 50 compose cancel; 50 app text "b"` => ""
+}
