@@ -44,7 +44,7 @@ pub fn findings_of(rebuilt: Gestures, habits: Profile) -> List<Finding> {
   found
 }
 
-// If the app types the same text twice for a key that no composition consumed, that's reported.
+// If the app types the same text twice for a key that went into no committed text, that's reported.
 pub spec fn are_all_reported(rebuilt: Gestures, found: [Finding]) -> Bool {
   every first in rebuilt.typings {
     every again in rebuilt.typings {
@@ -53,11 +53,11 @@ pub spec fn are_all_reported(rebuilt: Gestures, found: [Finding]) -> Bool {
   }
 }
 
-// A stroke that no composition consumed.
+// A stroke that no composition consumed, unless it was one that committed nothing.
 spec fn is_plain(source: Source, rebuilt: Gestures) -> Bool {
   source is :stroke(index)
     and rebuilt.strokes.get(index) is some(stroke)
-    and stroke.composition is none
+    and if stroke.composition is some(consumer) { rebuilt.compositions.get(consumer)?.text is none }
 }
 
 spec fn repeats_text(typings: [Typing]) -> Bool {

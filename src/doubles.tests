@@ -134,3 +134,27 @@ test doubled {
   accent + `; 90 app text "e"; 120 up E; 200 down E; 200 app text "e"` => ""
   `0 down A; 0 compose commit "a"; 0 app text "a"; 0 compose start; 50 compose cancel; 50 app text "b"` => ""
 }
+
+test "a composition that commits nothing changes nothing about what's doubled" (seed: u32) {
+  var rng = random.new(seed), lines = List<Text>(), time = 0
+  steps: List<Text> = [
+    "down A",
+    "up A",
+    `app text "a"`,
+    `app text "e"`,
+    "compose start",
+    "compose cancel",
+  ]
+  for _ in 0..rng.below(12) {
+    time += [0, 5, 100][rng.below(3)]
+    lines.push("{time} {steps[rng.below(steps.size)]}")
+  }
+
+  without = lines.map(line => if line.contains("compose") {
+    "{line.cut(' ').0} app holds none"
+  } else {
+    line
+  })
+
+  expect doubled(lines.join(";")) == doubled(without.join(";"))
+}
