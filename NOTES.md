@@ -60,8 +60,8 @@ SPEC.md is a short brief, so these were decided here. The owner may want them ot
   that was stuck already. A real key that was stuck keeps its own explanation.
 - A composition is set aside when the focus returns. A later cancel still ends it, and so does a
   commit that comes before any keystroke. Otherwise it was left off. A commit needs no start.
-- Text that follows a key within `compose_tail_ms` of a composition's end belongs to that
-  composition, even if the next has started.
+- Text that follows a key within `compose_tail_ms` of a commit belongs to that composition, even if
+  the next has started. In one that commits nothing, each key's text is judged as it is outside.
 - The one character that a key may type after ending a composition has to differ from those that
   were composed. Otherwise it can't be told from a doubled one.
 - `--gestures` lists a held key once, with its repeats, even inside a composition. It's listed again

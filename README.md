@@ -151,8 +151,8 @@ terms. A *keystroke* is a press in focus that's neither a phantom nor an echo.
   the middle of a paired repeat, or is only shown down by a `held=` list.
 - "The first key that it affects" never comes after a fresh press of an ordinary key whose shortcut
   the same finding counts.
-- If the app types the same text twice for a key that no composition consumed, a doubled character is
-  found. Which key a text answers is only tested.
+- If the app types the same text twice for a key that went into no committed text, a doubled character
+  is found. Which key a text answers is only tested.
 - An excerpt has every event that its finding marks, and at most 32 in all.
 
 The rest is only tested: reading the files, the rest of the app's belief, text that's doubled in a

@@ -57,7 +57,9 @@ pub spec fn are_all_reported(rebuilt: Gestures, found: [Finding]) -> Bool {
 spec fn is_plain(source: Source, rebuilt: Gestures) -> Bool {
   source is :stroke(index)
     and rebuilt.strokes.get(index) is some(stroke)
-    and if stroke.composition is some(consumer) { rebuilt.compositions.get(consumer)?.text is none }
+    and if stroke.composition is some(consumer) {
+      rebuilt.compositions.get(consumer) is some(composition) and composition.text is none
+    }
 }
 
 spec fn repeats_text(typings: [Typing]) -> Bool {
@@ -82,9 +84,11 @@ spec fn is_reported(source: Source, found: [Finding], typings: [Typing]) -> Bool
   }
 }
 
+// A stroke answers for its own text, unless it went into a composition that committed some.
 fn owner_of(typing: Typing, rebuilt: Gestures) -> Source {
   :stroke(stroke) = typing.source else return typing.source
   composition = rebuilt.strokes[stroke].composition else return typing.source
+  if rebuilt.compositions[composition].text is none { return typing.source }
   :composition(composition)
 }
 
@@ -129,8 +133,8 @@ fn doubled_composition(
   rebuilt: Gestures,
   habits: Profile,
 ) -> Finding? {
-  committed = try composition.text
-  end = try composition.end
+  committed = composition.text else panic("only a composition that commits owns any text")
+  end = composition.end else panic("a commit ends its composition")
   committed_chars = unicode.nfc(committed).char_list()
   twice = committed.repeat(2)
 

@@ -39,7 +39,7 @@ pub data Firing {
 
 pub type Source = stroke(Size) | composition(Size)
 
-// Text that the app typed, and the latest ordinary stroke or end of a composition before it.
+// Text that the app typed, and the latest ordinary stroke or commit before it.
 pub data Typing { at: At, text: Text, source: Source }
 
 // What an event turned out to be.
@@ -248,7 +248,11 @@ inline fn Builder.add_press(
     if @just_ended.take() is some((composition, time)) {
       if presses.is_within(event.time - time, @habits.compose_tail_ms) {
         @consume(stroke, composition)
-        @source = :composition(composition)  // The next one may have consumed the key already.
+
+        // The next one may have consumed the key already.
+        if @gestures.compositions[composition].text is not none {
+          @source = :composition(composition)
+        }
       }
     }
   }
@@ -285,8 +289,12 @@ fn Builder.end_composition(edit self, at: At, text: Text?, resumed: Size?) {
   @gestures.compositions[composition].text = text
   @open = none
   @unfinished = none
-  @source = :composition(composition)
   @just_ended = (composition, @events[at].time)
+  if text is not none {
+    @source = :composition(composition)
+  } else if @source is some(:composition(_)) {
+    @source = none  // What's typed now may be the canceled text, and no part of an earlier commit.
+  }
 }
 
 // A key that ends one composition and starts the next stays with the first.
