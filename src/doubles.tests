@@ -158,3 +158,8 @@ test "a composition that commits nothing changes nothing about what's doubled" (
 
   expect doubled(lines.join(";")) == doubled(without.join(";"))
 }
+
+test "a letter and its accent may be typed one after the other" {
+  composed = each("é", "e\u{301}")
+  expect not is_blamed("E", composed, ["e", "\u{301}"], samples.plain())
+}
