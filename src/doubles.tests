@@ -99,15 +99,37 @@ test "two copies of the composed text are doubled, though they join into fewer c
 
 const composable = ['그', 'e', '\u{301}', '\u{1100}', '\u{1161}', '.', ' ', '。']
 
-test "composed text that's typed twice is reported, whichever key ended it" (seed: u32) {
-  var rng = random.new(seed), composed = ""
-  for _ in 0..=rng.below(3) { composed.push_char(composable[rng.below(composable.size)]) }
+fn drawn_text(edit rng: random.Rng) -> Text {
+  var text = ""
+  for _ in 0..=rng.below(3) { text.push_char(composable[rng.below(composable.size)]) }
+  text
+}
 
+fn in_pieces(text: Str, edit rng: random.Rng) -> List<Text> {
   var pieces: List<Text> = [""]
-  for c in composed.repeat(2).chars {
+  for c in text.chars {
     if rng.below(3) == 0 { pieces.push("") }
     pieces[pieces.size - 1].push_char(c)
   }
+
+  pieces
+}
+
+test "text is judged the same in any pieces, and what was composed is never too much" (seed: u32) {
+  var rng = random.new(seed)
+  key = each("Process", "Enter")
+  habits = samples.with_stand_in()
+  composed = drawn_text(edit rng)
+  typed = each(copy composed, drawn_text(edit rng), composed + drawn_text(edit rng))
+  is_too_much = is_blamed(key, composed, in_pieces(typed, edit rng), habits)
+  expect is_too_much == is_blamed(key, composed, [typed], habits)
+  if typed == composed { expect not is_too_much }
+}
+
+test "composed text that's typed twice is reported, whichever key ended it" (seed: u32) {
+  var rng = random.new(seed)
+  composed = drawn_text(edit rng)
+  pieces = in_pieces(composed.repeat(2), edit rng)
 
   // The key comes anywhere, and the next composition may start anywhere after the commit.
   var lines = pieces.map(piece => "50 app text {quoted(piece)}")
