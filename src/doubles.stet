@@ -135,37 +135,44 @@ fn doubled_composition(
 ) -> Finding? {
   committed = composition.text else panic("only a composition that commits owns any text")
   end = composition.end else panic("a commit ends its composition")
-  committed_chars = unicode.nfc(committed).char_list()
-  twice = committed.repeat(2)
+  last_key = composition.strokes.last().map(stroke => rebuilt.strokes[stroke].key)
+  if not adds_to(committed, joined(typings), last_key, habits) { return none }
 
-  // The key that ended it, until that has typed a character of its own.
-  var last_key = composition.strokes.last().map(stroke => rebuilt.strokes[stroke].key)
-  var room = committed_chars.size, typed = ""
-  for index, typing in typings {
-    for c in unicode.nfc(typing.text).chars {
-      is_own = last_key is some(key) and may_forward(key, c, habits) and not committed_chars.has(c)
-      if is_own { last_key = none } else { room -= 1 }
-    }
+  // The piece that made it too much.
+  index = List
+    .filled_by(typings.size, it => it)
+    .partition_point(it => not adds_to(committed, joined(typings[..it + 1]), last_key, habits))
+  at = typings[index].at
+  var marks: List<Mark> = [
+    Mark { at: end, note: "the composed text" },
+    Mark { at, note: "more than was composed" },
+  ]
 
-    // Two copies can fit in the room, if a leading accent joins them.
-    typed += typing.text
-    if room >= 0 and typed != twice { continue }
-    var marks: List<Mark> = [
-      Mark { at: end, note: "the composed text" },
-      Mark { at: typing.at, note: "more than was composed" },
-    ]
-
-    if index > 0 { marks.push(Mark { at: typings[0].at, note: "typed" }) }
-    if composition.start != end {
-      marks.push(Mark { at: composition.start, note: "composing starts" })
-    }
-
-    marks += echo_marks(composition.start, typing.at, rebuilt)
-    summary = "the app typed {json.quote(typed)} for the composed {json.quote(committed)}"
-    return Finding { at: typing.at, topic: :doubled_character, summary, marks }
+  if index > 0 { marks.push(Mark { at: typings[0].at, note: "typed" }) }
+  if composition.start != end {
+    marks.push(Mark { at: composition.start, note: "composing starts" })
   }
 
-  none
+  marks += echo_marks(composition.start, at, rebuilt)
+  typed = joined(typings[..index + 1])
+  summary = "the app typed {json.quote(typed)} for the composed {json.quote(committed)}"
+  Finding { at, topic: :doubled_character, summary, marks }
+}
+
+fn joined(typings: [Typing]) -> Text { typings.map(typing => typing.text).join("") }
+
+// `last_key` ended the composition, and may type one character of its own.
+fn adds_to(committed: Str, typed: Str, last_key: Key?, habits: Profile) -> Bool {
+  // Two copies can pass the count below, if a leading accent joins them.
+  if not committed.is_empty() and typed.starts_with(committed.repeat(2)) { return true }
+
+  committed_chars = unicode.nfc(committed).char_list()
+  typed_chars = unicode.nfc(typed).char_list()
+  composed = Set.of(committed_chars)
+  has_own = last_key is some(key)
+    and typed_chars.any(c => may_forward(key, c, habits) and not composed.has(c))
+
+  typed_chars.size > committed_chars.size + if has_own { 1 } else { 0 }
 }
 
 // Whether a key that ends a composition may go on to type this. A recording can't say which key a
