@@ -46,3 +46,8 @@ test verdicts {
   "0 down LeftAlt; 9 down E; 10 app shortcut Alt+E; 11 compose start" => "mid_composition"
   "{back}; 900 down Enter; 901 compose cancel; 902 app shortcut Enter" => "mid_composition"
 }
+
+test "a shortcut is doubled though another comes between the two" {
+  both = "11 app shortcut Ctrl+S; 11 app shortcut Ctrl+V"
+  expect verdicts("{save}; {both}; 12 app shortcut Ctrl+S") == "correct unprompted doubled"
+}
