@@ -384,3 +384,23 @@ test "a key that's listed as held was held, and in view, for that many repeats" 
     }
   }
 }
+
+test "a keystroke fires each shortcut rightly at most once, and only a second firing is doubled" (
+  drawn: Jumble,
+) {
+  analyzed = drawn.case().analyzed()
+  firings = analyzed.rebuilt.firings
+  for index, firing in firings {
+    same = firings[..index].filter(it => it.stroke == firing.stroke and it.chord == firing.chord)
+    match analyzed.verdicts[index] {
+      :correct | :on_repeat | :unverified => expect same.is_empty()
+      :doubled => {
+        finding = analyzed.findings.first_where(
+          it => it.at == firing.at and it.topic == :doubled_shortcut
+        ) else panic("it's reported")
+        expect same.any(it => marked(finding, "fired") == Int(it.at))
+      }
+      :mid_composition | :unprompted | :wrong_modifiers => {}
+    }
+  }
+}
