@@ -1,6 +1,6 @@
 // Judges each shortcut that the app fired.
 import ./findings { Finding, Mark }
-import ./gestures { Firing, Gestures, Stroke }
+import ./gestures { At, Firing, Gestures, Stroke }
 import ./keys { Modifier }
 import ./recording { Chord }
 
@@ -43,7 +43,7 @@ pub fn judge_all(rebuilt: Gestures) -> List<Verdict> {
     judge(
       firing,
       firing.stroke.map(it => rebuilt.strokes[it]),
-      is_second_firing(rebuilt.firings, index),
+      earlier_firing(rebuilt.firings, index) is not none,
     )
   })
 }
@@ -82,11 +82,12 @@ fn judge(firing: Firing, last_stroke: Stroke?, is_second: Bool) -> Verdict {
   if stroke.kind == :fresh { :correct } else { :on_repeat }
 }
 
-// The same stroke has fired the same chord before, with nothing else in between.
-fn is_second_firing(firings: [Firing], index: Size) -> Bool {
-  index > 0
-    and firings[index - 1].stroke == firings[index].stroke
-    and firings[index - 1].chord == firings[index].chord
+// Where the same stroke last fired the same chord. A stroke's firings are all side by side.
+fn earlier_firing(firings: [Firing], index: Size) -> At? {
+  firing = firings[index]
+  earlier =
+    try firings[..index].last_where(it => it.stroke != firing.stroke or it.chord == firing.chord)
+  if earlier.stroke == firing.stroke { earlier.at } else { none }
 }
 
 // Wrong modifiers aren't reported here, since they're a sign of what the app believed.
@@ -100,7 +101,7 @@ pub fn findings_of(rebuilt: Gestures, verdicts: [Verdict]) -> List<Finding> {
     match verdicts[index] {
       :mid_composition => found.push(mid_composition_finding(firing, rebuilt))
       :unprompted => found.push(unprompted_finding(firing, rebuilt))
-      :doubled => found.push(doubled_finding(firing, rebuilt.firings[index - 1], rebuilt))
+      :doubled => found.push(doubled_finding(index, rebuilt))
       :correct | :on_repeat | :unverified | :wrong_modifiers => {}
     }
   }
@@ -143,7 +144,9 @@ fn unprompted_finding(firing: Firing, rebuilt: Gestures) -> Finding {
   Finding { at: firing.at, topic: :unprompted_shortcut, summary, marks }
 }
 
-fn doubled_finding(firing: Firing, earlier: Firing, rebuilt: Gestures) -> Finding {
+fn doubled_finding(index: Size, rebuilt: Gestures) -> Finding {
+  firing = rebuilt.firings[index]
+  earlier = earlier_firing(rebuilt.firings, index) else panic("the verdict needs an earlier firing")
   stroke = rebuilt.strokes[firing.stroke else panic("the verdict needs a stroke")]
   Finding {
     at: firing.at,
@@ -151,7 +154,7 @@ fn doubled_finding(firing: Firing, earlier: Firing, rebuilt: Gestures) -> Findin
     summary: "the app fired {firing.chord} again for the same keystroke",
     marks: [
       Mark { at: stroke.at, note: "the keystroke" },
-      Mark { at: earlier.at, note: "fired" },
+      Mark { at: earlier, note: "fired" },
       Mark { at: firing.at, note: "fired again" },
     ],
   }
