@@ -51,3 +51,7 @@ test "a shortcut is doubled though another comes between the two" {
   both = "11 app shortcut Ctrl+S; 11 app shortcut Ctrl+V"
   expect verdicts("{save}; {both}; 12 app shortcut Ctrl+S") == "correct unprompted doubled"
 }
+
+test "a shortcut of Ctrl and Shift alone may be pressed in either order" {
+  expect verdicts("0 down LeftShift; 50 down LeftCtrl; 51 app shortcut Ctrl+Shift") == "correct"
+}
