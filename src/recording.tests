@@ -59,3 +59,10 @@ test "a recording has to name its system" {
   expect system_of("".lines()) fails BadLine { line: 1, problem: :no_system }
   expect system_of("\n0 blur".lines()) fails BadLine { line: 2, problem: :no_system }
 }
+
+test "a chord is the same in whatever order its modifiers are written" {
+  (first, second) = (each(Modifier.all).label, each(Modifier.all).label)
+  suffix = each("", "+S")
+  expect action_of("app shortcut {first}+{second}{suffix}")
+    == action_of("app shortcut {second}+{first}{suffix}")
+}

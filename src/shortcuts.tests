@@ -55,3 +55,11 @@ test "a shortcut is doubled though another comes between the two" {
 test "a shortcut of Ctrl and Shift alone may be pressed in either order" {
   expect verdicts("0 down LeftShift; 50 down LeftCtrl; 51 app shortcut Ctrl+Shift") == "correct"
 }
+
+test "the order in which modifiers are pressed or written never matters" {
+  pressed = each("LeftCtrl; 1 down LeftAlt", "LeftAlt; 1 down LeftCtrl")
+  (key, suffix) = each(("", ""), ("2 down S", "+S"))
+  names = ["Ctrl+Alt{suffix}", "Alt+Ctrl{suffix}"]
+  fired = "3 app shortcut {each(names)}; 4 app shortcut {each(names)}"
+  expect verdicts("0 down {pressed}; {key}; {fired}") == "correct doubled"
+}
