@@ -46,6 +46,7 @@ SPEC.md is a short brief, so these were decided here. The owner may want them ot
 - A modifier's left and right keys are judged together: it's up only once both are known to be.
 - Later evidence doesn't settle what was unknown earlier.
 - A shortcut is judged by the modifiers at its key's press, even if the app fires it on the release.
+- A shortcut of modifiers alone, such as Ctrl+Shift, may be fired by a press of any of them.
 - A shortcut is "unverified" if any modifier was unknown, or its press may have been a repeat.
 - One stuck modifier is one finding, however many shortcuts it spoils.
 - A finding counts each key pressed while it lasted, including the one whose shortcut revealed it.

@@ -218,7 +218,7 @@ fn Tracker.learn_from_replies(edit self, stroke: Stroke) {
     has_fired = true
 
     // A shortcut for another key is a finding by itself, and says nothing about this moment.
-    if chord.key == stroke.key.family() { @learn_from_shortcut(chord, stroke, at) }
+    if chord.is_for(stroke.key) { @learn_from_shortcut(chord, stroke, at) }
   }
 
   // Text alone means that the app took the key for typing. But Ctrl+V may bring text too, so this

@@ -3,13 +3,21 @@ import json
 import ./keys { Key, Modifier }
 import ./profile { Milliseconds, Profile }
 
-// A shortcut, such as Ctrl+S. In one made only of modifiers, `key` is among `modifiers` too.
-pub data Chord { modifiers: List<Modifier>, key: Key }
+// A shortcut, such as Ctrl+S. One that's made only of modifiers has no `key`.
+pub data Chord { modifiers: List<Modifier>, key: Text? }
+
+// Whether a press of this key could fire it. Modifiers alone may be pressed in any order.
+pub fn Chord.is_for(self, pressed: Key) -> Bool {
+  match pressed {
+    :ordinary(name) => @key == name
+    :modifier(modifier, _) => @key is none and @modifiers.has(modifier)
+  }
+}
 
 pub Chord is Shown {
   fn text(self) -> Text {
     var names = @modifiers.map(modifier => Text(modifier.label))
-    if @key is :ordinary(name) { names.push(name) }
+    if @key is some(name) { names.push(name) }
     names.join("+")
   }
 }
@@ -162,8 +170,9 @@ fn parse_key(name: Str, known_keys: Set<Key>) -> Key {
 
 fn parse_chord(chord: Str, known_keys: Set<Key>) -> Chord {
   names = chord.split('+').list()
-  key = parse_key(names[names.size - 1], known_keys)
-  modifier_count = if key is :ordinary(_) { names.size - 1 } else { names.size }
+  last = parse_key(names[names.size - 1], known_keys)
+  key: Text? = if last is :ordinary(name) { name } else { none }
+  modifier_count = if key is none { names.size } else { names.size - 1 }
   named = names[..modifier_count].map(parse_modifier)
 
   // In a fixed order, so that Shift+Ctrl+S equals Ctrl+Shift+S.

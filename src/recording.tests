@@ -13,8 +13,8 @@ test action_of {
   `compose commit "\u00e9"`   => :commit("é")
   "compose cancel"            => :cancel
   `app  text  "a  held=b # "` => :app_text("a  held=b # ")
-  "app shortcut Ctrl+S"       => :app_shortcut(Chord { modifiers: [:ctrl], key: :ordinary("S") })
-  "app shortcut Alt"          => :app_shortcut(Chord { modifiers: [:alt], key: :modifier(:alt, :either) })
+  "app shortcut Ctrl+S"       => :app_shortcut(Chord { modifiers: [:ctrl], key: "S" })
+  "app shortcut Alt"          => :app_shortcut(Chord { modifiers: [:alt], key: none })
   "app holds none"            => :app_holds([])
   "app holds LeftAlt+S"       => :app_holds([:modifier(:alt, :either), :ordinary("S")])
 }

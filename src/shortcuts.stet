@@ -50,7 +50,7 @@ pub fn judge_all(rebuilt: Gestures) -> List<Verdict> {
 
 // The chord is for the stroke's key, but has a modifier that was up, or lacks one that was down.
 pub spec fn is_wrong(modifier: Modifier, stroke: Stroke, chord: Chord) -> Bool {
-  chord.key == stroke.key.family()
+  is_key_of(chord, stroke)
     and if chord.modifiers.has(modifier) {
       not stroke.down.has(modifier) and not stroke.unknown.has(modifier)
     } else {
@@ -58,10 +58,19 @@ pub spec fn is_wrong(modifier: Modifier, stroke: Stroke, chord: Chord) -> Bool {
     }
 }
 
+// The stroke is of the chord's ordinary key, or if it has none, of one of its modifiers.
+pub spec fn is_key_of(chord: Chord, stroke: Stroke) -> Bool {
+  if chord.key is some(name) {
+    stroke.key is :ordinary(pressed) and pressed == name
+  } else {
+    stroke.key is :modifier(modifier, _) and chord.modifiers.has(modifier)
+  }
+}
+
 spec fn is_deliberate(stroke: Stroke, chord: Chord) -> Bool {
   stroke.kind == :fresh
     and stroke.composition is none
-    and stroke.key.family() == chord.key
+    and is_key_of(chord, stroke)
     and every modifier: Modifier {
       not stroke.unknown.has(modifier)
         and stroke.down.has(modifier) == chord.modifiers.has(modifier)
@@ -72,7 +81,7 @@ fn judge(firing: Firing, last_stroke: Stroke?, is_second: Bool) -> Verdict {
   if firing.during is not none { return :mid_composition }
   stroke = last_stroke else return :unprompted
   if stroke.composition is not none { return :mid_composition }
-  if stroke.key.family() != firing.chord.key { return :unprompted }
+  if not firing.chord.is_for(stroke.key) { return :unprompted }
   if is_second { return :doubled }
 
   used = firing.chord.modifiers
