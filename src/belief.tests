@@ -225,3 +225,7 @@ test "a press that may be a repeat isn't counted as certain" {
   expect counts("{lost_alt}; 30 down S; 31 app shortcut Alt+S", habits)
     == "up to 1 key was pressed and 1 shortcut fired"
 }
+
+test "an ordinary key that the app drops early isn't a missed modifier" {
+  expect found("0 down A; 1 app holds A; 5 app holds none") == ""
+}
