@@ -115,6 +115,7 @@ pub fn Episode.finding(self) -> Finding {
   claim result.at == @start
   claim (result.topic is :stuck_modifier | :stuck_key and result.certainty != :undecided)
     == (@mismatch == :stuck)
+  claim if result.topic is :stuck_modifier | :missed_modifier { @key is :modifier(_, _) }
   claim every press: Int {
     if @is_blamed_for(press) and @key is :modifier(_, _) { result.shows_wrong_modifier_by(press) }
   }
