@@ -326,7 +326,7 @@ fn Tracker.learn(edit self, key: Key, is_held: Bool, at: At) {
 
 // Whether the evidence supports the key's episode at this moment.
 fn Tracker.is_current(self, key: Key) -> Bool {
-  @open.get(key)?.mismatch == episodes.mismatch(@believes(key), @state(key))
+  @open.get(key)?.mismatch == episodes.mismatch(key, @believes(key), @state(key))
 }
 
 fn Tracker.deliver(edit self, at: At) {
@@ -375,14 +375,15 @@ fn Tracker.compare(edit self, key: Key, at: At) {
   proved require @has_reached(at)
   claim @has_reached(at)
 
-  claim if @keyboard.is_focused and episodes.mismatch(@believes(key), @state(key)) is some(now) {
+  claim if @keyboard.is_focused
+      and episodes.mismatch(key, @believes(key), @state(key)) is some(now) {
     now == :doubtful or (@open.get(key) is some(episode) and episode.mismatch == now)
   }
 
   if not @keyboard.is_focused { return }
   is_believed = @believes(key)
   state = @state(key)
-  now = episodes.mismatch(is_believed, state)
+  now = episodes.mismatch(key, is_believed, state)
   if @open.get(key) is some(episode) {
     // Losing sight of the key doesn't put the app right.
     is_unchanged = state == :unknown and is_believed == (episode.mismatch != :missed)

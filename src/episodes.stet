@@ -9,12 +9,13 @@ pub type Mismatch =
   | missed    // The app doesn't hold a modifier that's down.
   | doubtful  // The app holds a key whose state is unknown.
 
-pub fn mismatch(is_believed_down: Bool, state: State) -> Mismatch? {
+// Apps seldom keep track of ordinary keys, so only a modifier can be missed.
+pub fn mismatch(key: Key, is_believed_down: Bool, state: State) -> Mismatch? {
   match (is_believed_down, state) {
     (true, :up) => :stuck
     (true, :unknown) => :doubtful
-    (false, :down) => :missed
-    (true, :down) | (false, :up | :unknown) => none
+    (false, :down) if key is :modifier(_, _) => :missed
+    (true, :down) | (false, _) => none
   }
 }
 
@@ -33,8 +34,8 @@ pub table Cause        | explanation: Str {
 }
 
 // An app is blamed for a stuck key only when that key is known to be up.
-claim every state: State, is_believed_down: Bool, has_sign: Bool {
-  if mismatch(is_believed_down, state) is some(found) and found != :missed {
+claim every key: Key, state: State, is_believed_down: Bool, has_sign: Bool {
+  if mismatch(key, is_believed_down, state) is some(found) and found != :missed {
     is_believed_down and (certainty_of(found, has_sign) == :undecided or state == :up)
   }
 }
@@ -62,6 +63,7 @@ pub type Episode {
   }
   claim @shortcuts == 0 or @first_sign is not none
   claim (@presses > 0) == (@first_press is not none)
+  claim @mismatch != :missed or @key is :modifier(_, _)
 
 pub fn Episode.new(
   take key: Key,
@@ -70,6 +72,8 @@ pub fn Episode.new(
   cause: Cause,
   take origin: List<Mark>,
 ) -> Episode {
+  proved require mismatch != :missed or key is :modifier(_, _)
+
   Episode { key, mismatch, start, cause, origin }
 }
 
