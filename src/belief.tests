@@ -229,3 +229,9 @@ test "a press that may be a repeat isn't counted as certain" {
 test "an ordinary key that the app drops early isn't a missed modifier" {
   expect found("0 down A; 1 app holds A; 5 app holds none") == ""
 }
+
+test "a modifier that the app goes on missing is one finding, however often it repeats" {
+  ignored = "down LeftCtrl repeat; 900 app holds none"
+  script = "0 blur; 1 focus held=Ctrl; 1 app holds none; 900 {ignored}; 900 {ignored}"
+  expect found(script) == "2 missed_modifier shown [2, 3]"
+}
