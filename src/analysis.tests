@@ -404,3 +404,29 @@ test "a keystroke fires each shortcut rightly at most once, and only a second fi
     }
   }
 }
+
+// What's found against an app that logs its keys, but never takes any notice of Ctrl.
+fn count_without_ctrl(system: System, moves: [Move]) -> Int {
+  setup = Setup {
+    system,
+    lists_held: true,
+    is_hasty: false,
+    is_app_naive: false,
+    logs_each_key: true,
+  }
+
+  var model = Desk { setup }
+  for move in moves { model.make(move) }
+  for edit line in model.lines {
+    if line.contains(" app ") { line = line.replace("Ctrl+", "").replace("Ctrl", "none") }
+  }
+
+  analyze_lines(model).divergence_count()
+}
+
+test "an app that ignores a modifier has as many divergences on every system" (session: Session) {
+  moves = [Move.toggle(:ctrl)] + session.moves()
+  expected = count_without_ctrl(:macos, moves)
+  expect expected > 0
+  expect count_without_ctrl(each(System.windows, System.x11), moves) == expected
+}
