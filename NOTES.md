@@ -48,7 +48,8 @@ SPEC.md is a short brief, so these were decided here. The owner may want them ot
 - A shortcut is judged by the modifiers at its key's press, even if the app fires it on the release.
 - A shortcut of modifiers alone, such as Ctrl+Shift, may be fired by a press of any of them.
 - A shortcut is "unverified" if any modifier was unknown, or its press may have been a repeat.
-- One stuck modifier is one finding, however many shortcuts it spoils.
+- One stuck modifier is one finding, however many shortcuts it spoils. So is one that the app's lines
+  show it missing, however often it repeats.
 - A finding counts each key pressed while it lasted, including the one whose shortcut revealed it.
   Repeats and modifiers don't count. Presses that may be repeats make it a range, as in "1 to 4 keys".
 - A missed or undecided modifier is reported only if a key was pressed meanwhile, or the app's own

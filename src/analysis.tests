@@ -424,9 +424,13 @@ fn count_without_ctrl(system: System, moves: [Move]) -> Int {
   analyze_lines(model).divergence_count()
 }
 
-test "an app that ignores a modifier has as many divergences on every system" (session: Session) {
+// X11 may have fewer. Its list is from before a release, so the modifier may never be known up.
+test "an app that ignores a modifier has as many divergences, whether or not it repeats" (
+  session: Session,
+) {
   moves = [Move.toggle(:ctrl)] + session.moves()
   expected = count_without_ctrl(:macos, moves)
   expect expected > 0
-  expect count_without_ctrl(each(System.windows, System.x11), moves) == expected
+  expect count_without_ctrl(:windows, moves) == expected
+  expect 0 < count_without_ctrl(:x11, moves) <= expected
 }

@@ -332,8 +332,12 @@ fn Tracker.is_current(self, key: Key) -> Bool {
 fn Tracker.deliver(edit self, at: At) {
   match @events[at].action {
     :down(key, _) => {
-      if key is :modifier(_, _) { @believed.add(key) }
       is_fresh = @rebuilt.roles[at] is :stroke(it) and @rebuilt.strokes[it].kind == :fresh
+      is_new = is_fresh or @rebuilt.roles[at] == :phantom
+      if key is :modifier(_, _) and (is_new or not @is_shown_missed(key.family())) {
+        @believed.add(key)
+      }
+
       if is_fresh or not @unreleased.has(key) { @unreleased[key] = at }
     }
     :up(key) => {
@@ -347,6 +351,13 @@ fn Tracker.deliver(edit self, at: At) {
     }
     else => {}
   }
+}
+
+// The app's own lines have shown that it misses the key, which a mere repeat doesn't overrule.
+fn Tracker.is_shown_missed(self, family: Key) -> Bool {
+  @open.get(family) is some(episode)
+    and episode.mismatch == :missed
+    and episode.first_sign is not none
 }
 
 fn sides_of(family: Key) -> List<Key> {
