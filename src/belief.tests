@@ -235,3 +235,28 @@ test "a modifier that the app goes on missing is one finding, however often it r
   script = "0 blur; 1 focus held=Ctrl; 1 app holds none; 900 {ignored}; 900 {ignored}"
   expect found(script) == "2 missed_modifier shown [2, 3]"
 }
+
+fn explanations(script: Str, habits: Profile) -> List<Text> {
+  events = samples.events(script, habits)
+  all = findings_of(events, gestures.rebuild(events, habits), habits).sorted_by(it => it.at)
+  all.map(it => it.details[0])
+}
+
+test "a key that was lost in a blur keeps that cause after its twin is tapped" {
+  habits = Profile { ..samples.plain(), one_release_for: [:shift] }
+  name = each("Shift", "Ctrl")
+  script = "0 down Left{name}; 1 blur; 2 focus held=none; 3 down Right{name}; 4 up Right{name}"
+  expect explanations(script, habits)
+    == List.filled(2, Text(Cause.release_lost_in_blur.explanation))
+}
+
+test "a press that the app was sent isn't said never to have reached it" {
+  missed = "900 down S; 901 app shortcut S"
+  meanwhile =
+    each("9 down LeftCtrl; 9 down AltGr; 20 up LeftCtrl; 20 up AltGr", "9 blur; 20 focus held=Ctrl")
+  expect cause("0 down LeftCtrl; {meanwhile}; {missed}", samples.with_phantom()) != "press_unseen"
+}
+
+test "an unrecorded loss of focus isn't taken for a hidden release" {
+  expect cause("0 down S; 1 focus; 2 app holds S") == "no_evidence"
+}
