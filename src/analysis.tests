@@ -1,6 +1,7 @@
 // Checks the whole analysis against a model of a tester, who knows what really happened.
 import random
 import ./desk { Desk, Finger, Move, Setup, System }
+import ./episodes { Cause }
 import ./jumble { Jumble }
 import ./keys { Key, Modifier }
 import ./profile
@@ -433,4 +434,63 @@ test "an app that ignores a modifier has as many divergences, whether or not it 
   expect expected > 0
   expect count_without_ctrl(:windows, moves) == expected
   expect 0 < count_without_ctrl(:x11, moves) <= expected
+}
+
+fn has_cause(finding: Finding, cause: Cause) -> Bool {
+  finding.details.first() is some(it) and it == cause.explanation
+}
+
+test "an explanation is never contradicted by the events that its finding marks" (drawn: Jumble) {
+  case = drawn.case()
+  analyzed = case.analyzed()
+  for finding in analyzed.findings {
+    name = key_of(finding)
+    press = marked(finding, "the app sees {name} go down")
+    if has_cause(finding, :press_unseen) {
+      expect press is none
+      if marked(finding, "{name} is down from here") is some(at)
+          and analyzed.rebuilt.roles[at] is :stroke(it) {
+        expect "{analyzed.rebuilt.strokes[it].key.family()}" != name
+      }
+    }
+
+    if has_cause(finding, :release_hidden) {
+      expect not case.habits.releases_hidden_by.is_empty()
+      expect press is some(at)
+        and analyzed.events[at..finding.at].all(it => it.action is not :focus)
+    }
+  }
+}
+
+test "a stuck modifier is put down to a release that really went unsent in that way" (
+  setup: Setup,
+  session: Session,
+) {
+  (model, analyzed) = play(Setup { ..setup, lists_held: true }, session.moves())
+  for finding in analyzed.findings.filter(it => it.topic == :stuck_modifier) {
+    name = key_of(finding)
+    press = marked(finding, "the app sees {name} go down") else continue
+
+    // If it was down when the focus came back, no recording could say which of its keys that was.
+    if model.lines[press..finding.at].any(it => it.contains("focus") and it.contains(name)) {
+      continue
+    }
+
+    unsent = model.truths[press..finding.at + 1]
+      .flat_map(truth => truth.last_moves)
+      .filter(
+        it => it.finger.modifier == name
+          and not it.was_sent
+          and it.time > analyzed.events[press].time
+      )
+
+    is_shared = has_cause(finding, :release_shared)
+    expect is_shared or has_cause(finding, :release_lost_in_blur)
+    expect unsent.any(move => had_focus(analyzed, move.time) == is_shared)
+  }
+}
+
+fn had_focus(analyzed: Analysis, time: Int) -> Bool {
+  change = analyzed.events.last_where(it => it.time <= time and it.action is :blur | :focus)
+  change?.action is not some(:blur)
 }
