@@ -49,7 +49,8 @@ SPEC.md is a short brief, so these were decided here. The owner may want them ot
 - A shortcut of modifiers alone, such as Ctrl+Shift, may be fired by a press of any of them.
 - A shortcut is "unverified" if any modifier was unknown, or its press may have been a repeat.
 - One stuck modifier is one finding, however many shortcuts it spoils. So is one that the app's lines
-  show it missing, however often it repeats.
+  show it missing, however often it repeats. But a tap of a stuck key's twin starts a new finding,
+  with the same explanation.
 - A finding counts each key pressed while it lasted, including the one whose shortcut revealed it.
   Repeats and modifiers don't count. Presses that may be repeats make it a range, as in "1 to 4 keys".
 - A missed or undecided modifier is reported only if a key was pressed meanwhile, or the app's own

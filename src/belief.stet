@@ -76,6 +76,8 @@ spec fn culprit(wrong: Modifier, stroke: Stroke, chord: Chord) -> Key {
   if stroke.down.has(:ctrl) or stroke.unknown.has(:ctrl) { alt_gr_key } else { ctrl_key }
 }
 
+data Explanation { cause: Cause, origin: List<Mark> }
+
 // A map here is by a key's family, unless it says otherwise.
 type Tracker {
   events: [Event],
@@ -93,6 +95,7 @@ type Tracker {
   last_release: Map<Key, At> = Map(),  // that the app was sent
   last_change: Map<Key, (State, At)> = Map(),  // in the key's real state
   last_seen_down: Map<Key, At> = Map(),  // while the window had the focus
+  lost_releases: Map<At, Explanation> = Map(),  // by the press that was left stuck
   blurs: List<At> = [],
   last_focus: At? = none,
 }
@@ -405,13 +408,38 @@ fn Tracker.compare(edit self, key: Key, at: At) {
 
   if now is some(mismatch) {
     proof history.up_is_known(@events, at + 1, key, @habits)
-    @open[key] = Episode(key, mismatch, at, @cause_of(key, mismatch), @origin_of(key))
+    explanation = @explain(key, mismatch)
+    @open[key] = Episode(key, mismatch, at, explanation.cause, explanation.origin)
   }
 }
 
-fn Tracker.unreleased_press(self, family: Key) -> At? {
-  sides_of(family).filter_map(key => @unreleased.get(key)).max()
+// A tap of a stuck key's twin ends one episode and starts another. So each press that's left stuck
+// keeps the explanation that it had when that first showed.
+fn Tracker.explain(edit self, key: Key, mismatch: Mismatch) -> Explanation {
+  claim identical(self, Tracker { ..old self, lost_releases: @lost_releases })
+
+  latest = @unreleased_press(key)
+  if mismatch != :stuck { return @explanation_of(key, mismatch, latest) }
+  for press in @unreleased_presses(key) {
+    if @rebuilt.roles[press] == :phantom or @lost_releases.has(press) { continue }
+    @lost_releases[press] = @explanation_of(key, mismatch, press)
+  }
+
+  if latest is some(press) and @lost_releases.get(press) is some(kept) { return kept }
+  @explanation_of(key, mismatch, latest)
 }
+
+// `press` is the one that the app went by, if it was sent one with no release.
+fn Tracker.explanation_of(self, key: Key, mismatch: Mismatch, press: At?) -> Explanation {
+  cause = @cause_of(key, mismatch, press)
+  Explanation { cause, origin: @origin_of(key, cause, press) }
+}
+
+fn Tracker.unreleased_presses(self, family: Key) -> List<At> {
+  sides_of(family).filter_map(key => @unreleased.get(key))
+}
+
+fn Tracker.unreleased_press(self, family: Key) -> At? { @unreleased_presses(family).max() }
 
 fn Tracker.blur_after(self, at: At) -> At? { @blurs.get(@blurs.partition_point(blur => blur < at)) }
 
@@ -420,11 +448,15 @@ fn Tracker.hiding_blur(self, key: Key, press: At) -> At? {
   @blur_after(max(press, @last_seen_down.get(key) else press))
 }
 
-fn Tracker.cause_of(self, key: Key, mismatch: Mismatch) -> Cause {
-  press = @unreleased_press(key)
-  has_blurred = press is some(at) and @blur_after(at) is not none
+fn Tracker.cause_of(self, key: Key, mismatch: Mismatch, press: At?) -> Cause {
+  has_blurred = press is some(at) and @last_focus is some(focus) and focus > at
   match mismatch {
-    :missed => if press is none or has_blurred { :press_unseen } else { :press_ignored }
+    :missed if press is none => if @was_released_early(key) {
+      :released_early
+    } else {
+      :press_unseen
+    }
+    :missed => if has_blurred { :press_before_blur } else { :press_ignored }
     :doubtful if @habits.stand_ins.has(key) => :no_evidence
     :doubtful => if key is :ordinary(_) and press is not none and not has_blurred {
       :release_hidden
@@ -445,6 +477,13 @@ fn Tracker.was_sent_last_release(self, key: Key) -> Bool {
   @last_release.get(key) is some(release) and @last_change.get(key) == (State.up, release)
 }
 
+// The app was sent a release, such as a phantom's, after the key last went down.
+fn Tracker.was_released_early(self, key: Key) -> Bool {
+  @last_release.get(key) is some(release)
+    and @last_change.get(key) is some((:down, since))
+    and release > since
+}
+
 fn Tracker.has_shared_release_since(self, key: Key, press: At) -> Bool {
   key is :modifier(modifier, _)
     and @habits.one_release_for.has(modifier)
@@ -453,11 +492,16 @@ fn Tracker.has_shared_release_since(self, key: Key, press: At) -> Bool {
 }
 
 // The press that the app went by, the loss of focus since then, and the evidence against it.
-fn Tracker.origin_of(self, key: Key) -> List<Mark> {
+fn Tracker.origin_of(self, key: Key, cause: Cause, unreleased: At?) -> List<Mark> {
   var marks = List<Mark>()
-  if @unreleased_press(key) is some(press) {
+  if cause == :released_early and @last_release.get(key) is some(at) {
+    marks.push(Mark { at, note: "the app sees {key} go up" })
+  }
+
+  if unreleased is some(press) {
     marks.push(Mark { at: press, note: "the app sees {key} go down" })
-    if @hiding_blur(key, press) is some(blur) {
+    loss = if cause == :press_before_blur { @blur_after(press) } else { @hiding_blur(key, press) }
+    if loss is some(blur) {
       marks.push(Mark { at: blur, note: "the focus is lost" })
       if @last_focus is some(at) { marks.push(Mark { at, note: "the focus is back" }) }
     }

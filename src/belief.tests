@@ -245,16 +245,22 @@ fn explanations(script: Str, habits: Profile) -> List<Text> {
 test "a key that was lost in a blur keeps that cause after its twin is tapped" {
   habits = Profile { ..samples.plain(), one_release_for: [:shift] }
   name = each("Shift", "Ctrl")
-  script = "0 down Left{name}; 1 blur; 2 focus held=none; 3 down Right{name}; 4 up Right{name}"
+  twin = each("", "0 down Right{name}")
+  script =
+    "0 down Left{name}; {twin}; 1 blur; 2 focus held=none; 3 down Right{name}; 4 up Right{name}"
   expect explanations(script, habits)
     == List.filled(2, Text(Cause.release_lost_in_blur.explanation))
 }
 
 test "a press that the app was sent isn't said never to have reached it" {
   missed = "900 down S; 901 app shortcut S"
-  meanwhile =
-    each("9 down LeftCtrl; 9 down AltGr; 20 up LeftCtrl; 20 up AltGr", "9 blur; 20 focus held=Ctrl")
-  expect cause("0 down LeftCtrl; {meanwhile}; {missed}", samples.with_phantom()) != "press_unseen"
+  tap = "0 down LeftCtrl; 9 down LeftCtrl; 9 down AltGr; 20 up LeftCtrl; 20 up AltGr; {missed}"
+  expect cause(tap, samples.with_phantom()) == "released_early"
+  expect found_with_phantom(tap) == "5 missed_modifier shown [1, 4, 5, 6, 7]"
+
+  away = "0 down LeftCtrl; 9 blur; 20 focus held=Ctrl; {missed}"
+  expect cause(away) == "press_before_blur"
+  expect found(away) == "4 missed_modifier shown [1, 2, 3, 4, 5]"
 }
 
 test "an unrecorded loss of focus isn't taken for a hidden release" {

@@ -30,6 +30,8 @@ pub table Cause        | explanation: Str {
   unexplained          | "No event that the app was sent explains it."
   press_ignored        | "The app was sent the press, but went on as if the key were up."
   press_unseen         | "Its press never reached the app."
+  press_before_blur    | "Its press never reached the app, or the app forgot it on losing the focus."
+  released_early       | "The app was sent a release while the key was still down."
   no_evidence          | "No event has shown whether it's down."
 }
 
