@@ -266,3 +266,8 @@ test "a press that the app was sent isn't said never to have reached it" {
 test "an unrecorded loss of focus isn't taken for a hidden release" {
   expect cause("0 down S; 1 focus; 2 app holds S") == "no_evidence"
 }
+
+test "a modifier isn't missed once it may be up" {
+  expect found("0 blur; 10 focus held=Alt; {each("20 up LeftAlt", "20 blur; 25 focus")}; 30 down A")
+    == ""
+}
