@@ -425,15 +425,11 @@ fn count_without_ctrl(system: System, moves: [Move]) -> Int {
   analyze_lines(model).divergence_count()
 }
 
-// X11 may have fewer. Its list is from before a release, so the modifier may never be known up.
-test "an app that ignores a modifier has as many divergences, whether or not it repeats" (
-  session: Session,
-) {
+test "an app that ignores a modifier has as many divergences on every system" (session: Session) {
   moves = [Move.toggle(:ctrl)] + session.moves()
   expected = count_without_ctrl(:macos, moves)
   expect expected > 0
-  expect count_without_ctrl(:windows, moves) == expected
-  expect 0 < count_without_ctrl(:x11, moves) <= expected
+  expect count_without_ctrl(each(System.windows, System.x11), moves) == expected
 }
 
 fn has_cause(finding: Finding, cause: Cause) -> Bool {
@@ -493,4 +489,14 @@ test "a stuck modifier is put down to a release that really went unsent in that 
 fn had_focus(analyzed: Analysis, time: Int) -> Bool {
   change = analyzed.events.last_where(it => it.time <= time and it.action is :blur | :focus)
   change?.action is not some(:blur)
+}
+
+test "a missed modifier is down for every key that its finding counts" (drawn: Jumble) {
+  analyzed = drawn.case().analyzed()
+  for finding in analyzed.findings.filter(it => it.topic == :missed_modifier) {
+    end = end_of(finding, analyzed)
+    for stroke in analyzed.rebuilt.strokes.filter(it => finding.at <= it.at < end) {
+      if stroke.key is :ordinary(_) { expect labels(stroke.down).has(key_of(finding)) }
+    }
+  }
 }
