@@ -55,6 +55,7 @@ SPEC.md is a short brief, so these were decided here. The owner may want them ot
   Repeats and modifiers don't count. Presses that may be repeats make it a range, as in "1 to 4 keys".
 - A missed or undecided modifier is reported only if a key was pressed meanwhile, or the app's own
   line shows it. An ordinary key is never missed, and is stuck only if `app holds` names it.
+- A missed modifier's finding ends once its state is unknown. A stuck one's goes on.
 - An inferred finding is dropped if the app's lines contradict it, unless a key was pressed and the
   focus was lost again before they did. Typed text contradicts any but a typing modifier.
 - A phantom modifier is a finding only if it's left behind, or the app fires a shortcut with it.

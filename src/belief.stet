@@ -399,8 +399,8 @@ fn Tracker.compare(edit self, key: Key, at: At) {
   state = @state(key)
   now = episodes.mismatch(key, is_believed, state)
   if @open.get(key) is some(episode) {
-    // Losing sight of the key doesn't put the app right.
-    is_unchanged = state == :unknown and is_believed == (episode.mismatch != :missed)
+    // Losing sight of a key doesn't make the app let go of it. But one that it missed may be up.
+    is_unchanged = state == :unknown and is_believed and episode.mismatch != :missed
     if now == episode.mismatch or is_unchanged { return }
     @closed.push(episode.ended(at))
     _ = @open.swap_remove(key)
