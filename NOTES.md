@@ -20,6 +20,28 @@ SPEC.md is a short brief, so these were decided here. The owner may want them ot
 - **May the app hold a key that only a stand-in's press could explain?** Rule 4 says that it isn't
   blamed, so an ordinary key is undecided. A repeat counts as a press there, so after a held stand-in
   a key stays undecided until its own release. A stand-in is never taken for a modifier, for rule 5.
+- **Should an inferred finding give exit code 1?** It does, even if no key was pressed. So one Alt+Tab
+  blames a careful app that never logs its keys. It could be left uncounted, as an undecided one is,
+  but a real stuck key that the app hasn't yet acted on would then exit with 0.
+- **May a stand-in's press fire another key's shortcut?** No. Ctrl+S on a Process press is a "shortcut
+  without a press", even if the key was S, since the input method took it. It could be "unverified".
+- **Is a modifier up if its only key in the profile is?** No. After a loss of focus with no `held=`,
+  a release of left Alt leaves Alt unknown, though the Windows and X11 samples have no right Alt. So
+  a wrong Alt+F stays undecided, with exit code 0. Trusting the profile's keys would settle it, but a
+  cut-down profile could then get an app blamed for a key that's held.
+- **May `held=` give AltGr as Ctrl+Alt, as the app's lines may?** No, it's taken at its word. So a
+  Windows recorder that writes that gets three inferred divergences for one AltGr.
+- **What if one code stands for both of a modifier's keys, as 0x11 does on Windows?** Its release is
+  taken for both. Without `held=`, a twin that's still held can then be called stuck, against rule 4.
+  Doubting that would leave the modifier unknown after nearly every use.
+- **Does a composition go on after the focus returns?** Not until an event says so. Keys before then
+  aren't consumed, unless they're within `compose_lead_ms`. A commit after any keystroke is taken for
+  a new composition, so text that was also typed on losing the focus isn't found to be doubled.
+- **Is "aa" in one `app text` doubled?** No, since it can't be told from a pair of quotes. The other way
+  round, a letter that's typed after a dead key that it doesn't join is doubled, unless the commit
+  has both or the composition is canceled.
+- **Should a profile be refused if a habit names a key that isn't in `keys`?** It isn't, so that
+  profiles can be cut down. But a misspelled name in `stand_ins` then turns that habit off unnoticed.
 
 ## Rules that must always hold
 1. A key that I'm only holding down is never counted as pressed again.

@@ -138,11 +138,13 @@ terms. A *keystroke* is a press in focus that's neither a phantom nor an echo.
 - An ordinary key that the profile names as a stand-in is unknown after each of its presses.
 - Every shortcut is judged, by the latest keystroke since the window gained the focus. A keystroke is
   consumed just if it came during a composition, or is the ordinary key next before a start or next
-  after an end, within the profile's times. Where a profile has echoes, which commits are copies and
-  so end nothing is only tested.
+  after an end, within the profile's times. If a composition outlasts a loss of focus, its next event
+  counts as a start. Where a profile has echoes, which commits are copies and so end nothing is only
+  tested.
 - A shortcut that's counted as correct came from a fresh press, which no composition consumed, with
   just its chord's modifiers down and none unknown. One on a consumed key, or during a composition,
-  is always judged as that. That a `held=` list sets the right modifiers is only tested.
+  is always judged as that. It's only tested that a `held=` list sets the right modifiers, that a
+  right shortcut is counted as correct, and that one which fires twice is called doubled.
 - Every wrong shortcut has a finding that counts as a divergence. If it's wrong by its modifiers, the
   app is blamed for each of them, or for Ctrl or AltGr where it may be taking AltGr for Ctrl+Alt.
 - The app isn't blamed for a stuck key that was pressed, or lost from view, with no sign of a release
@@ -153,19 +155,23 @@ terms. A *keystroke* is a press in focus that's neither a phantom nor an echo.
   the same finding counts.
 - If the app types the same text twice for a key that went into no committed text, a doubled character
   is found. Which key a text answers is only tested.
+- A stuck or missed modifier's finding is never about an ordinary key.
 - An excerpt has every event that its finding marks, and at most 32 in all.
 
-The rest is only tested: reading the files, the rest of the app's belief, text that's doubled in a
-composition, and the report. Besides examples, there are three kinds of test.
+The rest is only tested: reading the files, the rest of the app's belief, what's typed for committed
+text, and the report, with its counts, explanations and list of gestures. Besides examples, there
+are three kinds of test.
 - A model of a tester knows what really happened, on all three systems and through an input method.
   Its app is careful or naive, and may log its keys after every event. No key that's held is called
   stuck, and a letter that's typed again is the one doubled character. A careful app that logs its
   keys is never blamed for its belief. One that doesn't may get an inferred finding, but only from a
-  press or a release that it wasn't sent.
+  press or a release that it wasn't sent. A finding's count of keys, the cause of a stuck modifier
+  and the repeats in the list of gestures agree with what happened.
 - A second model has an app that calls AltGr Ctrl+Alt, and may log its keys after every event.
 - Drawn recordings, with drawn profiles, test that every wrong shortcut has a divergence, and that
-  each finding counts its keys and marks the first. Others test that a halfway `app holds` changes no
-  finding about Ctrl, Alt or AltGr, and that composed text that's typed twice is reported.
+  each finding counts its keys, marks the first, and doesn't deny a press that it shows. Others
+  test that a halfway `app holds` changes no finding about Ctrl, Alt or AltGr, that composed text
+  that's typed twice is reported, and that text is judged the same in any pieces.
 
 That a finding marks at most eight events is checked at run time.
 
