@@ -177,7 +177,6 @@ fn Builder.step(edit self, at: At) {
   }
 
   @gestures.roles.push(role)
-  prove @gestures.roles[..at] == old @gestures.roles
   prove every size in 0..=at { @gestures.roles[..size] == (old @gestures.roles)[..size] }
   if event.action is :down(:ordinary(_), _) | :up(:ordinary(_)) { @last_ordinary_move = at }
 }

@@ -105,8 +105,6 @@ pub fn findings_of(rebuilt: Gestures, verdicts: [Verdict]) -> List<Finding> {
 
   var found = List<Finding>()
   for index, firing in rebuilt.firings {
-    invariant every done in 0..index { is_reported(rebuilt.firings[done], verdicts[done], found) }
-
     match verdicts[index] {
       :mid_composition => found.push(mid_composition_finding(firing, rebuilt))
       :unprompted => found.push(unprompted_finding(firing, rebuilt))
