@@ -95,6 +95,15 @@ test "a list from before the press shows that a release was lost" {
     == "LeftAlt fresh, LeftAlt fresh"
 }
 
+test "a list from before a repeat of AltGr may call it Ctrl+Alt" {
+  habits = Profile { ..samples.with_phantom(), repeats: :unflagged(500), held_is_from: :before }
+  press = "0 down LeftCtrl held=none; 0 down AltGr held=Ctrl"
+  expect strokes_of(
+    "{press}; 500 down LeftCtrl held=Ctrl+Alt; 500 down AltGr held=Ctrl+Alt",
+    habits,
+  ) == "AltGr fresh, AltGr repeat"
+}
+
 test "a phantom press isn't a stroke, but a real press of the same key is" {
   habits = samples.with_phantom()
   expect strokes_of("0 down LeftCtrl; 1 down AltGr; 9 down Q", habits)

@@ -730,3 +730,115 @@ test "nor to a tap from before the focus was lost" with scenarios {
     ["line 2: E", "line 6: E, still held for 1 repeat"],
   )
 }
+
+const cut_down_windows = `{"repeats": {"unflagged": 1000}, `
+  + `"phantom": {"key": "LeftCtrl", "before": "AltGr", "within_ms": 1}, `
+  + `"typing_modifiers": ["Shift", "AltGr"], "stand_ins": ["Process"], `
+  + `"keys": {"0x12": "Alt", "0x46": "F", "0x51": "Q", "0xA2": "LeftCtrl", "0xA3": "RightCtrl", `
+  + `"0xA4": "LeftAlt", "0xA5": "AltGr", "0xE5": "Process"}}`
+
+const cut_down_macos = `{"repeats": "flagged", "typing_modifiers": ["Shift", "Alt"], `
+  + `"compose_lead_ms": 10, "compose_tail_ms": 5, "keys": {"0": "A", "36": "Enter", "53": "Escape"}}`
+
+// The sample profile and the cut-down one give the same report.
+fn expect_with_either_profile(source: Str, exit_code: u8, stdout: Str, flags: Str = "") {
+  folder = each("profiles", "cut-down")
+  with_tool(() => {
+    write_file("cut-down/windows.json", cut_down_windows)
+    write_file("cut-down/macos.json", cut_down_macos)
+    write_file("r.keys", source)
+    expect run_command("-p {folder} r.keys {flags}") == CommandResult { exit_code, stdout }
+  })
+}
+
+test "a recorder may list AltGr as Ctrl+Alt" with scenarios {
+  expect_with_either_profile(
+    """
+      system windows
+      0 down 0xA2 held=Ctrl
+      0 down 0xA5 held=Ctrl+Alt
+      100 down 0x51 held=Ctrl+Alt
+      101 app text "@"
+      150 up 0x51 held=Ctrl+Alt
+      200 up 0xA2 held=Alt
+      200 up 0xA5 held=none
+      2000 down 0xA2 held=Ctrl
+      2000 down 0xA5 held=Ctrl+Alt+AltGr
+      2100 down 0x51 held=Ctrl+Alt+AltGr
+      2101 app text "@"
+      2150 up 0x51 held=Ctrl+Alt+AltGr
+      2200 up 0xA2 held=Alt+AltGr
+      2200 up 0xA5 held=none
+      """,
+    0,
+    """
+      r.keys (windows): no divergence found
+      Keys: 4 fresh presses.
+      Shortcuts: none.
+
+      """,
+  )
+}
+
+test "a shortcut that takes AltGr for Ctrl+Alt is wrong, though the recorder does the same"
+    with scenarios {
+  expect_with_either_profile(
+    """
+      system windows
+      0 down 0xA2 held=Ctrl
+      0 down 0xA5 held=Ctrl+Alt
+      100 down 0x51 held=Ctrl+Alt
+      101 app shortcut Ctrl+Alt+Q
+      150 up 0x51 held=Ctrl+Alt
+      200 up 0xA2 held=Alt
+      200 up 0xA5 held=none
+      """,
+    1,
+    """
+      r.keys (windows): 1 divergence
+
+      line 4: stuck modifier: the app believed Ctrl was down, but it was up
+        The app took AltGr for Ctrl+Alt.
+        Meanwhile 1 key was pressed and 1 shortcut fired.
+        2 | 0 down 0xA2 held=Ctrl (LeftCtrl, phantom)  <- the app sees Ctrl go down
+        3 | 0 down 0xA5 held=Ctrl+Alt (AltGr)
+        4 | 100 down 0x51 held=Ctrl+Alt (Q)            <- the first key that it affects
+        5 | 101 app shortcut Ctrl+Alt+Q                <- the app acts on it
+        6 | 150 up 0x51 held=Ctrl+Alt (Q)
+        7 | 200 up 0xA2 held=Alt (LeftCtrl, phantom)   <- it ends here
+
+      Keys: 2 fresh presses.
+      Shortcuts: 1 wrong.
+
+      """,
+  )
+}
+
+test "a list of Ctrl+Alt settles nothing while AltGr is unknown" with scenarios {
+  expect_with_either_profile(
+    """
+      system windows
+      0 blur
+      3000 focus held=Ctrl+Alt
+      4500 down 0x51 held=Ctrl+Alt
+      4501 app text "@"
+      4550 up 0x51 held=Ctrl+Alt
+      4600 up 0xA2 held=Alt
+      4600 up 0xA5 held=none
+      6000 down 0xA2 held=Ctrl
+      6100 down 0xA4 held=Ctrl+Alt
+      6200 down 0x46 held=Ctrl+Alt
+      6201 app shortcut Ctrl+Alt+F
+      """,
+    0,
+    """
+      r.keys (windows): no divergence found
+        line 4: Q (Ctrl, Alt, AltGr unknown)
+        line 11: Ctrl+Alt+F
+      Keys: 4 fresh presses.
+      Shortcuts: 1 correct.
+
+      """,
+    flags: "-g",
+  )
+}
