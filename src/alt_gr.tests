@@ -6,25 +6,34 @@ import ./recording
 
 const windows: [u8] = embed "../profiles/windows.json"
 
-table Finger | code: Str | system_lists: Str | app_shows: Str {
-  alt_gr     | "0xA5"    | "Ctrl+AltGr"      | "Ctrl+Alt"
-  ctrl       | "0xA3"    | "Ctrl"            | "Ctrl"
-  alt        | "0xA4"    | "Alt"             | "Alt"
-  shift      | "0xA0"    | "Shift"           | "Shift"
+table Finger | code: Str | label: Str | app_shows: Str {
+  alt_gr     | "0xA5"    | "AltGr"    | "Ctrl+Alt"
+  ctrl       | "0xA3"    | "Ctrl"     | "Ctrl"
+  alt        | "0xA4"    | "Alt"      | "Alt"
+  shift      | "0xA0"    | "Shift"    | "Shift"
+}
+
+// What the recorder's lists call AltGr.
+table Name | text: Str {
+  own      | "Ctrl+AltGr"
+  other    | "Ctrl+Alt"
+  both     | "Ctrl+Alt+AltGr"
 }
 
 type Move = toggle(Finger) | fire | type_text | list_keys | look_away
 
-data Session { lists_held: Bool, logs_each_key: Bool, first: List<Move>, more: u8, seed: u32 }
+data Session { logs_each_key: Bool, first: List<Move>, more: u8, seed: u32 }
 
 data Tester {
-  lists_held: Bool,
+  listed_as: Name?,     // It's none if the recorder writes no lists.
   logs_each_key: Bool,  // The app writes `app holds` after every key event.
   source: Text = "system windows",
   time: Int = 0,
   down: List<Finger> = [],
   was_down: List<List<Finger>> = [],  // at each event
-  misfires: Int = 0,                  // shortcuts fired while AltGr was down
+  misfires: List<Int> = [],           // the shortcuts that were fired while AltGr was down
+  has_lost_alt_gr: Bool = false,      // It hasn't moved since the focus was lost.
+  plain_misfires: Int = 0,            // those where the recording shows that it was down
 }
 
 fn Tester.write(edit self, event: Str) {
@@ -37,8 +46,9 @@ fn joined(names: [Str]) -> Text {
 }
 
 fn Tester.send(edit self, event: Str) {
-  held = joined(@down.map(finger => finger.system_lists))
-  @write(if @lists_held { "{event} held={held}" } else { event })
+  name = @listed_as else return @write(event)
+  held = @down.map(finger => if finger == :alt_gr { name.text } else { finger.label })
+  @write("{event} held={joined(held)}")
 }
 
 // `besides` is what the app holds apart from the fingers that are down.
@@ -50,6 +60,11 @@ fn Tester.log(edit self, besides: [Str]) {
 fn Tester.tap(edit self, reply: Str) {
   @send("down 0x51")
   @log(["Q"])
+  if reply.starts_with("app shortcut") and @down.has(:alt_gr) {
+    @misfires.push(@was_down.size)
+    if not @has_lost_alt_gr or @listed_as is some(:own | :both) { @plain_misfires += 1 }
+  }
+
   @write(reply)
   @send("up 0x51")
   @log([])
@@ -60,6 +75,7 @@ fn Tester.toggle(edit self, finger: Finger) {
   direction = if is_press { "down" } else { "up" }
   @down.retain(it => it != finger)
   if finger == :alt_gr {
+    @has_lost_alt_gr = false
     @write("{direction} 0xA2")
     @log([if is_press { "Ctrl" } else { "Alt" }])
   }
@@ -75,12 +91,10 @@ fn Tester.make(edit self, move: Move) {
   match move {
     :toggle(finger) => @toggle(finger)
     :type_text if not @down.has(:ctrl) and not @down.has(:alt) => @tap(`app text "@"`)
-    :fire | :type_text => {
-      @tap("app shortcut {joined(shown + ["Q"])}")
-      if @down.has(:alt_gr) { @misfires += 1 }
-    }
+    :fire | :type_text => @tap("app shortcut {joined(shown + ["Q"])}")
     :list_keys => @write("app holds {joined(shown)}")
     :look_away => {
+      @has_lost_alt_gr = true
       @write("blur")
       @send("focus")
     }
@@ -89,7 +103,8 @@ fn Tester.make(edit self, move: Move) {
 
 fn Session.play(self) -> (Tester, Analysis) {
   choices = Finger.all.map(it => Move.toggle(it)) + [:fire, :type_text, :list_keys, :look_away]
-  var tester = Tester { lists_held: @lists_held, logs_each_key: @logs_each_key }
+  listed_as: Name? = each(none, Name.own, Name.other, Name.both)
+  var tester = Tester { listed_as, logs_each_key: @logs_each_key }
   var rng = random.new(@seed)
   for move in @first { tester.make(move) }
   for _ in 0..@more { tester.make(choices[rng.below(choices.size)]) }
@@ -116,13 +131,33 @@ test "an app that calls AltGr Ctrl+Alt is blamed for its shortcuts alone, once e
 
   expect counted == analyzed.verdicts.count(verdict => verdict == :wrong_modifiers)
 
-  // Without the system's lists, AltGr may be unknown, and its shortcuts are then unverified.
-  if not session.lists_held { return }
-  expect counted == tester.misfires
+  expect counted == tester.plain_misfires
 
-  // With them, the only doubt is over a real Ctrl that was hidden behind the made-up one.
+  // If the lists use its own name, the only doubt is over a real Ctrl behind the made-up one.
+  if tester.listed_as != Name.own { return }
   for finding in analyzed.findings.filter(it => it.certainty == :undecided) {
     expect finding.summary == "the app believed Ctrl was down, while its state was unknown"
     expect tester.was_down[finding.at].has(:ctrl) and not tester.was_down[finding.at].has(:alt_gr)
+  }
+}
+
+test "whatever the lists call AltGr, a misfire is never correct and no modifier is misread" (
+  session: Session,
+) {
+  (tester, analyzed) = session.play()
+  for index, firing in analyzed.rebuilt.firings {
+    if tester.misfires.has(firing.at) {
+      expect analyzed.verdicts[index] is :wrong_modifiers | :unverified
+    } else {
+      expect analyzed.verdicts[index] is :correct | :unverified
+    }
+  }
+
+  for stroke in analyzed.rebuilt.strokes {
+    for finger in Finger.all {
+      if stroke.unknown.any(it => it.label == finger.label) { continue }
+      expect stroke.down.any(it => it.label == finger.label)
+        == tester.was_down[stroke.at].has(finger)
+    }
   }
 }

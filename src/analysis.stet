@@ -4,6 +4,7 @@ import ./doubles
 import ./findings { Finding }
 import ./gestures { Gestures }
 import ./history
+import ./keys { Modifier, Side }
 import ./profile { Profile }
 import ./recording { Event }
 import ./shortcuts { Verdict }
@@ -37,6 +38,18 @@ pub fn analyze(take events: List<Event>, habits: Profile) -> Analysis {
     }
   }
 
+  // A correct shortcut leaves out no modifier that may be down, such as an AltGr that's listed as
+  // Ctrl+Alt.
+  claim every index, firing in result.rebuilt.firings {
+    every modifier: Modifier, side: Side {
+      if result.verdicts[index] == :correct
+          and history.last_keystroke(result.events, firing.at, habits) is some(press)
+          and history.may_be_down(result.events, press + 1, :modifier(modifier, side), habits) {
+        firing.chord.modifiers.has(modifier)
+      }
+    }
+  }
+
   // Every wrong shortcut comes with a finding that counts as a divergence.
   claim every index, firing in result.rebuilt.firings {
     match result.verdicts[index] {
@@ -56,6 +69,7 @@ pub fn analyze(take events: List<Event>, habits: Profile) -> Analysis {
   claim doubles.are_all_reported(result.rebuilt, result.findings)
 
   rebuilt = gestures.rebuild(events, habits)
+  proof gestures.strokes_keep_modifiers(rebuilt, events, habits)
   verdicts = shortcuts.judge_all(rebuilt)
   var found = belief.findings_of(events, rebuilt, habits) + shortcuts.findings_of(rebuilt, verdicts)
   found += doubles.findings_of(rebuilt, habits)

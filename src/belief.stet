@@ -269,24 +269,18 @@ fn Tracker.learn_from_shortcut(edit self, chord: Chord, stroke: Stroke, at: At) 
   }
 }
 
-fn Tracker.makes_up_ctrl_for_alt_gr(self) -> Bool {
-  @habits.phantom is some(phantom)
-    and phantom.key.family() == ctrl_key
-    and phantom.before.family() == alt_gr_key
-}
-
 // The app has been sent one event of two, so its list says nothing about these keys.
 fn Tracker.is_in_transit(self, key: Key) -> Bool {
   if @mid_repeat == key { return true }
   if not @keyboard.is_halfway { return false }
-  if key == alt_key and @makes_up_ctrl_for_alt_gr() { return true }
+  if key == alt_key and @habits.makes_up_ctrl_for_alt_gr() { return true }
   @habits.phantom is some(phantom)
     and (key == phantom.key.family() or key == phantom.before.family())
 }
 
 // Whether one of the app's lines, which shows these modifiers, says Ctrl+Alt for AltGr.
 fn Tracker.renames_alt_gr(self, shown: [Modifier]) -> Bool {
-  @makes_up_ctrl_for_alt_gr()
+  @habits.makes_up_ctrl_for_alt_gr()
     and @keyboard.state(alt_gr_key) == :down
     and shown.has(:ctrl)
     and shown.has(:alt)

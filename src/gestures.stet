@@ -316,7 +316,7 @@ fn Builder.classify(self, at: At, key: Key, is_marked_repeat: Bool) -> Kind {
   press = @press(@events[at], key, is_marked_repeat)
   prove @last_moves.get(key) == history.last_move(@events, at, key, @habits)
   prove if history.may_be_down(@events, at, key, @habits)
-      and not keyboard.shows_release(@events[at], key) {
+      and not keyboard.shows_release(@events[at], key, @habits) {
     press.state != :up
   }
 

@@ -60,7 +60,7 @@ pub spec fn focus_time(events: [Event], at: Int) -> Int {
 pub spec fn may_be_down(events: [Event], at: Int, key: Key, habits: Profile) -> Bool {
   event = events.get(at - 1) else return false
   if not is_made_up(events, at - 1, habits) {
-    if shows_release(event, key) { return false }
+    if shows_release(event, key, habits) { return false }
     if is_press(event, key) { return true }
     if event.action is :blur or (event.action is :focus and has_focus(events, at - 1)) {
       return true
@@ -82,7 +82,7 @@ pub spec fn is_known_up(events: [Event], at: Int, family: Key, habits: Profile) 
 pub spec fn is_left_down(events: [Event], at: Int, key: Key, habits: Profile) -> Bool {
   event = events.get(at - 1) else return false
   if not is_made_up(events, at - 1, habits) {
-    if shows_release(event, key) or hides_release(event, key, habits) { return false }
+    if shows_release(event, key, habits) or hides_release(event, key, habits) { return false }
     if is_press(event, key) { return true }
   }
 
@@ -108,7 +108,7 @@ pub spec fn looks_like_repeat(events: [Event], at: Int, habits: Profile) -> Bool
     return true
   }
 
-  if shows_release(event, key) { return false }
+  if shows_release(event, key, habits) { return false }
   is_left_down(events, at, key, habits)
     or (may_be_down(events, at, key, habits)
       and (has_just_moved or event.time - focus_time(events, at) <= gap))

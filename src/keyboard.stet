@@ -38,9 +38,19 @@ spec fn is_evidence(event: Event, key: Key) -> Bool {
 }
 
 // A release of the key or its twin, or for a modifier, a list that leaves it out.
-pub spec fn shows_release(event: Event, key: Key) -> Bool {
+pub spec fn shows_release(event: Event, key: Key, habits: Profile) -> Bool {
   (event.action is :up(moved) and are_twins(moved, key))
-    or (key is :modifier(modifier, _) and event.held is some(held) and not held.has(modifier))
+    or (key is :modifier(modifier, _)
+      and event.held is some(held)
+      and not may_name(held, modifier, habits))
+}
+
+spec fn may_name(held: [Modifier], modifier: Modifier, habits: Profile) -> Bool {
+  held.has(modifier)
+    or (modifier == :alt_gr
+      and habits.makes_up_ctrl_for_alt_gr()
+      and held.has(:ctrl)
+      and held.has(:alt))
 }
 
 // After such an event, the key may have been released unseen.
@@ -84,11 +94,14 @@ pub fn Keyboard.observe(edit self, event: Event, habits: Profile) {
 
   // More exactly, it takes a release, which a later press or loss of focus undoes.
   claim every key: Key {
-    if @state(key) == :up { shows_release(event, key) or (old self).stays_up(event, key) }
+    if @state(key) == :up {
+      shows_release(event, key, habits) or (old self).stays_up(event, key)
+    }
   }
 
   claim every key: Key {
-    if key is :ordinary(_) and (shows_release(event, key) or (old self).stays_up(event, key)) {
+    if key is :ordinary(_)
+        and (shows_release(event, key, habits) or (old self).stays_up(event, key)) {
       @state(key) == :up
     }
   }
@@ -96,7 +109,7 @@ pub fn Keyboard.observe(edit self, event: Event, habits: Profile) {
   // A key that's pressed stays down until an event shows a release, or could hide one.
   claim every key: Key {
     if is_press(event, key) or (old self).state(key) == :down {
-      @state(key) == :down or shows_release(event, key) or hides_release(event, key, habits)
+      @state(key) == :down or shows_release(event, key, habits) or hides_release(event, key, habits)
     }
   }
 
@@ -140,7 +153,8 @@ fn Keyboard.forget(edit self) {
 fn Keyboard.move_key(edit self, event: Event, habits: Profile) {
   claim every key: Key {
     if @state(key) == :up {
-      shows_release(event, key) or ((old self).state(key) == :up and not is_press(event, key))
+      shows_release(event, key, habits)
+        or ((old self).state(key) == :up and not is_press(event, key))
     }
   }
 
@@ -177,7 +191,9 @@ fn Keyboard.read_held(edit self, event: Event, habits: Profile) {
   }
 
   claim if event.held is none { identical(self, old self) }
-  claim every key: Key { shows_release(event, key) or @is_no_less_down(old self, key) }
+  claim every key: Key {
+    shows_release(event, key, habits) or @is_no_less_down(old self, key)
+  }
 
   held = event.held else return
   for modifier in Modifier.all {
@@ -185,7 +201,9 @@ fn Keyboard.read_held(edit self, event: Event, habits: Profile) {
       if key is :ordinary(_) { @state(key) == (old self).state(key) }
     }
 
-    invariant every key: Key { shows_release(event, key) or @is_no_less_down(old self, key) }
+    invariant every key: Key {
+      shows_release(event, key, habits) or @is_no_less_down(old self, key)
+    }
 
     either = Key.modifier(modifier, :either)
     if not held.has(modifier) {

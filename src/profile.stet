@@ -44,3 +44,10 @@ pub data Profile {
 Profile is Json
 
 pub fn parse(source: [u8]) -> Profile { json.decode_strict<Profile>(source) }
+
+// On such a system, AltGr also goes by the name of Ctrl+Alt.
+pub fn Profile.makes_up_ctrl_for_alt_gr(self) -> Bool {
+  @phantom is some(phantom)
+    and phantom.key is :modifier(:ctrl, _)
+    and phantom.before is :modifier(:alt_gr, _)
+}

@@ -39,3 +39,17 @@ spec fn Builder.has_composing_facts(self, at: Int) -> Bool {
     and (not @has_echoed or @habits.echo_within_ms is not none)
     and if @just_ended is some((_, time)) { end == Int(time) } else { end is none }
 }
+
+// A stroke never takes a modifier for up if the events say that it may be down.
+pub proof fn strokes_keep_modifiers(rebuilt: Gestures, events: [Event], habits: Profile) {
+  require rebuilt.has_right_strokes(events, habits)
+  claim every stroke in rebuilt.strokes {
+    every modifier: Modifier, side: keys.Side {
+      if history.may_be_down(events, stroke.at + 1, :modifier(modifier, side), habits) {
+        stroke.down.has(modifier) or stroke.unknown.has(modifier)
+      }
+    }
+  } by {
+    history.keyboard_agrees(events, stroke.at + 1, :modifier(modifier, side), habits)
+  }
+}
