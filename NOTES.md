@@ -29,8 +29,6 @@ SPEC.md is a short brief, so these were decided here. The owner may want them ot
   a release of left Alt leaves Alt unknown, though the Windows and X11 samples have no right Alt. So
   a wrong Alt+F stays undecided, with exit code 0. Trusting the profile's keys would settle it, but a
   cut-down profile could then get an app blamed for a key that's held.
-- **May `held=` give AltGr as Ctrl+Alt, as the app's lines may?** No, it's taken at its word. So a
-  Windows recorder that writes that gets three inferred divergences for one AltGr.
 - **What if one code stands for both of a modifier's keys, as 0x11 does on Windows?** Its release is
   taken for both. Without `held=`, a twin that's still held can then be called stuck, against rule 4.
   Doubting that would leave the modifier unknown after nearly every use.
@@ -49,7 +47,8 @@ SPEC.md is a short brief, so these were decided here. The owner may want them ot
 3. A key that I used to compose a character is never also counted as a correct shortcut.
 4. The app is never blamed for a stuck key that I was holding, or might have been.
 5. If the app fires a shortcut with a modifier that I had let go of, I'm told.
-6. The same gestures read the same, whichever system recorded them.
+6. The same gestures read the same, whichever system recorded them. But for rule 12, a Ctrl and an
+   Alt that I come back with are unknown where they could be AltGr.
 7. Each finding shows the events responsible in a few lines, however long the recording is.
 8. "The first key that it affects" never comes after a fresh press of an ordinary key whose shortcut
    the same finding counts.
@@ -58,6 +57,8 @@ SPEC.md is a short brief, so these were decided here. The owner may want them ot
     a divergence nor hides one.
 11. If a key ends a composition and the app then types the composed text twice, I'm told, whichever
     key it was.
+12. If I press AltGr, a shortcut that takes it for Ctrl+Alt never counts as correct, whichever name
+    `held=` gives it.
 
 ## Other rules that a user would notice
 - A `focus` with no `blur` before it means that a loss went unrecorded, so every key becomes unknown.
@@ -84,6 +85,8 @@ SPEC.md is a short brief, so these were decided here. The owner may want them ot
 - A halfway `focus` that lists the phantom's modifier as held doesn't show that it's really down.
 - A line that says Ctrl+Alt for AltGr never starts a belief in Alt, but it bears out an Alt or a Ctrl
   that was stuck already. A real key that was stuck keeps its own explanation.
+- While AltGr is unknown, an app's Ctrl+Alt may mean either. That Alt isn't left stuck if the app is
+  then sent AltGr's release.
 - A composition is set aside when the focus returns. A later cancel still ends it, and so does a
   commit that comes before any keystroke. Otherwise it was left off. A commit needs no start.
 - Text that follows a key within `compose_tail_ms` of a commit belongs to that composition, even if

@@ -72,6 +72,14 @@ skipped.
 `held=Ctrl+Shift` or `held=none`. Record that if you can, since it's the best evidence after a loss
 of focus. The modifiers are Ctrl, Alt, AltGr, Shift and Meta (Command, or the Windows key).
 
+Where the profile makes up a Ctrl for AltGr, a list with Alt is read by AltGr's state at the moment
+that the list describes.
+- If AltGr is down, or the list names it too, Alt is its other name. The list shows AltGr down and
+  says nothing about Alt, and Ctrl in it proves nothing.
+- Otherwise, if AltGr is unknown and the list has Ctrl too, it says nothing about Ctrl, Alt or AltGr.
+  So if you come back with the real Ctrl and Alt down, their shortcuts are unverified.
+- Any other list is read as usual, and so are Shift and Meta in every list.
+
 Write the events in the order that the app handled them, since its text and shortcuts are taken to
 answer the latest input above them. Leave out what it did for the mouse.
 
@@ -145,6 +153,9 @@ terms. A *keystroke* is a press in focus that's neither a phantom nor an echo.
   just its chord's modifiers down and none unknown. One on a consumed key, or during a composition,
   is always judged as that. It's only tested that a `held=` list sets the right modifiers, that a
   right shortcut is counted as correct, and that one which fires twice is called doubled.
+- A correct shortcut leaves out no modifier that was pressed, or lost from view, with no sign of a
+  release since. Where a Ctrl is made up for AltGr, a list with Ctrl and Alt is no sign of AltGr's
+  release. It's only tested that a list with Alt and no Ctrl keeps AltGr down.
 - Every wrong shortcut has a finding that counts as a divergence. If it's wrong by its modifiers, the
   app is blamed for each of them, or for Ctrl or AltGr where it may be taking AltGr for Ctrl+Alt.
 - The app isn't blamed for a stuck key that was pressed, or lost from view, with no sign of a release
@@ -167,7 +178,8 @@ are three kinds of test.
   keys is never blamed for its belief. One that doesn't may get an inferred finding, but only from a
   press or a release that it wasn't sent. A finding's count of keys, the cause of a stuck modifier
   and the repeats in the list of gestures agree with what happened.
-- A second model has an app that calls AltGr Ctrl+Alt, and may log its keys after every event.
+- A second model has an app that calls AltGr Ctrl+Alt, and may log its keys after every event. Its
+  recorder lists AltGr by either name or both. No misfire is correct, and no modifier is misread.
 - Drawn recordings, with drawn profiles, test that every wrong shortcut has a divergence, and that
   each finding counts its keys, marks the first, and doesn't deny a press that it shows. Others
   test that a halfway `app holds` changes no finding about Ctrl, Alt or AltGr, that composed text

@@ -133,11 +133,16 @@ test "an app that calls AltGr Ctrl+Alt is blamed for its shortcuts alone, once e
 
   expect counted == tester.plain_misfires
 
-  // If the lists use its own name, the only doubt is over a real Ctrl behind the made-up one.
+  // If the lists use its own name, the only doubt is over a real Ctrl or Alt that could be it.
   if tester.listed_as != Name.own { return }
   for finding in analyzed.findings.filter(it => it.certainty == :undecided) {
-    expect finding.summary == "the app believed Ctrl was down, while its state was unknown"
-    expect tester.was_down[finding.at].has(:ctrl) and not tester.was_down[finding.at].has(:alt_gr)
+    down = tester.was_down[finding.at]
+    if finding.summary == "the app believed Alt was down, while its state was unknown" {
+      expect down.has(:alt) and (down.has(:alt_gr) or down.has(:ctrl))
+    } else {
+      expect finding.summary == "the app believed Ctrl was down, while its state was unknown"
+      expect down.has(:ctrl) and not down.has(:alt_gr)
+    }
   }
 }
 

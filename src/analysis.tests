@@ -34,8 +34,9 @@ fn play(setup: Setup, moves: [Move], has_input_method: Bool = false) -> (Desk, A
   (model, analyze_lines(model))
 }
 
-fn analyze_lines(model: Desk) -> Analysis {
+fn analyze_lines(model: Desk, has_phantom: Bool = true) -> Analysis {
   var habits = profile.parse(profile_of(model.setup.system))
+  if not has_phantom { habits.phantom = none }
   if model.has_input_method {
     habits.keys["0xE5"] = :ordinary("Process")
     habits.stand_ins = profile.parse(windows).stand_ins
@@ -90,13 +91,25 @@ test "a modifier is as it really was, or else unknown" (setup: Setup, session: S
   for stroke in analyzed.rebuilt.strokes {
     known = model.truths[stroke.at].held.filter(name => not labels(stroke.unknown).has(name))
     expect labels(stroke.down) == known
-    if setup.lists_held { expect stroke.unknown.is_empty() }
+    if not setup.lists_held { continue }
+    if model.truths[stroke.at].looks_like_alt_gr {
+      expect stroke.unknown.has(:alt_gr) and stroke.unknown.all(it => it is not :shift | :meta)
+    } else {
+      expect stroke.unknown.is_empty()
+    }
   }
+}
+
+// Coming back with Ctrl and Alt down only reads the same where they can't be AltGr.
+fn analyze_to_compare(model: Desk) -> Analysis {
+  analyze_lines(model, has_phantom: not model.truths.any(truth => truth.looks_like_alt_gr))
 }
 
 fn gestures_on(system: System, moves: [Move]) -> List<Text> {
   setup = Setup { system, lists_held: true, is_hasty: false, is_app_naive: false }
-  strokes = play(setup, moves).1.rebuilt.strokes.filter(stroke => stroke.key is :ordinary(_))
+  var model = Desk { setup }
+  for move in moves { model.make(move) }
+  strokes = analyze_to_compare(model).rebuilt.strokes.filter(stroke => stroke.key is :ordinary(_))
   strokes.map(it => "{it.chord()} {it.kind == :fresh} {it.composition else -1}")
 }
 
@@ -422,7 +435,7 @@ fn count_without_ctrl(system: System, moves: [Move]) -> Int {
     if line.contains(" app ") { line = line.replace("Ctrl+", "").replace("Ctrl", "none") }
   }
 
-  analyze_lines(model).divergence_count()
+  analyze_to_compare(model).divergence_count()
 }
 
 test "an app that ignores a modifier has as many divergences on every system" (session: Session) {
@@ -469,6 +482,11 @@ test "a stuck modifier is put down to a release that really went unsent in that 
 
     // If it was down when the focus came back, no recording could say which of its keys that was.
     if model.lines[press..finding.at].any(it => it.contains("focus") and it.contains(name)) {
+      continue
+    }
+
+    if finding.certainty == :undecided {
+      expect model.truths[finding.at].looks_like_alt_gr and has_cause(finding, :no_evidence)
       continue
     }
 

@@ -88,7 +88,8 @@ type Tracker {
   believed: Set<Key> = Set(),  // with no side, if only the app's own lines show it
   open: Map<Key, Episode> = Map(),
   closed: List<Episode> = [],
-  mid_repeat: Key? = none,  // between the release and the press of a paired repeat
+  mid_repeat: Key? = none,              // between the release and the press of a paired repeat
+  alt_may_be_alt_gr_since: At? = none,  // where a belief in Alt began that may be one in AltGr
 
   // The rest is history, for explaining an episode.
   unreleased: Map<Key, At> = Map(),  // by key: a press that the app was sent no release for
@@ -148,6 +149,7 @@ fn Tracker.observe(edit self, at: At) {
   if event.action is :blur { @blurs.push(at) }
   if event.action is :focus { @last_focus = at }
   if @keyboard.is_focused { @deliver(at) }
+  @settle_alt()
   if event.key() is some(key) and key is :ordinary(_) { @note_change(key, at) }
 }
 
@@ -196,7 +198,9 @@ fn Tracker.learn_from_list(edit self, held: [Key], at: At) {
 
   var keys = modifier_keys + @watched_ordinary_keys()
   for key in held { keys.push_unique(key) }
-  is_renaming = @renames_alt_gr(held.filter_map(key => key.as_modifier()))
+  shown = held.filter_map(key => key.as_modifier())
+  is_renaming = @renames_alt_gr(shown)
+  if not @is_in_transit(alt_key) { @note_name_of_alt(shown, at) }
   for key in keys {
     if @is_in_transit(key) { continue }
     is_held = @meaning(key, held.has(key), is_renaming) else continue
@@ -237,6 +241,8 @@ fn Tracker.learn_from_replies(edit self, stroke: Stroke) {
 fn Tracker.learn_from_shortcut(edit self, chord: Chord, stroke: Stroke, at: At) {
   proved require @is_at(stroke)
   claim @is_at(stroke), @has_judged_chord(stroke, chord)
+
+  @note_name_of_alt(chord.modifiers, stroke.at)
 
   // A shortcut that renames AltGr is still wrong, so it's taken at its word about one key. That's
   // Ctrl, unless the tester may really be holding it.
@@ -280,11 +286,32 @@ fn Tracker.is_in_transit(self, key: Key) -> Bool {
 
 // Whether one of the app's lines, which shows these modifiers, says Ctrl+Alt for AltGr.
 fn Tracker.renames_alt_gr(self, shown: [Modifier]) -> Bool {
+  @may_rename_alt_gr(shown) and @keyboard.state(alt_gr_key) == :down
+}
+
+fn Tracker.may_rename_alt_gr(self, shown: [Modifier]) -> Bool {
   @habits.makes_up_ctrl_for_alt_gr()
-    and @keyboard.state(alt_gr_key) == :down
+    and @keyboard.state(alt_gr_key) != :up
     and shown.has(:ctrl)
     and shown.has(:alt)
     and not shown.has(:alt_gr)
+}
+
+fn Tracker.note_name_of_alt(edit self, shown: [Modifier], at: At) {
+  if not @may_rename_alt_gr(shown) {
+    @alt_may_be_alt_gr_since = none
+  } else if @keyboard.state(alt_gr_key) == :unknown and not @believes(alt_key) {
+    @alt_may_be_alt_gr_since = at
+  }
+}
+
+// An Alt that may have been AltGr isn't left stuck if the app has been sent AltGr's release.
+fn Tracker.settle_alt(edit self) {
+  since = @alt_may_be_alt_gr_since else return
+  release = @last_release.get(alt_gr_key) else return
+  if release < since or @keyboard.state(alt_key) != :up { return }
+  _ = @believed.swap_remove(alt_key)
+  @alt_may_be_alt_gr_since = none
 }
 
 // Whether one of the app's lines means that it holds the key, or none if the line doesn't tell.

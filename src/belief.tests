@@ -157,6 +157,22 @@ test "Ctrl+Alt only names AltGr while it's down, on a system that makes up a Ctr
   expect found_with_phantom(listed).count("shown") == 2
 }
 
+const back_with_both = "0 focus held=Ctrl+Alt; {listed}"
+const alt_gr_up = "20 up LeftCtrl; 20 up AltGr"
+
+fn divergences_with_phantom(script: Str) -> Text {
+  found_with_phantom(script).split_text("; ").filter(it => not it.contains("undecided")).join("; ")
+}
+
+// An Alt that may have been AltGr goes with AltGr's release, unless the app has shown it otherwise.
+test divergences_with_phantom {
+  "{back_with_both}; {alt_gr_up} held=none"                              => ""
+  "{back_with_both}; {alt_gr_up}; 30 down A held=none"                   => ""
+  "0 focus held=Ctrl+Alt; {misfire}; {alt_gr_up} held=none"              => ""
+  "{back_with_both}; 20 up LeftCtrl held=none"                           => "3 stuck_modifier inferred [3]"
+  "{back_with_both}; {alt_gr_up}; 21 app holds Alt; 30 down A held=none" => "6 stuck_modifier inferred [6]"
+}
+
 // Halfway lines excuse no other key, and no phantom that's left behind.
 test found_with_phantom {
   "0 down LeftCtrl; 0 app holds Ctrl+Shift; 0 down AltGr"             => "2 stuck_modifier shown [2]"

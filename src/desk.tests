@@ -31,6 +31,7 @@ pub data Truth {
   held: List<Str>,      // the modifiers that were really down
   letters: List<Text>,  // and the other keys
   last_moves: List<LastMove>,
+  looks_like_alt_gr: Bool,  // On Windows, Ctrl and Alt have been down since the focus came back.
   is_real_press: Bool = false,
   is_letter_down: Bool = false,  // a letter's press or repeat
   is_typing: Bool = false,       // The app types a letter that wasn't composed.
@@ -101,10 +102,16 @@ fn Desk.held_list(self, fingers: [Finger]) -> Text {
 
 fn Desk.write(edit self, event: Str) {
   @lines.push("{@time} {event}")
+  held = modifiers_in(@down)
+  is_back = event.starts_with("focus") or @truths.last()?.looks_like_alt_gr == true
   @truths.push(Truth {
-    held: modifiers_in(@down),
+    held,
     letters: letters_in(@down),
     last_moves: @last_moves,
+    looks_like_alt_gr: @setup.system == :windows
+      and is_back
+      and held.has("Ctrl")
+      and held.has("Alt"),
   })
 }
 

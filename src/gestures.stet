@@ -328,7 +328,7 @@ fn Builder.press(self, event: Event, key: Key, is_marked_repeat: Bool) -> Press 
   was_listed_as_up = @habits.held_is_from == :before
     and event.held is some(held)
     and key is :modifier(modifier, _)
-    and not held.has(modifier)
+    and @keyboard.is_listed_as_up(modifier, held, @habits)
 
   var press = Press {
     is_marked_repeat,

@@ -26,6 +26,7 @@ fn findings_about(names: Str, lines: [Text]) -> List<Text> {
 const steps: List<Text> = [
   "down AltGr",
   "down AltGr held=Ctrl+AltGr",
+  "down AltGr held=Ctrl+Alt",
   "down AltGr repeat",
   "up AltGr",
   "up AltGr held=none",
@@ -42,6 +43,7 @@ const steps: List<Text> = [
   "focus",
   "focus held=none",
   "focus held=Ctrl",
+  "focus held=Ctrl+Alt",
   `app text "s"`,
   "app shortcut S",
   "app shortcut Ctrl+S",

@@ -15,6 +15,7 @@ pub table Line  | text: Str {
   either_down   | "down Ctrl"
   either_up     | "up Ctrl"
   alt_gr_down   | "down AltGr held=Ctrl+AltGr"
+  alt_gr_as_alt | "down AltGr held=Ctrl+Alt"
   alt_gr_up     | "up AltGr"
   alt_down      | "down LeftAlt"
   alt_up        | "up LeftAlt held=Alt"
@@ -27,6 +28,7 @@ pub table Line  | text: Str {
   blur          | "blur"
   focus         | "focus"
   focus_held    | "focus held=Ctrl"
+  focus_both    | "focus held=Ctrl+Alt"
   start         | "compose start"
   commit        | `compose commit "s"`
   cancel        | "compose cancel"

@@ -196,6 +196,7 @@ fn Keyboard.read_held(edit self, event: Event, habits: Profile) {
   }
 
   held = event.held else return
+  alt = @meaning_of_alt(held, habits)
   for modifier in Modifier.all {
     invariant every key: Key {
       if key is :ordinary(_) { @state(key) == (old self).state(key) }
@@ -206,9 +207,10 @@ fn Keyboard.read_held(edit self, event: Event, habits: Profile) {
     }
 
     either = Key.modifier(modifier, :either)
-    if not held.has(modifier) {
+    is_held = is_listed(modifier, held, alt) else continue
+    if not is_held {
       @release(either, habits)
-    } else if @state(either) != :down and not @may_be_phantom(modifier, held, event, habits) {
+    } else if @state(either) != :down and not @may_be_phantom(modifier, held, alt, event, habits) {
       if @state(either) == :up { @set_both(modifier, :unknown) }
       @states[either] = :down
     }
@@ -220,16 +222,48 @@ spec fn Keyboard.is_no_less_down(self, before: Keyboard, key: Key) -> Bool {
     and (@state(key) == :down or before.state(key) != :down)
 }
 
+// Which key a list means by Alt.
+type AltMeaning = alt | alt_gr | either
+
+// The keyboard has to be as it was at the moment that the list describes.
+fn Keyboard.meaning_of_alt(self, held: [Modifier], habits: Profile) -> AltMeaning {
+  if not held.has(:alt) or not habits.makes_up_ctrl_for_alt_gr() { return :alt }
+  alt_gr = @state(:modifier(:alt_gr, :either))
+  if alt_gr == :down or held.has(:alt_gr) { return :alt_gr }
+  if alt_gr == :unknown and held.has(:ctrl) { :either } else { :alt }
+}
+
+// Whether a list has the modifier under any name, or none if it doesn't tell.
+fn is_listed(modifier: Modifier, held: [Modifier], alt: AltMeaning) -> Bool? {
+  match (alt, modifier) {
+    (:alt_gr, :alt_gr) => true
+    (:alt_gr, :alt) | (:either, :ctrl | :alt | :alt_gr) => none
+    else => held.has(modifier)
+  }
+}
+
+// Whether a list that describes this moment shows that the modifier is up.
+pub fn Keyboard.is_listed_as_up(
+  self,
+  modifier: Modifier,
+  held: [Modifier],
+  habits: Profile,
+) -> Bool {
+  is_listed(modifier, held, @meaning_of_alt(held, habits)) == false
+}
+
 // A system that makes up a press of Ctrl for AltGr lists Ctrl as held too, which proves nothing.
 fn Keyboard.may_be_phantom(
   self,
   modifier: Modifier,
   held: [Modifier],
+  alt: AltMeaning,
   event: Event,
   habits: Profile,
 ) -> Bool {
   phantom = habits.phantom else return false
-  is_cause_held = phantom.before.as_modifier() is some(cause) and held.has(cause)
+  is_cause_held =
+    phantom.before.as_modifier() is some(cause) and is_listed(cause, held, alt) == true
   phantom.key.as_modifier() == modifier
     and (@is_halfway or is_cause_held or event.key() == phantom.before)
 }

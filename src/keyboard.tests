@@ -54,6 +54,42 @@ test "a phantom in the list of held modifiers isn't evidence" {
   expect state_after("0 down Q held=Ctrl", "Ctrl", habits) == :down
 }
 
+// The states of Ctrl, Alt, AltGr and Shift.
+fn modifiers_after(script: Str, habits: Profile) -> Text {
+  "Ctrl Alt AltGr Shift".words().map(name => state_after(script, name, habits).name).join(" ")
+}
+
+fn modifiers_with_phantom(held_is_from: profile.HeldTiming, script: Str) -> Text {
+  modifiers_after(script, Profile { ..samples.with_phantom(), held_is_from })
+}
+
+test modifiers_with_phantom {
+  // Alt is AltGr's other name.
+  :after, "0 down AltGr held=Ctrl+Alt+Shift"             => "up up down down"
+  :after, "0 down LeftAlt; 1 down AltGr held=Ctrl+Alt"   => "up down down up"
+  :after, "0 down RightCtrl; 1 down AltGr held=Alt"      => "up up down up"
+  :after, "0 focus; 1 down AltGr held=Ctrl+Alt"          => "unknown unknown down up"
+  :after, "0 focus held=Ctrl+Alt+AltGr"                  => "unknown unknown down up"
+  :before, "0 down AltGr held=Ctrl; 1 up AltGr held=Alt" => "up up up up"
+
+  // It may be.
+  :after, "0 down AltGr; 1 focus held=Ctrl+Alt"          => "unknown unknown unknown up"
+  :after, "0 focus; 1 down LeftAlt held=Ctrl+Alt+Shift"  => "unknown down unknown down"
+
+  // Any other list is taken at its word.
+  :after, "0 down Q held=Ctrl+Alt"                       => "down down up up"
+  :after, "0 focus held=Alt"                             => "up down up up"
+  :after, "0 down AltGr; 1 down Q held=none"             => "up up up up"
+  :after, "0 down LeftAlt; 1 down AltGr held=Ctrl+AltGr" => "up up down up"
+  :after, "0 down AltGr; 1 up AltGr held=Alt"            => "up down up up"
+  :before, "0 down AltGr held=Ctrl+Alt"                  => "up down down up"
+}
+
+test "Alt in a list is only Alt where no Ctrl is made up for AltGr" {
+  expect modifiers_after(each("0 down AltGr", "0 focus") + " held=Ctrl+Alt", samples.plain())
+    == "down down up up"
+}
+
 test "any key may be a stand-in" {
   name = each("Process", "LeftCtrl", "Ctrl")
   habits = Profile { ..samples.plain(), stand_ins: [Key.named(name) else panic("a key's name")] }
