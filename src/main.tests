@@ -842,3 +842,79 @@ test "a list of Ctrl+Alt settles nothing while AltGr is unknown" with scenarios 
     flags: "-g",
   )
 }
+
+test "the key that cancels a composition after the focus returns is no correct shortcut"
+    with scenarios {
+  expect_with_either_profile(
+    """
+      system macos
+      0 down 0
+      1 compose start
+      50 up 0
+      900 blur
+      3000 focus held=none
+      4000 down 53
+      4001 app shortcut Escape
+      4025 compose cancel
+      4080 up 53
+      """,
+    1,
+    """
+      r.keys (macos): 1 divergence
+        line 3: canceled composing with A, Escape
+
+      line 8: shortcut while composing: the app fired Escape on a key that went into composing text
+        3 | 1 compose start           <- composing starts
+        4 | 50 up 0 (A)
+        5 | 900 blur
+        6 | 3000 focus held=none
+        7 | 4000 down 53 (Escape)     <- the composition consumes this key
+        8 | 4001 app shortcut Escape  <- the app fires a shortcut
+        9 | 4025 compose cancel       <- composing ends
+
+      Keys: 2 fresh presses, 1 composition.
+      Shortcuts: 1 wrong.
+
+      """,
+    flags: "-g",
+  )
+}
+
+test "the key that commits a composition after the focus returns doesn't hide a double"
+    with scenarios {
+  expect_with_either_profile(
+    """
+      system macos
+      0 down 0
+      1 compose start
+      50 up 0
+      900 blur
+      901 app text "あ"
+      3000 focus held=none
+      4000 down 36
+      4001 compose commit "あ"
+      4001 app text "あ"
+      4080 up 36
+      """,
+    1,
+    """
+      r.keys (macos): 1 divergence
+        line 3: composed "あ" with A, Enter
+
+      line 10: doubled character: the app typed "ああ" for the composed "あ"
+         3 | 1 compose start           <- composing starts
+         4 | 50 up 0 (A)
+         5 | 900 blur
+         6 | 901 app text "あ"         <- typed
+         7 | 3000 focus held=none
+         8 | 4000 down 36 (Enter)
+         9 | 4001 compose commit "あ"  <- the composed text
+        10 | 4001 app text "あ"        <- more than was composed
+
+      Keys: 2 fresh presses, 1 composition.
+      Shortcuts: none.
+
+      """,
+    flags: "-g",
+  )
+}
