@@ -38,6 +38,14 @@ pub fn analyze(take events: List<Event>, habits: Profile) -> Analysis {
     }
   }
 
+  // Nor does the one key that ends a composition after the focus returns, however late it ends.
+  claim every index, firing in result.rebuilt.firings {
+    if history.last_keystroke(result.events, firing.at, habits) is some(press)
+        and history.ends_composition_alone(result.events, press, habits) {
+      result.verdicts[index] != :correct
+    }
+  }
+
   // A correct shortcut leaves out no modifier that may be down, such as an AltGr that's listed as
   // Ctrl+Alt.
   claim every index, firing in result.rebuilt.firings {

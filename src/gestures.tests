@@ -156,3 +156,12 @@ test "a loss of focus just before a composition's end changes nothing about it" 
 
   expect compositions_of("{start}; {away}; {end}") == compositions_of("{start}; {end}")
 }
+
+test "nor does one with at most one ordinary key between it and the composition's next event" {
+  start = "100 down Quote; 101 compose start"
+  away = each("200 blur; 300 focus", "300 focus", "200 blur; 300 focus; 400 blur; 500 focus")
+  key = each("", "600 up Quote", "600 down Enter", "600 down Enter repeat; 600 up Enter; 600 blur")
+  event = each(`update "e"`, `commit "e"`, "cancel")
+  rest = "{key}; {each(600, 611, 9000)} compose {event}; 9001 down A; 9100 compose cancel"
+  expect compositions_of("{start}; {away}; {rest}") == compositions_of("{start}; {rest}")
+}

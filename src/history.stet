@@ -267,6 +267,28 @@ pub spec fn trails_composition(events: [Event], roles: [Role], habits: Profile) 
     and events[roles.size].time - time <= most
 }
 
+// The focus came back to an unfinished composition, and this is the one keystroke of an ordinary
+// key from then until `at`. Nothing has been heard of the composition meanwhile.
+pub spec fn is_lone_key(events: [Event], focus: Int, press: Int, at: Int, habits: Profile) -> Bool {
+  0 <= focus < press < at <= events.size
+    and events[focus].action is :focus
+    and is_unfinished(events, focus)
+    and every between in focus + 1..at {
+      events[between].action is not :focus | :composing | :commit(_) | :cancel
+        and is_ordinary_keystroke(events, between, habits) == (between == press)
+    }
+}
+
+// The tester came back to an unfinished composition, and ended it with just this key.
+pub spec fn ends_composition_alone(events: [Event], press: Int, habits: Profile) -> Bool {
+  opaque
+  any focus: Int, end: Int {
+    is_lone_key(events, focus, press, end, habits)
+      and events.get(end) is some(event)
+      and event.action is :commit(_) | :cancel
+  }
+}
+
 pub proof fn focus_agrees(events: [Event], at: Int, habits: Profile) {
   claim if keyboard_at(events, at, habits) is some(board) {
     board.is_focused == has_focus(events, at)
