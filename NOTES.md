@@ -32,9 +32,6 @@ SPEC.md is a short brief, so these were decided here. The owner may want them ot
 - **What if one code stands for both of a modifier's keys, as 0x11 does on Windows?** Its release is
   taken for both. Without `held=`, a twin that's still held can then be called stuck, against rule 4.
   Doubting that would leave the modifier unknown after nearly every use.
-- **Does a composition go on after the focus returns?** Not until an event says so. Keys before then
-  aren't consumed, unless they're within `compose_lead_ms`. A commit after any keystroke is taken for
-  a new composition, so text that was also typed on losing the focus isn't found to be doubled.
 - **Is "aa" in one `app text` doubled?** No, since it can't be told from a pair of quotes. The other way
   round, a letter that's typed after a dead key that it doesn't join is doubled, unless the commit
   has both or the composition is canceled.
@@ -59,6 +56,8 @@ SPEC.md is a short brief, so these were decided here. The owner may want them ot
     key it was.
 12. If I press AltGr, a shortcut that takes it for Ctrl+Alt never counts as correct, whichever name
     `held=` gives it.
+13. If I come back to an unfinished composition and one key ends it, that key never also counts as a
+    correct shortcut.
 
 ## Other rules that a user would notice
 - A `focus` with no `blur` before it means that a loss went unrecorded, so every key becomes unknown.
@@ -87,8 +86,7 @@ SPEC.md is a short brief, so these were decided here. The owner may want them ot
   that was stuck already. A real key that was stuck keeps its own explanation.
 - While AltGr is unknown, an app's Ctrl+Alt may mean either. That Alt isn't left stuck if the app is
   then sent AltGr's release.
-- A composition is set aside when the focus returns. A later cancel still ends it, and so does a
-  commit that comes before any keystroke. Otherwise it was left off. A commit needs no start.
+- An update or a commit needs no start.
 - Text that follows a key within `compose_tail_ms` of a commit belongs to that composition, even if
   the next has started. In one that commits nothing, each key's text is judged as it is outside.
 - The one character that a key may type after ending a composition has to differ from those that

@@ -53,6 +53,17 @@ keys after every key event. A phantom isn't stuck just because a line of any kin
 In the same way, an `app holds` between the release and the press of a paired repeat says nothing
 about the key that's repeating, as long as no other key event comes between the two.
 
+A recording can't always say whether a composition survived a loss of focus. Suppose that one is
+unfinished when the focus returns, its next event is an update, a commit or a cancel, and at most one
+keystroke of an ordinary key has come since the focus last returned. Then it's the same composition,
+and it consumes that key, however late the event comes. A repeat counts as a keystroke.
+
+That rule has a limit. After more keystrokes, a cancel still ends the old composition, but an update
+or a commit begins a new one, as a start always does. The last key is then only consumed within
+`compose_lead_ms`. So a shortcut on those keys can count as correct, and text that was also typed on
+losing the focus isn't called doubled. The other way round, if the system dropped the composition,
+record a `compose cancel` then or a `compose start` for the next, or the two may be taken for one.
+
 ## Recordings
 A recording is UTF-8 text that begins with `system NAME`. Each later line is a time in whole
 milliseconds, which never goes back, and an event. Blank lines and lines that begin with # are
@@ -147,8 +158,12 @@ terms. A *keystroke* is a press in focus that's neither a phantom nor an echo.
 - Every shortcut is judged, by the latest keystroke since the window gained the focus. A keystroke is
   consumed just if it came during a composition, or is the ordinary key next before a start or next
   after an end, within the profile's times. If a composition outlasts a loss of focus, its next event
-  counts as a start. Where a profile has echoes, which commits are copies and so end nothing is only
-  tested.
+  counts as a start. Unless that's a new start, it also consumes a lone ordinary keystroke since the
+  focus returned, however long ago. Where a profile has echoes, which commits are copies and so end
+  nothing is only tested.
+- If the focus returns to an unfinished composition, and its next event is a commit or a cancel with
+  just one ordinary keystroke between, no shortcut on that keystroke is correct. That it's listed as
+  the same composition is only tested.
 - A shortcut that's counted as correct came from a fresh press, which no composition consumed, with
   just its chord's modifiers down and none unknown. One on a consumed key, or during a composition,
   is always judged as that. It's only tested that a `held=` list sets the right modifiers, that a

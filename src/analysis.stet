@@ -78,6 +78,7 @@ pub fn analyze(take events: List<Event>, habits: Profile) -> Analysis {
 
   rebuilt = gestures.rebuild(events, habits)
   proof gestures.strokes_keep_modifiers(rebuilt, events, habits)
+  proof history.lone_keys_are_consumed(events, habits)
   verdicts = shortcuts.judge_all(rebuilt)
   var found = belief.findings_of(events, rebuilt, habits) + shortcuts.findings_of(rebuilt, verdicts)
   found += doubles.findings_of(rebuilt, habits)

@@ -148,8 +148,9 @@ type Builder {
   last_ordinary_move: At? = none,  // the latest press or release of a key that isn't a modifier
   focus_time: Milliseconds = 0,
   last_stroke: Size? = none,
-  last_ordinary: Size? = none,  // the latest stroke of a key that isn't a modifier
-  has_echoed: Bool = false,     // since that stroke
+  last_ordinary: Size? = none,     // the latest stroke of a key that isn't a modifier
+  has_echoed: Bool = false,        // since that stroke
+  ordinary_since_focus: Size = 0,  // how many such strokes have come since the focus did
   source: Source? = none,
   open: Size? = none,                        // the composition that's under way
   unfinished: Size? = none,                  // the same, though the focus may have come back since
@@ -193,18 +194,18 @@ inline fn Builder.add(edit self, at: At, event: Event) -> Role {
     :focus => {
       @focus_time = event.time
       @last_stroke = none
+      @ordinary_since_focus = 0
 
       // Not on blur, since a system often commits just after the focus has gone.
       @open = none
     }
-    :composing => @unfinished = @open_composition(at, none)
+    :start => @unfinished = @open_composition(at, none)
+    :update => @unfinished = @open_composition(at, @survivor())
     :commit(text) if @is_echoed_commit(text) => {
       role = :echo
       @unfinished = none
     }
-    // A commit needs no start, so after a keystroke it may be a new composition's.
-    :commit(text) =>
-      @end_composition(at, text, if @last_stroke is none { @unfinished } else { none })
+    :commit(text) => @end_composition(at, text, @survivor())
     :cancel => if @unfinished is not none { @end_composition(at, none, @unfinished) }
     :app_shortcut(chord) =>
       @gestures.firings.push(Firing { at, chord, stroke: @last_stroke, during: @open })
@@ -242,6 +243,7 @@ inline fn Builder.add_press(
   if @open is some(composition) { @consume(stroke, composition) }
   if key is :ordinary(_) {
     @last_ordinary = stroke
+    @ordinary_since_focus += 1
     @has_echoed = false
     @source = :stroke(stroke)
     if @just_ended.take() is some((composition, time)) {
@@ -263,9 +265,16 @@ inline fn Builder.add_press(
 fn Builder.is_echoed_commit(self, text: Str) -> Bool {
   @has_echoed
     and @open is none
+    and @survivor() is none
     and @last_ordinary is some(stroke)
     and @gestures.strokes[stroke].composition is some(composition)
     and @gestures.compositions[composition].text == text
+}
+
+// The composition that's taken to have outlasted a loss of focus. An update or a commit needs no
+// start, so after more than one key it's taken for a new composition's.
+fn Builder.survivor(self) -> Size? {
+  if @ordinary_since_focus <= 1 { @unfinished } else { none }
 }
 
 // Returns the composition that's under way. If there's none, it takes up `resumed` or starts one.
@@ -276,7 +285,10 @@ fn Builder.open_composition(edit self, at: At, resumed: Size?) -> Size {
   @open = composition
   if @last_ordinary is some(stroke) {
     lead = @events[at].time - @events[@gestures.strokes[stroke].at].time
-    if presses.is_within(lead, @habits.compose_lead_ms) { @consume(stroke, composition) }
+    is_lone_key = resumed is not none and @ordinary_since_focus == 1
+    if is_lone_key or presses.is_within(lead, @habits.compose_lead_ms) {
+      @consume(stroke, composition)
+    }
   }
 
   composition

@@ -133,7 +133,39 @@ test consumed_keys {
   `0 down E; 1 compose commit "é"`                                   => "E"
   `0 compose start; 50 down E; 51 compose commit "e"; 51 compose start; 99 down A` => "E / A"
   `0 compose start; 20 down E; 30 blur; 90 focus; 99 down A`         => "E"
-  `0 compose start; 20 down E; 30 blur; 90 focus; 91 compose update "e"; 99 down A` => "E / A"
+  `0 compose start; 20 down E; 30 blur; 90 focus; 91 compose update "e"; 99 down A` => "E A"
+}
+
+const back = "0 compose start; 20 down E; 30 blur; 90 focus"
+const late_update = `900 compose update "e"`
+const late_commit = `900 compose commit "e"`
+
+test consumed_keys {
+  "{back}; 100 down LeftShift; 110 down A; 120 down LeftAlt; {late_commit}" => "E A"
+  "{back}; 100 down LeftShift; {late_commit}"                               => "E"
+  "{back}; 100 down S; 110 blur; 120 down Q; 130 focus; 140 down A; {late_commit}" => "E A"
+  "{back}; 100 down S; 110 blur; 130 focus; {late_commit}"                  => "E"
+
+  // After a new start or a second keystroke, only the profile's times count.
+  "{back}; 100 down A; 900 compose start"                                   => "E / "
+  "{back}; 899 down A; 900 compose start"                                   => "E / A"
+  "{back}; 100 down S; 200 down A; {late_update}"                           => "E / "
+  "{back}; 100 down S; 899 down A; {late_commit}"                           => "E / A"
+  "{back}; 100 down S; 200 down A; 900 compose cancel"                      => "E"
+  "{back}; 100 down S; 899 down A; 900 compose cancel"                      => "E A"
+  "{back}; 100 down A; 600 down A repeat; {late_commit}"                    => "E / "
+
+  "0 focus; 100 down A; {late_commit}"                                      => ""
+  "0 focus; 100 down A; 200 compose start; {late_commit}"                   => ""
+}
+
+test "an echo is no second keystroke, and doesn't make a surviving composition's commit a copy" {
+  habits = Profile { ..samples.plain(), echo_within_ms: 3, compose_lead_ms: 10 }
+  start = `0 down E; 1 compose commit "e"; 2 down E; 3 compose start; 30 blur; 90 focus`
+  script = "{start}; {each("", "100 down A; 101 down A")}; {late_commit}"
+  rebuilt = rebuild(samples.events(script, habits), habits)
+  expect rebuilt.compositions.map(it => it.text else "none") == ["e", "e"]
+  expect rebuilt.strokes.all(stroke => stroke.composition is not none)
 }
 
 fn compositions_of(script: Str) -> Text {

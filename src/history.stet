@@ -148,7 +148,7 @@ pub spec fn last_end(events: [Event], at: Int, habits: Profile) -> Int? {
 
   event = try events.get(at - 1)
   match event.action {
-    :composing => none
+    :start | :update => none
     :cancel if is_unfinished(events, at - 1) => at - 1
     :commit(_) if is_composing(events, at - 1) => at - 1
     :commit(_) if habits.echo_within_ms is none => at - 1
@@ -194,7 +194,7 @@ pub spec fn last_keystroke(events: [Event], at: Int, habits: Profile) -> Int? {
 pub spec fn is_composing(events: [Event], at: Int) -> Bool {
   event = events.get(at - 1) else return false
   match event.action {
-    :composing => true
+    :start | :update => true
     :commit(_) | :cancel | :focus => false
     else => is_composing(events, at - 1)
   }
@@ -206,7 +206,7 @@ pub spec fn is_unfinished(events: [Event], at: Int) -> Bool {
 
   event = events.get(at - 1) else return false
   match event.action {
-    :composing => true
+    :start | :update => true
     :commit(_) | :cancel => false
     else => is_unfinished(events, at - 1)
   }
@@ -225,19 +225,34 @@ pub spec fn is_ordinary_keystroke(events: [Event], at: Int, habits: Profile) -> 
     and is_keystroke(events, at, habits)
 }
 
+pub spec fn ordinary_keystrokes_since_focus(events: [Event], at: Int, habits: Profile) -> Int {
+  claim result >= 0
+
+  event = events.get(at - 1) else return 0
+  if event.action is :focus { return 0 }
+  earlier = ordinary_keystrokes_since_focus(events, at - 1, habits)
+  if is_ordinary_keystroke(events, at - 1, habits) { earlier + 1 } else { earlier }
+}
+
 // A composition started, or showed that it had outlasted a loss of focus, within `compose_lead_ms`
-// of this press, and before any other key's.
+// of this press, and before any other key's. It may show that later, if this is the one ordinary
+// keystroke since the focus came back.
 pub spec fn has_led_composition(events: [Event], at: Int, press: Int, habits: Profile) -> Bool {
   claim if result { press < at }
 
   event = events.get(at - 1) else return false
   pressed = events.get(press) else return false
-  is_sign = event.action is :composing | :commit(_)
+  is_sign = event.action is :start | :update | :commit(_)
     or (event.action is :cancel and is_unfinished(events, at - 1))
   is_start = is_sign and not is_composing(events, at - 1)
   is_soon = habits.compose_lead_ms is some(most) and event.time - pressed.time <= most
+  is_resumed = event.action is not :start
+    and is_unfinished(events, at - 1)
+    and ordinary_keystrokes_since_focus(events, at - 1, habits) == 1
   press < at
-    and ((is_start and is_soon and last_ordinary_keystroke(events, at - 1, habits) == press)
+    and ((is_start
+        and (is_soon or is_resumed)
+        and last_ordinary_keystroke(events, at - 1, habits) == press)
       or has_led_composition(events, at - 1, press, habits))
 }
 
@@ -274,7 +289,7 @@ pub spec fn is_lone_key(events: [Event], focus: Int, press: Int, at: Int, habits
     and events[focus].action is :focus
     and is_unfinished(events, focus)
     and every between in focus + 1..at {
-      events[between].action is not :focus | :composing | :commit(_) | :cancel
+      events[between].action is not :focus | :start | :update | :commit(_) | :cancel
         and is_ordinary_keystroke(events, between, habits) == (between == press)
     }
 }
@@ -287,6 +302,50 @@ pub spec fn ends_composition_alone(events: [Event], press: Int, habits: Profile)
       and events.get(end) is some(event)
       and event.action is :commit(_) | :cancel
   }
+}
+
+pub proof fn lone_keys_are_consumed(events: [Event], habits: Profile) {
+  claim every press: Int {
+    if ends_composition_alone(events, press, habits) {
+      has_led_composition(events, events.size, press, habits)
+    }
+  }
+
+  prove every focus: Int, press: Int, end: Int {
+    if is_lone_key(events, focus, press, end, habits)
+        and events.get(end) is some(event)
+        and event.action is :commit(_) | :cancel {
+      has_led_composition(events, events.size, press, habits)
+    }
+  } by {
+    lone_key_is_counted(events, focus, press, end, end, habits)
+    lead_lasts(events, end + 1, events.size, press, habits)
+  }
+}
+
+proof fn lone_key_is_counted(
+  events: [Event],
+  focus: Int,
+  press: Int,
+  at: Int,
+  end: Int,
+  habits: Profile,
+) {
+  require is_lone_key(events, focus, press, end, habits), focus < at <= end
+  claim is_unfinished(events, at) and not is_composing(events, at)
+  claim ordinary_keystrokes_since_focus(events, at, habits) == if at > press { 1 } else { 0 }
+  claim at <= press or last_ordinary_keystroke(events, at, habits) == press
+
+  if at > focus + 1 {
+    lone_key_is_counted(events, focus, press, at - 1, end, habits)
+  }
+}
+
+proof fn lead_lasts(events: [Event], from: Int, to: Int, press: Int, habits: Profile) {
+  require from <= to <= events.size, has_led_composition(events, from, press, habits)
+  claim has_led_composition(events, to, press, habits)
+
+  if from < to { lead_lasts(events, from, to - 1, press, habits) }
 }
 
 pub proof fn focus_agrees(events: [Event], at: Int, habits: Profile) {

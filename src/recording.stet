@@ -27,7 +27,8 @@ pub type Action =
   | up(Key)
   | blur
   | focus
-  | composing  // A composition starts or goes on.
+  | start  // This and the next three are a composition's.
+  | update
   | commit(Text)
   | cancel
   | app_text(Text)
@@ -122,10 +123,10 @@ fn parse_event(line: Size, source: Str, habits: Profile, known_keys: Set<Key>) -
     ["up", code] => :up(key_with_code(code, habits))
     ["blur"] => :blur
     ["focus"] => :focus
-    ["compose", "start"] => :composing
+    ["compose", "start"] => :start
     ["compose", "update", ..] => {
       _ = parse_text(after_words(source, 3))  // The unfinished text is only for people to read.
-      :composing
+      :update
     }
     ["compose", "commit", ..] => :commit(parse_text(after_words(source, 3)))
     ["compose", "cancel"] => :cancel

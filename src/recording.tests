@@ -8,8 +8,8 @@ test action_of {
   "up\tLeftAlt"               => :up(:modifier(:alt, :left))
   "blur"                      => :blur
   "focus held=none"           => :focus
-  "compose start"             => :composing
-  `compose update "´"`        => :composing
+  "compose start"             => :start
+  `compose update "´"`        => :update
   `compose commit "\u00e9"`   => :commit("é")
   "compose cancel"            => :cancel
   `app  text  "a  held=b # "` => :app_text("a  held=b # ")

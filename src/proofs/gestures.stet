@@ -32,6 +32,7 @@ spec fn Builder.has_firing_facts(self, at: Int) -> Bool {
 spec fn Builder.has_composing_facts(self, at: Int) -> Bool {
   end = history.unanswered_end(@events, @gestures.roles, @habits)
   @gestures.is_stroke_at(@last_ordinary, history.last_ordinary_keystroke(@events, at, @habits))
+    and @ordinary_since_focus == history.ordinary_keystrokes_since_focus(@events, at, @habits)
     and (@open is none or (@open is some(index) and index == @gestures.compositions.size - 1))
     and (@unfinished is none
       or (@unfinished is some(index) and index == @gestures.compositions.size - 1))
