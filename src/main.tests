@@ -918,3 +918,65 @@ test "the key that commits a composition after the focus returns doesn't hide a 
     flags: "-g",
   )
 }
+
+test "the release of the only Alt key shows that Alt is up" with scenarios {
+  expect_with_either_profile(
+    """
+      system windows
+      0 down 0xA4
+      100 blur
+      3000 focus
+      3050 up 0xA4
+      5000 down 0x46
+      5001 app shortcut Alt+F
+      5050 up 0x46
+      """,
+    1,
+    """
+      r.keys (windows): 1 divergence
+
+      line 6: stuck modifier: the app believed Alt was down, but it was up
+        The app was sent the release, but went on as if the key were down.
+        Meanwhile 1 key was pressed and 1 shortcut fired. It lasted to the end of the recording.
+        5 | 3050 up 0xA4 (LeftAlt)   <- Alt is up from here
+        6 | 5000 down 0x46 (F)       <- the first key that it affects
+        7 | 5001 app shortcut Alt+F  <- the app acts on it
+
+      Keys: 2 fresh presses.
+      Shortcuts: 1 wrong.
+
+      """,
+  )
+}
+
+test "the release of one Ctrl key leaves its twin unknown" with scenarios {
+  expect_with_either_profile(
+    """
+      system windows
+      0 down 0xA2
+      100 blur
+      3000 focus
+      3050 up 0xA2
+      5000 down 0x46
+      5001 app shortcut Ctrl+F
+      5050 up 0x46
+      """,
+    0,
+    """
+      r.keys (windows): no divergence found, 1 undecided
+
+      line 6: stuck modifier (undecided): the app believed Ctrl was down, while its state was unknown
+        No event has shown whether it's down.
+        Meanwhile 1 key was pressed and 1 shortcut fired. It lasted to the end of the recording.
+        3 | 100 blur                  <- Ctrl is unknown from here
+        4 | 3000 focus
+        5 | 3050 up 0xA2 (LeftCtrl)
+        6 | 5000 down 0x46 (F)        <- the first key that it affects
+        7 | 5001 app shortcut Ctrl+F  <- the app acts on it
+
+      Keys: 2 fresh presses.
+      Shortcuts: 1 unverified.
+
+      """,
+  )
+}
