@@ -287,6 +287,21 @@ test "just Space, punctuation and Process may end a composition and type one cha
   }
 }
 
+test "I'm told of a shortcut with a modifier just if I've let go of each key that it has" {
+  habits = profile.parse(profile_of(each(System.all)))
+  modifier = each(Modifier.ctrl, Modifier.alt, Modifier.shift, Modifier.meta)
+  keys = habits.keys.entry_list()
+  its_keys = keys.filter(it => it.value is :modifier(own, :left | :right) and own == modifier)
+  released = its_keys.filter(_ => each(false, true))
+  f_key = keys.first_where(it => it.value == Key.ordinary("F")) else panic("each sample has an F")
+
+  var source = "system sample\n0 blur\n1 focus\n"
+  for key in released { source += "2 up {key.key}\n" }
+  source += "5000 down {f_key.key}\n5001 app shortcut {modifier.label}+F"
+  analyzed = analyze(recording.events_of(source.lines(), habits), habits)
+  expect analyzed.divergence_count() == if released.size == its_keys.size { 1 } else { 0 }
+}
+
 test "events in any order give a report with short findings" (drawn: Jumble) {
   case = drawn.case()
   analyzed = case.analyzed()

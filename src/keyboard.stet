@@ -1,5 +1,5 @@
 // What the evidence so far says about the real keyboard.
-import ./keys { Key, Modifier }
+import ./keys { Key, Modifier, Side }
 import ./profile { Profile }
 import ./recording { Event }
 
@@ -68,6 +68,15 @@ spec fn are_twins(a: Key, b: Key) -> Bool {
   a == b or (a is :modifier(first, _) and b is :modifier(second, _) and first == second)
 }
 
+// A code with no side isn't a second key.
+spec fn is_only_key(modifier: Modifier, side: Side, habits: Profile) -> Bool {
+  every _, key in habits.keys {
+    if key is :modifier(other, other_side) and other == modifier {
+      other_side == side or other_side == :either
+    }
+  }
+}
+
 pub spec fn Keyboard.stays_up(self, event: Event, key: Key) -> Bool {
   @state(key) == :up and match event.action {
     :down(moved, _) => moved != key
@@ -104,6 +113,12 @@ pub fn Keyboard.observe(edit self, event: Event, habits: Profile) {
         and (shows_release(event, key, habits) or (old self).stays_up(event, key)) {
       @state(key) == :up
     }
+  }
+
+  // No key that the keyboard lacks keeps a released modifier in doubt. Only a list can.
+  claim if event.action is :up(:modifier(modifier, side)) and is_only_key(modifier, side, habits) {
+    @state(:modifier(modifier, :either)) == :up
+      or (habits.held_is_from == :after and event.held is some(held) and held.has(modifier))
   }
 
   // A key that's pressed stays down until an event shows a release, or could hide one.
