@@ -25,10 +25,6 @@ SPEC.md is a short brief, so these were decided here. The owner may want them ot
   but a real stuck key that the app hasn't yet acted on would then exit with 0.
 - **May a stand-in's press fire another key's shortcut?** No. Ctrl+S on a Process press is a "shortcut
   without a press", even if the key was S, since the input method took it. It could be "unverified".
-- **Is a modifier up if its only key in the profile is?** No. After a loss of focus with no `held=`,
-  a release of left Alt leaves Alt unknown, though the Windows and X11 samples have no right Alt. So
-  a wrong Alt+F stays undecided, with exit code 0. Trusting the profile's keys would settle it, but a
-  cut-down profile could then get an app blamed for a key that's held.
 - **What if one code stands for both of a modifier's keys, as 0x11 does on Windows?** Its release is
   taken for both. Without `held=`, a twin that's still held can then be called stuck, against rule 4.
   Doubting that would leave the modifier unknown after nearly every use.
@@ -65,7 +61,6 @@ SPEC.md is a short brief, so these were decided here. The owner may want them ot
 - Where repeats aren't marked, a press of an unknown key "may be a repeat" until the key has been
   silent, with the window in focus, for longer than the profile's gap. After that it's fresh.
 - Where repeats are paired, a stand-in's press just after any ordinary key's release may be a repeat.
-- A modifier's left and right keys are judged together: it's up only once both are known to be.
 - Later evidence doesn't settle what was unknown earlier.
 - A shortcut is judged by the modifiers at its key's press, even if the app fires it on the release.
 - A shortcut of modifiers alone, such as Ctrl+Shift, may be fired by a press of any of them.
@@ -84,8 +79,8 @@ SPEC.md is a short brief, so these were decided here. The owner may want them ot
 - A halfway `focus` that lists the phantom's modifier as held doesn't show that it's really down.
 - A line that says Ctrl+Alt for AltGr never starts a belief in Alt, but it bears out an Alt or a Ctrl
   that was stuck already. A real key that was stuck keeps its own explanation.
-- While AltGr is unknown, an app's Ctrl+Alt may mean either. That Alt isn't left stuck if the app is
-  then sent AltGr's release.
+- While AltGr is unknown, an app's Ctrl+Alt may mean either. In `app holds` it starts no finding
+  about a key that's up, and its Alt isn't left stuck if the app is then sent AltGr's release.
 - An update or a commit needs no start.
 - Text that follows a key within `compose_tail_ms` of a commit belongs to that composition, even if
   the next has started. In one that commits nothing, each key's text is judged as it is outside.

@@ -112,6 +112,11 @@ answer the latest input above them. Leave out what it did for the mouse.
 | `compose_forwards` | These keys end a composition and then type their own character too. |
 | `stand_ins` | It reports other keys' presses as these, and their releases under their own codes. |
 
+A modifier's Left and Right keys are judged together, so it's up only once both are known to be. If
+`keys` has just one of them, that key's release shows that the modifier is up. A code with no side,
+such as 0x12, doesn't count as a second key. **List both wherever the keyboard has both,** or the app
+can be blamed for a key that was held.
+
 profiles/ has samples for Windows, macOS and X11. They weren't measured on real machines, so check
 their times and keys against yours. They name keys by the US layout, and on Windows and X11 they
 take the right Alt key for AltGr.
@@ -154,6 +159,7 @@ terms. A *keystroke* is a press in focus that's neither a phantom nor an echo.
   or is or follows a stand-in. That other real presses are fresh is only tested.
 - A loss of focus makes every key unknown. A key stays unknown until an event of that key or its
   twin, or for a modifier, a `held=` list. No key is taken for released without such an event.
+- The release of a modifier's only key leaves the modifier up, unless a list from after it names it.
 - An ordinary key that the profile names as a stand-in is unknown after each of its presses.
 - Every shortcut is judged, by the latest keystroke since the window gained the focus. A keystroke is
   consumed just if it came during a composition, or is the ordinary key next before a start or next

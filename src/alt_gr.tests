@@ -118,6 +118,15 @@ test "an app that calls AltGr Ctrl+Alt is blamed for its shortcuts alone, once e
   (tester, analyzed) = session.play()
   var counted = 0
   for finding in analyzed.findings.filter(it => it.certainty != :undecided) {
+    // If the recording only shows that Alt was let go of, a misfire is put down to that.
+    if finding.summary == "the app believed Alt was down, but it was up" {
+      :stroke(index) = analyzed.rebuilt.roles[finding.at] else panic("it begins with a press")
+      stroke = analyzed.rebuilt.strokes[index]
+      expect stroke.unknown.has(:alt_gr) and stroke.replies.any(at => tester.misfires.has(at))
+      expect not tester.was_down[finding.at].has(:alt)
+      continue
+    }
+
     expect finding.details[0] == "The app took AltGr for Ctrl+Alt."
     if finding.topic == :stuck_modifier {
       expect finding.summary == "the app believed Ctrl was down, but it was up"
@@ -129,9 +138,15 @@ test "an app that calls AltGr Ctrl+Alt is blamed for its shortcuts alone, once e
     counted += numbers[1]
   }
 
-  expect counted == analyzed.verdicts.count(verdict => verdict == :wrong_modifiers)
+  var wrong = 0
+  for index, firing in analyzed.rebuilt.firings {
+    stroke = analyzed.rebuilt.strokes[firing.stroke else panic("the app only answers presses")]
+    if analyzed.verdicts[index] == :wrong_modifiers and not stroke.unknown.has(:alt_gr) {
+      wrong += 1
+    }
+  }
 
-  expect counted == tester.plain_misfires
+  expect counted == wrong and counted == tester.plain_misfires
 
   // If the lists use its own name, the only doubt is over a real Ctrl or Alt that could be it.
   if tester.listed_as != Name.own { return }

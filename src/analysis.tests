@@ -299,7 +299,8 @@ test "I'm told of a shortcut with a modifier just if I've let go of each key tha
   for key in released { source += "2 up {key.key}\n" }
   source += "5000 down {f_key.key}\n5001 app shortcut {modifier.label}+F"
   analyzed = analyze(recording.events_of(source.lines(), habits), habits)
-  expect analyzed.divergence_count() == if released.size == its_keys.size { 1 } else { 0 }
+  needed = if habits.one_release_for.has(modifier) { 1 } else { its_keys.size }
+  expect analyzed.divergence_count() == if released.size >= needed { 1 } else { 0 }
 }
 
 test "events in any order give a report with short findings" (drawn: Jumble) {

@@ -203,7 +203,10 @@ fn Tracker.learn_from_list(edit self, held: [Key], at: At) {
   if not @is_in_transit(alt_key) { @note_name_of_alt(shown, at) }
   for key in keys {
     if @is_in_transit(key) { continue }
-    is_held = @meaning(key, held.has(key), is_renaming) else continue
+
+    // While AltGr is unknown, its other name is no grounds for calling a key stuck.
+    is_excused = is_renaming or (@keyboard.state(key) == :up and @may_rename_alt_gr(shown))
+    is_held = @meaning(key, held.has(key), is_excused) else continue
     @learn(key, is_held, at)
     if @is_passing_phantom(key) { continue }
     @compare(key, at)

@@ -173,6 +173,18 @@ test divergences_with_phantom {
   "{back_with_both}; {alt_gr_up}; 21 app holds Alt; 30 down A held=none" => "6 stuck_modifier inferred [6]"
 }
 
+test "an app that lists an unknown AltGr as Ctrl+Alt isn't blamed for the Alt that I let go of" {
+  var habits = samples.with_phantom()
+  _ = habits.keys.swap_remove("RightAlt")
+  let_go = "0 focus; 1 up LeftAlt"
+  expect found("{let_go}; {listed}", habits) == "3 stuck_modifier undecided [1, 3]"
+  expect found("{let_go}; 9 app holds Alt", habits) == "3 stuck_modifier shown [2, 3]"
+
+  // A shortcut is wrong whichever key it means.
+  expect found("{let_go}; {misfire}", habits)
+    == "3 stuck_modifier undecided [1, 3, 4]; 3 stuck_modifier shown [2, 3, 4]"
+}
+
 // Halfway lines excuse no other key, and no phantom that's left behind.
 test found_with_phantom {
   "0 down LeftCtrl; 0 app holds Ctrl+Shift; 0 down AltGr"             => "2 stuck_modifier shown [2]"

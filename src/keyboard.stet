@@ -192,7 +192,10 @@ fn Keyboard.release(edit self, key: Key, habits: Profile) {
   @states[key] = :up
   :modifier(modifier, side) = key else return
   @states[:modifier(modifier, :either)] = :up
-  if side == :either or habits.one_release_for.has(modifier) { @set_both(modifier, :up) }
+  twin = Key.modifier(modifier, if side == :left { :right } else { :left })
+  if side == :either or habits.one_release_for.has(modifier) or not habits.has_key(twin) {
+    @set_both(modifier, :up)
+  }
 }
 
 fn Keyboard.set_both(edit self, modifier: Modifier, state: State) {

@@ -41,6 +41,15 @@ test "one release may stand for both keys" {
   expect state_after("0 down LeftShift; 1 down RightShift; 2 up RightShift", "Shift", habits) == :up
 }
 
+test "the release of a modifier's only key, on either side, shows that it's up" {
+  (only, lacking) = each(("LeftAlt", "RightAlt"), ("RightAlt", "LeftAlt"))
+  var habits = samples.plain()
+  _ = habits.keys.swap_remove(lacking)
+  earlier = each("0 focus", "0 focus held=Alt", "0 down Alt", "0 blur")
+  expect state_after("{earlier}; 1 up {only}", "Alt", habits) == :up
+  expect state_after("{earlier}; 1 up {only} held=Alt", "Alt", habits) == :down
+}
+
 test "a key whose release may be hidden is unknown" {
   habits = Profile { ..samples.plain(), releases_hidden_by: [:meta] }
   expect state_after("0 down LeftMeta; 1 down S; 2 up LeftMeta", "S", habits) == :unknown

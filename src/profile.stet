@@ -45,6 +45,8 @@ Profile is Json
 
 pub fn parse(source: [u8]) -> Profile { json.decode_strict<Profile>(source) }
 
+pub fn Profile.has_key(self, key: Key) -> Bool { @keys.any((_, it) => it == key) }
+
 // On such a system, AltGr also goes by the name of Ctrl+Alt.
 pub fn Profile.makes_up_ctrl_for_alt_gr(self) -> Bool {
   @phantom is some(phantom)
