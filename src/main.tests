@@ -980,3 +980,32 @@ test "the release of one Ctrl key leaves its twin unknown" with scenarios {
       """,
   )
 }
+
+test "a profile with a misspelled key is refused, and the other recordings are read"
+    with scenarios {
+  with_tool(() => {
+    write_file(
+      "profiles/windows.json",
+      cut_down_windows.replace(`"key": "LeftCtrl"`, `"key": "LeftControl"`),
+    )
+    write_file(
+      "r.keys",
+      """
+        system windows
+        0 down 0xA2
+        0 down 0xA5
+        100 down 0x51
+        101 app shortcut Ctrl+AltGr+Q
+        150 up 0x51
+        200 up 0xA2
+        200 up 0xA5
+        """,
+    )
+    stderr: Text =
+      `stayed-down: profiles/windows.json: "phantom" names "LeftControl", which isn't in "keys"`
+        + "\n"
+    expect run_command("-p profiles r.keys") == CommandResult { exit_code: 2, stderr }
+    expect run_command("-p profiles r.keys quiet.keys")
+      == CommandResult { exit_code: 2, stdout: quiet_report, stderr }
+  })
+}
