@@ -43,7 +43,22 @@ pub data Profile {
 
 Profile is Json
 
-pub fn parse(source: [u8]) -> Profile { json.decode_strict<Profile>(source) }
+pub fn parse(source: [u8]) -> Profile {
+  // No habit waits for a key that no event can have.
+  claim if succeeds {
+    every key: Key {
+      if result.has_habit_for(key) { result.keys.values().has(key) }
+    }
+  }
+
+  json.decode_strict<Profile>(source)
+}
+
+spec fn Profile.has_habit_for(self, key: Key) -> Bool {
+  (@phantom is some(phantom) and (phantom.key == key or phantom.before == key))
+    or @compose_forwards.has(key)
+    or @stand_ins.has(key)
+}
 
 pub fn Profile.has_key(self, key: Key) -> Bool { @keys.any((_, it) => it == key) }
 

@@ -26,3 +26,20 @@ test "a misspelled or senseless habit is refused" {
   )
   expect parse(`{"repeats": "flagged", "keys": {}, ` + habit + "}") fails json.Error { .. }
 }
+
+test "a habit may name just the keys that have a code, on the side that it has" {
+  habit = each(
+    `"phantom": {"key": "NAME", "before": "AltGr", "within_ms": 1}`,
+    `"phantom": {"key": "AltGr", "before": "NAME", "within_ms": 1}`,
+    `"compose_forwards": ["Space", "NAME"]`,
+    `"stand_ins": ["NAME", "Space"]`,
+  )
+  name = each("LeftCtrl", "Space", "LeftControl", "RightCtrl", "Ctrl", "space", "1")
+  keys = `"keys": {"1": "LeftCtrl", "2": "AltGr", "3": "Space"}`
+  source = "\{\"repeats\": \"flagged\", {keys}, {habit.replace("NAME", name)}}"
+  if name is "LeftCtrl" | "Space" {
+    expect parse(source).keys.size == 3
+  } else {
+    expect parse(source) fails _
+  }
+}
