@@ -31,8 +31,6 @@ SPEC.md is a short brief, so these were decided here. The owner may want them ot
 - **Is "aa" in one `app text` doubled?** No, since it can't be told from a pair of quotes. The other way
   round, a letter that's typed after a dead key that it doesn't join is doubled, unless the commit
   has both or the composition is canceled.
-- **Should a profile be refused if a habit names a key that isn't in `keys`?** It isn't, so that
-  profiles can be cut down. But a misspelled name in `stand_ins` then turns that habit off unnoticed.
 
 ## Rules that must always hold
 1. A key that I'm only holding down is never counted as pressed again.

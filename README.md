@@ -112,6 +112,9 @@ answer the latest input above them. Leave out what it did for the mouse.
 | `compose_forwards` | These keys end a composition and then type their own character too. |
 | `stand_ins` | It reports other keys' presses as these, and their releases under their own codes. |
 
+A profile is refused as unreadable if `phantom`, `compose_forwards` or `stand_ins` names a key that
+isn't in its `keys`. The side has to match too, so "Ctrl" doesn't name "LeftCtrl".
+
 A modifier's Left and Right keys are judged together, so it's up only once both are known to be. If
 `keys` has just one of them, that key's release shows that the modifier is up. A code with no side,
 such as 0x12, doesn't count as a second key. **List both wherever the keyboard has both,** or the app
@@ -190,7 +193,9 @@ terms. A *keystroke* is a press in focus that's neither a phantom nor an echo.
 - A stuck or missed modifier's finding is never about an ordinary key.
 - An excerpt has every event that its finding marks, and at most 32 in all.
 
-The rest is only tested: reading the files, the rest of the app's belief, what's typed for committed
+Of reading the files, it's proved that an accepted profile's habits name only keys in its `keys`.
+
+The rest is only tested: all else about reading the files, the rest of the app's belief, what's typed for committed
 text, and the report, with its counts, explanations and list of gestures. Besides examples, there
 are three kinds of test.
 - A model of a tester knows what really happened, on all three systems and through an input method.

@@ -32,8 +32,14 @@ fn read_text(path: Path) -> Text {
 }
 
 fn read_profile(folder: cli.File, system_name: Str) -> Profile {
-  profile.parse(read_text("{folder.path()}/{system_name}.json")) catch json.Error(e) {
-    fail Unreadable { message: "{folder.text()}/{system_name}.json: {e}" }
+  source = read_text("{folder.path()}/{system_name}.json")
+  profile.parse(source) catch e {
+    reason = match e {
+      json.Error(invalid) => "{invalid}"
+      profile.UnknownKey(unknown) => unknown.message()
+    }
+
+    fail Unreadable { message: "{folder.text()}/{system_name}.json: {reason}" }
   }
 }
 

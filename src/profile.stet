@@ -43,6 +43,12 @@ pub data Profile {
 
 Profile is Json
 
+pub data UnknownKey { field: Text, key: Key }
+
+pub fn UnknownKey.message(self) -> Text {
+  "{json.quote(@field)} names {json.quote("{@key}")}, which isn't in \"keys\""
+}
+
 pub fn parse(source: [u8]) -> Profile {
   // No habit waits for a key that no event can have.
   claim if succeeds {
@@ -51,7 +57,16 @@ pub fn parse(source: [u8]) -> Profile {
     }
   }
 
-  json.decode_strict<Profile>(source)
+  habits = json.decode_strict<Profile>(source)
+  known = Set.of(habits.keys.values())
+  if habits.phantom is some(phantom) { check_keys("phantom", [phantom.key, phantom.before], known) }
+  check_keys("compose_forwards", habits.compose_forwards, known)
+  check_keys("stand_ins", habits.stand_ins, known)
+  habits
+}
+
+fn check_keys(field: Str, named: [Key], known: Set<Key>) {
+  if named.first_where(key => not known.has(key)) is some(key) { fail UnknownKey { field, key } }
 }
 
 spec fn Profile.has_habit_for(self, key: Key) -> Bool {

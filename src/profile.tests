@@ -40,6 +40,13 @@ test "a habit may name just the keys that have a code, on the side that it has" 
   if name is "LeftCtrl" | "Space" {
     expect parse(source).keys.size == 3
   } else {
-    expect parse(source) fails _
+    field = habit.split('"').list()[1]
+    key = Key.named(name) else panic("a key's name")
+    _ = parse(source) catch UnknownKey(e) {
+      expect e == UnknownKey { field, key }
+      return
+    }
+
+    panic("it was accepted")
   }
 }
