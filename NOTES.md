@@ -1,36 +1,15 @@
 # Notes
 
 ## Open questions about the spec
-SPEC.md is a short brief, so these were decided here. The owner may want them otherwise.
-- **What do recordings and profiles look like?** The spec gives no format, so README.md defines
-  both. A recording also holds what the app did, since nothing else shows a doubled character or a
-  fired shortcut.
-- **May a repeat type a character or fire a shortcut?** Holding Ctrl+Z to undo many times is
-  ordinary, so neither is a finding. Such a shortcut is counted apart from the correct ones.
-- **What is down when a recording begins?** Nothing, and the window has the focus. A recording that
-  begins with `focus` starts with every key unknown instead.
-- **Which key is blamed if the app takes AltGr for Ctrl+Alt while Ctrl is really down, or unknown?**
-  Rule 4 forbids a stuck Ctrl, and rule 9 needs a divergence. So the one finding is a missed AltGr,
-  with the same explanation.
-- **Is a key fresh if a stand-in's press may have been the same key, still held?** Not if a
-  composition ended on that stand-in, no ordinary key has moved since, and it comes within the gap.
-  Then it "may be a repeat", for rule 1. Any ordinary key's release is taken for the stand-in's, and
-  a stand-in is never taken for a key that went down as itself. A held key can be counted again if
-  either guess is wrong, but doubting them would put ordinary typing in doubt.
-- **May the app hold a key that only a stand-in's press could explain?** Rule 4 says that it isn't
-  blamed, so an ordinary key is undecided. A repeat counts as a press there, so after a held stand-in
-  a key stays undecided until its own release. A stand-in is never taken for a modifier, for rule 5.
-- **Should an inferred finding give exit code 1?** It does, even if no key was pressed. So one Alt+Tab
-  blames a careful app that never logs its keys. It could be left uncounted, as an undecided one is,
-  but a real stuck key that the app hasn't yet acted on would then exit with 0.
-- **May a stand-in's press fire another key's shortcut?** No. Ctrl+S on a Process press is a "shortcut
-  without a press", even if the key was S, since the input method took it. It could be "unverified".
-- **What if one code stands for both of a modifier's keys, as 0x11 does on Windows?** Its release is
-  taken for both. Without `held=`, a twin that's still held can then be called stuck, against rule 4.
-  Doubting that would leave the modifier unknown after nearly every use.
-- **Is "aa" in one `app text` doubled?** No, since it can't be told from a pair of quotes. The other way
-  round, a letter that's typed after a dead key that it doesn't join is doubled, unless the commit
-  has both or the composition is canceled.
+- **Is a held key one keystroke, when I come back to an unfinished composition?** No. README.md's
+  keystroke includes a repeat, so a key that repeats before the composition's next event is past the
+  one-keystroke limit, and its first shortcut can count as correct. So can a shortcut of a modifier
+  alone that ends the composition. Rule 13 could be widened to both.
+- **Does rule 6 give way to rule 12?** It does. On Windows, coming back with the real Ctrl and Alt
+  down is recorded just as AltGr may be, so they're unknown there and down on other systems.
+- **Is Alt stuck if I let go of it, and the app shows Ctrl+Alt while AltGr is unknown?** Not for
+  `app holds`, by rule 4, since I may be holding AltGr. A shortcut is wrong either way, and is put
+  down to a stuck Alt, though the app may have taken AltGr for it.
 
 ## Rules that must always hold
 1. A key that I'm only holding down is never counted as pressed again.
@@ -54,6 +33,23 @@ SPEC.md is a short brief, so these were decided here. The owner may want them ot
     correct shortcut.
 
 ## Other rules that a user would notice
+The owner has settled these, along with the formats and the limits in README.md:
+- A repeat may type a character or fire a shortcut. Such a shortcut is counted apart from the correct
+  ones.
+- When a recording begins, nothing is down and the window has the focus. One that begins with `focus`
+  starts with every key unknown instead.
+- A key "may be a repeat" if a composition ended on a stand-in, no ordinary key has moved since, and
+  it comes within the gap. Any ordinary key's release is taken for the stand-in's, and a stand-in is
+  never taken for a key that went down as itself. A held key can be counted again if either is wrong.
+- After a held stand-in, a key in `app holds` stays undecided until its own release, since each repeat
+  counts as a press there. A stand-in is never taken for a modifier.
+- A stand-in's press never fires another key's shortcut. Ctrl+S on a Process press is a "shortcut
+  without a press", even if the key was S.
+- "aa" in one `app text` isn't doubled, since it can't be told from a pair of quotes.
+- Typed and composed characters are compared in NFC.
+- A key that comes after the next composition has started is listed with that one.
+
+These were decided here:
 - A `focus` with no `blur` before it means that a loss went unrecorded, so every key becomes unknown.
 - A key event while the window is out of focus is evidence about the key, but isn't a gesture.
 - Where repeats aren't marked, a press of an unknown key "may be a repeat" until the key has been
@@ -86,7 +82,6 @@ SPEC.md is a short brief, so these were decided here. The owner may want them ot
   were composed. Otherwise it can't be told from a doubled one.
 - `--gestures` lists a held key once, with its repeats, even inside a composition. It's listed again
   as "still held" after a loss of focus, a change of modifiers, or a composition's start or end.
-- Characters aren't checked against a layout, so a wrong one is no finding. Nor is one keystroke
-  that types a pair in one go, such as two quotes.
+- Characters aren't checked against a layout, so a wrong one is no finding.
 - A key code or name that the profile lacks makes the recording unreadable. The other recordings are
   still reported, and the exit code is 2.

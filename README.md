@@ -64,6 +64,14 @@ or a commit begins a new one, as a start always does. The last key is then only 
 losing the focus isn't called doubled. The other way round, if the system dropped the composition,
 record a `compose cancel` then or a `compose start` for the next, or the two may be taken for one.
 
+Three more limits can get a correct app blamed, and each has a way around it.
+- An inferred finding counts as a divergence, even if no key was pressed. So one Alt+Tab can blame an
+  app that forgets its keys on losing the focus. It clears itself by logging `app holds none` then.
+- If one code stands for both of a modifier's keys, as 0x11 does on Windows, its release is taken for
+  both, so a held twin can be called stuck. Record separate codes, or `held=`.
+- A letter that's typed after a dead key that it doesn't join is called doubled. Record both
+  characters in the commit, as in `compose commit "´x"`.
+
 ## Recordings
 A recording is UTF-8 text that begins with `system NAME`. Each later line is a time in whole
 milliseconds, which never goes back, and an event. Blank lines and lines that begin with # are
