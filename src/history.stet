@@ -319,7 +319,6 @@ pub proof fn lone_keys_are_consumed(events: [Event], habits: Profile) {
     }
   } by {
     lone_key_is_counted(events, focus, press, end, end, habits)
-    lead_lasts(events, end + 1, events.size, press, habits)
   }
 }
 
@@ -339,13 +338,6 @@ proof fn lone_key_is_counted(
   if at > focus + 1 {
     lone_key_is_counted(events, focus, press, at - 1, end, habits)
   }
-}
-
-proof fn lead_lasts(events: [Event], from: Int, to: Int, press: Int, habits: Profile) {
-  require from <= to <= events.size, has_led_composition(events, from, press, habits)
-  claim has_led_composition(events, to, press, habits)
-
-  if from < to { lead_lasts(events, from, to - 1, press, habits) }
 }
 
 pub proof fn focus_agrees(events: [Event], at: Int, habits: Profile) {
