@@ -185,9 +185,9 @@ terms. A *keystroke* is a press in focus that's neither a phantom nor an echo.
   just its chord's modifiers down and none unknown. One on a consumed key, or during a composition,
   is always judged as that. It's only tested that a `held=` list sets the right modifiers, that a
   right shortcut is counted as correct, and that one which fires twice is called doubled.
-- A correct shortcut leaves out no modifier that was pressed, or lost from view, with no sign of a
-  release since. Where a Ctrl is made up for AltGr, a list with Ctrl and Alt is no sign of AltGr's
-  release. It's only tested that a list with Alt and no Ctrl keeps AltGr down.
+- A correct shortcut leaves out no modifier that was pressed, or lost from view, with no sign since
+  of its release or its twin's. Where a Ctrl is made up for AltGr, a list with Ctrl and Alt is no sign
+  of AltGr's release. It's only tested that a list with Alt and no Ctrl keeps AltGr down.
 - Every wrong shortcut has a finding that counts as a divergence. If it's wrong by its modifiers, the
   app is blamed for each of them, or for Ctrl or AltGr where it may be taking AltGr for Ctrl+Alt.
 - The app isn't blamed for a stuck key that was pressed, or lost from view, with no sign of a release
@@ -203,9 +203,9 @@ terms. A *keystroke* is a press in focus that's neither a phantom nor an echo.
 
 Of reading the files, it's proved that an accepted profile's habits name only keys in its `keys`.
 
-The rest is only tested: all else about reading the files, the rest of the app's belief, what's typed for committed
-text, and the report, with its counts, explanations and list of gestures. Besides examples, there
-are three kinds of test.
+The rest is only tested: all else about reading the files, the rest of the app's belief, what's
+typed for committed text, and the report, with its counts, explanations and list of gestures. Besides
+examples, there are three kinds of test.
 - A model of a tester knows what really happened, on all three systems and through an input method.
   Its app is careful or naive, and may log its keys after every event. No key that's held is called
   stuck, and a letter that's typed again is the one doubled character. A careful app that logs its
