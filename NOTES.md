@@ -1,15 +1,11 @@
 # Notes
 
 ## Open questions about the spec
-- **Is a held key one keystroke, when I come back to an unfinished composition?** No. README.md's
-  keystroke includes a repeat, so a key that repeats before the composition's next event is past the
-  one-keystroke limit, and its first shortcut can count as correct. So can a shortcut of a modifier
-  alone that ends the composition. Rule 13 could be widened to both.
-- **Does rule 6 give way to rule 12?** It does. On Windows, coming back with the real Ctrl and Alt
-  down is recorded just as AltGr may be, so they're unknown there and down on other systems.
-- **Is Alt stuck if I let go of it, and the app shows Ctrl+Alt while AltGr is unknown?** Not for
-  `app holds`, by rule 4, since I may be holding AltGr. A shortcut is wrong either way, and is put
-  down to a stuck Alt, though the app may have taken AltGr for it.
+- **Does a `capslock` line that's written while I'm away still hold when I come back?** Yes. The ticket
+  has Caps Lock unknown "until the next such line", and a key event out of focus is evidence too. So
+  rule 14 takes a recorder that writes one while I'm away to write any later change as well.
+- **Is a composing key's repeat checked, if it comes after the composition has ended?** Yes. A repeat
+  is a keystroke of its own, which no composition consumed, so rule 16 doesn't cover it.
 
 ## Rules that must always hold
 1. A key that I'm only holding down is never counted as pressed again.
@@ -31,6 +27,10 @@
     `held=` gives it.
 13. If I come back to an unfinished composition and one key ends it, that key never also counts as a
     correct shortcut.
+14. Text that my layout gives for the keys that I really held never counts as wrong, even if Caps Lock
+    changed while I was away.
+15. Every wrong character comes with a finding that counts as a divergence.
+16. A key that I used to compose a character never counts as a correct or a wrong character.
 
 ## Other rules that a user would notice
 The owner has settled these, along with the formats and the limits in README.md:
@@ -48,6 +48,14 @@ The owner has settled these, along with the formats and the limits in README.md:
 - "aa" in one `app text` isn't doubled, since it can't be told from a pair of quotes.
 - Typed and composed characters are compared in NFC.
 - A key that comes after the next composition has started is listed with that one.
+- A held key isn't one keystroke when I come back to an unfinished composition. If it repeats before
+  the composition's next event, it's past the one-keystroke limit, and its first shortcut can count as
+  correct. So can a shortcut of a modifier alone that ends the composition.
+- Rule 6 gives way to rule 12. On Windows, coming back with the real Ctrl and Alt down is recorded just
+  as AltGr may be, so they're unknown there and down on other systems.
+- If I let go of Alt, and the app shows Ctrl+Alt while AltGr is unknown, `app holds` doesn't make Alt
+  stuck. A shortcut is wrong either way, and is put down to a stuck Alt, though the app may have taken
+  AltGr for it.
 
 These were decided here:
 - A `focus` with no `blur` before it means that a loss went unrecorded, so every key becomes unknown.
@@ -68,7 +76,8 @@ These were decided here:
   line shows it. An ordinary key is never missed, and is stuck only if `app holds` names it.
 - A missed modifier's finding ends once its state is unknown. A stuck one's goes on.
 - An inferred finding is dropped if the app's lines contradict it, unless a key was pressed and the
-  focus was lost again before they did. Typed text contradicts any but a typing modifier.
+  focus was lost again before they did. Any typed text contradicts a modifier that isn't a typing
+  one. Only a text's readings in the layout can contradict a typing modifier.
 - A phantom modifier is a finding only if it's left behind, or the app fires a shortcut with it.
 - A halfway `focus` that lists the phantom's modifier as held doesn't show that it's really down.
 - A line that says Ctrl+Alt for AltGr never starts a belief in Alt, but it bears out an Alt or a Ctrl
@@ -82,6 +91,10 @@ These were decided here:
   were composed. Otherwise it can't be told from a doubled one.
 - `--gestures` lists a held key once, with its repeats, even inside a composition. It's listed again
   as "still held" after a loss of focus, a change of modifiers, or a composition's start or end.
-- Characters aren't checked against a layout, so a wrong one is no finding.
+- A checked text answers the latest keystroke of an ordinary key, as a doubled one does, even if a
+  modifier was pressed or the focus moved in between. After a commit, it answers the commit.
+- A keystroke "fired a shortcut", and so isn't checked, even if the shortcut was another key's.
+- A wrong text is counted by each finding that it shows, even an undecided one about another modifier.
+- If Ctrl and Alt are typing modifiers, a text that takes AltGr for them is one finding, as a shortcut is.
 - A key code or name that the profile lacks makes the recording unreadable. The other recordings are
   still reported, and the exit code is 2.
