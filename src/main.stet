@@ -4,6 +4,7 @@ import io
 import json
 import system
 import ./analysis
+import ./layouts
 import ./profile { Profile }
 import ./recording
 import ./report
@@ -35,7 +36,10 @@ fn read_profile(folder: cli.File, system_name: Str) -> Profile {
   source = read_text("{folder.path()}/{system_name}.json")
   profile.parse(source) catch e {
     reason = match e {
+      // The usual message leaves a map's keys out of the path, and those say which entry is wrong.
+      json.Error(invalid) if invalid.path.starts_with("layouts.") => invalid.public_message()
       json.Error(invalid) => "{invalid}"
+      layouts.BadKey(bad) => bad.message()
       profile.UnknownKey(unknown) => unknown.message()
     }
 

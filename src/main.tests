@@ -1009,3 +1009,49 @@ test "a profile with a misspelled key is refused, and the other recordings are r
       == CommandResult { exit_code: 2, stdout: quiet_report, stderr }
   })
 }
+
+// Why a profile is refused, if this is all that its layout "de" has.
+fn layout_refusal(layout: Str) -> Text {
+  var reason = ""
+  with_tool(() => {
+    write_file(
+      "profiles/x11.json",
+      `{"repeats": "flagged", "typing_modifiers": ["Shift", "AltGr"], `
+        + `"keys": {"38": "A", "50": "LeftShift"}, "layouts": {"us": {}, "de": {`
+        + layout
+        + "}}}",
+    )
+    refused = run_command("-p profiles quiet.keys")
+    expect refused.exit_code == 2 and refused.stdout == ""
+    reason = refused.stderr.trim_prefix("stayed-down: profiles/x11.json: ").trim()
+  })
+
+  reason
+}
+
+test "a bad layout is refused with its name and the key's" with scenarios {
+  (layout, reason) = each(
+    (`"Z": {"none": "z"}`, `"layouts.de.Z": isn't an ordinary key in "keys"`),
+    (`"LeftShift": {"none": ""}`, `"layouts.de.LeftShift": isn't an ordinary key in "keys"`),
+    (`"A": {}`, `"layouts.de.A": has no entry for "none"`),
+    (`"A": {"none": "a", "CapsLock+Shift": "a"}`, `"layouts.de.A": has no entry for "Shift"`),
+    (
+      `"A": {"none": "a", "Shift": "A", "AltGr": "^"}`,
+      `"layouts.de.A": has no entry for "AltGr+Shift"`,
+    ),
+    (
+      `"A": {"none": "a", "Alt": "å"}`,
+      `"layouts.de.A": names Alt, which isn't in "typing_modifiers"`,
+    ),
+    (
+      `"A": {"none": "a", "NumLock": "4"}`,
+      `"layouts.de.A.NumLock": its name must be none, or typing modifiers and CapsLock joined by +`,
+    ),
+    (`"A": {"none": "a", "none": "a"}`, `"layouts.de.A.none": appears twice`),
+    (
+      `"A": {"none": "a", "Shift": "A", "CapsLock+Shift": "a", "Shift+CapsLock": "a"}`,
+      `"layouts.de.A.Shift+CapsLock": appears twice`,
+    ),
+  )
+  expect layout_refusal(layout) == reason
+}

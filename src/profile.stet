@@ -1,6 +1,7 @@
 // A system's habits: how its raw events differ from what the fingers did.
 import json { Json }
 import ./keys { Key, Modifier }
+import ./layouts { Layout }
 
 pub type Milliseconds = Int where it >= 0
 
@@ -39,6 +40,7 @@ pub data Profile {
   stand_ins: List<Key> = [],
   // The key for each of the system's raw codes.
   keys: Map<Text, Key>,
+  layouts: Map<Text, Layout> = Map(),
 }
 
 Profile is Json
@@ -62,6 +64,7 @@ pub fn parse(source: [u8]) -> Profile {
   if habits.phantom is some(phantom) { check_keys("phantom", [phantom.key, phantom.before], known) }
   check_keys("compose_forwards", habits.compose_forwards, known)
   check_keys("stand_ins", habits.stand_ins, known)
+  for name, layout in habits.layouts { layouts.check(name, layout, known, habits.typing_modifiers) }
   habits
 }
 
