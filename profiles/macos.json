@@ -22,5 +22,57 @@
     "99": "F3", "100": "F8", "101": "F9", "103": "F11", "109": "F10", "111": "F12",
     "115": "Home", "116": "PageUp", "117": "Delete", "118": "F4", "119": "End", "120": "F2",
     "121": "PageDown", "122": "F1", "123": "Left", "124": "Right", "125": "Down", "126": "Up"
+  },
+  "layouts": {
+    "us": {
+      "A": {"none": "a", "Shift": "A", "CapsLock": "A", "Alt": "å", "Alt+Shift": "Å", "Alt+CapsLock": "Å"},
+      "B": {"none": "b", "Shift": "B", "CapsLock": "B", "Alt": "∫", "Alt+Shift": "ı", "Alt+CapsLock": "ı"},
+      "C": {"none": "c", "Shift": "C", "CapsLock": "C", "Alt": "ç", "Alt+Shift": "Ç", "Alt+CapsLock": "Ç"},
+      "D": {"none": "d", "Shift": "D", "CapsLock": "D", "Alt": "∂", "Alt+Shift": "Î", "Alt+CapsLock": "Î"},
+      "E": {"none": "e", "Shift": "E", "CapsLock": "E", "Alt": "", "Alt+Shift": "´", "Alt+CapsLock": "´"},
+      "F": {"none": "f", "Shift": "F", "CapsLock": "F", "Alt": "ƒ", "Alt+Shift": "Ï", "Alt+CapsLock": "Ï"},
+      "G": {"none": "g", "Shift": "G", "CapsLock": "G", "Alt": "©", "Alt+Shift": "˝"},
+      "H": {"none": "h", "Shift": "H", "CapsLock": "H", "Alt": "˙", "Alt+Shift": "Ó", "Alt+CapsLock": "Ó"},
+      "I": {"none": "i", "Shift": "I", "CapsLock": "I", "Alt": "", "Alt+Shift": "ˆ", "Alt+CapsLock": "ˆ"},
+      "J": {"none": "j", "Shift": "J", "CapsLock": "J", "Alt": "∆", "Alt+Shift": "Ô", "Alt+CapsLock": "Ô"},
+      "K": {"none": "k", "Shift": "K", "CapsLock": "K", "Alt": "˚", "Alt+Shift": "\uf8ff"},
+      "L": {"none": "l", "Shift": "L", "CapsLock": "L", "Alt": "¬", "Alt+Shift": "Ò", "Alt+CapsLock": "Ò"},
+      "M": {"none": "m", "Shift": "M", "CapsLock": "M", "Alt": "µ", "Alt+Shift": "Â", "Alt+CapsLock": "Â"},
+      "N": {"none": "n", "Shift": "N", "CapsLock": "N", "Alt": "", "Alt+Shift": "˜", "Alt+CapsLock": "˜"},
+      "O": {"none": "o", "Shift": "O", "CapsLock": "O", "Alt": "ø", "Alt+Shift": "Ø", "Alt+CapsLock": "Ø"},
+      "P": {"none": "p", "Shift": "P", "CapsLock": "P", "Alt": "π", "Alt+Shift": "∏", "Alt+CapsLock": "∏"},
+      "Q": {"none": "q", "Shift": "Q", "CapsLock": "Q", "Alt": "œ", "Alt+Shift": "Œ", "Alt+CapsLock": "Œ"},
+      "R": {"none": "r", "Shift": "R", "CapsLock": "R", "Alt": "®", "Alt+Shift": "‰"},
+      "S": {"none": "s", "Shift": "S", "CapsLock": "S", "Alt": "ß", "Alt+Shift": "Í", "Alt+CapsLock": "Í"},
+      "T": {"none": "t", "Shift": "T", "CapsLock": "T", "Alt": "†", "Alt+Shift": "ˇ"},
+      "U": {"none": "u", "Shift": "U", "CapsLock": "U", "Alt": "", "Alt+Shift": "¨", "Alt+CapsLock": "¨"},
+      "V": {"none": "v", "Shift": "V", "CapsLock": "V", "Alt": "√", "Alt+Shift": "◊"},
+      "W": {"none": "w", "Shift": "W", "CapsLock": "W", "Alt": "∑", "Alt+Shift": "„"},
+      "X": {"none": "x", "Shift": "X", "CapsLock": "X", "Alt": "≈", "Alt+Shift": "˛"},
+      "Y": {"none": "y", "Shift": "Y", "CapsLock": "Y", "Alt": "¥", "Alt+Shift": "Á", "Alt+CapsLock": "Á"},
+      "Z": {"none": "z", "Shift": "Z", "CapsLock": "Z", "Alt": "Ω", "Alt+Shift": "¸"},
+      "1": {"none": "1", "Shift": "!", "Alt": "¡", "Alt+Shift": "⁄"},
+      "2": {"none": "2", "Shift": "@", "Alt": "™", "Alt+Shift": "€"},
+      "3": {"none": "3", "Shift": "#", "Alt": "£", "Alt+Shift": "‹"},
+      "4": {"none": "4", "Shift": "$", "Alt": "¢", "Alt+Shift": "›"},
+      "5": {"none": "5", "Shift": "%", "Alt": "∞", "Alt+Shift": "ﬁ"},
+      "6": {"none": "6", "Shift": "^", "Alt": "§", "Alt+Shift": "ﬂ"},
+      "7": {"none": "7", "Shift": "&", "Alt": "¶", "Alt+Shift": "‡"},
+      "8": {"none": "8", "Shift": "*", "Alt": "•", "Alt+Shift": "°"},
+      "9": {"none": "9", "Shift": "(", "Alt": "ª", "Alt+Shift": "·"},
+      "0": {"none": "0", "Shift": ")", "Alt": "º", "Alt+Shift": "‚"},
+      "Minus": {"none": "-", "Shift": "_", "Alt": "–", "Alt+Shift": "—"},
+      "Equal": {"none": "=", "Shift": "+", "Alt": "≠", "Alt+Shift": "±"},
+      "LeftBracket": {"none": "[", "Shift": "{", "Alt": "“", "Alt+Shift": "”"},
+      "RightBracket": {"none": "]", "Shift": "}", "Alt": "‘", "Alt+Shift": "’"},
+      "Backslash": {"none": "\\", "Shift": "|", "Alt": "«", "Alt+Shift": "»"},
+      "Semicolon": {"none": ";", "Shift": ":", "Alt": "…", "Alt+Shift": "Ú"},
+      "Quote": {"none": "'", "Shift": "\"", "Alt": "æ", "Alt+Shift": "Æ", "Alt+CapsLock": "Æ"},
+      "Comma": {"none": ",", "Shift": "<", "Alt": "≤", "Alt+Shift": "¯"},
+      "Period": {"none": ".", "Shift": ">", "Alt": "≥", "Alt+Shift": "˘"},
+      "Slash": {"none": "/", "Shift": "?", "Alt": "÷", "Alt+Shift": "¿"},
+      "Backquote": {"none": "`", "Shift": "~", "Alt": "", "Alt+Shift": "`", "Alt+CapsLock": "`"},
+      "Space": {"none": " ", "Alt": "\u00a0"}
+    }
   }
 }

@@ -31,5 +31,72 @@
     "0xBB": "Equal", "0xBC": "Comma", "0xBD": "Minus", "0xBE": "Period", "0xBF": "Slash",
     "0xC0": "Backquote", "0xDB": "LeftBracket", "0xDC": "Backslash", "0xDD": "RightBracket",
     "0xDE": "Quote", "0xE5": "Process"
+  },
+  "layouts": {
+    "us": {
+      "A": {"none": "a", "Shift": "A", "CapsLock": "A", "CapsLock+Shift": "a"},
+      "B": {"none": "b", "Shift": "B", "CapsLock": "B", "CapsLock+Shift": "b"},
+      "C": {"none": "c", "Shift": "C", "CapsLock": "C", "CapsLock+Shift": "c"},
+      "D": {"none": "d", "Shift": "D", "CapsLock": "D", "CapsLock+Shift": "d"},
+      "E": {"none": "e", "Shift": "E", "CapsLock": "E", "CapsLock+Shift": "e"},
+      "F": {"none": "f", "Shift": "F", "CapsLock": "F", "CapsLock+Shift": "f"},
+      "G": {"none": "g", "Shift": "G", "CapsLock": "G", "CapsLock+Shift": "g"},
+      "H": {"none": "h", "Shift": "H", "CapsLock": "H", "CapsLock+Shift": "h"},
+      "I": {"none": "i", "Shift": "I", "CapsLock": "I", "CapsLock+Shift": "i"},
+      "J": {"none": "j", "Shift": "J", "CapsLock": "J", "CapsLock+Shift": "j"},
+      "K": {"none": "k", "Shift": "K", "CapsLock": "K", "CapsLock+Shift": "k"},
+      "L": {"none": "l", "Shift": "L", "CapsLock": "L", "CapsLock+Shift": "l"},
+      "M": {"none": "m", "Shift": "M", "CapsLock": "M", "CapsLock+Shift": "m"},
+      "N": {"none": "n", "Shift": "N", "CapsLock": "N", "CapsLock+Shift": "n"},
+      "O": {"none": "o", "Shift": "O", "CapsLock": "O", "CapsLock+Shift": "o"},
+      "P": {"none": "p", "Shift": "P", "CapsLock": "P", "CapsLock+Shift": "p"},
+      "Q": {"none": "q", "Shift": "Q", "CapsLock": "Q", "CapsLock+Shift": "q"},
+      "R": {"none": "r", "Shift": "R", "CapsLock": "R", "CapsLock+Shift": "r"},
+      "S": {"none": "s", "Shift": "S", "CapsLock": "S", "CapsLock+Shift": "s"},
+      "T": {"none": "t", "Shift": "T", "CapsLock": "T", "CapsLock+Shift": "t"},
+      "U": {"none": "u", "Shift": "U", "CapsLock": "U", "CapsLock+Shift": "u"},
+      "V": {"none": "v", "Shift": "V", "CapsLock": "V", "CapsLock+Shift": "v"},
+      "W": {"none": "w", "Shift": "W", "CapsLock": "W", "CapsLock+Shift": "w"},
+      "X": {"none": "x", "Shift": "X", "CapsLock": "X", "CapsLock+Shift": "x"},
+      "Y": {"none": "y", "Shift": "Y", "CapsLock": "Y", "CapsLock+Shift": "y"},
+      "Z": {"none": "z", "Shift": "Z", "CapsLock": "Z", "CapsLock+Shift": "z"},
+      "1": {"none": "1", "Shift": "!"},
+      "2": {"none": "2", "Shift": "@"},
+      "3": {"none": "3", "Shift": "#"},
+      "4": {"none": "4", "Shift": "$"},
+      "5": {"none": "5", "Shift": "%"},
+      "6": {"none": "6", "Shift": "^"},
+      "7": {"none": "7", "Shift": "&"},
+      "8": {"none": "8", "Shift": "*"},
+      "9": {"none": "9", "Shift": "("},
+      "0": {"none": "0", "Shift": ")"},
+      "Minus": {"none": "-", "Shift": "_"},
+      "Equal": {"none": "=", "Shift": "+"},
+      "LeftBracket": {"none": "[", "Shift": "{"},
+      "RightBracket": {"none": "]", "Shift": "}"},
+      "Backslash": {"none": "\\", "Shift": "|"},
+      "Semicolon": {"none": ";", "Shift": ":"},
+      "Quote": {"none": "'", "Shift": "\""},
+      "Comma": {"none": ",", "Shift": "<"},
+      "Period": {"none": ".", "Shift": ">"},
+      "Slash": {"none": "/", "Shift": "?"},
+      "Backquote": {"none": "`", "Shift": "~"},
+      "Space": {"none": " "},
+      "Pad0": {"none": "0"},
+      "Pad1": {"none": "1"},
+      "Pad2": {"none": "2"},
+      "Pad3": {"none": "3"},
+      "Pad4": {"none": "4"},
+      "Pad5": {"none": "5"},
+      "Pad6": {"none": "6"},
+      "Pad7": {"none": "7"},
+      "Pad8": {"none": "8"},
+      "Pad9": {"none": "9"},
+      "PadMultiply": {"none": "*"},
+      "PadAdd": {"none": "+"},
+      "PadSubtract": {"none": "-"},
+      "PadDecimal": {"none": "."},
+      "PadDivide": {"none": "/"}
+    }
   }
 }

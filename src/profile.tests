@@ -50,3 +50,33 @@ test "a habit may name just the keys that have a code, on the side that it has" 
     panic("it was accepted")
   }
 }
+
+fn us_entry(source: [u8], key: Str, name: Str) -> Text? {
+  combination = layouts.Combination.read(name) else panic("an entry's name")
+  habits = parse(source)
+  Text(try (try (try habits.layouts.get("us")).get(key)).get(combination))
+}
+
+test "each sample has a US layout, with every printable ASCII character" {
+  source = each(windows, macos, x11)
+  habits = parse(source)
+  us = habits.layouts.get("us") else panic("the layout")
+  for code in 0x20..=0x7e {
+    expect us.any((_, entries) => entries.values().has("{Char(u8(code))}"))
+  }
+
+  for code in 0x41..=0x5a {
+    letter = "{Char(u8(code))}"
+    expect us_entry(source, letter, "none") == letter.lower_ascii()
+    expect us_entry(source, letter, "Shift") == letter
+    expect us_entry(source, letter, "CapsLock") == letter
+  }
+}
+
+test "on macOS, Alt has its own characters, and Shift doesn't undo Caps Lock" {
+  expect us_entry(macos, "A", "Alt") == "å"
+  expect us_entry(macos, "2", "Alt+Shift") == "€"
+  expect us_entry(macos, "E", "Alt") == ""
+  expect us_entry(macos, "A", "CapsLock+Shift") is none
+  expect us_entry(each(windows, x11), "A", "CapsLock+Shift") == "a"
+}
