@@ -212,7 +212,7 @@ inline fn Builder.add(edit self, at: At, event: Event) -> Role {
     :app_text(text) => if @source is some(source) {
       @gestures.typings.push(Typing { at, text, source })
     }
-    :blur | :app_holds(_) => {}
+    :blur | :layout(_) | :caps_lock(_) | :app_holds(_) => {}
   }
 
   @keyboard.observe(event, @habits)

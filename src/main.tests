@@ -1055,3 +1055,14 @@ test "a bad layout is refused with its name and the key's" with scenarios {
   )
   expect layout_refusal(layout) == reason
 }
+
+test "an unknown layout makes its recording unreadable, and is named" with scenarios {
+  with_tool(() => {
+    write_file("other.keys", "system x11\n0 layout dvorak\n")
+    expect run_command("-p profiles other.keys quiet.keys") == CommandResult {
+      exit_code: 2,
+      stdout: quiet_report,
+      stderr: "stayed-down: other.keys:2: the profile has no layout named \"dvorak\"\n",
+    }
+  })
+}

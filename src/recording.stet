@@ -27,6 +27,8 @@ pub type Action =
   | up(Key)
   | blur
   | focus
+  | layout(Text)
+  | caps_lock(is_on: Bool)
   | start  // This and the next three are a composition's.
   | update
   | commit(Text)
@@ -60,6 +62,7 @@ pub type Problem =
   | bad_text
   | unknown_code(Text)
   | unknown_key(Text)
+  | unknown_layout(Text)
   | not_a_modifier(Text)
 
 pub fn Problem.message(self) -> Text {
@@ -67,10 +70,12 @@ pub fn Problem.message(self) -> Text {
     :no_system => "a recording begins with `system NAME`"
     :bad_time => "an event begins with its time, in whole milliseconds"
     :time_goes_back => "this event is earlier than the one above it"
-    :bad_event => "expected down, up, blur, focus, compose or app, and what goes with it"
+    :bad_event =>
+      "expected down, up, blur, focus, layout, capslock, compose or app, and what goes with it"
     :bad_text => "expected text in double quotes, with JSON's escapes"
     :unknown_code(code) => "the profile has no key with the code {json.quote(code)}"
     :unknown_key(name) => "the profile has no key named {json.quote(name)}"
+    :unknown_layout(name) => "the profile has no layout named {json.quote(name)}"
     :not_a_modifier(name) => "{json.quote(name)} isn't Ctrl, Alt, AltGr, Shift or Meta"
   }
 }
@@ -123,6 +128,9 @@ fn parse_event(line: Size, source: Str, habits: Profile, known_keys: Set<Key>) -
     ["up", code] => :up(key_with_code(code, habits))
     ["blur"] => :blur
     ["focus"] => :focus
+    ["layout", _, ..] => :layout(parse_layout(after_words(source, 2), habits))
+    ["capslock", "on"] => :caps_lock(true)
+    ["capslock", "off"] => :caps_lock(false)
     ["compose", "start"] => :start
     ["compose", "update", ..] => {
       _ = parse_text(after_words(source, 3))  // The unfinished text is only for people to read.
@@ -151,6 +159,11 @@ fn parse_text(quoted: Str) -> Text { json.try_decode<Text>(quoted) else fail Pro
 
 fn key_with_code(code: Str, habits: Profile) -> Key {
   habits.keys.get(code) else fail Problem.unknown_code(code)
+}
+
+fn parse_layout(name: Str, habits: Profile) -> Text {
+  if not habits.layouts.has(name) { fail Problem.unknown_layout(name) }
+  name
 }
 
 fn parse_names(names: Str) -> List<Str> {

@@ -8,6 +8,8 @@ test action_of {
   "up\tLeftAlt"               => :up(:modifier(:alt, :left))
   "blur"                      => :blur
   "focus held=none"           => :focus
+  "capslock on"               => :caps_lock(true)
+  "capslock off"              => :caps_lock(false)
   "compose start"             => :start
   `compose update "´"`        => :update
   `compose commit "\u00e9"`   => :commit("é")
@@ -40,6 +42,10 @@ test problem_of {
   "5"                        => :bad_event
   "5 up A repeat"            => :bad_event
   "5 blur held=none"         => :bad_event
+  "5 capslock"               => :bad_event
+  "5 capslock maybe"         => :bad_event
+  "5 layout"                 => :bad_event
+  "5 layout us"              => :unknown_layout("us")
   "5 app text a"             => :bad_text
   "5 compose commit"         => :bad_text
   "5 down Z"                 => :unknown_code("Z")
@@ -47,6 +53,12 @@ test problem_of {
   "5 app shortcut Ctrl+"     => :unknown_key("")
   "5 app shortcut A+S"       => :not_a_modifier("A")
   "5 down A held="           => :not_a_modifier("")
+}
+
+test "a layout is selected by its whole name" {
+  habits = samples.with_layouts(`{"us": {}, "us intl": {}}`)
+  name = each("us", "us intl")
+  expect samples.events("0 layout  {name} ", habits)[0].action == :layout(name)
 }
 
 test "comments and blank lines are skipped, and still counted" {

@@ -4,7 +4,7 @@ import ./profile { Phantom, Profile }
 import ./recording { Event }
 
 const names = "A C E Q S V Enter Space Quote LeftCtrl RightCtrl LeftAlt RightAlt AltGr LeftShift "
-  + "RightShift LeftMeta Ctrl Alt Process"
+  + "RightShift LeftMeta Ctrl Alt Process CapsLock"
 
 // A system with no odd habits, whose codes are the keys' names.
 pub fn plain() -> Profile {
@@ -23,6 +23,15 @@ pub fn with_phantom() -> Profile {
 }
 
 pub fn with_stand_in() -> Profile { Profile { ..plain(), stand_ins: [:ordinary("Process")] } }
+
+// It's read as a profile's file is, so that its layouts are ones that would be accepted.
+pub fn with_layouts(layouts: Str, typing_modifiers: Str = `["Shift", "AltGr"]`) -> Profile {
+  keys = names.words().map(name => "\"{name}\": \"{name}\"").join(", ")
+  profile.parse(
+    "\{\"repeats\": \"flagged\", \"keys\": \{{keys}}, \"layouts\": {layouts}, "
+      + "\"typing_modifiers\": {typing_modifiers}}"
+  )
+}
 
 // The script has a semicolon between events. The first is on line 1.
 pub fn events(script: Str, habits: Profile = plain()) -> List<Event> {
