@@ -1,5 +1,6 @@
 // Puts the passes over a recording together.
 import ./belief
+import ./characters { Characters }
 import ./doubles
 import ./findings { Finding }
 import ./gestures { Gestures }
@@ -13,6 +14,7 @@ pub data Analysis {
   events: List<Event>,
   rebuilt: Gestures,
   verdicts: List<Verdict>,  // one for each shortcut that the app fired
+  characters: Characters,
   findings: List<Finding>,  // in the order of the recording
 }
 
@@ -80,10 +82,11 @@ pub fn analyze(take events: List<Event>, habits: Profile) -> Analysis {
   proof gestures.strokes_keep_modifiers(rebuilt, events, habits)
   proof history.lone_keys_are_consumed(events, habits)
   verdicts = shortcuts.judge_all(rebuilt)
+  checked = characters.check_all(events, rebuilt, habits)
   var found = belief.findings_of(events, rebuilt, habits) + shortcuts.findings_of(rebuilt, verdicts)
   found += doubles.findings_of(rebuilt, habits)
   found.sort_by_int(finding => finding.at)
-  Analysis { events, rebuilt, verdicts, findings: found }
+  Analysis { events, rebuilt, verdicts, characters: checked, findings: found }
 }
 
 // An undecided finding isn't held against the app.

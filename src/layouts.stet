@@ -37,6 +37,18 @@ pub fn ignores(entries: Entries, modifier: Modifier) -> Bool {
   entries.all((combination, _) => not combination.modifiers.has(modifier))
 }
 
+pub type CapsLock = on | off | unknown
+
+// With Caps Lock on, an entry still serves unless another adds CapsLock to it.
+pub fn may_serve(entries: Entries, combination: Combination, caps_lock: CapsLock) -> Bool {
+  match caps_lock {
+    :on => combination.has_caps_lock
+      or not entries.has(Combination { ..combination, has_caps_lock: true })
+    :off => not combination.has_caps_lock
+    :unknown => true
+  }
+}
+
 pub data BadKey { layout: Text, key: Text, problem: Problem }
 
 pub type Problem = not_ordinary | not_for_typing(Modifier) | missing(Combination)

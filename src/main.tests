@@ -1066,3 +1066,12 @@ test "an unknown layout makes its recording unreadable, and is named" with scena
     }
   })
 }
+
+test "a report counts characters just if its recording has a layout line" with scenarios {
+  (layout, counts) = each(("", ""), ("200 layout us\n", "Characters: none.\n"))
+  expect_report(
+    "system windows\n100 down 0x31\n101 app text \"!\"\n150 up 0x31\n{layout}",
+    0,
+    "r.keys (windows): no divergence found\nKeys: 1 fresh press.\nShortcuts: none.\n{counts}",
+  )
+}

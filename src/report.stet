@@ -3,6 +3,7 @@ import json
 import printf
 import unicode
 import ./analysis { Analysis }
+import ./characters
 import ./findings { Finding }
 import ./gestures { At, Composition, Gestures }
 import ./holds { Hold }
@@ -19,6 +20,7 @@ pub fn text(title: Str, analyzed: Analysis, source: [Str], lists_gestures: Bool)
 
   if not analyzed.findings.is_empty() { lines.push("") }
   lines += summary_lines(analyzed)
+  if characters.has_layout(analyzed.events) { lines.push(characters_line(analyzed)) }
 
   // A recording's text mustn't be able to drive the terminal.
   lines.map(line => "{printf.replace_control_chars(line)}\n").join("")
@@ -165,6 +167,15 @@ fn summary_lines(analyzed: Analysis) -> List<Text> {
       (verdicts.count(it => it is not :correct | :on_repeat | :unverified), "wrong", "wrong"),
     ]),
   ]
+}
+
+fn characters_line(analyzed: Analysis) -> Text {
+  checked = analyzed.characters
+  counts_line("Characters", [
+    (checked.count((_, it) => it.verdict == :correct), "correct", "correct"),
+    (checked.count((_, it) => it.verdict == :unverified), "unverified", "unverified"),
+    (checked.count((_, it) => it.verdict == :wrong), "wrong", "wrong"),
+  ])
 }
 
 // Each count comes with its singular and plural. The zeros are left out.

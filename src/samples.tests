@@ -33,6 +33,17 @@ pub fn with_layouts(layouts: Str, typing_modifiers: Str = `["Shift", "AltGr"]`) 
   )
 }
 
+// Q has AltGr's characters, S gives the same with Shift as with AltGr, and Space ignores both.
+pub fn with_us_layout() -> Profile {
+  with_layouts(
+    `{"us": {"A": {"none": "a", "Shift": "A", "CapsLock": "A", "CapsLock+Shift": "a"}, `
+      + `"Q": {"none": "q", "Shift": "Q", "CapsLock": "Q", "AltGr": "@", "AltGr+Shift": ""}, `
+      + `"S": {"none": "s", "Shift": "ß", "AltGr": "ß", "AltGr+Shift": "§"}, `
+      + `"Quote": {"none": "'", "Shift": "e\u0301"}, "Space": {"none": " "}, `
+      + `"Process": {"none": "p"}}, "other": {"A": {"none": "q"}}}`
+  )
+}
+
 // The script has a semicolon between events. The first is on line 1.
 pub fn events(script: Str, habits: Profile = plain()) -> List<Event> {
   parsed = recording.events_of("system test;{script}".split(';').list(), habits)
