@@ -83,7 +83,8 @@ pub fn analyze(take events: List<Event>, habits: Profile) -> Analysis {
   proof history.lone_keys_are_consumed(events, habits)
   verdicts = shortcuts.judge_all(rebuilt)
   checked = characters.check_all(events, rebuilt, habits)
-  var found = belief.findings_of(events, rebuilt, habits) + shortcuts.findings_of(rebuilt, verdicts)
+  var found = belief.findings_of(events, rebuilt, checked, habits)
+  found += shortcuts.findings_of(rebuilt, verdicts)
   found += doubles.findings_of(rebuilt, habits)
   found.sort_by_int(finding => finding.at)
   Analysis { events, rebuilt, verdicts, characters: checked, findings: found }

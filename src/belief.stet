@@ -2,7 +2,8 @@
 //
 // The app is taken to hold each key from the press that it's sent until the release that it's sent.
 // Where its own lines show otherwise, they win.
-import ./episodes { Cause, Episode, Mismatch }
+import ./characters { Characters }
+import ./episodes { Answer, Cause, Episode, Mismatch }
 import ./findings { Finding, Mark }
 import ./gestures { At, Gestures, Stroke }
 import ./history
@@ -16,7 +17,12 @@ import ./stand_ins { HiddenPresses }
 
 part proofs/belief
 
-pub fn findings_of(events: [Event], rebuilt: Gestures, habits: Profile) -> List<Finding> {
+pub fn findings_of(
+  events: [Event],
+  rebuilt: Gestures,
+  checked: Characters,
+  habits: Profile,
+) -> List<Finding> {
   proved require rebuilt.agrees_with(events, habits)
   claim every firing in rebuilt.firings {
     every modifier: Modifier {
@@ -27,11 +33,16 @@ pub fn findings_of(events: [Event], rebuilt: Gestures, habits: Profile) -> List<
     }
   }
 
-  all = episodes_of(events, rebuilt, habits)
+  all = episodes_of(events, rebuilt, checked, habits)
   all.filter(episode => episode.is_worth_reporting()).map(episode => episode.finding())
 }
 
-fn episodes_of(events: [Event], rebuilt: Gestures, habits: Profile) -> List<Episode> {
+fn episodes_of(
+  events: [Event],
+  rebuilt: Gestures,
+  checked: Characters,
+  habits: Profile,
+) -> List<Episode> {
   proved require rebuilt.agrees_with(events, habits)
 
   // Each wrong modifier in a shortcut has an episode that counts the shortcut.
@@ -41,7 +52,7 @@ fn episodes_of(events: [Event], rebuilt: Gestures, habits: Profile) -> List<Epis
           and shortcuts.is_wrong(modifier, rebuilt.strokes[index], firing.chord) {
         stroke = rebuilt.strokes[index]
         any episode in result {
-          episode.key == culprit(modifier, stroke, firing.chord)
+          episode.key == culprit(modifier, stroke, firing.chord.modifiers, [])
             and episode.is_blamed_for(stroke.at)
         }
       }
@@ -51,7 +62,7 @@ fn episodes_of(events: [Event], rebuilt: Gestures, habits: Profile) -> List<Epis
   // No key is called stuck if it was pressed, or the focus lost, with no sign of a release since.
   claim every episode in result { is_fair(episode, events, habits) }
 
-  var tracker = Tracker { events, rebuilt, habits }
+  var tracker = Tracker { events, rebuilt, checked, habits }
   for at in 0..events.size {
     invariant every stroke in rebuilt.strokes {
       stroke.at >= at or tracker.has_judged(stroke, stroke.replies)
@@ -68,12 +79,17 @@ spec fn is_fair(episode: Episode, events: [Event], habits: Profile) -> Bool {
 }
 
 // The key that's blamed for a wrong modifier. It's another only if the app may be renaming AltGr.
-spec fn culprit(wrong: Modifier, stroke: Stroke, chord: Chord) -> Key {
-  used = chord.modifiers
+spec fn culprit(wrong: Modifier, stroke: Stroke, held: [Modifier], unshown: [Modifier]) -> Key {
+  blamed: Modifier = if stroke.down.has(:ctrl) or stroke.unknown.has(:ctrl) {
+    :alt_gr
+  } else {
+    :ctrl
+  }
+
   may_rename =
-    stroke.down.has(:alt_gr) and used.has(:ctrl) and used.has(:alt) and not used.has(:alt_gr)
-  if not may_rename or wrong is :shift | :meta { return :modifier(wrong, :either) }
-  if stroke.down.has(:ctrl) or stroke.unknown.has(:ctrl) { alt_gr_key } else { ctrl_key }
+    stroke.down.has(:alt_gr) and held.has(:ctrl) and held.has(:alt) and not held.has(:alt_gr)
+  is_own = not may_rename or unshown.has(blamed) or wrong is :shift | :meta
+  :modifier(if is_own { wrong } else { blamed }, :either)
 }
 
 data Explanation { cause: Cause, origin: List<Mark> }
@@ -82,6 +98,7 @@ data Explanation { cause: Cause, origin: List<Mark> }
 type Tracker {
   events: [Event],
   rebuilt: read Gestures,
+  checked: read Characters,
   habits: read Profile,
   keyboard: Keyboard = Keyboard.new(),
   hidden: HiddenPresses = HiddenPresses.new(),
@@ -102,7 +119,7 @@ type Tracker {
 }
   claim every key, episode in @open { episode.key == key and is_fair(episode, @events, @habits) }
   claim every episode in @closed { is_fair(episode, @events, @habits) }
-  // An episode that has counted a wrong shortcut is never dropped.
+  // An episode that has counted a wrong shortcut or text is never dropped.
   claim every method { @keeps_blame_of(old self) }
 
 const modifier_keys: List<Key> = Modifier.all.map(modifier => Key.modifier(modifier, :either))
@@ -127,6 +144,10 @@ fn Tracker.step(edit self, at: At) {
 
     // The replies are read now, since a modifier may be released before the app gets to answer.
     @learn_from_replies(stroke)
+    if @checked.get(index) is some(character) {
+      answer: Answer = if character.verdict == :wrong { :mistyped } else { :other_text }
+      @learn_from_answer(answer, character.held, character.unshown, stroke, character.typing.at)
+    }
   }
 }
 
@@ -228,7 +249,9 @@ fn Tracker.learn_from_replies(edit self, stroke: Stroke) {
     has_fired = true
 
     // A shortcut for another key is a finding by itself, and says nothing about this moment.
-    if chord.is_for(stroke.key) { @learn_from_shortcut(chord, stroke, at) }
+    if chord.is_for(stroke.key) {
+      @learn_from_answer(:shortcut, chord.modifiers, [], stroke, at)
+    }
   }
 
   // Text alone means that the app took the key for typing. But Ctrl+V may bring text too, so this
@@ -241,39 +264,48 @@ fn Tracker.learn_from_replies(edit self, stroke: Stroke) {
   }
 }
 
-fn Tracker.learn_from_shortcut(edit self, chord: Chord, stroke: Stroke, at: At) {
+// The answer shows that the app held the modifiers in `held`, and none that are in neither list.
+fn Tracker.learn_from_answer(
+  edit self,
+  answer: Answer,
+  held: [Modifier],
+  unshown: [Modifier],
+  stroke: Stroke,
+  at: At,
+) {
   proved require @is_at(stroke)
-  claim @is_at(stroke), @has_judged_chord(stroke, chord)
+  claim @is_at(stroke)
+  claim answer == :other_text or @has_judged_answer(stroke, held, unshown)
 
-  @note_name_of_alt(chord.modifiers, stroke.at)
+  if not unshown.has(:alt) { @note_name_of_alt(held, stroke.at) }
 
-  // A shortcut that renames AltGr is still wrong, so it's taken at its word about one key. That's
+  // An answer that renames AltGr is still wrong, so it's taken at its word about one key. That's
   // Ctrl, unless the tester may really be holding it.
-  is_renaming = @renames_alt_gr(chord.modifiers)
-  blamed = if @keyboard.state(ctrl_key) == :up { ctrl_key } else { alt_gr_key }
+  blamed: Modifier = if @keyboard.state(ctrl_key) == :up { :ctrl } else { :alt_gr }
+  is_renaming = @renames_alt_gr(held) and not unshown.has(blamed)
   for done, modifier in Modifier.all {
     invariant @is_at(stroke), @keeps_blame_of(old self)
     invariant every earlier in Modifier.all[..done] {
-      its_key = Key.modifier(earlier, :either)
-      if shortcuts.is_wrong(earlier, stroke, chord)
-          and (its_key == blamed or not is_renaming or earlier is :shift | :meta) {
-        @blames(its_key, stroke.at)
+      if answer != :other_text
+          and is_shown_wrongly(earlier, stroke, held, unshown)
+          and (earlier == blamed or not is_renaming or earlier is :shift | :meta) {
+        @blames(:modifier(earlier, :either), stroke.at)
       }
     }
 
+    if unshown.has(modifier) { continue }
     key = Key.modifier(modifier, :either)
-    is_named = chord.modifiers.has(modifier)
-    is_held = @meaning(key, is_named, is_renaming and key != blamed) else continue
+    is_held = @meaning(key, held.has(modifier), is_renaming and modifier != blamed) else continue
     @learn(key, is_held, at)
     @compare(key, stroke.at)
     if @is_current(key) and edit @open.get(key) is some(episode) {
-      episode.count_shortcut(stroke, at)
+      episode.count_answer(answer, stroke, at)
     }
   }
 
-  if is_renaming and edit @open.get(blamed) is some(episode) {
+  if is_renaming and edit @open.get(:modifier(blamed, :either)) is some(episode) {
     has_own_cause =
-      blamed == ctrl_key and episode.start < stroke.at and episode.cause != :phantom_press
+      blamed == :ctrl and episode.start < stroke.at and episode.cause != :phantom_press
     if not has_own_cause { episode.cause = :alt_gr_renamed }
   }
 }

@@ -1,11 +1,18 @@
 import ./gestures
 import ./samples
 
+fn findings_in(script: Str, habits: Profile) -> List<Finding> {
+  events = samples.events(script, habits)
+  rebuilt = gestures.rebuild(events, habits)
+  checked = characters.check_all(events, rebuilt, habits)
+  findings_of(events, rebuilt, checked, habits).sorted_by(it => it.at)
+}
+
 // Each finding as its line, its topic and certainty, and the lines that it marks.
 fn found(script: Str, habits: Profile = samples.plain()) -> Text {
-  events = samples.events(script, habits)
-  all = findings_of(events, gestures.rebuild(events, habits), habits).sorted_by(it => it.at)
-  all.map(it => "{it.at + 1} {it.topic} {it.certainty} {marked_lines(it)}").join("; ")
+  findings_in(script, habits)
+    .map(it => "{it.at + 1} {it.topic} {it.certainty} {marked_lines(it)}")
+    .join("; ")
 }
 
 fn marked_lines(finding: Finding) -> List<Int> {
@@ -15,8 +22,7 @@ fn marked_lines(finding: Finding) -> List<Int> {
 }
 
 fn cause(script: Str, habits: Profile = samples.plain()) -> Text {
-  events = samples.events(script, habits)
-  [only] = findings_of(events, gestures.rebuild(events, habits), habits) else panic("one finding")
+  [only] = findings_in(script, habits) else panic("one finding")
   (Cause.all.first_where(it => it.explanation == only.details[0]) else panic("a cause")).name
 }
 
@@ -104,18 +110,16 @@ test "the cause of a belief that the app showed is named" {
 
 test "a stuck Ctrl stays stuck through the text that it pastes" {
   script = `0 down LeftCtrl; 9 down V held=none; 10 app shortcut Ctrl+V; 11 app text "pasted"`
-  events = samples.events(script)
-  [finding] = findings_of(events, gestures.rebuild(events, samples.plain()), samples.plain())
-    else panic("one finding")
+  [finding] = findings_in(script, samples.plain()) else panic("one finding")
   expect finding.details[1]
     == "Meanwhile 1 key was pressed and 1 shortcut fired. It lasted to the end of the recording."
 }
 
 // What each finding counts.
 fn counts(script: Str, habits: Profile = samples.plain()) -> Text {
-  events = samples.events(script, habits)
-  all = findings_of(events, gestures.rebuild(events, habits), habits).sorted_by(it => it.at)
-  all.map(it => Text(it.details[1].trim_prefix("Meanwhile ").cut('.').0)).join("; ")
+  findings_in(script, habits)
+    .map(it => Text(it.details[1].trim_prefix("Meanwhile ").cut('.').0))
+    .join("; ")
 }
 
 // The press whose shortcut reveals a belief counts once, unless it's a repeat or a modifier.
@@ -265,9 +269,7 @@ test "a modifier that the app goes on missing is one finding, however often it r
 }
 
 fn explanations(script: Str, habits: Profile) -> List<Text> {
-  events = samples.events(script, habits)
-  all = findings_of(events, gestures.rebuild(events, habits), habits).sorted_by(it => it.at)
-  all.map(it => it.details[0])
+  findings_in(script, habits).map(it => it.details[0])
 }
 
 test "a key that was lost in a blur keeps that cause after its twin is tapped" {
@@ -298,4 +300,51 @@ test "an unrecorded loss of focus isn't taken for a hidden release" {
 test "a modifier isn't missed once it may be up" {
   expect found("0 blur; 10 focus held=Alt; {each("20 up LeftAlt", "20 blur; 25 focus")}; 30 down A")
     == ""
+}
+
+const us = "0 layout us; 0 capslock off"
+const lost_shift = "0 down LeftShift; 1 blur; 2 focus held=none; 2 capslock off"
+const small = `9 down A; 9 app text "a"`
+const capital = `9 down A; 9 app text "A"`
+
+fn found_with_layout(script: Str) -> Text { found("{us}; {script}", samples.with_us_layout()) }
+
+// A text starts, bears out, ends or drops a finding. The script begins on line 3.
+test found_with_layout {
+  capital                                       => "3 stuck_modifier shown [3, 4]"
+  "0 down LeftShift; {small}"                   => "4 missed_modifier shown [3, 4, 5]"
+  "0 focus; 0 capslock off; {capital}"          => "5 stuck_modifier undecided [3, 5, 6]"
+  "{lost_shift}; {capital}"                     => "5 stuck_modifier shown [3, 4, 5, 7, 8]"
+  "{capital}; {small}"                          => "3 stuck_modifier shown [3, 4, 6]"
+  "{lost_shift}; {small}"                       => ""
+  "0 blur; 1 focus held=Shift; 1 capslock off; {capital}" => ""
+
+  // It says nothing of a modifier that its key ignores, nor of any if it has no reading.
+  lost_shift + `; 9 down Space; 9 app text " "` => "5 stuck_modifier inferred [3, 4, 5, 7]"
+  lost_shift + `; 9 down A; 9 app text "an"`    => "5 stuck_modifier inferred [3, 4, 5, 7]"
+  lost_alt + `; 9 down A; 9 app text "an"`      => ""
+}
+
+fn counts_with_layout(script: Str) -> Text { counts("{us}; {script}", samples.with_us_layout()) }
+
+test counts_with_layout {
+  capital                                         => "1 key was pressed and 1 character mistyped"
+  "{capital}; {capital}; 9 down S; 9 app shortcut Shift+S" => "3 keys were pressed, 1 shortcut fired and 2 characters mistyped"
+  "0 focus; 0 capslock off; {capital}"            => "1 key was pressed"
+  `0 focus; 1 up AltGr; 9 down S; 9 app text "§"` => "1 key was pressed and 1 character mistyped; 1 key was pressed and 1 character mistyped"
+}
+
+test "a text that takes AltGr for Ctrl+Alt is one finding, as a shortcut is" {
+  entries = `{"none": "q", "Ctrl": "", "Alt": "", "Ctrl+Alt": "@"}`
+  habits = Profile {
+    ..samples.with_layouts(`{"us": {"Q": ` + entries + "}}", `["Ctrl", "Alt", "AltGr"]`),
+    phantom: samples.with_phantom().phantom,
+  }
+
+  mistyped = `9 down Q; 9 app text "@"`
+  expect cause("{us}; {alt_gr}; {mistyped}; {alt_gr_up}", habits) == "alt_gr_renamed"
+
+  // The key ignores AltGr, so with Ctrl really down there's only Alt to blame.
+  expect found("{us}; 0 down RightCtrl; {alt_gr}; {mistyped}", habits)
+    == "6 stuck_modifier shown [6, 7]"
 }

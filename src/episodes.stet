@@ -42,6 +42,9 @@ claim every key: Key, state: State, is_believed_down: Bool, has_sign: Bool {
   }
 }
 
+// What the app did in answer to a stroke. A text is `mistyped` if it was judged wrong.
+pub type Answer = shortcut | mistyped | other_text
+
 pub type Episode {
   pub readonly key: Key,
   pub readonly mismatch: Mismatch,
@@ -52,18 +55,19 @@ pub type Episode {
   fresh_presses: Size = 0,
   pub readonly first_press: At? = none,
   shortcuts: Size = 0,  // that the app fired on this belief
-  fired_on: ProofOnly<List<Stroke>> = proof_only([]),  // the stroke that each of them answered
+  mistyped: Size = 0,  // the wrong texts that show it
+  answered: ProofOnly<List<Stroke>> = proof_only([]),  // the stroke of each of those two kinds
   pub readonly first_sign: Mark? = none,  // the first of the app's own lines that shows the belief
   end: At? = none,
 }
-  // The first key that it affects never comes after a fresh press whose shortcut it counts.
-  claim @shortcuts == @fired_on.size
-  claim every stroke in @fired_on {
+  // The first key that it affects never comes after a fresh press whose shortcut or text it counts.
+  claim @shortcuts + @mistyped == @answered.size
+  claim every stroke in @answered {
     if stroke.kind == :fresh and stroke.key is :ordinary(_) {
       @first_press is some(first) and first <= stroke.at
     }
   }
-  claim @shortcuts == 0 or @first_sign is not none
+  claim @shortcuts + @mistyped == 0 or @first_sign is not none
   claim (@presses > 0) == (@first_press is not none)
   claim @mismatch != :missed or @key is :modifier(_, _)
 
@@ -88,24 +92,29 @@ pub fn Episode.count_press(edit self, stroke: Stroke) {
   if @first_press is none { @first_press = stroke.at }
 }
 
-// The app fired a shortcut at `at`, on this belief, in answer to the stroke.
-pub fn Episode.count_shortcut(edit self, stroke: Stroke, at: At) {
+// The app acted on this belief at `at`, in answer to the stroke.
+pub fn Episode.count_answer(edit self, answer: Answer, stroke: Stroke, at: At) {
   proved require @is_not_ahead_of(stroke.at)
 
-  // If it took this shortcut to reveal the episode, the press went by before there was one.
+  // If it took this answer to reveal the episode, the press went by before there was one.
   if @first_press is none { @count_press(stroke) }
   @note_sign(at, "the app acts on it")
-  @shortcuts += 1
-  @fired_on = proof_only(@fired_on + [stroke])
+  match answer {
+    :shortcut => @shortcuts += 1
+    :mistyped => @mistyped += 1
+    :other_text => return
+  }
+
+  @answered = proof_only(@answered + [stroke])
 }
 
 pub spec fn Episode.is_not_ahead_of(self, at: Int) -> Bool {
   @start <= at and if @first_press is some(first) { first <= at } else { true }
 }
 
-// It's held against the app, and counts a shortcut that answered the press at this position.
+// It's held against the app, and counts a shortcut or a wrong text that answered this press.
 pub spec fn Episode.is_blamed_for(self, press: Int) -> Bool {
-  @mismatch != :doubtful and @start <= press and any stroke in @fired_on { stroke.at == press }
+  @mismatch != :doubtful and @start <= press and any stroke in @answered { stroke.at == press }
 }
 
 pub fn Episode.note_sign(edit self, at: At, note: Str) {
@@ -177,7 +186,12 @@ fn Episode.extent(self) -> Text {
 
   text += "{@presses.with_noun("key was", "keys were")} pressed"
   if @shortcuts > 0 {
-    text += " and {@shortcuts.with_noun("shortcut", "shortcuts")} fired"
+    text += if @mistyped > 0 { ", " } else { " and " }
+    text += "{@shortcuts.with_noun("shortcut", "shortcuts")} fired"
+  }
+
+  if @mistyped > 0 {
+    text += " and {@mistyped.with_noun("character", "characters")} mistyped"
   }
 
   text + if @end is none { ". It lasted to the end of the recording." } else { "." }

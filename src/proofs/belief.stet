@@ -31,15 +31,34 @@ spec fn Tracker.keeps_blame_of(self, before: Tracker) -> Bool {
 spec fn Tracker.has_judged(self, stroke: Stroke, replies: [At]) -> Bool {
   every at in replies {
     if @events.get(at) is some(event) and event.action is :app_shortcut(chord) {
-      @has_judged_chord(stroke, chord)
+      not shortcuts.is_key_of(chord, stroke) or @has_judged_answer(stroke, chord.modifiers, [])
     }
   }
 }
 
-spec fn Tracker.has_judged_chord(self, stroke: Stroke, chord: Chord) -> Bool {
+spec fn Tracker.has_judged_answer(
+  self,
+  stroke: Stroke,
+  held: [Modifier],
+  unshown: [Modifier],
+) -> Bool {
   every modifier: Modifier {
-    if shortcuts.is_wrong(modifier, stroke, chord) {
-      @blames(culprit(modifier, stroke, chord), stroke.at)
+    if is_shown_wrongly(modifier, stroke, held, unshown) {
+      @blames(culprit(modifier, stroke, held, unshown), stroke.at)
     }
   }
+}
+
+spec fn is_shown_wrongly(
+  modifier: Modifier,
+  stroke: Stroke,
+  held: [Modifier],
+  unshown: [Modifier],
+) -> Bool {
+  not unshown.has(modifier)
+    and if held.has(modifier) {
+      not stroke.down.has(modifier) and not stroke.unknown.has(modifier)
+    } else {
+      stroke.down.has(modifier)
+    }
 }
