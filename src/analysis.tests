@@ -556,3 +556,54 @@ test windows_divergences {
   dead_key + `; 51 compose commit "´"`                       => 1
   dead_key + `; 51 compose commit "´x"`                      => 0
 }
+
+// Caps Lock is tapped now and then, even while the tester is away. A recorder that doesn't log it
+// after every move logs it at random.
+fn play_with_layout(setup: Setup, session: Session, always_logs: Bool) -> (Desk, Analysis) {
+  var model = Desk { setup }, rng = random.new(session.seed +% 1)
+  model.select_layout()
+  model.log_caps_lock()
+
+  // Every run begins with Shift left behind, so that short ones test something too.
+  shift = Move.toggle(:left_shift)
+  for move in [shift, :switch_window, shift, :switch_window] + session.moves() {
+    if rng.below(8) == 0 { model.tap_caps_lock() }
+    if always_logs or rng.below(4) == 0 { model.log_caps_lock() }
+    model.make(move)
+  }
+
+  (model, analyze_lines(model))
+}
+
+test "only a mistyped letter is wrong, and none is correct" (setup: Setup, session: Session) {
+  (model, analyzed) = play_with_layout(setup, session, always_logs: false)
+  for _, character in analyzed.characters {
+    truth = model.truths[character.typing.at]
+    expect truth.is_typing
+    expect character.verdict != if truth.is_mistyped { :correct } else { :wrong }
+  }
+
+  if not setup.is_app_naive { expect analyzed.findings.all(it => it.certainty != :shown) }
+}
+
+test "with all the evidence, each letter is correct or else wrong" (
+  setup: Setup,
+  session: Session,
+) {
+  listing = Setup { ..setup, lists_held: true }
+  (model, analyzed) = play_with_layout(listing, session, always_logs: true)
+  verdicts = Map.of(analyzed.characters.values(), it => (Int(it.typing.at), it.verdict))
+  for at, truth in model.truths {
+    if not truth.is_typing or truth.looks_like_alt_gr { continue }
+    is_chord = truth.held.has("Ctrl") or (truth.held.has("Alt") and setup.system != :macos)
+
+    // A key that's held as the focus comes back repeats before Caps Lock is logged.
+    news = model.lines[..at].last_where(it => it.contains("focus") or it.contains("capslock"))
+    if is_chord {
+      expect not verdicts.has(at)
+    } else if news is some(line) and line.contains("capslock") {
+      expect verdicts.get(at)
+        == if truth.is_mistyped { characters.Verdict.wrong } else { characters.Verdict.correct }
+    }
+  }
+}

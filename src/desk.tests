@@ -35,6 +35,7 @@ pub data Truth {
   is_real_press: Bool = false,
   is_letter_down: Bool = false,  // a letter's press or repeat
   is_typing: Bool = false,       // The app types a letter that wasn't composed.
+  is_mistyped: Bool = false,     // It isn't what the keys that were really down give.
   is_composing: Bool = false,
   false_modifiers: List<Str> = [],  // in a shortcut, those that weren't down
 }
@@ -42,6 +43,9 @@ pub data Truth {
 pub data Desk {
   setup: Setup,
   has_input_method: Bool = false,  // It reports each press of a letter as Process.
+  // The app types capitals too, by Caps Lock and the Shift it believes in.
+  has_layout: Bool = false,
+  is_caps_lock_on: Bool = false,
   lines: List<Text> = [],
   truths: List<Truth> = [],
   time: Int = 0,
@@ -71,6 +75,38 @@ pub fn Desk.make(edit self, move: Move) {
     }
     :accent => if @is_focused and not @down.has(:a) { @compose() }
   }
+}
+
+pub fn Desk.select_layout(edit self) {
+  @has_layout = true
+  @write("layout us")
+}
+
+pub fn Desk.tap_caps_lock(edit self) {
+  @wait()
+  @is_caps_lock_on = not @is_caps_lock_on
+  @repeating = none
+  if not @is_focused { return }
+  code = match @setup.system {
+    :windows => "0x14"
+    :macos => "57"
+    :x11 => "66"
+  }
+
+  for direction in ["down", "up"] { @write("{direction} {code}{@held_list(@down)}") }
+}
+
+pub fn Desk.log_caps_lock(edit self) {
+  if @is_focused {
+    @write("capslock {if @is_caps_lock_on { "on" } else { "off" }}")
+  }
+}
+
+// On macOS, Shift doesn't undo Caps Lock.
+fn Desk.letter(self, finger: Finger, held: [Str]) -> Text {
+  is_shifted = @has_layout and held.has("Shift")
+  is_capital = is_shifted != @is_caps_lock_on or (is_shifted and @setup.system == :macos)
+  if is_capital { finger.name.upper_ascii() } else { finger.name }
 }
 
 // A stand-in is judged by its silences, so one that's held repeats within Windows' second. It does
@@ -216,7 +252,11 @@ fn Desk.answer(edit self, finger: Finger, is_composing: Bool) {
     @last_truth().false_modifiers = believed.filter(name => not real.has(name))
     @last_truth().is_composing = is_composing
   } else if not is_composing {
-    @write("app text \"{finger.name}\"")
+    real = modifiers_in(@down)
+    typed = @letter(finger, believed)
+    @write("app text \"{typed}\"")
     @last_truth().is_typing = true
+    @last_truth().is_mistyped =
+      typed != @letter(finger, real) or (@setup.system == :macos and real.has("Alt"))
   }
 }
