@@ -342,7 +342,7 @@ test "a finding's count of keys is true of the tester's fingers" (setup: Setup, 
 }
 
 test "a finding counts each key pressed while it lasted, and marks the first" (drawn: Jumble) {
-  analyzed = drawn.case().analyzed()
+  analyzed = (if each(false, true) { drawn.typing_case() } else { drawn.case() }).analyzed()
   pressed = analyzed.rebuilt.strokes.filter(it => it.key is :ordinary(_) and it.kind != :repeat)
   for finding in analyzed.findings {
     [_, extent] = finding.details else continue

@@ -1,3 +1,5 @@
+import ./analysis { Analysis }
+import ./jumble { Jumble }
 import ./samples
 
 // Each checked text's verdict, and the modifiers that it shows held (+) and not held (-).
@@ -80,4 +82,89 @@ test checked {
   "{capital}; 101 compose start"                       => ""
   "0 compose start; 99 compose cancel; {capital}"      => ""
   "0 compose start; 1 blur; 2 focus held=none; {capital}; 900 compose cancel" => ""
+}
+
+// A slow model, from README.md's words. It tries every state that the keyboard could be in.
+data Fingers { held: List<Modifier>, is_caps_lock_on: Bool }
+
+fn every_state() -> List<Fingers> {
+  List.filled_by(64, bits => Fingers {
+    held: Modifier.all.filter(modifier => ((bits >> Int(modifier)) & 1) == 1),
+    is_caps_lock_on: bits >= 32,
+  })
+}
+
+fn text_for(entries: Entries, fingers: Fingers) -> Str {
+  modifiers = fingers.held.filter(it => entries.keys().any(name => name.modifiers.has(it)))
+  entries.get(Combination { modifiers, has_caps_lock: fingers.is_caps_lock_on })
+    else entries.get(Combination { modifiers })
+    else panic("a layout lists every combination")
+}
+
+fn is_caps_lock_on_at(events: [Event], press: Int) -> Bool? {
+  line = try events[..press].find_last_where(it => it.action is :caps_lock(_))
+  for at in line + 1..=press {
+    was_away = events[..at].last_where(it => it.action is :blur | :focus)?.action is some(:blur)
+    is_lost = events[at].action is :blur or (events[at].action is :focus and not was_away)
+    if is_lost or events[at].key() == keys.Key.ordinary("CapsLock") { return none }
+  }
+
+  events[line].action is :caps_lock(true)
+}
+
+fn modeled(index: Size, analyzed: Analysis, habits: Profile) -> Character? {
+  (events, rebuilt) = (analyzed.events, analyzed.rebuilt)
+  stroke = rebuilt.strokes[index]
+  typing = try rebuilt.typings.first_where(it => it.source == :stroke(index) and it.text != "")
+  some(:layout(name)) =
+    events[..stroke.at].last_where(it => it.action is :layout(_))?.action else return none
+  entries = try (try habits.layouts.get(name)).get("{stroke.key}")
+  if habits.stand_ins.has(stroke.key) or stroke.composition is not none { return none }
+  if rebuilt.firings.any(firing => firing.stroke == index) { return none }
+  if stroke.down.any(it => not habits.typing_modifiers.has(it)) { return none }
+
+  is_on = is_caps_lock_on_at(events, stroke.at)
+  allowed = every_state().filter(state => is_on != not state.is_caps_lock_on)
+  giving = allowed.filter(state => text_for(entries, state) == typing.text)
+  held =
+    Modifier.all.filter(it => not giving.is_empty() and giving.all(state => state.held.has(it)))
+  unshown = Modifier.all.filter(
+    it => giving.is_empty() or (not held.has(it) and giving.any(state => state.held.has(it)))
+  )
+  known = Modifier.all.filter(it => not stroke.unknown.has(it))
+  possible = allowed.filter(state => known.all(it => state.held.has(it) == stroke.down.has(it)))
+  verdict: Verdict = if known.any(
+    it => not unshown.has(it) and held.has(it) != stroke.down.has(it)
+  ) {
+    :wrong
+  } else if possible.all(state => giving.has(state)) {
+    :correct
+  } else {
+    :unverified
+  }
+
+  Character { typing, verdict, held, unshown }
+}
+
+test "each text is judged as a slow model judges it" (drawn: Jumble) {
+  case = drawn.typing_case()
+  analyzed = case.analyzed()
+  for index in 0..analyzed.rebuilt.strokes.size {
+    expect analyzed.characters.get(index) == modeled(index, analyzed, case.habits)
+  }
+}
+
+test "every wrong character is counted by a divergence that covers its press" (drawn: Jumble) {
+  analyzed = drawn.typing_case().analyzed()
+  counting = analyzed.findings.filter(it => it.details.any(line => line.contains("mistyped")))
+  wrong = analyzed.characters.filter((_, it) => it.verdict == :wrong)
+  expect counting.is_empty() == wrong.is_empty()
+  for index, _ in wrong {
+    press = analyzed.rebuilt.strokes[index].at
+    expect counting.any(
+      finding => finding.certainty == :shown
+        and finding.at <= press
+        and finding.marks.all(mark => mark.note != "it ends here" or mark.at > press)
+    )
+  }
 }

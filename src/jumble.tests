@@ -3,6 +3,7 @@
 import random
 import ./analysis { Analysis }
 import ./keys { Key, Modifier }
+import ./layouts { Combination, Layout }
 import ./profile { Milliseconds, Phantom, Profile, Repeats }
 import ./recording
 import ./samples
@@ -29,6 +30,11 @@ pub table Line  | text: Str {
   focus         | "focus"
   focus_held    | "focus held=Ctrl"
   focus_both    | "focus held=Ctrl+Alt"
+  caps_lock_up  | "up CapsLock"
+  caps_lock_on  | "capslock on"
+  caps_lock_off | "capslock off"
+  layout        | "layout first"
+  other_layout  | "layout second"
   start         | "compose start"
   commit        | `compose commit "s"`
   cancel        | "compose cancel"
@@ -60,12 +66,21 @@ pub data Case { habits: Profile, source: Text }
 
 // A test that calls this runs on a profile with many habits, and on a drawn one for each kind of
 // repeat.
-pub fn Jumble.case(self) -> Case {
+pub fn Jumble.case(self, also_favored: [Line] = []) -> Case {
   var rng = random.new(@seed)
-  source = @source(edit rng)
+  source = @source(also_favored, edit rng)
   repeats: Repeats? = each(none, Repeats.flagged, Repeats.unflagged(100), Repeats.paired(1))
-  habits = if repeats is some(it) { drawn_habits(it, edit rng) } else { many_habits() }
+  var habits = if repeats is some(it) { drawn_habits(it, edit rng) } else { many_habits() }
+  for name in ["first", "second"] {
+    habits.layouts[name] = drawn_layout(habits.typing_modifiers, edit rng)
+  }
+
   Case { habits, source }
+}
+
+// The same, with many texts that are checked against a layout.
+pub fn Jumble.typing_case(self) -> Case {
+  @case([:layout, :caps_lock_off, :ctrl_up, :s_down, :s_down, :typed, :typed_other])
 }
 
 pub fn Case.analyzed(self) -> Analysis {
@@ -73,8 +88,8 @@ pub fn Case.analyzed(self) -> Analysis {
 }
 
 // Each recording favors a few kinds of line, so that a run of just the right ones isn't rare.
-fn Jumble.source(self, edit rng: random.Rng) -> Text {
-  favored = List.filled_by(6, _ => one_of(Line.all, edit rng))
+fn Jumble.source(self, also_favored: [Line], edit rng: random.Rng) -> Text {
+  favored = List.filled_by(6, _ => one_of(Line.all, edit rng)) + also_favored
   var steps = copy @first
   for _ in 0..@more {
     line = if rng.below(3) == 0 { one_of(Line.all, edit rng) } else { one_of(favored, edit rng) }
@@ -129,13 +144,38 @@ fn drawn_habits(repeats: Repeats, edit rng: random.Rng) -> Profile {
     phantom: one_of(phantoms, edit rng),
     one_release_for: one_of(modifier_lists, edit rng),
     releases_hidden_by: one_of(modifier_lists, edit rng),
-    typing_modifiers: one_of(modifier_lists, edit rng),
+    typing_modifiers: one_of(modifier_lists + [[:ctrl, :alt, :alt_gr]], edit rng),
     compose_lead_ms: one_of(times, edit rng),
     compose_tail_ms: one_of(times, edit rng),
     compose_forwards: one_of(key_lists, edit rng),
     stand_ins: one_of(key_lists, edit rng),
     keys: samples.plain().keys,
   }
+}
+
+// There are few texts, so that several entries often give the same one.
+const texts: List<Text> = ["s", ".", "!", ""]
+
+fn drawn_layout(typing_modifiers: [Modifier], edit rng: random.Rng) -> Layout {
+  var layout: Layout = Map()
+  for key in ["S", "Process"] {
+    var lists: List<List<Modifier>> = [[]]
+    for modifier in Modifier.all {
+      if typing_modifiers.has(modifier) and rng.below(4) > 0 {
+        lists += lists.map(list => list + [modifier])
+      }
+    }
+
+    edit entries = layout.get_or_insert(key, Map())
+    for modifiers in lists {
+      entries[Combination { modifiers }] = one_of(texts, edit rng)
+      if rng.below(2) == 0 {
+        entries[Combination { modifiers, has_caps_lock: true }] = one_of(texts, edit rng)
+      }
+    }
+  }
+
+  layout
 }
 
 fn one_of<T: Copy>(choices: [T], edit rng: random.Rng) -> T { choices[rng.below(choices.size)] }
