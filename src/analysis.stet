@@ -76,6 +76,29 @@ pub fn analyze(take events: List<Event>, habits: Profile) -> Analysis {
     verdict is :correct | :on_repeat | :unverified or result.divergence_count() > 0
   }
 
+  // A text that my layout gives for keys that I may have held, with a Caps Lock that may have
+  // changed unseen, is never wrong.
+  claim every index, character in result.characters {
+    result.rebuilt.strokes.get(index) is some(stroke)
+      and characters.follows_layout(character, stroke, result.events, habits)
+  }
+
+  // Every wrong character comes with a finding that counts as a divergence.
+  claim every index, character in result.characters {
+    if character.verdict == :wrong {
+      result.divergence_count() > 0 and any finding in result.findings {
+        finding.shows_wrong_modifier_by(result.rebuilt.strokes[index].at)
+      }
+    }
+  }
+
+  // A key that composed text is never counted as a character.
+  claim every index, _ in result.characters {
+    press = result.rebuilt.strokes[index].at
+    not history.is_consumed(result.events, result.rebuilt.roles, press, habits)
+      and not history.ends_composition_alone(result.events, press, habits)
+  }
+
   claim doubles.are_all_reported(result.rebuilt, result.findings)
 
   rebuilt = gestures.rebuild(events, habits)

@@ -2,7 +2,7 @@
 //
 // The app is taken to hold each key from the press that it's sent until the release that it's sent.
 // Where its own lines show otherwise, they win.
-import ./characters { Characters }
+import ./characters { Characters, is_shown_wrongly }
 import ./episodes { Answer, Cause, Episode, Mismatch }
 import ./findings { Finding, Mark }
 import ./gestures { At, Gestures, Stroke }
@@ -33,6 +33,16 @@ pub fn findings_of(
     }
   }
 
+  claim every index, stroke in rebuilt.strokes {
+    every modifier: Modifier {
+      if checked.get(index) is some(character)
+          and character.verdict == :wrong
+          and is_shown_wrongly(modifier, stroke, character.held, character.unshown) {
+        any finding in result { finding.shows_wrong_modifier_by(stroke.at) }
+      }
+    }
+  }
+
   all = episodes_of(events, rebuilt, checked, habits)
   all.filter(episode => episode.is_worth_reporting()).map(episode => episode.finding())
 }
@@ -59,6 +69,20 @@ fn episodes_of(
     }
   }
 
+  // So does each one in a wrong text.
+  claim every index, stroke in rebuilt.strokes {
+    every modifier: Modifier {
+      if checked.get(index) is some(character)
+          and character.verdict == :wrong
+          and is_shown_wrongly(modifier, stroke, character.held, character.unshown) {
+        any episode in result {
+          episode.key == culprit(modifier, stroke, character.held, character.unshown)
+            and episode.is_blamed_for(stroke.at)
+        }
+      }
+    }
+  }
+
   // No key is called stuck if it was pressed, or the focus lost, with no sign of a release since.
   claim every episode in result { is_fair(episode, events, habits) }
 
@@ -66,6 +90,10 @@ fn episodes_of(
   for at in 0..events.size {
     invariant every stroke in rebuilt.strokes {
       stroke.at >= at or tracker.has_judged(stroke, stroke.replies)
+    }
+
+    invariant every index, stroke in rebuilt.strokes {
+      stroke.at >= at or tracker.has_judged_text(index, stroke)
     }
 
     tracker.step(at)
@@ -132,6 +160,7 @@ fn Tracker.step(edit self, at: At) {
   claim @has_reached(at)
   claim if @rebuilt.roles[at] is :stroke(index) {
     @has_judged(@rebuilt.strokes[index], @rebuilt.strokes[index].replies)
+      and @has_judged_text(index, @rebuilt.strokes[index])
   }
 
   @observe(at)

@@ -1,10 +1,13 @@
 // Checks the text that the app typed against the tester's layout.
 import unicode
 import ./gestures { Gestures, Stroke, Typing }
+import ./history
 import ./keys { Modifier }
 import ./layouts { CapsLock, Combination, Entries }
 import ./profile { Profile }
 import ./recording { Event }
+
+part proofs/characters
 
 pub type Verdict =
   | correct  // The layout gives it, whatever the unknown modifiers and Caps Lock were.
@@ -24,10 +27,20 @@ pub type Characters = Map<Size, Character>  // by the stroke that each answers
 pub fn has_layout(events: [Event]) -> Bool { events.any(event => event.action is :layout(_)) }
 
 pub fn check_all(events: [Event], rebuilt: Gestures, habits: Profile) -> Characters {
+  proved require rebuilt.agrees_with(events, habits)
+  claim every index, character in result {
+    index < rebuilt.strokes.size
+      and rebuilt.strokes[index].composition is none
+      and is_wrong_just_if_shown(character, rebuilt.strokes[index])
+      and follows_layout(character, rebuilt.strokes[index], events, habits)
+  }
+
   var checked = Map<Size, Character>(), setting = Setting {}
   if not has_layout(events) { return checked }
   texts = first_texts(rebuilt.typings)
   for at, event in events {
+    invariant setting.is_read_from(events, at)
+
     setting.observe(event)
     :stroke(index) = rebuilt.roles[at] else continue
     typing = texts.get(index) else continue
@@ -83,29 +96,51 @@ fn is_for_typing(stroke: Stroke, events: [Event], habits: Profile) -> Bool {
 }
 
 fn check(typing: Typing, stroke: Stroke, entries: Entries, caps_lock: CapsLock) -> Character {
-  typed = unicode.nfc(typing.text)
-  chosen_by = Modifier.all.filter(modifier => not layouts.ignores(entries, modifier))
-  var readings = List<Combination>(), may_differ = false
-  for combination, text in entries {
-    if not layouts.may_serve(entries, combination, caps_lock) { continue }
-    if unicode.nfc(text) == typed {
+  claim result.typing == typing and is_wrong_just_if_shown(result, stroke)
+  claim follows_entries(result, stroke, entries, caps_lock)
+
+  readings = readings_of(typing.text, entries, caps_lock)
+  unshown =
+    Modifier.all.filter(it => layouts.ignores(entries, it) or shown_by(readings, it) is none)
+  held = Modifier.all.filter(it => shown_by(readings, it) == true)
+  is_wrong = Modifier.all.any(it => not unshown.has(it) and not agrees(stroke, it, held.has(it)))
+  may_differ =
+    entries.any((it, _) => not readings.has(it) and is_possible(it, entries, stroke, caps_lock))
+  verdict: Verdict = if is_wrong { :wrong } else if may_differ { :unverified } else { :correct }
+  Character { typing, verdict, held, unshown }
+}
+
+// The entries that give the text, and that Caps Lock's state allows.
+fn readings_of(text: Str, entries: Entries, caps_lock: CapsLock) -> List<Combination> {
+  claim every combination, given in entries {
+    result.has(combination)
+      == (is_allowed(combination, entries, caps_lock) and is_same_text(given, text))
+  }
+
+  typed = unicode.nfc(text)
+  var readings = List<Combination>()
+  for combination, given in entries {
+    if layouts.may_serve(entries, combination, caps_lock) and unicode.nfc(given) == typed {
       readings.push(combination)
-    } else if chosen_by.all(it => agrees(stroke, it, combination.modifiers.has(it))) {
-      may_differ = true
     }
   }
 
-  shown = chosen_by.filter(it => shown_by(readings, it) is not none)
-  held = shown.filter(it => shown_by(readings, it) == true)
-  verdict: Verdict = if shown.any(it => not agrees(stroke, it, held.has(it))) {
-    :wrong
-  } else if may_differ {
-    :unverified
-  } else {
-    :correct
-  }
+  readings
+}
 
-  Character { typing, verdict, held, unshown: Modifier.all.filter(it => not shown.has(it)) }
+// Whether the keys that were really down may have chosen this entry.
+fn is_possible(
+  combination: Combination,
+  entries: Entries,
+  stroke: Stroke,
+  caps_lock: CapsLock,
+) -> Bool {
+  claim result == may_be_chosen(combination, entries, stroke, caps_lock)
+
+  layouts.may_serve(entries, combination, caps_lock)
+    and Modifier.all.all(
+      it => agrees(stroke, it, combination.modifiers.has(it)) or layouts.ignores(entries, it)
+    )
 }
 
 // Whether the app held the modifier, or none if there's no reading or they disagree.
@@ -116,5 +151,5 @@ fn shown_by(readings: [Combination], modifier: Modifier) -> Bool? {
 
 // Whether the modifier may really have been held, or not held, at the stroke.
 fn agrees(stroke: Stroke, modifier: Modifier, is_held: Bool) -> Bool {
-  stroke.unknown.has(modifier) or stroke.down.has(modifier) == is_held
+  if stroke.down.has(modifier) { is_held } else { not is_held or stroke.unknown.has(modifier) }
 }

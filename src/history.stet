@@ -3,6 +3,7 @@
 import ./gestures { Role }
 import ./keyboard { Keyboard, hides_release, is_press, shows_release }
 import ./keys { Key }
+import ./layouts { CapsLock }
 import ./presses { Move }
 import ./profile { Milliseconds, Profile }
 import ./recording { Event }
@@ -92,6 +93,26 @@ pub spec fn is_left_down(events: [Event], at: Int, key: Key, habits: Profile) ->
 pub spec fn has_focus(events: [Event], at: Int) -> Bool {
   event = events.get(at - 1) else return true
   if event.action is :blur | :focus { event.action is :focus } else { has_focus(events, at - 1) }
+}
+
+// The position of the latest `layout` line.
+pub spec fn last_layout(events: [Event], at: Int) -> Int? {
+  claim if result is some(line) { 0 <= line < events.size }
+
+  event = try events.get(at - 1)
+  if event.action is :layout(_) { at - 1 } else { last_layout(events, at - 1) }
+}
+
+// What the latest `capslock` line said, unless the focus was lost or the key has moved since.
+pub spec fn caps_lock_at(events: [Event], at: Int) -> CapsLock {
+  event = events.get(at - 1) else return :unknown
+  match event.action {
+    :caps_lock(is_on) => if is_on { :on } else { :off }
+    :blur => :unknown
+    :focus if has_focus(events, at - 1) => :unknown
+    :down(:ordinary("CapsLock"), _) | :up(:ordinary("CapsLock")) => :unknown
+    else => caps_lock_at(events, at - 1)
+  }
 }
 
 // The system could have sent this press for a key that was only being held.

@@ -76,6 +76,7 @@ spec fn Profile.has_habit_for(self, key: Key) -> Bool {
   (@phantom is some(phantom) and (phantom.key == key or phantom.before == key))
     or @compose_forwards.has(key)
     or @stand_ins.has(key)
+    or (key is :ordinary(name) and any _, layout in @layouts { layout.has(name) })
 }
 
 pub fn Profile.has_key(self, key: Key) -> Bool { @keys.any((_, it) => it == key) }

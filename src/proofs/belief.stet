@@ -36,6 +36,14 @@ spec fn Tracker.has_judged(self, stroke: Stroke, replies: [At]) -> Bool {
   }
 }
 
+spec fn Tracker.has_judged_text(self, index: Size, stroke: Stroke) -> Bool {
+  if @checked.get(index) is some(character) and character.verdict == :wrong {
+    @has_judged_answer(stroke, character.held, character.unshown)
+  } else {
+    true
+  }
+}
+
 spec fn Tracker.has_judged_answer(
   self,
   stroke: Stroke,
@@ -47,18 +55,4 @@ spec fn Tracker.has_judged_answer(
       @blames(culprit(modifier, stroke, held, unshown), stroke.at)
     }
   }
-}
-
-spec fn is_shown_wrongly(
-  modifier: Modifier,
-  stroke: Stroke,
-  held: [Modifier],
-  unshown: [Modifier],
-) -> Bool {
-  not unshown.has(modifier)
-    and if held.has(modifier) {
-      not stroke.down.has(modifier) and not stroke.unknown.has(modifier)
-    } else {
-      stroke.down.has(modifier)
-    }
 }
