@@ -17,7 +17,7 @@
    Alt that I come back with are unknown where they could be AltGr.
 7. Each finding shows the events responsible in a few lines, however long the recording is.
 8. "The first key that it affects" never comes after a fresh press of an ordinary key whose shortcut
-   the same finding counts.
+   or wrong text the same finding counts.
 9. Every wrong shortcut comes with a finding that counts as a divergence.
 10. Logging `app holds` halfway through AltGr, with only Ctrl, Alt or AltGr out of step, neither adds
     a divergence nor hides one.

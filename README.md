@@ -81,6 +81,8 @@ skipped.
 |-|-|
 | `down CODE`, `down CODE repeat`, `up CODE` | A raw key event, with the code spelled as in the profile. |
 | `blur`, `focus` | The window loses or gains the focus. Key events in between didn't reach the app. |
+| `layout NAME` | From here on, the tester has this one of the profile's [layouts](#layouts). |
+| `capslock on`, `capslock off` | Caps Lock's state. |
 | `compose start`, `compose update "´"` | A composition is under way. |
 | `compose commit "é"`, `compose cancel` | It ends. |
 | `app text "é"` | The app typed this. Text is a JSON string. |
@@ -119,6 +121,7 @@ answer the latest input above them. Leave out what it did for the mouse.
 | `compose_tail_ms` | The key that ends one may come this long after the end. |
 | `compose_forwards` | These keys end a composition and then type their own character too. |
 | `stand_ins` | It reports other keys' presses as these, and their releases under their own codes. |
+| `layouts` | What each key types, on each named [layout](#layouts). |
 
 A profile is refused as unreadable if `phantom`, `compose_forwards` or `stand_ins` names a key that
 isn't in its `keys`. The side has to match too, so "Ctrl" doesn't name "LeftCtrl".
@@ -156,6 +159,66 @@ goes by the character alone. So one stray punctuation mark is missed even if the
 Enter, and a digit or a "。" that was rightly passed on is called doubled. A stand-in that you list
 in `compose_forwards` may type any one character.
 
+## Layouts
+A stuck Shift mostly shows as "HELLO" for "hello". To have the text checked, give the profile a
+layout, and select it with a `layout` line. An unknown name makes the recording unreadable.
+
+    "layouts": {"us": {
+      "H": {"none": "h", "Shift": "H", "CapsLock": "H", "CapsLock+Shift": "h"},
+      "1": {"none": "1", "Shift": "!"}}}
+
+An entry is named `none`, or by typing modifiers and CapsLock, in any order. A key ignores a modifier
+that none of its entries names. It has to list every combination of the others, with "" for typing
+nothing. With Caps Lock on, an entry still serves unless another adds CapsLock to it. A profile is
+refused if a layout has a key that isn't an ordinary one in `keys`, any other name for an entry, or a
+combination that's missing or given twice. Each sample has a `us` layout, with Alt's characters on
+macOS. They leave out Enter and Tab, and like the rest of the samples, they weren't measured.
+
+Caps Lock is unknown at the start, and after a loss of focus or any event of the key named CapsLock,
+until the next `capslock` line. A capital says nothing about Shift meanwhile, so record that line
+each time. One that's written out of focus still holds when the focus returns, so if your recorder
+can miss a change while you're away, write it only after `focus`.
+
+What's checked is the first nonempty text that answers a keystroke, repeats included. It goes by the
+layout, the modifiers and Caps Lock at that press, and is compared in NFC. A keystroke is skipped if
+its key isn't in the layout or is a stand-in, if a composition consumed it, if it fired a shortcut, or
+if a modifier other than a typing one was down.
+
+A text's *readings* are the key's entries that give it, and that Caps Lock's state allows. Of each
+modifier that the key doesn't ignore, it shows that the app held it if every reading has it, and that
+the app didn't if none has. It then starts, bears out, ends or drops that modifier's finding, as a
+shortcut would. With no reading, it says nothing about typing modifiers.
+
+| A text is | If |
+|-|-|
+| wrong | It shows a modifier held that was up, or not held that was down. |
+| correct | The layout gives it, whatever the unknown modifiers and Caps Lock were. |
+| unverified | It's neither, as autocorrected text is. That alone is no divergence. |
+
+A finding counts the wrong texts that show it, and a recording with a `layout` line has its texts
+counted at the end of its report. This is the one for examples/capitals.keys.
+
+```text
+examples/capitals.keys (macos): 1 divergence
+
+line 7: stuck modifier: the app believed Shift was down, but it was up
+  It was released while the window was out of focus, so the app wasn't told.
+  Meanwhile 3 keys were pressed and 2 characters mistyped. It lasted to the end of the recording.
+   5 | 1000 down 56 held=Shift (LeftShift)  <- the app sees Shift go down
+   6 | 1200 blur                            <- the focus is lost
+   7 | 4000 focus held=none                 <- the focus is back; Shift is up from here
+   8 | 4000 capslock off
+   9 | 5000 down 4 held=none (H)            <- the first key that it affects
+  10 | 5001 app text "H"                    <- the app acts on it
+
+Keys: 4 fresh presses.
+Shortcuts: none.
+Characters: 1 correct, 2 wrong.
+```
+
+**An app that capitalizes by itself looks as if Shift were stuck,** as it may at the start of a
+sentence. Turn that off while you record.
+
 ## What's proved, and what's tested
 The proofs cover every profile and every list of events for which the analysis finishes. They begin
 once the files have been read, and end before the report is worded. src/history.stet defines their
@@ -190,18 +253,27 @@ terms. A *keystroke* is a press in focus that's neither a phantom nor an echo.
   of AltGr's release. It's only tested that a list with Alt and no Ctrl keeps AltGr down.
 - Every wrong shortcut has a finding that counts as a divergence. If it's wrong by its modifiers, the
   app is blamed for each of them, or for Ctrl or AltGr where it may be taking AltGr for Ctrl+Alt.
+- A checked text is never wrong if the layout gives it for modifiers and a Caps Lock that fit what was
+  known at its press. Caps Lock is only known from a `capslock` line, with no loss of focus or event of
+  its key since. A text that isn't wrong is correct just if the layout gives it for all that fit. As
+  with shortcuts, it's only tested that the modifiers taken to be down really were. So is it that a
+  text which shows a wrong modifier is called wrong.
+- Every wrong character has a finding that counts as a divergence, and began by its press.
+- No keystroke that a composition consumed is checked, nor the one that ends a composition after the
+  focus returns. Which other keystrokes are checked, and which text answers each, is only tested.
 - The app isn't blamed for a stuck key that was pressed, or lost from view, with no sign of a release
   before the finding begins. A release of a modifier's twin counts as a sign there. So it's only
   tested that a held twin isn't called stuck, and likewise a key that's held behind a stand-in, is in
   the middle of a paired repeat, or is only shown down by a `held=` list.
 - "The first key that it affects" never comes after a fresh press of an ordinary key whose shortcut
-  the same finding counts.
+  or wrong text the same finding counts.
 - If the app types the same text twice for a key that went into no committed text, a doubled character
   is found. Which key a text answers is only tested.
 - A stuck or missed modifier's finding is never about an ordinary key.
 - An excerpt has every event that its finding marks, and at most 32 in all.
 
-Of reading the files, it's proved that an accepted profile's habits name only keys in its `keys`.
+Of reading the files, it's proved that an accepted profile's habits and layouts name only keys in its
+`keys`.
 
 The rest is only tested: all else about reading the files, the rest of the app's belief, what's
 typed for committed text, and the report, with its counts, explanations and list of gestures. Besides
@@ -211,15 +283,17 @@ examples, there are three kinds of test.
   stuck, and a letter that's typed again is the one doubled character. A careful app that logs its
   keys is never blamed for its belief. One that doesn't may get an inferred finding, but only from a
   press or a release that it wasn't sent. A finding's count of keys, the cause of a stuck modifier
-  and the repeats in the list of gestures agree with what happened.
+  and the repeats in the list of gestures agree with what happened. With a layout, and Caps Lock
+  tapped at any time, only a mistyped letter is wrong, and it's never correct.
 - A second model has an app that calls AltGr Ctrl+Alt, and may log its keys after every event. Its
   recorder lists AltGr by either name or both. No misfire is correct, and no modifier is misread.
 - Drawn recordings, with drawn profiles, test that every wrong shortcut has a divergence, and that
   each finding counts its keys, marks the first, and doesn't deny a press that it shows. Others
   test that a halfway `app holds` changes no finding about Ctrl, Alt or AltGr, that composed text
-  that's typed twice is reported, and that text is judged the same in any pieces.
+  that's typed twice is reported, and that text is judged the same in any pieces. With drawn layouts,
+  each text's verdict and what it shows agree with a slow model that tries every state of the keys.
 
 That a finding marks at most eight events is checked at run time.
 
 A recording is held in memory. A million events with 125,000 findings take about 2 seconds and
-600 MB.
+600 MB. With a layout and 333,000 findings, they take about 4 seconds and 950 MB.

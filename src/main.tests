@@ -179,6 +179,7 @@ table Example | file: Str     | exit_code: u8 {
   composing   | "enter-sends" | 1
   doubled     | "twice"       | 1
   undecided   | "no-evidence" | 0
+  mistyped    | "capitals"    | 1
 }
 
 test "each example gives the report that's kept beside it" with scenarios {

@@ -30,3 +30,14 @@ expect_exit 1 long.keys
 grep -qxF 'long.keys (windows): 1 divergence' out
 grep -qF 'Meanwhile 500,001 keys were pressed and 1 shortcut fired.' out
 [ "$(wc -l < out)" -le 16 ]
+
+# Shift is stuck for a million events, and every letter is a capital.
+awk 'BEGIN {
+  print "system macos\n0 layout us\n0 capslock off"
+  for (t = 0; t < 33333400; t += 100) print t " down 0\n" t " app text \"A\"\n" t + 50 " up 0"
+}' > shouted.keys
+expect_exit 1 shouted.keys
+grep -qxF 'shouted.keys (macos): 1 divergence' out
+grep -qF 'Meanwhile 333,334 keys were pressed and 333,334 characters mistyped.' out
+grep -qxF 'Characters: 333,334 wrong.' out
+[ "$(wc -l < out)" -le 16 ]
