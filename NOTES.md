@@ -1,11 +1,13 @@
 # Notes
 
 ## Open questions about the spec
-- **Does a `capslock` line that's written while I'm away still hold when I come back?** Yes. The ticket
-  has Caps Lock unknown "until the next such line", and a key event out of focus is evidence too. So
-  rule 14 takes a recorder that writes one while I'm away to write any later change as well.
-- **Is a composing key's repeat checked, if it comes after the composition has ended?** Yes. A repeat
-  is a keystroke of its own, which no composition consumed, so rule 16 doesn't cover it.
+- **With `--from`, is a finding that began in the setup left out even if it spoils the test?** No. The
+  ticket leaves out each one, but it doesn't name rules 5, 9, 11 and 15, so they win. Otherwise a Ctrl
+  that stuck in the setup would give "no divergence found" and exit 0 above "Shortcuts: 1 wrong". Such a
+  divergence is reported, whole, just where one of those rules needs it for a line of the test:
+  - the app fires a shortcut with its stuck modifier (rule 5);
+  - it counts a wrong shortcut or character that no divergence begun in the test accounts for (9, 15); or
+  - the app types its composed text for a second or later time (11).
 
 ## Rules that must always hold
 1. A key that I'm only holding down is never counted as pressed again.
@@ -31,6 +33,10 @@
     changed while I was away.
 15. Every wrong character comes with a finding that counts as a divergence.
 16. A key that I used to compose a character never counts as a correct or a wrong character.
+17. Leaving out the setup never hides or changes a finding that begins in the test.
+18. `--from 0` changes nothing but each report's first line.
+
+With `--from`, rules 5, 9, 11 and 15 are about what the app fires and types in the test.
 
 ## Other rules that a user would notice
 The owner has settled these, along with the formats and the limits in README.md:
@@ -56,6 +62,8 @@ The owner has settled these, along with the formats and the limits in README.md:
 - If I let go of Alt, and the app shows Ctrl+Alt while AltGr is unknown, `app holds` doesn't make Alt
   stuck. A shortcut is wrong either way, and is put down to a stuck Alt, though the app may have taken
   AltGr for it.
+- A `capslock` line that's written while the window is out of focus doesn't hold once the focus returns.
+- A composing key's repeat after the composition has ended is a keystroke of its own, so it's checked.
 
 These were decided here:
 - A `focus` with no `blur` before it means that a loss went unrecorded, so every key becomes unknown.
@@ -98,3 +106,6 @@ These were decided here:
 - If Ctrl and Alt are typing modifiers, a text that takes AltGr for them is one finding, as a shortcut is.
 - A key code or name that the profile lacks makes the recording unreadable. The other recordings are
   still reported, and the exit code is 2.
+- With `--from`, a shortcut or a text is counted by the time of the app's line, even if its key went
+  down in the setup. A key that's held from the setup, or goes into a composition that began there,
+  isn't listed by `--gestures`, but its keystrokes in the test are counted.
