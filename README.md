@@ -176,8 +176,8 @@ macOS. They leave out Enter and Tab, and like the rest of the samples, they were
 
 Caps Lock is unknown at the start, and after a loss of focus or any event of the key named CapsLock,
 until the next `capslock` line. A capital says nothing about Shift meanwhile, so record that line
-each time. One that's written out of focus still holds when the focus returns, so if your recorder
-can miss a change while you're away, write it only after `focus`.
+each time. One that's written out of focus no longer holds once the focus returns, so write it after
+`focus`.
 
 What's checked is the first nonempty text that answers a keystroke, repeats included. It goes by the
 layout, the modifiers and Caps Lock at that press, and is compared in NFC. A keystroke is skipped if
@@ -254,7 +254,7 @@ terms. A *keystroke* is a press in focus that's neither a phantom nor an echo.
 - Every wrong shortcut has a finding that counts as a divergence. If it's wrong by its modifiers, the
   app is blamed for each of them, or for Ctrl or AltGr where it may be taking AltGr for Ctrl+Alt.
 - A checked text is never wrong if the layout gives it for modifiers and a Caps Lock that fit what was
-  known at its press. Caps Lock is only known from a `capslock` line, with no loss of focus or event of
+  known at its press. Caps Lock is only known from a `capslock` line, with no `blur`, `focus` or event of
   its key since. A text that isn't wrong is correct just if the layout gives it for all that fit. As
   with shortcuts, it's only tested that the modifiers taken to be down really were. So is it that a
   text which shows a wrong modifier is called wrong.

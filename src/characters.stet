@@ -58,7 +58,7 @@ pub fn check_all(events: [Event], rebuilt: Gestures, habits: Profile) -> Charact
 }
 
 // What chooses a key's character, besides the modifiers.
-type Setting { layout: Text? = none, caps_lock: CapsLock = :unknown, is_focused: Bool = true }
+type Setting { layout: Text? = none, caps_lock: CapsLock = :unknown }
 
 fn Setting.observe(edit self, event: Event) {
   match event.action {
@@ -67,11 +67,8 @@ fn Setting.observe(edit self, event: Event) {
     :down(:ordinary(name), _) | :up(:ordinary(name)) => if name == layouts.caps_lock_name {
       @caps_lock = :unknown
     }
-    :blur | :focus => {
-      // Gaining the focus twice means that a loss went unrecorded.
-      if event.action is :blur or @is_focused { @caps_lock = :unknown }
-      @is_focused = event.action is :focus
-    }
+    // It may be tapped unseen at any time until the focus returns.
+    :blur | :focus => @caps_lock = :unknown
     else => {}
   }
 }

@@ -46,20 +46,22 @@ test checked {
 
 // Caps Lock.
 test checked {
-  "0 capslock on; {capital}"                            => "correct -Shift"
-  "0 capslock on; {small}"                              => "wrong +Shift"
-  "0 capslock on; {typed("Quote", "'")}"                => "correct -Shift"
-  "0 capslock on; {typed("Q", "Q")}"                    => "correct -AltGr"
-  "0 capslock on; {typed("Q", "q")}"                    => "unverified"
-  "0 capslock on; 0 down AltGr; {typed("Q", "@")}"      => "correct +AltGr -Shift"
+  "0 capslock on; {capital}"                             => "correct -Shift"
+  "0 capslock on; {small}"                               => "wrong +Shift"
+  "0 capslock on; {typed("Quote", "'")}"                 => "correct -Shift"
+  "0 capslock on; {typed("Q", "Q")}"                     => "correct -AltGr"
+  "0 capslock on; {typed("Q", "q")}"                     => "unverified"
+  "0 capslock on; 0 down AltGr; {typed("Q", "@")}"       => "correct +AltGr -Shift"
 
-  "0 down CapsLock; {capital}"                          => "unverified"
-  "0 up CapsLock; {capital}"                            => "unverified"
-  "0 blur; 1 focus held=none; {capital}"                => "unverified"
-  "0 focus held=none; {capital}"                        => "unverified"
-  "0 down CapsLock; {typed("Quote", "é")}"              => "wrong +Shift"
-  "0 down CapsLock; 1 capslock on; {capital}"           => "correct -Shift"
-  "0 blur; 1 capslock on; 2 focus held=none; {capital}" => "correct -Shift"
+  "0 down CapsLock; {capital}"                           => "unverified"
+  "0 up CapsLock; {capital}"                             => "unverified"
+  "0 blur; 1 focus held=none; {capital}"                 => "unverified"
+  "0 focus held=none; {capital}"                         => "unverified"
+  "0 down CapsLock; {typed("Quote", "é")}"               => "wrong +Shift"
+  "0 down CapsLock; 1 capslock on; {capital}"            => "correct -Shift"
+  "0 blur; 1 capslock on; 2 focus held=none; {capital}"  => "unverified"
+  "0 blur; 1 capslock off; 2 focus held=none; {capital}" => "unverified"
+  "0 blur; 1 focus held=none; 2 capslock on; {capital}"  => "correct -Shift"
 }
 
 // Which text is checked, and by which moment.
@@ -104,9 +106,8 @@ fn text_for(entries: Entries, fingers: Fingers) -> Str {
 fn is_caps_lock_on_at(events: [Event], press: Int) -> Bool? {
   line = try events[..press].find_last_where(it => it.action is :caps_lock(_))
   for at in line + 1..=press {
-    was_away = events[..at].last_where(it => it.action is :blur | :focus)?.action is some(:blur)
-    is_lost = events[at].action is :blur or (events[at].action is :focus and not was_away)
-    if is_lost or events[at].key() == keys.Key.ordinary("CapsLock") { return none }
+    was_away = events[at].action is :blur | :focus
+    if was_away or events[at].key() == keys.Key.ordinary("CapsLock") { return none }
   }
 
   events[line].action is :caps_lock(true)

@@ -97,9 +97,7 @@ pub fn Desk.tap_caps_lock(edit self) {
 }
 
 pub fn Desk.log_caps_lock(edit self) {
-  if @is_focused {
-    @write("capslock {if @is_caps_lock_on { "on" } else { "off" }}")
-  }
+  @write("capslock {if @is_caps_lock_on { "on" } else { "off" }}")
 }
 
 // On macOS, Shift doesn't undo Caps Lock.

@@ -103,13 +103,12 @@ pub spec fn last_layout(events: [Event], at: Int) -> Int? {
   if event.action is :layout(_) { at - 1 } else { last_layout(events, at - 1) }
 }
 
-// What the latest `capslock` line said, unless the focus was lost or the key has moved since.
+// What the latest `capslock` line said, unless the focus or the key has moved since.
 pub spec fn caps_lock_at(events: [Event], at: Int) -> CapsLock {
   event = events.get(at - 1) else return :unknown
   match event.action {
     :caps_lock(is_on) => if is_on { :on } else { :off }
-    :blur => :unknown
-    :focus if has_focus(events, at - 1) => :unknown
+    :blur | :focus => :unknown
     :down(:ordinary("CapsLock"), _) | :up(:ordinary("CapsLock")) => :unknown
     else => caps_lock_at(events, at - 1)
   }

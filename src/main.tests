@@ -1510,3 +1510,31 @@ test "a key that the layout lacks isn't checked" with scenarios {
       """,
   )
 }
+
+test "a capslock line that's written out of focus doesn't hold once the focus returns"
+    with scenarios {
+  expect_with_layouts(
+    """
+      system windows
+      0 layout us
+      100 blur
+      100 capslock off
+      3000 focus held=none
+      5000 down 0x48
+      5001 app text "H"
+      5050 up 0x48
+      5100 capslock on
+      5200 down 0x49
+      5201 app text "I"
+      5250 up 0x49
+      """,
+    0,
+    """
+      r.keys (windows): no divergence found
+      Keys: 2 fresh presses.
+      Shortcuts: none.
+      Characters: 1 correct, 1 unverified.
+
+      """,
+  )
+}

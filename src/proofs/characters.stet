@@ -80,7 +80,6 @@ pub spec fn is_shown_wrongly(
 
 spec fn Setting.is_read_from(self, events: [Event], at: Int) -> Bool {
   @caps_lock == history.caps_lock_at(events, at)
-    and @is_focused == history.has_focus(events, at)
     and if history.last_layout(events, at) is some(line) {
       events[line].action is :layout(name) and @layout == name
     } else {
