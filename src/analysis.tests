@@ -607,3 +607,32 @@ test "with all the evidence, each letter is correct or else wrong" (
     }
   }
 }
+
+// Each finding's topic, and the lines of the answers that it accounts for.
+fn wrong_answers(script: Str) -> Text {
+  habits = samples.with_us_layout()
+  found = analyze(samples.events(script, habits), habits).findings
+  found.map(it => "{it.topic.name} {it.wrong_answers.map(at => at + 1)}").join("; ")
+}
+
+const save = "9 down S; 9 app shortcut Ctrl+S"
+const accent = `0 compose commit "é"; 0 app text "é"`
+
+test wrong_answers {
+  "{save}; {save}"                                        => "stuck_modifier [2, 4]"
+  "0 focus; {save}"                                       => "stuck_modifier []"
+  "0 app holds Ctrl"                                      => "stuck_modifier []"
+  "0 down LeftCtrl; 1 down S; 1 app shortcut S"           => "missed_modifier [3]"
+  `0 layout us; 0 capslock off; 1 down A; 1 app text "A"` => "stuck_modifier [4]"
+  "0 down LeftCtrl; {save}; 9 app shortcut Ctrl+S"        => "doubled_shortcut [4]"
+  "0 app shortcut S"                                      => "unprompted_shortcut [1]"
+  "0 compose start; 1 app shortcut S"                     => "mid_composition [2]"
+
+  `0 down A; 1 app text "a"; 1 app text "a"`              => "doubled_character []"
+  accent + `; 0 app text "!"`                             => "doubled_character []"
+  accent + `; 0 app text "é"; 0 app text "!"`             => "doubled_character [3]"
+  accent + `; 0 app text "é"; 0 app text "é"`             => "doubled_character [4]"
+  accent + `; 0 app text "e"; 0 app text "\u0301"`        => "doubled_character [4]"
+  `0 compose commit "\u0301e"; 0 app text "\u0301e\u0301e"` => "doubled_character [2]"
+  `0 compose commit ""; 0 app text "e"`                   => "doubled_character []"
+}

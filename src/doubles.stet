@@ -156,7 +156,24 @@ fn doubled_composition(
   marks += echo_marks(composition.start, at, rebuilt)
   typed = joined(typings[..index + 1])
   summary = "the app typed {json.quote(typed)} for the composed {json.quote(committed)}"
-  Finding { at, topic: :doubled_character, summary, marks }
+  wrong_answers: List<At> = if last_extra_copy(committed, typings) is some(it) { [it] } else { [] }
+  Finding { at, topic: :doubled_character, summary, marks, wrong_answers }
+}
+
+// The piece that completes the last copy of the committed text, if there's more than one copy.
+fn last_extra_copy(committed: Str, typings: [Typing]) -> At? {
+  if committed.is_empty() { return none }
+  copies = copies_in(typings, committed)
+  if copies < 2 { return none }
+  index = List
+    .filled_by(typings.size, it => it)
+    .partition_point(it => copies_in(typings[..it + 1], committed) < copies)
+  typings[index].at
+}
+
+// In NFC, a leading accent could join two copies.
+fn copies_in(typings: [Typing], committed: Str) -> Int {
+  unicode.nfd(joined(typings)).count(unicode.nfd(committed))
 }
 
 fn joined(typings: [Typing]) -> Text { typings.map(typing => typing.text).join("") }

@@ -57,6 +57,7 @@ pub type Episode {
   shortcuts: Size = 0,  // that the app fired on this belief
   mistyped: Size = 0,  // the wrong texts that show it
   answered: ProofOnly<List<Stroke>> = proof_only([]),  // the stroke of each of those two kinds
+  answers: List<At> = [],  // and the app's line
   pub readonly first_sign: Mark? = none,  // the first of the app's own lines that shows the belief
   end: At? = none,
 }
@@ -106,6 +107,7 @@ pub fn Episode.count_answer(edit self, answer: Answer, stroke: Stroke, at: At) {
   }
 
   @answered = proof_only(@answered + [stroke])
+  @answers.push(at)
 }
 
 pub spec fn Episode.is_not_ahead_of(self, at: Int) -> Bool {
@@ -163,6 +165,7 @@ pub fn Episode.finding(self) -> Finding {
     },
     details: [@cause.explanation, @extent()],
     marks,
+    wrong_answers: if @mismatch == :doubtful { [] } else { @answers },
   }
 }
 

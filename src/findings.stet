@@ -33,6 +33,10 @@ pub data Finding {
   summary: Text,
   details: List<Text> = [],
   marks: Marks,
+
+  // The app's lines that a tester has to be told of, and that this finding accounts for: wrong
+  // shortcuts, wrong characters, and the last copy of composed text that was typed twice or more.
+  wrong_answers: List<At> = [],
 }
 
 // The app's own lines show a stuck or missed modifier, which began at this position or earlier.
