@@ -3,10 +3,10 @@ import ./belief
 import ./characters { Characters }
 import ./doubles
 import ./findings { Finding }
-import ./gestures { Gestures }
+import ./gestures { At, Gestures }
 import ./history
 import ./keys { Modifier, Side }
-import ./profile { Profile }
+import ./profile { Milliseconds, Profile }
 import ./recording { Event }
 import ./shortcuts { Verdict }
 
@@ -15,8 +15,11 @@ pub data Analysis {
   rebuilt: Gestures,
   verdicts: List<Verdict>,  // one for each shortcut that the app fired
   characters: Characters,
-  findings: List<Finding>,  // in the order of the recording
+  findings: List<Finding>,       // in the order of the recording
+  test_start: Milliseconds = 0,  // Earlier events are the setup, which isn't counted or listed.
 }
+
+pub fn Analysis.is_in_test(self, at: At) -> Bool { @events[at].time >= @test_start }
 
 pub fn analyze(take events: List<Event>, habits: Profile) -> Analysis {
   claim result.events == old events and result.rebuilt.agrees_with(result.events, habits)
