@@ -5,21 +5,26 @@ import json
 import system
 import ./analysis
 import ./layouts
-import ./profile { Profile }
+import ./profile { Milliseconds, Profile }
 import ./recording
 import ./report
+import ./setup
 
 // Finds where an app's belief about the keyboard diverged from what a tester did.
 data Options {
   recordings: Recordings,
-  profiles: cli.File,  // the folder that has a NAME.json for each system
-  gestures: Bool,      // also list the gestures that were rebuilt
+  profiles: cli.File,   // the folder that has a NAME.json for each system
+  gestures: Bool,       // also list the gestures that were rebuilt
+  from: Milliseconds?,  // leave out the setup, which is the events before this time
 }
 
 type Recordings = List<cli.File> where it.size > 0
 
 Options is cli.Cli {
-  recordings as "RECORDING", profiles as "-p --profiles FOLDER", gestures as "-g --gestures"
+  recordings as "RECORDING",
+  profiles as "-p --profiles FOLDER",
+  gestures as "-g --gestures",
+  from as "--from MS"
 }
 
 const diverged_code: u8 = 1
@@ -55,9 +60,20 @@ fn examine(file: cli.File, options: Options) -> Outcome {
   {
     system_name = recording.system_of(lines)
     habits = read_profile(options.profiles, system_name)
-    analyzed = analysis.analyze(recording.events_of(lines, habits), habits)
+    var analyzed = analysis.analyze(recording.events_of(lines, habits), habits)
+    var scope = system_name
+    if options.from is some(start) {
+      if analyzed.events.last() is some(last) and last.time < start {
+        reason = "--from {start} is after its last event, at {last.time} ms"
+        fail Unreadable { message: "{file.text()}: {reason}" }
+      }
+
+      analyzed = setup.leave_out(analyzed, start)
+      scope += ", from {start} ms"
+    }
+
     Outcome {
-      text: report.text("{file.text()} ({system_name})", analyzed, lines, options.gestures),
+      text: report.text("{file.text()} ({scope})", analyzed, lines, options.gestures),
       has_diverged: analyzed.divergence_count() > 0,
     }
   } catch recording.BadLine(bad) {

@@ -5,14 +5,13 @@ import unicode
 import ./analysis { Analysis }
 import ./characters
 import ./findings { Finding }
-import ./gestures { At, Composition, Gestures }
+import ./gestures { At, Composition }
 import ./holds { Hold }
-import ./recording { Event }
 
 // `source` is the recording's lines, which the excerpts quote.
 pub fn text(title: Str, analyzed: Analysis, source: [Str], lists_gestures: Bool) -> Text {
   var lines: List<Text> = ["{title}: {verdict_text(analyzed)}"]
-  if lists_gestures { lines += gesture_lines(analyzed.rebuilt, analyzed.events) }
+  if lists_gestures { lines += gesture_lines(analyzed) }
   for finding in analyzed.findings {
     lines.push("")
     lines += finding_lines(finding, analyzed, source)
@@ -94,7 +93,9 @@ fn quoted_event(at: At, analyzed: Analysis, source: [Str]) -> Text {
 }
 
 // One line for each gesture. A modifier shows in the chords that it's part of.
-fn gesture_lines(rebuilt: Gestures, events: [Event]) -> List<Text> {
+fn gesture_lines(analyzed: Analysis) -> List<Text> {
+  rebuilt = analyzed.rebuilt
+  events = analyzed.events
   var entries = List<(At, Text)>(), consumed = List.filled(rebuilt.compositions.size, List<Text>())
   for hold in holds.all_in(rebuilt.strokes, events) {
     if hold.first.composition is some(composition) {
@@ -108,6 +109,7 @@ fn gesture_lines(rebuilt: Gestures, events: [Event]) -> List<Text> {
     entries.push((composition.start, composition_text(composition, consumed[index])))
   }
 
+  entries.retain(((at, _)) => analyzed.is_in_test(at))
   entries.sort_by_int(((at, _)) => at)
   entries.map(((at, text)) => "  line {events[at].line}: {text}")
 }
@@ -151,14 +153,17 @@ fn composition_text(composition: Composition, used: [Text]) -> Text {
 }
 
 fn summary_lines(analyzed: Analysis) -> List<Text> {
-  strokes = analyzed.rebuilt.strokes
-  verdicts = analyzed.verdicts
+  rebuilt = analyzed.rebuilt
+  kinds = rebuilt.strokes.filter_map(it => if analyzed.is_in_test(it.at) { it.kind } else { none })
+  compositions = rebuilt.compositions.count(it => analyzed.is_in_test(it.start))
+  verdicts =
+    analyzed.verdicts[rebuilt.firings.partition_point(it => not analyzed.is_in_test(it.at))..]
   [
     counts_line("Keys", [
-      (strokes.count(it => it.kind == :fresh), "fresh press", "fresh presses"),
-      (strokes.count(it => it.kind == :repeat), "repeat", "repeats"),
-      (strokes.count(it => it.kind == :unsure), "that may be a repeat", "that may be repeats"),
-      (analyzed.rebuilt.compositions.size, "composition", "compositions"),
+      (kinds.count(it => it == :fresh), "fresh press", "fresh presses"),
+      (kinds.count(it => it == :repeat), "repeat", "repeats"),
+      (kinds.count(it => it == :unsure), "that may be a repeat", "that may be repeats"),
+      (compositions, "composition", "compositions"),
     ]),
     counts_line("Shortcuts", [
       (verdicts.count(it => it == :correct), "correct", "correct"),
@@ -170,11 +175,16 @@ fn summary_lines(analyzed: Analysis) -> List<Text> {
 }
 
 fn characters_line(analyzed: Analysis) -> Text {
-  checked = analyzed.characters
+  verdicts = analyzed.characters.filter_map((_, it) => if analyzed.is_in_test(it.typing.at) {
+    it.verdict
+  } else {
+    none
+  })
+
   counts_line("Characters", [
-    (checked.count((_, it) => it.verdict == :correct), "correct", "correct"),
-    (checked.count((_, it) => it.verdict == :unverified), "unverified", "unverified"),
-    (checked.count((_, it) => it.verdict == :wrong), "wrong", "wrong"),
+    (verdicts.count(it => it == :correct), "correct", "correct"),
+    (verdicts.count(it => it == :unverified), "unverified", "unverified"),
+    (verdicts.count(it => it == :wrong), "wrong", "wrong"),
   ])
 }
 
