@@ -23,6 +23,7 @@ pub fn Analysis.is_in_test(self, at: At) -> Bool { @events[at].time >= @test_sta
 
 pub fn analyze(take events: List<Event>, habits: Profile) -> Analysis {
   claim result.events == old events and result.rebuilt.agrees_with(result.events, habits)
+  claim result.test_start == 0
   claim result.rebuilt.roles.size == result.events.size
   claim result.verdicts.size == result.rebuilt.firings.size
 
@@ -102,6 +103,7 @@ pub fn analyze(take events: List<Event>, habits: Profile) -> Analysis {
       and not history.ends_composition_alone(result.events, press, habits)
   }
 
+  claim result.accounts_for_wrong_answers()
   claim doubles.are_all_reported(result.rebuilt, result.findings)
 
   rebuilt = gestures.rebuild(events, habits)
@@ -119,4 +121,19 @@ pub fn analyze(take events: List<Event>, habits: Profile) -> Analysis {
 // An undecided finding isn't held against the app.
 pub fn Analysis.divergence_count(self) -> Int {
   @findings.count(finding => finding.certainty != :undecided)
+}
+
+// Each wrong shortcut and character in the test has a divergence that tells of it.
+pub spec fn Analysis.accounts_for_wrong_answers(self) -> Bool {
+  (every index, firing in @rebuilt.firings {
+    @verdicts.get(index) is some(:correct | :on_repeat | :unverified) or @accounts_for(firing.at)
+  })
+    and every _, character in @characters {
+      character.verdict != :wrong or @accounts_for(character.typing.at)
+    }
+}
+
+spec fn Analysis.accounts_for(self, answer: At) -> Bool {
+  not history.is_from(@events, answer, @test_start)
+    or (@divergence_count() > 0 and any finding in @findings { finding.accounts_for(answer) })
 }

@@ -28,7 +28,10 @@ pub fn findings_of(
     every modifier: Modifier {
       if firing.stroke is some(index)
           and shortcuts.is_wrong(modifier, rebuilt.strokes[index], firing.chord) {
-        any finding in result { finding.shows_wrong_modifier_by(rebuilt.strokes[index].at) }
+        any finding in result {
+          finding.shows_wrong_modifier_by(rebuilt.strokes[index].at)
+            and finding.accounts_for(firing.at)
+        }
       }
     }
   }
@@ -38,7 +41,9 @@ pub fn findings_of(
       if checked.get(index) is some(character)
           and character.verdict == :wrong
           and is_shown_wrongly(modifier, stroke, character.held, character.unshown) {
-        any finding in result { finding.shows_wrong_modifier_by(stroke.at) }
+        any finding in result {
+          finding.shows_wrong_modifier_by(stroke.at) and finding.accounts_for(character.typing.at)
+        }
       }
     }
   }
@@ -63,7 +68,7 @@ fn episodes_of(
         stroke = rebuilt.strokes[index]
         any episode in result {
           episode.key == culprit(modifier, stroke, firing.chord.modifiers, [])
-            and episode.is_blamed_for(stroke.at)
+            and episode.is_blamed_for(stroke.at, firing.at)
         }
       }
     }
@@ -77,7 +82,7 @@ fn episodes_of(
           and is_shown_wrongly(modifier, stroke, character.held, character.unshown) {
         any episode in result {
           episode.key == culprit(modifier, stroke, character.held, character.unshown)
-            and episode.is_blamed_for(stroke.at)
+            and episode.is_blamed_for(stroke.at, character.typing.at)
         }
       }
     }
@@ -304,7 +309,7 @@ fn Tracker.learn_from_answer(
 ) {
   proved require @is_at(stroke)
   claim @is_at(stroke)
-  claim answer == :other_text or @has_judged_answer(stroke, held, unshown)
+  claim answer == :other_text or @has_judged_answer(stroke, held, unshown, at)
 
   if not unshown.has(:alt) { @note_name_of_alt(held, stroke.at) }
 
@@ -318,7 +323,7 @@ fn Tracker.learn_from_answer(
       if answer != :other_text
           and is_shown_wrongly(earlier, stroke, held, unshown)
           and (earlier == blamed or not is_renaming or earlier is :shift | :meta) {
-        @blames(:modifier(earlier, :either), stroke.at)
+        @blames(:modifier(earlier, :either), stroke.at, at)
       }
     }
 

@@ -62,7 +62,7 @@ pub type Episode {
   end: At? = none,
 }
   // The first key that it affects never comes after a fresh press whose shortcut or text it counts.
-  claim @shortcuts + @mistyped == @answered.size
+  claim @shortcuts + @mistyped == @answered.size and @answers.size == @answered.size
   claim every stroke in @answered {
     if stroke.kind == :fresh and stroke.key is :ordinary(_) {
       @first_press is some(first) and first <= stroke.at
@@ -114,9 +114,12 @@ pub spec fn Episode.is_not_ahead_of(self, at: Int) -> Bool {
   @start <= at and if @first_press is some(first) { first <= at } else { true }
 }
 
-// It's held against the app, and counts a shortcut or a wrong text that answered this press.
-pub spec fn Episode.is_blamed_for(self, press: Int) -> Bool {
-  @mismatch != :doubtful and @start <= press and any stroke in @answered { stroke.at == press }
+// It's held against the app, and counts the shortcut or the wrong text that answered this press.
+pub spec fn Episode.is_blamed_for(self, press: Int, answer: At) -> Bool {
+  @mismatch != :doubtful
+    and @start <= press
+    and @answers.has(answer)
+    and any stroke in @answered { stroke.at == press }
 }
 
 pub fn Episode.note_sign(edit self, at: At, note: Str) {
@@ -133,8 +136,10 @@ pub fn Episode.finding(self) -> Finding {
   claim (result.topic is :stuck_modifier | :stuck_key and result.certainty != :undecided)
     == (@mismatch == :stuck)
   claim if result.topic is :stuck_modifier | :missed_modifier { @key is :modifier(_, _) }
-  claim every press: Int {
-    if @is_blamed_for(press) and @key is :modifier(_, _) { result.shows_wrong_modifier_by(press) }
+  claim every press: Int, answer: At {
+    if @is_blamed_for(press, answer) and @key is :modifier(_, _) {
+      result.shows_wrong_modifier_by(press) and result.accounts_for(answer)
+    }
   }
 
   claim if @first_press is some(at) {

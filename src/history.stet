@@ -8,6 +8,11 @@ import ./presses { Move }
 import ./profile { Milliseconds, Profile }
 import ./recording { Event }
 
+// The event came at this time or later.
+pub spec fn is_from(events: [Event], at: Int, time: Int) -> Bool {
+  events.get(at) is some(event) and event.time >= time
+}
+
 // The event is a phantom's.
 pub spec fn is_made_up(events: [Event], at: Int, habits: Profile) -> Bool {
   opaque

@@ -4,18 +4,64 @@
 import ./analysis { Analysis }
 import ./findings { Finding }
 import ./gestures { At }
+import ./history
 import ./profile { Milliseconds }
 
 pub fn leave_out(take whole: Analysis, test_start: Milliseconds) -> Analysis {
+  proved require whole.test_start == 0 and whole.accounts_for_wrong_answers()
+  claim identical(result, Analysis { ..old whole, test_start, findings: result.findings })
+
+  // No finding that begins in the test is hidden, and none is changed.
+  claim every finding in (old whole).findings {
+    if history.is_from(result.events, finding.at, test_start) { result.findings.has(finding) }
+  }
+
+  claim every finding in result.findings { (old whole).findings.has(finding) }
+  claim if test_start == 0 { identical(result, old whole) }
+
+  // I'm still told of each wrong answer in the test, and of each stuck modifier in its shortcuts.
+  claim result.accounts_for_wrong_answers()
+  claim every finding in (old whole).findings {
+    every at in finding.wrong_answers {
+      if finding.topic == :stuck_modifier
+          and history.is_from(result.events, at, test_start)
+          and result.events[at].action is :app_shortcut(_) {
+        result.findings.has(finding)
+      }
+    }
+  }
+
+  // A finding from the setup only stays for a wrong answer in the test.
+  claim every finding in result.findings {
+    history.is_from(result.events, finding.at, test_start)
+      or any at in finding.wrong_answers { history.is_from(result.events, at, test_start) }
+  }
+
   var analyzed = Analysis { ..whole, test_start }
   explained = explained_in_test(analyzed)
   var found = replace(edit analyzed.findings, [])
   found.retain(it => analyzed.is_in_test(it.at) or is_needed(it, explained, analyzed))
+  prove every finding in (old whole).findings {
+    every at in finding.wrong_answers {
+      if history.is_from(analyzed.events, at, test_start) {
+        any kept in found { kept.accounts_for(at) }
+      }
+    }
+  } by {
+    cases explained.has(at)
+  }
+
   Analysis { ..analyzed, findings: found }
 }
 
 // The wrong answers that a finding which begins in the test accounts for.
 fn explained_in_test(analyzed: Analysis) -> Set<At> {
+  claim every at in result {
+    any finding in analyzed.findings {
+      history.is_from(analyzed.events, finding.at, analyzed.test_start) and finding.accounts_for(at)
+    }
+  }
+
   var explained = Set<At>()
   for finding in analyzed.findings {
     if analyzed.is_in_test(finding.at) { explained.extend(finding.wrong_answers) }

@@ -118,7 +118,7 @@ pub fn findings_of(rebuilt: Gestures, verdicts: [Verdict]) -> List<Finding> {
 
 pub spec fn is_reported(firing: Firing, verdict: Verdict, found: [Finding]) -> Bool {
   verdict is not :mid_composition | :unprompted | :doubled
-    or any finding in found { finding.at == firing.at and finding.certainty == :shown }
+    or any finding in found { finding.at == firing.at and finding.accounts_for(firing.at) }
 }
 
 fn mid_composition_finding(firing: Firing, rebuilt: Gestures) -> Finding {

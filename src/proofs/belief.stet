@@ -17,28 +17,28 @@ spec fn Tracker.is_at(self, stroke: Stroke) -> Bool {
   @has_reached(stroke.at) and @keyboard.is_focused and gestures.has_modifiers_of(stroke, @keyboard)
 }
 
-spec fn Tracker.blames(self, key: Key, press: Int) -> Bool {
-  (@open.get(key) is some(episode) and episode.is_blamed_for(press))
-    or any closed in @closed { closed.key == key and closed.is_blamed_for(press) }
+spec fn Tracker.blames(self, key: Key, press: Int, answer: At) -> Bool {
+  (@open.get(key) is some(episode) and episode.is_blamed_for(press, answer))
+    or any closed in @closed { closed.key == key and closed.is_blamed_for(press, answer) }
 }
 
 spec fn Tracker.keeps_blame_of(self, before: Tracker) -> Bool {
-  every key: Key, press: Int {
-    if before.blames(key, press) { @blames(key, press) }
+  every key: Key, press: Int, answer: At {
+    if before.blames(key, press, answer) { @blames(key, press, answer) }
   }
 }
 
 spec fn Tracker.has_judged(self, stroke: Stroke, replies: [At]) -> Bool {
   every at in replies {
     if @events.get(at) is some(event) and event.action is :app_shortcut(chord) {
-      not shortcuts.is_key_of(chord, stroke) or @has_judged_answer(stroke, chord.modifiers, [])
+      not shortcuts.is_key_of(chord, stroke) or @has_judged_answer(stroke, chord.modifiers, [], at)
     }
   }
 }
 
 spec fn Tracker.has_judged_text(self, index: Size, stroke: Stroke) -> Bool {
   if @checked.get(index) is some(character) and character.verdict == :wrong {
-    @has_judged_answer(stroke, character.held, character.unshown)
+    @has_judged_answer(stroke, character.held, character.unshown, character.typing.at)
   } else {
     true
   }
@@ -49,10 +49,11 @@ spec fn Tracker.has_judged_answer(
   stroke: Stroke,
   held: [Modifier],
   unshown: [Modifier],
+  answer: At,
 ) -> Bool {
   every modifier: Modifier {
     if is_shown_wrongly(modifier, stroke, held, unshown) {
-      @blames(culprit(modifier, stroke, held, unshown), stroke.at)
+      @blames(culprit(modifier, stroke, held, unshown), stroke.at, answer)
     }
   }
 }
