@@ -28,6 +28,33 @@ Name as many recordings as you like, and add `--gestures` to list what the teste
 is 0 if nothing diverged, 1 if something did, 2 if a recording or a profile couldn't be read, and 3
 if output was lost. examples/ has more recordings, each with its report.
 
+## Leaving out the setup
+Testers start the recorder and then get ready, which can leave findings that have nothing to do with
+the test. With `--from MS`, each recording's events at MS or later are the *test*, and the earlier ones
+are the *setup*. Only the test is reported. MS is a whole number, 0 or more.
+
+    tmp/main --profiles profiles --from 5000 examples/setup.keys
+
+```text
+examples/setup.keys (windows, from 5000 ms): no divergence found
+Keys: 2 fresh presses.
+Shortcuts: 1 correct.
+```
+
+- A finding or a gesture is left out if the line that it's listed under is in the setup. The first line
+  and the exit code go by the findings that are reported.
+- The setup is still read, so its layout and the keys that it left down apply. What's reported reads as
+  it does without the option, and an excerpt may quote the setup.
+- Keys counts the test's keystrokes, and the compositions that begin in it. Shortcuts and Characters
+  count what the app fired and typed in it.
+- A recording is unreadable if it has events but none in the test, or a bad line even in the setup.
+
+**A divergence from the setup is still reported if it spoils the test,** and makes the exit code 1.
+That's so if the app fires a shortcut in the test with its stuck modifier, or types its composed text
+again there. It's also so if it counts a wrong shortcut or character in the test that no divergence
+begun in the test accounts for. Its "Meanwhile" still counts from the setup. So tap a modifier that the
+setup left stuck before you begin.
+
 ## What it finds
 | Finding | Meaning |
 |-|-|
@@ -269,6 +296,12 @@ terms. A *keystroke* is a press in focus that's neither a phantom nor an echo.
   or wrong text the same finding counts.
 - If the app types the same text twice for a key that went into no committed text, a doubled character
   is found. Which key a text answers is only tested.
+- Leaving out the setup hides no finding that begins in the test, and changes none. With `--from 0`, it
+  leaves out no finding. Each wrong shortcut and character in the test still has a divergence that
+  accounts for it, and a stuck modifier's divergence stays if it accounts for a shortcut there. A
+  finding from the setup only stays if it accounts for one of the app's lines in the test. It's only
+  tested that each such line is really wrong, that composed text typed again in the test is reported,
+  that the counts and gestures are the test's, and that `--from 0` changes just a report's first line.
 - A stuck or missed modifier's finding is never about an ordinary key.
 - An excerpt has every event that its finding marks, and at most 32 in all.
 
@@ -292,6 +325,7 @@ examples, there are three kinds of test.
   test that a halfway `app holds` changes no finding about Ctrl, Alt or AltGr, that composed text
   that's typed twice is reported, and that text is judged the same in any pieces. With drawn layouts,
   each text's verdict and what it shows agree with a slow model that tries every state of the keys.
+  Others begin the test at each shortcut and text in turn, and check which findings stay.
 
 That a finding marks at most eight events is checked at run time.
 

@@ -19,6 +19,9 @@ expect_exit 0 no-evidence.keys
 diff "$project/examples/no-evidence.out" out
 expect_exit 2 missing.keys twice.keys
 diff "$project/examples/twice.out" out
+expect_exit 1 setup.keys
+expect_exit 0 --from 5000 setup.keys
+diff "$project/examples/setup.out" out
 
 # Alt is left behind, and is still stuck a million events later. The report has to stay short.
 awk 'BEGIN {
@@ -30,6 +33,12 @@ expect_exit 1 long.keys
 grep -qxF 'long.keys (windows): 1 divergence' out
 grep -qF 'Meanwhile 500,001 keys were pressed and 1 shortcut fired.' out
 [ "$(wc -l < out)" -le 16 ]
+
+# It stuck in the setup, but spoils the test's shortcut.
+expect_exit 1 --from 25002000 long.keys
+grep -qxF 'long.keys (windows, from 25002000 ms): 1 divergence' out
+grep -qF 'Meanwhile 500,001 keys were pressed and 1 shortcut fired.' out
+grep -qxF 'Keys: 250,001 fresh presses.' out
 
 # Shift is stuck for a million events, and every letter is a capital.
 awk 'BEGIN {
