@@ -162,18 +162,19 @@ fn doubled_composition(
 
 // The piece that completes the last copy of the committed text, if there's more than one copy.
 fn last_extra_copy(committed: Str, typings: [Typing]) -> At? {
-  if committed.is_empty() { return none }
-  copies = copies_in(typings, committed)
-  if copies < 2 { return none }
-  index = List
-    .filled_by(typings.size, it => it)
-    .partition_point(it => copies_in(typings[..it + 1], committed) < copies)
-  typings[index].at
-}
+  // In NFC, a leading accent could join two copies.
+  composed = unicode.nfd(committed)
+  pieces = typings.map(typing => unicode.nfd(typing.text))
+  typed = pieces.join("")
+  if typed.count(composed) < 2 { return none }
 
-// In NFC, a leading accent could join two copies.
-fn copies_in(typings: [Typing], committed: Str) -> Int {
-  unicode.nfd(joined(typings)).count(unicode.nfd(committed))
+  var bytes_after = (typed.split_text(composed).last() else panic("a split has a part")).size
+  for index, piece in reverse pieces {
+    if bytes_after < piece.size { return typings[index].at }
+    bytes_after -= piece.size
+  }
+
+  panic("the pieces hold the copies")
 }
 
 fn joined(typings: [Typing]) -> Text { typings.map(typing => typing.text).join("") }
