@@ -248,69 +248,90 @@ sentence. Turn that off while you record.
 
 ## What's proved, and what's tested
 The proofs cover every profile and every list of events for which the analysis finishes. They begin
-once the files have been read, and end before the report is worded. src/history.stet defines their
-terms. A *keystroke* is a press in focus that's neither a phantom nor an echo.
+once the files have been read, and end before the report is worded and the exit code is chosen.
+src/history.stet defines their terms. A *keystroke* is a press in focus that the system neither made up
+(a phantom) nor copied (an echo). An *ordinary* key is one that isn't a modifier, and a modifier's
+*twin* is its key on the other side.
+
+Three gaps apply to several of the rules below.
+- **They go by what the recording shows.** A release that's recorded out of focus still counts when the
+  focus returns, even if the key was pressed again unrecorded.
+- **Which modifiers were down at a press is only partly proved.** It's only tested that a `held=` list
+  sets the right ones, that those taken to be down really were, and that a released modifier with two
+  keys is known to be up.
+- **Which key or commit a text answers is only tested.** A text that's taken to answer none is never
+  called doubled or wrong.
+
+### Presses and repeats
 - A keystroke isn't fresh if it's marked as a repeat. On a system that doesn't mark them, nor is it if
   - its key was pressed, and nothing since has shown a release or could have hidden one;
-  - its key may be down, and moved or came into view within the profile's gap;
+  - its key may be down, and the key moved or the focus returned within the profile's gap;
   - it's the second half of a paired repeat, even as a stand-in; or
-  - it may be the stand-in that just ended a composition, going on as itself.
-
-  A keystroke of an ordinary key that was up is fresh, unless it's marked, is paired with a release,
+  - it may be the key that just ended a composition as a stand-in, now repeating under its own code.
+- A keystroke of an ordinary key that was up is fresh, unless it's marked, is paired with a release,
   or is or follows a stand-in. That other real presses are fresh is only tested.
 - A loss of focus makes every key unknown. A key stays unknown until an event of that key or its
   twin, or for a modifier, a `held=` list. No key is taken for released without such an event.
-- The release of a modifier's only key leaves the modifier up, unless a list from after it names it.
+- Releasing a modifier that has just one key leaves it up, unless `held=` says that it's still down.
 - An ordinary key that the profile names as a stand-in is unknown after each of its presses.
-- Every shortcut is judged, by the latest keystroke since the window gained the focus. A keystroke is
-  consumed just if it came during a composition, or is the ordinary key next before a start or next
-  after an end, within the profile's times. If a composition outlasts a loss of focus, its next event
-  counts as a start. Unless that's a new start, it also consumes a lone ordinary keystroke since the
-  focus returned, however long ago. Where a profile has echoes, which commits are copies and so end
-  nothing is only tested.
-- If the focus returns to an unfinished composition, and its next event is a commit or a cancel with
-  just one ordinary keystroke between, no shortcut on that keystroke is correct. That it's listed as
-  the same composition is only tested.
-- A shortcut that's counted as correct came from a fresh press, which no composition consumed, with
-  just its chord's modifiers down and none unknown. One on a consumed key, or during a composition,
-  is always judged as that. It's only tested that a `held=` list sets the right modifiers, that a
-  right shortcut is counted as correct, and that one which fires twice is called doubled.
-- A correct shortcut leaves out no modifier that was pressed, or lost from view, with no sign since
-  of its release or its twin's. Where a Ctrl is made up for AltGr, a list with Ctrl and Alt is no sign
-  of AltGr's release. It's only tested that a list with Alt and no Ctrl keeps AltGr down.
-- Every wrong shortcut has a finding that counts as a divergence. If it's wrong by its modifiers, the
-  app is blamed for each of them, or for Ctrl or AltGr where it may be taking AltGr for Ctrl+Alt.
-- A checked text is never wrong if the layout gives it for modifiers and a Caps Lock that fit what was
-  known at its press. Caps Lock is only known from a `capslock` line, with no `blur`, `focus` or event of
-  its key since. A text that isn't wrong is correct just if the layout gives it for all that fit. As
-  with shortcuts, it's only tested that the modifiers taken to be down really were. So is it that a
-  text which shows a wrong modifier is called wrong.
-- Every wrong character has a finding that counts as a divergence, and began by its press.
-- No keystroke that a composition consumed is checked, nor the one that ends a composition after the
-  focus returns. Which other keystrokes are checked, and which text answers each, is only tested.
-- The app isn't blamed for a stuck key that was pressed, or lost from view, with no sign of a release
-  before the finding begins. A release of a modifier's twin counts as a sign there. So it's only
-  tested that a held twin isn't called stuck, and likewise a key that's held behind a stand-in, is in
-  the middle of a paired repeat, or is only shown down by a `held=` list.
+
+### Compositions
+- A composition *consumes* each keystroke that comes during it. It also consumes the ordinary one just
+  before its start and the one just after its end, within the profile's times. Where a profile has
+  echoes, which commits are copies and so end nothing is only tested.
+- If the focus returns to an unfinished composition, the composition's next event counts as its start.
+  If that isn't `compose start`, and just one ordinary keystroke has come since the focus returned, that
+  keystroke is consumed, however long ago it was. That it's listed as the same composition is only tested.
+- No other keystroke is consumed.
+- A consumed keystroke never counts as a correct shortcut, or as a correct or wrong character. A shortcut
+  on one, or during a composition, is always judged a "shortcut while composing".
+
+### Shortcuts
+- Every shortcut is judged, by the latest keystroke since the window gained the focus.
+- A correct shortcut came from a fresh press of its key, with just its own modifiers down and none
+  unknown. It's only tested that a right shortcut is counted as correct, and that one which fires twice,
+  or without its key, is counted as wrong.
+- A correct shortcut names every modifier that was pressed, or lost from view, with no sign since of its
+  release or its twin's. Where a Ctrl is made up for AltGr, `held=Ctrl+Alt` is no sign of AltGr's release.
+- Every shortcut that's counted as wrong comes with a divergence. If its modifiers were wrong, that's a
+  stuck or missed modifier. It's only tested that the report names each one.
+
+### Typed text
+- A checked text is never wrong if the layout gives it for some state of the modifiers and Caps Lock
+  that fits what was known at its press. One that isn't wrong is correct just if the layout gives it for
+  every such state. It's only tested that the right keystrokes are checked, and that a text which shows
+  a wrong modifier is called wrong.
+- Caps Lock is only known from a `capslock` line, with no `blur`, `focus` or event of its key since.
+- Every character that's counted as wrong comes with a divergence, which began at its press or earlier.
+- If two `app text` lines give the same text for one keystroke, and it went into no committed text, a
+  doubled character is found. Finding doubles of committed text is only tested.
+
+### Findings
+- If a key was pressed, or lost from view, the app isn't blamed for its being stuck until there's a sign
+  of its release or its twin's. It's only tested that a held twin isn't called stuck, and likewise a key
+  that's held behind a stand-in, is in the middle of a paired repeat, or is only shown down by `held=`.
 - "The first key that it affects" never comes after a fresh press of an ordinary key whose shortcut
   or wrong text the same finding counts.
-- If the app types the same text twice for a key that went into no committed text, a doubled character
-  is found. Which key a text answers is only tested.
-- Leaving out the setup hides no finding that begins in the test, and changes none. With `--from 0`, it
-  leaves out no finding. Each wrong shortcut and character in the test still has a divergence that
-  accounts for it, and a stuck modifier's divergence stays if it accounts for a shortcut there. A
-  finding from the setup only stays if it accounts for one of the app's lines in the test. It's only
-  tested that each such line is really wrong, that composed text typed again in the test is reported,
-  that the counts and gestures are the test's, and that `--from 0` changes just a report's first line.
 - A stuck or missed modifier's finding is never about an ordinary key.
-- An excerpt has every event that its finding marks, and at most 32 in all.
+- An excerpt has every event that its finding marks, and at most 32 in all. That rests on a limit of
+  eight marks, which is checked as each finding is made. That the marked events are the ones responsible
+  is only tested.
 
-Of reading the files, it's proved that an accepted profile's habits and layouts name only keys in its
-`keys`.
+### With `--from`
+- No finding that begins in the test is hidden, and no finding is changed.
+- `--from 0` leaves out no finding. That it changes just a report's first line is only tested.
+- Each wrong shortcut and character in the test still comes with a divergence. A stuck modifier's
+  divergence stays if it counts a shortcut in the test.
+- A finding from the setup only stays if it blames a line in the test. It's only tested that such a line
+  is really wrong, and that the finding stays if composed text is typed again in the test.
 
-The rest is only tested: all else about reading the files, the rest of the app's belief, what's
-typed for committed text, and the report, with its counts, explanations and list of gestures. Besides
-examples, there are three kinds of test.
+### Profiles that are accepted
+`phantom`, `compose_forwards`, `stand_ins` and the layouts list only keys that are in `keys`.
+
+### What's only tested
+The rest is only tested: all else about reading the files, the rest of the app's belief, the exit code,
+and the report, with its counts, explanations and list of gestures. REVIEWS.md has the faults that
+reviews have found there. Besides examples, there are three kinds of test.
 - A model of a tester knows what really happened, on all three systems and through an input method.
   Its app is careful or naive, and may log its keys after every event. No key that's held is called
   stuck, and a letter that's typed again is the one doubled character. A careful app that logs its
@@ -326,8 +347,6 @@ examples, there are three kinds of test.
   that's typed twice is reported, and that text is judged the same in any pieces. With drawn layouts,
   each text's verdict and what it shows agree with a slow model that tries every state of the keys.
   Others begin the test at each shortcut and text in turn, and check which findings stay.
-
-That a finding marks at most eight events is checked at run time.
 
 A recording is held in memory. A million events with 125,000 findings take about 2 seconds and
 600 MB. With a layout and 333,000 findings, they take about 4 seconds and 950 MB.
