@@ -1831,3 +1831,58 @@ test "--from 0 changes nothing but the first line" with scenarios {
       == CommandResult { exit_code: example.exit_code, stdout: "{title}, from 0 ms){rest}" }
   })
 }
+
+test "composed text that the app changes may not be typed twice" with scenarios {
+  expect_report(
+    """
+      system windows
+      0 down 0xDE
+      1 compose start
+      50 up 0xDE
+      200 down 0x20
+      201 compose commit "'"
+      202 app text "’"
+      203 app text "’"
+      250 up 0x20
+      """,
+    1,
+    """
+      r.keys (windows): 1 divergence
+
+      line 8: doubled character: the app typed "’’" for the composed "'"
+        3 | 1 compose start         <- composing starts
+        4 | 50 up 0xDE (Quote)
+        5 | 200 down 0x20 (Space)
+        6 | 201 compose commit "'"  <- the composed text
+        7 | 202 app text "’"        <- typed
+        8 | 203 app text "’"        <- more than was composed
+
+      Keys: 2 fresh presses, 1 composition.
+      Shortcuts: none.
+
+      """,
+  )
+}
+
+test "Space may type itself after composed text that the app changes" with scenarios {
+  expect_report(
+    """
+      system windows
+      0 down 0xDE
+      1 compose start
+      50 up 0xDE
+      200 down 0x20
+      201 compose commit "'"
+      202 app text "’"
+      203 app text " "
+      250 up 0x20
+      """,
+    0,
+    """
+      r.keys (windows): no divergence found
+      Keys: 2 fresh presses, 1 composition.
+      Shortcuts: none.
+
+      """,
+  )
+}
