@@ -185,3 +185,14 @@ test "a letter and its accent may be typed one after the other" {
   composed = each("é", "e\u{301}")
   expect not is_blamed("E", composed, ["e", "\u{301}"], samples.plain())
 }
+
+// The app may put any character in the place of each one that was composed.
+test "text that the app changes and types twice is reported, whichever key ended it" (seed: u32) {
+  var rng = random.new(seed), changed = ""
+  key = each("Space", "Process", "Enter")
+  habits = Profile { ..samples.with_stand_in(), compose_forwards: [:ordinary("Space")] }
+  composed = drawn_text(edit rng)
+  for _ in unicode.nfc(composed).chars { changed.push_char(['’', 'E', '.', ' '][rng.below(4)]) }
+  expect not is_blamed(key, composed, in_pieces(changed, edit rng), habits)
+  expect is_blamed(key, composed, in_pieces(changed.repeat(2), edit rng), habits)
+}
