@@ -95,8 +95,6 @@ These were decided here:
 - An update or a commit needs no start.
 - Text that follows a key within `compose_tail_ms` of a commit belongs to that composition, even if
   the next has started. In one that commits nothing, each key's text is judged as it is outside.
-- The one character that a key may type after ending a composition has to differ from those that
-  were composed. Otherwise it can't be told from a doubled one.
 - `--gestures` lists a held key once, with its repeats, even inside a composition. It's listed again
   as "still held" after a loss of focus, a change of modifiers, or a composition's start or end.
 - A checked text answers the latest keystroke of an ordinary key, as a doubled one does, even if a

@@ -168,6 +168,11 @@ and type one character of their own. After any other key but a stand-in, that's 
 For an input method that passes on other keys, or swallows some of these, change the list in
 `compose_forwards`.
 
+A key's own character has to differ from those that were composed, and from the others that the app
+typed for the composition. So if the app makes "’" of an apostrophe, a space may follow it, but a
+second "’" is doubled. That rule has a limit. A key that rightly types the same character is called
+doubled too. And any character that differs can pass for the key's, so "ABB" for "ab" is missed.
+
 Windows reports each press that an input method takes as Process, so its sample has
 `"stand_ins": ["Process"]`. A recording can't say which key that was, so a stand-in's state is
 unknown after each of its presses. Its next unmarked press "may be a repeat" within the profile's
@@ -180,7 +185,7 @@ stand-in's press, that's undecided, until the key has been released or every suc
 release.
 
 A stand-in that ends a composition may type one character of its own, if that's a space or ASCII
-punctuation (U+0020 to U+007E, except letters and digits) and differs from those that were composed.
+punctuation (U+0020 to U+007E, except letters and digits) and differs from the others in that way.
 Anything else is a doubled character, such as a letter, a line break or a second full stop. The rule
 goes by the character alone. So one stray punctuation mark is missed even if the key was really
 Enter, and a digit or a "。" that was rightly passed on is called doubled. A stand-in that you list
@@ -344,7 +349,8 @@ reviews have found there. Besides examples, there are three kinds of test.
 - Drawn recordings, with drawn profiles, test that every wrong shortcut has a divergence, and that
   each finding counts its keys, marks the first, and doesn't deny a press that it shows. Others
   test that a halfway `app holds` changes no finding about Ctrl, Alt or AltGr, that composed text
-  that's typed twice is reported, and that text is judged the same in any pieces. With drawn layouts,
+  that's typed twice is reported, even if the app changes it, and that text is judged the same in any
+  pieces. With drawn layouts,
   each text's verdict and what it shows agree with a slow model that tries every state of the keys.
   Others begin the test at each shortcut and text in turn, and check which findings stay.
 

@@ -179,7 +179,8 @@ fn last_extra_copy(committed: Str, typings: [Typing]) -> At? {
 
 fn joined(typings: [Typing]) -> Text { typings.map(typing => typing.text).join("") }
 
-// `last_key` ended the composition, and may type one character of its own.
+// `last_key` ended the composition, and may type one character of its own. That has to differ from
+// all the others, composed or typed, or it couldn't be told from a doubled one.
 fn adds_to(committed: Str, typed: Str, last_key: Key?, habits: Profile) -> Bool {
   // Two copies can pass the count below, if a leading accent joins them.
   if not committed.is_empty() and typed.starts_with(committed.repeat(2)) { return true }
@@ -187,8 +188,10 @@ fn adds_to(committed: Str, typed: Str, last_key: Key?, habits: Profile) -> Bool 
   committed_chars = unicode.nfc(committed).char_list()
   typed_chars = unicode.nfc(typed).char_list()
   composed = Set.of(committed_chars)
+  var counts = Map<Char, Int>()
+  for c in typed_chars { counts.increment(c) }
   has_own = last_key is some(key)
-    and typed_chars.any(c => may_forward(key, c, habits) and not composed.has(c))
+    and counts.any((c, count) => count == 1 and not composed.has(c) and may_forward(key, c, habits))
 
   typed_chars.size > committed_chars.size + if has_own { 1 } else { 0 }
 }

@@ -74,7 +74,8 @@ test "a stand-in may add one space or ASCII punctuation mark, and a listed key a
   expect is_blamed(key, "그", ["그", own], habits) == not is_allowed
   expect is_blamed(key, "그", ["그{own}"], habits) == not is_allowed
 
-  // It may never add two, or one that was composed.
+  // It may never add two, or one that was composed or typed already.
+  expect is_blamed(key, "그", [own, own], habits)
   expect is_blamed(key, "그", ["그", own, "."], habits)
   expect is_blamed(key, "그", ["그", ".", own], habits)
   expect is_blamed(key, "{own}그", ["{own}그", own], habits)
