@@ -1886,3 +1886,61 @@ test "Space may type itself after composed text that the app changes" with scena
       """,
   )
 }
+
+test "the app may type the next composition's text before its commit" with scenarios {
+  expect_report(
+    """
+      system macos
+      0 compose start
+      2000 down 15
+      2001 compose commit "한"
+      2001 app text "한"
+      2002 compose update "ㄱ"
+      2050 up 15
+      3000 blur
+      3001 app text "ㄱ"
+      3001 compose commit "ㄱ"
+      """,
+    0,
+    """
+      r.keys (macos): no divergence found
+      Keys: 1 fresh press, 2 compositions.
+      Shortcuts: none.
+
+      """,
+  )
+}
+
+test "the next composition's text, typed twice, is a double of that one" with scenarios {
+  expect_report(
+    """
+      system macos
+      0 compose start
+      2000 down 15
+      2001 compose commit "한"
+      2001 app text "한"
+      2002 compose update "ㄱ"
+      2050 up 15
+      3000 blur
+      3001 app text "ㄱ"
+      3001 compose commit "ㄱ"
+      3002 app text "ㄱ"
+      """,
+    1,
+    """
+      r.keys (macos): 1 divergence
+
+      line 11: doubled character: the app typed "ㄱㄱ" for the composed "ㄱ"
+         6 | 2002 compose update "ㄱ"  <- composing starts
+         7 | 2050 up 15 (R)
+         8 | 3000 blur
+         9 | 3001 app text "ㄱ"        <- typed
+        10 | 3001 compose commit "ㄱ"  <- the composed text
+        11 | 3002 app text "ㄱ"        <- more than was composed
+
+      Keys: 1 fresh press, 2 compositions.
+      Shortcuts: none.
+
+      """,
+  )
+}
