@@ -197,3 +197,62 @@ test "text that the app changes and types twice is reported, whichever key ended
   expect not is_blamed(key, composed, in_pieces(changed, edit rng), habits)
   expect is_blamed(key, composed, in_pieces(changed.repeat(2), edit rng), habits)
 }
+
+// One key ends a composition and starts the next. It may be recorded just after the first one ends.
+data Pair { first: Text, second: Text, lines: List<Text> }
+
+fn drawn_pair(first_end: Str, second_end: Str, edit rng: random.Rng) -> Pair {
+  first = drawn_text(edit rng)
+  second = if rng.below(3) == 0 { copy first } else { drawn_text(edit rng) }
+  var lines = ending(first, first_end)
+  if second_end != "commit" or rng.below(2) == 0 { lines.push("compose update {quoted(second)}") }
+  lines += ending(second, second_end)
+  lines.insert(if first_end == "commit" { rng.below(2) } else { 0 }, "down Enter")
+  if rng.below(2) == 0 { lines.insert(2 + rng.below(lines.size - 1), "blur") }
+  Pair { first, second, lines }
+}
+
+fn ending(text: Str, how: Str) -> List<Text> {
+  match how {
+    "commit" => ["compose commit {quoted(text)}"]
+    "cancel" => ["compose cancel"]
+    else => []
+  }
+}
+
+// The app types the pieces in order, anywhere after the first `earliest` lines.
+fn Pair.doubled_by(self, pieces: [Text], earliest: Int, edit rng: random.Rng) -> Text {
+  var lines = copy @lines
+  places = pieces.map(_ => earliest + rng.below(@lines.size - earliest + 1)).sorted()
+  for index, piece in pieces {
+    lines.insert(places[index] + index, "app text {quoted(piece)}")
+  }
+
+  doubled("0 compose update {quoted(@first)}; {lines.map(line => "50 {line}").join("; ")}")
+}
+
+// How many of its lines come before the second composition can be seen to be under way.
+fn Pair.lines_until_second(self) -> Int {
+  @lines.find_last_where(line => line.starts_with("compose update")).map(it => it + 1)
+    else @lines.size
+}
+
+test "two compositions' committed texts may each be typed once, at any time" (seed: u32) {
+  var rng = random.new(seed)
+  pair = drawn_pair("commit", "commit", edit rng)
+  expect pair.doubled_by(in_pieces(pair.first + pair.second, edit rng), 0, edit rng) == ""
+}
+
+test "each of two compositions' texts may be typed once, but not twice, however they end" (
+  seed: u32,
+) {
+  var rng = random.new(seed)
+  pair = drawn_pair(each("commit", "cancel"), each("commit", "cancel", "neither"), edit rng)
+  (firsts, seconds) = each((1, 1), (1, 0), (0, 1), (2, 1), (1, 2), (2, 0), (0, 2))
+  pieces = List.filled(firsts, pair.first) + List.filled(seconds, pair.second)
+
+  // One text twice may also read as each text once.
+  typed = unicode.nfd(pieces.join(""))
+  is_right = pieces.size == 1 or typed == unicode.nfd(pair.first + pair.second)
+  expect (pair.doubled_by(pieces, pair.lines_until_second(), edit rng) == "") == is_right
+}
