@@ -1944,3 +1944,69 @@ test "the next composition's text, typed twice, is a double of that one" with sc
       """,
   )
 }
+
+test "doubled text is found though an empty composition was canceled in between" with scenarios {
+  expect_report(
+    """
+      system x11
+      0 compose start
+      2000 down 65
+      2001 compose commit "你"
+      2001 compose update ""
+      2001 compose cancel
+      2002 app text "你"
+      2003 app text "你"
+      """,
+    1,
+    """
+      r.keys (x11): 1 divergence
+
+      line 8: doubled character: the app typed "你你" for the composed "你"
+        2 | 0 compose start           <- composing starts
+        3 | 2000 down 65 (Space)
+        4 | 2001 compose commit "你"  <- the composed text
+        5 | 2001 compose update ""
+        6 | 2001 compose cancel
+        7 | 2002 app text "你"        <- typed
+        8 | 2003 app text "你"        <- more than was composed
+
+      Keys: 1 fresh press, 2 compositions.
+      Shortcuts: none.
+
+      """,
+  )
+}
+
+test "the next composition's text is found doubled though it was canceled" with scenarios {
+  expect_report(
+    """
+      system macos
+      0 compose start
+      2000 down 15
+      2001 compose commit "한"
+      2001 app text "한"
+      2002 compose update "ㄱ"
+      2050 up 15
+      3000 blur
+      3001 compose cancel
+      3002 app text "ㄱ"
+      3003 app text "ㄱ"
+      """,
+    1,
+    """
+      r.keys (macos): 1 divergence
+
+      line 11: doubled character: the app typed "ㄱㄱ" for the composed "ㄱ"
+         6 | 2002 compose update "ㄱ"  <- composing starts
+         7 | 2050 up 15 (R)
+         8 | 3000 blur
+         9 | 3001 compose cancel       <- composing ends
+        10 | 3002 app text "ㄱ"        <- typed
+        11 | 3003 app text "ㄱ"        <- more than was composed
+
+      Keys: 1 fresh press, 2 compositions.
+      Shortcuts: none.
+
+      """,
+  )
+}
