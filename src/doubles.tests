@@ -256,3 +256,21 @@ test "each of two compositions' texts may be typed once, but not twice, however 
   is_right = pieces.size == 1 or typed == unicode.nfd(pair.first + pair.second)
   expect (pair.doubled_by(pieces, pair.lines_until_second(), edit rng) == "") == is_right
 }
+
+test "empty compositions that are canceled don't hide a double, or make one" (seed: u32) {
+  var rng = random.new(seed)
+  composed = drawn_text(edit rng)
+  typed = each(copy composed, "’".repeat(unicode.nfc(composed).char_count()))
+  copies = each(1, 2)
+  var lines = in_pieces(typed.repeat(copies), edit rng).map(it => "50 app text {quoted(it)}")
+  committed_at = rng.below(lines.size + 1)
+  lines.insert(committed_at, "50 compose commit {quoted(composed)}")
+  for _ in 0..=rng.below(3) {
+    opening = ["start", `update ""`][rng.below(2)]
+    place = committed_at + 1 + rng.below(lines.size - committed_at)
+    lines.insert(place, "50 compose {opening}; 50 compose cancel")
+  }
+
+  lines.insert(rng.below(lines.size + 1), "50 down {each("Space", "Process", "Enter")}")
+  expect (doubled("0 down A; 0 compose start; {lines.join("; ")}") != "") == (copies == 2)
+}
