@@ -24,7 +24,7 @@
 10. Logging `app holds` halfway through AltGr, with only Ctrl, Alt or AltGr out of step, neither adds
     a divergence nor hides one.
 11. If a key ends a composition and the app then types the composed text twice, I'm told, whichever
-    key it was.
+    key it was, and even if an empty composition was canceled in between.
 12. If I press AltGr, a shortcut that takes it for Ctrl+Alt never counts as correct, whichever name
     `held=` gives it.
 13. If I come back to an unfinished composition and one key ends it, that key never also counts as a
@@ -35,6 +35,8 @@
 16. A key that I used to compose a character never counts as a correct or a wrong character.
 17. Leaving out the setup never hides or changes a finding that begins in the test.
 18. `--from 0` changes nothing but each report's first line.
+19. If one key ends a composition and starts the next, typing each one's committed text once, in order,
+    before another key, is never called doubled.
 
 With `--from`, rules 5, 9, 11 and 15 are about what the app fires and types in the test.
 
@@ -94,7 +96,12 @@ These were decided here:
   about a key that's up, and its Alt isn't left stuck if the app is then sent AltGr's release.
 - An update or a commit needs no start.
 - Text that follows a key within `compose_tail_ms` of a commit belongs to that composition, even if
-  the next has started. In one that commits nothing, each key's text is judged as it is outside.
+  the next has started, unless it's a copy of the next one's. In one that commits nothing, each key's
+  text is judged as it is outside.
+- Any two compositions with no ordinary keystroke between them are taken to be joined by one key.
+- If the second commits nothing, its text is doubled if it's longer than its last update, and repeats
+  an `app text` line or one of that update's characters.
+- Text that's canceled, and is then what the next composition commits, may only be typed once (rule 11).
 - `--gestures` lists a held key once, with its repeats, even inside a composition. It's listed again
   as "still held" after a loss of focus, a change of modifiers, or a composition's start or end.
 - A checked text answers the latest keystroke of an ordinary key, as a doubled one does, even if a

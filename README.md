@@ -91,6 +91,19 @@ or a commit begins a new one, as a start always does. The last key is then only 
 losing the focus isn't called doubled. The other way round, if the system dropped the composition,
 record a `compose cancel` then or a `compose start` for the next, or the two may be taken for one.
 
+One key may end a composition and start the next, as is usual in Korean. Until another key comes, the
+app may then type each one's text once, before or after its commit or cancel. A composition's text is
+what it commits, or else its last update that isn't empty. **A copy of one's text belongs to that one,
+and any other text goes by its place,** to the latest commit or cancel above it. If the two texts are
+the same, the first copy is the first one's. A canceled composition takes nothing from the commit before
+it while that hasn't been typed in full, nor any text that only repeats that commit's characters.
+
+That rule has a limit too, since text that the app changes, or that no update shows, is no copy. If it's
+the second's and comes before that one ends, it's added to the first's, and may be called doubled. So
+may the first's after the second's commit, and changed text that begins with the other's. A text only
+passes to the nearest composition that has any. And if the two texts are the same, typing one twice and
+never the other is missed.
+
 Three more limits can get a correct app blamed, and each has a way around it.
 - An inferred finding counts as a divergence, even if no key was pressed. So one Alt+Tab can blame an
   app that forgets its keys on losing the focus. It clears itself by logging `app holds none` then.
@@ -264,7 +277,7 @@ Three gaps apply to several of the rules below.
 - **Which modifiers were down at a press is only partly proved.** It's only tested that a `held=` list
   sets the right ones, that those taken to be down really were, and that a released modifier with two
   keys is known to be up.
-- **Which key or commit a text answers is only tested.** A text that's taken to answer none is never
+- **Which key or composition a text answers is only tested.** A text that's taken to answer none is never
   called doubled or wrong.
 
 ### Presses and repeats
@@ -309,7 +322,8 @@ Three gaps apply to several of the rules below.
 - Caps Lock is only known from a `capslock` line, with no `blur`, `focus` or event of its key since.
 - Every character that's counted as wrong comes with a divergence, which began at its press or earlier.
 - If two `app text` lines give the same text for one keystroke, and it went into no committed text, a
-  doubled character is found. Finding doubles of committed text is only tested.
+  doubled character is found. That leaves out a text that's taken for another composition's, where one
+  key joins two. Finding doubles of those, and of committed text, is only tested.
 
 ### Findings
 - If a key was pressed, or lost from view, the app isn't blamed for its being stuck until there's a sign
@@ -350,7 +364,8 @@ reviews have found there. Besides examples, there are three kinds of test.
   each finding counts its keys, marks the first, and doesn't deny a press that it shows. Others
   test that a halfway `app holds` changes no finding about Ctrl, Alt or AltGr, that composed text
   that's typed twice is reported, even if the app changes it, and that text is judged the same in any
-  pieces. With drawn layouts,
+  pieces. Where one key joins two compositions, each text may be typed once and not twice, and empty
+  ones that are canceled neither hide a double nor make one. With drawn layouts,
   each text's verdict and what it shows agree with a slow model that tries every state of the keys.
   Others begin the test at each shortcut and text in turn, and check which findings stay.
 

@@ -133,37 +133,56 @@ fn doubled_composition(
   rebuilt: Gestures,
   habits: Profile,
 ) -> Finding? {
-  committed = composition.text else panic("only a composition that commits owns any text")
-  end = composition.end else panic("a commit ends its composition")
   last_key = composition.strokes.last().map(stroke => rebuilt.strokes[stroke].key)
-  if not adds_to(committed, joined(typings), last_key, habits) { return none }
+  if not is_too_much(composition, typings, last_key, habits) { return none }
 
   // The piece that made it too much.
   index = List
     .filled_by(typings.size, it => it)
-    .partition_point(it => not adds_to(committed, joined(typings[..it + 1]), last_key, habits))
+    .partition_point(it => not is_too_much(composition, typings[..it + 1], last_key, habits))
   at = typings[index].at
-  var marks: List<Mark> = [
-    Mark { at: end, note: "the composed text" },
-    Mark { at, note: "more than was composed" },
-  ]
+  var marks: List<Mark> = [Mark { at, note: "more than was composed" }]
+  if composition.end is some(end) {
+    note = if composition.text is none { "composing ends" } else { "the composed text" }
+    marks.push(Mark { at: end, note })
+  }
 
   if index > 0 { marks.push(Mark { at: typings[0].at, note: "typed" }) }
-  if composition.start != end {
+  if composition.end != composition.start {
     marks.push(Mark { at: composition.start, note: "composing starts" })
   }
 
   marks += echo_marks(composition.start, at, rebuilt)
   typed = joined(typings[..index + 1])
-  summary = "the app typed {json.quote(typed)} for the composed {json.quote(committed)}"
-  wrong_answers: List<At> = if last_extra_copy(committed, typings) is some(it) { [it] } else { [] }
+  composed = composition.text else composition.draft
+  summary = "the app typed {json.quote(typed)} for the composed {json.quote(composed)}"
+  wrong_answers: List<At> = if last_extra_copy(composed, typings) is some(it) { [it] } else { [] }
   Finding { at, topic: :doubled_character, summary, marks, wrong_answers }
 }
 
-// The piece that completes the last copy of the committed text, if there's more than one copy.
-fn last_extra_copy(committed: Str, typings: [Typing]) -> At? {
+// An update needn't show all that was composed, so text that wasn't committed has to be repeated
+// too.
+fn is_too_much(
+  composition: Composition,
+  typings: [Typing],
+  last_key: Key?,
+  habits: Profile,
+) -> Bool {
+  typed = joined(typings)
+  if composition.text == typed { return false }
+  if composition.text is some(committed) { return adds_to(committed, typed, last_key, habits) }
+  drafted = counts_in(unicode.nfd(composition.draft))
+  is_repeated = Set.of(typings.map(typing => typing.text)).size < typings.size
+    or counts_in(unicode.nfd(typed))
+      .any((c, count) => drafted.get(c) is some(most) and count > most)
+
+  is_repeated and adds_to(composition.draft, typed, last_key, habits)
+}
+
+// The piece that completes the last copy of the composed text, if there's more than one copy.
+fn last_extra_copy(text: Str, typings: [Typing]) -> At? {
   // In NFC, a leading accent could join two copies.
-  composed = unicode.nfd(committed)
+  composed = unicode.nfd(text)
   pieces = typings.map(typing => unicode.nfd(typing.text))
   typed = pieces.join("")
   if typed.count(composed) < 2 { return none }
@@ -185,15 +204,17 @@ fn adds_to(committed: Str, typed: Str, last_key: Key?, habits: Profile) -> Bool 
   // Two copies can pass the count below, if a leading accent joins them.
   if not committed.is_empty() and typed.starts_with(committed.repeat(2)) { return true }
 
-  committed_chars = unicode.nfc(committed).char_list()
-  typed_chars = unicode.nfc(typed).char_list()
-  composed = Set.of(committed_chars)
-  var counts = Map<Char, Int>()
-  for c in typed_chars { counts.increment(c) }
+  (composed, counts) = (counts_in(unicode.nfc(committed)), counts_in(unicode.nfc(typed)))
   has_own = last_key is some(key)
     and counts.any((c, count) => count == 1 and not composed.has(c) and may_forward(key, c, habits))
 
-  typed_chars.size > committed_chars.size + if has_own { 1 } else { 0 }
+  counts.values().sum() > composed.values().sum() + if has_own { 1 } else { 0 }
+}
+
+fn counts_in(text: Str) -> Map<Char, Int> {
+  var counts = Map<Char, Int>()
+  for c in text.chars { counts.increment(c) }
+  counts
 }
 
 // Whether a key that ends a composition may go on to type this. A recording can't say which key a

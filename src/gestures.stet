@@ -1,4 +1,5 @@
 // Rebuilds what the tester meant to do.
+import ./handover
 import ./history
 import ./keyboard { Keyboard, State }
 import ./keys { Key, Modifier }
@@ -26,6 +27,7 @@ pub data Composition {
   start: At,
   end: At? = none,
   text: Text? = none,  // what it committed, if it did
+  draft: Text = "",    // its latest update that wasn't empty
   strokes: List<Size> = [],
 }
 
@@ -39,7 +41,8 @@ pub data Firing {
 
 pub type Source = stroke(Size) | composition(Size)
 
-// Text that the app typed, and the latest ordinary stroke or commit before it.
+// Text that the app typed, and the ordinary stroke or the composition that it answers. That's the
+// latest stroke or commit before it, except where one composition hands over to the next.
 pub data Typing { at: At, text: Text, source: Source }
 
 // What an event turned out to be.
@@ -62,6 +65,10 @@ pub fn rebuild(events: [Event], habits: Profile) -> Gestures {
 
   var builder = Builder { habits, events }
   for at in 0..events.size { builder.step(at) }
+
+  if builder.gestures.compositions.size > 1 {
+    builder.gestures.typings = handover.share_out(builder.gestures, events, habits)
+  }
 
   builder.gestures
 }
@@ -200,7 +207,11 @@ inline fn Builder.add(edit self, at: At, event: Event) -> Role {
       @open = none
     }
     :start => @unfinished = @open_composition(at, none)
-    :update => @unfinished = @open_composition(at, @survivor())
+    :update(text) => {
+      composition = @open_composition(at, @survivor())
+      @unfinished = composition
+      if not text.is_empty() { @gestures.compositions[composition].draft = text }
+    }
     :commit(text) if @is_echoed_commit(text) => {
       role = :echo
       @unfinished = none
@@ -301,11 +312,10 @@ fn Builder.end_composition(edit self, at: At, text: Text?, resumed: Size?) {
   @open = none
   @unfinished = none
   @just_ended = (composition, @events[at].time)
-  if text is not none {
-    @source = :composition(composition)
-  } else if @source is some(:composition(_)) {
-    @source = none  // What's typed now may be the canceled text, and no part of an earlier commit.
-  }
+
+  // After a cancel, a key still answers for its own text. With none since an earlier commit, what's
+  // typed may be the canceled text.
+  if text is not none or @source is some(:composition(_)) { @source = :composition(composition) }
 }
 
 // A key that ends one composition and starts the next stays with the first.

@@ -173,7 +173,7 @@ pub spec fn last_end(events: [Event], at: Int, habits: Profile) -> Int? {
 
   event = try events.get(at - 1)
   match event.action {
-    :start | :update => none
+    :start | :update(_) => none
     :cancel if is_unfinished(events, at - 1) => at - 1
     :commit(_) if is_composing(events, at - 1) => at - 1
     :commit(_) if habits.echo_within_ms is none => at - 1
@@ -219,7 +219,7 @@ pub spec fn last_keystroke(events: [Event], at: Int, habits: Profile) -> Int? {
 pub spec fn is_composing(events: [Event], at: Int) -> Bool {
   event = events.get(at - 1) else return false
   match event.action {
-    :start | :update => true
+    :start | :update(_) => true
     :commit(_) | :cancel | :focus => false
     else => is_composing(events, at - 1)
   }
@@ -231,7 +231,7 @@ pub spec fn is_unfinished(events: [Event], at: Int) -> Bool {
 
   event = events.get(at - 1) else return false
   match event.action {
-    :start | :update => true
+    :start | :update(_) => true
     :commit(_) | :cancel => false
     else => is_unfinished(events, at - 1)
   }
@@ -267,7 +267,7 @@ pub spec fn has_led_composition(events: [Event], at: Int, press: Int, habits: Pr
 
   event = events.get(at - 1) else return false
   pressed = events.get(press) else return false
-  is_sign = event.action is :start | :update | :commit(_)
+  is_sign = event.action is :start | :update(_) | :commit(_)
     or (event.action is :cancel and is_unfinished(events, at - 1))
   is_start = is_sign and not is_composing(events, at - 1)
   is_soon = habits.compose_lead_ms is some(most) and event.time - pressed.time <= most
@@ -314,7 +314,7 @@ pub spec fn is_lone_key(events: [Event], focus: Int, press: Int, at: Int, habits
     and events[focus].action is :focus
     and is_unfinished(events, focus)
     and every between in focus + 1..at {
-      events[between].action is not :focus | :start | :update | :commit(_) | :cancel
+      events[between].action is not :focus | :start | :update(_) | :commit(_) | :cancel
         and is_ordinary_keystroke(events, between, habits) == (between == press)
     }
 }

@@ -30,7 +30,7 @@ pub type Action =
   | layout(Text)
   | caps_lock(is_on: Bool)
   | start  // This and the next three are a composition's.
-  | update
+  | update(Text)
   | commit(Text)
   | cancel
   | app_text(Text)
@@ -132,10 +132,7 @@ fn parse_event(line: Size, source: Str, habits: Profile, known_keys: Set<Key>) -
     ["capslock", "on"] => :caps_lock(true)
     ["capslock", "off"] => :caps_lock(false)
     ["compose", "start"] => :start
-    ["compose", "update", ..] => {
-      _ = parse_text(after_words(source, 3))  // The unfinished text is only for people to read.
-      :update
-    }
+    ["compose", "update", ..] => :update(parse_text(after_words(source, 3)))
     ["compose", "commit", ..] => :commit(parse_text(after_words(source, 3)))
     ["compose", "cancel"] => :cancel
     ["app", "text", ..] => :app_text(parse_text(after_words(source, 3)))

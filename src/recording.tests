@@ -11,7 +11,7 @@ test action_of {
   "capslock on"               => :caps_lock(true)
   "capslock off"              => :caps_lock(false)
   "compose start"             => :start
-  `compose update "´"`        => :update
+  `compose update "´"`        => :update("´")
   `compose commit "\u00e9"`   => :commit("é")
   "compose cancel"            => :cancel
   `app  text  "a  held=b # "` => :app_text("a  held=b # ")
