@@ -2010,3 +2010,66 @@ test "the next composition's text is found doubled though it was canceled" with 
       """,
   )
 }
+
+test "a stuck modifier that the app goes on listing is one finding, whatever is typed"
+    with scenarios {
+  expect_report(
+    """
+      system windows
+      0 down 0x5B
+      100 blur
+      900 focus held=none
+      901 app holds Meta
+      7000 down 0x48
+      7001 app text "h"
+      7001 app holds Meta
+      7100 down 0x49
+      7101 app text "i"
+      7101 app holds Meta
+      """,
+    1,
+    """
+      r.keys (windows): 1 divergence
+
+      line 4: stuck modifier: the app believed Meta was down, but it was up
+        It was released while the window was out of focus, so the app wasn't told.
+        Meanwhile 2 keys were pressed. It lasted to the end of the recording.
+        2 | 0 down 0x5B (LeftMeta)  <- the app sees Meta go down
+        3 | 100 blur                <- the focus is lost
+        4 | 900 focus held=none     <- the focus is back; Meta is up from here
+        5 | 901 app holds Meta      <- the app says so
+        6 | 7000 down 0x48 (H)      <- the first key that it affects
+
+      Keys: 3 fresh presses.
+      Shortcuts: none.
+
+      """,
+  )
+}
+
+test "a stuck modifier from the setup is left out, though the test goes on listing it"
+    with scenarios {
+  expect_report(
+    """
+      system windows
+      0 down 0x5B
+      100 blur
+      900 focus held=none
+      901 app holds Meta
+      7000 down 0x48
+      7001 app text "h"
+      7001 app holds Meta
+      7100 down 0x49
+      7101 app text "i"
+      7101 app holds Meta
+      """,
+    0,
+    """
+      r.keys (windows, from 5000 ms): no divergence found
+      Keys: 2 fresh presses.
+      Shortcuts: none.
+
+      """,
+    flags: "--from 5000",
+  )
+}
