@@ -636,3 +636,13 @@ test wrong_answers {
   `0 compose commit "\u0301e"; 0 app text "\u0301e\u0301e"` => "doubled_character [2]"
   `0 compose commit ""; 0 app text "e"`                   => "doubled_character []"
 }
+
+test "no text ends a finding that the app's own list has shown" (drawn: Jumble) {
+  analyzed = drawn.typing_case().analyzed()
+  for finding in analyzed.findings {
+    end = marked(finding, "it ends here") else continue
+    if marked(finding, "the app says so") is not none {
+      expect analyzed.events[end].action is not :app_text(_)
+    }
+  }
+}

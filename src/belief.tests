@@ -1,3 +1,4 @@
+import random
 import ./gestures
 import ./samples
 
@@ -347,4 +348,41 @@ test "a text that takes AltGr for Ctrl+Alt is one finding, as a shortcut is" {
   // The key ignores AltGr, so with Ctrl really down there's only Alt to blame.
   expect found("{us}; 0 down RightCtrl; {alt_gr}; {mistyped}", habits)
     == "6 stuck_modifier shown [6, 7]"
+}
+
+const typing: List<Text> = [
+  "down A",
+  "down Q",
+  "up A",
+  `app text "a"`,
+  `app text "A"`,
+  `app text "q"`,
+  `app text "@"`,
+  "compose start",
+  `compose commit "é"`,
+]
+
+test "a modifier that the app lists wrongly is one finding, whatever it types after" (seed: u32) {
+  var rng = random.new(seed)
+  name = each("Ctrl", "Shift", "AltGr")
+  (fault, listing) = each(
+    ("0 down {name}; 1 blur; 2 focus held=none", "app holds {name}"),
+    ("0 down {name}; 1 blur; 2 focus", "app holds {name}"),
+    ("0 down A; 1 blur; 2 focus held={name}", "app holds none"),
+  )
+
+  // The first list may come between a key and its text.
+  var lines: List<Text> = [each("layout us", "layout other"), "capslock off", "down A"]
+  lines.insert(2 + rng.below(2), listing)
+  for _ in 0..rng.below(30) {
+    lines.push(if rng.below(4) == 0 { listing } else { typing[rng.below(typing.size)] })
+  }
+
+  var habits = samples.with_us_layout()
+  habits.keys["Shift"] = :modifier(:shift, :either)
+  about = findings_in("{fault}; 9 {lines.join("; 9 ")}", habits)
+    .filter(it => it.summary.starts_with("the app believed {name} "))
+
+  expect about.map(it => it.at + 1) == [3]
+  expect about[0].details[1].ends_with("It lasted to the end of the recording.")
 }
