@@ -37,6 +37,7 @@
 18. `--from 0` changes nothing but each report's first line.
 19. If one key ends a composition and starts the next, typing each one's committed text once, in order,
     before another key, is never called doubled.
+20. A modifier that sticks once is one finding, however much I type while the app says that it holds it.
 
 With `--from`, rules 5, 9, 11 and 15 are about what the app fires and types in the test.
 
@@ -84,6 +85,8 @@ These were decided here:
   Repeats and modifiers don't count. Presses that may be repeats make it a range, as in "1 to 4 keys".
 - A missed or undecided modifier is reported only if a key was pressed meanwhile, or the app's own
   line shows it. An ordinary key is never missed, and is stuck only if `app holds` names it.
+- Typed text doesn't end a missed or undecided modifier's finding that `app holds` has shown, any more
+  than a stuck one's. That line counts even if it comes between a key and its text.
 - A missed modifier's finding ends once its state is unknown. A stuck one's goes on.
 - An inferred finding is dropped if the app's lines contradict it, unless a key was pressed and the
   focus was lost again before they did. Any typed text contradicts a modifier that isn't a typing

@@ -67,7 +67,8 @@ setup left stuck before you begin.
 
 The app is taken to hold a key from the press that it's sent until the release, unless its own lines
 show otherwise. A finding is marked *inferred* if none of those lines bears on it, and *undecided*
-if the key's real state was unknown. An undecided one doesn't count as a divergence.
+if the key's real state was unknown. An undecided one doesn't count as a divergence. Once `app holds`
+has shown a modifier's finding, typed text no longer ends it, with or without a layout.
 
 Where the profile makes up a Ctrl for AltGr, and while AltGr is down, an app that shows Ctrl and Alt
 without AltGr is giving AltGr another name. That's no finding in `app holds`. A shortcut fired that
@@ -232,7 +233,7 @@ if a modifier other than a typing one was down.
 A text's *readings* are the key's entries that give it, and that Caps Lock's state allows. Of each
 modifier that the key doesn't ignore, it shows that the app held it if every reading has it, and that
 the app didn't if none has. It then starts, bears out, ends or drops that modifier's finding, as a
-shortcut would. With no reading, it says nothing about typing modifiers.
+shortcut would, but it never ends one that `app holds` has shown. With no reading, it says nothing about typing modifiers.
 
 | A text is | If |
 |-|-|

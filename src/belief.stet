@@ -265,10 +265,36 @@ fn Tracker.learn_from_list(edit self, held: [Key], at: At) {
     @learn(key, is_held, at)
     if @is_passing_phantom(key) { continue }
     @compare(key, at)
-    if @is_current(key) and edit @open.get(key) is some(episode) {
-      episode.note_sign(at, "the app says so")
+    if @may_be_listed(key) and edit @open.get(key) is some(episode) { episode.note_listing(at) }
+  }
+}
+
+// Whether a list that agrees with the key's episode shows it. One that's only inferred isn't shown
+// while the key's state is unknown.
+fn Tracker.may_be_listed(self, key: Key) -> Bool {
+  @open.get(key) is some(episode) and (episode.first_sign is not none or @is_current(key))
+}
+
+// Whether `app holds` has shown the key's episode by the time of this text, which then can't end
+// it. A text is read at its key's press, so the list may be yet to come.
+fn Tracker.is_listed_before(self, key: Key, press: At, text_at: At) -> Bool {
+  if not @may_be_listed(key) { return false }
+  if @open.get(key)?.is_listed == true { return true }
+  var is_halfway = false
+  for at in press + 1..text_at {
+    match @events[at].action {
+      :app_holds(held) if not (is_halfway and @is_hidden_halfway(key)) =>
+        return held.has(key) == @believes(key)
+      :down(moved, _) | :up(moved) => {
+        is_halfway = @rebuilt.roles[at] == :phantom
+        if moved.family() == key and not is_halfway { return false }
+      }
+      :blur | :focus => return false
+      else => {}
     }
   }
+
+  false
 }
 
 fn Tracker.learn_from_replies(edit self, stroke: Stroke) {
@@ -294,7 +320,8 @@ fn Tracker.learn_from_replies(edit self, stroke: Stroke) {
   if has_fired or stroke.key is :modifier(_, _) or stroke.composition is not none { return }
   for modifier in Modifier.all {
     if @habits.typing_modifiers.has(modifier) or stroke.down.has(modifier) { continue }
-    @learn(:modifier(modifier, :either), false, text_at)
+    key = Key.modifier(modifier, :either)
+    if not @is_listed_before(key, stroke.at, text_at) { @learn(key, false, text_at) }
   }
 }
 
@@ -330,6 +357,8 @@ fn Tracker.learn_from_answer(
     if unshown.has(modifier) { continue }
     key = Key.modifier(modifier, :either)
     is_held = @meaning(key, held.has(modifier), is_renaming and modifier != blamed) else continue
+    is_clearing_text = answer != :shortcut and episodes.mismatch(key, is_held, @state(key)) is none
+    if is_clearing_text and @is_listed_before(key, stroke.at, at) { continue }
     @learn(key, is_held, at)
     @compare(key, stroke.at)
     if @is_current(key) and edit @open.get(key) is some(episode) {
@@ -346,8 +375,10 @@ fn Tracker.learn_from_answer(
 
 // The app has been sent one event of two, so its list says nothing about these keys.
 fn Tracker.is_in_transit(self, key: Key) -> Bool {
-  if @mid_repeat == key { return true }
-  if not @keyboard.is_halfway { return false }
+  @mid_repeat == key or (@keyboard.is_halfway and @is_hidden_halfway(key))
+}
+
+fn Tracker.is_hidden_halfway(self, key: Key) -> Bool {
   if key == alt_key and @habits.makes_up_ctrl_for_alt_gr() { return true }
   @habits.phantom is some(phantom)
     and (key == phantom.key.family() or key == phantom.before.family())

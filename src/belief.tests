@@ -386,3 +386,15 @@ test "a modifier that the app lists wrongly is one finding, whatever it types af
   expect about.map(it => it.at + 1) == [3]
   expect about[0].details[1].ends_with("It lasted to the end of the recording.")
 }
+
+const typed_a = `40 down A; 41 app text "a"`
+
+// Text still ends a finding that only a shortcut has shown, and all else ends one that's listed.
+test found {
+  "{back}; 31 app shortcut Alt+S; {typed_a}"                             => "3 stuck_modifier shown [1, 2, 3, 4, 5, 7]"
+  "{back}; 31 app shortcut Alt+S; 32 app holds Alt; {typed_a}"           => "3 stuck_modifier shown [1, 2, 3, 4, 5]"
+  "{back}; 31 app shortcut Alt+S; 32 focus; 33 app holds Alt; {typed_a}" => "3 stuck_modifier shown [1, 2, 3, 4, 5]"
+  "{back}; 31 app holds Alt; {typed_a}; 50 app holds none"               => "3 stuck_modifier shown [1, 2, 3, 4, 5, 8]"
+  "{back}; 31 app holds Alt; {typed_a}; 50 app shortcut A"               => "3 stuck_modifier shown [1, 2, 3, 4, 5, 8]"
+  "{back}; 31 app holds Alt; {typed_a}; 50 down LeftAlt"                 => "3 stuck_modifier shown [1, 2, 3, 4, 5, 8]"
+}

@@ -59,6 +59,7 @@ pub type Episode {
   answered: ProofOnly<List<Stroke>> = proof_only([]),  // the stroke of each of those two kinds
   answers: List<At> = [],  // and the app's line
   pub readonly first_sign: Mark? = none,  // the first of the app's own lines that shows the belief
+  pub readonly is_listed: Bool = false,  // `app holds` has shown it, first or not.
   end: At? = none,
 }
   // The first key that it affects never comes after a fresh press whose shortcut or text it counts.
@@ -122,7 +123,12 @@ pub spec fn Episode.is_blamed_for(self, press: Int, answer: At) -> Bool {
     and any stroke in @answered { stroke.at == press }
 }
 
-pub fn Episode.note_sign(edit self, at: At, note: Str) {
+pub fn Episode.note_listing(edit self, at: At) {
+  @note_sign(at, "the app says so")
+  @is_listed = true
+}
+
+fn Episode.note_sign(edit self, at: At, note: Str) {
   if @first_sign is none { @first_sign = Mark { at, note } }
 }
 
