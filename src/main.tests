@@ -2073,3 +2073,45 @@ test "a stuck modifier from the setup is left out, though the test goes on listi
     flags: "--from 5000",
   )
 }
+
+test "composed text clears a correct app after Alt+Tab" with scenarios {
+  expect_report(
+    """
+      system windows
+      0 down 0xA4
+      100 blur
+      900 focus held=none
+      2000 down 0xE5
+      2001 compose commit "你"
+      2002 app text "你"
+      """,
+    0,
+    """
+      r.keys (windows): no divergence found
+      Keys: 2 fresh presses, 1 composition.
+      Shortcuts: none.
+
+      """,
+  )
+}
+
+test "so does a letter that arrives after Shift has gone down" with scenarios {
+  expect_report(
+    """
+      system windows
+      0 down 0xA4
+      100 blur
+      900 focus held=none
+      2000 down 0x48
+      2001 down 0xA0
+      2002 app text "h"
+      """,
+    0,
+    """
+      r.keys (windows): no divergence found
+      Keys: 3 fresh presses.
+      Shortcuts: none.
+
+      """,
+  )
+}
