@@ -163,7 +163,7 @@ test "a careful app's own lines clear it of an inferred finding" (setup: Setup, 
 
     // Text contradicts any but a typing modifier, which Alt is on macOS.
     if is_stuck(finding, "Ctrl") or (is_stuck(finding, "Alt") and setup.system != :macos) {
-      expect analyzed.events[finding.at..end].all(event => event.action is not :app_text("a" | "s"))
+      expect analyzed.events[finding.at..end].all(event => event.action is not :app_text(_))
     }
 
     // It only outlasts a shortcut that agrees with it, and was fired while the key was unknown.

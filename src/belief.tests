@@ -398,3 +398,31 @@ test found {
   "{back}; 31 app holds Alt; {typed_a}; 50 app shortcut A"               => "3 stuck_modifier shown [1, 2, 3, 4, 5, 8]"
   "{back}; 31 app holds Alt; {typed_a}; 50 down LeftAlt"                 => "3 stuck_modifier shown [1, 2, 3, 4, 5, 8]"
 }
+
+const meanwhile: List<Text> = [
+  "down LeftShift",
+  "up LeftShift",
+  "up A",
+  "compose start",
+  `compose update "e"`,
+  `compose commit "é"`,
+  "compose cancel",
+]
+
+test "any text clears a guess at a stuck modifier, if it's of a new key that fired nothing" (
+  seed: u32,
+) {
+  var rng = random.new(seed)
+  name = each("Ctrl", "Alt", "Meta")
+  (key, shortcut) =
+    each(("down A", ""), ("down Process", ""), ("", ""), ("down A", "app shortcut S"))
+  var lines = List.filled_by(rng.below(8), _ => meanwhile[rng.below(meanwhile.size)])
+  place = rng.below(lines.size + 1)
+  lines.insert(place, key)
+  lines.insert(place + 1 + rng.below(lines.size - place), shortcut)
+  lines.push(`app text "é"`)
+  later = lines.filter(line => line != "").map(line => "9 {line}").join("; ")
+  is_cleared = key != "" and shortcut == ""
+  findings = found_with_stand_in("0 down E; 0 down Left{name}; 1 blur; 2 focus held=none; {later}")
+  expect if is_cleared { findings == "" } else { findings.starts_with("4 stuck_modifier inferred") }
+}
