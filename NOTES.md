@@ -90,7 +90,9 @@ These were decided here:
 - A missed modifier's finding ends once its state is unknown. A stuck one's goes on.
 - An inferred finding is dropped if the app's lines contradict it, unless a key was pressed and the
   focus was lost again before they did. Any typed text contradicts a modifier that isn't a typing
-  one. Only a text's readings in the layout can contradict a typing modifier.
+  one, even if it was composed or a modifier went down before it came. But it clears nothing if its key
+  fired a shortcut, if the focus returned in between, or if no ordinary key has been pressed since the
+  finding began. Only a text's readings in the layout can contradict a typing modifier.
 - A phantom modifier is a finding only if it's left behind, or the app fires a shortcut with it.
 - A halfway `focus` that lists the phantom's modifier as held doesn't show that it's really down.
 - A line that says Ctrl+Alt for AltGr never starts a belief in Alt, but it bears out an Alt or a Ctrl

@@ -177,7 +177,8 @@ fn Tracker.step(edit self, at: At) {
     proof history.focus_agrees(@events, at + 1, @habits)
 
     // The replies are read now, since a modifier may be released before the app gets to answer.
-    @learn_from_replies(stroke)
+    @learn_from_shortcuts(stroke)
+    if @text_for(index) is some(text_at) { @learn_from_typing(stroke, text_at) }
     if @checked.get(index) is some(character) {
       answer: Answer = if character.verdict == :wrong { :mistyped } else { :other_text }
       @learn_from_answer(answer, character.held, character.unshown, stroke, character.typing.at)
@@ -297,27 +298,45 @@ fn Tracker.is_listed_before(self, key: Key, press: At, text_at: At) -> Bool {
   false
 }
 
-fn Tracker.learn_from_replies(edit self, stroke: Stroke) {
+fn Tracker.learn_from_shortcuts(edit self, stroke: Stroke) {
   proved require @is_at(stroke)
   claim @is_at(stroke), @has_judged(stroke, stroke.replies)
 
-  var has_fired = false
   for done, at in stroke.replies {
     invariant @is_at(stroke), @has_judged(stroke, stroke.replies[..done]), @keeps_blame_of(old self)
 
     :app_shortcut(chord) = @events[at].action else continue
-    has_fired = true
 
     // A shortcut for another key is a finding by itself, and says nothing about this moment.
     if chord.is_for(stroke.key) {
       @learn_from_answer(:shortcut, chord.modifiers, [], stroke, at)
     }
   }
+}
 
-  // Text alone means that the app took the key for typing. But Ctrl+V may bring text too, so this
-  // can only clear a modifier that isn't down.
-  text_at = stroke.replies.first() else return
-  if has_fired or stroke.key is :modifier(_, _) or stroke.composition is not none { return }
+// The first text that the app typed for an ordinary key, composed or not, unless it fired a
+// shortcut. If a modifier went down before the app answered, the answer is among that one's
+// replies.
+fn Tracker.text_for(self, index: Size) -> At? {
+  stroke = @rebuilt.strokes[index]
+  if stroke.key is :modifier(_, _) { return none }
+  for later in @rebuilt.strokes[index..] {
+    if later.key is :ordinary(_) and later.at != stroke.at { return none }
+    first = later.replies.first() else continue
+    has_fired = later.replies.any(at => @events[at].action is :app_shortcut(_))
+    has_refocused = @events[stroke.at..first].any(event => event.action is :focus)
+    return if has_fired or has_refocused { none } else { first }
+  }
+
+  none
+}
+
+// Text alone means that the app took the key for typing. But Ctrl+V may bring text too, so this can
+// only clear a modifier that isn't down.
+fn Tracker.learn_from_typing(edit self, stroke: Stroke, text_at: At) {
+  proved require @is_at(stroke)
+  claim @is_at(stroke)
+
   for modifier in Modifier.all {
     if @habits.typing_modifiers.has(modifier) or stroke.down.has(modifier) { continue }
     key = Key.modifier(modifier, :either)

@@ -426,3 +426,19 @@ test "any text clears a guess at a stuck modifier, if it's of a new key that fir
   findings = found_with_stand_in("0 down E; 0 down Left{name}; 1 blur; 2 focus held=none; {later}")
   expect if is_cleared { findings == "" } else { findings.starts_with("4 stuck_modifier inferred") }
 }
+
+const late_text = `50 down LeftShift; 51 app text "s"`
+
+// A late text clears just what it would have if it had come at once.
+test found {
+  "{back}; {late_text}"                                   => ""
+  "{back}; 40 app holds Alt; {late_text}"                 => "3 stuck_modifier shown [1, 2, 3, 4, 5]"
+  "{back}; 31 app shortcut Alt+S; 40 down A; {late_text}" => "3 stuck_modifier shown [1, 2, 3, 4, 5, 8]"
+  "{back}; 40 focus held=none; {late_text}"               => "3 stuck_modifier inferred [1, 2, 3, 4]"
+  "0 down S; 1 down LeftAlt; 2 down LeftShift held=Shift; {late_text}" => "3 stuck_modifier inferred [2, 3]"
+}
+
+test "a halfway list doesn't keep a late text from clearing Alt" {
+  halfway = "40 down LeftCtrl; 40 app holds Ctrl+Alt; 40 down AltGr"
+  expect found_with_phantom("{back}; {halfway}; {late_text}") == ""
+}
