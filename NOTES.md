@@ -1,13 +1,7 @@
 # Notes
 
 ## Open questions about the spec
-- **With `--from`, is a finding that began in the setup left out even if it spoils the test?** No. The
-  ticket leaves out each one, but it doesn't name rules 5, 9, 11 and 15, so they win. Otherwise a Ctrl
-  that stuck in the setup would give "no divergence found" and exit 0 above "Shortcuts: 1 wrong". Such a
-  divergence is reported, whole, just where one of those rules needs it for a line of the test:
-  - the app fires a shortcut with its stuck modifier (rule 5);
-  - it counts a wrong shortcut or character that no divergence begun in the test accounts for (9, 15); or
-  - the app types its composed text for a second or later time (11).
+None.
 
 ## Rules that must always hold
 1. A key that I'm only holding down is never counted as pressed again.
@@ -67,6 +61,11 @@ The owner has settled these, along with the formats and the limits in README.md:
   AltGr for it.
 - A `capslock` line that's written while the window is out of focus doesn't hold once the focus returns.
 - A composing key's repeat after the composition has ended is a keystroke of its own, so it's checked.
+- With `--from`, a divergence from the setup is reported, whole, if it spoils a shortcut or text in the
+  test. `app holds` alone doesn't spoil one. It's reported just where:
+  - the app fires a shortcut with its stuck modifier (rule 5);
+  - it counts a wrong shortcut or character that no divergence begun in the test accounts for (9, 15); or
+  - the app types its composed text for a second or later time (11).
 
 These were decided here:
 - A `focus` with no `blur` before it means that a loss went unrecorded, so every key becomes unknown.

@@ -52,8 +52,8 @@ Shortcuts: 1 correct.
 **A divergence from the setup is still reported if it spoils the test,** and makes the exit code 1.
 That's so if the app fires a shortcut in the test with its stuck modifier, or types its composed text
 again there. It's also so if it counts a wrong shortcut or character in the test that no divergence
-begun in the test accounts for. Its "Meanwhile" still counts from the setup. So tap a modifier that the
-setup left stuck before you begin.
+begun in the test accounts for. `app holds` alone spoils nothing. The divergence's "Meanwhile" still
+counts from the setup. So tap a modifier that the setup left stuck before you begin.
 
 ## What it finds
 | Finding | Meaning |
