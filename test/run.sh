@@ -50,3 +50,27 @@ grep -qxF 'shouted.keys (macos): 1 divergence' out
 grep -qF 'Meanwhile 333,334 keys were pressed and 333,334 characters mistyped.' out
 grep -qxF 'Characters: 333,334 wrong.' out
 [ "$(wc -l < out)" -le 16 ]
+
+# Each key ends a syllable and starts the next. Only the last one is typed twice.
+awk 'BEGIN {
+  print "system macos\n0 compose start"
+  for (t = 0; t < 20000000; t += 100) {
+    print t " down 15\n" t " compose commit \"한\"\n" t " compose update \"ㄱ\""
+    print t " app text \"한\"\n" t + 50 " up 15"
+  }
+  print t " compose cancel\n" t " app text \"ㄱ\"\n" t " app text \"ㄱ\""
+}' > korean.keys
+expect_exit 1 korean.keys
+grep -qxF 'korean.keys (macos): 1 divergence' out
+grep -qF 'the app typed "ㄱㄱ" for the composed "ㄱ"' out
+
+# Meta is stuck for a million events, and the app says so after every letter.
+awk 'BEGIN {
+  print "system windows\n0 down 0x5B\n1 blur\n2 focus held=none\n3 app holds Meta"
+  for (t = 2000; t < 25002000; t += 100) {
+    print t " down 0x48\n" t " app text \"h\"\n" t " app holds Meta\n" t + 50 " up 0x48"
+  }
+}' > listed.keys
+expect_exit 1 listed.keys
+grep -qxF 'listed.keys (windows): 1 divergence' out
+grep -qF 'Meanwhile 250,000 keys were pressed. It lasted to the end of the recording.' out
