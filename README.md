@@ -68,7 +68,7 @@ counts from the setup. So tap a modifier that the setup left stuck before you be
 The app is taken to hold a key from the press that it's sent until the release, unless its own lines
 show otherwise. A finding is marked *inferred* if none of those lines bears on it, and *undecided*
 if the key's real state was unknown. An undecided one doesn't count as a divergence. Once `app holds`
-has shown a modifier's finding, typed text no longer ends it, with or without a layout.
+has shown a modifier's finding, typed text doesn't end it, with or without a layout.
 
 Where the profile makes up a Ctrl for AltGr, and while AltGr is down, an app that shows Ctrl and Alt
 without AltGr is giving AltGr another name. That's no finding in `app holds`. A shortcut fired that
@@ -96,14 +96,17 @@ One key may end a composition and start the next, as is usual in Korean. Until a
 app may then type each one's text once, before or after its commit or cancel. A composition's text is
 what it commits, or else its last update that isn't empty. **A copy of one's text belongs to that one,
 and any other text goes by its place,** to the latest commit or cancel above it. If the two texts are
-the same, the first copy is the first one's. A canceled composition takes nothing from the commit before
-it while that hasn't been typed in full, nor any text that only repeats that commit's characters.
+the same, the first copy is the first one's. After a cancel, a text that's no copy still goes to the
+commit before, if that hasn't been typed in full or the text only repeats its characters.
 
-That rule has a limit too, since text that the app changes, or that no update shows, is no copy. If it's
-the second's and comes before that one ends, it's added to the first's, and may be called doubled. So
-may the first's after the second's commit, and changed text that begins with the other's. A text only
-passes to the nearest composition that has any. And if the two texts are the same, typing one twice and
-never the other is missed.
+That rule has limits too.
+- Text that the app changes, or that no update shows, is no copy. So the second's may be called doubled
+  if it comes before that one ends, and the first's if it comes after the second's commit. So may
+  changed text that begins with the other's.
+- If the two texts are the same, an extra copy may be taken for the second's. The double is then
+  reported there, or missed if the second's own text is never typed.
+- A copy is only traced to the nearest composition on either side that has any text. So if three come
+  with no key between, and the app types nothing until the last has ended, it may be blamed.
 
 Three more limits can get a correct app blamed, and each has a way around it.
 - An inferred finding counts as a divergence, even if no key was pressed. So one Alt+Tab can blame an
@@ -233,7 +236,8 @@ if a modifier other than a typing one was down.
 A text's *readings* are the key's entries that give it, and that Caps Lock's state allows. Of each
 modifier that the key doesn't ignore, it shows that the app held it if every reading has it, and that
 the app didn't if none has. It then starts, bears out, ends or drops that modifier's finding, as a
-shortcut would, but it never ends one that `app holds` has shown. With no reading, it says nothing about typing modifiers.
+shortcut would, but it never ends one that `app holds` has shown. With no reading, it says nothing
+about typing modifiers.
 
 | A text is | If |
 |-|-|
@@ -278,8 +282,8 @@ Three gaps apply to several of the rules below.
 - **Which modifiers were down at a press is only partly proved.** It's only tested that a `held=` list
   sets the right ones, that those taken to be down really were, and that a released modifier with two
   keys is known to be up.
-- **Which key or composition a text answers is only tested.** A text that's taken to answer none is never
-  called doubled or wrong.
+- **Which key or composition a text answers is only tested.** A text that's taken to answer none is
+  never called doubled or wrong.
 
 ### Presses and repeats
 - A keystroke isn't fresh if it's marked as a repeat. On a system that doesn't mark them, nor is it if
@@ -323,8 +327,9 @@ Three gaps apply to several of the rules below.
 - Caps Lock is only known from a `capslock` line, with no `blur`, `focus` or event of its key since.
 - Every character that's counted as wrong comes with a divergence, which began at its press or earlier.
 - If two `app text` lines give the same text for one keystroke, and it went into no committed text, a
-  doubled character is found. That leaves out a text that's taken for another composition's, where one
-  key joins two. Finding doubles of those, and of committed text, is only tested.
+  doubled character is found. Where one key joins two compositions, that leaves out a copy of either
+  one's text, or a text that's taken for the first's. Finding doubles of those, and of committed text,
+  is only tested.
 
 ### Findings
 - If a key was pressed, or lost from view, the app isn't blamed for its being stuck until there's a sign
@@ -366,9 +371,10 @@ reviews have found there. Besides examples, there are three kinds of test.
   test that a halfway `app holds` changes no finding about Ctrl, Alt or AltGr, that composed text
   that's typed twice is reported, even if the app changes it, and that text is judged the same in any
   pieces. Where one key joins two compositions, each text may be typed once and not twice, and empty
-  ones that are canceled neither hide a double nor make one. With drawn layouts,
-  each text's verdict and what it shows agree with a slow model that tries every state of the keys.
-  Others begin the test at each shortcut and text in turn, and check which findings stay.
+  ones that are canceled neither hide a double nor make one. Composed or late text clears an inferred
+  modifier, and no text ends a finding that `app holds` has shown. With drawn layouts, each text's
+  verdict and what it shows agree with a slow model that tries every state of the keys. Others begin
+  the test at each shortcut and text in turn, and check which findings stay.
 
 A recording is held in memory. A million events with 125,000 findings take about 2 seconds and
 600 MB. With a layout and 333,000 findings, they take about 4 seconds and 950 MB.
