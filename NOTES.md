@@ -92,6 +92,8 @@ These were decided here:
   one, even if it was composed or a modifier went down before it came. But it clears nothing if its key
   fired a shortcut, if the focus returned in between, or if no ordinary key has been pressed since the
   finding began. Only a text's readings in the layout can contradict a typing modifier.
+- Composed text never makes a modifier missed. If it clears one that's unknown, and that turns out to be
+  down, the app is still taken to hold it.
 - A phantom modifier is a finding only if it's left behind, or the app fires a shortcut with it.
 - A halfway `focus` that lists the phantom's modifier as held doesn't show that it's really down.
 - A line that says Ctrl+Alt for AltGr never starts a belief in Alt, but it bears out an Alt or a Ctrl

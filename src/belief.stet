@@ -138,7 +138,8 @@ type Tracker {
   believed: Set<Key> = Set(),  // with no side, if only the app's own lines show it
   open: Map<Key, Episode> = Map(),
   closed: List<Episode> = [],
-  mid_repeat: Key? = none,              // between the release and the press of a paired repeat
+  mid_repeat: Key? = none,  // between the release and the press of a paired repeat
+  set_aside: Set<Key> = Set(),  // beliefs that composed text cleared while the key was unknown
   alt_may_be_alt_gr_since: At? = none,  // where a belief in Alt began that may be one in AltGr
 
   // The rest is history, for explaining an episode.
@@ -206,6 +207,7 @@ fn Tracker.observe(edit self, at: At) {
   if event.action is :focus { @last_focus = at }
   if @keyboard.is_focused { @deliver(at) }
   @settle_alt()
+  if not @set_aside.is_empty() { @settle_set_aside(event) }
   if event.key() is some(key) and key is :ordinary(_) { @note_change(key, at) }
 }
 
@@ -340,7 +342,20 @@ fn Tracker.learn_from_typing(edit self, stroke: Stroke, text_at: At) {
   for modifier in Modifier.all {
     if @habits.typing_modifiers.has(modifier) or stroke.down.has(modifier) { continue }
     key = Key.modifier(modifier, :either)
-    if not @is_listed_before(key, stroke.at, text_at) { @learn(key, false, text_at) }
+    if @is_listed_before(key, stroke.at, text_at) { continue }
+    may_be_held = stroke.unknown.has(modifier) and (@believes(key) or @set_aside.has(key))
+    @learn(key, false, text_at)
+    if may_be_held and stroke.composition is not none { @set_aside.add(key) }
+  }
+}
+
+// An input method may compose while a modifier is held. So if one turns out to be down, composed
+// text was no sign that the app missed it.
+fn Tracker.settle_set_aside(edit self, event: Event) {
+  if event.action is :up(key) { _ = @set_aside.swap_remove(key.family()) }
+  for key in @set_aside.keys() {
+    if @keyboard.state(key) == :down { @believed.add(key) }
+    if @keyboard.state(key) != :unknown { _ = @set_aside.swap_remove(key) }
   }
 }
 
@@ -457,6 +472,7 @@ fn Tracker.learn(edit self, key: Key, is_held: Bool, at: At) {
     if (old self).is_not_ahead_of(time) { @is_not_ahead_of(time) }
   }
 
+  _ = @set_aside.swap_remove(key)
   if @believes(key) == is_held { return }
   if is_held { @believed.add(key) } else { @believed.retain(it => it.family() != key) }
   episode = @open.swap_remove(key) else return

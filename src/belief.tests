@@ -442,3 +442,16 @@ test "a halfway list doesn't keep a late text from clearing Alt" {
   halfway = "40 down LeftCtrl; 40 app holds Ctrl+Alt; 40 down AltGr"
   expect found_with_phantom("{back}; {halfway}; {late_text}") == ""
 }
+
+const composed_unsure =
+  alt_tab + `; 20 focus; 30 compose start; 30 down A; 31 compose commit "é"; ` + `31 app text "é"`
+
+// Composed text clears a modifier that's unknown, but never makes it missed.
+test found {
+  composed_unsure                                        => ""
+  "{composed_unsure}; 40 down S held=none"               => ""
+  "{composed_unsure}; 40 down S held=Alt"                => ""
+  "{composed_unsure}; 35 app holds none; 40 down S held=Alt" => "9 missed_modifier inferred [1, 2, 3, 9]"
+  "{composed_unsure}; 35 up LeftAlt; 40 down S held=Alt" => "9 missed_modifier inferred [9]"
+  "{alt_tab}; 20 focus; {typed_a}; 50 down S held=Alt"   => "6 missed_modifier inferred [1, 2, 3, 6]"
+}
