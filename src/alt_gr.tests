@@ -3,8 +3,7 @@ import random
 import ./analysis { Analysis }
 import ./profile
 import ./recording
-
-const windows: [u8] = embed "../profiles/windows.json"
+import ./samples
 
 table Finger | code: Str | label: Str | app_shows: Str {
   alt_gr     | "0xA5"    | "AltGr"    | "Ctrl+Alt"
@@ -108,7 +107,7 @@ fn Session.play(self) -> (Tester, Analysis) {
   var rng = random.new(@seed)
   for move in @first { tester.make(move) }
   for _ in 0..@more { tester.make(choices[rng.below(choices.size)]) }
-  habits = profile.parse(windows)
+  habits = profile.parse(samples.windows)
   (tester, analysis.analyze(recording.events_of(tester.source.lines(), habits), habits))
 }
 

@@ -7,17 +7,13 @@ import ./keys { Key, Modifier }
 import ./profile
 import ./recording { Action }
 import ./report
-import ./samples
+import ./samples { macos, windows, x11 }
 
 table profile_of(system: System) -> [u8] {
   :windows => windows
   :macos   => macos
   :x11     => x11
 }
-
-const windows: [u8] = embed "../profiles/windows.json"
-const macos: [u8] = embed "../profiles/macos.json"
-const x11: [u8] = embed "../profiles/x11.json"
 
 // A generated list shrinks well but is short, so a longer run of random moves follows it.
 data Session { first: List<Move>, more: u8, seed: u32 }

@@ -1,9 +1,6 @@
 // These tests run the real main on a simulated machine.
 import server/scenarios { CommandResult, run_command, start_command, write_file }
-
-const windows: [u8] = embed "../profiles/windows.json"
-const macos: [u8] = embed "../profiles/macos.json"
-const x11: [u8] = embed "../profiles/x11.json"
+import ./samples { macos, windows, x11 }
 
 fn with_tool(scene: fn()) {
   scenarios.run(

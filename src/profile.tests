@@ -1,6 +1,4 @@
-const windows: [u8] = embed "../profiles/windows.json"
-const macos: [u8] = embed "../profiles/macos.json"
-const x11: [u8] = embed "../profiles/x11.json"
+import ./samples { macos, windows, x11 }
 
 test "the sample profiles give each system's codes and habits" {
   expect parse(windows).keys.get("0x53") == Key.ordinary("S")

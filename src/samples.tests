@@ -1,7 +1,12 @@
-// Helpers for writing a test's recording in one line.
+// The profiles that tests share, and a way to write a test's recording in one line.
 import ./keys { Key }
 import ./profile { Phantom, Profile }
 import ./recording { Event }
+
+// The samples that come with the program.
+pub const windows: [u8] = embed "../profiles/windows.json"
+pub const macos: [u8] = embed "../profiles/macos.json"
+pub const x11: [u8] = embed "../profiles/x11.json"
 
 const names = "A C E Q S V Enter Space Quote LeftCtrl RightCtrl LeftAlt RightAlt AltGr LeftShift "
   + "RightShift LeftMeta Ctrl Alt Process CapsLock"
