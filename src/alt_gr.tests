@@ -3,7 +3,7 @@ import random
 import ./analysis { Analysis }
 import ./profile
 import ./recording
-import ./samples
+import ./samples { one_of }
 
 table Finger | code: Str | label: Str | app_shows: Str {
   alt_gr     | "0xA5"    | "AltGr"    | "Ctrl+Alt"
@@ -106,7 +106,7 @@ fn Session.play(self) -> (Tester, Analysis) {
   var tester = Tester { listed_as, logs_each_key: @logs_each_key }
   var rng = random.new(@seed)
   for move in @first { tester.make(move) }
-  for _ in 0..@more { tester.make(choices[rng.below(choices.size)]) }
+  for _ in 0..@more { tester.make(one_of(choices, edit rng)) }
   habits = profile.parse(samples.windows)
   (tester, analysis.analyze(recording.events_of(tester.source.lines(), habits), habits))
 }

@@ -7,7 +7,7 @@ import ./keys { Key, Modifier }
 import ./profile
 import ./recording { Action }
 import ./report
-import ./samples { macos, windows, x11 }
+import ./samples { macos, one_of, windows, x11 }
 
 table profile_of(system: System) -> [u8] {
   :windows => windows
@@ -21,7 +21,7 @@ data Session { first: List<Move>, more: u8, seed: u32 }
 fn Session.moves(self) -> List<Move> {
   choices = Finger.all.map(finger => Move.toggle(finger)) + [:hold, :switch_window, :accent]
   var rng = random.new(@seed), moves = copy @first
-  for _ in 0..@more { moves.push(choices[rng.below(choices.size)]) }
+  for _ in 0..@more { moves.push(one_of(choices, edit rng)) }
   moves
 }
 
@@ -247,7 +247,7 @@ test "a letter that's typed again, any time before the next is pressed, is the o
 
   var rng = random.new(session.seed), model = copy played
   letters = List.filled_by(model.lines.size, at => at).filter(at => model.truths[at].is_typing)
-  first = letters[rng.below(letters.size)]
+  first = one_of(letters, edit rng)
   later = model.truths[first + 1..]
   again = first + 1 + rng.below((later.find_where(it => it.is_letter_down) else later.size) + 1)
   model.lines.insert(

@@ -1,6 +1,6 @@
 import random
 import ./gestures
-import ./samples
+import ./samples { one_of }
 
 fn findings_in(script: Str, habits: Profile) -> List<Finding> {
   events = samples.events(script, habits)
@@ -375,7 +375,7 @@ test "a modifier that the app lists wrongly is one finding, whatever it types af
   var lines: List<Text> = [each("layout us", "layout other"), "capslock off", "down A"]
   lines.insert(2 + rng.below(2), listing)
   for _ in 0..rng.below(30) {
-    lines.push(if rng.below(4) == 0 { listing } else { typing[rng.below(typing.size)] })
+    lines.push(if rng.below(4) == 0 { listing } else { one_of(typing, edit rng) })
   }
 
   var habits = samples.with_us_layout()
@@ -416,7 +416,7 @@ test "any text clears a guess at a stuck modifier, if it's of a new key that fir
   name = each("Ctrl", "Alt", "Meta")
   (key, shortcut) =
     each(("down A", ""), ("down Process", ""), ("", ""), ("down A", "app shortcut S"))
-  var lines = List.filled_by(rng.below(8), _ => meanwhile[rng.below(meanwhile.size)])
+  var lines = List.filled_by(rng.below(8), _ => one_of(meanwhile, edit rng))
   place = rng.below(lines.size + 1)
   lines.insert(place, key)
   lines.insert(place + 1 + rng.below(lines.size - place), shortcut)

@@ -1,6 +1,6 @@
 import random
 import ./gestures
-import ./samples
+import ./samples { one_of }
 
 // The lines that each finding marks.
 fn doubled(script: Str) -> Text {
@@ -102,7 +102,7 @@ const composable = ['그', 'e', '\u{301}', '\u{1100}', '\u{1161}', '.', ' ', '�
 
 fn drawn_text(edit rng: random.Rng) -> Text {
   var text = ""
-  for _ in 0..=rng.below(3) { text.push_char(composable[rng.below(composable.size)]) }
+  for _ in 0..=rng.below(3) { text.push_char(one_of(composable, edit rng)) }
   text
 }
 
@@ -169,8 +169,8 @@ test "a composition that commits nothing changes nothing about what's doubled" (
     "compose cancel",
   ]
   for _ in 0..rng.below(12) {
-    time += [0, 5, 100][rng.below(3)]
-    lines.push("{time} {steps[rng.below(steps.size)]}")
+    time += one_of([0, 5, 100], edit rng)
+    lines.push("{time} {one_of(steps, edit rng)}")
   }
 
   without = lines.map(line => if line.contains("compose") {
@@ -193,7 +193,7 @@ test "text that the app changes and types twice is reported, whichever key ended
   key = each("Space", "Process", "Enter")
   habits = Profile { ..samples.with_stand_in(), compose_forwards: [:ordinary("Space")] }
   composed = drawn_text(edit rng)
-  for _ in unicode.nfc(composed).chars { changed.push_char(['’', 'E', '.', ' '][rng.below(4)]) }
+  for _ in unicode.nfc(composed).chars { changed.push_char(one_of(['’', 'E', '.', ' '], edit rng)) }
   expect not is_blamed(key, composed, in_pieces(changed, edit rng), habits)
   expect is_blamed(key, composed, in_pieces(changed.repeat(2), edit rng), habits)
 }
@@ -273,7 +273,7 @@ test "empty compositions that are canceled don't hide a double, or make one" (se
   committed_at = rng.below(lines.size + 1)
   lines.insert(committed_at, "50 compose commit {quoted(composed)}")
   for _ in 0..=rng.below(3) {
-    opening = ["start", `update ""`][rng.below(2)]
+    opening = one_of(["start", `update ""`], edit rng)
     place = committed_at + 1 + rng.below(lines.size - committed_at)
     lines.insert(place, "50 compose {opening}; 50 compose cancel")
   }

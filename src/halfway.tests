@@ -1,7 +1,7 @@
 // Puts lines between the two halves of AltGr's presses and releases, and sees what changes.
 import random
 import ./analysis
-import ./samples
+import ./samples { one_of }
 
 // The findings about these keys, in full. They name each event by its place in `lines`, where a
 // blank holds the place of a line that's left out.
@@ -63,7 +63,7 @@ fn Session.lines(self, place: Place) -> List<Text> {
   var lines = List<Text>(), rng = random.new(@seed)
   for index in 0..Int(@size) {
     time = 100 * index
-    step = steps[rng.below(steps.size)]
+    step = one_of(steps, edit rng)
     if step.words().has("AltGr") and rng.below(5) > 0 {
       held = "Ctrl Alt AltGr Shift S".words().filter(_ => rng.below(2) == 0)
       log = "{time} app holds {if held.is_empty() { "none" } else { held.join("+") }}"

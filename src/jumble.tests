@@ -6,7 +6,7 @@ import ./keys { Key, Modifier }
 import ./layouts { Combination, Layout }
 import ./profile { Milliseconds, Phantom, Profile, Repeats }
 import ./recording
-import ./samples
+import ./samples { one_of }
 
 pub table Line  | text: Str {
   ctrl_down     | "down LeftCtrl"
@@ -177,5 +177,3 @@ fn drawn_layout(typing_modifiers: [Modifier], edit rng: random.Rng) -> Layout {
 
   layout
 }
-
-fn one_of<T: Copy>(choices: [T], edit rng: random.Rng) -> T { choices[rng.below(choices.size)] }

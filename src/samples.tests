@@ -1,4 +1,5 @@
-// The profiles that tests share, and a way to write a test's recording in one line.
+// What tests build their inputs from: profiles, recordings in one line, and random choices.
+import random
 import ./keys { Key }
 import ./profile { Phantom, Profile }
 import ./recording { Event }
@@ -54,3 +55,5 @@ pub fn events(script: Str, habits: Profile = plain()) -> List<Event> {
   parsed = recording.events_of("system test;{script}".split(';').list(), habits)
   parsed.map(event => Event { ..event, line: event.line - 1 })
 }
+
+pub fn one_of<T: Copy>(choices: [T], edit rng: random.Rng) -> T { choices[rng.below(choices.size)] }
