@@ -1,6 +1,7 @@
 // A model of a tester on Windows, whose app knows just what's down but calls AltGr Ctrl+Alt.
 import random
 import ./analysis { Analysis }
+import ./findings { is_doubtful, is_stuck }
 import ./profile
 import ./recording
 import ./samples { one_of }
@@ -118,7 +119,7 @@ test "an app that calls AltGr Ctrl+Alt is blamed for its shortcuts alone, once e
   var counted = 0
   for finding in analyzed.findings.filter(it => it.certainty != :undecided) {
     // If the recording only shows that Alt was let go of, a misfire is put down to that.
-    if finding.summary == "the app believed Alt was down, but it was up" {
+    if is_stuck(finding, "Alt") {
       :stroke(index) = analyzed.rebuilt.roles[finding.at] else panic("it begins with a press")
       stroke = analyzed.rebuilt.strokes[index]
       expect stroke.unknown.has(:alt_gr) and stroke.replies.any(at => tester.misfires.has(at))
@@ -128,7 +129,7 @@ test "an app that calls AltGr Ctrl+Alt is blamed for its shortcuts alone, once e
 
     expect finding.details[0] == "The app took AltGr for Ctrl+Alt."
     if finding.topic == :stuck_modifier {
-      expect finding.summary == "the app believed Ctrl was down, but it was up"
+      expect is_stuck(finding, "Ctrl")
       expect not tester.was_down[finding.at].has(:ctrl)
     }
 
@@ -151,10 +152,10 @@ test "an app that calls AltGr Ctrl+Alt is blamed for its shortcuts alone, once e
   if tester.listed_as != Name.own { return }
   for finding in analyzed.findings.filter(it => it.certainty == :undecided) {
     down = tester.was_down[finding.at]
-    if finding.summary == "the app believed Alt was down, while its state was unknown" {
+    if is_doubtful(finding, "Alt") {
       expect down.has(:alt) and (down.has(:alt_gr) or down.has(:ctrl))
     } else {
-      expect finding.summary == "the app believed Ctrl was down, while its state was unknown"
+      expect is_doubtful(finding, "Ctrl")
       expect down.has(:ctrl) and not down.has(:alt_gr)
     }
   }

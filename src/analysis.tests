@@ -2,6 +2,7 @@
 import random
 import ./desk { Desk, Finger, Move, Setup, System }
 import ./episodes { Cause }
+import ./findings { covers, end_of, is_doubtful, is_stuck, key_of, marked }
 import ./jumble { Jumble }
 import ./keys { Key, Modifier }
 import ./profile
@@ -121,12 +122,6 @@ test "a careful app is never shown to be wrong" (setup: Setup, session: Session)
   expect analyzed.verdicts.all(verdict => verdict is :correct | :on_repeat | :unverified)
 }
 
-fn is_stuck(finding: Finding, name: Str) -> Bool {
-  finding.summary == "the app believed {name} was down, but it was up"
-}
-
-fn key_of(finding: Finding) -> Str { finding.summary.trim_prefix("the app believed ").cut(' ').0 }
-
 fn play_carefully(setup: Setup, session: Session) -> (Desk, Analysis) {
   play(Setup { ..setup, is_app_naive: false }, session.moves())
 }
@@ -155,7 +150,7 @@ test "each divergence of a careful app comes of a move that it wasn't sent" (
 test "a careful app's own lines clear it of an inferred finding" (setup: Setup, session: Session) {
   (_, analyzed) = play_carefully(setup, session)
   for finding in analyzed.findings.filter(it => it.certainty == :inferred) {
-    end = end_of(finding, analyzed)
+    end = end_of(finding) else analyzed.events.size
 
     // Text contradicts any but a typing modifier, which Alt is on macOS.
     if is_stuck(finding, "Ctrl") or (is_stuck(finding, "Alt") and setup.system != :macos) {
@@ -225,9 +220,7 @@ test "a naive app's wrong shortcuts are all reported" (setup: Setup, session: Se
       if setup.lists_held {
         expect earlier.any(finding => is_stuck(finding, name) and finding.certainty == :shown)
       } else {
-        expect earlier.any(
-          finding => finding.summary.starts_with("the app believed {name} was down")
-        )
+        expect earlier.any(finding => is_stuck(finding, name) or is_doubtful(finding, name))
       }
     }
   }
@@ -313,14 +306,6 @@ test "events in any order give a report with short findings" (drawn: Jumble) {
   }
 }
 
-fn marked(finding: Finding, note: Str) -> Int? {
-  finding.marks.first_where(mark => mark.note == note)?.at
-}
-
-fn end_of(finding: Finding, analyzed: Analysis) -> Int {
-  marked(finding, "it ends here") else analyzed.events.size
-}
-
 // The fewest and the most keys that a finding says were pressed while it lasted.
 fn stated_presses(extent: Str) -> (Int, Int) {
   numbers = extent.cut_text(" key").0.words().filter_map(word => word.replace(",", "").to_int())
@@ -331,7 +316,8 @@ test "a finding's count of keys is true of the tester's fingers" (setup: Setup, 
   (model, analyzed) = play(setup, session.moves(), has_input_method: each(false, true))
   for finding in analyzed.findings {
     [_, extent] = finding.details else continue
-    meanwhile = model.truths[finding.at..end_of(finding, analyzed)]
+    end = end_of(finding) else analyzed.events.size
+    meanwhile = model.truths[finding.at..end]
     (fewest, most) = stated_presses(extent)
     expect fewest <= meanwhile.count(it => it.is_real_press and it.is_letter_down) <= most
   }
@@ -342,8 +328,7 @@ test "a finding counts each key pressed while it lasted, and marks the first" (d
   pressed = analyzed.rebuilt.strokes.filter(it => it.key is :ordinary(_) and it.kind != :repeat)
   for finding in analyzed.findings {
     [_, extent] = finding.details else continue
-    end = end_of(finding, analyzed)
-    affected = pressed.filter(stroke => finding.at <= stroke.at < end)
+    affected = pressed.filter(stroke => covers(finding, stroke.at))
     expect stated_presses(extent) == (affected.count(it => it.kind == :fresh), affected.size)
     expect marked(finding, "the first key that it affects") == affected.first()?.at
   }
@@ -359,7 +344,7 @@ test "every wrong shortcut has a divergence that covers it" (drawn: Jumble) {
       :mid_composition | :unprompted | :doubled => expect shown.any(it => it.at == firing.at)
       :wrong_modifiers => {
         press = analyzed.rebuilt.strokes[firing.stroke else panic("the verdict needs a stroke")].at
-        expect modifiers.any(it => it.at <= press < end_of(it, analyzed))
+        expect modifiers.any(it => covers(it, press))
       }
     }
   }
@@ -525,8 +510,7 @@ fn had_focus(analyzed: Analysis, time: Int) -> Bool {
 test "a missed modifier is down for every key that its finding counts" (drawn: Jumble) {
   analyzed = drawn.case().analyzed()
   for finding in analyzed.findings.filter(it => it.topic == :missed_modifier) {
-    end = end_of(finding, analyzed)
-    for stroke in analyzed.rebuilt.strokes.filter(it => finding.at <= it.at < end) {
+    for stroke in analyzed.rebuilt.strokes.filter(it => covers(finding, it.at)) {
       if stroke.key is :ordinary(_) { expect labels(stroke.down).has(key_of(finding)) }
     }
   }
@@ -636,7 +620,7 @@ test wrong_answers {
 test "no text ends a finding that the app's own list has shown" (drawn: Jumble) {
   analyzed = drawn.typing_case().analyzed()
   for finding in analyzed.findings {
-    end = marked(finding, "it ends here") else continue
+    end = end_of(finding) else continue
     if marked(finding, "the app says so") is not none {
       expect analyzed.events[end].action is not :app_text(_)
     }

@@ -1,4 +1,5 @@
 import random
+import ./findings { key_of }
 import ./gestures
 import ./samples { one_of }
 
@@ -380,9 +381,7 @@ test "a modifier that the app lists wrongly is one finding, whatever it types af
 
   var habits = samples.with_us_layout()
   habits.keys["Shift"] = :modifier(:shift, :either)
-  about = findings_in("{fault}; 9 {lines.join("; 9 ")}", habits)
-    .filter(it => it.summary.starts_with("the app believed {name} "))
-
+  about = findings_in("{fault}; 9 {lines.join("; 9 ")}", habits).filter(it => key_of(it) == name)
   expect about.map(it => it.at + 1) == [3]
   expect about[0].details[1].ends_with("It lasted to the end of the recording.")
 }

@@ -1,4 +1,5 @@
 import ./analysis { Analysis }
+import ./findings { covers }
 import ./jumble { Jumble }
 import ./samples
 
@@ -162,10 +163,6 @@ test "every wrong character is counted by a divergence that covers its press" (d
   expect counting.is_empty() == wrong.is_empty()
   for index, _ in wrong {
     press = analyzed.rebuilt.strokes[index].at
-    expect counting.any(
-      finding => finding.certainty == :shown
-        and finding.at <= press
-        and finding.marks.all(mark => mark.note != "it ends here" or mark.at > press)
-    )
+    expect counting.any(finding => finding.certainty == :shown and covers(finding, press))
   }
 }

@@ -1,6 +1,7 @@
 // Puts lines between the two halves of AltGr's presses and releases, and sees what changes.
 import random
 import ./analysis
+import ./findings { key_of }
 import ./samples { one_of }
 
 // The findings about these keys, in full. They name each event by its place in `lines`, where a
@@ -10,10 +11,7 @@ fn findings_about(names: Str, lines: [Text]) -> List<Text> {
   analyzed = analysis.analyze(samples.events(lines.join(";"), habits), habits)
   var found = List<Text>()
   for finding in analyzed.findings {
-    if not names.words().any(name => finding.summary.starts_with("the app believed {name} ")) {
-      continue
-    }
-
+    if not names.words().has(key_of(finding)) { continue }
     start = analyzed.events[finding.at].line
     marks = finding.marks.map(mark => (analyzed.events[mark.at].line, mark.note))
     found.push("{start} {finding.certainty} {finding.summary} {finding.details} {marks}")

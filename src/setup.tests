@@ -1,3 +1,4 @@
+import ./findings { covers }
 import ./jumble { Jumble }
 import ./samples
 
@@ -61,8 +62,7 @@ test "a finding that begins in the test is never hidden, and none is changed" (d
 fn blames_modifier_at(finding: Finding, press: At) -> Bool {
   finding.certainty == :shown
     and finding.topic is :stuck_modifier | :missed_modifier
-    and finding.at <= press
-    and finding.marks.all(mark => mark.note != "it ends here" or mark.at > press)
+    and covers(finding, press)
 }
 
 test "each wrong shortcut and character in the test still has its divergence" (drawn: Jumble) {
