@@ -2,6 +2,37 @@
 import server/scenarios { CommandResult, run_command, start_command, write_file }
 import ./samples { macos, windows, x11 }
 
+const cut_down_windows = `{"repeats": {"unflagged": 1000}, `
+  + `"phantom": {"key": "LeftCtrl", "before": "AltGr", "within_ms": 1}, `
+  + `"typing_modifiers": ["Shift", "AltGr"], "stand_ins": ["Process"], `
+  + `"keys": {"0x12": "Alt", "0x46": "F", "0x51": "Q", "0xA2": "LeftCtrl", "0xA3": "RightCtrl", `
+  + `"0xA4": "LeftAlt", "0xA5": "AltGr", "0xE5": "Process"}}`
+
+const cut_down_macos = `{"repeats": "flagged", "typing_modifiers": ["Shift", "Alt"], `
+  + `"compose_lead_ms": 10, "compose_tail_ms": 5, "keys": {"0": "A", "36": "Enter", "53": "Escape"}}`
+
+const windows_with_layouts = """
+  \{"repeats": \{"unflagged": 1000}, "phantom": \{"key": "LeftCtrl", "before": "AltGr", "within_ms": 1},
+   "one_release_for": ["Shift"], "typing_modifiers": ["Shift", "AltGr"], "compose_lead_ms": 10,
+   "keys": \{"0x09": "Tab", "0x14": "CapsLock", "0x20": "Space", "0x31": "1", "0x48": "H", "0x49": "I",
+     "0x51": "Q", "0x56": "V", "0xA0": "LeftShift", "0xA1": "RightShift", "0xA2": "LeftCtrl",
+     "0xA3": "RightCtrl", "0xA4": "LeftAlt", "0xA5": "AltGr", "0xDE": "Quote"},
+   "layouts": \{
+     "us": \{
+       "H": \{"none": "h", "Shift": "H", "CapsLock": "H", "CapsLock+Shift": "h"},
+       "I": \{"none": "i", "Shift": "I", "CapsLock": "I", "CapsLock+Shift": "i"},
+       "Q": \{"none": "q", "Shift": "Q", "CapsLock": "Q", "CapsLock+Shift": "q"},
+       "V": \{"none": "v", "Shift": "V", "CapsLock": "V", "CapsLock+Shift": "v"},
+       "1": \{"none": "1", "Shift": "!"},
+       "Space": \{"none": " "},
+       "Quote": \{"none": "'", "Shift": "\\""}},
+     "de": \{
+       "H": \{"none": "h", "Shift": "H", "CapsLock": "H", "CapsLock+Shift": "h"},
+       "Q": \{"none": "q", "Shift": "Q", "CapsLock": "Q", "CapsLock+Shift": "q", "AltGr": "@", "AltGr+Shift": ""},
+       "Quote": \{"none": "ä", "Shift": "Ä", "CapsLock": "Ä", "Shift+CapsLock": "ä"}}}}
+  """
+
+// The machine has three folders of profiles, and a recording in which nothing goes wrong.
 fn with_tool(scene: fn()) {
   scenarios.run(
     main,
@@ -10,10 +41,27 @@ fn with_tool(scene: fn()) {
       ("profiles/windows.json", windows),
       ("profiles/macos.json", macos),
       ("profiles/x11.json", x11),
+      ("cut-down/windows.json", cut_down_windows),
+      ("cut-down/macos.json", cut_down_macos),
+      ("two-layouts/windows.json", windows_with_layouts),
       ("quiet.keys", "system x11\n0 down 38\n80 up 38\n"),
     ],
     scene,
   )
+}
+
+// Runs the command on the recording, as r.keys, with one of those folders.
+fn expect_report(
+  source: Str,
+  exit_code: u8,
+  stdout: Str,
+  flags: Str = "",
+  profiles: Str = "profiles",
+) {
+  with_tool(() => {
+    write_file("r.keys", source)
+    expect run_command("-p {profiles} {flags} r.keys") == CommandResult { exit_code, stdout }
+  })
 }
 
 const quiet_report =
@@ -197,13 +245,6 @@ test "a recording's text can't drive the terminal" with scenarios {
     sly = run_command("-p profiles sly.keys")
     expect sly.exit_code == 1
     expect not sly.stdout.contains("\u{9b}") and not sly.stdout.contains("\u{202e}")
-  })
-}
-
-fn expect_report(source: Str, exit_code: u8, stdout: Str, flags: Str = "") {
-  with_tool(() => {
-    write_file("r.keys", source)
-    expect run_command("-p profiles {flags} r.keys") == CommandResult { exit_code, stdout }
   })
 }
 
@@ -729,28 +770,8 @@ test "nor to a tap from before the focus was lost" with scenarios {
   )
 }
 
-const cut_down_windows = `{"repeats": {"unflagged": 1000}, `
-  + `"phantom": {"key": "LeftCtrl", "before": "AltGr", "within_ms": 1}, `
-  + `"typing_modifiers": ["Shift", "AltGr"], "stand_ins": ["Process"], `
-  + `"keys": {"0x12": "Alt", "0x46": "F", "0x51": "Q", "0xA2": "LeftCtrl", "0xA3": "RightCtrl", `
-  + `"0xA4": "LeftAlt", "0xA5": "AltGr", "0xE5": "Process"}}`
-
-const cut_down_macos = `{"repeats": "flagged", "typing_modifiers": ["Shift", "Alt"], `
-  + `"compose_lead_ms": 10, "compose_tail_ms": 5, "keys": {"0": "A", "36": "Enter", "53": "Escape"}}`
-
-// The sample profile and the cut-down one give the same report.
-fn expect_with_either_profile(source: Str, exit_code: u8, stdout: Str, flags: Str = "") {
-  folder = each("profiles", "cut-down")
-  with_tool(() => {
-    write_file("cut-down/windows.json", cut_down_windows)
-    write_file("cut-down/macos.json", cut_down_macos)
-    write_file("r.keys", source)
-    expect run_command("-p {folder} r.keys {flags}") == CommandResult { exit_code, stdout }
-  })
-}
-
 test "a recorder may list AltGr as Ctrl+Alt" with scenarios {
-  expect_with_either_profile(
+  expect_report(
     """
       system windows
       0 down 0xA2 held=Ctrl
@@ -775,12 +796,13 @@ test "a recorder may list AltGr as Ctrl+Alt" with scenarios {
       Shortcuts: none.
 
       """,
+    profiles: each("profiles", "cut-down"),
   )
 }
 
 test "a shortcut that takes AltGr for Ctrl+Alt is wrong, though the recorder does the same"
     with scenarios {
-  expect_with_either_profile(
+  expect_report(
     """
       system windows
       0 down 0xA2 held=Ctrl
@@ -809,11 +831,12 @@ test "a shortcut that takes AltGr for Ctrl+Alt is wrong, though the recorder doe
       Shortcuts: 1 wrong.
 
       """,
+    profiles: each("profiles", "cut-down"),
   )
 }
 
 test "a list of Ctrl+Alt settles nothing while AltGr is unknown" with scenarios {
-  expect_with_either_profile(
+  expect_report(
     """
       system windows
       0 blur
@@ -838,12 +861,13 @@ test "a list of Ctrl+Alt settles nothing while AltGr is unknown" with scenarios 
 
       """,
     flags: "-g",
+    profiles: each("profiles", "cut-down"),
   )
 }
 
 test "the key that cancels a composition after the focus returns is no correct shortcut"
     with scenarios {
-  expect_with_either_profile(
+  expect_report(
     """
       system macos
       0 down 0
@@ -875,12 +899,13 @@ test "the key that cancels a composition after the focus returns is no correct s
 
       """,
     flags: "-g",
+    profiles: each("profiles", "cut-down"),
   )
 }
 
 test "the key that commits a composition after the focus returns doesn't hide a double"
     with scenarios {
-  expect_with_either_profile(
+  expect_report(
     """
       system macos
       0 down 0
@@ -914,11 +939,12 @@ test "the key that commits a composition after the focus returns doesn't hide a 
 
       """,
     flags: "-g",
+    profiles: each("profiles", "cut-down"),
   )
 }
 
 test "the release of the only Alt key shows that Alt is up" with scenarios {
-  expect_with_either_profile(
+  expect_report(
     """
       system windows
       0 down 0xA4
@@ -944,11 +970,12 @@ test "the release of the only Alt key shows that Alt is up" with scenarios {
       Shortcuts: 1 wrong.
 
       """,
+    profiles: each("profiles", "cut-down"),
   )
 }
 
 test "the release of one Ctrl key leaves its twin unknown" with scenarios {
-  expect_with_either_profile(
+  expect_report(
     """
       system windows
       0 down 0xA2
@@ -976,6 +1003,7 @@ test "the release of one Ctrl key leaves its twin unknown" with scenarios {
       Shortcuts: 1 unverified.
 
       """,
+    profiles: each("profiles", "cut-down"),
   )
 }
 
@@ -1074,37 +1102,8 @@ test "a report counts characters just if its recording has a layout line" with s
   )
 }
 
-const windows_with_layouts = """
-  \{"repeats": \{"unflagged": 1000}, "phantom": \{"key": "LeftCtrl", "before": "AltGr", "within_ms": 1},
-   "one_release_for": ["Shift"], "typing_modifiers": ["Shift", "AltGr"], "compose_lead_ms": 10,
-   "keys": \{"0x09": "Tab", "0x14": "CapsLock", "0x20": "Space", "0x31": "1", "0x48": "H", "0x49": "I",
-     "0x51": "Q", "0x56": "V", "0xA0": "LeftShift", "0xA1": "RightShift", "0xA2": "LeftCtrl",
-     "0xA3": "RightCtrl", "0xA4": "LeftAlt", "0xA5": "AltGr", "0xDE": "Quote"},
-   "layouts": \{
-     "us": \{
-       "H": \{"none": "h", "Shift": "H", "CapsLock": "H", "CapsLock+Shift": "h"},
-       "I": \{"none": "i", "Shift": "I", "CapsLock": "I", "CapsLock+Shift": "i"},
-       "Q": \{"none": "q", "Shift": "Q", "CapsLock": "Q", "CapsLock+Shift": "q"},
-       "V": \{"none": "v", "Shift": "V", "CapsLock": "V", "CapsLock+Shift": "v"},
-       "1": \{"none": "1", "Shift": "!"},
-       "Space": \{"none": " "},
-       "Quote": \{"none": "'", "Shift": "\\""}},
-     "de": \{
-       "H": \{"none": "h", "Shift": "H", "CapsLock": "H", "CapsLock+Shift": "h"},
-       "Q": \{"none": "q", "Shift": "Q", "CapsLock": "Q", "CapsLock+Shift": "q", "AltGr": "@", "AltGr+Shift": ""},
-       "Quote": \{"none": "ä", "Shift": "Ä", "CapsLock": "Ä", "Shift+CapsLock": "ä"}}}}
-  """
-
-fn expect_with_layouts(source: Str, exit_code: u8, stdout: Str) {
-  with_tool(() => {
-    write_file("profiles/windows.json", windows_with_layouts)
-    write_file("r.keys", source)
-    expect run_command("-p profiles r.keys") == CommandResult { exit_code, stdout }
-  })
-}
-
 test "capitals bear out a stuck Shift, and are counted" with scenarios {
-  expect_with_layouts(
+  expect_report(
     """
       system windows
       0 layout us
@@ -1145,11 +1144,12 @@ test "capitals bear out a stuck Shift, and are counted" with scenarios {
       Characters: 1 correct, 2 wrong.
 
       """,
+    profiles: "two-layouts",
   )
 }
 
 test "small letters clear a correct app of a stuck Shift" with scenarios {
-  expect_with_layouts(
+  expect_report(
     """
       system windows
       0 layout us
@@ -1179,11 +1179,12 @@ test "small letters clear a correct app of a stuck Shift" with scenarios {
       Characters: 3 correct.
 
       """,
+    profiles: "two-layouts",
   )
 }
 
 test "a capital shows nothing while Caps Lock is unknown" with scenarios {
-  expect_with_layouts(
+  expect_report(
     """
       system windows
       0 layout us
@@ -1212,11 +1213,12 @@ test "a capital shows nothing while Caps Lock is unknown" with scenarios {
       Characters: 1 unverified.
 
       """,
+    profiles: "two-layouts",
   )
 }
 
 test "a digit's key shows Shift while Caps Lock is unknown" with scenarios {
-  expect_with_layouts(
+  expect_report(
     """
       system windows
       0 layout us
@@ -1252,12 +1254,13 @@ test "a digit's key shows Shift while Caps Lock is unknown" with scenarios {
       Characters: 1 unverified, 1 wrong.
 
       """,
+    profiles: "two-layouts",
   )
 }
 
 test "with Caps Lock on, a small letter shows Shift, and a capital ends its finding"
     with scenarios {
-  expect_with_layouts(
+  expect_report(
     """
       system windows
       0 layout us
@@ -1305,11 +1308,12 @@ test "with Caps Lock on, a small letter shows Shift, and a capital ends its find
       Characters: 4 correct, 1 unverified, 1 wrong.
 
       """,
+    profiles: "two-layouts",
   )
 }
 
 test "after a change of layout, a text shows that AltGr was missed" with scenarios {
-  expect_with_layouts(
+  expect_report(
     """
       system windows
       0 layout us
@@ -1355,11 +1359,12 @@ test "after a change of layout, a text shows that AltGr was missed" with scenari
       Characters: 3 correct, 1 wrong.
 
       """,
+    profiles: "two-layouts",
   )
 }
 
 test "only the first text of a plain keystroke is checked" with scenarios {
-  expect_with_layouts(
+  expect_report(
     """
       system windows
       0 capslock off
@@ -1410,11 +1415,12 @@ test "only the first text of a plain keystroke is checked" with scenarios {
       Characters: 2 correct, 1 unverified.
 
       """,
+    profiles: "two-layouts",
   )
 }
 
 test "a text that shows an unknown Shift is undecided" with scenarios {
-  expect_with_layouts(
+  expect_report(
     """
       system windows
       0 layout us
@@ -1448,11 +1454,12 @@ test "a text that shows an unknown Shift is undecided" with scenarios {
       Characters: 1 correct, 2 unverified.
 
       """,
+    profiles: "two-layouts",
   )
 }
 
 test "each repeat's text is checked" with scenarios {
-  expect_with_layouts(
+  expect_report(
     """
       system windows
       0 layout us
@@ -1485,11 +1492,12 @@ test "each repeat's text is checked" with scenarios {
       Characters: 2 correct, 2 wrong.
 
       """,
+    profiles: "two-layouts",
   )
 }
 
 test "a key that the layout lacks isn't checked" with scenarios {
-  expect_with_layouts(
+  expect_report(
     """
       system windows
       0 layout de
@@ -1505,12 +1513,13 @@ test "a key that the layout lacks isn't checked" with scenarios {
       Characters: none.
 
       """,
+    profiles: "two-layouts",
   )
 }
 
 test "a capslock line that's written out of focus doesn't hold once the focus returns"
     with scenarios {
-  expect_with_layouts(
+  expect_report(
     """
       system windows
       0 layout us
@@ -1533,6 +1542,7 @@ test "a capslock line that's written out of focus doesn't hold once the focus re
       Characters: 1 correct, 1 unverified.
 
       """,
+    profiles: "two-layouts",
   )
 }
 
