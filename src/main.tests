@@ -33,7 +33,7 @@ const windows_with_layouts = """
   """
 
 // The machine has three folders of profiles, and a recording in which nothing goes wrong.
-fn with_tool(scene: fn()) {
+pub fn with_tool(scene: fn()) {
   scenarios.run(
     main,
     autostart: false,
@@ -161,55 +161,6 @@ test "the gestures can be listed" with scenarios {
       Shortcuts: none.
 
       """
-  })
-}
-
-test "each kind of wrong shortcut is shown with its events" with scenarios {
-  with_tool(() => {
-    write_file(
-      "wrong.keys",
-      """
-        system x11
-        0 app shortcut Ctrl+S
-        1 down 37
-        2 app shortcut Ctrl+S
-        9 down 39
-        9 app shortcut Ctrl+S
-        10 down 39
-        10 app shortcut Ctrl+S
-        90 compose start
-        99 down 36
-        99 app shortcut Ctrl+Enter
-        """,
-    )
-    expect run_command("-p profiles wrong.keys") == CommandResult {
-      exit_code: 1,
-      stdout: """
-        wrong.keys (x11): 4 divergences
-
-        line 2: shortcut without a press: the app fired Ctrl+S, but no key had been pressed since the window gained the focus
-          2 | 0 app shortcut Ctrl+S  <- the app fires a shortcut
-
-        line 4: shortcut without a press: the app fired Ctrl+S, but the last key pressed was LeftCtrl
-          3 | 1 down 37 (LeftCtrl)   <- the last press
-          4 | 2 app shortcut Ctrl+S  <- the app fires a shortcut
-
-        line 8: doubled shortcut: the app fired Ctrl+S again for the same keystroke
-          5 | 9 down 39 (S)           <- the keystroke
-          6 | 9 app shortcut Ctrl+S   <- fired
-          7 | 10 down 39 (S, echo)
-          8 | 10 app shortcut Ctrl+S  <- fired again
-
-        line 11: shortcut while composing: the app fired Ctrl+Enter on a key that went into composing text
-           9 | 90 compose start            <- composing starts
-          10 | 99 down 36 (Enter)          <- the composition consumes this key
-          11 | 99 app shortcut Ctrl+Enter  <- the app fires a shortcut
-
-        Keys: 3 fresh presses, 1 composition.
-        Shortcuts: 1 correct, 4 wrong.
-
-        """,
-    }
   })
 }
 
@@ -515,44 +466,6 @@ test "nor to a tap from before the focus was lost" with scenarios {
   expect_gestures(
     "system macos; 0 down 14; 50 up 14; 100 blur; 9000 focus held=none; 9010 down 14 repeat",
     ["line 2: E", "line 6: E, still held for 1 repeat"],
-  )
-}
-
-test "the key that cancels a composition after the focus returns is no correct shortcut"
-    with scenarios {
-  expect_report(
-    """
-      system macos
-      0 down 0
-      1 compose start
-      50 up 0
-      900 blur
-      3000 focus held=none
-      4000 down 53
-      4001 app shortcut Escape
-      4025 compose cancel
-      4080 up 53
-      """,
-    1,
-    """
-      r.keys (macos): 1 divergence
-        line 3: canceled composing with A, Escape
-
-      line 8: shortcut while composing: the app fired Escape on a key that went into composing text
-        3 | 1 compose start           <- composing starts
-        4 | 50 up 0 (A)
-        5 | 900 blur
-        6 | 3000 focus held=none
-        7 | 4000 down 53 (Escape)     <- the composition consumes this key
-        8 | 4001 app shortcut Escape  <- the app fires a shortcut
-        9 | 4025 compose cancel       <- composing ends
-
-      Keys: 2 fresh presses, 1 composition.
-      Shortcuts: 1 wrong.
-
-      """,
-    flags: "-g",
-    profiles: each("profiles", "cut-down"),
   )
 }
 
