@@ -181,7 +181,7 @@ test "a careful app that logs its keys has no divergence" (setup: Setup, session
   expect analyzed.divergence_count() == 0
 }
 
-test "through an input method, its only divergences are shortcuts on keys that the method took" (
+test "a careful app's only divergences with an input method are shortcuts on the method's keys" (
   setup: Setup,
   session: Session,
 ) {

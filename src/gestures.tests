@@ -189,7 +189,7 @@ test "a loss of focus just before a composition's end changes nothing about it" 
   expect compositions_of("{start}; {away}; {end}") == compositions_of("{start}; {end}")
 }
 
-test "nor does one with at most one ordinary key between it and the composition's next event" {
+test "a composition outlasts a loss of focus if at most one ordinary key precedes its next event" {
   start = "100 down Quote; 101 compose start"
   away = each("200 blur; 300 focus", "300 focus", "200 blur; 300 focus; 400 blur; 500 focus")
   key = each("", "600 up Quote", "600 down Enter", "600 down Enter repeat; 600 up Enter; 600 blur")

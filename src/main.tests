@@ -1,4 +1,5 @@
-// These tests run the real main on a simulated machine.
+// These tests run the real main on a simulated machine, and try its command line and the files that
+// it refuses. Those in end_to_end/ use the same machine, and try its reports, by topic.
 import server/scenarios { CommandResult, run_command, start_command, write_file }
 import ./samples { macos, windows, x11 }
 
@@ -64,6 +65,20 @@ pub fn expect_report(
   })
 }
 
+const examples = embed "../examples/"
+
+pub fn example_file(name: Str) -> [u8] {
+  (examples.first_where(file => file.0 == name) else panic("an example's name")).1
+}
+
+pub table Example | file: Str     | exit_code: u8 {
+  stuck_alt       | "alt-tab"     | 1
+  composing       | "enter-sends" | 1
+  doubled         | "twice"       | 1
+  undecided       | "no-evidence" | 0
+  mistyped        | "capitals"    | 1
+}
+
 const quiet_report =
   "quiet.keys (x11): no divergence found\nKeys: 1 fresh press.\nShortcuts: none.\n"
 
@@ -73,39 +88,14 @@ test "a recording is read with its system's profile" with scenarios {
   })
 }
 
-test "an unreadable recording is named, and the others are still read" with scenarios {
+test "each example gives the report that's kept beside it" with scenarios {
+  example = each(Example.all)
   with_tool(() => {
-    write_file("bad.keys", "system x11\n0 down 999\n")
-    expect run_command("-p profiles bad.keys gone.keys quiet.keys") == CommandResult {
-      exit_code: 2,
-      stdout: quiet_report,
-      stderr: "stayed-down: bad.keys:2: the profile has no key with the code \"999\"\n"
-        + "stayed-down: gone.keys: no such file or folder\n",
+    write_file("{example.file}.keys", example_file("{example.file}.keys"))
+    expect run_command("-p profiles {example.file}.keys") == CommandResult {
+      exit_code: example.exit_code,
+      stdout: example_file("{example.file}.out").utf8_lossy(),
     }
-  })
-}
-
-test "a missing or broken profile is named" with scenarios {
-  with_tool(() => {
-    write_file("new.keys", "system haiku\n")
-    expect run_command("-p profiles new.keys") == CommandResult {
-      exit_code: 2,
-      stderr: "stayed-down: profiles/haiku.json: no such file or folder\n",
-    }
-
-    write_file("profiles/haiku.json", `{"keys": {}}`)
-    broken = run_command("-p profiles new.keys")
-    expect broken.exit_code == 2
-    expect broken.stderr.starts_with("stayed-down: profiles/haiku.json: \"repeats\"")
-  })
-}
-
-test "a recording can't name a profile outside the folder" with scenarios {
-  with_tool(() => {
-    write_file("x11.json", x11)
-    write_file("sly.keys", "system ../x11\n")
-    sly = run_command("-p profiles sly.keys")
-    expect sly.exit_code == 2 and sly.stdout == ""
   })
 }
 
@@ -124,31 +114,6 @@ test "lost output is reported" with scenarios {
   })
 }
 
-const examples = embed "../examples/"
-
-pub fn example_file(name: Str) -> [u8] {
-  (examples.first_where(file => file.0 == name) else panic("an example's name")).1
-}
-
-pub table Example | file: Str     | exit_code: u8 {
-  stuck_alt       | "alt-tab"     | 1
-  composing       | "enter-sends" | 1
-  doubled         | "twice"       | 1
-  undecided       | "no-evidence" | 0
-  mistyped        | "capitals"    | 1
-}
-
-test "each example gives the report that's kept beside it" with scenarios {
-  example = each(Example.all)
-  with_tool(() => {
-    write_file("{example.file}.keys", example_file("{example.file}.keys"))
-    expect run_command("-p profiles {example.file}.keys") == CommandResult {
-      exit_code: example.exit_code,
-      stdout: example_file("{example.file}.out").utf8_lossy(),
-    }
-  })
-}
-
 test "a recording's text can't drive the terminal" with scenarios {
   with_tool(() => {
     typed = "0 app text \"\u{9b}2J\u{202e}\"\n"
@@ -156,6 +121,53 @@ test "a recording's text can't drive the terminal" with scenarios {
     sly = run_command("-p profiles sly.keys")
     expect sly.exit_code == 1
     expect not sly.stdout.contains("\u{9b}") and not sly.stdout.contains("\u{202e}")
+  })
+}
+
+test "an unreadable recording is named, and the others are still read" with scenarios {
+  with_tool(() => {
+    write_file("bad.keys", "system x11\n0 down 999\n")
+    expect run_command("-p profiles bad.keys gone.keys quiet.keys") == CommandResult {
+      exit_code: 2,
+      stdout: quiet_report,
+      stderr: "stayed-down: bad.keys:2: the profile has no key with the code \"999\"\n"
+        + "stayed-down: gone.keys: no such file or folder\n",
+    }
+  })
+}
+
+test "an unknown layout makes its recording unreadable, and is named" with scenarios {
+  with_tool(() => {
+    write_file("other.keys", "system x11\n0 layout dvorak\n")
+    expect run_command("-p profiles other.keys quiet.keys") == CommandResult {
+      exit_code: 2,
+      stdout: quiet_report,
+      stderr: "stayed-down: other.keys:2: the profile has no layout named \"dvorak\"\n",
+    }
+  })
+}
+
+test "a recording can't name a profile outside the folder" with scenarios {
+  with_tool(() => {
+    write_file("x11.json", x11)
+    write_file("sly.keys", "system ../x11\n")
+    sly = run_command("-p profiles sly.keys")
+    expect sly.exit_code == 2 and sly.stdout == ""
+  })
+}
+
+test "a missing or broken profile is named" with scenarios {
+  with_tool(() => {
+    write_file("new.keys", "system haiku\n")
+    expect run_command("-p profiles new.keys") == CommandResult {
+      exit_code: 2,
+      stderr: "stayed-down: profiles/haiku.json: no such file or folder\n",
+    }
+
+    write_file("profiles/haiku.json", `{"keys": {}}`)
+    broken = run_command("-p profiles new.keys")
+    expect broken.exit_code == 2
+    expect broken.stderr.starts_with("stayed-down: profiles/haiku.json: \"repeats\"")
   })
 }
 
@@ -232,15 +244,4 @@ test "a bad layout is refused with its name and the key's" with scenarios {
     ),
   )
   expect layout_refusal(layout) == reason
-}
-
-test "an unknown layout makes its recording unreadable, and is named" with scenarios {
-  with_tool(() => {
-    write_file("other.keys", "system x11\n0 layout dvorak\n")
-    expect run_command("-p profiles other.keys quiet.keys") == CommandResult {
-      exit_code: 2,
-      stdout: quiet_report,
-      stderr: "stayed-down: other.keys:2: the profile has no layout named \"dvorak\"\n",
-    }
-  })
 }
