@@ -136,6 +136,54 @@ test "an unreadable recording is named, and the others are still read" with scen
   })
 }
 
+test "a time that goes back exits 2, though the next recording has a divergence" with scenarios {
+  with_tool(() => {
+    write_file(
+      "back.keys",
+      """
+        system windows
+        100 down 0x41
+        99 up 0x41
+        """,
+    )
+    write_file(
+      "ignored.keys",
+      """
+        system windows
+        0 down 0xA2
+        100 blur
+        2000 focus held=Ctrl
+        4000 down 0x53
+        4001 app shortcut S
+        4050 up 0x53
+        4100 up 0xA2 held=none
+        """,
+    )
+    expect run_command("-p profiles back.keys ignored.keys") == CommandResult {
+      exit_code: 2,
+      stdout: """
+        ignored.keys (windows): 1 divergence
+
+        line 5: missed modifier: the app believed Ctrl was up, but it was down
+          Its press never reached the app, or the app forgot it on losing the focus.
+          Meanwhile 1 key was pressed and 1 shortcut fired.
+          2 | 0 down 0xA2 (LeftCtrl)             <- the app sees Ctrl go down
+          3 | 100 blur                           <- the focus is lost
+          4 | 2000 focus held=Ctrl               <- the focus is back; Ctrl is down from here
+          5 | 4000 down 0x53 (S)                 <- the first key that it affects
+          6 | 4001 app shortcut S                <- the app acts on it
+          7 | 4050 up 0x53 (S)
+          8 | 4100 up 0xA2 held=none (LeftCtrl)  <- it ends here
+
+        Keys: 2 fresh presses.
+        Shortcuts: 1 wrong.
+
+        """,
+      stderr: "stayed-down: back.keys:3: this event is earlier than the one above it\n",
+    }
+  })
+}
+
 test "an unknown layout makes its recording unreadable, and is named" with scenarios {
   with_tool(() => {
     write_file("other.keys", "system x11\n0 layout dvorak\n")

@@ -1,6 +1,6 @@
 // The reports on the text that the app types for a composition.
-import server/scenarios
-import /src/main { expect_report }
+import server/scenarios { CommandResult, run_command, write_file }
+import /src/main { expect_report, with_tool }
 
 test "a full stop may end a composition and type itself" with scenarios {
   expect_report(
@@ -401,6 +401,64 @@ test "the next composition's text is found doubled though it was canceled" with 
 
       """,
   )
+}
+
+test "one line may type two joined compositions' texts, but a canceled one's only comes once"
+    with scenarios {
+  with_tool(() => {
+    write_file(
+      "both.keys",
+      """
+        system macos
+        0 compose start
+        2000 down 15
+        2001 compose commit "한"
+        2002 compose update "ㄱ"
+        2050 up 15
+        3000 blur
+        3001 compose commit "ㄱ"
+        3002 app text "한ㄱ"
+        """,
+    )
+    write_file(
+      "canceled.keys",
+      """
+        system macos
+        0 compose start
+        2000 down 15
+        2001 compose commit "한"
+        2001 app text "한"
+        2002 compose update "ㄱ"
+        2050 up 15
+        3000 blur
+        3001 compose cancel
+        3002 app text "ㄱ"
+        3003 app text "ㄱ"
+        """,
+    )
+    expect run_command("-p profiles both.keys canceled.keys") == CommandResult {
+      exit_code: 1,
+      stdout: """
+        both.keys (macos): no divergence found
+        Keys: 1 fresh press, 2 compositions.
+        Shortcuts: none.
+
+        canceled.keys (macos): 1 divergence
+
+        line 11: doubled character: the app typed "ㄱㄱ" for the composed "ㄱ"
+           6 | 2002 compose update "ㄱ"  <- composing starts
+           7 | 2050 up 15 (R)
+           8 | 3000 blur
+           9 | 3001 compose cancel       <- composing ends
+          10 | 3002 app text "ㄱ"        <- typed
+          11 | 3003 app text "ㄱ"        <- more than was composed
+
+        Keys: 1 fresh press, 2 compositions.
+        Shortcuts: none.
+
+        """,
+    }
+  })
 }
 
 test "doubled text is found though an empty composition was canceled in between" with scenarios {

@@ -33,6 +33,127 @@ test "the key whose shortcut reveals a stuck modifier is the first that it affec
   )
 }
 
+test "a stuck and a missed modifier that begin on one line are reported in that order"
+    with scenarios {
+  expect_report(
+    """
+      system macos
+      0 down 55
+      100 blur
+      2000 focus held=Ctrl
+      2500 down 1
+      2501 app shortcut Meta+S
+      2550 up 1
+      3000 down 4
+      3001 app text "h"
+      3050 up 4
+      3200 up 59 held=none
+      """,
+    1,
+    """
+      r.keys (macos): 2 divergences
+
+      line 4: stuck modifier: the app believed Meta was down, but it was up
+        It was released while the window was out of focus, so the app wasn't told.
+        Meanwhile 2 keys were pressed and 1 shortcut fired.
+        2 | 0 down 55 (LeftMeta)      <- the app sees Meta go down
+        3 | 100 blur                  <- the focus is lost
+        4 | 2000 focus held=Ctrl      <- the focus is back; Meta is up from here
+        5 | 2500 down 1 (S)           <- the first key that it affects
+        6 | 2501 app shortcut Meta+S  <- the app acts on it
+        7 | 2550 up 1 (S)
+        8 | 3000 down 4 (H)
+        9 | 3001 app text "h"         <- it ends here
+
+      line 4: missed modifier: the app believed Ctrl was up, but it was down
+        Its press never reached the app.
+        Meanwhile 2 keys were pressed and 1 shortcut fired.
+         4 | 2000 focus held=Ctrl             <- Ctrl is down from here
+         5 | 2500 down 1 (S)                  <- the first key that it affects
+         6 | 2501 app shortcut Meta+S         <- the app acts on it
+           | ... 4 events
+        11 | 3200 up 59 held=none (LeftCtrl)  <- it ends here
+
+      Keys: 3 fresh presses.
+      Shortcuts: 1 wrong.
+
+      """,
+  )
+}
+
+test "one release for both Shift keys leaves Shift stuck" with scenarios {
+  expect_report(
+    """
+      system windows
+      0 down 0xA0
+      100 down 0xA1
+      300 up 0xA1
+      900 down 0x0D
+      901 app shortcut Shift+Enter
+      950 up 0x0D
+      """,
+    1,
+    """
+      r.keys (windows): 1 divergence
+
+      line 4: stuck modifier: the app believed Shift was down, but it was up
+        Both of its keys were down, and the system sends only one release for them.
+        Meanwhile 1 key was pressed and 1 shortcut fired. It lasted to the end of the recording.
+        2 | 0 down 0xA0 (LeftShift)       <- the app sees Shift go down
+        3 | 100 down 0xA1 (RightShift)
+        4 | 300 up 0xA1 (RightShift)      <- Shift is up from here
+        5 | 900 down 0x0D (Enter)         <- the first key that it affects
+        6 | 901 app shortcut Shift+Enter  <- the app acts on it
+
+      Keys: 3 fresh presses.
+      Shortcuts: 1 wrong.
+
+      """,
+  )
+}
+
+test "a key that the app lists after its release is stuck, or undecided if that may be hidden"
+    with scenarios {
+  expect_report(
+    """
+      system macos
+      0 down 0
+      1 app text "a"
+      80 up 0
+      90 app holds A
+      200 app holds none
+      1000 down 55
+      1100 down 6
+      1101 app shortcut Meta+Z
+      1300 up 55
+      1301 app holds Z
+      """,
+    1,
+    """
+      r.keys (macos): 1 divergence, 1 undecided
+
+      line 5: stuck key: the app believed A was down, but it was up
+        The app was sent the release, but went on as if the key were down.
+        Meanwhile 0 keys were pressed.
+        4 | 80 up 0 (A)         <- A is up from here
+        5 | 90 app holds A      <- the app says so
+        6 | 200 app holds none  <- it ends here
+
+      line 11: stuck key (undecided): the app believed Z was down, while its state was unknown
+        The system may hide a release while a modifier is held, and none has come.
+        Meanwhile 0 keys were pressed. It lasted to the end of the recording.
+         8 | 1100 down 6 (Z)           <- the app sees Z go down; Z is unknown from here
+         9 | 1101 app shortcut Meta+Z
+        10 | 1300 up 55 (LeftMeta)
+        11 | 1301 app holds Z          <- the app says so
+
+      Keys: 3 fresh presses.
+      Shortcuts: 1 correct.
+
+      """,
+  )
+}
+
 test "the release of the only Alt key shows that Alt is up" with scenarios {
   expect_report(
     """
@@ -171,6 +292,32 @@ test "a letter that arrives after Shift has gone down clears a correct app after
       r.keys (windows): no divergence found
       Keys: 3 fresh presses.
       Shortcuts: none.
+
+      """,
+  )
+}
+
+test "composed text doesn't make a modifier missed that turns out to be down" with scenarios {
+  expect_report(
+    """
+      system x11
+      0 down 64
+      100 blur
+      2000 focus
+      4000 down 26
+      4001 compose commit "é"
+      4002 app text "é"
+      4050 up 26
+      4500 down 39 held=Alt
+      4501 app shortcut Alt+S
+      4550 up 39 held=Alt
+      4600 up 64 held=Alt
+      """,
+    0,
+    """
+      r.keys (x11): no divergence found
+      Keys: 3 fresh presses, 1 composition.
+      Shortcuts: 1 correct.
 
       """,
   )

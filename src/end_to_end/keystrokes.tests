@@ -51,6 +51,36 @@ test "the gestures can be listed" with scenarios {
   })
 }
 
+test "paired repeats are one held key, whose shortcuts are counted apart" with scenarios {
+  expect_report(
+    """
+      system x11
+      0 down 37
+      100 down 52
+      101 app shortcut Ctrl+Z
+      600 up 52
+      600 app holds Ctrl+Z
+      600 down 52
+      601 app shortcut Ctrl+Z
+      630 up 52
+      631 down 52
+      632 app shortcut Ctrl+Z
+      650 up 52
+      700 up 37
+      701 app holds none
+      """,
+    0,
+    """
+      r.keys (x11): no divergence found
+        line 3: Ctrl+Z, held for 2 repeats
+      Keys: 2 fresh presses, 2 repeats.
+      Shortcuts: 1 correct, 2 on repeats.
+
+      """,
+    flags: "--gestures",
+  )
+}
+
 test "a key that's held in a composition is listed once" with scenarios {
   expect_gestures(
     `system macos; 0 down 0; 1 compose start; 500 down 0 repeat; 530 down 0 repeat; 540 up 0; `

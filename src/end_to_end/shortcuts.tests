@@ -51,6 +51,42 @@ test "each kind of wrong shortcut is shown with its events" with scenarios {
   })
 }
 
+test "a shortcut that's fired on an echo is doubled, and one for another key has no press"
+    with scenarios {
+  expect_report(
+    """
+      system x11
+      0 down 37
+      100 down 39
+      101 app shortcut Ctrl+S
+      102 down 39
+      103 app shortcut Ctrl+S
+      150 up 39
+      400 app shortcut Ctrl+Z
+      500 up 37
+      """,
+    1,
+    """
+      r.keys (x11): 2 divergences
+
+      line 6: doubled shortcut: the app fired Ctrl+S again for the same keystroke
+        3 | 100 down 39 (S)          <- the keystroke
+        4 | 101 app shortcut Ctrl+S  <- fired
+        5 | 102 down 39 (S, echo)
+        6 | 103 app shortcut Ctrl+S  <- fired again
+
+      line 8: shortcut without a press: the app fired Ctrl+Z, but the last key pressed was S
+        3 | 100 down 39 (S)          <- the last press
+          | ... 4 events
+        8 | 400 app shortcut Ctrl+Z  <- the app fires a shortcut
+
+      Keys: 2 fresh presses.
+      Shortcuts: 1 correct, 2 wrong.
+
+      """,
+  )
+}
+
 test "the key that cancels a composition after the focus returns is no correct shortcut"
     with scenarios {
   expect_report(
