@@ -3,17 +3,17 @@
 // The app is taken to hold each key from the press that it's sent until the release that it's sent.
 // Where its own lines show otherwise, they win.
 import ./characters { Characters, is_shown_wrongly }
+import ./deliveries
 import ./episodes { Answer, Cause, Episode, Mismatch }
+import ./evidence { Evidence }
 import ./findings { Finding, Mark }
 import ./gestures { At, Gestures, Stroke }
 import ./history
-import ./keyboard { Keyboard, State }
-import ./keys { Key, Modifier, Side }
-import ./presses
+import ./keyboard { State }
+import ./keys { Key, Modifier }
 import ./profile { Profile }
 import ./recording { Chord, Event }
 import ./shortcuts
-import ./stand_ins { HiddenPresses }
 
 part proofs/belief
 
@@ -91,7 +91,7 @@ fn episodes_of(
   // No key is called stuck if it was pressed, or the focus lost, with no sign of a release since.
   claim every episode in result { is_fair(episode, events, habits) }
 
-  var tracker = Tracker { events, rebuilt, checked, habits }
+  var tracker = Tracker { checked, evidence: Evidence(events, rebuilt, habits) }
   for at in 0..events.size {
     invariant every stroke in rebuilt.strokes {
       stroke.at >= at or tracker.has_judged(stroke, stroke.replies)
@@ -129,30 +129,23 @@ data Explanation { cause: Cause, origin: List<Mark> }
 
 // A map here is by a key's family, unless it says otherwise.
 type Tracker {
-  events: [Event],
-  rebuilt: read Gestures,
   checked: read Characters,
-  habits: read Profile,
-  keyboard: Keyboard = Keyboard.new(),
-  hidden: HiddenPresses = HiddenPresses.new(),
+  evidence: Evidence,
   believed: Set<Key> = Set(),  // with no side, if only the app's own lines show it
   open: Map<Key, Episode> = Map(),
   closed: List<Episode> = [],
-  mid_repeat: Key? = none,  // between the release and the press of a paired repeat
   set_aside: Set<Key> = Set(),  // beliefs that composed text cleared while the key was unknown
   alt_may_be_alt_gr_since: At? = none,  // where a belief in Alt began that may be one in AltGr
 
   // The rest is history, for explaining an episode.
-  unreleased: Map<Key, At> = Map(),  // by key: a press that the app was sent no release for
-  last_release: Map<Key, At> = Map(),  // that the app was sent
-  last_change: Map<Key, (State, At)> = Map(),  // in the key's real state
-  last_seen_down: Map<Key, At> = Map(),  // while the window had the focus
+  last_change: Map<Key, (State, At)> = Map(),   // in the key's real state
+  last_seen_down: Map<Key, At> = Map(),         // while the window had the focus
   lost_releases: Map<At, Explanation> = Map(),  // by the press that was left stuck
-  blurs: List<At> = [],
-  last_focus: At? = none,
 }
-  claim every key, episode in @open { episode.key == key and is_fair(episode, @events, @habits) }
-  claim every episode in @closed { is_fair(episode, @events, @habits) }
+  claim every key, episode in @open {
+    episode.key == key and is_fair(episode, @evidence.events, @evidence.habits)
+  }
+  claim every episode in @closed { is_fair(episode, @evidence.events, @evidence.habits) }
   // An episode that has counted a wrong shortcut or text is never dropped.
   claim every method { @keeps_blame_of(old self) }
 
@@ -162,20 +155,22 @@ const alt_key = Key.modifier(:alt, :either)
 const alt_gr_key = Key.modifier(:alt_gr, :either)
 
 fn Tracker.step(edit self, at: At) {
-  proved require @rebuilt.agrees_with(@events, @habits), @is_not_ahead_of(at), @has_observed(at)
+  proved require @evidence.rebuilt.agrees_with(@evidence.events, @evidence.habits),
+    @is_not_ahead_of(at),
+    @has_observed(at)
   claim @has_reached(at)
-  claim if @rebuilt.roles[at] is :stroke(index) {
-    @has_judged(@rebuilt.strokes[index], @rebuilt.strokes[index].replies)
-      and @has_judged_text(index, @rebuilt.strokes[index])
+  claim if @evidence.rebuilt.roles[at] is :stroke(index) {
+    @has_judged(@evidence.rebuilt.strokes[index], @evidence.rebuilt.strokes[index].replies)
+      and @has_judged_text(index, @evidence.rebuilt.strokes[index])
   }
 
   @observe(at)
   @compare_all(at)
-  if @events[at].action is :app_holds(held) { @learn_from_list(held, at) }
-  if @rebuilt.roles[at] is :stroke(index) {
-    stroke = @rebuilt.strokes[index]
+  if @evidence.events[at].action is :app_holds(held) { @learn_from_list(held, at) }
+  if @evidence.rebuilt.roles[at] is :stroke(index) {
+    stroke = @evidence.rebuilt.strokes[index]
     @count_press(stroke)
-    proof history.focus_agrees(@events, at + 1, @habits)
+    proof history.focus_agrees(@evidence.events, at + 1, @evidence.habits)
 
     // The replies are read now, since a modifier may be released before the app gets to answer.
     @learn_from_shortcuts(stroke)
@@ -188,24 +183,13 @@ fn Tracker.step(edit self, at: At) {
 }
 
 fn Tracker.observe(edit self, at: At) {
-  proved require @rebuilt.has_right_roles(@events, @habits), @has_observed(at)
+  proved require @evidence.rebuilt.has_right_roles(@evidence.events, @evidence.habits),
+    @has_observed(at)
   claim @has_observed(at + 1)
 
-  event = @events[at]
-  if @rebuilt.roles[at] == :phantom {
-    @keyboard.observe_phantom()
-  } else {
-    @hidden.observe(event, @keyboard, @habits)
-    @keyboard.observe(event, @habits)
-  }
-
-  if event.key() is some(key) {
-    @mid_repeat = if presses.is_half_of_repeat(@events, at, @habits) { key.family() } else { none }
-  }
-
-  if event.action is :blur { @blurs.push(at) }
-  if event.action is :focus { @last_focus = at }
-  if @keyboard.is_focused { @deliver(at) }
+  @evidence.observe(at)
+  event = @evidence.events[at]
+  if @evidence.keyboard.is_focused { @deliver(at) }
   @settle_alt()
   if not @set_aside.is_empty() { @settle_set_aside(event) }
   if event.key() is some(key) and key is :ordinary(_) { @note_change(key, at) }
@@ -234,12 +218,6 @@ fn Tracker.count_press(edit self, stroke: Stroke) {
   }
 }
 
-// The state that the app's belief is judged by. An app may know which key a stand-in really was.
-fn Tracker.state(self, key: Key) -> State {
-  state = @keyboard.state(key)
-  if state == :up and @hidden.may_include(key) { :unknown } else { state }
-}
-
 // Apps seldom keep track of ordinary keys, so one is only followed once the app says it holds it.
 fn Tracker.watched_ordinary_keys(self) -> List<Key> {
   var watched = @believed.filter(key => key is :ordinary(_)).into_list()
@@ -263,7 +241,7 @@ fn Tracker.learn_from_list(edit self, held: [Key], at: At) {
     if @is_in_transit(key) { continue }
 
     // While AltGr is unknown, its other name is no grounds for calling a key stuck.
-    is_excused = is_renaming or (@keyboard.state(key) == :up and @may_rename_alt_gr(shown))
+    is_excused = is_renaming or (@evidence.keyboard.state(key) == :up and @may_rename_alt_gr(shown))
     is_held = @meaning(key, held.has(key), is_excused) else continue
     @learn(key, is_held, at)
     if @is_passing_phantom(key) { continue }
@@ -285,11 +263,11 @@ fn Tracker.is_listed_before(self, key: Key, press: At, text_at: At) -> Bool {
   if @open.get(key)?.is_listed == true { return true }
   var is_halfway = false
   for at in press + 1..text_at {
-    match @events[at].action {
+    match @evidence.events[at].action {
       :app_holds(held) if not (is_halfway and @is_hidden_halfway(key)) =>
         return held.has(key) == @believes(key)
       :down(moved, _) | :up(moved) => {
-        is_halfway = @rebuilt.roles[at] == :phantom
+        is_halfway = @evidence.is_phantom(at)
         if moved.family() == key and not is_halfway { return false }
       }
       :blur | :focus => return false
@@ -307,7 +285,7 @@ fn Tracker.learn_from_shortcuts(edit self, stroke: Stroke) {
   for done, at in stroke.replies {
     invariant @is_at(stroke), @has_judged(stroke, stroke.replies[..done]), @keeps_blame_of(old self)
 
-    :app_shortcut(chord) = @events[at].action else continue
+    :app_shortcut(chord) = @evidence.events[at].action else continue
 
     // A shortcut for another key is a finding by itself, and says nothing about this moment.
     if chord.is_for(stroke.key) {
@@ -320,13 +298,13 @@ fn Tracker.learn_from_shortcuts(edit self, stroke: Stroke) {
 // shortcut. If a modifier went down before the app answered, the answer is among that one's
 // replies.
 fn Tracker.text_for(self, index: Size) -> At? {
-  stroke = @rebuilt.strokes[index]
+  stroke = @evidence.rebuilt.strokes[index]
   if stroke.key is :modifier(_, _) { return none }
-  for later in @rebuilt.strokes[index..] {
+  for later in @evidence.rebuilt.strokes[index..] {
     if later.key is :ordinary(_) and later.at != stroke.at { return none }
     first = later.replies.first() else continue
-    has_fired = later.replies.any(at => @events[at].action is :app_shortcut(_))
-    has_refocused = @events[stroke.at..first].any(event => event.action is :focus)
+    has_fired = later.replies.any(at => @evidence.events[at].action is :app_shortcut(_))
+    has_refocused = @evidence.events[stroke.at..first].any(event => event.action is :focus)
     return if has_fired or has_refocused { none } else { first }
   }
 
@@ -340,7 +318,7 @@ fn Tracker.learn_from_typing(edit self, stroke: Stroke, text_at: At) {
   claim @is_at(stroke)
 
   for modifier in Modifier.all {
-    if @habits.typing_modifiers.has(modifier) or stroke.down.has(modifier) { continue }
+    if @evidence.habits.typing_modifiers.has(modifier) or stroke.down.has(modifier) { continue }
     key = Key.modifier(modifier, :either)
     if @is_listed_before(key, stroke.at, text_at) { continue }
     may_be_held = stroke.unknown.has(modifier) and (@believes(key) or @set_aside.has(key))
@@ -354,8 +332,8 @@ fn Tracker.learn_from_typing(edit self, stroke: Stroke, text_at: At) {
 fn Tracker.settle_set_aside(edit self, event: Event) {
   if event.action is :up(key) { _ = @set_aside.swap_remove(key.family()) }
   for key in @set_aside.keys() {
-    if @keyboard.state(key) == :down { @believed.add(key) }
-    if @keyboard.state(key) != :unknown { _ = @set_aside.swap_remove(key) }
+    if @evidence.keyboard.state(key) == :down { @believed.add(key) }
+    if @evidence.keyboard.state(key) != :unknown { _ = @set_aside.swap_remove(key) }
   }
 }
 
@@ -376,7 +354,7 @@ fn Tracker.learn_from_answer(
 
   // An answer that renames AltGr is still wrong, so it's taken at its word about one key. That's
   // Ctrl, unless the tester may really be holding it.
-  blamed: Modifier = if @keyboard.state(ctrl_key) == :up { :ctrl } else { :alt_gr }
+  blamed: Modifier = if @evidence.keyboard.state(ctrl_key) == :up { :ctrl } else { :alt_gr }
   is_renaming = @renames_alt_gr(held) and not unshown.has(blamed)
   for done, modifier in Modifier.all {
     invariant @is_at(stroke), @keeps_blame_of(old self)
@@ -391,7 +369,8 @@ fn Tracker.learn_from_answer(
     if unshown.has(modifier) { continue }
     key = Key.modifier(modifier, :either)
     is_held = @meaning(key, held.has(modifier), is_renaming and modifier != blamed) else continue
-    is_clearing_text = answer != :shortcut and episodes.mismatch(key, is_held, @state(key)) is none
+    is_clearing_text =
+      answer != :shortcut and episodes.mismatch(key, is_held, @evidence.state(key)) is none
     if is_clearing_text and @is_listed_before(key, stroke.at, at) { continue }
     @learn(key, is_held, at)
     @compare(key, stroke.at)
@@ -409,23 +388,23 @@ fn Tracker.learn_from_answer(
 
 // The app has been sent one event of two, so its list says nothing about these keys.
 fn Tracker.is_in_transit(self, key: Key) -> Bool {
-  @mid_repeat == key or (@keyboard.is_halfway and @is_hidden_halfway(key))
+  @evidence.mid_repeat == key or (@evidence.keyboard.is_halfway and @is_hidden_halfway(key))
 }
 
 fn Tracker.is_hidden_halfway(self, key: Key) -> Bool {
-  if key == alt_key and @habits.makes_up_ctrl_for_alt_gr() { return true }
-  @habits.phantom is some(phantom)
+  if key == alt_key and @evidence.habits.makes_up_ctrl_for_alt_gr() { return true }
+  @evidence.habits.phantom is some(phantom)
     and (key == phantom.key.family() or key == phantom.before.family())
 }
 
 // Whether one of the app's lines, which shows these modifiers, says Ctrl+Alt for AltGr.
 fn Tracker.renames_alt_gr(self, shown: [Modifier]) -> Bool {
-  @may_rename_alt_gr(shown) and @keyboard.state(alt_gr_key) == :down
+  @may_rename_alt_gr(shown) and @evidence.keyboard.state(alt_gr_key) == :down
 }
 
 fn Tracker.may_rename_alt_gr(self, shown: [Modifier]) -> Bool {
-  @habits.makes_up_ctrl_for_alt_gr()
-    and @keyboard.state(alt_gr_key) != :up
+  @evidence.habits.makes_up_ctrl_for_alt_gr()
+    and @evidence.keyboard.state(alt_gr_key) != :up
     and shown.has(:ctrl)
     and shown.has(:alt)
     and not shown.has(:alt_gr)
@@ -434,7 +413,7 @@ fn Tracker.may_rename_alt_gr(self, shown: [Modifier]) -> Bool {
 fn Tracker.note_name_of_alt(edit self, shown: [Modifier], at: At) {
   if not @may_rename_alt_gr(shown) {
     @alt_may_be_alt_gr_since = none
-  } else if @keyboard.state(alt_gr_key) == :unknown and not @believes(alt_key) {
+  } else if @evidence.keyboard.state(alt_gr_key) == :unknown and not @believes(alt_key) {
     @alt_may_be_alt_gr_since = at
   }
 }
@@ -442,8 +421,8 @@ fn Tracker.note_name_of_alt(edit self, shown: [Modifier], at: At) {
 // An Alt that may have been AltGr isn't left stuck if the app has been sent AltGr's release.
 fn Tracker.settle_alt(edit self) {
   since = @alt_may_be_alt_gr_since else return
-  release = @last_release.get(alt_gr_key) else return
-  if release < since or @keyboard.state(alt_key) != :up { return }
+  release = @evidence.sent.last_release(alt_gr_key) else return
+  if release < since or @evidence.keyboard.state(alt_key) != :up { return }
   _ = @believed.swap_remove(alt_key)
   @alt_may_be_alt_gr_since = none
 }
@@ -452,11 +431,12 @@ fn Tracker.settle_alt(edit self) {
 // One that renames AltGr shows Ctrl and Alt anyway, so it only bears out what has other grounds.
 fn Tracker.meaning(self, key: Key, is_named: Bool, is_renaming: Bool) -> Bool? {
   if not is_renaming { return is_named }
-  state = @keyboard.state(key)
+  state = @evidence.keyboard.state(key)
   has_grounds = state == :down or @believes(key)
   is_borne_out = match key {
     :modifier(:alt, _) => has_grounds
-    :modifier(:ctrl, _) => state != :unknown and (has_grounds or @unreleased_press(key) is not none)
+    :modifier(:ctrl, _) =>
+      state != :unknown and (has_grounds or @evidence.sent.last_unreleased_press(key) is not none)
     // Renaming it again doesn't put right a shortcut that did the same.
     :modifier(:alt_gr, _) => @open.get(key)?.cause != Cause.alt_gr_renamed
     else => return is_named
@@ -479,35 +459,25 @@ fn Tracker.learn(edit self, key: Key, is_held: Bool, at: At) {
 
   // An episode that was only inferred was a wrong guess, unless the app may have reset itself on a
   // loss of focus after the harm was done.
-  may_have_reset = episode.first_press is some(press) and @blur_after(press) is not none
+  may_have_reset =
+    episode.first_press is some(press) and @evidence.sent.blur_after(press) is not none
   if episode.first_sign is not none or may_have_reset { @closed.push(episode.ended(at)) }
 }
 
 // Whether the evidence supports the key's episode at this moment.
 fn Tracker.is_current(self, key: Key) -> Bool {
-  @open.get(key)?.mismatch == episodes.mismatch(key, @believes(key), @state(key))
+  @open.get(key)?.mismatch == episodes.mismatch(key, @believes(key), @evidence.state(key))
 }
 
 fn Tracker.deliver(edit self, at: At) {
-  match @events[at].action {
+  match @evidence.events[at].action {
     :down(key, _) => {
-      is_fresh = @rebuilt.roles[at] is :stroke(it) and @rebuilt.strokes[it].kind == :fresh
-      is_new = is_fresh or @rebuilt.roles[at] == :phantom
+      is_new = @evidence.is_fresh_press(at) or @evidence.is_phantom(at)
       if key is :modifier(_, _) and (is_new or not @is_shown_missed(key.family())) {
         @believed.add(key)
       }
-
-      if is_fresh or not @unreleased.has(key) { @unreleased[key] = at }
     }
-    :up(key) => {
-      // A release with no side stands for both, and any release settles a belief with no side.
-      for released in if key == key.family() { sides_of(key) } else { [key, key.family()] } {
-        _ = @believed.swap_remove(released)
-        _ = @unreleased.swap_remove(released)
-      }
-
-      @last_release[key.family()] = at
-    }
+    :up(key) => for released in deliveries.released_by(key) { _ = @believed.swap_remove(released) }
     else => {}
   }
 }
@@ -519,25 +489,17 @@ fn Tracker.is_shown_missed(self, family: Key) -> Bool {
     and episode.first_sign is not none
 }
 
-fn sides_of(family: Key) -> List<Key> {
-  :modifier(modifier, _) = family else return [family]
-  Side.all.map(side => Key.modifier(modifier, side))
-}
-
 fn Tracker.believes(self, family: Key) -> Bool { @believed.any(key => key.family() == family) }
 
 fn Tracker.note_change(edit self, key: Key, at: At) {
-  state = @keyboard.state(key)
-  if state == :down and @keyboard.is_focused { @last_seen_down[key] = at }
+  state = @evidence.keyboard.state(key)
+  if state == :down and @evidence.keyboard.is_focused { @last_seen_down[key] = at }
   if state != (@last_change.get(key).map(it => it.0) else :up) { @last_change[key] = (state, at) }
 }
 
-// Every app is sent the phantom Ctrl for as long as AltGr is down, so that alone is no finding.
+// A phantom that's due is no finding by itself.
 fn Tracker.is_passing_phantom(self, key: Key) -> Bool {
-  @habits.phantom is some(phantom)
-    and phantom.key.family() == key
-    and not @open.has(key)
-    and (@keyboard.is_halfway or @keyboard.state(phantom.before) == :down)
+  @evidence.is_phantom_due(key) and not @open.has(key)
 }
 
 // Starts or ends the key's episode. What the app believes only matters while it has the focus.
@@ -545,14 +507,14 @@ fn Tracker.compare(edit self, key: Key, at: At) {
   proved require @has_reached(at)
   claim @has_reached(at)
 
-  claim if @keyboard.is_focused
-      and episodes.mismatch(key, @believes(key), @state(key)) is some(now) {
+  claim if @evidence.keyboard.is_focused
+      and episodes.mismatch(key, @believes(key), @evidence.state(key)) is some(now) {
     now == :doubtful or (@open.get(key) is some(episode) and episode.mismatch == now)
   }
 
-  if not @keyboard.is_focused { return }
+  if not @evidence.keyboard.is_focused { return }
   is_believed = @believes(key)
-  state = @state(key)
+  state = @evidence.state(key)
   now = episodes.mismatch(key, is_believed, state)
   if @open.get(key) is some(episode) {
     // Losing sight of a key doesn't make the app let go of it. But one that it missed may be up.
@@ -563,7 +525,7 @@ fn Tracker.compare(edit self, key: Key, at: At) {
   }
 
   if now is some(mismatch) {
-    proof history.up_is_known(@events, at + 1, key, @habits)
+    proof history.up_is_known(@evidence.events, at + 1, key, @evidence.habits)
     explanation = @explain(key, mismatch)
     @open[key] = Episode(key, mismatch, at, explanation.cause, explanation.origin)
   }
@@ -574,10 +536,10 @@ fn Tracker.compare(edit self, key: Key, at: At) {
 fn Tracker.explain(edit self, key: Key, mismatch: Mismatch) -> Explanation {
   claim identical(self, Tracker { ..old self, lost_releases: @lost_releases })
 
-  latest = @unreleased_press(key)
+  latest = @evidence.sent.last_unreleased_press(key)
   if mismatch != :stuck { return @explanation_of(key, mismatch, latest) }
-  for press in @unreleased_presses(key) {
-    if @rebuilt.roles[press] == :phantom or @lost_releases.has(press) { continue }
+  for press in @evidence.sent.unreleased_presses(key) {
+    if @evidence.is_phantom(press) or @lost_releases.has(press) { continue }
     @lost_releases[press] = @explanation_of(key, mismatch, press)
   }
 
@@ -591,21 +553,13 @@ fn Tracker.explanation_of(self, key: Key, mismatch: Mismatch, press: At?) -> Exp
   Explanation { cause, origin: @origin_of(key, cause, press) }
 }
 
-fn Tracker.unreleased_presses(self, family: Key) -> List<At> {
-  sides_of(family).filter_map(key => @unreleased.get(key))
-}
-
-fn Tracker.unreleased_press(self, family: Key) -> At? { @unreleased_presses(family).max() }
-
-fn Tracker.blur_after(self, at: At) -> At? { @blurs.get(@blurs.partition_point(blur => blur < at)) }
-
 // The loss of focus that may have hidden this press's release. One that the key outlasted didn't.
 fn Tracker.hiding_blur(self, key: Key, press: At) -> At? {
-  @blur_after(max(press, @last_seen_down.get(key) else press))
+  @evidence.sent.blur_after(max(press, @last_seen_down.get(key) else press))
 }
 
 fn Tracker.cause_of(self, key: Key, mismatch: Mismatch, press: At?) -> Cause {
-  has_blurred = press is some(at) and @last_focus is some(focus) and focus > at
+  has_blurred = press is some(at) and @evidence.sent.last_focus is some(focus) and focus > at
   match mismatch {
     :missed if press is none => if @was_released_early(key) {
       :released_early
@@ -613,7 +567,7 @@ fn Tracker.cause_of(self, key: Key, mismatch: Mismatch, press: At?) -> Cause {
       :press_unseen
     }
     :missed => if has_blurred { :press_before_blur } else { :press_ignored }
-    :doubtful if @habits.stand_ins.has(key) => :no_evidence
+    :doubtful if @evidence.habits.stand_ins.has(key) => :no_evidence
     :doubtful => if key is :ordinary(_) and press is not none and not has_blurred {
       :release_hidden
     } else {
@@ -622,7 +576,7 @@ fn Tracker.cause_of(self, key: Key, mismatch: Mismatch, press: At?) -> Cause {
     :stuck => match press {
       none => if @was_sent_last_release(key) { :release_ignored } else { :unexplained }
       some(at) if @hiding_blur(key, at) is not none => :release_lost_in_blur
-      some(at) if @rebuilt.roles[at] == :phantom => :phantom_press
+      some(at) if @evidence.is_phantom(at) => :phantom_press
       some(at) if @has_shared_release_since(key, at) => :release_shared
       some(_) => :release_lost
     }
@@ -630,41 +584,48 @@ fn Tracker.cause_of(self, key: Key, mismatch: Mismatch, press: At?) -> Cause {
 }
 
 fn Tracker.was_sent_last_release(self, key: Key) -> Bool {
-  @last_release.get(key) is some(release) and @last_change.get(key) == (State.up, release)
+  @evidence.sent.last_release(key) is some(release) and @last_change.get(key) == (State.up, release)
 }
 
 // The app was sent a release, such as a phantom's, after the key last went down.
 fn Tracker.was_released_early(self, key: Key) -> Bool {
-  @last_release.get(key) is some(release)
+  @evidence.sent.last_release(key) is some(release)
     and @last_change.get(key) is some((:down, since))
     and release > since
 }
 
 fn Tracker.has_shared_release_since(self, key: Key, press: At) -> Bool {
   key is :modifier(modifier, _)
-    and @habits.one_release_for.has(modifier)
-    and @last_release.get(key) is some(release)
+    and @evidence.habits.one_release_for.has(modifier)
+    and @evidence.sent.last_release(key) is some(release)
     and release > press
 }
 
 // The press that the app went by, the loss of focus since then, and the evidence against it.
 fn Tracker.origin_of(self, key: Key, cause: Cause, unreleased: At?) -> List<Mark> {
   var marks = List<Mark>()
-  if cause == :released_early and @last_release.get(key) is some(at) {
+  if cause == :released_early and @evidence.sent.last_release(key) is some(at) {
     marks.push(Mark { at, note: "the app sees {key} go up" })
   }
 
   if unreleased is some(press) {
     marks.push(Mark { at: press, note: "the app sees {key} go down" })
-    loss = if cause == :press_before_blur { @blur_after(press) } else { @hiding_blur(key, press) }
+    loss = if cause == :press_before_blur {
+      @evidence.sent.blur_after(press)
+    } else {
+      @hiding_blur(key, press)
+    }
+
     if loss is some(blur) {
       marks.push(Mark { at: blur, note: "the focus is lost" })
-      if @last_focus is some(at) { marks.push(Mark { at, note: "the focus is back" }) }
+      if @evidence.sent.last_focus is some(at) {
+        marks.push(Mark { at, note: "the focus is back" })
+      }
     }
   }
 
   // An ordinary key's entry is from its own last event, so a loss of focus may have outdated it.
-  if @last_change.get(key) is some((state, at)) and state == @state(key) {
+  if @last_change.get(key) is some((state, at)) and state == @evidence.state(key) {
     marks.push(Mark { at, note: "{key} is {state} from here" })
   }
 

@@ -6,7 +6,10 @@ spec fn Tracker.is_not_ahead_of(self, at: Int) -> Bool {
 }
 
 spec fn Tracker.has_observed(self, count: Int) -> Bool {
-  identical(history.keyboard_at(@events, count, @habits), some(@keyboard))
+  identical(
+    history.keyboard_at(@evidence.events, count, @evidence.habits),
+    some(@evidence.keyboard),
+  )
 }
 
 spec fn Tracker.has_reached(self, at: Int) -> Bool {
@@ -14,7 +17,9 @@ spec fn Tracker.has_reached(self, at: Int) -> Bool {
 }
 
 spec fn Tracker.is_at(self, stroke: Stroke) -> Bool {
-  @has_reached(stroke.at) and @keyboard.is_focused and gestures.has_modifiers_of(stroke, @keyboard)
+  @has_reached(stroke.at)
+    and @evidence.keyboard.is_focused
+    and gestures.has_modifiers_of(stroke, @evidence.keyboard)
 }
 
 spec fn Tracker.blames(self, key: Key, press: Int, answer: At) -> Bool {
@@ -30,7 +35,7 @@ spec fn Tracker.keeps_blame_of(self, before: Tracker) -> Bool {
 
 spec fn Tracker.has_judged(self, stroke: Stroke, replies: [At]) -> Bool {
   every at in replies {
-    if @events.get(at) is some(event) and event.action is :app_shortcut(chord) {
+    if @evidence.events.get(at) is some(event) and event.action is :app_shortcut(chord) {
       not shortcuts.is_key_of(chord, stroke) or @has_judged_answer(stroke, chord.modifiers, [], at)
     }
   }
