@@ -2,15 +2,15 @@
 //
 // The app is taken to hold each key from the press that it's sent until the release that it's sent.
 // Where its own lines show otherwise, they win.
+import ./causes { Explainer }
 import ./characters { Characters, is_shown_wrongly }
 import ./deliveries
 import ./episodes { Answer, Cause, Episode, Mismatch }
 import ./evidence { Evidence }
-import ./findings { Finding, Mark }
+import ./findings { Finding }
 import ./gestures { At, Gestures, Stroke }
 import ./history
-import ./keyboard { State }
-import ./keys { Key, Modifier }
+import ./keys { Key, Modifier, modifier_keys }
 import ./profile { Profile }
 import ./recording { Chord, Event }
 import ./shortcuts
@@ -125,22 +125,16 @@ spec fn culprit(wrong: Modifier, stroke: Stroke, held: [Modifier], unshown: [Mod
   :modifier(if is_own { wrong } else { blamed }, :either)
 }
 
-data Explanation { cause: Cause, origin: List<Mark> }
-
 // A map here is by a key's family, unless it says otherwise.
 type Tracker {
   checked: read Characters,
   evidence: Evidence,
+  explainer: Explainer = Explainer.new(),
   believed: Set<Key> = Set(),  // with no side, if only the app's own lines show it
   open: Map<Key, Episode> = Map(),
   closed: List<Episode> = [],
   set_aside: Set<Key> = Set(),  // beliefs that composed text cleared while the key was unknown
   alt_may_be_alt_gr_since: At? = none,  // where a belief in Alt began that may be one in AltGr
-
-  // The rest is history, for explaining an episode.
-  last_change: Map<Key, (State, At)> = Map(),   // in the key's real state
-  last_seen_down: Map<Key, At> = Map(),         // while the window had the focus
-  lost_releases: Map<At, Explanation> = Map(),  // by the press that was left stuck
 }
   claim every key, episode in @open {
     episode.key == key and is_fair(episode, @evidence.events, @evidence.habits)
@@ -149,7 +143,6 @@ type Tracker {
   // An episode that has counted a wrong shortcut or text is never dropped.
   claim every method { @keeps_blame_of(old self) }
 
-const modifier_keys: List<Key> = Modifier.all.map(modifier => Key.modifier(modifier, :either))
 const ctrl_key = Key.modifier(:ctrl, :either)
 const alt_key = Key.modifier(:alt, :either)
 const alt_gr_key = Key.modifier(:alt_gr, :either)
@@ -188,11 +181,11 @@ fn Tracker.observe(edit self, at: At) {
   claim @has_observed(at + 1)
 
   @evidence.observe(at)
+  @explainer.observe(at, @evidence)
   event = @evidence.events[at]
   if @evidence.keyboard.is_focused { @deliver(at) }
   @settle_alt()
   if not @set_aside.is_empty() { @settle_set_aside(event) }
-  if event.key() is some(key) and key is :ordinary(_) { @note_change(key, at) }
 }
 
 fn Tracker.compare_all(edit self, at: At) {
@@ -200,7 +193,6 @@ fn Tracker.compare_all(edit self, at: At) {
   claim @has_reached(at)
 
   for key in modifier_keys {
-    @note_change(key, at)
     if not @is_passing_phantom(key) { @compare(key, at) }
   }
 
@@ -491,12 +483,6 @@ fn Tracker.is_shown_missed(self, family: Key) -> Bool {
 
 fn Tracker.believes(self, family: Key) -> Bool { @believed.any(key => key.family() == family) }
 
-fn Tracker.note_change(edit self, key: Key, at: At) {
-  state = @evidence.keyboard.state(key)
-  if state == :down and @evidence.keyboard.is_focused { @last_seen_down[key] = at }
-  if state != (@last_change.get(key).map(it => it.0) else :up) { @last_change[key] = (state, at) }
-}
-
 // A phantom that's due is no finding by itself.
 fn Tracker.is_passing_phantom(self, key: Key) -> Bool {
   @evidence.is_phantom_due(key) and not @open.has(key)
@@ -526,108 +512,7 @@ fn Tracker.compare(edit self, key: Key, at: At) {
 
   if now is some(mismatch) {
     proof history.up_is_known(@evidence.events, at + 1, key, @evidence.habits)
-    explanation = @explain(key, mismatch)
+    explanation = @explainer.explain(key, mismatch, @evidence)
     @open[key] = Episode(key, mismatch, at, explanation.cause, explanation.origin)
   }
-}
-
-// A tap of a stuck key's twin ends one episode and starts another. So each press that's left stuck
-// keeps the explanation that it had when that first showed.
-fn Tracker.explain(edit self, key: Key, mismatch: Mismatch) -> Explanation {
-  claim identical(self, Tracker { ..old self, lost_releases: @lost_releases })
-
-  latest = @evidence.sent.last_unreleased_press(key)
-  if mismatch != :stuck { return @explanation_of(key, mismatch, latest) }
-  for press in @evidence.sent.unreleased_presses(key) {
-    if @evidence.is_phantom(press) or @lost_releases.has(press) { continue }
-    @lost_releases[press] = @explanation_of(key, mismatch, press)
-  }
-
-  if latest is some(press) and @lost_releases.get(press) is some(kept) { return kept }
-  @explanation_of(key, mismatch, latest)
-}
-
-// `press` is the one that the app went by, if it was sent one with no release.
-fn Tracker.explanation_of(self, key: Key, mismatch: Mismatch, press: At?) -> Explanation {
-  cause = @cause_of(key, mismatch, press)
-  Explanation { cause, origin: @origin_of(key, cause, press) }
-}
-
-// The loss of focus that may have hidden this press's release. One that the key outlasted didn't.
-fn Tracker.hiding_blur(self, key: Key, press: At) -> At? {
-  @evidence.sent.blur_after(max(press, @last_seen_down.get(key) else press))
-}
-
-fn Tracker.cause_of(self, key: Key, mismatch: Mismatch, press: At?) -> Cause {
-  has_blurred = press is some(at) and @evidence.sent.last_focus is some(focus) and focus > at
-  match mismatch {
-    :missed if press is none => if @was_released_early(key) {
-      :released_early
-    } else {
-      :press_unseen
-    }
-    :missed => if has_blurred { :press_before_blur } else { :press_ignored }
-    :doubtful if @evidence.habits.stand_ins.has(key) => :no_evidence
-    :doubtful => if key is :ordinary(_) and press is not none and not has_blurred {
-      :release_hidden
-    } else {
-      :no_evidence
-    }
-    :stuck => match press {
-      none => if @was_sent_last_release(key) { :release_ignored } else { :unexplained }
-      some(at) if @hiding_blur(key, at) is not none => :release_lost_in_blur
-      some(at) if @evidence.is_phantom(at) => :phantom_press
-      some(at) if @has_shared_release_since(key, at) => :release_shared
-      some(_) => :release_lost
-    }
-  }
-}
-
-fn Tracker.was_sent_last_release(self, key: Key) -> Bool {
-  @evidence.sent.last_release(key) is some(release) and @last_change.get(key) == (State.up, release)
-}
-
-// The app was sent a release, such as a phantom's, after the key last went down.
-fn Tracker.was_released_early(self, key: Key) -> Bool {
-  @evidence.sent.last_release(key) is some(release)
-    and @last_change.get(key) is some((:down, since))
-    and release > since
-}
-
-fn Tracker.has_shared_release_since(self, key: Key, press: At) -> Bool {
-  key is :modifier(modifier, _)
-    and @evidence.habits.one_release_for.has(modifier)
-    and @evidence.sent.last_release(key) is some(release)
-    and release > press
-}
-
-// The press that the app went by, the loss of focus since then, and the evidence against it.
-fn Tracker.origin_of(self, key: Key, cause: Cause, unreleased: At?) -> List<Mark> {
-  var marks = List<Mark>()
-  if cause == :released_early and @evidence.sent.last_release(key) is some(at) {
-    marks.push(Mark { at, note: "the app sees {key} go up" })
-  }
-
-  if unreleased is some(press) {
-    marks.push(Mark { at: press, note: "the app sees {key} go down" })
-    loss = if cause == :press_before_blur {
-      @evidence.sent.blur_after(press)
-    } else {
-      @hiding_blur(key, press)
-    }
-
-    if loss is some(blur) {
-      marks.push(Mark { at: blur, note: "the focus is lost" })
-      if @evidence.sent.last_focus is some(at) {
-        marks.push(Mark { at, note: "the focus is back" })
-      }
-    }
-  }
-
-  // An ordinary key's entry is from its own last event, so a loss of focus may have outdated it.
-  if @last_change.get(key) is some((state, at)) and state == @evidence.state(key) {
-    marks.push(Mark { at, note: "{key} is {state} from here" })
-  }
-
-  marks
 }

@@ -52,6 +52,9 @@ pub fn Key.family(self) -> Key {
   if self is :modifier(modifier, _) { :modifier(modifier, :either) } else { self }
 }
 
+// The family of each modifier.
+pub const modifier_keys: List<Key> = Modifier.all.map(modifier => Key.modifier(modifier, :either))
+
 pub fn Key.as_modifier(self) -> Modifier? {
   if self is :modifier(modifier, _) { modifier } else { none }
 }
