@@ -2,18 +2,20 @@
 //
 // The app is taken to hold each key from the press that it's sent until the release that it's sent.
 // Where its own lines show otherwise, they win.
+import ./alt_gr { DoubtedAlt, alt_key }
 import ./causes { Explainer }
 import ./characters { Characters, is_shown_wrongly }
 import ./deliveries
-import ./episodes { Answer, Cause, Episode, Mismatch }
+import ./episodes { Episode }
 import ./evidence { Evidence }
 import ./findings { Finding }
 import ./gestures { At, Gestures, Stroke }
 import ./history
 import ./keys { Key, Modifier, modifier_keys }
 import ./profile { Profile }
-import ./recording { Chord, Event }
+import ./recording { Event }
 import ./shortcuts
+import ./signs { Answer, Listing, Sign }
 
 part proofs/belief
 
@@ -134,7 +136,7 @@ type Tracker {
   open: Map<Key, Episode> = Map(),
   closed: List<Episode> = [],
   set_aside: Set<Key> = Set(),  // beliefs that composed text cleared while the key was unknown
-  alt_may_be_alt_gr_since: At? = none,  // where a belief in Alt began that may be one in AltGr
+  doubted_alt: DoubtedAlt = DoubtedAlt.new(),
 }
   claim every key, episode in @open {
     episode.key == key and is_fair(episode, @evidence.events, @evidence.habits)
@@ -142,10 +144,6 @@ type Tracker {
   claim every episode in @closed { is_fair(episode, @evidence.events, @evidence.habits) }
   // An episode that has counted a wrong shortcut or text is never dropped.
   claim every method { @keeps_blame_of(old self) }
-
-const ctrl_key = Key.modifier(:ctrl, :either)
-const alt_key = Key.modifier(:alt, :either)
-const alt_gr_key = Key.modifier(:alt_gr, :either)
 
 fn Tracker.step(edit self, at: At) {
   proved require @evidence.rebuilt.agrees_with(@evidence.events, @evidence.habits),
@@ -169,8 +167,7 @@ fn Tracker.step(edit self, at: At) {
     @learn_from_shortcuts(stroke)
     if @text_for(index) is some(text_at) { @learn_from_typing(stroke, text_at) }
     if @checked.get(index) is some(character) {
-      answer: Answer = if character.verdict == :wrong { :mistyped } else { :other_text }
-      @learn_from_answer(answer, character.held, character.unshown, stroke, character.typing.at)
+      @learn_from_answer(Answer.of_text(character), stroke)
     }
   }
 }
@@ -184,7 +181,7 @@ fn Tracker.observe(edit self, at: At) {
   @explainer.observe(at, @evidence)
   event = @evidence.events[at]
   if @evidence.keyboard.is_focused { @deliver(at) }
-  @settle_alt()
+  if @doubted_alt.settle(@evidence) { _ = @believed.swap_remove(alt_key) }
   if not @set_aside.is_empty() { @settle_set_aside(event) }
 }
 
@@ -226,15 +223,10 @@ fn Tracker.learn_from_list(edit self, held: [Key], at: At) {
 
   var keys = modifier_keys + @watched_ordinary_keys()
   for key in held { keys.push_unique(key) }
-  shown = held.filter_map(key => key.as_modifier())
-  is_renaming = @renames_alt_gr(shown)
-  if not @is_in_transit(alt_key) { @note_name_of_alt(shown, at) }
+  listing = Listing(held, @evidence)
   for key in keys {
-    if @is_in_transit(key) { continue }
-
-    // While AltGr is unknown, its other name is no grounds for calling a key stuck.
-    is_excused = is_renaming or (@evidence.keyboard.state(key) == :up and @may_rename_alt_gr(shown))
-    is_held = @meaning(key, held.has(key), is_excused) else continue
+    sign = listing.sign_of(key, @evidence) else continue
+    is_held = @meaning_of(sign, at) else continue
     @learn(key, is_held, at)
     if @is_passing_phantom(key) { continue }
     @compare(key, at)
@@ -252,22 +244,8 @@ fn Tracker.may_be_listed(self, key: Key) -> Bool {
 // it. A text is read at its key's press, so the list may be yet to come.
 fn Tracker.is_listed_before(self, key: Key, press: At, text_at: At) -> Bool {
   if not @may_be_listed(key) { return false }
-  if @open.get(key)?.is_listed == true { return true }
-  var is_halfway = false
-  for at in press + 1..text_at {
-    match @evidence.events[at].action {
-      :app_holds(held) if not (is_halfway and @is_hidden_halfway(key)) =>
-        return held.has(key) == @believes(key)
-      :down(moved, _) | :up(moved) => {
-        is_halfway = @evidence.is_phantom(at)
-        if moved.family() == key and not is_halfway { return false }
-      }
-      :blur | :focus => return false
-      else => {}
-    }
-  }
-
-  false
+  @open.get(key)?.is_listed == true
+    or signs.listed_between(key, press, text_at, @evidence) == @believes(key)
 }
 
 fn Tracker.learn_from_shortcuts(edit self, stroke: Stroke) {
@@ -280,9 +258,7 @@ fn Tracker.learn_from_shortcuts(edit self, stroke: Stroke) {
     :app_shortcut(chord) = @evidence.events[at].action else continue
 
     // A shortcut for another key is a finding by itself, and says nothing about this moment.
-    if chord.is_for(stroke.key) {
-      @learn_from_answer(:shortcut, chord.modifiers, [], stroke, at)
-    }
+    if chord.is_for(stroke.key) { @learn_from_answer(Answer.of_shortcut(chord, at), stroke) }
   }
 }
 
@@ -329,112 +305,47 @@ fn Tracker.settle_set_aside(edit self, event: Event) {
   }
 }
 
-// The answer shows that the app held the modifiers in `held`, and none that are in neither list.
-fn Tracker.learn_from_answer(
-  edit self,
-  answer: Answer,
-  held: [Modifier],
-  unshown: [Modifier],
-  stroke: Stroke,
-  at: At,
-) {
+fn Tracker.learn_from_answer(edit self, answer: Answer, stroke: Stroke) {
   proved require @is_at(stroke)
   claim @is_at(stroke)
-  claim answer == :other_text or @has_judged_answer(stroke, held, unshown, at)
+  claim answer.kind == :other_text
+    or @has_judged_answer(stroke, answer.held, answer.unshown, answer.at)
 
-  if not unshown.has(:alt) { @note_name_of_alt(held, stroke.at) }
-
-  // An answer that renames AltGr is still wrong, so it's taken at its word about one key. That's
-  // Ctrl, unless the tester may really be holding it.
-  blamed: Modifier = if @evidence.keyboard.state(ctrl_key) == :up { :ctrl } else { :alt_gr }
-  is_renaming = @renames_alt_gr(held) and not unshown.has(blamed)
   for done, modifier in Modifier.all {
     invariant @is_at(stroke), @keeps_blame_of(old self)
     invariant every earlier in Modifier.all[..done] {
-      if answer != :other_text
-          and is_shown_wrongly(earlier, stroke, held, unshown)
-          and (earlier == blamed or not is_renaming or earlier is :shift | :meta) {
-        @blames(:modifier(earlier, :either), stroke.at, at)
+      if answer.kind != :other_text
+          and is_shown_wrongly(earlier, stroke, answer.held, answer.unshown)
+          and answer.sign_of(earlier, @evidence)?.part != alt_gr.Part.excused {
+        @blames(:modifier(earlier, :either), stroke.at, answer.at)
       }
     }
 
-    if unshown.has(modifier) { continue }
-    key = Key.modifier(modifier, :either)
-    is_held = @meaning(key, held.has(modifier), is_renaming and modifier != blamed) else continue
+    sign = answer.sign_of(modifier, @evidence) else continue
+    is_held = @meaning_of(sign, stroke.at) else continue
+    key = sign.key
     is_clearing_text =
-      answer != :shortcut and episodes.mismatch(key, is_held, @evidence.state(key)) is none
-    if is_clearing_text and @is_listed_before(key, stroke.at, at) { continue }
-    @learn(key, is_held, at)
+      answer.kind != :shortcut and episodes.mismatch(key, is_held, @evidence.state(key)) is none
+    if is_clearing_text and @is_listed_before(key, stroke.at, answer.at) { continue }
+    @learn(key, is_held, answer.at)
     @compare(key, stroke.at)
     if @is_current(key) and edit @open.get(key) is some(episode) {
-      episode.count_answer(answer, stroke, at)
+      episode.count_answer(answer.kind, stroke, answer.at)
+      if sign.part == :blamed { episode.cause = alt_gr.cause_of(episode, stroke.at) }
     }
   }
+}
 
-  if is_renaming and edit @open.get(:modifier(blamed, :either)) is some(episode) {
-    has_own_cause =
-      blamed == :ctrl and episode.start < stroke.at and episode.cause != :phantom_press
-    if not has_own_cause { episode.cause = :alt_gr_renamed }
+// Whether the sign means that the app holds its key, or none if it doesn't tell.
+fn Tracker.meaning_of(edit self, sign: Sign, at: At) -> Bool? {
+  key = sign.key
+  if key == alt_key { @doubted_alt.note(sign.naming, @believes(key), at) }
+  if sign.part != :excused { return sign.is_named }
+  if alt_gr.is_borne_out(key, @believes(key), @open.get(key)?.cause, @evidence) {
+    true
+  } else {
+    none
   }
-}
-
-// The app has been sent one event of two, so its list says nothing about these keys.
-fn Tracker.is_in_transit(self, key: Key) -> Bool {
-  @evidence.mid_repeat == key or (@evidence.keyboard.is_halfway and @is_hidden_halfway(key))
-}
-
-fn Tracker.is_hidden_halfway(self, key: Key) -> Bool {
-  if key == alt_key and @evidence.habits.makes_up_ctrl_for_alt_gr() { return true }
-  @evidence.habits.phantom is some(phantom)
-    and (key == phantom.key.family() or key == phantom.before.family())
-}
-
-// Whether one of the app's lines, which shows these modifiers, says Ctrl+Alt for AltGr.
-fn Tracker.renames_alt_gr(self, shown: [Modifier]) -> Bool {
-  @may_rename_alt_gr(shown) and @evidence.keyboard.state(alt_gr_key) == :down
-}
-
-fn Tracker.may_rename_alt_gr(self, shown: [Modifier]) -> Bool {
-  @evidence.habits.makes_up_ctrl_for_alt_gr()
-    and @evidence.keyboard.state(alt_gr_key) != :up
-    and shown.has(:ctrl)
-    and shown.has(:alt)
-    and not shown.has(:alt_gr)
-}
-
-fn Tracker.note_name_of_alt(edit self, shown: [Modifier], at: At) {
-  if not @may_rename_alt_gr(shown) {
-    @alt_may_be_alt_gr_since = none
-  } else if @evidence.keyboard.state(alt_gr_key) == :unknown and not @believes(alt_key) {
-    @alt_may_be_alt_gr_since = at
-  }
-}
-
-// An Alt that may have been AltGr isn't left stuck if the app has been sent AltGr's release.
-fn Tracker.settle_alt(edit self) {
-  since = @alt_may_be_alt_gr_since else return
-  release = @evidence.sent.last_release(alt_gr_key) else return
-  if release < since or @evidence.keyboard.state(alt_key) != :up { return }
-  _ = @believed.swap_remove(alt_key)
-  @alt_may_be_alt_gr_since = none
-}
-
-// Whether one of the app's lines means that it holds the key, or none if the line doesn't tell.
-// One that renames AltGr shows Ctrl and Alt anyway, so it only bears out what has other grounds.
-fn Tracker.meaning(self, key: Key, is_named: Bool, is_renaming: Bool) -> Bool? {
-  if not is_renaming { return is_named }
-  state = @evidence.keyboard.state(key)
-  has_grounds = state == :down or @believes(key)
-  is_borne_out = match key {
-    :modifier(:alt, _) => has_grounds
-    :modifier(:ctrl, _) =>
-      state != :unknown and (has_grounds or @evidence.sent.last_unreleased_press(key) is not none)
-    // Renaming it again doesn't put right a shortcut that did the same.
-    :modifier(:alt_gr, _) => @open.get(key)?.cause != Cause.alt_gr_renamed
-    else => return is_named
-  }
-
-  if is_borne_out { true } else { none }
 }
 
 // One of the app's own lines shows whether it holds the key.

@@ -44,12 +44,12 @@ test found {
   "0 blur; 10 focus held=Ctrl; 30 down S"          => "2 missed_modifier inferred [2, 3]"
 }
 
-pub const alt_gr = "0 down LeftCtrl; 0 down AltGr"
+pub const alt_gr_down = "0 down LeftCtrl; 0 down AltGr"
 
 test "a phantom is only a finding once it's left behind" {
   habits = samples.with_phantom()
-  expect found("{alt_gr}; 9 down Q; 20 up LeftCtrl; 20 up AltGr; 30 down A", habits) == ""
-  expect found("{alt_gr}; 20 up AltGr", habits) == "3 stuck_modifier inferred [1, 3]"
+  expect found("{alt_gr_down}; 9 down Q; 20 up LeftCtrl; 20 up AltGr; 30 down A", habits) == ""
+  expect found("{alt_gr_down}; 20 up AltGr", habits) == "3 stuck_modifier inferred [1, 3]"
 }
 
 const back = "{alt_tab}; 20 focus held=none; 30 down S"
@@ -111,21 +111,21 @@ const listed = "9 app holds Ctrl+Alt"
 const lost_alt = "0 down LeftAlt; 0 blur; 0 focus held=none"
 
 test found_with_phantom {
-  "{alt_gr}; 9 down Q; 20 up LeftCtrl; 20 up AltGr; 30 app shortcut Ctrl+Alt+Q" => "3 stuck_modifier shown [1, 3, 4, 6]"
-  "0 down AltGr; {listed}; 20 up AltGr; 30 down A"                     => ""
-  "{alt_gr}; 1 blur; 2 focus; 3 down LeftCtrl; 3 down AltGr; {listed}" => ""
+  "{alt_gr_down}; 9 down Q; 20 up LeftCtrl; 20 up AltGr; 30 app shortcut Ctrl+Alt+Q" => "3 stuck_modifier shown [1, 3, 4, 6]"
+  "0 down AltGr; {listed}; 20 up AltGr; 30 down A"                          => ""
+  "{alt_gr_down}; 1 blur; 2 focus; 3 down LeftCtrl; 3 down AltGr; {listed}" => ""
 
   // Ctrl is down, or may be, so it's AltGr that was missed.
-  "0 down RightCtrl; {alt_gr}; {misfire}; {listed}; {misfire}"         => "4 missed_modifier shown [3, 4, 5]"
-  "0 focus; {alt_gr}; {misfire}"                                       => "4 missed_modifier shown [3, 4, 5]"
+  "0 down RightCtrl; {alt_gr_down}; {misfire}; {listed}; {misfire}"         => "4 missed_modifier shown [3, 4, 5]"
+  "0 focus; {alt_gr_down}; {misfire}"                                       => "4 missed_modifier shown [3, 4, 5]"
 
   // Other faults still show.
-  "{lost_alt}; {alt_gr}; {listed}"                                     => "3 stuck_modifier shown [1, 2, 3, 6]"
-  "{lost_alt}; {alt_gr}; {misfire}; 20 up LeftCtrl; 20 up AltGr"       => "3 stuck_modifier shown [1, 2, 3, 6, 7]; 6 stuck_modifier shown [3, 4, 6, 7, 8]"
-  "{alt_gr}; 9 app holds Ctrl+Alt+Shift"                               => "3 stuck_modifier shown [3]"
-  "{alt_gr}; {listed}; 20 up AltGr"                                    => "4 stuck_modifier inferred [1, 4]"
-  "{alt_gr}; {listed}; 20 up LeftCtrl; 20 up AltGr; 30 app holds Alt"  => "6 stuck_modifier shown [6]"
-  "{alt_gr}; 9 app holds Ctrl+Alt+AltGr"                               => "3 stuck_modifier shown [3]"
+  "{lost_alt}; {alt_gr_down}; {listed}"                                     => "3 stuck_modifier shown [1, 2, 3, 6]"
+  "{lost_alt}; {alt_gr_down}; {misfire}; 20 up LeftCtrl; 20 up AltGr"       => "3 stuck_modifier shown [1, 2, 3, 6, 7]; 6 stuck_modifier shown [3, 4, 6, 7, 8]"
+  "{alt_gr_down}; 9 app holds Ctrl+Alt+Shift"                               => "3 stuck_modifier shown [3]"
+  "{alt_gr_down}; {listed}; 20 up AltGr"                                    => "4 stuck_modifier inferred [1, 4]"
+  "{alt_gr_down}; {listed}; 20 up LeftCtrl; 20 up AltGr; 30 app holds Alt"  => "6 stuck_modifier shown [6]"
+  "{alt_gr_down}; 9 app holds Ctrl+Alt+AltGr"                               => "3 stuck_modifier shown [3]"
 }
 
 test "Ctrl+Alt only names AltGr while it's down, on a system that makes up a Ctrl for it" {
@@ -179,7 +179,8 @@ test "a halfway list is silent on the keys of the profile's own phantom" {
 
 test "a Ctrl that was stuck before AltGr went down keeps its own cause" {
   lost_ctrl = "0 down RightCtrl; 0 blur; 0 focus held=none"
-  expect cause("{lost_ctrl}; {alt_gr}; {misfire}", samples.with_phantom()) == "release_lost_in_blur"
+  expect cause("{lost_ctrl}; {alt_gr_down}; {misfire}", samples.with_phantom())
+    == "release_lost_in_blur"
 }
 
 test "an app that holds a stand-in is undecided" {
@@ -285,10 +286,10 @@ test "a text that takes AltGr for Ctrl+Alt is one finding, as a shortcut is" {
   }
 
   mistyped = `9 down Q; 9 app text "@"`
-  expect cause("{us}; {alt_gr}; {mistyped}; {alt_gr_up}", habits) == "alt_gr_renamed"
+  expect cause("{us}; {alt_gr_down}; {mistyped}; {alt_gr_up}", habits) == "alt_gr_renamed"
 
   // The key ignores AltGr, so with Ctrl really down there's only Alt to blame.
-  expect found("{us}; 0 down RightCtrl; {alt_gr}; {mistyped}", habits)
+  expect found("{us}; 0 down RightCtrl; {alt_gr_down}; {mistyped}", habits)
     == "6 stuck_modifier shown [6, 7]"
 }
 

@@ -1,4 +1,4 @@
-import ./belief { alt_gr, alt_tab, findings_in, found, found_with_phantom }
+import ./belief { alt_gr_down, alt_tab, findings_in, found, found_with_phantom }
 import ./profile { Profile }
 import ./samples
 
@@ -20,7 +20,7 @@ test "the cause of a belief that the app showed is named" {
   expect cause("0 down LeftAlt; 5 down S; 6 app shortcut S") == "press_ignored"
   expect cause("0 blur; 1 focus held=Alt; 5 down S; 6 app shortcut S") == "press_unseen"
   expect cause("{alt_tab}; 20 focus; 30 down S") == "no_evidence"
-  expect cause("{alt_gr}; 9 down Q; 9 app shortcut Ctrl+AltGr+Q", samples.with_phantom())
+  expect cause("{alt_gr_down}; 9 down Q; 9 app shortcut Ctrl+AltGr+Q", samples.with_phantom())
     == "phantom_press"
   habits = Profile { ..samples.plain(), releases_hidden_by: [:meta] }
   expect cause("0 down LeftMeta; 1 down S; 9 up LeftMeta; 10 app holds S", habits)

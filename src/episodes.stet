@@ -43,7 +43,7 @@ claim every key: Key, state: State, is_believed_down: Bool, has_sign: Bool {
 }
 
 // What the app did in answer to a stroke. A text is `mistyped` if it was judged wrong.
-pub type Answer = shortcut | mistyped | other_text
+pub type AnswerKind = shortcut | mistyped | other_text
 
 pub type Episode {
   pub readonly key: Key,
@@ -95,13 +95,13 @@ pub fn Episode.count_press(edit self, stroke: Stroke) {
 }
 
 // The app acted on this belief at `at`, in answer to the stroke.
-pub fn Episode.count_answer(edit self, answer: Answer, stroke: Stroke, at: At) {
+pub fn Episode.count_answer(edit self, kind: AnswerKind, stroke: Stroke, at: At) {
   proved require @is_not_ahead_of(stroke.at)
 
   // If it took this answer to reveal the episode, the press went by before there was one.
   if @first_press is none { @count_press(stroke) }
   @note_sign(at, "the app acts on it")
-  match answer {
+  match kind {
     :shortcut => @shortcuts += 1
     :mistyped => @mistyped += 1
     :other_text => return
