@@ -1,11 +1,11 @@
-// Rebuilds what the app believed about the keyboard, and compares that with the evidence.
+// Follows what the app believed about the keyboard, and compares that with the evidence.
 //
-// The app is taken to hold each key from the press that it's sent until the release that it's sent.
-// Where its own lines show otherwise, they win.
-import ./alt_gr { DoubtedAlt, alt_key }
+// signs.stet says what the app's lines show, app_keys.stet what it's then taken to hold, and
+// causes.stet why that went wrong. This module keeps an episode for each mismatch.
+import ./alt_gr
+import ./app_keys { AppKeys }
 import ./causes { Explainer }
 import ./characters { Characters, is_shown_wrongly }
-import ./deliveries
 import ./episodes { Episode }
 import ./evidence { Evidence }
 import ./findings { Finding }
@@ -15,7 +15,7 @@ import ./keys { Key, Modifier, modifier_keys }
 import ./profile { Profile }
 import ./recording { Event }
 import ./shortcuts
-import ./signs { Answer, Listing, Sign }
+import ./signs { Answer, Listing }
 
 part proofs/belief
 
@@ -127,16 +127,13 @@ spec fn culprit(wrong: Modifier, stroke: Stroke, held: [Modifier], unshown: [Mod
   :modifier(if is_own { wrong } else { blamed }, :either)
 }
 
-// A map here is by a key's family, unless it says otherwise.
 type Tracker {
   checked: read Characters,
   evidence: Evidence,
+  app: AppKeys = AppKeys.new(),
   explainer: Explainer = Explainer.new(),
-  believed: Set<Key> = Set(),  // with no side, if only the app's own lines show it
-  open: Map<Key, Episode> = Map(),
+  open: Map<Key, Episode> = Map(),  // by the key's family
   closed: List<Episode> = [],
-  set_aside: Set<Key> = Set(),  // beliefs that composed text cleared while the key was unknown
-  doubted_alt: DoubtedAlt = DoubtedAlt.new(),
 }
   claim every key, episode in @open {
     episode.key == key and is_fair(episode, @evidence.events, @evidence.habits)
@@ -179,10 +176,7 @@ fn Tracker.observe(edit self, at: At) {
 
   @evidence.observe(at)
   @explainer.observe(at, @evidence)
-  event = @evidence.events[at]
-  if @evidence.keyboard.is_focused { @deliver(at) }
-  if @doubted_alt.settle(@evidence) { _ = @believed.swap_remove(alt_key) }
-  if not @set_aside.is_empty() { @settle_set_aside(event) }
+  @app.observe(at, @open, @evidence)
 }
 
 fn Tracker.compare_all(edit self, at: At) {
@@ -207,9 +201,9 @@ fn Tracker.count_press(edit self, stroke: Stroke) {
   }
 }
 
-// Apps seldom keep track of ordinary keys, so one is only followed once the app says it holds it.
+// Those that the app holds, or that have an episode.
 fn Tracker.watched_ordinary_keys(self) -> List<Key> {
-  var watched = @believed.filter(key => key is :ordinary(_)).into_list()
+  var watched = @app.ordinary_keys()
   for key, _ in @open {
     if key is :ordinary(_) { watched.push_unique(key) }
   }
@@ -226,7 +220,7 @@ fn Tracker.learn_from_list(edit self, held: [Key], at: At) {
   listing = Listing(held, @evidence)
   for key in keys {
     sign = listing.sign_of(key, @evidence) else continue
-    is_held = @meaning_of(sign, at) else continue
+    is_held = @app.weigh(sign, at, @open, @evidence) else continue
     @learn(key, is_held, at)
     if @is_passing_phantom(key) { continue }
     @compare(key, at)
@@ -245,7 +239,7 @@ fn Tracker.may_be_listed(self, key: Key) -> Bool {
 fn Tracker.is_listed_before(self, key: Key, press: At, text_at: At) -> Bool {
   if not @may_be_listed(key) { return false }
   @open.get(key)?.is_listed == true
-    or signs.listed_between(key, press, text_at, @evidence) == @believes(key)
+    or signs.listed_between(key, press, text_at, @evidence) == @app.holds(key)
 }
 
 fn Tracker.learn_from_shortcuts(edit self, stroke: Stroke) {
@@ -289,19 +283,9 @@ fn Tracker.learn_from_typing(edit self, stroke: Stroke, text_at: At) {
     if @evidence.habits.typing_modifiers.has(modifier) or stroke.down.has(modifier) { continue }
     key = Key.modifier(modifier, :either)
     if @is_listed_before(key, stroke.at, text_at) { continue }
-    may_be_held = stroke.unknown.has(modifier) and (@believes(key) or @set_aside.has(key))
+    may_be_held = stroke.unknown.has(modifier) and @app.may_hold(key)
     @learn(key, false, text_at)
-    if may_be_held and stroke.composition is not none { @set_aside.add(key) }
-  }
-}
-
-// An input method may compose while a modifier is held. So if one turns out to be down, composed
-// text was no sign that the app missed it.
-fn Tracker.settle_set_aside(edit self, event: Event) {
-  if event.action is :up(key) { _ = @set_aside.swap_remove(key.family()) }
-  for key in @set_aside.keys() {
-    if @evidence.keyboard.state(key) == :down { @believed.add(key) }
-    if @evidence.keyboard.state(key) != :unknown { _ = @set_aside.swap_remove(key) }
+    if may_be_held and stroke.composition is not none { @app.put_aside(key) }
   }
 }
 
@@ -322,7 +306,7 @@ fn Tracker.learn_from_answer(edit self, answer: Answer, stroke: Stroke) {
     }
 
     sign = answer.sign_of(modifier, @evidence) else continue
-    is_held = @meaning_of(sign, stroke.at) else continue
+    is_held = @app.weigh(sign, stroke.at, @open, @evidence) else continue
     key = sign.key
     is_clearing_text =
       answer.kind != :shortcut and episodes.mismatch(key, is_held, @evidence.state(key)) is none
@@ -336,28 +320,14 @@ fn Tracker.learn_from_answer(edit self, answer: Answer, stroke: Stroke) {
   }
 }
 
-// Whether the sign means that the app holds its key, or none if it doesn't tell.
-fn Tracker.meaning_of(edit self, sign: Sign, at: At) -> Bool? {
-  key = sign.key
-  if key == alt_key { @doubted_alt.note(sign.naming, @believes(key), at) }
-  if sign.part != :excused { return sign.is_named }
-  if alt_gr.is_borne_out(key, @believes(key), @open.get(key)?.cause, @evidence) {
-    true
-  } else {
-    none
-  }
-}
-
 // One of the app's own lines shows whether it holds the key.
 fn Tracker.learn(edit self, key: Key, is_held: Bool, at: At) {
-  claim key.family() != key or @believes(key) == is_held
+  claim key.family() != key or @app.holds(key) == is_held
   claim every time: Int {
     if (old self).is_not_ahead_of(time) { @is_not_ahead_of(time) }
   }
 
-  _ = @set_aside.swap_remove(key)
-  if @believes(key) == is_held { return }
-  if is_held { @believed.add(key) } else { @believed.retain(it => it.family() != key) }
+  if not @app.learn(key, is_held) { return }
   episode = @open.swap_remove(key) else return
 
   // An episode that was only inferred was a wrong guess, unless the app may have reset itself on a
@@ -369,30 +339,8 @@ fn Tracker.learn(edit self, key: Key, is_held: Bool, at: At) {
 
 // Whether the evidence supports the key's episode at this moment.
 fn Tracker.is_current(self, key: Key) -> Bool {
-  @open.get(key)?.mismatch == episodes.mismatch(key, @believes(key), @evidence.state(key))
+  @open.get(key)?.mismatch == episodes.mismatch(key, @app.holds(key), @evidence.state(key))
 }
-
-fn Tracker.deliver(edit self, at: At) {
-  match @evidence.events[at].action {
-    :down(key, _) => {
-      is_new = @evidence.is_fresh_press(at) or @evidence.is_phantom(at)
-      if key is :modifier(_, _) and (is_new or not @is_shown_missed(key.family())) {
-        @believed.add(key)
-      }
-    }
-    :up(key) => for released in deliveries.released_by(key) { _ = @believed.swap_remove(released) }
-    else => {}
-  }
-}
-
-// The app's own lines have shown that it misses the key, which a mere repeat doesn't overrule.
-fn Tracker.is_shown_missed(self, family: Key) -> Bool {
-  @open.get(family) is some(episode)
-    and episode.mismatch == :missed
-    and episode.first_sign is not none
-}
-
-fn Tracker.believes(self, family: Key) -> Bool { @believed.any(key => key.family() == family) }
 
 // A phantom that's due is no finding by itself.
 fn Tracker.is_passing_phantom(self, key: Key) -> Bool {
@@ -405,12 +353,12 @@ fn Tracker.compare(edit self, key: Key, at: At) {
   claim @has_reached(at)
 
   claim if @evidence.keyboard.is_focused
-      and episodes.mismatch(key, @believes(key), @evidence.state(key)) is some(now) {
+      and episodes.mismatch(key, @app.holds(key), @evidence.state(key)) is some(now) {
     now == :doubtful or (@open.get(key) is some(episode) and episode.mismatch == now)
   }
 
   if not @evidence.keyboard.is_focused { return }
-  is_believed = @believes(key)
+  is_believed = @app.holds(key)
   state = @evidence.state(key)
   now = episodes.mismatch(key, is_believed, state)
   if @open.get(key) is some(episode) {

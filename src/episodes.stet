@@ -132,6 +132,9 @@ fn Episode.note_sign(edit self, at: At, note: Str) {
   if @first_sign is none { @first_sign = Mark { at, note } }
 }
 
+// The app's own lines have shown that it misses the key.
+pub fn Episode.is_shown_missed(self) -> Bool { @mismatch == :missed and @first_sign is not none }
+
 // Switching windows with Alt+Tab leaves Alt missed or doubtful for a moment, and that harms nobody.
 pub fn Episode.is_worth_reporting(self) -> Bool {
   @mismatch == :stuck or @presses > 0 or @first_sign is not none
