@@ -162,9 +162,9 @@ fn Tracker.step(edit self, at: At) {
 
     // The replies are read now, since a modifier may be released before the app gets to answer.
     @learn_from_shortcuts(stroke)
-    if @text_for(index) is some(text_at) { @learn_from_typing(stroke, text_at) }
+    if @text_for(index) is some(text_at) { @clear_shortcut_modifiers(stroke, text_at) }
     if @checked.get(index) is some(character) {
-      @learn_from_answer(Answer.of_text(character), stroke)
+      @learn_modifiers_shown(Answer.of_text(character), stroke)
     }
   }
 }
@@ -190,15 +190,43 @@ fn Tracker.compare_all(edit self, at: At) {
   for key in @watched_ordinary_keys() { @compare(key, at) }
 }
 
-fn Tracker.count_press(edit self, stroke: Stroke) {
-  proved require @is_not_ahead_of(stroke.at)
-  claim @is_not_ahead_of(stroke.at)
+// Starts or ends the key's episode. What the app believes only matters while it has the focus.
+fn Tracker.compare(edit self, key: Key, at: At) {
+  proved require @has_reached(at)
+  claim @has_reached(at)
 
-  for _, edit episode in @open {
-    invariant @is_not_ahead_of(stroke.at), @keeps_blame_of(old self)
-
-    episode.count_press(stroke)
+  claim if @evidence.keyboard.is_focused
+      and episodes.mismatch(key, @app.holds(key), @evidence.state(key)) is some(now) {
+    now == :doubtful or (@open.get(key) is some(episode) and episode.mismatch == now)
   }
+
+  if not @evidence.keyboard.is_focused { return }
+  is_believed = @app.holds(key)
+  state = @evidence.state(key)
+  now = episodes.mismatch(key, is_believed, state)
+  if @open.get(key) is some(episode) {
+    // Losing sight of a key doesn't make the app let go of it. But one that it missed may be up.
+    is_unchanged = state == :unknown and is_believed and episode.mismatch != :missed
+    if now == episode.mismatch or is_unchanged { return }
+    @closed.push(episode.ended(at))
+    _ = @open.swap_remove(key)
+  }
+
+  if now is some(mismatch) {
+    proof history.up_is_known(@evidence.events, at + 1, key, @evidence.habits)
+    explanation = @explainer.explain(key, mismatch, @evidence)
+    @open[key] = Episode(key, mismatch, at, explanation.cause, explanation.origin)
+  }
+}
+
+// Whether the evidence supports the key's episode at this moment.
+fn Tracker.is_current(self, key: Key) -> Bool {
+  @open.get(key)?.mismatch == episodes.mismatch(key, @app.holds(key), @evidence.state(key))
+}
+
+// A phantom that's due is no finding by itself.
+fn Tracker.is_passing_phantom(self, key: Key) -> Bool {
+  @evidence.is_phantom_due(key) and not @open.has(key)
 }
 
 // Those that the app holds, or that have an episode.
@@ -209,6 +237,17 @@ fn Tracker.watched_ordinary_keys(self) -> List<Key> {
   }
 
   watched
+}
+
+fn Tracker.count_press(edit self, stroke: Stroke) {
+  proved require @is_not_ahead_of(stroke.at)
+  claim @is_not_ahead_of(stroke.at)
+
+  for _, edit episode in @open {
+    invariant @is_not_ahead_of(stroke.at), @keeps_blame_of(old self)
+
+    episode.count_press(stroke)
+  }
 }
 
 fn Tracker.learn_from_list(edit self, held: [Key], at: At) {
@@ -228,20 +267,6 @@ fn Tracker.learn_from_list(edit self, held: [Key], at: At) {
   }
 }
 
-// Whether a list that agrees with the key's episode shows it. One that's only inferred isn't shown
-// while the key's state is unknown.
-fn Tracker.may_be_listed(self, key: Key) -> Bool {
-  @open.get(key) is some(episode) and (episode.first_sign is not none or @is_current(key))
-}
-
-// Whether `app holds` has shown the key's episode by the time of this text, which then can't end
-// it. A text is read at its key's press, so the list may be yet to come.
-fn Tracker.is_listed_before(self, key: Key, press: At, text_at: At) -> Bool {
-  if not @may_be_listed(key) { return false }
-  @open.get(key)?.is_listed == true
-    or signs.listed_between(key, press, text_at, @evidence) == @app.holds(key)
-}
-
 fn Tracker.learn_from_shortcuts(edit self, stroke: Stroke) {
   proved require @is_at(stroke)
   claim @is_at(stroke), @has_judged(stroke, stroke.replies)
@@ -252,44 +277,15 @@ fn Tracker.learn_from_shortcuts(edit self, stroke: Stroke) {
     :app_shortcut(chord) = @evidence.events[at].action else continue
 
     // A shortcut for another key is a finding by itself, and says nothing about this moment.
-    if chord.is_for(stroke.key) { @learn_from_answer(Answer.of_shortcut(chord, at), stroke) }
+    if chord.is_for(stroke.key) {
+      @learn_modifiers_shown(Answer.of_shortcut(chord, at), stroke)
+    }
   }
 }
 
-// The first text that the app typed for an ordinary key, composed or not, unless it fired a
-// shortcut. If a modifier went down before the app answered, the answer is among that one's
-// replies.
-fn Tracker.text_for(self, index: Size) -> At? {
-  stroke = @evidence.rebuilt.strokes[index]
-  if stroke.key is :modifier(_, _) { return none }
-  for later in @evidence.rebuilt.strokes[index..] {
-    if later.key is :ordinary(_) and later.at != stroke.at { return none }
-    first = later.replies.first() else continue
-    has_fired = later.replies.any(at => @evidence.events[at].action is :app_shortcut(_))
-    has_refocused = @evidence.events[stroke.at..first].any(event => event.action is :focus)
-    return if has_fired or has_refocused { none } else { first }
-  }
-
-  none
-}
-
-// Text alone means that the app took the key for typing. But Ctrl+V may bring text too, so this can
-// only clear a modifier that isn't down.
-fn Tracker.learn_from_typing(edit self, stroke: Stroke, text_at: At) {
-  proved require @is_at(stroke)
-  claim @is_at(stroke)
-
-  for modifier in Modifier.all {
-    if @evidence.habits.typing_modifiers.has(modifier) or stroke.down.has(modifier) { continue }
-    key = Key.modifier(modifier, :either)
-    if @is_listed_before(key, stroke.at, text_at) { continue }
-    may_be_held = stroke.unknown.has(modifier) and @app.may_hold(key)
-    @learn(key, false, text_at)
-    if may_be_held and stroke.composition is not none { @app.put_aside(key) }
-  }
-}
-
-fn Tracker.learn_from_answer(edit self, answer: Answer, stroke: Stroke) {
+// A shortcut names the modifiers that the app held, and a checked text shows some of them by which
+// characters it has. Either can start an episode, as well as end one.
+fn Tracker.learn_modifiers_shown(edit self, answer: Answer, stroke: Stroke) {
   proved require @is_at(stroke)
   claim @is_at(stroke)
   claim answer.kind == :other_text
@@ -320,6 +316,39 @@ fn Tracker.learn_from_answer(edit self, answer: Answer, stroke: Stroke) {
   }
 }
 
+// The first text that the app typed for an ordinary key, composed or not, unless it fired a
+// shortcut. If a modifier went down before the app answered, the answer is among that one's
+// replies.
+fn Tracker.text_for(self, index: Size) -> At? {
+  stroke = @evidence.rebuilt.strokes[index]
+  if stroke.key is :modifier(_, _) { return none }
+  for later in @evidence.rebuilt.strokes[index..] {
+    if later.key is :ordinary(_) and later.at != stroke.at { return none }
+    first = later.replies.first() else continue
+    has_fired = later.replies.any(at => @evidence.events[at].action is :app_shortcut(_))
+    has_refocused = @evidence.events[stroke.at..first].any(event => event.action is :focus)
+    return if has_fired or has_refocused { none } else { first }
+  }
+
+  none
+}
+
+// That the app typed at all, whatever the text, means that it held no modifier that makes a
+// shortcut. But Ctrl+V may bring text too, so this can only clear one that isn't down.
+fn Tracker.clear_shortcut_modifiers(edit self, stroke: Stroke, text_at: At) {
+  proved require @is_at(stroke)
+  claim @is_at(stroke)
+
+  for modifier in Modifier.all {
+    if @evidence.habits.typing_modifiers.has(modifier) or stroke.down.has(modifier) { continue }
+    key = Key.modifier(modifier, :either)
+    if @is_listed_before(key, stroke.at, text_at) { continue }
+    may_be_held = stroke.unknown.has(modifier) and @app.may_hold(key)
+    @learn(key, false, text_at)
+    if may_be_held and stroke.composition is not none { @app.put_aside(key) }
+  }
+}
+
 // One of the app's own lines shows whether it holds the key.
 fn Tracker.learn(edit self, key: Key, is_held: Bool, at: At) {
   claim key.family() != key or @app.holds(key) == is_held
@@ -337,41 +366,16 @@ fn Tracker.learn(edit self, key: Key, is_held: Bool, at: At) {
   if episode.first_sign is not none or may_have_reset { @closed.push(episode.ended(at)) }
 }
 
-// Whether the evidence supports the key's episode at this moment.
-fn Tracker.is_current(self, key: Key) -> Bool {
-  @open.get(key)?.mismatch == episodes.mismatch(key, @app.holds(key), @evidence.state(key))
+// Whether a list that agrees with the key's episode shows it. One that's only inferred isn't shown
+// while the key's state is unknown.
+fn Tracker.may_be_listed(self, key: Key) -> Bool {
+  @open.get(key) is some(episode) and (episode.first_sign is not none or @is_current(key))
 }
 
-// A phantom that's due is no finding by itself.
-fn Tracker.is_passing_phantom(self, key: Key) -> Bool {
-  @evidence.is_phantom_due(key) and not @open.has(key)
-}
-
-// Starts or ends the key's episode. What the app believes only matters while it has the focus.
-fn Tracker.compare(edit self, key: Key, at: At) {
-  proved require @has_reached(at)
-  claim @has_reached(at)
-
-  claim if @evidence.keyboard.is_focused
-      and episodes.mismatch(key, @app.holds(key), @evidence.state(key)) is some(now) {
-    now == :doubtful or (@open.get(key) is some(episode) and episode.mismatch == now)
-  }
-
-  if not @evidence.keyboard.is_focused { return }
-  is_believed = @app.holds(key)
-  state = @evidence.state(key)
-  now = episodes.mismatch(key, is_believed, state)
-  if @open.get(key) is some(episode) {
-    // Losing sight of a key doesn't make the app let go of it. But one that it missed may be up.
-    is_unchanged = state == :unknown and is_believed and episode.mismatch != :missed
-    if now == episode.mismatch or is_unchanged { return }
-    @closed.push(episode.ended(at))
-    _ = @open.swap_remove(key)
-  }
-
-  if now is some(mismatch) {
-    proof history.up_is_known(@evidence.events, at + 1, key, @evidence.habits)
-    explanation = @explainer.explain(key, mismatch, @evidence)
-    @open[key] = Episode(key, mismatch, at, explanation.cause, explanation.origin)
-  }
+// Whether `app holds` has shown the key's episode by the time of this text, which then can't end
+// it. A text is read at its key's press, so the list may be yet to come.
+fn Tracker.is_listed_before(self, key: Key, press: At, text_at: At) -> Bool {
+  if not @may_be_listed(key) { return false }
+  @open.get(key)?.is_listed == true
+    or signs.listed_between(key, press, text_at, @evidence) == @app.holds(key)
 }
