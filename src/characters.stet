@@ -1,11 +1,12 @@
 // Checks the text that the app typed against the tester's layout.
 import unicode
-import ./gestures { Gestures, Stroke, Typing }
+import ./gestures { Gestures, Stroke }
 import ./history
 import ./keys { Modifier }
 import ./layouts { CapsLock, Combination, Entries }
 import ./profile { Profile }
 import ./recording { Event }
+import ./typings { Typing }
 
 part proofs/characters
 

@@ -2,9 +2,10 @@
 import json
 import unicode
 import ./findings { Finding, Mark }
-import ./gestures { At, Composition, Gestures, Source, Stroke, Typing }
+import ./gestures { At, Composition, Gestures, Stroke }
 import ./keys { Key }
 import ./profile { Profile }
+import ./typings { Source, Typing }
 
 // At most one for each stroke or composition.
 pub fn findings_of(rebuilt: Gestures, habits: Profile) -> List<Finding> {
@@ -12,9 +13,9 @@ pub fn findings_of(rebuilt: Gestures, habits: Profile) -> List<Finding> {
 
   typings = rebuilt.typings.filter(typing => not typing.text.is_empty())
   var found = List<Finding>()
-  groups = typings.group_by(typing => owner_of(typing, rebuilt))
+  groups = typings.group_by(typing => typing.source)
   prove every typing in rebuilt.typings {
-    if is_plain(typing.source, rebuilt) and not typing.text.is_empty() {
+    if typing.source is :stroke(_) and not typing.text.is_empty() {
       groups.get(typing.source) is some(group) and group.has(typing)
     }
   }
@@ -44,22 +45,13 @@ pub fn findings_of(rebuilt: Gestures, habits: Profile) -> List<Finding> {
   found
 }
 
-// If the app types the same text twice for a key that went into no committed text, that's reported.
+// If the app types the same text twice for a key, that's reported.
 pub spec fn are_all_reported(rebuilt: Gestures, found: [Finding]) -> Bool {
   every first in rebuilt.typings {
     every again in rebuilt.typings {
-      if is_typed_twice(first, again, rebuilt) { is_reported(first.source, found, rebuilt.typings) }
+      if is_typed_twice(first, again) { is_reported(first.source, found, rebuilt.typings) }
     }
   }
-}
-
-// A stroke that no composition consumed, unless it was one that committed nothing.
-spec fn is_plain(source: Source, rebuilt: Gestures) -> Bool {
-  source is :stroke(index)
-    and rebuilt.strokes.get(index) is some(stroke)
-    and if stroke.composition is some(consumer) {
-      rebuilt.compositions.get(consumer) is some(composition) and composition.text is none
-    }
 }
 
 spec fn repeats_text(typings: [Typing]) -> Bool {
@@ -68,8 +60,8 @@ spec fn repeats_text(typings: [Typing]) -> Bool {
   }
 }
 
-spec fn is_typed_twice(first: Typing, again: Typing, rebuilt: Gestures) -> Bool {
-  is_plain(first.source, rebuilt)
+spec fn is_typed_twice(first: Typing, again: Typing) -> Bool {
+  first.source is :stroke(_)
     and again.source == first.source
     and again.at != first.at
     and again.text == first.text
@@ -82,14 +74,6 @@ spec fn is_reported(source: Source, found: [Finding], typings: [Typing]) -> Bool
       and finding.certainty == :shown
       and any typing in typings { typing.source == source and typing.at == finding.at }
   }
-}
-
-// A stroke answers for its own text, unless it went into a composition that committed some.
-fn owner_of(typing: Typing, rebuilt: Gestures) -> Source {
-  :stroke(stroke) = typing.source else return typing.source
-  composition = rebuilt.strokes[stroke].composition else return typing.source
-  if rebuilt.compositions[composition].text is none { return typing.source }
-  :composition(composition)
 }
 
 // One key may type several characters, such as a pair of quotes, but never the same text twice.

@@ -1,11 +1,11 @@
 // Rebuilds what the tester meant to do.
-import ./handover
 import ./history
 import ./keyboard { Keyboard, State }
 import ./keys { Key, Modifier }
 import ./presses { Kind, Move, Press }
 import ./profile { Milliseconds, Profile }
 import ./recording { Chord, Event }
+import ./typings { Typing }
 
 part proofs/gestures
 
@@ -29,6 +29,7 @@ pub data Composition {
   text: Text? = none,  // what it committed, if it did
   draft: Text = "",    // its latest update that wasn't empty
   strokes: List<Size> = [],
+  tail: Size? = none,  // the ordinary stroke just after its end, which the next may have consumed
 }
 
 // A shortcut that the app fired.
@@ -38,12 +39,6 @@ pub data Firing {
   stroke: Size?,  // the latest stroke since the window gained the focus
   during: Size?,  // the composition that was under way
 }
-
-pub type Source = stroke(Size) | composition(Size)
-
-// Text that the app typed, and the ordinary stroke or the composition that it answers. That's the
-// latest stroke or commit before it, except where one composition hands over to the next.
-pub data Typing { at: At, text: Text, source: Source }
 
 // What an event turned out to be.
 pub type Role =
@@ -65,11 +60,7 @@ pub fn rebuild(events: [Event], habits: Profile) -> Gestures {
 
   var builder = Builder { habits, events }
   for at in 0..events.size { builder.step(at) }
-
-  if builder.gestures.compositions.size > 1 {
-    builder.gestures.typings = handover.share_out(builder.gestures, events, habits)
-  }
-
+  builder.gestures.typings = typings.all_in(builder.gestures, events, habits)
   builder.gestures
 }
 
@@ -155,10 +146,9 @@ type Builder {
   last_ordinary_move: At? = none,  // the latest press or release of a key that isn't a modifier
   focus_time: Milliseconds = 0,
   last_stroke: Size? = none,
-  last_ordinary: Size? = none,     // the latest stroke of a key that isn't a modifier
-  has_echoed: Bool = false,        // since that stroke
-  ordinary_since_focus: Size = 0,  // how many such strokes have come since the focus did
-  source: Source? = none,
+  last_ordinary: Size? = none,               // the latest stroke of a key that isn't a modifier
+  has_echoed: Bool = false,                  // since that stroke
+  ordinary_since_focus: Size = 0,            // how many such strokes have come since the focus did
   open: Size? = none,                        // the composition that's under way
   unfinished: Size? = none,                  // the same, though the focus may have come back since
   just_ended: (Size, Milliseconds)? = none,  // a composition whose last key may be yet to come
@@ -220,10 +210,7 @@ inline fn Builder.add(edit self, at: At, event: Event) -> Role {
     :cancel => if @unfinished is not none { @end_composition(at, none, @unfinished) }
     :app_shortcut(chord) =>
       @gestures.firings.push(Firing { at, chord, stroke: @last_stroke, during: @open })
-    :app_text(text) => if @source is some(source) {
-      @gestures.typings.push(Typing { at, text, source })
-    }
-    :blur | :layout(_) | :caps_lock(_) | :app_holds(_) => {}
+    :blur | :layout(_) | :caps_lock(_) | :app_text(_) | :app_holds(_) => {}
   }
 
   @keyboard.observe(event, @habits)
@@ -256,15 +243,10 @@ inline fn Builder.add_press(
     @last_ordinary = stroke
     @ordinary_since_focus += 1
     @has_echoed = false
-    @source = :stroke(stroke)
     if @just_ended.take() is some((composition, time)) {
       if presses.is_within(event.time - time, @habits.compose_tail_ms) {
         @consume(stroke, composition)
-
-        // The next one may have consumed the key already.
-        if @gestures.compositions[composition].text is not none {
-          @source = :composition(composition)
-        }
+        @gestures.compositions[composition].tail = stroke
       }
     }
   }
@@ -312,10 +294,6 @@ fn Builder.end_composition(edit self, at: At, text: Text?, resumed: Size?) {
   @open = none
   @unfinished = none
   @just_ended = (composition, @events[at].time)
-
-  // After a cancel, a key still answers for its own text. With none since an earlier commit, what's
-  // typed may be the canceled text.
-  if text is not none or @source is some(:composition(_)) { @source = :composition(composition) }
 }
 
 // A key that ends one composition and starts the next stays with the first.

@@ -3,21 +3,33 @@
 // The app may type either one's text at any time until another key comes, so a text's place doesn't
 // say whose it is. A copy of one's text belongs to that one, and any other text stays where it is.
 import unicode
-import ./gestures { At, Gestures, Source, Typing }
+import ./gestures { At, Gestures }
 import ./presses
 import ./profile { Profile }
 import ./recording { Event }
+import ./typings { Typing }
 
-// `rebuilt.typings`, each with the source that it belongs to. One that holds both texts is split.
-pub fn share_out(rebuilt: Gestures, events: [Event], habits: Profile) -> List<Typing> {
-  var sharing = Sharing { rebuilt, parties: parties_in(rebuilt, events, habits) }
-  for typing in rebuilt.typings {
-    if sharing.home_of(typing.source) is not none { sharing.stream += unicode.nfd(typing.text) }
+// Each typing, with the source that it belongs to. One that holds both texts is split.
+pub fn share_out(
+  take placed: List<Typing>,
+  rebuilt: Gestures,
+  events: [Event],
+  habits: Profile,
+) -> List<Typing> {
+  // It takes two to hand over, so this only saves time.
+  if rebuilt.compositions.size < 2 { return placed }
+
+  var sharing = Sharing { placed, rebuilt, parties: parties_in(rebuilt, events, habits) }
+  for typing in placed {
+    if typing.source.composition_in(rebuilt) is not none {
+      sharing.stream += unicode.nfd(typing.text)
+    }
+
     sharing.offsets.push(sharing.stream.size)
   }
 
   var handed = List<Typing>()
-  for line, typing in rebuilt.typings {
+  for line, typing in placed {
     if sharing.offsets[line] == sharing.offsets[line + 1] { handed.push(typing) }
     while sharing.done < sharing.offsets[line + 1] { handed.push(sharing.next_part_of(line)) }
   }
@@ -87,6 +99,7 @@ data Share { owner: Size, end: Size }
 
 // A line is a position among the typings.
 type Sharing {
+  placed: [Typing],
   rebuilt: read Gestures,
   parties: List<Party>,
   stream: Text = "",          // all that the app typed for any composition
@@ -96,18 +109,11 @@ type Sharing {
   characters: Map<Size, Set<Char>> = Map(),  // a cache: those in a party's `text` and `typed`
 }
 
-// The composition that a text belongs to by its place.
-fn Sharing.home_of(self, source: Source) -> Size? {
-  match source {
-    :stroke(stroke) => @rebuilt.strokes[stroke].composition
-    :composition(composition) => composition
-  }
-}
-
 // The rest of the line, or as much of it as belongs to one composition.
 fn Sharing.next_part_of(edit self, line: Size) -> Typing {
-  var piece = copy @rebuilt.typings[line]
-  home = @home_of(piece.source) else panic("only a composition's text is in the stream")
+  var piece = copy @placed[line]
+  home =
+    piece.source.composition_in(@rebuilt) else panic("only a composition's text is in the stream")
   if @done == @share.end {
     @share = @copy_share(line, home) else @other_share(line, home)
   }
@@ -169,9 +175,9 @@ fn Sharing.other_share(edit self, line: Size, home: Size) -> Share {
 fn Sharing.may_take_copy(self, owner: Size, line: Size, offset: Size) -> Bool {
   if not @may_own(owner, line) or not @has_copy_at(owner, offset) { return false }
   start = @rebuilt.compositions[owner].start
-  if start < @rebuilt.typings[@line_ending(offset + 1)].at { return true }
-  if @home_of(@rebuilt.typings[line].source) == owner { return true }
-  since_start = @offsets[@rebuilt.typings.partition_point(it => it.at < start)]
+  if start < @placed[@line_ending(offset + 1)].at { return true }
+  if @placed[line].source.composition_in(@rebuilt) == owner { return true }
+  since_start = @offsets[@placed.partition_point(it => it.at < start)]
   @parties[owner].is_committed and not @has_copy_at(owner, since_start)
 }
 
@@ -189,8 +195,8 @@ fn Sharing.line_ending(self, offset: Size) -> Size {
 
 // A text only passes between two compositions in the turn that ends the one and starts the other.
 fn Sharing.may_own(self, owner: Size, line: Size) -> Bool {
-  typing = @rebuilt.typings[line]
-  home = @home_of(typing.source) else return false
+  typing = @placed[line]
+  home = typing.source.composition_in(@rebuilt) else return false
   if home == owner { return true }
   turn = @parties[min(home, owner)].turn else return false
   turn.from < typing.at < turn.until and @rebuilt.compositions[max(home, owner)].start < turn.until
@@ -202,7 +208,7 @@ fn Sharing.gather_copies(self, edit typings: [Typing]) {
   sources =
     Set.of(typings.filter_map(it => if it.source is :composition(own) { own } else { none }))
   for edit typing in typings {
-    home = @home_of(typing.source) else continue
+    home = typing.source.composition_in(@rebuilt) else continue
     party = @parties[home]
     if party.is_committed or party.text.is_empty() or not sources.has(home) { continue }
     if unicode.nfd(typing.text).starts_with(party.text) { typing.source = :composition(home) }
