@@ -16,6 +16,7 @@ import ./profile { Profile }
 import ./recording { Event }
 import ./shortcuts
 import ./signs { Answer, Listing }
+import ./typings
 
 part proofs/belief
 
@@ -162,7 +163,10 @@ fn Tracker.step(edit self, at: At) {
 
     // The replies are read now, since a modifier may be released before the app gets to answer.
     @learn_from_shortcuts(stroke)
-    if @text_for(index) is some(text_at) { @clear_shortcut_modifiers(stroke, text_at) }
+    if typings.sign_of_typing(index, @evidence.rebuilt, @evidence.events) is some(text_at) {
+      @clear_shortcut_modifiers(stroke, text_at)
+    }
+
     if @checked.get(index) is some(character) {
       @learn_modifiers_shown(Answer.of_text(character), stroke)
     }
@@ -314,23 +318,6 @@ fn Tracker.learn_modifiers_shown(edit self, answer: Answer, stroke: Stroke) {
       if sign.part == :blamed { episode.cause = alt_gr.cause_of(episode, stroke.at) }
     }
   }
-}
-
-// The first text that the app typed for an ordinary key, composed or not, unless it fired a
-// shortcut. If a modifier went down before the app answered, the answer is among that one's
-// replies.
-fn Tracker.text_for(self, index: Size) -> At? {
-  stroke = @evidence.rebuilt.strokes[index]
-  if stroke.key is :modifier(_, _) { return none }
-  for later in @evidence.rebuilt.strokes[index..] {
-    if later.key is :ordinary(_) and later.at != stroke.at { return none }
-    first = later.replies.first() else continue
-    has_fired = later.replies.any(at => @evidence.events[at].action is :app_shortcut(_))
-    has_refocused = @evidence.events[stroke.at..first].any(event => event.action is :focus)
-    return if has_fired or has_refocused { none } else { first }
-  }
-
-  none
 }
 
 // That the app typed at all, whatever the text, means that it held no modifier that makes a

@@ -38,7 +38,7 @@ pub fn check_all(events: [Event], rebuilt: Gestures, habits: Profile) -> Charact
 
   var checked = Map<Size, Character>(), setting = Setting {}
   if not has_layout(events) { return checked }
-  texts = first_texts(rebuilt.typings)
+  texts = typings.first_own_texts(rebuilt.typings)
   for at, event in events {
     invariant setting.is_read_from(events, at)
 
@@ -72,17 +72,6 @@ fn Setting.observe(edit self, event: Event) {
     :blur | :focus => @caps_lock = :unknown
     else => {}
   }
-}
-
-// By the stroke that each answers.
-fn first_texts(typings: [Typing]) -> Map<Size, Typing> {
-  var first = Map<Size, Typing>()
-  for typing in typings {
-    :stroke(index) = typing.source else continue
-    if not typing.text.is_empty() and not first.has(index) { first[index] = typing }
-  }
-
-  first
 }
 
 // Otherwise its text needn't come from the layout, as when Ctrl+V pastes.

@@ -20,7 +20,10 @@ pub data Stroke {
   down: List<Modifier>,  // The modifiers that are in neither list were up.
   unknown: List<Modifier>,
   composition: Size? = none,  // the composition that consumed it
-  replies: List<At> = [],  // the text that the app typed and the shortcuts that it fired, in answer
+
+  // The app's texts and shortcuts until the next stroke or `focus`. A text among them may answer
+  // something else, which `Typing.source` says.
+  replies: List<At> = [],
 }
 
 pub data Composition {

@@ -83,3 +83,35 @@ pub fn Source.composition_in(self, rebuilt: Gestures) -> Size? {
     :composition(composition) => composition
   }
 }
+
+// By stroke, the first text that's its own and isn't empty. That's the one to check against a
+// layout, so it has to be characters that this key chose.
+pub fn first_own_texts(all: [Typing]) -> Map<Size, Typing> {
+  var first = Map<Size, Typing>()
+  for typing in all {
+    :stroke(index) = typing.source else continue
+    if not typing.text.is_empty() and not first.has(index) { first[index] = typing }
+  }
+
+  first
+}
+
+// The text that shows that the app took an ordinary stroke for typing, and not for a shortcut.
+//
+// Unlike the stroke's first own text, it may be empty or a composition's, since only its coming
+// counts. But it shows nothing if a shortcut came with it, or the focus returned before it.
+pub fn sign_of_typing(index: Size, rebuilt: Gestures, events: [Event]) -> At? {
+  stroke = rebuilt.strokes[index]
+  if stroke.key is :modifier(_, _) { return none }
+
+  // If a modifier went down before the app answered, the answer is among that one's replies.
+  for later in rebuilt.strokes[index..] {
+    if later.key is :ordinary(_) and later.at != stroke.at { return none }
+    first = later.replies.first() else continue
+    has_fired = later.replies.any(at => events[at].action is :app_shortcut(_))
+    has_refocused = events[stroke.at..first].any(event => event.action is :focus)
+    return if has_fired or has_refocused { none } else { first }
+  }
+
+  none
+}

@@ -25,3 +25,23 @@ test sources {
   "0 compose start; 50 down A; {typed}; 91 compose cancel" => "stroke(0)"
   "0 compose start; 50 down A; 51 compose cancel; {typed}" => "stroke(0)"
 }
+
+// The line of the first stroke's first own text, and that of its sign of typing, or 0 for none.
+fn first_texts(script: Str) -> (Int, Int) {
+  rebuilt = rebuilt_from(script)
+  own = first_own_texts(rebuilt.typings).get(0)?.at
+  sign = sign_of_typing(0, rebuilt, samples.events(script))
+  (own.map(at => at + 1) else 0, sign.map(at => at + 1) else 0)
+}
+
+test first_texts {
+  "0 down A; {typed}; {typed}"          => (2, 2)
+  "0 down A; 1 down LeftShift; {typed}" => (3, 3)
+  "0 down A; 1 down S; {typed}"         => (0, 0)
+
+  // Where they differ.
+  "0 down A; 1 app text \"\"; {typed}"  => (3, 2)
+  "0 down A; {committed}; {typed}"      => (0, 4)
+  "0 down A; 1 app shortcut A; {typed}" => (3, 0)
+  "0 down A; 1 focus; {typed}"          => (3, 0)
+}
