@@ -9,7 +9,7 @@ import ./characters { Characters, is_shown_wrongly }
 import ./episodes { Episode }
 import ./evidence { Evidence }
 import ./findings { Finding }
-import ./gestures { At, Gestures, Stroke }
+import ./gestures { At, Gestures, Stroke, StrokeIndex }
 import ./history
 import ./keys { Key, Modifier, modifier_keys }
 import ./profile { Profile }

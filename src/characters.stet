@@ -1,6 +1,6 @@
 // Checks the text that the app typed against the tester's layout.
 import unicode
-import ./gestures { Gestures, Stroke }
+import ./gestures { Gestures, Stroke, StrokeIndex }
 import ./history
 import ./keys { Modifier }
 import ./layouts { CapsLock, Combination, Entries }
@@ -23,7 +23,7 @@ pub data Character {
   unshown: List<Modifier>,
 }
 
-pub type Characters = Map<Size, Character>  // by the stroke that each answers
+pub type Characters = Map<StrokeIndex, Character>  // by the stroke that each answers
 
 pub fn has_layout(events: [Event]) -> Bool { events.any(event => event.action is :layout(_)) }
 
@@ -36,7 +36,7 @@ pub fn check_all(events: [Event], rebuilt: Gestures, habits: Profile) -> Charact
       and follows_layout(character, rebuilt.strokes[index], events, habits)
   }
 
-  var checked = Map<Size, Character>(), setting = Setting {}
+  var checked = Map<StrokeIndex, Character>(), setting = Setting {}
   if not has_layout(events) { return checked }
   texts = typings.first_own_texts(rebuilt.typings)
   for at, event in events {

@@ -12,6 +12,10 @@ part proofs/gestures
 // A position in a recording's list of events.
 pub type At = Size
 
+// Positions in the lists of `Gestures`.
+pub type StrokeIndex = Size
+pub type CompositionIndex = Size
+
 // A press or a repeat of a key, while the window had the focus.
 pub data Stroke {
   at: At,
@@ -19,7 +23,7 @@ pub data Stroke {
   kind: Kind,
   down: List<Modifier>,  // The modifiers that are in neither list were up.
   unknown: List<Modifier>,
-  composition: Size? = none,  // the composition that consumed it
+  composition: CompositionIndex? = none,  // the composition that consumed it
 
   // The app's texts and shortcuts until the next stroke or `focus`. A text among them may answer
   // something else, which `Typing.source` says.
@@ -31,24 +35,21 @@ pub data Composition {
   end: At? = none,
   text: Text? = none,  // what it committed, if it did
   draft: Text = "",    // its latest update that wasn't empty
-  strokes: List<Size> = [],
-  tail: Size? = none,  // the ordinary stroke just after its end, which the next may have consumed
+  strokes: List<StrokeIndex> = [],
+  // the ordinary stroke just after its end, which the next may have consumed
+  tail: StrokeIndex? = none,
 }
 
 // A shortcut that the app fired.
 pub data Firing {
   at: At,
   chord: Chord,
-  stroke: Size?,  // the latest stroke since the window gained the focus
-  during: Size?,  // the composition that was under way
+  stroke: StrokeIndex?,       // the latest stroke since the window gained the focus
+  during: CompositionIndex?,  // the composition that was under way
 }
 
 // What an event turned out to be.
-pub type Role =
-  | stroke(Size)  // its position among the strokes
-  | echo
-  | phantom
-  | other
+pub type Role = stroke(StrokeIndex) | echo | phantom | other
 
 pub data Gestures {
   roles: List<Role> = [],  // one for each event
@@ -120,7 +121,7 @@ pub spec fn Gestures.has_right_keys_consumed(self, events: [Event], habits: Prof
 }
 
 // The stroke with this index is the event at this position, or else there's neither.
-pub spec fn Gestures.is_stroke_at(self, index: Size?, at: Int?) -> Bool {
+pub spec fn Gestures.is_stroke_at(self, index: StrokeIndex?, at: Int?) -> Bool {
   if index is some(it) { it < @strokes.size and at == Int(@strokes[it].at) } else { at is none }
 }
 
@@ -148,13 +149,14 @@ type Builder {
   last_moves: Map<Key, (Move, Milliseconds)> = Map(),
   last_ordinary_move: At? = none,  // the latest press or release of a key that isn't a modifier
   focus_time: Milliseconds = 0,
-  last_stroke: Size? = none,
-  last_ordinary: Size? = none,               // the latest stroke of a key that isn't a modifier
-  has_echoed: Bool = false,                  // since that stroke
-  ordinary_since_focus: Size = 0,            // how many such strokes have come since the focus did
-  open: Size? = none,                        // the composition that's under way
-  unfinished: Size? = none,                  // the same, though the focus may have come back since
-  just_ended: (Size, Milliseconds)? = none,  // a composition whose last key may be yet to come
+  last_stroke: StrokeIndex? = none,
+  last_ordinary: StrokeIndex? = none,    // the latest stroke of a key that isn't a modifier
+  has_echoed: Bool = false,              // since that stroke
+  ordinary_since_focus: Size = 0,        // how many such strokes have come since the focus did
+  open: CompositionIndex? = none,        // the composition that's under way
+  unfinished: CompositionIndex? = none,  // the same, though the focus may have come back since
+  // a composition whose last key may be yet to come
+  just_ended: (CompositionIndex, Milliseconds)? = none,
 }
 
 fn Builder.step(edit self, at: At) {
@@ -269,12 +271,12 @@ fn Builder.is_echoed_commit(self, text: Str) -> Bool {
 
 // The composition that's taken to have outlasted a loss of focus. An update or a commit needs no
 // start, so after more than one key it's taken for a new composition's.
-fn Builder.survivor(self) -> Size? {
+fn Builder.survivor(self) -> CompositionIndex? {
   if @ordinary_since_focus <= 1 { @unfinished } else { none }
 }
 
 // Returns the composition that's under way. If there's none, it takes up `resumed` or starts one.
-fn Builder.open_composition(edit self, at: At, resumed: Size?) -> Size {
+fn Builder.open_composition(edit self, at: At, resumed: CompositionIndex?) -> CompositionIndex {
   if @open is some(composition) { return composition }
   composition = resumed else @gestures.compositions.size
   if resumed is none { @gestures.compositions.push(Composition { start: at }) }
@@ -290,7 +292,7 @@ fn Builder.open_composition(edit self, at: At, resumed: Size?) -> Size {
   composition
 }
 
-fn Builder.end_composition(edit self, at: At, text: Text?, resumed: Size?) {
+fn Builder.end_composition(edit self, at: At, text: Text?, resumed: CompositionIndex?) {
   composition = @open_composition(at, resumed)
   @gestures.compositions[composition].end = at
   @gestures.compositions[composition].text = text
@@ -300,7 +302,7 @@ fn Builder.end_composition(edit self, at: At, text: Text?, resumed: Size?) {
 }
 
 // A key that ends one composition and starts the next stays with the first.
-fn Builder.consume(edit self, stroke: Size, composition: Size) {
+fn Builder.consume(edit self, stroke: StrokeIndex, composition: CompositionIndex) {
   if @gestures.strokes[stroke].composition is not none { return }
   @gestures.strokes[stroke].composition = composition
   @gestures.compositions[composition].strokes.push(stroke)

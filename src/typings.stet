@@ -2,14 +2,14 @@
 //
 // A text answers the latest ordinary stroke or commit above it, except where one composition hands
 // over to the next. Nothing after `all_in` gives a text another source.
-import ./gestures { At, Gestures }
+import ./gestures { At, CompositionIndex, Gestures, StrokeIndex }
 import ./handover
 import ./profile { Profile }
 import ./recording { Event }
 
 pub type Source =
-  | stroke(Size)  // an ordinary one, which went into no committed text
-  | composition(Size)
+  | stroke(StrokeIndex)  // an ordinary one, which went into no committed text
+  | composition(CompositionIndex)
 
 // Text that the app typed, and what it answers.
 pub data Typing { at: At, text: Text, source: Source }
@@ -21,7 +21,7 @@ pub fn all_in(rebuilt: Gestures, events: [Event], habits: Profile) -> List<Typin
 }
 
 fn by_place(rebuilt: Gestures, events: [Event]) -> List<Typing> {
-  var found = List<Typing>(), latest: Source? = none, last_commit: Size? = none
+  var found = List<Typing>(), latest: Source? = none, last_commit: CompositionIndex? = none
   for at, event in events {
     match event.action {
       :down(:ordinary(_), _) => if rebuilt.roles[at] is :stroke(stroke) {
@@ -53,7 +53,7 @@ fn by_place(rebuilt: Gestures, events: [Event]) -> List<Typing> {
 }
 
 // An echoed commit ends none, and nor does a cancel with nothing to cancel.
-fn composition_ending(at: At, rebuilt: Gestures) -> Size? {
+fn composition_ending(at: At, rebuilt: Gestures) -> CompositionIndex? {
   latest = try Size.of(rebuilt.compositions.partition_point(it => it.start <= at) - 1)
   if rebuilt.compositions[latest].end == at { latest } else { none }
 }
@@ -77,7 +77,7 @@ spec fn is_plain(source: Source, rebuilt: Gestures) -> Bool {
 
 // The composition that the source is, or that consumed it. That needn't own the text, since it may
 // commit nothing.
-pub fn Source.composition_in(self, rebuilt: Gestures) -> Size? {
+pub fn Source.composition_in(self, rebuilt: Gestures) -> CompositionIndex? {
   match self {
     :stroke(stroke) => rebuilt.strokes[stroke].composition
     :composition(composition) => composition
@@ -86,8 +86,8 @@ pub fn Source.composition_in(self, rebuilt: Gestures) -> Size? {
 
 // By stroke, the first text that's its own and isn't empty. That's the one to check against a
 // layout, so it has to be characters that this key chose.
-pub fn first_own_texts(all: [Typing]) -> Map<Size, Typing> {
-  var first = Map<Size, Typing>()
+pub fn first_own_texts(all: [Typing]) -> Map<StrokeIndex, Typing> {
+  var first = Map<StrokeIndex, Typing>()
   for typing in all {
     :stroke(index) = typing.source else continue
     if not typing.text.is_empty() and not first.has(index) { first[index] = typing }
@@ -100,7 +100,7 @@ pub fn first_own_texts(all: [Typing]) -> Map<Size, Typing> {
 //
 // Unlike the stroke's first own text, it may be empty or a composition's, since only its coming
 // counts. But it shows nothing if a shortcut came with it, or the focus returned before it.
-pub fn sign_of_typing(index: Size, rebuilt: Gestures, events: [Event]) -> At? {
+pub fn sign_of_typing(index: StrokeIndex, rebuilt: Gestures, events: [Event]) -> At? {
   stroke = rebuilt.strokes[index]
   if stroke.key is :modifier(_, _) { return none }
 

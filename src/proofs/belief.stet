@@ -41,7 +41,7 @@ spec fn Tracker.has_judged(self, stroke: Stroke, replies: [At]) -> Bool {
   }
 }
 
-spec fn Tracker.has_judged_text(self, index: Size, stroke: Stroke) -> Bool {
+spec fn Tracker.has_judged_text(self, index: StrokeIndex, stroke: Stroke) -> Bool {
   if @checked.get(index) is some(character) and character.verdict == :wrong {
     @has_judged_answer(stroke, character.held, character.unshown, character.typing.at)
   } else {
