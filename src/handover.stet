@@ -2,8 +2,11 @@
 //
 // The app may type either one's text at any time until another key comes, so a text's place doesn't
 // say whose it is. A copy of one's text belongs to that one, and any other text stays where it is.
+//
+// A copy may be typed in pieces, and one typing may hold two. So the typings are joined into one
+// stream, which is shared out from its start. Texts are compared in NFD.
 import unicode
-import ./gestures { At, Gestures }
+import ./gestures { At, CompositionIndex, Gestures }
 import ./presses
 import ./profile { Profile }
 import ./recording { Event }
@@ -19,32 +22,60 @@ pub fn share_out(
   // It takes two to hand over, so this only saves time.
   if rebuilt.compositions.size < 2 { return placed }
 
-  var sharing = Sharing { placed, rebuilt, parties: parties_in(rebuilt, events, habits) }
-  for typing in placed {
-    if typing.source.composition_in(rebuilt) is not none {
-      sharing.stream += unicode.nfd(typing.text)
-    }
-
-    sharing.offsets.push(sharing.stream.size)
-  }
-
+  stream = Stream(placed, rebuilt)
+  var sharing = Sharing { stream, parties: parties_in(rebuilt, events, habits) }
   var handed = List<Typing>()
-  for line, typing in placed {
-    if sharing.offsets[line] == sharing.offsets[line + 1] { handed.push(typing) }
-    while sharing.done < sharing.offsets[line + 1] { handed.push(sharing.next_part_of(line)) }
+  for typing in take placed {
+    if stream.first_span_from(typing.at) is some(span) and span.at == typing.at {
+      while sharing.done < span.end { handed.push(sharing.next_part_of(typing, span)) }
+    } else {
+      handed.push(typing)
+    }
   }
 
-  sharing.gather_copies(edit handed)
+  gather_copies(edit handed, sharing.parties, rebuilt)
   handed
 }
 
-// A composition, as one that a text may belong to. Texts are in NFD from here on.
+// A position in the stream, in bytes.
+type Offset = Size
+
+// A typing's stretch of the stream. `home` is the composition that it belongs to by its place.
+data Span { at: At, home: CompositionIndex, start: Offset, end: Offset }
+
+// All that the app typed for any composition.
+type Stream { text: Text = "", spans: List<Span> = [] }
+
+fn Stream.new(placed: [Typing], rebuilt: Gestures) -> Stream {
+  var stream = Stream {}
+  for typing in placed {
+    home = typing.source.composition_in(rebuilt) else continue
+    if typing.text.is_empty() { continue }
+    start = stream.text.size
+    stream.text += unicode.nfd(typing.text)
+    stream.spans.push(Span { at: typing.at, home, start, end: stream.text.size })
+  }
+
+  stream
+}
+
+fn Stream.first_span_from(self, at: At) -> Span? {
+  @spans.get(@spans.partition_point(span => span.at < at))
+}
+
+// The span that has the byte at this offset.
+fn Stream.span_with(self, byte: Offset) -> Span {
+  @spans[@spans.partition_point(span => span.end <= byte)]
+}
+
+// A composition, as one that a text may belong to.
 data Party {
+  start: At,
   text: Text,
   is_committed: Bool,
   turn: Turn?,
-  previous: Size? = none,  // the nearest ones that have any text
-  next: Size? = none,
+  previous: CompositionIndex? = none,  // the nearest ones that have any text
+  next: CompositionIndex? = none,
   typed: Text = "",  // what it was given while it was short
   missing: Int,      // how many more characters it would take to be as long as its text, in NFC
 }
@@ -57,20 +88,23 @@ fn Party.receive(edit self, text: Str) {
   @missing -= unicode.nfc(text).char_count()
 }
 
-// From the key that ended a composition until another, by their positions.
-data Turn { from: At, until: At }
-
+// One for each composition.
 fn parties_in(rebuilt: Gestures, events: [Event], habits: Profile) -> List<Party> {
   keys = rebuilt.strokes.filter_map(it => if it.key is :ordinary(_) { it.at } else { none })
-  var parties = List<Party>(), previous: Size? = none, next: Size? = none
+  var parties = List<Party>(), previous: CompositionIndex? = none, next: CompositionIndex? = none
   for index, composition in rebuilt.compositions {
     // Text that's canceled and then committed was only composed once.
     is_committed_next = rebuilt.compositions.get(index + 1)?.text == composition.draft
     text = unicode.nfd(composition.text else if is_committed_next { "" } else { composition.draft })
-    turn = composition.end.map(end => turn_around(end, keys, events, habits))
-    is_committed = composition.text is not none
-    missing = unicode.nfc(text).char_count()
-    parties.push(Party { text, is_committed, turn, previous, missing })
+    parties.push(Party {
+      start: composition.start,
+      text,
+      is_committed: composition.text is not none,
+      turn: composition.end.map(end => turn_around(end, keys, events, habits)),
+      previous,
+      missing: unicode.nfc(text).char_count(),
+    })
+
     if not text.is_empty() { previous = index }
   }
 
@@ -82,135 +116,140 @@ fn parties_in(rebuilt: Gestures, events: [Event], habits: Profile) -> List<Party
   parties
 }
 
+// From the key that ended a composition until another. With no such key, it reaches that end of
+// the recording.
+data Turn { from: At, until: At }
+
 // `keys` are the ordinary keystrokes. The one that ends a composition may come just after its end.
 fn turn_around(end: At, keys: [At], events: [Event], habits: Profile) -> Turn {
-  after = keys.partition_point(at => at < end)
-  is_tail = keys.get(after) is some(at)
+  count_before = keys.partition_point(at => at < end)
+  (before, after) = (keys[..count_before], keys[count_before..])
+  has_tail = after.first() is some(at)
     and presses.is_within(events[at].time - events[end].time, habits.compose_tail_ms)
 
-  Turn {
-    from: keys.get(after - 1) else 0,
-    until: keys.get(if is_tail { after + 1 } else { after }) else events.size,
-  }
+  others = if has_tail { after[1..] } else { after }
+  Turn { from: before.last() else 0, until: others.first() else events.size }
 }
 
 // The composition that the stream belongs to, up to this offset.
-data Share { owner: Size, end: Size }
+data Share { owner: CompositionIndex, end: Offset }
 
-// A line is a position among the typings.
 type Sharing {
-  placed: [Typing],
-  rebuilt: read Gestures,
+  stream: read Stream,
   parties: List<Party>,
-  stream: Text = "",          // all that the app typed for any composition
-  offsets: List<Size> = [0],  // where each line begins in it, and then its size
-  done: Size = 0,             // how much of it has been shared out
-  share: Share = Share { owner: 0, end: 0 },
-  characters: Map<Size, Set<Char>> = Map(),  // a cache: those in a party's `text` and `typed`
+  done: Offset = 0,  // how much of the stream has been shared out
+  share: Share = Share { owner: 0, end: 0 },  // the latest
+  characters: Map<CompositionIndex, Set<Char>> = Map(),  // a cache: those in `text` and `typed`
 }
 
-// The rest of the line, or as much of it as belongs to one composition.
-fn Sharing.next_part_of(edit self, line: Size) -> Typing {
-  var piece = copy @placed[line]
-  home =
-    piece.source.composition_in(@rebuilt) else panic("only a composition's text is in the stream")
-  if @done == @share.end {
-    @share = @copy_share(line, home) else @other_share(line, home)
+// The rest of the typing, or as much of it as belongs to one composition.
+fn Sharing.next_part_of(edit self, typing: Typing, span: Span) -> Typing {
+  if @done == @share.end { @share = @copy_share(span) else @other_share(span) }
+
+  end = min(@share.end, span.end)
+  is_whole = @done == span.start and end == span.end
+  text = @stream.text[@done..end]
+  @parties[@share.owner].receive(text)
+  @done = end
+  Typing {
+    at: typing.at,
+    text: if is_whole { typing.text } else { unicode.nfc(text) },
+    source: if @share.owner == span.home { typing.source } else { :composition(@share.owner) },
+  }
+}
+
+// Whose copy begins here, if any does.
+fn Sharing.copy_share(self, span: Span) -> Share? {
+  home = @parties[span.home]
+  var best: (CompositionIndex, Fit)? = none
+  for nearby in [home.previous, some(span.home), home.next] {
+    candidate = nearby else continue
+    if not @may_take_copy(candidate, span, @done) { continue }
+    fit = @fit_of(candidate, span)
+
+    // Of equal texts, it's the first that's short, or else the last.
+    is_beaten = best is some((rival, its_fit))
+      and (its_fit > fit or (its_fit == fit and @parties[rival].is_short()))
+    if not is_beaten { best = (candidate, fit) }
   }
 
-  (from, to) = (@done, min(@share.end, @offsets[line + 1]))
-  if (from, to) != (@offsets[line], @offsets[line + 1]) {
-    piece.text = unicode.nfc(@stream[from..to])
-  }
-
-  if @share.owner != home { piece.source = :composition(@share.owner) }
-  @parties[@share.owner].receive(@stream[from..to])
-  @done = to
-  piece
+  // The rest of the copy's last typing goes with it, unless that's the next one's text.
+  (owner, best_fit) = try best
+  end = @done + best_fit.size
+  Share { owner, end: if best_fit.hands_on { end } else { @stream.span_with(end - 1).end } }
 }
 
-// Whose copy begins here, if any does. One text may begin with the other, so it's the one that
-// accounts for more of what follows. Of equal texts, it's the first that's short, or else the last.
-fn Sharing.copy_share(self, line: Size, home: Size) -> Share? {
-  nearby = [@parties[home].previous, some(home), @parties[home].next].filter_map(it => it)
-  owner = try nearby.filter(it => @may_take_copy(it, line, @done)).max_by(it => {
-    party = @parties[it]
-    (size, next_size) = (party.text.size, @size_handed_on(it, line))
-    span = size + max(next_size, if @has_copy_at(it, @done + size) { size } else { 0 })
-    (span, next_size > 0, size, party.is_short(), if party.is_short() { -it } else { it })
-  })
-
-  // The rest of its last line goes with it, unless that's the next one's text.
-  end = @done + @parties[owner].text.size
-  if @size_handed_on(owner, line) > 0 { return Share { owner, end } }
-  Share { owner, end: @offsets[@line_ending(end) + 1] }
+// One text may begin with the other, so a copy is taken for the one that accounts for more of what
+// follows. A field only counts if those above it are equal.
+data Fit {
+  covered: Size,   // the bytes in the copy, and in a second copy or the next one's text after it
+  hands_on: Bool,  // It's the first copy, and the next one's text follows.
+  size: Size,      // the bytes in the copy alone
 }
 
-// The size of the next one's text, if that follows this one's first copy, and otherwise 0.
-fn Sharing.size_handed_on(self, owner: Size, line: Size) -> Size {
+Fit is Ordered
+
+fn Sharing.fit_of(self, owner: CompositionIndex, span: Span) -> Fit {
   party = @parties[owner]
-  next = party.next else return 0
-  follows = party.is_short() and @may_take_copy(next, line, @done + party.text.size)
-  if follows { @parties[next].text.size } else { 0 }
+  size = party.text.size
+  again = if @has_copy_at(owner, @done + size) { size } else { 0 }
+  if party.is_short() and party.next is some(next) and @may_take_copy(next, span, @done + size) {
+    Fit { covered: size + max(again, @parties[next].text.size), hands_on: true, size }
+  } else {
+    Fit { covered: size + again, hands_on: false, size }
+  }
 }
 
 // A text that's no copy may be one that the app changed. A composition that commits nothing doesn't
 // take it from the commit before, if that's still short or the text only repeats its characters.
-fn Sharing.other_share(edit self, line: Size, home: Size) -> Share {
-  by_place = Share { owner: home, end: @offsets[line + 1] }
-  owner = @parties[home].previous else return by_place
+fn Sharing.other_share(edit self, span: Span) -> Share {
+  home = @parties[span.home]
+  by_place = Share { owner: span.home, end: span.end }
+  owner = home.previous else return by_place
   party = @parties[owner]
-  if @parties[home].is_committed or not party.is_committed or not @may_own(owner, line) {
-    return by_place
-  }
+  if home.is_committed or not party.is_committed or not @may_own(owner, span) { return by_place }
 
   if party.is_short() { return Share { ..by_place, owner } }
-  if party.text == @parties[home].text { return by_place }
+  if party.text == home.text { return by_place }
   known = @characters.get_or_insert_by(owner, () => Set.of((party.text + party.typed).char_list()))
-  is_again = @stream[@done..by_place.end].char_list().all(c => known.has(c))
+  is_again = @stream.text[@done..span.end].char_list().all(c => known.has(c))
   if is_again { Share { ..by_place, owner } } else { by_place }
 }
 
 // A copy only comes ahead of its composition's start if that's committed, and isn't typed again.
-fn Sharing.may_take_copy(self, owner: Size, line: Size, offset: Size) -> Bool {
-  if not @may_own(owner, line) or not @has_copy_at(owner, offset) { return false }
-  start = @rebuilt.compositions[owner].start
-  if start < @placed[@line_ending(offset + 1)].at { return true }
-  if @placed[line].source.composition_in(@rebuilt) == owner { return true }
-  since_start = @offsets[@placed.partition_point(it => it.at < start)]
-  @parties[owner].is_committed and not @has_copy_at(owner, since_start)
+// `span` is the one that's being shared out.
+fn Sharing.may_take_copy(self, owner: CompositionIndex, span: Span, offset: Offset) -> Bool {
+  if not @may_own(owner, span) or not @has_copy_at(owner, offset) { return false }
+  party = @parties[owner]
+  if span.home == owner or party.start < @stream.span_with(offset).at { return true }
+  is_typed_again =
+    @stream.first_span_from(party.start) is some(later) and @has_copy_at(owner, later.start)
+  party.is_committed and not is_typed_again
 }
 
-fn Sharing.has_copy_at(self, owner: Size, offset: Size) -> Bool {
+fn Sharing.has_copy_at(self, owner: CompositionIndex, offset: Offset) -> Bool {
   text = @parties[owner].text
   not text.is_empty()
-    and @stream[offset..].starts_with(text)
-    and @may_own(owner, @line_ending(offset + text.size))
-}
-
-// The line that has the last byte before this offset.
-fn Sharing.line_ending(self, offset: Size) -> Size {
-  @offsets[1..].partition_point(it => it < offset)
+    and @stream.text[offset..].starts_with(text)
+    and @may_own(owner, @stream.span_with(offset + text.size - 1))
 }
 
 // A text only passes between two compositions in the turn that ends the one and starts the other.
-fn Sharing.may_own(self, owner: Size, line: Size) -> Bool {
-  typing = @placed[line]
-  home = typing.source.composition_in(@rebuilt) else return false
-  if home == owner { return true }
-  turn = @parties[min(home, owner)].turn else return false
-  turn.from < typing.at < turn.until and @rebuilt.compositions[max(home, owner)].start < turn.until
+fn Sharing.may_own(self, owner: CompositionIndex, span: Span) -> Bool {
+  if span.home == owner { return true }
+  (first, second) = (min(span.home, owner), max(span.home, owner))
+  turn = @parties[first].turn else return false
+  turn.from < span.at < turn.until and @parties[second].start < turn.until
 }
 
 // If a composition commits nothing, its keys answer for their own text. But once it has some text
 // of its own, their copies of its text go with that, or one copy in each place would be missed.
-fn Sharing.gather_copies(self, edit typings: [Typing]) {
-  sources =
-    Set.of(typings.filter_map(it => if it.source is :composition(own) { own } else { none }))
-  for edit typing in typings {
-    home = typing.source.composition_in(@rebuilt) else continue
-    party = @parties[home]
-    if party.is_committed or party.text.is_empty() or not sources.has(home) { continue }
+fn gather_copies(edit handed: [Typing], parties: [Party], rebuilt: Gestures) {
+  owners = Set.of(handed.filter_map(it => if it.source is :composition(own) { own } else { none }))
+  for edit typing in handed {
+    home = typing.source.composition_in(rebuilt) else continue
+    party = parties[home]
+    if party.is_committed or party.text.is_empty() or not owners.has(home) { continue }
     if unicode.nfd(typing.text).starts_with(party.text) { typing.source = :composition(home) }
   }
 }
