@@ -2,7 +2,7 @@
 import ./history
 import ./keyboard { Keyboard, State }
 import ./keys { Key, Modifier }
-import ./presses { Kind, Move, Press }
+import ./presses { Classifier, Kind }
 import ./profile { Milliseconds, Profile }
 import ./recording { Chord, Event }
 import ./typings { Typing }
@@ -62,7 +62,7 @@ pub data Gestures {
 pub fn rebuild(events: [Event], habits: Profile) -> Gestures {
   claim result.roles.size == events.size and result.agrees_with(events, habits)
 
-  var builder = Builder { habits, events }
+  var builder = Builder { habits, events, classifier: Classifier(events, habits) }
   for at in 0..events.size { builder.step(at) }
   builder.gestures.typings = typings.all_in(builder.gestures, events, habits)
   builder.gestures
@@ -146,9 +146,7 @@ type Builder {
   events: [Event],
   gestures: Gestures = Gestures {},
   keyboard: Keyboard = Keyboard.new(),
-  last_moves: Map<Key, (Move, Milliseconds)> = Map(),
-  last_ordinary_move: At? = none,  // the latest press or release of a key that isn't a modifier
-  focus_time: Milliseconds = 0,
+  classifier: Classifier,
   last_stroke: StrokeIndex? = none,
   last_ordinary: StrokeIndex? = none,    // the latest stroke of a key that isn't a modifier
   has_echoed: Bool = false,              // since that stroke
@@ -179,9 +177,9 @@ fn Builder.step(edit self, at: At) {
     @add(at, event)
   }
 
+  @classifier.observe(at, is_made_up: role == :phantom)
   @gestures.roles.push(role)
   prove every size in 0..=at { @gestures.roles[..size] == (old @gestures.roles)[..size] }
-  if event.action is :down(:ordinary(_), _) | :up(:ordinary(_)) { @last_ordinary_move = at }
 }
 
 inline fn Builder.add(edit self, at: At, event: Event) -> Role {
@@ -192,9 +190,7 @@ inline fn Builder.add(edit self, at: At, event: Event) -> Role {
   var role = Role.other
   match event.action {
     :down(key, is_marked_repeat) => return @add_press(at, event, key, is_marked_repeat)
-    :up(key) => @last_moves[key] = (:released, event.time)
     :focus => {
-      @focus_time = event.time
       @last_stroke = none
       @ordinary_since_focus = 0
 
@@ -215,7 +211,7 @@ inline fn Builder.add(edit self, at: At, event: Event) -> Role {
     :cancel => if @unfinished is not none { @end_composition(at, none, @unfinished) }
     :app_shortcut(chord) =>
       @gestures.firings.push(Firing { at, chord, stroke: @last_stroke, during: @open })
-    :blur | :layout(_) | :caps_lock(_) | :app_text(_) | :app_holds(_) => {}
+    :up(_) | :blur | :layout(_) | :caps_lock(_) | :app_text(_) | :app_holds(_) => {}
   }
 
   @keyboard.observe(event, @habits)
@@ -229,8 +225,8 @@ inline fn Builder.add_press(
   key: Key,
   is_marked_repeat: Bool,
 ) -> Role {
-  kind = @classify(at, key, is_marked_repeat)
-  @last_moves[key] = (:pressed, event.time)
+  last_end = @gestures.compositions.last()?.end
+  kind = @classifier.kind_of(at, key, is_marked_repeat, @keyboard, last_end)
   @keyboard.observe(event, @habits)
   if not @keyboard.is_focused { return :other }
   if kind == :echo {
@@ -306,75 +302,6 @@ fn Builder.consume(edit self, stroke: StrokeIndex, composition: CompositionIndex
   if @gestures.strokes[stroke].composition is not none { return }
   @gestures.strokes[stroke].composition = composition
   @gestures.compositions[composition].strokes.push(stroke)
-}
-
-fn Builder.classify(self, at: At, key: Key, is_marked_repeat: Bool) -> Kind {
-  proved require @has_press_facts(at)
-  proved require at < @events.size and @events[at].action == :down(key, is_marked_repeat)
-  claim if history.looks_like_repeat(@events, at, @habits) { result != :fresh }
-  claim if history.is_plainly_new(@events, at, @habits) { result == :fresh }
-  claim if history.has_focus(@events, at) and not history.is_made_up(@events, at, @habits) {
-    history.is_keystroke(@events, at, @habits) == (result != :echo)
-  }
-
-  proof history.keyboard_agrees(@events, at, key, @habits)
-  press = @press(@events[at], key, is_marked_repeat)
-  prove @last_moves.get(key) == history.last_move(@events, at, key, @habits)
-  prove if history.may_be_down(@events, at, key, @habits)
-      and not keyboard.shows_release(@events[at], key, @habits) {
-    press.state != :up
-  }
-
-  presses.classify(press, @habits)
-}
-
-fn Builder.press(self, event: Event, key: Key, is_marked_repeat: Bool) -> Press {
-  last = @last_moves.get(key)
-  was_listed_as_up = @habits.held_is_from == :before
-    and event.held is some(held)
-    and key is :modifier(modifier, _)
-    and @keyboard.is_listed_as_up(modifier, held, @habits)
-
-  var press = Press {
-    is_marked_repeat,
-    state: if was_listed_as_up { :up } else { @keyboard.state(key) },
-    last_move: last.map(((move, time)) => (move, event.time - time)),
-    watched_ms: event.time - max(@focus_time, last.map(((_, time)) => time) else 0),
-  }
-
-  if press.state != :down and @possible_sighting(key) is some(time) {
-    press.state = :unknown
-    press.watched_ms = min(press.watched_ms, event.time - time)
-  }
-
-  // It's no echo if its release came between, under the real key's code.
-  if last is some((:pressed, _)) and @may_end_pair(event, key) { press.last_move = none }
-  press
-}
-
-fn Builder.may_end_pair(self, event: Event, key: Key) -> Bool {
-  @habits.repeats is :paired(gap)
-    and key is :ordinary(_)
-    and @habits.stand_ins.has(key)
-    and @last_ordinary_move is some(at)
-    and @events[at].action is :up(_)
-    and event.time - @events[at].time <= gap
-}
-
-// The time of the latest ordinary key's event, if that may have been this key under another code.
-fn Builder.possible_sighting(self, key: Key) -> Milliseconds? {
-  at = try @last_ordinary_move
-  is_possible = match @events[at].action {
-    // A key that's held past the end of a composition goes on repeating as itself.
-    :down(other, _) => @habits.stand_ins.has(other)
-      and key is :ordinary(_)
-      and @gestures.compositions.last()?.end is some(end)
-      and end > at
-    // The release in a stand-in's paired repeat has the real key's code.
-    else => @habits.stand_ins.has(key) and @habits.repeats is :paired(_)
-  }
-
-  if is_possible { @events[at].time } else { none }
 }
 
 fn Builder.modifiers_that_are(self, state: State) -> List<Modifier> {

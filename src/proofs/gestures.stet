@@ -11,17 +11,13 @@ spec fn Builder.has_read(self, at: Int) -> Bool {
 
 spec fn Builder.has_press_facts(self, at: Int) -> Bool {
   identical(history.keyboard_at(@events, at, @habits), some(@keyboard))
-    and @focus_time == history.focus_time(@events, at)
-    and @last_ordinary_move == history.last_ordinary_move(@events, at)
-    and @has_end_since(history.last_end(@events, at, @habits))
-    and every key: Key {
-      @last_moves.get(key) == history.last_move(@events, at, key, @habits)
-    }
-}
-
-spec fn Builder.has_end_since(self, since: Int?) -> Bool {
-  at = since else return true
-  @gestures.compositions.last() is some(latest) and latest.end is some(end) and end >= at
+    and identical(@classifier.events, @events)
+    and identical(@classifier.habits, @habits)
+    and @classifier.has_read(at)
+    and presses.is_end_since(
+      @gestures.compositions.last()?.end,
+      history.last_end(@events, at, @habits),
+    )
 }
 
 spec fn Builder.has_firing_facts(self, at: Int) -> Bool {
