@@ -141,6 +141,12 @@ pub spec fn is_classified(stroke: Stroke, events: [Event], habits: Profile) -> B
   }
 }
 
+// How the latest composition stands. No earlier one can be taken up again.
+type Composing =
+  | finished  // or there has been none
+  | under_way
+  | interrupted  // The focus has come back since, and it may or may not have outlasted that.
+
 type Builder {
   habits: read Profile,
   events: [Event],
@@ -148,13 +154,11 @@ type Builder {
   keyboard: Keyboard = Keyboard.new(),
   classifier: Classifier,
   last_stroke: StrokeIndex? = none,
-  last_ordinary: StrokeIndex? = none,    // the latest stroke of a key that isn't a modifier
-  has_echoed: Bool = false,              // since that stroke
-  ordinary_since_focus: Size = 0,        // how many such strokes have come since the focus did
-  open: CompositionIndex? = none,        // the composition that's under way
-  unfinished: CompositionIndex? = none,  // the same, though the focus may have come back since
-  // a composition whose last key may be yet to come
-  just_ended: (CompositionIndex, Milliseconds)? = none,
+  last_ordinary: StrokeIndex? = none,  // the latest stroke of a key that isn't a modifier
+  has_echoed: Bool = false,            // since that stroke
+  ordinary_since_focus: Size = 0,      // how many such strokes have come since the focus did
+  composing: Composing = :finished,
+  just_ended: (CompositionIndex, Milliseconds)? = none,  // its last key may be yet to come
 }
 
 fn Builder.step(edit self, at: At) {
@@ -195,22 +199,21 @@ inline fn Builder.add(edit self, at: At, event: Event) -> Role {
       @ordinary_since_focus = 0
 
       // Not on blur, since a system often commits just after the focus has gone.
-      @open = none
+      if @composing == :under_way { @composing = :interrupted }
     }
-    :start => @unfinished = @open_composition(at, none)
+    :start => _ = @open_composition(at, is_resumed: false)
     :update(text) => {
-      composition = @open_composition(at, @survivor())
-      @unfinished = composition
+      composition = @open_composition(at, @has_survived())
       if not text.is_empty() { @gestures.compositions[composition].draft = text }
     }
     :commit(text) if @is_echoed_commit(text) => {
       role = :echo
-      @unfinished = none
+      @composing = :finished
     }
-    :commit(text) => @end_composition(at, text, @survivor())
-    :cancel => if @unfinished is not none { @end_composition(at, none, @unfinished) }
+    :commit(text) => @end_composition(at, text, @has_survived())
+    :cancel => if @composing != :finished { @end_composition(at, none, is_resumed: true) }
     :app_shortcut(chord) =>
-      @gestures.firings.push(Firing { at, chord, stroke: @last_stroke, during: @open })
+      @gestures.firings.push(Firing { at, chord, stroke: @last_stroke, during: @under_way() })
     :up(_) | :blur | :layout(_) | :caps_lock(_) | :app_text(_) | :app_holds(_) => {}
   }
 
@@ -239,7 +242,7 @@ inline fn Builder.add_press(
   @gestures.strokes.push(Stroke { at, key, kind, down, unknown })
   stroke = @gestures.strokes.size - 1
   @last_stroke = stroke
-  if @open is some(composition) { @consume(stroke, composition) }
+  if @under_way() is some(composition) { @consume(stroke, composition) }
   if key is :ordinary(_) {
     @last_ordinary = stroke
     @ordinary_since_focus += 1
@@ -258,28 +261,31 @@ inline fn Builder.add_press(
 // An input method may commit once for a press, and once more for its echo.
 fn Builder.is_echoed_commit(self, text: Str) -> Bool {
   @has_echoed
-    and @open is none
-    and @survivor() is none
+    and @composing != :under_way
+    and not @has_survived()
     and @last_ordinary is some(stroke)
     and @gestures.strokes[stroke].composition is some(composition)
     and @gestures.compositions[composition].text == text
 }
 
-// The composition that's taken to have outlasted a loss of focus. An update or a commit needs no
-// start, so after more than one key it's taken for a new composition's.
-fn Builder.survivor(self) -> CompositionIndex? {
-  if @ordinary_since_focus <= 1 { @unfinished } else { none }
+fn Builder.under_way(self) -> CompositionIndex? {
+  if @composing == :under_way { @gestures.compositions.size - 1 } else { none }
 }
 
-// Returns the composition that's under way. If there's none, it takes up `resumed` or starts one.
-fn Builder.open_composition(edit self, at: At, resumed: CompositionIndex?) -> CompositionIndex {
-  if @open is some(composition) { return composition }
-  composition = resumed else @gestures.compositions.size
-  if resumed is none { @gestures.compositions.push(Composition { start: at }) }
-  @open = composition
+// Whether an interrupted composition is taken to have outlasted the loss of focus. An update or a
+// commit needs no start, so after more than one key it's taken for a new composition's.
+fn Builder.has_survived(self) -> Bool { @composing == :interrupted and @ordinary_since_focus <= 1 }
+
+// Returns the composition that's under way. If there's none, it resumes the interrupted one or
+// starts another.
+fn Builder.open_composition(edit self, at: At, is_resumed: Bool) -> CompositionIndex {
+  if @under_way() is some(composition) { return composition }
+  if not is_resumed { @gestures.compositions.push(Composition { start: at }) }
+  composition = @gestures.compositions.size - 1
+  @composing = :under_way
   if @last_ordinary is some(stroke) {
     lead = @events[at].time - @events[@gestures.strokes[stroke].at].time
-    is_lone_key = resumed is not none and @ordinary_since_focus == 1
+    is_lone_key = is_resumed and @ordinary_since_focus == 1
     if is_lone_key or presses.is_within(lead, @habits.compose_lead_ms) {
       @consume(stroke, composition)
     }
@@ -288,12 +294,11 @@ fn Builder.open_composition(edit self, at: At, resumed: CompositionIndex?) -> Co
   composition
 }
 
-fn Builder.end_composition(edit self, at: At, text: Text?, resumed: CompositionIndex?) {
-  composition = @open_composition(at, resumed)
+fn Builder.end_composition(edit self, at: At, text: Text?, is_resumed: Bool) {
+  composition = @open_composition(at, is_resumed)
   @gestures.compositions[composition].end = at
   @gestures.compositions[composition].text = text
-  @open = none
-  @unfinished = none
+  @composing = :finished
   @just_ended = (composition, @events[at].time)
 }
 

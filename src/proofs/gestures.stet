@@ -22,17 +22,15 @@ spec fn Builder.has_press_facts(self, at: Int) -> Bool {
 
 spec fn Builder.has_firing_facts(self, at: Int) -> Bool {
   @gestures.is_stroke_at(@last_stroke, history.last_keystroke(@events, at, @habits))
-    and (@open is not none) == history.is_composing(@events, at)
+    and (@composing == :under_way) == history.is_composing(@events, at)
 }
 
 spec fn Builder.has_composing_facts(self, at: Int) -> Bool {
   end = history.unanswered_end(@events, @gestures.roles, @habits)
   @gestures.is_stroke_at(@last_ordinary, history.last_ordinary_keystroke(@events, at, @habits))
     and @ordinary_since_focus == history.ordinary_keystrokes_since_focus(@events, at, @habits)
-    and (@open is none or (@open is some(index) and index == @gestures.compositions.size - 1))
-    and (@unfinished is none
-      or (@unfinished is some(index) and index == @gestures.compositions.size - 1))
-    and (@unfinished is not none) == history.is_unfinished(@events, at)
+    and (@composing == :finished or @gestures.compositions.size > 0)
+    and (@composing != :finished) == history.is_unfinished(@events, at)
     and (not @has_echoed or @habits.echo_within_ms is not none)
     and if @just_ended is some((_, time)) { end == Int(time) } else { end is none }
 }
