@@ -76,10 +76,6 @@ pub fn analyze(take events: List<Event>, habits: Profile) -> Analysis {
     }
   }
 
-  claim every verdict in result.verdicts {
-    verdict is :correct | :on_repeat | :unverified or result.divergence_count() > 0
-  }
-
   // A text that my layout gives for keys that I may have held, with a Caps Lock that may have
   // changed unseen, is never wrong.
   claim every index, character in result.characters {

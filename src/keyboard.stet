@@ -96,12 +96,7 @@ pub fn Keyboard.observe(edit self, event: Event, habits: Profile) {
     if (old self).state(key) == :unknown and not is_evidence(event, key) { @state(key) == :unknown }
   }
 
-  // A key is never taken for released without evidence.
-  claim every key: Key {
-    if @state(key) == :up { (old self).state(key) == :up or is_evidence(event, key) }
-  }
-
-  // More exactly, it takes a release, which a later press or loss of focus undoes.
+  // A key is only taken for released on a release, which a later press or loss of focus undoes.
   claim every key: Key {
     if @state(key) == :up {
       shows_release(event, key, habits) or (old self).stays_up(event, key)
