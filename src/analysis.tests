@@ -588,17 +588,17 @@ test "with all the evidence, each letter is correct or else wrong" (
   }
 }
 
-// Each finding's topic, and the lines of the answers that it accounts for.
-fn wrong_answers(script: Str) -> Text {
+// Each finding's topic, and the lines that `--from` may keep it for.
+fn kept_for(script: Str) -> Text {
   habits = samples.with_us_layout()
   found = analyze(samples.events(script, habits), habits).findings
-  found.map(it => "{it.topic.name} {it.wrong_answers.map(at => at + 1)}").join("; ")
+  found.map(it => "{it.topic.name} {it.kept_for.map(at => at + 1)}").join("; ")
 }
 
 const save = "9 down S; 9 app shortcut Ctrl+S"
 const accent = `0 compose commit "é"; 0 app text "é"`
 
-test wrong_answers {
+test kept_for {
   "{save}; {save}"                                        => "stuck_modifier [2, 4]"
   "0 focus; {save}"                                       => "stuck_modifier []"
   "0 app holds Ctrl"                                      => "stuck_modifier []"

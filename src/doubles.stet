@@ -140,8 +140,8 @@ fn doubled_composition(
   typed = joined(typings[..index + 1])
   composed = composition.text else composition.draft
   summary = "the app typed {json.quote(typed)} for the composed {json.quote(composed)}"
-  wrong_answers: List<At> = if last_extra_copy(composed, typings) is some(it) { [it] } else { [] }
-  Finding { at, topic: :doubled_character, summary, marks, wrong_answers }
+  kept_for: List<At> = if last_extra_copy(composed, typings) is some(it) { [it] } else { [] }
+  Finding { at, topic: :doubled_character, summary, marks, kept_for }
 }
 
 // An update needn't show all that was composed, so text that wasn't committed has to be repeated

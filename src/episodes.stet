@@ -179,7 +179,7 @@ pub fn Episode.finding(self) -> Finding {
     },
     details: [@cause.explanation, @extent()],
     marks,
-    wrong_answers: if @mismatch == :doubtful { [] } else { @answers },
+    kept_for: if @mismatch == :doubtful { [] } else { @answers },
   }
 }
 

@@ -34,10 +34,11 @@ pub data Finding {
   details: List<Text> = [],
   marks: Marks,
 
-  // The app's lines that a tester has to be told of, and that this finding accounts for: wrong
-  // shortcuts, wrong characters, and the last copy of composed text that was typed twice or more.
-  wrong_answers: List<At> = [],
-} where certainty == :shown or wrong_answers.is_empty()
+  // The app's lines for which `--from` may keep this finding, if it began in the setup and they're
+  // in the test: its wrong shortcuts, its wrong characters, and the last copy of composed text that
+  // was typed twice or more. A key's doubled text has none.
+  kept_for: List<At> = [],
+} where certainty == :shown or kept_for.is_empty()
 
 // The app's own lines show a stuck or missed modifier, which began at this position or earlier.
 pub spec fn Finding.shows_wrong_modifier_by(self, at: Int) -> Bool {
@@ -46,7 +47,7 @@ pub spec fn Finding.shows_wrong_modifier_by(self, at: Int) -> Bool {
 
 // It's held against the app, and tells the tester of the app's line at this position.
 pub spec fn Finding.accounts_for(self, answer: At) -> Bool {
-  @certainty == :shown and @wrong_answers.has(answer)
+  @certainty == :shown and @kept_for.has(answer)
 }
 
 // The events to print, in order: the marked ones, and any run of up to three between two of them.

@@ -22,7 +22,7 @@ pub fn leave_out(take whole: Analysis, test_start: Milliseconds) -> Analysis {
   // I'm still told of each wrong answer in the test, and of each stuck modifier in its shortcuts.
   claim result.accounts_for_wrong_answers()
   claim every finding in (old whole).findings {
-    every at in finding.wrong_answers {
+    every at in finding.kept_for {
       if finding.topic == :stuck_modifier
           and history.is_from(result.events, at, test_start)
           and result.events[at].action is :app_shortcut(_) {
@@ -31,10 +31,10 @@ pub fn leave_out(take whole: Analysis, test_start: Milliseconds) -> Analysis {
     }
   }
 
-  // A finding from the setup only stays for a wrong answer in the test.
+  // A finding from the setup only stays for one of the app's lines in the test.
   claim every finding in result.findings {
     history.is_from(result.events, finding.at, test_start)
-      or any at in finding.wrong_answers { history.is_from(result.events, at, test_start) }
+      or any at in finding.kept_for { history.is_from(result.events, at, test_start) }
   }
 
   var analyzed = Analysis { ..whole, test_start }
@@ -42,7 +42,7 @@ pub fn leave_out(take whole: Analysis, test_start: Milliseconds) -> Analysis {
   var found = replace(edit analyzed.findings, [])
   found.retain(it => analyzed.is_in_test(it.at) or is_needed(it, explained, analyzed))
   prove every finding in (old whole).findings {
-    every at in finding.wrong_answers {
+    every at in finding.kept_for {
       if history.is_from(analyzed.events, at, test_start) {
         any kept in found { kept.accounts_for(at) }
       }
@@ -54,7 +54,7 @@ pub fn leave_out(take whole: Analysis, test_start: Milliseconds) -> Analysis {
   Analysis { ..analyzed, findings: found }
 }
 
-// The wrong answers that a finding which begins in the test accounts for.
+// The app's lines that a finding which begins in the test accounts for.
 fn explained_in_test(analyzed: Analysis) -> Set<At> {
   claim every at in result {
     any finding in analyzed.findings {
@@ -64,16 +64,16 @@ fn explained_in_test(analyzed: Analysis) -> Set<At> {
 
   var explained = Set<At>()
   for finding in analyzed.findings {
-    if analyzed.is_in_test(finding.at) { explained.extend(finding.wrong_answers) }
+    if analyzed.is_in_test(finding.at) { explained.extend(finding.kept_for) }
   }
 
   explained
 }
 
-// Wherever it began, a finding is needed if a wrong answer in the test would have none without it.
+// Wherever it began, a finding is needed if one of its lines in the test would have no other.
 // A tester is also told of every stuck modifier in a shortcut, whatever else is wrong with that.
 fn is_needed(finding: Finding, explained: Set<At>, analyzed: Analysis) -> Bool {
-  finding.wrong_answers.any(at => {
+  finding.kept_for.any(at => {
     is_stuck_in_shortcut =
       finding.topic == :stuck_modifier and analyzed.events[at].action is :app_shortcut(_)
     analyzed.is_in_test(at) and (is_stuck_in_shortcut or not explained.has(at))

@@ -58,7 +58,7 @@ test "a finding that begins in the test is never hidden, and none is changed" (d
   })
 }
 
-// This goes by what the finding shows a tester, and not by its list of wrong answers.
+// This goes by what the finding shows a tester, and not by its `kept_for`.
 fn blames_modifier_at(finding: Finding, press: At) -> Bool {
   finding.certainty == :shown
     and finding.topic is :stuck_modifier | :missed_modifier
@@ -98,7 +98,7 @@ test "a modifier's finding only stays for an answer in the test that's wrong" (d
     for finding in analyzed.findings {
       if analyzed.is_in_test(finding.at) or finding.topic == :doubled_character { continue }
       expect finding.certainty == :shown
-      expect finding.wrong_answers.any(at => analyzed.is_in_test(at) and wrong.has(at))
+      expect finding.kept_for.any(at => analyzed.is_in_test(at) and wrong.has(at))
     }
   })
 }

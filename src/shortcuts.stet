@@ -136,7 +136,7 @@ fn mid_composition_finding(firing: Firing, rebuilt: Gestures) -> Finding {
   }
 
   if composition.end is some(at) { marks.push(Mark { at, note: "composing ends" }) }
-  Finding { at: firing.at, topic: :mid_composition, summary, marks, wrong_answers: [firing.at] }
+  Finding { at: firing.at, topic: :mid_composition, summary, marks, kept_for: [firing.at] }
 }
 
 fn unprompted_finding(firing: Firing, rebuilt: Gestures) -> Finding {
@@ -148,7 +148,7 @@ fn unprompted_finding(firing: Firing, rebuilt: Gestures) -> Finding {
   }
 
   summary = "the app fired {firing.chord}, but {reason}"
-  Finding { at: firing.at, topic: :unprompted_shortcut, summary, marks, wrong_answers: [firing.at] }
+  Finding { at: firing.at, topic: :unprompted_shortcut, summary, marks, kept_for: [firing.at] }
 }
 
 fn doubled_finding(index: Size, rebuilt: Gestures) -> Finding {
@@ -164,6 +164,6 @@ fn doubled_finding(index: Size, rebuilt: Gestures) -> Finding {
       Mark { at: earlier, note: "fired" },
       Mark { at: firing.at, note: "fired again" },
     ],
-    wrong_answers: [firing.at],
+    kept_for: [firing.at],
   }
 }
