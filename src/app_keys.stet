@@ -41,7 +41,7 @@ fn AppKeys.receive(edit self, at: At, open: Map<Key, Episode>, known: Evidence) 
       is_new = known.is_fresh_press(at) or known.is_phantom(at)
       if is_new or open.get(key.family())?.is_shown_missed() != true { @held.add(key) }
     }
-    :up(key) => for released in deliveries.released_by(key) { _ = @held.swap_remove(released) }
+    :up(key) => deliveries.for_each_released(key, released => { _ = @held.swap_remove(released) })
     else => {}
   }
 }

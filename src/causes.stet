@@ -19,7 +19,12 @@ pub fn Explainer.new() -> Explainer { Explainer {} }
 
 // The evidence has just observed this event.
 pub fn Explainer.observe(edit self, at: At, known: Evidence) {
-  if known.events[at].key() is some(key) and key is :ordinary(_) { @note_state(key, at, known) }
+  match known.events[at].action {
+    :down(key, _) | :up(key) => if key is :ordinary(_) { @note_state(key, at, known) }
+    :blur | :focus => {}
+    else => return  // No other line changes a key's state.
+  }
+
   for key in modifier_keys { @note_state(key, at, known) }
 }
 

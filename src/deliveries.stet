@@ -16,7 +16,7 @@ pub fn Deliveries.add_press(edit self, key: Key, at: At, is_fresh: Bool) {
 }
 
 pub fn Deliveries.add_release(edit self, key: Key, at: At) {
-  for released in released_by(key) { _ = @unreleased.swap_remove(released) }
+  for_each_released(key, released => { _ = @unreleased.swap_remove(released) })
   @releases[key.family()] = at
 }
 
@@ -25,7 +25,8 @@ pub fn Deliveries.add_blur(edit self, at: At) { @blurs.push(at) }
 pub fn Deliveries.add_focus(edit self, at: At) { @last_focus = at }
 
 pub fn Deliveries.unreleased_presses(self, family: Key) -> List<At> {
-  sides_of(family).filter_map(key => @unreleased.get(key))
+  :modifier(modifier, _) = family else return [@unreleased.get(family)].filter_map(it => it)
+  Side.all.filter_map(side => @unreleased.get(:modifier(modifier, side)))
 }
 
 pub fn Deliveries.last_unreleased_press(self, family: Key) -> At? {
@@ -39,11 +40,13 @@ pub fn Deliveries.blur_after(self, at: At) -> At? {
 }
 
 // A release with no side stands for both, and any release settles a press with no side.
-pub fn released_by(key: Key) -> List<Key> {
-  if key == key.family() { sides_of(key) } else { [key, key.family()] }
-}
-
-fn sides_of(family: Key) -> List<Key> {
-  :modifier(modifier, _) = family else return [family]
-  Side.all.map(side => Key.modifier(modifier, side))
+pub fn for_each_released(key: Key, release: fn(Key)) {
+  match key {
+    :ordinary(_) => release(key)
+    :modifier(modifier, :either) => for side in Side.all { release(:modifier(modifier, side)) }
+    :modifier(_, _) => {
+      release(key)
+      release(key.family())
+    }
+  }
 }
