@@ -1,8 +1,8 @@
 import random
-import ./causes { cause }
 import ./findings { key_of }
 import ./gestures
 import ./samples { one_of }
+import ./causes { cause }
 
 pub fn findings_in(script: Str, habits: Profile) -> List<Finding> {
   events = samples.events(script, habits)
@@ -25,6 +25,7 @@ fn marked_lines(finding: Finding) -> List<Int> {
 }
 
 pub const alt_tab = "0 down LeftAlt; 10 blur"
+pub const lost_alt = "0 down LeftAlt; 0 blur; 0 focus held=none"
 
 test found {
   "0 down LeftAlt; 1 down A; 2 up A; 3 up LeftAlt" => ""
@@ -106,83 +107,6 @@ test counts {
 
 pub fn found_with_phantom(script: Str) -> Text { found(script, samples.with_phantom()) }
 
-const misfire = "9 down Q; 9 app shortcut Ctrl+Alt+Q"
-const listed = "9 app holds Ctrl+Alt"
-const lost_alt = "0 down LeftAlt; 0 blur; 0 focus held=none"
-
-test found_with_phantom {
-  "{alt_gr_down}; 9 down Q; 20 up LeftCtrl; 20 up AltGr; 30 app shortcut Ctrl+Alt+Q" => "3 stuck_modifier shown [1, 3, 4, 6]"
-  "0 down AltGr; {listed}; 20 up AltGr; 30 down A"                          => ""
-  "{alt_gr_down}; 1 blur; 2 focus; 3 down LeftCtrl; 3 down AltGr; {listed}" => ""
-
-  // Ctrl is down, or may be, so it's AltGr that was missed.
-  "0 down RightCtrl; {alt_gr_down}; {misfire}; {listed}; {misfire}"         => "4 missed_modifier shown [3, 4, 5]"
-  "0 focus; {alt_gr_down}; {misfire}"                                       => "4 missed_modifier shown [3, 4, 5]"
-
-  // Other faults still show.
-  "{lost_alt}; {alt_gr_down}; {listed}"                                     => "3 stuck_modifier shown [1, 2, 3, 6]"
-  "{lost_alt}; {alt_gr_down}; {misfire}; 20 up LeftCtrl; 20 up AltGr"       => "3 stuck_modifier shown [1, 2, 3, 6, 7]; 6 stuck_modifier shown [3, 4, 6, 7, 8]"
-  "{alt_gr_down}; 9 app holds Ctrl+Alt+Shift"                               => "3 stuck_modifier shown [3]"
-  "{alt_gr_down}; {listed}; 20 up AltGr"                                    => "4 stuck_modifier inferred [1, 4]"
-  "{alt_gr_down}; {listed}; 20 up LeftCtrl; 20 up AltGr; 30 app holds Alt"  => "6 stuck_modifier shown [6]"
-  "{alt_gr_down}; 9 app holds Ctrl+Alt+AltGr"                               => "3 stuck_modifier shown [3]"
-}
-
-test "Ctrl+Alt only names AltGr while it's down, on a system that makes up a Ctrl for it" {
-  expect found("0 down AltGr; {listed}").count("shown") == 3
-  expect found_with_phantom(listed).count("shown") == 2
-}
-
-const back_with_both = "0 focus held=Ctrl+Alt; {listed}"
-const alt_gr_up = "20 up LeftCtrl; 20 up AltGr"
-
-fn divergences_with_phantom(script: Str) -> Text {
-  found_with_phantom(script).split_text("; ").filter(it => not it.contains("undecided")).join("; ")
-}
-
-// An Alt that may have been AltGr goes with AltGr's release, unless the app has shown it otherwise.
-test divergences_with_phantom {
-  "{back_with_both}; {alt_gr_up} held=none"                              => ""
-  "{back_with_both}; {alt_gr_up}; 30 down A held=none"                   => ""
-  "0 focus held=Ctrl+Alt; {misfire}; {alt_gr_up} held=none"              => ""
-  "{back_with_both}; 20 up LeftCtrl held=none"                           => "3 stuck_modifier inferred [3]"
-  "{back_with_both}; {alt_gr_up}; 21 app holds Alt; 30 down A held=none" => "6 stuck_modifier inferred [6]"
-}
-
-test "an app that lists an unknown AltGr as Ctrl+Alt isn't blamed for the Alt that I let go of" {
-  var habits = samples.with_phantom()
-  _ = habits.keys.swap_remove("RightAlt")
-  let_go = "0 focus; 1 up LeftAlt"
-  expect found("{let_go}; {listed}", habits) == "3 stuck_modifier undecided [1, 3]"
-  expect found("{let_go}; 9 app holds Alt", habits) == "3 stuck_modifier shown [2, 3]"
-
-  // A shortcut is wrong whichever key it means.
-  expect found("{let_go}; {misfire}", habits)
-    == "3 stuck_modifier undecided [1, 3, 4]; 3 stuck_modifier shown [2, 3, 4]"
-}
-
-// Halfway lines excuse no other key, and no phantom that's left behind.
-test found_with_phantom {
-  "0 down LeftCtrl; 0 app holds Ctrl+Shift; 0 down AltGr"             => "2 stuck_modifier shown [2]"
-  "0 down LeftShift; 0 down LeftCtrl; 0 app holds Ctrl; 0 down AltGr" => "3 missed_modifier shown [1, 3]"
-  "0 down LeftCtrl; 0 app holds Ctrl; 0 down AltGr; 20 up AltGr"      => "4 stuck_modifier inferred [1, 4]"
-}
-
-test "a halfway list is silent on the keys of the profile's own phantom" {
-  phantom = profile.Phantom { key: :modifier(:shift, :left), before: :ordinary("Q"), within_ms: 1 }
-  habits = Profile { ..samples.plain(), phantom }
-  press = "0 down LeftShift; 0 app holds Shift+Q; 0 down Q"
-  expect found("{press}; 9 up LeftShift; 9 app holds Shift+Q; 9 up Q", habits) == ""
-  expect found("0 down LeftShift; 0 app holds {each("Ctrl", "Alt", "AltGr")}; 0 down Q", habits)
-    == "2 stuck_modifier shown [2, 3]"
-}
-
-test "a Ctrl that was stuck before AltGr went down keeps its own cause" {
-  lost_ctrl = "0 down RightCtrl; 0 blur; 0 focus held=none"
-  expect cause("{lost_ctrl}; {alt_gr_down}; {misfire}", samples.with_phantom())
-    == "release_lost_in_blur"
-}
-
 test "an app that holds a stand-in is undecided" {
   script = "0 down Process; 9 up A; 10 app holds Process"
   expect found(script, samples.with_stand_in()) == "3 stuck_key undecided [1, 3]"
@@ -246,7 +170,7 @@ test "a modifier isn't missed once it may be up" {
     == ""
 }
 
-const us = "0 layout us; 0 capslock off"
+pub const us = "0 layout us; 0 capslock off"
 const lost_shift = "0 down LeftShift; 1 blur; 2 focus held=none; 2 capslock off"
 const small = `9 down A; 9 app text "a"`
 const capital = `9 down A; 9 app text "A"`
@@ -276,21 +200,6 @@ test counts_with_layout {
   "{capital}; {capital}; 9 down S; 9 app shortcut Shift+S" => "3 keys were pressed, 1 shortcut fired and 2 characters mistyped"
   "0 focus; 0 capslock off; {capital}"            => "1 key was pressed"
   `0 focus; 1 up AltGr; 9 down S; 9 app text "§"` => "1 key was pressed and 1 character mistyped; 1 key was pressed and 1 character mistyped"
-}
-
-test "a text that takes AltGr for Ctrl+Alt is one finding, as a shortcut is" {
-  entries = `{"none": "q", "Ctrl": "", "Alt": "", "Ctrl+Alt": "@"}`
-  habits = Profile {
-    ..samples.with_layouts(`{"us": {"Q": ` + entries + "}}", `["Ctrl", "Alt", "AltGr"]`),
-    phantom: samples.with_phantom().phantom,
-  }
-
-  mistyped = `9 down Q; 9 app text "@"`
-  expect cause("{us}; {alt_gr_down}; {mistyped}; {alt_gr_up}", habits) == "alt_gr_renamed"
-
-  // The key ignores AltGr, so with Ctrl really down there's only Alt to blame.
-  expect found("{us}; 0 down RightCtrl; {alt_gr_down}; {mistyped}", habits)
-    == "6 stuck_modifier shown [6, 7]"
 }
 
 const typing: List<Text> = [

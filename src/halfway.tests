@@ -1,7 +1,9 @@
 // Puts lines between the two halves of AltGr's presses and releases, and sees what changes.
 import random
 import ./analysis
+import ./belief { found, found_with_phantom }
 import ./findings { key_of }
+import ./profile { Profile }
 import ./samples { one_of }
 
 // The findings about these keys, in full. They name each event by its place in `lines`, where a
@@ -9,15 +11,15 @@ import ./samples { one_of }
 fn findings_about(names: Str, lines: [Text]) -> List<Text> {
   habits = samples.with_phantom()
   analyzed = analysis.analyze(samples.events(lines.join(";"), habits), habits)
-  var found = List<Text>()
+  var about = List<Text>()
   for finding in analyzed.findings {
     if not names.words().has(key_of(finding)) { continue }
     start = analyzed.events[finding.at].line
     marks = finding.marks.map(mark => (analyzed.events[mark.at].line, mark.note))
-    found.push("{start} {finding.certainty} {finding.summary} {finding.details} {marks}")
+    about.push("{start} {finding.certainty} {finding.summary} {finding.details} {marks}")
   }
 
-  found.sorted()
+  about.sorted()
 }
 
 // These come in any order, so the app has real faults for a halfway line to hide.
@@ -126,4 +128,20 @@ test "a system that lists the phantom halfway doesn't make it a real key" {
   ]
 
   expect findings_about("Ctrl Alt AltGr", lines) == []
+}
+
+// Halfway lines excuse no other key, and no phantom that's left behind.
+test found_with_phantom {
+  "0 down LeftCtrl; 0 app holds Ctrl+Shift; 0 down AltGr"             => "2 stuck_modifier shown [2]"
+  "0 down LeftShift; 0 down LeftCtrl; 0 app holds Ctrl; 0 down AltGr" => "3 missed_modifier shown [1, 3]"
+  "0 down LeftCtrl; 0 app holds Ctrl; 0 down AltGr; 20 up AltGr"      => "4 stuck_modifier inferred [1, 4]"
+}
+
+test "a halfway list is silent on the keys of the profile's own phantom" {
+  phantom = profile.Phantom { key: :modifier(:shift, :left), before: :ordinary("Q"), within_ms: 1 }
+  habits = Profile { ..samples.plain(), phantom }
+  press = "0 down LeftShift; 0 app holds Shift+Q; 0 down Q"
+  expect found("{press}; 9 up LeftShift; 9 app holds Shift+Q; 9 up Q", habits) == ""
+  expect found("0 down LeftShift; 0 app holds {each("Ctrl", "Alt", "AltGr")}; 0 down Q", habits)
+    == "2 stuck_modifier shown [2, 3]"
 }
