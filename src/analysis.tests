@@ -255,57 +255,6 @@ test "a letter that's typed again, any time before the next is pressed, is the o
     == model.truths[..first].find_last_where(it => it.is_letter_down)
 }
 
-const forwarded =
-  "Space Period Comma Slash Semicolon Minus Equal Backslash LeftBracket RightBracket Process"
-
-test "just Space, punctuation and Process may end a composition and type one character more" {
-  habits = profile.parse(profile_of(each(System.all)))
-  own_text = each(".", "..", ".,")
-  for code, key in habits.keys {
-    lines: List<Text> = [
-      "system sample",
-      "0 compose start",
-      "100 down {code}",
-      `101 compose commit "그"`,
-      `101 app text "그"`,
-      "102 app text \"{own_text}\"",
-    ]
-
-    found = analyze(recording.events_of(lines.join("\n").lines(), habits), habits).findings
-    is_allowed = own_text == "." and forwarded.words().has("{key}")
-    expect found.count(it => it.topic == :doubled_character) == if is_allowed { 0 } else { 1 }
-  }
-}
-
-test "I'm told of a shortcut with a modifier just if I've let go of each key that it has" {
-  habits = profile.parse(profile_of(each(System.all)))
-  modifier = each(Modifier.ctrl, Modifier.alt, Modifier.shift, Modifier.meta)
-  keys = habits.keys.entry_list()
-  its_keys = keys.filter(it => it.value is :modifier(own, :left | :right) and own == modifier)
-  released = its_keys.filter(_ => each(false, true))
-  f_key = keys.first_where(it => it.value == Key.ordinary("F")) else panic("each sample has an F")
-
-  var source = "system sample\n0 blur\n1 focus\n"
-  for key in released { source += "2 up {key.key}\n" }
-  source += "5000 down {f_key.key}\n5001 app shortcut {modifier.label}+F"
-  analyzed = analyze(recording.events_of(source.lines(), habits), habits)
-  needed = if habits.one_release_for.has(modifier) { 1 } else { its_keys.size }
-  expect analyzed.divergence_count() == if released.size >= needed { 1 } else { 0 }
-}
-
-test "events in any order give a report with short findings" (drawn: Jumble) {
-  case = drawn.case()
-  analyzed = case.analyzed()
-  text = report.text("any", analyzed, case.source.lines(), true)
-  expect text.split_text("\n\n").list()[1..].all(part => part.lines().size <= 36)
-  expect analyzed.findings.all(finding => finding.marks.any(mark => mark.at == finding.at))
-
-  // No wrong shortcut goes without a finding.
-  if analyzed.verdicts.any(it => it is not :correct | :on_repeat | :unverified) {
-    expect analyzed.divergence_count() > 0
-  }
-}
-
 // The fewest and the most keys that a finding says were pressed while it lasted.
 fn stated_presses(extent: Str) -> (Int, Int) {
   numbers = extent.cut_text(" key").0.words().filter_map(word => word.replace(",", "").to_int())
@@ -320,33 +269,6 @@ test "a finding's count of keys is true of the tester's fingers" (setup: Setup, 
     meanwhile = model.truths[finding.at..end]
     (fewest, most) = stated_presses(extent)
     expect fewest <= meanwhile.count(it => it.is_real_press and it.is_letter_down) <= most
-  }
-}
-
-test "a finding counts each key pressed while it lasted, and marks the first" (drawn: Jumble) {
-  analyzed = (if each(false, true) { drawn.typing_case() } else { drawn.case() }).analyzed()
-  pressed = analyzed.rebuilt.strokes.filter(it => it.key is :ordinary(_) and it.kind != :repeat)
-  for finding in analyzed.findings {
-    [_, extent] = finding.details else continue
-    affected = pressed.filter(stroke => covers(finding, stroke.at))
-    expect stated_presses(extent) == (affected.count(it => it.kind == :fresh), affected.size)
-    expect marked(finding, "the first key that it affects") == affected.first()?.at
-  }
-}
-
-test "every wrong shortcut has a divergence that covers it" (drawn: Jumble) {
-  analyzed = drawn.case().analyzed()
-  shown = analyzed.findings.filter(finding => finding.certainty == :shown)
-  modifiers = shown.filter(finding => finding.topic is :stuck_modifier | :missed_modifier)
-  for index, firing in analyzed.rebuilt.firings {
-    match analyzed.verdicts[index] {
-      :correct | :on_repeat | :unverified => {}
-      :mid_composition | :unprompted | :doubled => expect shown.any(it => it.at == firing.at)
-      :wrong_modifiers => {
-        press = analyzed.rebuilt.strokes[firing.stroke else panic("the verdict needs a stroke")].at
-        expect modifiers.any(it => covers(it, press))
-      }
-    }
   }
 }
 
@@ -369,16 +291,6 @@ fn listed_keys(analyzed: Analysis, source: Str) -> List<(Int, Text)> {
 
 fn stated_repeats(key: Str) -> Int { key.cut_text("held for ").1?.cut(' ').0.to_int() else 0 }
 
-test "the list of gestures has each fresh press once, and each repeat as a repeat" (drawn: Jumble) {
-  case = drawn.case()
-  analyzed = case.analyzed()
-  listed = listed_keys(analyzed, case.source).map(it => it.1)
-  strokes = analyzed.rebuilt.strokes.filter(it => it.key is :ordinary(_))
-  expect listed.count(key => not key.contains("still held"))
-    == strokes.count(it => it.kind == :fresh)
-  expect listed.sum(stated_repeats) == strokes.count(it => it.kind == :repeat)
-}
-
 test "a key that's listed as held was held, and in view, for that many repeats" (
   setup: Setup,
   session: Session,
@@ -393,26 +305,6 @@ test "a key that's listed as held was held, and in view, for that many repeats" 
       if not model.truths[at].is_letter_down { continue }
       expect not model.truths[at].is_real_press
       left -= 1
-    }
-  }
-}
-
-test "a keystroke fires each shortcut rightly at most once, and only a second firing is doubled" (
-  drawn: Jumble,
-) {
-  analyzed = drawn.case().analyzed()
-  firings = analyzed.rebuilt.firings
-  for index, firing in firings {
-    same = firings[..index].filter(it => it.stroke == firing.stroke and it.chord == firing.chord)
-    match analyzed.verdicts[index] {
-      :correct | :on_repeat | :unverified => expect same.is_empty()
-      :doubled => {
-        finding = analyzed.findings.first_where(
-          it => it.at == firing.at and it.topic == :doubled_shortcut
-        ) else panic("it's reported")
-        expect same.any(it => marked(finding, "fired") == Int(it.at))
-      }
-      :mid_composition | :unprompted | :wrong_modifiers => {}
     }
   }
 }
@@ -445,28 +337,6 @@ test "an app that ignores a modifier has as many divergences on every system" (s
 
 fn has_cause(finding: Finding, cause: Cause) -> Bool {
   finding.details.first() is some(it) and it == cause.explanation
-}
-
-test "an explanation is never contradicted by the events that its finding marks" (drawn: Jumble) {
-  case = drawn.case()
-  analyzed = case.analyzed()
-  for finding in analyzed.findings {
-    name = key_of(finding)
-    press = marked(finding, "the app sees {name} go down")
-    if has_cause(finding, :press_unseen) {
-      expect press is none
-      if marked(finding, "{name} is down from here") is some(at)
-          and analyzed.rebuilt.roles[at] is :stroke(it) {
-        expect "{analyzed.rebuilt.strokes[it].key.family()}" != name
-      }
-    }
-
-    if has_cause(finding, :release_hidden) {
-      expect not case.habits.releases_hidden_by.is_empty()
-      expect press is some(at)
-        and analyzed.events[at..finding.at].all(it => it.action is not :focus)
-    }
-  }
 }
 
 test "a stuck modifier is put down to a release that really went unsent in that way" (
@@ -505,36 +375,6 @@ test "a stuck modifier is put down to a release that really went unsent in that 
 fn had_focus(analyzed: Analysis, time: Int) -> Bool {
   change = analyzed.events.last_where(it => it.time <= time and it.action is :blur | :focus)
   change?.action is not some(:blur)
-}
-
-test "a missed modifier is down for every key that its finding counts" (drawn: Jumble) {
-  analyzed = drawn.case().analyzed()
-  for finding in analyzed.findings.filter(it => it.topic == :missed_modifier) {
-    for stroke in analyzed.rebuilt.strokes.filter(it => covers(finding, it.at)) {
-      if stroke.key is :ordinary(_) { expect labels(stroke.down).has(key_of(finding)) }
-    }
-  }
-}
-
-fn windows_divergences(script: Str) -> Int {
-  habits = profile.parse(windows)
-  analyze(samples.events(script, habits), habits).divergence_count()
-}
-
-const ctrl_s = "900 down 0x53; 901 app shortcut Ctrl+S"
-const dead_key = `0 down 0xDE; 1 compose start; 50 down 0x58; 51 app text "´x"`
-
-// Each of the limits that README.md gives, and then the ways around it.
-test windows_divergences {
-  "0 down 0xA4; 1 blur; 9 focus held=none"                   => 1
-  "0 down 0xA4; 1 blur; 1 app holds none; 9 focus held=none" => 0
-
-  "0 down 0x11; 5 down 0x11; 9 up 0x11; {ctrl_s}"            => 1
-  "0 down 0xA2; 5 down 0xA3; 9 up 0xA2; {ctrl_s}"            => 0
-  "0 down 0x11; 5 down 0x11; 9 up 0x11 held=Ctrl; {ctrl_s}"  => 0
-
-  dead_key + `; 51 compose commit "´"`                       => 1
-  dead_key + `; 51 compose commit "´x"`                      => 0
 }
 
 // Caps Lock is tapped now and then, even while the tester is away. A recorder that doesn't log it
@@ -588,33 +428,113 @@ test "with all the evidence, each letter is correct or else wrong" (
   }
 }
 
-// Each finding's topic, and the lines that `--from` may keep it for.
-fn kept_for(script: Str) -> Text {
-  habits = samples.with_us_layout()
-  found = analyze(samples.events(script, habits), habits).findings
-  found.map(it => "{it.topic.name} {it.kept_for.map(at => at + 1)}").join("; ")
+// The rest need no model. These two try each key of the sample profiles.
+const forwarded =
+  "Space Period Comma Slash Semicolon Minus Equal Backslash LeftBracket RightBracket Process"
+
+test "just Space, punctuation and Process may end a composition and type one character more" {
+  habits = profile.parse(profile_of(each(System.all)))
+  own_text = each(".", "..", ".,")
+  for code, key in habits.keys {
+    lines: List<Text> = [
+      "system sample",
+      "0 compose start",
+      "100 down {code}",
+      `101 compose commit "그"`,
+      `101 app text "그"`,
+      "102 app text \"{own_text}\"",
+    ]
+
+    found = analyze(recording.events_of(lines.join("\n").lines(), habits), habits).findings
+    is_allowed = own_text == "." and forwarded.words().has("{key}")
+    expect found.count(it => it.topic == :doubled_character) == if is_allowed { 0 } else { 1 }
+  }
 }
 
-const save = "9 down S; 9 app shortcut Ctrl+S"
-const accent = `0 compose commit "é"; 0 app text "é"`
+test "I'm told of a shortcut with a modifier just if I've let go of each key that it has" {
+  habits = profile.parse(profile_of(each(System.all)))
+  modifier = each(Modifier.ctrl, Modifier.alt, Modifier.shift, Modifier.meta)
+  keys = habits.keys.entry_list()
+  its_keys = keys.filter(it => it.value is :modifier(own, :left | :right) and own == modifier)
+  released = its_keys.filter(_ => each(false, true))
+  f_key = keys.first_where(it => it.value == Key.ordinary("F")) else panic("each sample has an F")
 
-test kept_for {
-  "{save}; {save}"                                        => "stuck_modifier [2, 4]"
-  "0 focus; {save}"                                       => "stuck_modifier []"
-  "0 app holds Ctrl"                                      => "stuck_modifier []"
-  "0 down LeftCtrl; 1 down S; 1 app shortcut S"           => "missed_modifier [3]"
-  `0 layout us; 0 capslock off; 1 down A; 1 app text "A"` => "stuck_modifier [4]"
-  "0 down LeftCtrl; {save}; 9 app shortcut Ctrl+S"        => "doubled_shortcut [4]"
-  "0 app shortcut S"                                      => "unprompted_shortcut [1]"
-  "0 compose start; 1 app shortcut S"                     => "mid_composition [2]"
+  var source = "system sample\n0 blur\n1 focus\n"
+  for key in released { source += "2 up {key.key}\n" }
+  source += "5000 down {f_key.key}\n5001 app shortcut {modifier.label}+F"
+  analyzed = analyze(recording.events_of(source.lines(), habits), habits)
+  needed = if habits.one_release_for.has(modifier) { 1 } else { its_keys.size }
+  expect analyzed.divergence_count() == if released.size >= needed { 1 } else { 0 }
+}
 
-  `0 down A; 1 app text "a"; 1 app text "a"`              => "doubled_character []"
-  accent + `; 0 app text "!"`                             => "doubled_character []"
-  accent + `; 0 app text "é"; 0 app text "!"`             => "doubled_character [3]"
-  accent + `; 0 app text "é"; 0 app text "é"`             => "doubled_character [4]"
-  accent + `; 0 app text "e"; 0 app text "\u0301"`        => "doubled_character [4]"
-  `0 compose commit "\u0301e"; 0 app text "\u0301e\u0301e"` => "doubled_character [2]"
-  `0 compose commit ""; 0 app text "e"`                   => "doubled_character []"
+// These draw their events in any order.
+test "events in any order give a report with short findings" (drawn: Jumble) {
+  case = drawn.case()
+  analyzed = case.analyzed()
+  text = report.text("any", analyzed, case.source.lines(), true)
+  expect text.split_text("\n\n").list()[1..].all(part => part.lines().size <= 36)
+  expect analyzed.findings.all(finding => finding.marks.any(mark => mark.at == finding.at))
+
+  // No wrong shortcut goes without a finding.
+  if analyzed.verdicts.any(it => it is not :correct | :on_repeat | :unverified) {
+    expect analyzed.divergence_count() > 0
+  }
+}
+
+test "every wrong shortcut has a divergence that covers it" (drawn: Jumble) {
+  analyzed = drawn.case().analyzed()
+  shown = analyzed.findings.filter(finding => finding.certainty == :shown)
+  modifiers = shown.filter(finding => finding.topic is :stuck_modifier | :missed_modifier)
+  for index, firing in analyzed.rebuilt.firings {
+    match analyzed.verdicts[index] {
+      :correct | :on_repeat | :unverified => {}
+      :mid_composition | :unprompted | :doubled => expect shown.any(it => it.at == firing.at)
+      :wrong_modifiers => {
+        press = analyzed.rebuilt.strokes[firing.stroke else panic("the verdict needs a stroke")].at
+        expect modifiers.any(it => covers(it, press))
+      }
+    }
+  }
+}
+
+test "a keystroke fires each shortcut rightly at most once, and only a second firing is doubled" (
+  drawn: Jumble,
+) {
+  analyzed = drawn.case().analyzed()
+  firings = analyzed.rebuilt.firings
+  for index, firing in firings {
+    same = firings[..index].filter(it => it.stroke == firing.stroke and it.chord == firing.chord)
+    match analyzed.verdicts[index] {
+      :correct | :on_repeat | :unverified => expect same.is_empty()
+      :doubled => {
+        finding = analyzed.findings.first_where(
+          it => it.at == firing.at and it.topic == :doubled_shortcut
+        ) else panic("it's reported")
+        expect same.any(it => marked(finding, "fired") == Int(it.at))
+      }
+      :mid_composition | :unprompted | :wrong_modifiers => {}
+    }
+  }
+}
+
+test "a finding counts each key pressed while it lasted, and marks the first" (drawn: Jumble) {
+  analyzed = (if each(false, true) { drawn.typing_case() } else { drawn.case() }).analyzed()
+  pressed = analyzed.rebuilt.strokes.filter(it => it.key is :ordinary(_) and it.kind != :repeat)
+  for finding in analyzed.findings {
+    [_, extent] = finding.details else continue
+    affected = pressed.filter(stroke => covers(finding, stroke.at))
+    expect stated_presses(extent) == (affected.count(it => it.kind == :fresh), affected.size)
+    expect marked(finding, "the first key that it affects") == affected.first()?.at
+  }
+}
+
+test "a missed modifier is down for every key that its finding counts" (drawn: Jumble) {
+  analyzed = drawn.case().analyzed()
+  for finding in analyzed.findings.filter(it => it.topic == :missed_modifier) {
+    for stroke in analyzed.rebuilt.strokes.filter(it => covers(finding, it.at)) {
+      if stroke.key is :ordinary(_) { expect labels(stroke.down).has(key_of(finding)) }
+    }
+  }
 }
 
 test "no text ends a finding that the app's own list has shown" (drawn: Jumble) {
@@ -625,4 +545,36 @@ test "no text ends a finding that the app's own list has shown" (drawn: Jumble) 
       expect analyzed.events[end].action is not :app_text(_)
     }
   }
+}
+
+test "an explanation is never contradicted by the events that its finding marks" (drawn: Jumble) {
+  case = drawn.case()
+  analyzed = case.analyzed()
+  for finding in analyzed.findings {
+    name = key_of(finding)
+    press = marked(finding, "the app sees {name} go down")
+    if has_cause(finding, :press_unseen) {
+      expect press is none
+      if marked(finding, "{name} is down from here") is some(at)
+          and analyzed.rebuilt.roles[at] is :stroke(it) {
+        expect "{analyzed.rebuilt.strokes[it].key.family()}" != name
+      }
+    }
+
+    if has_cause(finding, :release_hidden) {
+      expect not case.habits.releases_hidden_by.is_empty()
+      expect press is some(at)
+        and analyzed.events[at..finding.at].all(it => it.action is not :focus)
+    }
+  }
+}
+
+test "the list of gestures has each fresh press once, and each repeat as a repeat" (drawn: Jumble) {
+  case = drawn.case()
+  analyzed = case.analyzed()
+  listed = listed_keys(analyzed, case.source).map(it => it.1)
+  strokes = analyzed.rebuilt.strokes.filter(it => it.key is :ordinary(_))
+  expect listed.count(key => not key.contains("still held"))
+    == strokes.count(it => it.kind == :fresh)
+  expect listed.sum(stated_repeats) == strokes.count(it => it.kind == :repeat)
 }

@@ -102,3 +102,32 @@ test "a modifier's finding only stays for an answer in the test that's wrong" (d
     }
   })
 }
+
+// Each finding's topic, and the lines that `--from` may keep it for.
+fn kept_for(script: Str) -> Text {
+  habits = samples.with_us_layout()
+  found = analysis.analyze(samples.events(script, habits), habits).findings
+  found.map(it => "{it.topic.name} {it.kept_for.map(at => at + 1)}").join("; ")
+}
+
+const save = "9 down S; 9 app shortcut Ctrl+S"
+const accent = `0 compose commit "é"; 0 app text "é"`
+
+test kept_for {
+  "{save}; {save}"                                        => "stuck_modifier [2, 4]"
+  "0 focus; {save}"                                       => "stuck_modifier []"
+  "0 app holds Ctrl"                                      => "stuck_modifier []"
+  "0 down LeftCtrl; 1 down S; 1 app shortcut S"           => "missed_modifier [3]"
+  `0 layout us; 0 capslock off; 1 down A; 1 app text "A"` => "stuck_modifier [4]"
+  "0 down LeftCtrl; {save}; 9 app shortcut Ctrl+S"        => "doubled_shortcut [4]"
+  "0 app shortcut S"                                      => "unprompted_shortcut [1]"
+  "0 compose start; 1 app shortcut S"                     => "mid_composition [2]"
+
+  `0 down A; 1 app text "a"; 1 app text "a"`              => "doubled_character []"
+  accent + `; 0 app text "!"`                             => "doubled_character []"
+  accent + `; 0 app text "é"; 0 app text "!"`             => "doubled_character [3]"
+  accent + `; 0 app text "é"; 0 app text "é"`             => "doubled_character [4]"
+  accent + `; 0 app text "e"; 0 app text "\u0301"`        => "doubled_character [4]"
+  `0 compose commit "\u0301e"; 0 app text "\u0301e\u0301e"` => "doubled_character [2]"
+  `0 compose commit ""; 0 app text "e"`                   => "doubled_character []"
+}
