@@ -1,7 +1,36 @@
 # The Key That Stayed Down
 
-`stayed-down` reads testers' recordings of a desktop app's keyboard input. It rebuilds what the
-tester did and what the app believed, and prints where they diverged, with the events responsible.
+Testers of a desktop app sometimes report that it acts as if a key were held down. `stayed-down`
+finds out why. It reads a recording of their presses, releases and changes of focus, and works out
+what they did and what the app believed. Then it prints where the two diverged, with the few events
+responsible. It finds stuck modifiers, doubled characters, and shortcuts that fired while several
+keys were composing one character.
+
+## Running it
+A recording is a text file with one event on each line, after its time in milliseconds. In this one,
+examples/alt-tab.keys, the tester presses Alt, leaves the window and comes back without it.
+
+```text
+system windows
+# "I switched to my mail and back, typed a word, and menus opened."
+0 down 0x48 held=none
+1 app text "h"
+80 up 0x48 held=none
+1000 down 0xA4 held=Alt
+1120 blur
+5200 focus held=none
+6400 down 0x46 held=none
+6401 app shortcut Alt+F
+6480 up 0x46 held=none
+6600 down 0x45 held=none
+6601 app shortcut Alt+E
+6670 up 0x45 held=none
+8000 down 0xA4 held=Alt
+8090 up 0xA4 held=none
+```
+
+Build the program, and give it the recording and a folder of *profiles*, which describe each system's
+key codes and habits. The folder profiles/ has samples for Windows, macOS and X11.
 
     stet build
     tmp/main --profiles profiles examples/alt-tab.keys
@@ -26,7 +55,66 @@ Shortcuts: 2 wrong.
 
 Name as many recordings as you like, and add `--gestures` to list what the tester did. The exit code
 is 0 if nothing diverged, 1 if something did, 2 if a recording or a profile couldn't be read, and 3
-if output was lost. examples/ has more recordings, each with its report.
+if output was lost. There are more recordings in examples/, each with its report. Read the
+[known limits](#known-limits) before you blame an app or clear it.
+
+## What's proved, and what's only tested
+These rules are proved for every profile and every recording whose analysis finishes. They go by what
+the recording shows.
+- A press that's marked as an automatic repeat is never counted as fresh. Where repeats aren't marked,
+  nor is another press of a key, until something has shown its release or could have hidden it.
+- Once the window loses the focus, each key is unknown until an event gives evidence about it.
+- A key that a composition consumed never counts as a correct shortcut.
+- If a key was pressed, the app isn't blamed for its being stuck until there's a sign that it was
+  released. For a modifier, that sign may come from its key on the other side.
+- Every shortcut or character that's counted as wrong comes with a divergence.
+
+Reading the files is only tested, and so are most of the app's belief, which key a text answers, the
+finding of doubled composed text, the explanations, the wording of the report and the exit code.
+[The last section](#the-proofs-and-tests-in-detail) says exactly where each proof stops.
+
+## Recordings
+A recording is UTF-8 text that begins with `system NAME`. Each later line is a time in whole
+milliseconds, which never goes back, and an event. Blank lines and lines that begin with # are
+skipped.
+
+| Event | Meaning |
+|-|-|
+| `down CODE`, `down CODE repeat`, `up CODE` | A raw key event, with the code spelled as in the profile. |
+| `blur`, `focus` | The window loses or gains the focus. Key events in between didn't reach the app. |
+| `layout NAME` | From here on, the tester has this one of the profile's [layouts](#layouts). |
+| `capslock on`, `capslock off` | Caps Lock's state. |
+| `compose start`, `compose update "´"` | A composition is under way. |
+| `compose commit "é"`, `compose cancel` | It ends. |
+| `app text "é"` | The app typed this. Text is a JSON string. |
+| `app shortcut Ctrl+S` | The app fired this shortcut. |
+| `app holds Ctrl+S`, `app holds none` | All the keys that the app believes are down. |
+
+`down`, `up` and `focus` may end with all the modifiers that the system says are down, as in
+`held=Ctrl+Shift` or `held=none`. Record that if you can, since it's the best evidence after a loss
+of focus. The modifiers are Ctrl, Alt, AltGr, Shift and Meta (Command, or the Windows key).
+
+Write the events in the order that the app handled them, since its text and shortcuts are taken to
+answer the latest input above them. Leave out what it did for the mouse.
+
+## What it finds
+| Finding | Meaning |
+|-|-|
+| stuck modifier, stuck key | The app held a key that was up. |
+| missed modifier | The app didn't hold a modifier that was down. |
+| doubled character | The app typed the same text twice for one keystroke, or more than was composed. |
+| shortcut while composing | It fired during a composition, or on a key that one consumed. |
+| doubled shortcut | It fired twice for one keystroke. |
+| shortcut without a press | Its key wasn't the last one pressed. |
+
+The app is taken to hold a key from the press that it's sent until the release, unless its own lines
+show otherwise. A finding is marked *inferred* if none of those lines bears on it, and *undecided*
+if the key's real state was unknown. Every finding but an undecided one counts as a divergence. Once
+`app holds` has shown a modifier's finding, typed text doesn't end it, with or without a layout.
+
+A *keystroke* is a press or a repeat in focus that the system neither made up (a *phantom*) nor copied
+(an *echo*). An *ordinary* key is one that isn't a modifier, and a modifier's *twin* is its key on the
+other side.
 
 ## Leaving out the setup
 Testers start the recorder and then get ready, which can leave findings that have nothing to do with
@@ -55,99 +143,6 @@ again there. It's also so if it counts a wrong shortcut or character in the test
 begun in the test accounts for. `app holds` alone spoils nothing. The divergence's "Meanwhile" still
 counts from the setup. So tap a modifier that the setup left stuck before you begin.
 
-## What it finds
-| Finding | Meaning |
-|-|-|
-| stuck modifier, stuck key | The app held a key that was up. |
-| missed modifier | The app didn't hold a modifier that was down. |
-| doubled character | The app typed the same text twice for one keystroke, or more than was composed. |
-| shortcut while composing | It fired during a composition, or on a key that one consumed. |
-| doubled shortcut | It fired twice for one keystroke. |
-| shortcut without a press | Its key wasn't the last one pressed. |
-
-The app is taken to hold a key from the press that it's sent until the release, unless its own lines
-show otherwise. A finding is marked *inferred* if none of those lines bears on it, and *undecided*
-if the key's real state was unknown. An undecided one doesn't count as a divergence. Once `app holds`
-has shown a modifier's finding, typed text doesn't end it, with or without a layout.
-
-Where the profile makes up a Ctrl for AltGr, and while AltGr is down, an app that shows Ctrl and Alt
-without AltGr is giving AltGr another name. That's no finding in `app holds`. A shortcut fired that
-way is wrong, and gives one finding: a stuck Ctrl, or a missed AltGr if Ctrl may really be down.
-
-A line is *halfway* if it comes between a phantom's press or release and the one that it was made up
-for. A halfway `app holds` says nothing about the phantom's modifier or the key that it goes with,
-nor about Alt where those are Ctrl and AltGr. Other keys are judged as usual. So an app may log its
-keys after every key event. A phantom isn't stuck just because a line of any kind comes halfway.
-In the same way, an `app holds` between the release and the press of a paired repeat says nothing
-about the key that's repeating, as long as no other key event comes between the two.
-
-A recording can't always say whether a composition survived a loss of focus. Suppose that one is
-unfinished when the focus returns, its next event is an update, a commit or a cancel, and at most one
-keystroke of an ordinary key has come since the focus last returned. Then it's the same composition,
-and it consumes that key, however late the event comes. A repeat counts as a keystroke.
-
-That rule has a limit. After more keystrokes, a cancel still ends the old composition, but an update
-or a commit begins a new one, as a start always does. The last key is then only consumed within
-`compose_lead_ms`. So a shortcut on those keys can count as correct, and text that was also typed on
-losing the focus isn't called doubled. The other way round, if the system dropped the composition,
-record a `compose cancel` then or a `compose start` for the next, or the two may be taken for one.
-
-One key may end a composition and start the next, as is usual in Korean. Until another key comes, the
-app may then type each one's text once, before or after its commit or cancel. A composition's text is
-what it commits, or else its last update that isn't empty. **A copy of one's text belongs to that one,
-and any other text goes by its place,** to the latest commit or cancel above it. If the two texts are
-the same, the first copy is the first one's. After a cancel, a text that's no copy still goes to the
-commit before, if that hasn't been typed in full or the text only repeats its characters.
-
-That rule has limits too.
-- Text that the app changes, or that no update shows, is no copy. So the second's may be called doubled
-  if it comes before that one ends, and the first's if it comes after the second's commit. So may
-  changed text that begins with the other's.
-- If the two texts are the same, an extra copy may be taken for the second's. The double is then
-  reported there, or missed if the second's own text is never typed.
-- A copy is only traced to the nearest composition on either side that has any text. So if three come
-  with no key between, and the app types nothing until the last has ended, it may be blamed.
-
-Three more limits can get a correct app blamed, and each has a way around it.
-- An inferred finding counts as a divergence, even if no key was pressed. So one Alt+Tab can blame an
-  app that forgets its keys on losing the focus. It clears itself by logging `app holds none` then.
-- If one code stands for both of a modifier's keys, as 0x11 does on Windows, its release is taken for
-  both, so a held twin can be called stuck. Record separate codes, or `held=`.
-- A letter that's typed after a dead key that it doesn't join is called doubled. Record both
-  characters in the commit, as in `compose commit "´x"`.
-
-## Recordings
-A recording is UTF-8 text that begins with `system NAME`. Each later line is a time in whole
-milliseconds, which never goes back, and an event. Blank lines and lines that begin with # are
-skipped.
-
-| Event | Meaning |
-|-|-|
-| `down CODE`, `down CODE repeat`, `up CODE` | A raw key event, with the code spelled as in the profile. |
-| `blur`, `focus` | The window loses or gains the focus. Key events in between didn't reach the app. |
-| `layout NAME` | From here on, the tester has this one of the profile's [layouts](#layouts). |
-| `capslock on`, `capslock off` | Caps Lock's state. |
-| `compose start`, `compose update "´"` | A composition is under way. |
-| `compose commit "é"`, `compose cancel` | It ends. |
-| `app text "é"` | The app typed this. Text is a JSON string. |
-| `app shortcut Ctrl+S` | The app fired this shortcut. |
-| `app holds Ctrl+S`, `app holds none` | All the keys that the app believes are down. |
-
-`down`, `up` and `focus` may end with all the modifiers that the system says are down, as in
-`held=Ctrl+Shift` or `held=none`. Record that if you can, since it's the best evidence after a loss
-of focus. The modifiers are Ctrl, Alt, AltGr, Shift and Meta (Command, or the Windows key).
-
-Where the profile makes up a Ctrl for AltGr, a list with Alt is read by AltGr's state at the moment
-that the list describes.
-- If AltGr is down, or the list names it too, Alt is its other name. The list shows AltGr down and
-  says nothing about Alt, and Ctrl in it proves nothing.
-- Otherwise, if AltGr is unknown and the list has Ctrl too, it says nothing about Ctrl, Alt or AltGr.
-  So if you come back with the real Ctrl and Alt down, their shortcuts are unverified.
-- Any other list is read as usual, and so are Shift and Meta in every list.
-
-Write the events in the order that the app handled them, since its text and shortcuts are taken to
-answer the latest input above them. Leave out what it did for the mouse.
-
 ## Profiles
 `system NAME` selects NAME.json in the profiles folder. Only `repeats` and `keys` are required.
 
@@ -172,41 +167,10 @@ isn't in its `keys`. The side has to match too, so "Ctrl" doesn't name "LeftCtrl
 
 A modifier's Left and Right keys are judged together, so it's up only once both are known to be. If
 `keys` has just one of them, that key's release shows that the modifier is up. A code with no side,
-such as 0x12, doesn't count as a second key. **List both wherever the keyboard has both,** or the app
-can be blamed for a key that was held.
+such as 0x12, doesn't count as a second key.
 
-profiles/ has samples for Windows, macOS and X11. They weren't measured on real machines, so check
-their times and keys against yours. They name keys by the US layout, and on Windows and X11 they
-take the right Alt key for AltGr.
-
-A recording can't say which keys an input method passes on. In all three samples, Space, Period,
-Comma, Slash, Semicolon, Minus, Equal, Backslash, LeftBracket and RightBracket may end a composition
-and type one character of their own. After any other key but a stand-in, that's a doubled character.
-For an input method that passes on other keys, or swallows some of these, change the list in
-`compose_forwards`.
-
-A key's own character has to differ from those that were composed, and from the others that the app
-typed for the composition. So if the app makes "’" of an apostrophe, a space may follow it, but a
-second "’" is doubled. That rule has a limit. A key that rightly types the same character is called
-doubled too. And any character that differs can pass for the key's, so "ABB" for "ab" is missed.
-
-Windows reports each press that an input method takes as Process, so its sample has
-`"stand_ins": ["Process"]`. A recording can't say which key that was, so a stand-in's state is
-unknown after each of its presses. Its next unmarked press "may be a repeat" within the profile's
-gap, and is fresh after a longer silence. Quick typing therefore shows few fresh presses. If a
-composition ends on a stand-in and no key is released, the next ordinary key may be a repeat in the
-same way.
-
-An app may know which key a stand-in really was. So if `app holds` names an ordinary key after a
-stand-in's press, that's undecided, until the key has been released or every such press has had a
-release.
-
-A stand-in that ends a composition may type one character of its own, if that's a space or ASCII
-punctuation (U+0020 to U+007E, except letters and digits) and differs from the others in that way.
-Anything else is a doubled character, such as a letter, a line break or a second full stop. The rule
-goes by the character alone. So one stray punctuation mark is missed even if the key was really
-Enter, and a digit or a "。" that was rightly passed on is called doubled. A stand-in that you list
-in `compose_forwards` may type any one character.
+The samples weren't measured on real machines, so check their times and keys against yours. They name
+keys by the US layout, and on Windows and X11 they take the right Alt key for AltGr.
 
 ## Layouts
 A stuck Shift mostly shows as "HELLO" for "hello". To have the text checked, give the profile a
@@ -221,7 +185,7 @@ that none of its entries names. It has to list every combination of the others, 
 nothing. With Caps Lock on, an entry still serves unless another adds CapsLock to it. A profile is
 refused if a layout has a key that isn't an ordinary one in `keys`, any other name for an entry, or a
 combination that's missing or given twice. Each sample has a `us` layout, with Alt's characters on
-macOS. They leave out Enter and Tab, and like the rest of the samples, they weren't measured.
+macOS. They leave out Enter and Tab.
 
 Caps Lock is unknown at the start, and after a loss of focus or any event of the key named CapsLock,
 until the next `capslock` line. A capital says nothing about Shift meanwhile, so record that line
@@ -246,39 +210,143 @@ about typing modifiers.
 | unverified | It's neither, as autocorrected text is. That alone is no divergence. |
 
 A finding counts the wrong texts that show it, and a recording with a `layout` line has its texts
-counted at the end of its report. This is the one for examples/capitals.keys.
+counted at the end of its report, as in examples/capitals.out.
 
-```text
-examples/capitals.keys (macos): 1 divergence
+## Finer rules
+### AltGr
+These rules apply where the profile makes up a Ctrl for AltGr, as on Windows.
 
-line 7: stuck modifier: the app believed Shift was down, but it was up
-  It was released while the window was out of focus, so the app wasn't told.
-  Meanwhile 3 keys were pressed and 2 characters mistyped. It lasted to the end of the recording.
-   5 | 1000 down 56 held=Shift (LeftShift)  <- the app sees Shift go down
-   6 | 1200 blur                            <- the focus is lost
-   7 | 4000 focus held=none                 <- the focus is back; Shift is up from here
-   8 | 4000 capslock off
-   9 | 5000 down 4 held=none (H)            <- the first key that it affects
-  10 | 5001 app text "H"                    <- the app acts on it
+While AltGr is down, an app that shows Ctrl and Alt without AltGr is giving AltGr another name. That's
+no finding in `app holds`. A shortcut fired that way is wrong, and gives one finding: a stuck Ctrl, or
+a missed AltGr if Ctrl may really be down.
 
-Keys: 4 fresh presses.
-Shortcuts: none.
-Characters: 1 correct, 2 wrong.
-```
+A `held=` list with Alt is read by AltGr's state at the moment that the list describes.
+- If AltGr is down, or the list names it too, Alt is its other name. The list shows AltGr down and
+  says nothing about Alt, and Ctrl in it proves nothing.
+- Otherwise, if AltGr is unknown and the list has Ctrl too, it says nothing about Ctrl, Alt or AltGr.
+  So if you come back with the real Ctrl and Alt down, their shortcuts are unverified.
+- Any other list is read as usual, and so are Shift and Meta in every list.
 
-**An app that capitalizes by itself looks as if Shift were stuck,** as it may at the start of a
-sentence. Turn that off while you record.
+### Halfway lines
+A line is *halfway* if it comes between a phantom's press or release and the one that it was made up
+for. A halfway `app holds` says nothing about the phantom's modifier or the key that it goes with,
+nor about Alt where those are Ctrl and AltGr. Other keys are judged as usual. So an app may log its
+keys after every key event. A phantom isn't stuck just because a line of any kind comes halfway.
+In the same way, an `app holds` between the release and the press of a paired repeat says nothing
+about the key that's repeating, as long as no other key event comes between the two.
 
-## What's proved, and what's tested
-The proofs cover every profile and every list of events for which the analysis finishes. They begin
-once the files have been read, and end before the report is worded and the exit code is chosen.
-src/history.stet defines their terms. A *keystroke* is a press in focus that the system neither made up
-(a phantom) nor copied (an echo). An *ordinary* key is one that isn't a modifier, and a modifier's
-*twin* is its key on the other side.
+### Stand-ins
+Windows reports each press that an input method takes as Process, so its sample has
+`"stand_ins": ["Process"]`. A recording can't say which key that was, so a stand-in's state is
+unknown after each of its presses. Its next unmarked press "may be a repeat" within the profile's
+gap, and is fresh after a longer silence. Quick typing therefore shows few fresh presses. If a
+composition ends on a stand-in and no key is released, the next ordinary key may be a repeat in the
+same way.
+
+An app may know which key a stand-in really was. So if `app holds` names an ordinary key after a
+stand-in's press, that's undecided, until the key has been released or every such press has had a
+release.
+
+### The key that ends a composition
+A key in `compose_forwards` may end a composition and then type any one character of its own. So may a
+stand-in that isn't listed, if the character is a space or ASCII punctuation (U+0020 to U+007E, except
+letters and digits). Any other extra character is doubled. The samples list Space and nine punctuation
+keys, so change that for an input method that passes on others, or swallows some of these.
+
+A key's own character has to differ from those that were composed, and from the others that the app
+typed for the composition. So if the app makes "’" of an apostrophe, a space may follow it, but a
+second "’" is doubled.
+
+### A composition that loses the focus
+A recording can't always say whether a composition survived a loss of focus. Suppose that one is
+unfinished when the focus returns, its next event is an update, a commit or a cancel, and at most one
+keystroke of an ordinary key has come since the focus last returned. Then it's the same composition,
+and it consumes that key, however late the event comes. A repeat counts as a keystroke.
+
+After more keystrokes, a cancel still ends the old composition, but an update or a commit begins a new
+one, as a start always does. The last key is then only consumed within `compose_lead_ms`.
+
+### Joined compositions
+One key may end a composition and start the next, as is usual in Korean. Until another key comes, the
+app may then type each one's text once, before or after its commit or cancel. A composition's text is
+what it commits, or else its last update that isn't empty. **A copy of one's text belongs to that one,
+and any other text goes by its place,** to the latest commit or cancel above it. If the two texts are
+the same, the first copy is the first one's. After a cancel, a text that's no copy still goes to the
+commit before, if that hasn't been typed in full or the text only repeats its characters.
+
+## Known limits
+### A correct app can be blamed
+- **Alt+Tab.** An inferred finding counts, even if no key was pressed. So an app that forgets its keys
+  on losing the focus should log `app holds none` then.
+- **A release seen out of focus** still holds when the focus returns, though the key may have been
+  pressed again unseen. Its shortcut or capital is then wrong, unless `held=` shows that it's down.
+- **Twins that can't be told apart.** If one code stands for both keys, as 0x11 does on Windows, or the
+  profile lists only one, a held twin can be called stuck. List separate codes, or record `held=`.
+- **A misspelled name in `keys`,** such as "LeftControl" or "Caps_Lock", is accepted as an ordinary key.
+  A right shortcut or capital then gives a stuck modifier.
+- **Automatic capitals** look like a stuck Shift if there's a layout. Turn them off while you record.
+- **A shortcut on a stand-in.** Ctrl+S on a press of Process is a "shortcut without a press", even if
+  the key was S.
+- **The last key's own character** is called doubled if it's a digit or "。" after a stand-in, if it
+  repeats one of the others, or if Shift went down between the key and the commit. So is a letter after
+  a dead key that it doesn't join, unless the commit has both, as in `compose commit "´x"`.
+- **The next letter** is consumed, and called doubled, if it comes within `compose_tail_ms` of a slow
+  commit.
+- **The same commit again,** with no key between, is taken for an echo if the last key had one. Even a
+  minute later, its text is called doubled.
+- **Text in pieces.** An emoji that's logged as its two UTF-16 halves is called doubled. So is a paste
+  that's logged a character at a time, if any letter comes twice.
+- **Joined compositions.** Text that the app changes, or that no update shows, is no copy. So the
+  second's may be called doubled if it comes before that one ends, and the first's if it comes after
+  the second's commit. So may changed text that begins with the other's. A copy is only traced to the
+  nearest composition on either side that has text, so three that are all typed late may be blamed.
+
+### A faulty app can be missed
+- **A system that repeats a commit or its key.** Composed text that's typed twice isn't reported if one
+  key gives two commits, or if Process ends the composition and Enter then follows as itself.
+- **Keys that aren't consumed.** A composing key's shortcut can count as correct if the key comes more
+  than `compose_lead_ms` before the start. Of two keys within that time, only the last is consumed, so
+  the first's can too. So can that of a modifier alone that ends a composition after a loss of focus.
+- **Two keystrokes after coming back,** even a press and its repeat, are past the rule for a composition
+  that loses the focus. Their shortcuts can count as correct, and text that was also typed on losing the
+  focus isn't called doubled.
+- **A key held past a composition.** If Enter ends one as Process and an earlier letter is then released,
+  Enter's repeat is a fresh press, and its shortcut is correct.
+- **A late echo** on X11, after 4 ms or more, is a repeat. It may type or fire its shortcut again.
+- **Doubles that look right.** "aa" in one `app text` can't be told from a pair of quotes. Any character
+  that differs can pass for the last key's own, as in "ABB" for "ab", or a stray full stop after a
+  stand-in. If two joined compositions have the same text, an extra copy may pass for the second's.
+- **An unknown key** is only undecided. That's so after a `focus` with no `held=`, even once one twin has
+  been tapped, and on macOS however long ago Command hid a key's release.
+- **A second loss of focus** can hide a stuck modifier. If it leaves the modifier unknown, and the app
+  later lets go, there's no finding, though the app fired a shortcut with it and listed it. If it shows
+  only as a second `focus`, the app's letting go drops an inferred finding, though a key was pressed.
+- **An empty `app text`** clears an inferred stuck Ctrl, though nothing was typed.
+- **Text in place of a shortcut.** If Ctrl is held and S types "s", that's no missed modifier.
+- **A `capslock` line** between that key's press and its release is forgotten at the release, so a stuck
+  Shift's capitals are unverified.
+- **With `--from` and no layout,** a Shift that stuck in the setup isn't reported for its capitals.
+
+### A report can mislead
+- **An old cause.** A modifier that sticks after the app has recovered from a lost release can be put
+  down to that old release, and the excerpt then skips the events responsible.
+- **A key that sticks behind a stand-in** is unexplained, and its excerpt may lack the release.
+- **Paired repeats** of a missed modifier each give a new divergence.
+- **A clock that doesn't start near 0** can make a fresh press of the first repeat of a modifier that
+  was held as the recording began.
+- **A lost release.** Where repeats aren't marked, the key's next press is a repeat, even a minute later.
+- **A dropped composition** may be taken for one with the next. If the system drops it on a loss of
+  focus, record a `compose cancel` then, or a `compose start` for the next.
+- **A double of joined compositions** with the same text may be reported under the second.
+- **A profile that links outside its folder** is refused, with "access is denied" and advice about
+  package.stet. A link to the folder itself works.
+
+## The proofs and tests in detail
+The proofs begin once the files have been read, and end before the report is worded and the exit code
+is chosen. src/history.stet defines their terms. Whatever isn't listed here is only tested.
 
 Three gaps apply to several of the rules below.
-- **They go by what the recording shows.** A release that's recorded out of focus still counts when the
-  focus returns, even if the key was pressed again unrecorded.
+- **They go by what the recording shows.** So a release seen out of focus counts.
 - **Which modifiers were down at a press is only partly proved.** It's only tested that a `held=` list
   sets the right ones, that those taken to be down really were, and that a released modifier with two
   keys is known to be up.
@@ -353,28 +421,15 @@ Three gaps apply to several of the rules below.
 ### Profiles that are accepted
 `phantom`, `compose_forwards`, `stand_ins` and the layouts list only keys that are in `keys`.
 
-### What's only tested
-The rest is only tested: all else about reading the files, the rest of the app's belief, the exit code,
-and the report, with its counts, explanations and list of gestures. REVIEWS.md has the faults that
-reviews have found there. Besides examples, there are three kinds of test.
-- A model of a tester knows what really happened, on all three systems and through an input method.
-  Its app is careful or naive, and may log its keys after every event. No key that's held is called
-  stuck, and a letter that's typed again is the one doubled character. A careful app that logs its
-  keys is never blamed for its belief. One that doesn't may get an inferred finding, but only from a
-  press or a release that it wasn't sent. A finding's count of keys, the cause of a stuck modifier
-  and the repeats in the list of gestures agree with what happened. With a layout, and Caps Lock
-  tapped at any time, only a mistyped letter is wrong, and it's never correct.
-- A second model has an app that calls AltGr Ctrl+Alt, and may log its keys after every event. Its
-  recorder lists AltGr by either name or both. No misfire is correct, and no modifier is misread.
-- Drawn recordings, with drawn profiles, test that every wrong shortcut has a divergence, and that
-  each finding counts its keys, marks the first, and doesn't deny a press that it shows. Others
-  test that a halfway `app holds` changes no finding about Ctrl, Alt or AltGr, that composed text
-  that's typed twice is reported, even if the app changes it, and that text is judged the same in any
-  pieces. Where one key joins two compositions, each text may be typed once and not twice, and empty
-  ones that are canceled neither hide a double nor make one. Composed or late text clears an inferred
-  modifier, and no text ends a finding that `app holds` has shown. With drawn layouts, each text's
-  verdict and what it shows agree with a slow model that tries every state of the keys. Others begin
-  the test at each shortcut and text in turn, and check which findings stay.
+### The tests
+Besides examples, there are three kinds of test.
+- A model of a tester knows what really happened, on all three systems, with and without an input
+  method or a layout. The findings, counts and causes have to agree with it, for a careful app and for
+  a naive one.
+- A second model has an app that calls AltGr Ctrl+Alt. No misfire is correct, and no modifier is misread.
+- Drawn recordings and profiles try events in any order, halfway lines, composed text in any pieces,
+  joined compositions and each start for `--from`. With drawn layouts, each text's verdict has to agree
+  with a slow model that tries every state of the keys.
 
 A recording is held in memory. A million events with 125,000 findings take about 2 seconds and
 600 MB. With a layout and 333,000 findings, they take about 4 seconds and 950 MB.

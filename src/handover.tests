@@ -33,7 +33,7 @@ test doubled {
   "{apostrophe}; {curly}; 60 compose start; 60 compose cancel; {curly}"        => "[1, 3, 4, 7]"
   `0 compose commit "a"; 0 compose update "aa"; 0 app text "a"; 0 app text "a"; 0 app text "aa"` => "[2, 3, 5]"
 
-  // The limit that README.md gives.
+  // One of the known limits in README.md.
   handed_over + `; 60 app text "G"; 60 compose commit "ㄱ"`                    => "[1, 3, 4, 6]"
 }
 

@@ -10,7 +10,7 @@ fn windows_divergences(script: Str) -> Int {
 const ctrl_s = "900 down 0x53; 901 app shortcut Ctrl+S"
 const dead_key = `0 down 0xDE; 1 compose start; 50 down 0x58; 51 app text "´x"`
 
-// Each of the limits that README.md gives, and then the ways around it.
+// The limits in README.md that a recorder or an app can avoid, each with its ways around it.
 test windows_divergences {
   "0 down 0xA4; 1 blur; 9 focus held=none"                   => 1
   "0 down 0xA4; 1 blur; 1 app holds none; 9 focus held=none" => 0

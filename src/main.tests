@@ -99,6 +99,13 @@ test "each example gives the report that's kept beside it" with scenarios {
   })
 }
 
+const readme: [u8] = embed "../README.md"
+
+test "README.md shows the first example's recording and report as they are" {
+  expect readme.contains(example_file("alt-tab.keys"))
+  expect readme.contains(example_file("alt-tab.out"))
+}
+
 test "the command needs profiles and a recording" with scenarios {
   with_tool(() => {
     expect run_command(each("quiet.keys", "-p profiles")).exit_code == 2
