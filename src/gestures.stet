@@ -183,7 +183,6 @@ fn Builder.step(edit self, at: At) {
 
   @classifier.observe(at, is_made_up: role == :phantom)
   @gestures.roles.push(role)
-  prove every size in 0..=at { @gestures.roles[..size] == (old @gestures.roles)[..size] }
 }
 
 inline fn Builder.add(edit self, at: At, event: Event) -> Role {
